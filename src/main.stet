@@ -1,16 +1,41 @@
-// fountain HEIGHT
+// fountain SHOW
 import cli
-import ./units
+import io
+import system
+import ./show_file
 
-// Says how long before the beat water has to leave its nozzle.
-data Options { meters: Meters }
-type Meters = Int where 0 <= it <= 100
+// Reads a musical fountain's show.
+data Options { show: cli.File }
 
-Options is cli.Cli { meters as "HEIGHT" }
+Options is cli.Cli { show as "SHOW" }
+
+// Why a run stopped.
+data Failure { exit_code: u8, message: Text }
+
+const bad_show: u8 = 1
+const bad_input: u8 = 2
+const lost_output: u8 = 3
+
+fn run(options: Options) {
+  text = io.read_text(options.show.path()) catch e {
+    fail Failure { exit_code: bad_input, message: "{e}" }
+  }
+
+  show = show_file.parse(text) catch mistake {
+    message = "{options.show.text()}:{mistake.line}: {mistake.message}"
+    fail Failure { exit_code: bad_show, message }
+  }
+
+  io.with_stdout(add => add("{show.jet_count().with_noun("jet", "jets")}\n")) catch e {
+    fail Failure { exit_code: lost_output, message: "{e}" }
+  }
+}
 
 fn main() -> u8 {
   options = cli.read<Options>("fountain") catch e { return cli.report(e) }
-  ticks = units.ticks_to_peak(units.speed_to_reach(options.meters * units.meter))
-  Console.print("{units.hundredths(ticks)} s")
+  run(options) catch failure {
+    return io.report(failure.exit_code, "fountain: {system.unquoted_line(failure.message)}")
+  }
+
   0
 }

@@ -1,0 +1,35 @@
+// A fountain and its show, in the fixed-point units of units.stet.
+import ./units { Height }
+
+pub data Show { basin: Size, pumps: List<Pump> }
+
+// A pump and the tree of pipes that it feeds. Junction 0 is the pump's outlet, and junction n + 1
+// is the far end of pipe n.
+pub data Pump {
+  name: Text,
+  head: Height,     // how high it can push water when none is flowing
+  free_flow: Size,  // the water that it moves in a tick when nothing holds it back
+  pipes: List<Pipe> = [],
+  jets: List<Jet> = [],
+}
+
+// A pipe comes after the one that feeds it.
+pub data Pipe { from: Size, length: Size, bore: Size }
+
+pub data Jet {
+  name: Text,
+  from: Size,
+  x: Int,
+  nozzle: Size,
+  is_featured: Bool,
+  valve_step: Step,   // the most that its opening can change in a tick
+  valve_delay: Size,  // the ticks from a command until the valve obeys it
+  swivel_step: Step,  // the most that its lean can change in a tick
+  light: Light,
+}
+
+pub type Step = Int where it >= 1
+
+pub type Light = white | red | amber | gold | green | aqua | blue | violet | pink
+
+pub fn Show.jet_count(self) -> Int { @pumps.sum(pump => pump.jets.size) }

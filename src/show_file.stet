@@ -1,0 +1,123 @@
+// Reads a show file. README.md describes the format.
+import ./show { Jet, Light, Pipe, Pump, Show }
+import ./statement { Mistake, Range, Statement }
+import ./units
+
+// These ranges keep the fixed-point arithmetic precise, and inside 64 bits.
+const basin_liters = Range { low: 1, high: 100_000_000 }
+const head_meters = Range { low: 0.1, high: 100 }
+const liters_per_second = Range { low: 0.1, high: 10_000 }
+const length_meters = Range { low: 0.1, high: 1000 }
+const bore_millimeters = Range { low: 5, high: 1000 }
+const nozzle_millimeters = Range { low: 2, high: 200 }
+const x_meters = Range { low: -500, high: 500 }
+const travel_seconds = Range { low: 0.01, high: 10 }
+const delay_seconds = Range { low: 0, high: 10 }
+const degrees_per_second = Range { low: 1, high: 12_000 }
+
+const ms_per_tick = 1000 / units.ticks_per_second
+
+data JetId { pump: Size, jet: Size }
+
+// What a name stands for.
+type Part = junction(pump: Size, junction: Size) | jets(List<JetId>)
+
+type Reader { basin: Size? = none, pumps: List<Pump> = [], parts: Map<Text, Part> = Map() }
+
+pub fn parse(text: Str) -> Show {
+  var reader = Reader {}
+  lines = text.trim_prefix("\u{feff}").lines()
+  for index, line in lines {
+    var next = statement.parse(index + 1, line) else continue
+    reader.read(edit next)
+    next.finish()
+  }
+
+  line = max(lines.size, 1)
+  basin = reader.basin else fail Mistake { line, message: "the show has no basin" }
+  result = Show { basin, pumps: reader.pumps }
+  if result.jet_count() == 0 { fail Mistake { line, message: "the show has no jets" } }
+  result
+}
+
+fn Reader.read(edit self, edit line: Statement) {
+  match line.kind[..] {
+    "basin" => @read_basin(line)
+    "pump" => @read_pump(edit line)
+    "pipe" => @read_pipe(edit line)
+    "jet" => @read_jet(edit line)
+    else => fail line.mistake("'{line.kind}' isn't basin, pump, pipe or jet")
+  }
+}
+
+fn Reader.read_basin(edit self, line: Statement) {
+  if @basin is not none { fail line.mistake("there's already a basin") }
+  @basin = line.number("basin", line.subject, basin_liters) * (units.liter / 1000)
+}
+
+fn Reader.read_pump(edit self, edit line: Statement) {
+  @define(line, :junction(@pumps.size, 0))
+  head = line.take_number("head", head_meters) * (units.meter / 1000)
+  flow = line.take_number("flow", liters_per_second) * (units.liter / 1000)
+  @pumps.push(Pump { name: line.subject, head, free_flow: flow / units.ticks_per_second })
+}
+
+fn Reader.read_pipe(edit self, edit line: Statement) {
+  (pump, from) = @take_source(edit line)
+  length = line.take_number("length", length_meters) * (units.meter / 1000)
+  bore = line.take_number("bore", bore_millimeters)
+  @pumps[pump].pipes.push(Pipe { from, length, bore })
+  @define(line, :junction(pump, @pumps[pump].pipes.size))
+}
+
+fn Reader.read_jet(edit self, edit line: Statement) {
+  (pump, from) = @take_source(edit line)
+  @define(line, :jets([JetId { pump, jet: @pumps[pump].jets.size }]))
+
+  // Steps are rounded down, so that nothing moves faster than the file allows.
+  travel_ms = line.take_number("travel", travel_seconds, "0.3")
+  swivel = line.take_number("swivel", degrees_per_second, "90")
+  light = line.take_text("light", "white")
+  @pumps[pump].jets.push(Jet {
+    name: copy line.subject,
+    from,
+    x: line.take_number("x", x_meters) * (units.meter / 1000),
+    nozzle: line.take_number("nozzle", nozzle_millimeters),
+    is_featured: line.take_flag("featured"),
+    valve_step: units.fully_open * ms_per_tick / travel_ms,
+    valve_delay: (line.take_number("delay", delay_seconds, "0") + ms_per_tick / 2) / ms_per_tick,
+    swivel_step: swivel * units.degree / (1000 * units.ticks_per_second),
+    light: parse_light(line, light),
+  })
+}
+
+// A source has to be defined above what it feeds, so the pipes can't form a loop.
+fn Reader.take_source(self, edit line: Statement) -> (Size, Size) {
+  name = line.take_text("from")
+  some(:junction(pump, junction)) = @parts.get(name)
+    else fail line.mistake("there's no pump or pipe named '{name}' above this line")
+  (pump, junction)
+}
+
+fn Reader.define(edit self, line: Statement, take part: Part) {
+  name = line.subject
+  if not is_name(name) {
+    fail line.mistake("'{name}' isn't a name: begin with a letter, and use letters, digits, - or _")
+  }
+
+  if @parts.has(name) { fail line.mistake("the name '{name}' is already in use") }
+  @parts[name] = part
+}
+
+// Names go into the valve program as they are, so they have nothing that CSV would need to quote.
+fn is_name(text: Str) -> Bool {
+  first = text.get(0) else return false
+  first.is_letter() and text.bytes.all(b => b.is_letter() or b.is_digit() or b is '-' | '_')
+}
+
+fn parse_light(line: Statement, name: Str) -> Light {
+  Light.from_name(name) else {
+    names = Light.all.map(light => light.name).join(", ")
+    fail line.mistake("'{name}' isn't a light. The lights are {names}")
+  }
+}
