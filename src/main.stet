@@ -26,7 +26,9 @@ fn run(options: Options) {
     fail Failure { exit_code: bad_show, message }
   }
 
-  io.with_stdout(add => add("{show.jet_count().with_noun("jet", "jets")}\n")) catch e {
+  io.with_stdout(
+    add => add("{show.jet_count().with_noun("jet", "jets")}, {show.cue_count()} cues\n")
+  ) catch e {
     fail Failure { exit_code: lost_output, message: "{e}" }
   }
 }

@@ -1,7 +1,10 @@
 // A fountain and its show, in the fixed-point units of units.stet.
-import ./units { Height }
+import ./units { Height, Lean }
 
-pub data Show { basin: Size, pumps: List<Pump> }
+pub data Show { tempo: Tempo, basin: Size, pumps: List<Pump> }
+
+// In thousandths of a beat a minute.
+pub type Tempo = Int where it >= 1
 
 // A pump and the tree of pipes that it feeds. Junction 0 is the pump's outlet, and junction n + 1
 // is the far end of pipe n.
@@ -25,6 +28,20 @@ pub data Jet {
   valve_step: Step,   // the most that its opening can change in a tick
   valve_delay: Size,  // the ticks from a command until the valve obeys it
   swivel_step: Step,  // the most that its lean can change in a tick
+  light: Light,       // for cues that don't name one
+  cues: List<Cue> = [],
+}
+
+// Water should be peaking at this height from tick `at` to tick `until`. A jet's cues are in order,
+// and one ends no later than the next begins.
+pub data Cue {
+  line: Int,
+  beat: Size,  // in thousandths
+  at: Size,
+  until: Size,
+  height: Height,
+  lean: Lean,
+  last_lean: Lean,
   light: Light,
 }
 
@@ -33,3 +50,10 @@ pub type Step = Int where it >= 1
 pub type Light = white | red | amber | gold | green | aqua | blue | violet | pink
 
 pub fn Show.jet_count(self) -> Int { @pumps.sum(pump => pump.jets.size) }
+
+pub fn Show.cue_count(self) -> Int { @pumps.sum(pump => pump.jets.sum(jet => jet.cues.size)) }
+
+// Returns the tick that's nearest to a beat, which is given in thousandths.
+pub fn tick_of(beat: Size, tempo: Tempo) -> Size {
+  (beat * 60 * units.ticks_per_second + tempo / 2) / tempo
+}

@@ -1,5 +1,5 @@
 // Reads a show file. README.md describes the format.
-import ./show { Jet, Light, Pipe, Pump, Show }
+import ./show { Cue, Jet, Light, Pipe, Pump, Show, Tempo }
 import ./statement { Mistake, Range, Statement }
 import ./units
 
@@ -14,6 +14,10 @@ const x_meters = Range { low: -500, high: 500 }
 const travel_seconds = Range { low: 0.01, high: 10 }
 const delay_seconds = Range { low: 0, high: 10 }
 const degrees_per_second = Range { low: 1, high: 12_000 }
+const beats_per_minute = Range { low: 10, high: 600 }
+const beats = Range { low: 0, high: 100_000 }
+const height_meters = Range { low: 0.1, high: 100 }
+const lean_degrees = Range { low: -60, high: 60 }
 
 const ms_per_tick = 1000 / units.ticks_per_second
 
@@ -22,7 +26,12 @@ data JetId { pump: Size, jet: Size }
 // What a name stands for.
 type Part = junction(pump: Size, junction: Size) | jets(List<JetId>)
 
-type Reader { basin: Size? = none, pumps: List<Pump> = [], parts: Map<Text, Part> = Map() }
+type Reader {
+  tempo: Tempo? = none,
+  basin: Size? = none,
+  pumps: List<Pump> = [],
+  parts: Map<Text, Part> = Map(),
+}
 
 pub fn parse(text: Str) -> Show {
   var reader = Reader {}
@@ -35,19 +44,46 @@ pub fn parse(text: Str) -> Show {
 
   line = max(lines.size, 1)
   basin = reader.basin else fail Mistake { line, message: "the show has no basin" }
-  result = Show { basin, pumps: reader.pumps }
-  if result.jet_count() == 0 { fail Mistake { line, message: "the show has no jets" } }
+  tempo = reader.tempo else fail Mistake { line, message: "the show has no tempo" }
+  var result = Show { tempo, basin, pumps: reader.pumps }
+  if result.cue_count() == 0 { fail Mistake { line, message: "the show has no cues" } }
+  for edit pump in result.pumps {
+    for edit jet in pump.jets { put_cues_in_order(edit jet) }
+  }
+
   result
+}
+
+fn put_cues_in_order(edit jet: Jet) {
+  jet.cues.sort_by_int(cue => cue.at)
+  for i in 1..jet.cues.size {
+    next = jet.cues[i]
+    edit cue = jet.cues[i - 1]
+    if cue.at == next.at {
+      message = "{jet.name} already has a cue at that moment, on line {min(cue.line, next.line)}"
+      fail Mistake { line: max(cue.line, next.line), message }
+    }
+
+    cue.until = min(cue.until, next.at)
+  }
 }
 
 fn Reader.read(edit self, edit line: Statement) {
   match line.kind[..] {
+    "tempo" => @read_tempo(line)
     "basin" => @read_basin(line)
     "pump" => @read_pump(edit line)
     "pipe" => @read_pipe(edit line)
     "jet" => @read_jet(edit line)
-    else => fail line.mistake("'{line.kind}' isn't basin, pump, pipe or jet")
+    "group" => @read_group(edit line)
+    "cue" => @read_cue(edit line)
+    else => fail line.mistake("'{line.kind}' isn't tempo, basin, pump, pipe, jet, group or cue")
   }
+}
+
+fn Reader.read_tempo(edit self, line: Statement) {
+  if @tempo is not none { fail line.mistake("there's already a tempo") }
+  @tempo = line.number("tempo", line.subject, beats_per_minute)
 }
 
 fn Reader.read_basin(edit self, line: Statement) {
@@ -89,6 +125,57 @@ fn Reader.read_jet(edit self, edit line: Statement) {
     swivel_step: swivel * units.degree / (1000 * units.ticks_per_second),
     light: parse_light(line, light),
   })
+}
+
+fn Reader.read_group(edit self, edit line: Statement) {
+  names = line.take_text("jets")
+  jets = @find_jets(line, names)
+  @define(line, :jets(jets))
+}
+
+fn Reader.read_cue(edit self, edit line: Statement) {
+  tempo = @tempo else fail line.mistake("the tempo has to come before the first cue")
+  jets = @find_jets(line, line.subject)
+  starts = line.take_text("at")
+  hold = line.take_number("hold", beats, "0")
+  stagger = line.take_number("stagger", beats, "0")
+  heights = line.take_each("height", jets.size, none)
+  leans = line.take_each("lean", jets.size, "0")
+  sweeps = if line.has("sweep") { line.take_each("sweep", jets.size, none) } else { copy leans }
+  lights: List<Text> = if line.has("light") { line.take_each("light", jets.size, none) } else { [] }
+
+  for i, id in jets {
+    edit jet = @pumps[id.pump].jets[id.jet]
+    height = line.number("height", heights[i], height_meters) * (units.meter / 1000)
+    lean = line.number("lean", leans[i], lean_degrees) * units.degree / 1000
+    last_lean = line.number("sweep", sweeps[i], lean_degrees) * units.degree / 1000
+    light = if lights.get(i) is some(name) { parse_light(line, name) } else { jet.light }
+    for start in starts.split(',') {
+      beat = line.number("at", start, beats) + i * stagger
+      if beat + hold > beats.high.units { fail line.mistake("the cue goes on past beat 100000") }
+      at = show.tick_of(beat, tempo)
+      until = show.tick_of(beat + hold, tempo)
+      jet.cues.push(Cue { line: line.line, beat, at, until, height, lean, last_lean, light })
+    }
+  }
+}
+
+// Looks up a list of jets and groups that's separated by commas.
+fn Reader.find_jets(self, line: Statement, names: Str) -> List<JetId> {
+  var found = Set<JetId>()
+  for name in names.split(',') {
+    some(:jets(jets)) = @parts.get(name)
+      else fail line.mistake("there's no jet or group named '{name}' above this line")
+    for id in jets {
+      if found.has(id) {
+        fail line.mistake("{@pumps[id.pump].jets[id.jet].name} is listed twice")
+      }
+
+      found.add(id)
+    }
+  }
+
+  found.keys()
 }
 
 // A source has to be defined above what it feeds, so the pipes can't form a loop.

@@ -50,6 +50,20 @@ pub fn Statement.take_number(edit self, key: Str, range: Range, default: Str? = 
   @number(key, text, range)
 }
 
+// Returns a value for each of `count` jets. The line gives either one for all, or one for each.
+pub fn Statement.take_each(edit self, key: Str, count: Size, default: Str?) -> List<Text> {
+  claim if succeeds { result.size == count }
+
+  text = @take_text(key, default)
+  values = text.split(',').map(value => copy value)
+  if values.size == count { return values }
+  [value] =
+    values else fail @mistake("{key} has {values.size} values for {count.with_noun("jet", "jets")}")
+  List.filled(count, value)
+}
+
+pub fn Statement.has(self, key: Str) -> Bool { @settings.has(key) }
+
 // Reads `text` in thousandths. `name` is what a mistake calls it.
 pub fn Statement.number(self, name: Str, text: Str, range: Range) -> Int {
   claim if succeeds { range.low.units <= result <= range.high.units }
