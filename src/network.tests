@@ -1,0 +1,73 @@
+import math { pi }
+import ./samples
+
+fn heights(pump: Pump, openings: [Opening]) -> List<Int> {
+  var network = Network(pump)
+  network.solve(openings)
+  List.filled_by(openings.size, jet => units.peak_height(network.speed_of(jet, openings[jet])))
+}
+
+test "opening one jet makes its neighbors droop, and most of all those on its own branch" {
+  pump = samples.trio_with("cue star at=0 height=1").pumps[0]
+  alone = heights(pump, [0, fully_open, 0])[1]
+  with_cousin = heights(pump, [fully_open, fully_open, 0])[1]
+  with_sibling = heights(pump, [0, fully_open, fully_open])[1]
+  expect pump.head > alone and alone > with_cousin and with_cousin > with_sibling
+}
+
+type Choice = Int where 0 <= it < 8
+data AnyPipe { from: Choice, meters: Int where 1 <= it <= 100, mm: Int where 20 <= it <= 300 }
+data AnyJet { from: Choice, mm: Int where 4 <= it <= 60, opening: Opening }
+
+// This checks the answer against the textbook's equations in floats and SI units, from the flows
+// that came out. It shares nothing with the way that the solver combines areas.
+test "the heads obey the pump's curve and the Darcy-Weisbach equation" (
+  pipes: List<AnyPipe>,
+  first_jet: AnyJet,
+  more_jets: List<AnyJet>,
+) {
+  jets = [first_jet] + more_jets
+  var text = "tempo 60\nbasin 9\npump p0 head=30 flow=50\n"
+  for i, pipe in pipes {
+    text += "pipe p{i + 1} from=p{pipe.from % (i + 1)} length={pipe.meters} bore={pipe.mm}\n"
+  }
+
+  for i, jet in jets {
+    text += "jet j{i} from=p{jet.from % (pipes.size + 1)} x=0 nozzle={jet.mm}\n"
+  }
+
+  var network = Network(samples.parse("{text}cue j0 at=0 height=1").pumps[0])
+  network.solve(jets.map(jet => jet.opening))
+
+  var flows = List.filled(pipes.size + 1, 0.0)
+  for i, jet in jets {
+    speed = F64(network.pressure_at(i)) / 1e4 * F64(jet.opening) / 1e4
+    flows[jet.from % (pipes.size + 1)] += speed * pi * (F64(jet.mm) / 2000.0).powi(2)
+  }
+
+  for i, pipe in reverse pipes { flows[pipe.from % (i + 1)] += flows[i + 1] }
+  var heads: List<F64> = [30.0 * (1.0 - (flows[0] / 0.05).powi(2))]
+  for i, pipe in pipes {
+    bore = F64(pipe.mm) / 1000.0
+    speed = flows[i + 1] / (pi * bore * bore / 4.0)
+    loss = (0.5 + 0.02 * F64(pipe.meters) / bore) * speed * speed / 19.62
+    heads.push(heads[pipe.from % (i + 1)] - loss)
+  }
+
+  for junction, head in heads {
+    expect (F64(units.peak_height(network.pressures[junction])) / 1e6 - head).abs() < 0.03
+  }
+}
+
+test "the most lopsided layouts stay in range" {
+  pump = samples.parse("""
+    tempo 60
+    basin 1
+    pump p head={each("0.1", "100")} flow={each("0.1", "10000")}
+    pipe q from=p length={each("0.1", "1000")} bore={each("5", "1000")}
+    jet a from=q x=0 nozzle={each("2", "200")}
+    jet b from=p x=0 nozzle=200
+    cue a at=0 height=1
+    """).pumps[0]
+  expect heights(pump, [fully_open, fully_open]).all(height => 0 <= height <= pump.head)
+}
