@@ -1,0 +1,52 @@
+// The commands for one motor: a valve or a swivel. Nothing else can add a command, so this is the
+// one place that keeps a motor within its speed.
+import ./show { Step }
+
+pub data Command { tick: Int, value: Int }
+
+// A motor starts at 0, and stays where its last command left it.
+pub type Track { pub readonly step: Step, pub readonly commands: List<Command> }
+  // There's at most one command in a tick, and none moves the motor by more than a step.
+  claim if @commands.size > 0 { @commands[0].value.abs() <= @step }
+  claim every i in 1..@commands.size {
+    @commands[i - 1].tick < @commands[i].tick
+      and (@commands[i].value - @commands[i - 1].value).abs() <= @step
+  }
+
+pub fn Track.new(step: Step) -> Track {
+  claim result.step == step and result.commands.is_empty()
+
+  Track { step, commands: [] }
+}
+
+pub fn Track.value(self) -> Int { @commands.last()?.value else 0 }
+
+// Moves as near to the target as one step allows.
+pub fn Track.move_toward(edit self, tick: Int, target: Int) {
+  require if @commands.last() is some(last) { last.tick < tick }
+  claim @step == old @step
+  claim if (target - old @value()).abs() <= @step {
+    @value() == target
+  } else {
+    (target - @value()).abs() == (target - old @value()).abs() - @step
+  }
+
+  now = @value()
+  value = target.clamp(now - @step, now + @step)
+  if value != now { @commands.push(Command { tick, value }) }
+}
+
+// A place in a track that's being played.
+pub type Playhead { next: Size = 0, value: Int = 0 }
+
+pub fn Playhead.new() -> Playhead { Playhead {} }
+
+// Obeys the commands up to and including a tick, and returns where that leaves the motor.
+pub fn Playhead.play_to(edit self, track: Track, tick: Int) -> Int {
+  while track.commands.get(@next) is some(command) and command.tick <= tick {
+    @value = command.value
+    @next += 1
+  }
+
+  @value
+}
