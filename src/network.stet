@@ -60,9 +60,9 @@ pub fn Network.solve(edit self, openings: [Opening]) {
   claim never allocates
 
   @scratch.fill(0)
-  for jet, nozzle in @nozzles {
-    @scratch[nozzle.from] += nozzle.area * openings[jet] / fully_open
-  }
+  for jet, nozzle in @nozzles { @scratch[nozzle.from] += nozzle.area * openings[jet] }
+
+  for edit load in @scratch { load = (load + fully_open / 2) / fully_open }
 
   for junction in reverse 0..@segments.size {
     segment = @segments[junction]
@@ -74,7 +74,7 @@ pub fn Network.solve(edit self, openings: [Opening]) {
 
   for junction, segment in @segments {
     before = if junction == 0 { @source } else { @pressures[segment.from] }
-    @pressures[junction] = before * @scratch[junction] / one
+    @pressures[junction] = (before * @scratch[junction] + one / 2) / one
   }
 }
 

@@ -54,8 +54,12 @@ test "the heads obey the pump's curve and the Darcy-Weisbach equation" (
     heads.push(heads[pipe.from % (i + 1)] - loss)
   }
 
+  // Pressures are whole numbers. Being one off changes a flow by 1 / pressure, and the head that's
+  // lost by twice that, which only counts where the jets have all but drained a pipe.
+  lowest = network.pressures.min() else panic("the pump is a junction")
+  tolerance = 0.01 + 2.0 * 30.0 / F64(lowest)
   for junction, head in heads {
-    expect (F64(units.peak_height(network.pressures[junction])) / 1e6 - head).abs() < 0.03
+    expect (F64(units.peak_height(network.pressures[junction])) / 1e6 - head).abs() < tolerance
   }
 }
 
@@ -70,4 +74,24 @@ test "the most lopsided layouts stay in range" {
     cue a at=0 height=1
     """).pumps[0]
   expect heights(pump, [fully_open, fully_open]).all(height => 0 <= height <= pump.head)
+}
+
+test "a badly overloaded pump still gives its free flow" {
+  var text = "tempo 60\nbasin 9\npump p head=30 flow=50\n"
+  for i in 0..110 { text += "jet j{i} from=p x=0 nozzle=55\n" }
+  var network = Network(samples.parse("{text}cue j0 at=0 height=1").pumps[0])
+  network.solve(List.filled(110, fully_open))
+
+  // 50 L/s through 0.2613 m² is 0.19132 m/s, and the head of 2 mm takes 0.003% off that.
+  expect network.pressure_at(0) == 1913
+}
+
+test "many valves that are barely open draw as much as one of the same area" {
+  var text = "tempo 60\nbasin 9\npump p head=30 flow=50\npipe q from=p length=98 bore=20\n"
+  for i in 0..40 { text += "jet j{i} from=q x=0 nozzle=26\n" }
+  pump = samples.parse("{text}cue j0 at=0 height=1").pumps[0]
+  var many = Network(pump), single = Network(pump)
+  many.solve(List.filled(40, 9))
+  single.solve(List.filled_by(40, jet => if jet == 0 { 360 } else { 0 }))
+  expect many.pressure_at(0) == single.pressure_at(0)
 }
