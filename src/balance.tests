@@ -1,0 +1,52 @@
+import ./samples
+
+// Returns the heights of the trio's star, left and right, with valves that can go anywhere.
+fn settled(centimeters: [Int; 3]) -> List<Int> {
+  var balance = Balance(samples.trio_with("cue star at=0 height=1").pumps[0])
+  asks = centimeters.map(cm => Ask {
+    speed: units.speed_to_reach(cm * 10_000),
+    low: 0,
+    high: fully_open,
+  })
+
+  balance.settle(asks)
+  List.filled_by(3, jet => (units.peak_height(balance.speed_of(jet)) + 5000) / 10_000)
+}
+
+test "with pressure to spare, every jet gets its height whatever its neighbors do" {
+  expect settled([400, 0, 0]) == [400, 0, 0]
+  expect settled([400, 300, 200]) == [400, 300, 200]
+}
+
+test "background jets are lowered in proportion" {
+  [star, left, right] = settled([800, 600, 300]) else panic("there are three jets")
+  expect star == 800 and 0 < left < 600 and (left - 2 * right).abs() <= 2
+}
+
+test "the background is shut off before a featured jet is lowered at all" {
+  [star, left, right] = settled([1100, 100, 100]) else panic("there are three jets")
+  expect 800 < star < 1100 and left == 0 and right == 0
+}
+
+test "a background jet that asks for too much doesn't drag down a modest one" {
+  [star, left, right] = settled([200, 10_000, 100]) else panic("there are three jets")
+  expect star == 200 and left > 200 and right == 100
+}
+
+type Centimeters = Int where 0 <= it <= 1400
+
+test "the background never costs the featured jet its height" (
+  star: Centimeters,
+  left: Centimeters,
+  right: Centimeters,
+) {
+  expect (settled([star, left, right])[0] - settled([star, 0, 0])[0]).abs() <= 1
+}
+
+test "a valve that's on its way somewhere keeps its opening, and its neighbors make up for it" {
+  var balance = Balance(samples.trio_with("cue star at=0 height=1").pumps[0])
+  holding = Ask { speed: 60_000, low: 0, high: fully_open }
+  balance.settle([holding, Ask { speed: 0, low: 7000, high: 9000 }, holding])
+  expect balance.openings[1] == 7000
+  expect (balance.speed_of(0) - 60_000).abs() < 20 and (balance.speed_of(2) - 60_000).abs() < 20
+}
