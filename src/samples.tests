@@ -6,7 +6,7 @@ pub fn parse(text: Str) -> Show {
   show_file.parse(text) catch mistake { panic("line {mistake.line}: {mistake.message}") }
 }
 
-// Three jets that share a trunk. The pump can lift any one of them to 8 m, but not all three.
+// Three jets that share a trunk. The pump can lift any two of them to 8 m, but not all three.
 pub const trio = """
   tempo 60
   basin 1000

@@ -1,0 +1,60 @@
+import ./samples
+
+fn trio_plan(cues: Str) -> List<JetPlan> { plan(samples.trio_with(cues)).pumps[0] }
+
+fn outcome(jet: JetPlan, cue: Int) -> Outcome { jet.outcomes[cue] else panic("the cue is played") }
+
+fn centimeters(height: Int) -> Int { (height + 5000) / 10_000 }
+
+test "a valve is told early by the flight, the delay and its own travel" {
+  star = trio_plan("cue star at=5 height=4.905")[0]
+  expect outcome(star, 0).on_beat.peaks_at == 500
+  expect centimeters(outcome(star, 0).on_beat.height) is 490 | 491
+
+  // The water leaves at tick 400, the delay is 20 ticks, and the valve arrives a tick early.
+  widest = star.valve.commands.max_by(command => command.value) else panic("it opens")
+  expect widest.tick == 379
+  expect star.valve.commands[0].tick == 380 - widest.value.ceil_div(333)
+  expect star.valve.value() == 0
+}
+
+test "a held jet doesn't droop while its neighbors pulse" {
+  left = trio_plan("cue left at=1 hold=8 height=3\ncue star,right at=3,5,7 height=4")[1]
+  expect centimeters(outcome(left, 0).worst.height) == 300
+}
+
+test "a lowered jet leaves later, so that it still peaks on the beat" {
+  jets = trio_plan("cue star at=1 hold=8 height=10\ncue left at=5 height=8")
+
+  // By hand, 10 m of head is left at 4.05 L/s. The star takes 2.82, and the rest lifts 1.93 m.
+  throw = outcome(jets[1], 0).on_beat
+  expect centimeters(throw.height) is 191..=195 and throw.peaks_at == 500
+  expect throw.obstacle == :featured_jets
+
+  // Nothing that it threw peaked higher, ahead of the beat.
+  widest = jets[1].valve.commands.max_by(command => command.value) else panic("it opens")
+  expect (widest.tick + 10 + units.ticks_to_peak(units.speed_to_reach(throw.height)) - 500).abs()
+    <= 2
+}
+
+test "background valves begin to close before a featured jet needs the pressure" {
+  jets = trio_plan("cue left,right at=1 hold=8 height=4\ncue star at=5 hold=1 height=9")
+  expect centimeters(outcome(jets[0], 0).worst.height) == 900
+  expect centimeters(outcome(jets[1], 0).on_beat.height) == 400
+
+  // By hand, 9 m of head is left at 4.97 L/s. The star takes 2.67, and half the rest lifts 1.66 m.
+  expect centimeters(outcome(jets[1], 0).worst.height) is 164..=168
+}
+
+test "a nozzle is turned by the time its water leaves, and sweeps through the hold" {
+  star = trio_plan("cue star at=5 hold=2 height=4.905 lean=-18 sweep=20")[0]
+  expect star.swivel.commands[0].tick == 380
+  expect star.swivel.commands[19] == track.Command { tick: 399, value: -1800 }
+  expect star.swivel.commands.last() == track.Command { tick: 600, value: 2000 }
+  expect centimeters(outcome(star, 0).worst.height) is 490 | 491
+}
+
+test "a pump with no cues stays shut" {
+  show = samples.trio_with("cue star at=1 height=1\npump spare head=5 flow=1")
+  expect plan(show).pumps[1].is_empty() and plan(show).pumps[0][1].valve.commands.is_empty()
+}
