@@ -37,7 +37,7 @@ pub fn Track.move_toward(edit self, tick: Int, target: Int) {
 }
 
 // A place in a track that's being played.
-pub type Playhead { next: Size = 0, value: Int = 0 }
+pub type Playhead { next: Size = 0, pub readonly value: Int = 0 }
 
 pub fn Playhead.new() -> Playhead { Playhead {} }
 
