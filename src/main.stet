@@ -2,9 +2,13 @@
 import cli
 import io
 import system
+import ./planner
+import ./report
 import ./show_file
+import ./stage
+import ./units
 
-// Reads a musical fountain's show.
+// Plans a musical fountain's show, and prints the heights that it would miss.
 data Options { show: cli.File }
 
 Options is cli.Cli { show as "SHOW" }
@@ -21,14 +25,18 @@ fn run(options: Options) {
     fail Failure { exit_code: bad_input, message: "{e}" }
   }
 
+  name = options.show.text()
   show = show_file.parse(text) catch mistake {
-    message = "{options.show.text()}:{mistake.line}: {mistake.message}"
+    fail Failure { exit_code: bad_show, message: "{name}:{mistake.line}: {mistake.message}" }
+  }
+
+  plan = planner.plan(show)
+  summary = stage.perform(show, plan) catch dry {
+    message = "{name}: the basin runs dry at {units.hundredths(dry.tick)} s"
     fail Failure { exit_code: bad_show, message }
   }
 
-  io.with_stdout(
-    add => add("{show.jet_count().with_noun("jet", "jets")}, {show.cue_count()} cues\n")
-  ) catch e {
+  io.with_stdout(add => add(report.text(show, plan, summary))) catch e {
     fail Failure { exit_code: lost_output, message: "{e}" }
   }
 }

@@ -143,3 +143,19 @@ fn Circuit.spray(self, edit water: Water, tick: Int) {
     })
   }
 }
+
+// What a whole performance came to. `end` is the first tick at which all is still.
+pub data Summary { start: Int, end: Int, in_pipes: Int, most_in_air: Int }
+
+pub fn perform(show: Show, plan: Plan) -> Summary {
+  var stage = Stage(show, plan)
+  start = stage.tick
+  at_rest = stage.water.basin
+  var lowest = at_rest
+  while not stage.is_over() {
+    stage.step(show, plan)
+    lowest = min(lowest, stage.water.basin)
+  }
+
+  Summary { start, end: stage.tick, in_pipes: show.basin - at_rest, most_in_air: at_rest - lowest }
+}

@@ -1,0 +1,43 @@
+// These tests run the real main on a simulated machine.
+import server/scenarios { CommandResult, run_command, write_file }
+
+const trio: Str = embed "../shows/trio.show"
+
+fn with_tool(scene: fn()) {
+  scenarios.run(main, autostart: false, files: [("trio.show", trio)], scene)
+}
+
+const trio_report = """
+  3 jets, 5 cues, from -1.21 s to 7.59 s.
+  Of 500 L, the pipes hold 16 L and the air up to 9 L.
+  2 heights are missed:
+  beat  line  jet     asked     got  why
+     0    14  left   4.00 m  1.61 m  gave way to featured jets, 5.22 s into the hold
+     0    14  right  4.00 m  1.61 m  gave way to featured jets, 5.22 s into the hold
+
+  """
+
+test "it prints the missed heights" with scenarios {
+  with_tool(() => {
+    expect run_command("trio.show") == CommandResult { stdout: trio_report }
+  })
+}
+
+test "a show that can't be read or performed is refused" with scenarios {
+  with_tool(() => {
+    write_file("typo.show", "tempo 90\nbasin much")
+    expect run_command("typo.show") == CommandResult {
+      exit_code: 1,
+      stderr: "fountain: typo.show:2: basin has to be a number with at most 3 decimals, and not 'much'\n",
+    }
+
+    write_file("puddle.show", trio.replace("basin 500", "basin 10"))
+    expect run_command("puddle.show") == CommandResult {
+      exit_code: 1,
+      stderr: "fountain: puddle.show: the basin runs dry at -1.21 s\n",
+    }
+
+    expect run_command("x")
+      == CommandResult { exit_code: 2, stderr: "fountain: \"x\": no such file or folder\n" }
+  })
+}

@@ -1,0 +1,50 @@
+import ./samples
+
+// Returns the rows of the table, with single spaces between their words.
+fn missed(cues: Str) -> List<Text> {
+  show = samples.trio_with(cues)
+  plan = planner.plan(show)
+  report = text(show, plan, stage.perform(show, plan))
+  lines = report.lines()
+  if lines[2] == "No heights are missed." { return [] }
+  lines[4..].map(line => line.words().list().join(" "))
+}
+
+test "a show that the pump can manage misses nothing" {
+  expect missed("cue star,left,right at=0,2,4 hold=1 height=5").is_empty()
+}
+
+test "a height beyond the pump is missed for lack of pressure" {
+  expect missed("cue star at=1.5 height=20") == ["1.5 9 star 20.00 m 10.94 m not enough pressure"]
+}
+
+test "a background jet says that it gave way" {
+  expect missed("cue star at=1 hold=8 height=10\ncue left at=5 height=8")
+    == ["5 10 left 8.00 m 1.93 m gave way to featured jets"]
+}
+
+test "a slow valve can't drop from one height to another in time" {
+  [row] = missed(
+    "jet slow from=main x=0 nozzle=9 travel=8\ncue slow at=0 height=8\ncue slow at=1 height=1"
+  ) else panic("only the second is missed")
+  expect row.starts_with("1 11 slow 1.00 m 4.") and row.contains("valve too slow")
+}
+
+test "a short cue just ahead of a tall one is crowded out" {
+  expect missed("cue star at=5 height=0.5\ncue star at=5.2 hold=2 height=8")
+    == ["5 9 star 0.50 m - the jet is busy with another cue"]
+}
+
+test "a miss is anything over 2%, 5 cm or 30 ms" {
+  cue = samples.trio_with("cue star at=1 height=5").pumps[0].jets[0].cues[0]
+  short = Cue { ..cue, height: units.meter }
+  expect not is_missed(cue, 4_900_000, 103) and not is_missed(cue, 5_100_000, 100)
+  expect is_missed(cue, 4_899_999, 100) and is_missed(cue, 5_100_001, 100)
+  expect is_missed(cue, 5_000_000, 104)
+  expect not is_missed(short, 950_000, 100) and is_missed(short, 949_999, 100)
+}
+
+fn is_missed(cue: Cue, height: Int, peaks_at: Int) -> Bool {
+  throw = Throw { height, peaks_at, obstacle: :slow_valve }
+  miss_of(cue, Outcome { on_beat: throw, worst: throw }) is not none
+}
