@@ -40,29 +40,52 @@ pub fn Balance.new(pump: Pump) -> Balance {
   }
 }
 
+// Finds the openings that the jets should have. A background valve may be left below its `low`.
 pub fn Balance.settle(edit self, asks: [Ask]) {
   require asks.size == @openings.size
   claim never allocates
 
   for _ in 0..max_rounds {
-    share = @background_share(asks)
-    var largest_change = 0
-    for jet, ask in asks {
-      pressure = @network.pressure_at(jet)
-      @allowed[jet] = if @is_featured[jet] or share == whole {
-        fully_open
-      } else {
-        opening_for(@demands[jet] * share / whole, pressure)
-      }
-
-      opening = min(opening_for(ask.speed, pressure).clamp(ask.low, ask.high), @allowed[jet])
-      largest_change = max(largest_change, (opening - @openings[jet]).abs())
-      @openings[jet] = opening
-    }
-
-    if largest_change > 0 { @network.solve(@openings) }
-    if largest_change <= 1 { return }
+    @allow(@background_share(asks))
+    if @adjust(asks, keeps_to_low: false) { return }
   }
+}
+
+// Call this after `settle`. If a background valve can't close as far as it should have, this leaves
+// it where it can get to, and has the other valves make up for it.
+pub fn Balance.keep_within_reach(edit self, asks: [Ask]) {
+  require asks.size == @openings.size
+  claim never allocates
+
+  if every jet in 0..asks.size { @openings[jet] >= asks[jet].low } { return }
+  for _ in 0..max_rounds {
+    if @adjust(asks, keeps_to_low: true) { return }
+  }
+}
+
+fn Balance.allow(edit self, share: Share) {
+  for jet, edit allowed in @allowed {
+    allowed = if @is_featured[jet] or share == whole {
+      fully_open
+    } else {
+      opening_for(@demands[jet] * share / whole, @network.pressure_at(jet))
+    }
+  }
+}
+
+// Gives each valve the opening that suits the present pressure, and returns true if they've
+// settled.
+fn Balance.adjust(edit self, asks: [Ask], keeps_to_low: Bool) -> Bool {
+  var largest_change = 0
+  for jet, ask in asks {
+    wanted = opening_for(ask.speed, @network.pressure_at(jet)).clamp(ask.low, ask.high)
+    opening = min(wanted, if keeps_to_low { max(@allowed[jet], ask.low) } else { @allowed[jet] })
+    largest_change = max(largest_change, (opening - @openings[jet]).abs())
+    @openings[jet] = opening
+  }
+
+  if largest_change > 0 { @network.solve(@openings) }
+  largest_change <= 1
 }
 
 // Replaces the openings with the ones that the valves really have.

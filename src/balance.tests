@@ -50,3 +50,21 @@ test "a valve that's on its way somewhere keeps its opening, and its neighbors m
   expect balance.openings[1] == 7000
   expect (balance.speed_of(0) - 60_000).abs() < 20 and (balance.speed_of(2) - 60_000).abs() < 20
 }
+
+test "a featured valve makes up for a background one that can't close in time" {
+  var balance = Balance(
+    samples.parse("""
+      {samples.trio}
+      jet modest from=main x=1 nozzle=8 featured
+      cue star at=0 height=1
+      """).pumps[0]
+  )
+  stuck = Ask { speed: 0, low: 9000, high: 9000 }
+  anywhere = Ask { speed: 0, low: 0, high: fully_open }
+  asks = [Ask { ..anywhere, speed: 150_000 }, stuck, stuck, Ask { ..anywhere, speed: 60_000 }]
+  balance.settle(asks)
+  expect balance.openings[1] == 0
+  balance.keep_within_reach(asks)
+  expect balance.openings[1] == 9000 and balance.allowed[1] == 0
+  expect (balance.speed_of(3) - 60_000).abs() < 20
+}

@@ -9,7 +9,7 @@ import ./show { Pump, Show }
 import ./track { Track }
 import ./units { Opening }
 
-const max_rehearsals = 8
+const max_rehearsals = 16
 
 // A ceiling is never raised again, so none is kept from these first rehearsals, whose timing is
 // off.
@@ -66,7 +66,11 @@ fn rehearse(pump: Pump, edit schedules: [Schedule]) -> List<Pilot> {
       asks[jet] = ask
     }
 
-    if has_changed { real.settle(asks) }
+    if has_changed {
+      real.settle(asks)
+      real.keep_within_reach(asks)
+    }
+
     for jet, edit pilot in pilots {
       pilot.move_valve(jets[jet], tick, real.openings[jet], real.allowed[jet])
       openings[jet] = pilot.valve.value()

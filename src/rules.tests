@@ -1,0 +1,109 @@
+// The rules in NOTES.md, tried on whole generated shows. These look only at the droplets that a
+// performance throws, and not at what the planner believes.
+import ./planner { Plan }
+import ./report
+import ./samples
+import ./show { Cue, Show }
+import ./stage { Stage }
+import ./units
+import ./water { Droplet }
+
+table Travel | seconds: Str {
+  instant    | "0.01"
+  quick      | "0.1"
+  usual      | "0.3"
+  slow       | "1.5"
+}
+
+data AnyJet {
+  source: Int where 0 <= it <= 2,
+  mm: Int where 8 <= it <= 24,
+  travel: Travel,
+  delay_ticks: Int where 0 <= it <= 30,
+}
+
+data AnyCue {
+  jet: Int where 0 <= it <= 4,
+  quarter: Int where 0 <= it <= 24,
+  hold: Int where 0 <= it <= 12,
+  decimeters: Int where 1 <= it <= 130,
+  lean: Int where -40 <= it <= 40,
+}
+
+type AnyCues = List<AnyCue> where it.size <= 12
+
+// The first two jets are featured.
+fn show_of(jets: [AnyJet; 5], cues: [AnyCue]) -> Show {
+  var text = """
+    tempo 240
+    basin 1000
+    pump p0 head=12 flow=14
+    pipe p1 from=p0 length=6 bore=50
+    pipe p2 from=p1 length=4 bore=32
+
+    """
+  for i, jet in jets {
+    text += "jet j{i} from=p{jet.source} x={i} nozzle={jet.mm} travel={jet.travel.seconds}"
+    text += " delay={units.hundredths(jet.delay_ticks)} {if i < 2 { "featured" } else { "" }}\n"
+  }
+
+  var taken = Set<(Int, Int)>()
+  for cue in cues {
+    if taken.has((cue.jet, cue.quarter)) { continue }
+    taken.add((cue.jet, cue.quarter))
+    text += "cue j{cue.jet} at={cue.quarter} hold={cue.hold} height={cue.decimeters}e-1 lean={cue.lean}\n"
+  }
+
+  samples.parse(text)
+}
+
+// Returns the droplets that a performance throws, apart from some that rise less than 5 cm.
+fn droplets_of(show: Show, plan: Plan) -> List<Droplet> {
+  var stage = Stage(show, plan) catch _ { panic("the basin is large") }
+  var thrown = List<Droplet>()
+  full = stage.water.basin
+  while not stage.is_over() {
+    tick = stage.tick
+    stage.step(show, plan) catch _ { panic("the basin is large") }
+    if tick % 20 == 0 {
+      thrown.extend(stage.water.in_flight().filter(d => d.launched > tick - 20))
+    }
+  }
+
+  expect stage.water.basin == full
+  thrown
+}
+
+// Whether a jet threw water that peaked within 35 ms of the beat, at a height that's acceptable.
+fn peaks(droplets: [Droplet], jet: Int, cue: Cue, is_acceptable: fn(F64) -> Bool) -> Bool {
+  droplets.any(droplet => {
+    speed = F64(droplet.upward) / 1e4
+    seconds_off = F64(droplet.launched - cue.at) / 100.0 + speed / 9.81
+    droplet.jet == jet and seconds_off.abs() <= 0.0351 and is_acceptable(speed * speed / 19.62)
+  })
+}
+
+test "water peaks on the beat at its height, or the report says that it doesn't" (
+  jets: [AnyJet; 5],
+  first: AnyCue,
+  more: AnyCues,
+) {
+  show = show_of(jets, [first] + more)
+  plan = planner.plan(show)
+  droplets = droplets_of(show, plan)
+  for j, jet in show.pumps[0].jets {
+    for c, cue in jet.cues {
+      if report.miss_of(cue, plan.pumps[0][j].outcomes[c]) is some(:on_beat(_) | :crowded_out) {
+        continue
+      }
+
+      asked = F64(cue.height) / 1e6
+      expect peaks(
+        droplets,
+        j,
+        cue,
+        height => (height - asked).abs() <= max(asked * 0.02, 0.05) + 1e-6,
+      )
+    }
+  }
+}
