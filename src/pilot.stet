@@ -1,18 +1,10 @@
 // Steers one jet through a rehearsal, a tick at a time, and notes how each of its cues turned out.
 import ./balance { Ask }
+import ./outcome { Obstacle, Outcome, Throw }
 import ./schedule { Ceiling, Schedule, Shot }
 import ./show { Cue, Jet, Step }
 import ./track { Track }
 import ./units { Opening, Speed, fully_open }
-
-// What stood between a jet and its height, if it missed.
-pub type Obstacle = featured_jets | low_pressure | slow_valve
-
-// The water that left in one tick.
-pub data Throw { height: Int, peaks_at: Int, obstacle: Obstacle }
-
-// `worst` is the farthest from the cue's height during its hold.
-pub data Outcome { on_beat: Throw, worst: Throw }
 
 // A shot is `rising` until its water peaks on the beat. That's its first tick, if all goes well.
 type Phase = resting | rising(Shot) | holding(Shot)
@@ -131,6 +123,7 @@ pub fn Pilot.end(edit self, jet: Jet, tick: Int, speed: Speed) -> Size? {
   cue = jet.cues[shot.cue]
   upward = units.upward_part(speed, @swivel.value())
   throw = Throw {
+    launched: tick,
     height: units.peak_height(upward),
     peaks_at: tick + units.ticks_to_peak(upward),
     obstacle: @obstacle(),
@@ -141,11 +134,10 @@ pub fn Pilot.end(edit self, jet: Jet, tick: Int, speed: Speed) -> Size? {
   // Lowered water peaks sooner, so a shot is timed by its peaks and not by the clock.
   is_on_beat = @phase is :rising(_) and throw.peaks_at >= cue.at
   if is_on_beat {
-    @outcomes[shot.cue] = Outcome { on_beat: throw, worst: throw }
+    @outcomes[shot.cue] = Outcome { on_beat: throw, lowest: throw, highest: throw }
     @phase = :holding(shot)
   } else if edit @outcomes[shot.cue] is some(outcome) {
-    is_worse = (throw.height - cue.height).abs() > (outcome.worst.height - cue.height).abs()
-    if is_worse { outcome.worst = throw }
+    outcome.add(throw)
   }
 
   if throw.peaks_at >= cue.until { @phase = :resting }

@@ -2,14 +2,14 @@ import ./samples
 
 fn trio_plan(cues: Str) -> List<JetPlan> { plan(samples.trio_with(cues)).pumps[0] }
 
-fn outcome(jet: JetPlan, cue: Int) -> Outcome { jet.outcomes[cue] else panic("the cue is played") }
+fn played(jet: JetPlan, cue: Int) -> Outcome { jet.outcomes[cue] else panic("the cue is played") }
 
 fn centimeters(height: Int) -> Int { (height + 5000) / 10_000 }
 
 test "a valve is told early by the flight, the delay and its own travel" {
   star = trio_plan("cue star at=5 height=4.905")[0]
-  expect outcome(star, 0).on_beat.peaks_at == 500
-  expect centimeters(outcome(star, 0).on_beat.height) is 490 | 491
+  expect played(star, 0).on_beat.peaks_at == 500
+  expect centimeters(played(star, 0).on_beat.height) is 490 | 491
 
   // The water leaves at tick 400, the delay is 20 ticks, and the valve arrives a tick early.
   widest = star.valve.commands.max_by(command => command.value) else panic("it opens")
@@ -20,14 +20,15 @@ test "a valve is told early by the flight, the delay and its own travel" {
 
 test "a held jet doesn't droop while its neighbors pulse" {
   left = trio_plan("cue left at=1 hold=8 height=3\ncue star,right at=3,5,7 height=4")[1]
-  expect centimeters(outcome(left, 0).worst.height) == 300
+  expect centimeters(played(left, 0).lowest.height) == 300
+  expect centimeters(played(left, 0).highest.height) == 300
 }
 
 test "a lowered jet leaves later, so that it still peaks on the beat" {
   jets = trio_plan("cue star at=1 hold=8 height=10\ncue left at=5 height=8")
 
   // By hand, 10 m of head is left at 4.05 L/s. The star takes 2.82, and the rest lifts 1.93 m.
-  throw = outcome(jets[1], 0).on_beat
+  throw = played(jets[1], 0).on_beat
   expect centimeters(throw.height) is 191..=195 and throw.peaks_at == 500
   expect throw.obstacle == :featured_jets
 
@@ -39,11 +40,11 @@ test "a lowered jet leaves later, so that it still peaks on the beat" {
 
 test "background valves begin to close before a featured jet needs the pressure" {
   jets = trio_plan("cue left,right at=1 hold=8 height=4\ncue star at=5 hold=1 height=9")
-  expect centimeters(outcome(jets[0], 0).worst.height) == 900
-  expect centimeters(outcome(jets[1], 0).on_beat.height) == 400
+  expect centimeters(played(jets[0], 0).lowest.height) == 900
+  expect centimeters(played(jets[1], 0).on_beat.height) == 400
 
   // By hand, 9 m of head is left at 4.97 L/s. The star takes 2.67, and half the rest lifts 1.66 m.
-  expect centimeters(outcome(jets[1], 0).worst.height) is 164..=168
+  expect centimeters(played(jets[1], 0).lowest.height) is 164..=168
 }
 
 test "a nozzle is turned by the time its water leaves, and sweeps through the hold" {
@@ -51,10 +52,33 @@ test "a nozzle is turned by the time its water leaves, and sweeps through the ho
   expect star.swivel.commands[0].tick == 380
   expect star.swivel.commands[19] == track.Command { tick: 399, value: -1800 }
   expect star.swivel.commands.last() == track.Command { tick: 600, value: 2000 }
-  expect centimeters(outcome(star, 0).worst.height) is 490 | 491
+  expect centimeters(played(star, 0).lowest.height) is 490 | 491
 }
 
 test "a pump with no cues stays shut" {
   show = samples.trio_with("cue star at=1 height=1\npump spare head=5 flow=1")
   expect plan(show).pumps[1].is_empty() and plan(show).pumps[0][1].valve.commands.is_empty()
+}
+
+// Sharing out each tick's pressure isn't enough here, and by itself leaves j0 at 8.18 m.
+test "the background is shut where it would cost a featured jet indirectly" {
+  jets = plan(samples.parse("""
+    tempo 240
+    basin 1000
+    pump p0 head=12 flow=14
+    pipe p1 from=p0 length=6 bore=50
+    pipe p2 from=p1 length=4 bore=32
+    jet j0 from=p2 x=0 nozzle=9 travel=1.5 featured
+    jet j1 from=p2 x=1 nozzle=17 travel=1.5 featured
+    jet j2 from=p2 x=2 nozzle=11
+    jet j3 from=p0 x=3 nozzle=17
+    cue j0 at=1 hold=8 height=8.6 lean=-15
+    cue j1 at=10 hold=1 height=6.7 lean=14
+    cue j2 at=2 hold=11 height=3.3 lean=33
+    cue j2 at=10 hold=12 height=5.5 lean=-25
+    cue j3 at=12 hold=1 height=3.9 lean=-30
+    cue j2,j3 at=40 height=3
+    """)).pumps[0]
+  expect centimeters(played(jets[0], 0).lowest.height) >= 843
+  expect centimeters(played(jets[3], 1).on_beat.height) == 300
 }

@@ -1,30 +1,11 @@
 // Tells the designer which heights were missed, and why.
 import unicode
-import ./pilot { Obstacle, Outcome, Throw }
+import ./outcome { Miss, Obstacle, is_late, miss_of }
 import ./planner { Plan }
 import ./show { Cue, Show }
 import ./stage { Summary }
 import ./statement { Number }
 import ./units { hundredths }
-
-// Nobody in the audience would see less than this: 2% of a height or 5 cm, and 30 ms.
-const height_parts = 50
-const least_height_error = units.meter / 20
-const late_ticks = 3
-
-pub type Miss = on_beat(Throw) | during_hold(Throw) | crowded_out
-
-pub fn miss_of(cue: Cue, outcome: Outcome?) -> Miss? {
-  played = outcome else return :crowded_out
-  if is_off(cue, played.on_beat) or is_late(cue, played.on_beat) { return :on_beat(played.on_beat) }
-  if is_off(cue, played.worst) { :during_hold(played.worst) } else { none }
-}
-
-fn is_off(cue: Cue, throw: Throw) -> Bool {
-  (throw.height - cue.height).abs() > max(cue.height / height_parts, least_height_error)
-}
-
-fn is_late(cue: Cue, throw: Throw) -> Bool { throw.peaks_at - cue.at > late_ticks }
 
 table reason(obstacle: Obstacle) -> Str {
   :featured_jets => "gave way to featured jets"

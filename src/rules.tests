@@ -1,7 +1,6 @@
-// The rules in NOTES.md, tried on whole generated shows. These look only at the droplets that a
-// performance throws, and not at what the planner believes.
+// The rules in NOTES.md, tried on whole generated shows.
+import ./outcome
 import ./planner { Plan }
-import ./report
 import ./samples
 import ./show { Cue, Show }
 import ./stage { Stage }
@@ -93,7 +92,7 @@ test "water peaks on the beat at its height, or the report says that it doesn't"
   droplets = droplets_of(show, plan)
   for j, jet in show.pumps[0].jets {
     for c, cue in jet.cues {
-      if report.miss_of(cue, plan.pumps[0][j].outcomes[c]) is some(:on_beat(_) | :crowded_out) {
+      if outcome.miss_of(cue, plan.pumps[0][j].outcomes[c]) is some(:on_beat(_) | :crowded_out) {
         continue
       }
 
@@ -104,6 +103,23 @@ test "water peaks on the beat at its height, or the report says that it doesn't"
         cue,
         height => (height - asked).abs() <= max(asked * 0.02, 0.05) + 1e-6,
       )
+    }
+  }
+}
+
+test "the background never makes a featured jet visibly lower" (
+  jets: [AnyJet; 5],
+  first: AnyCue,
+  more: AnyCues,
+) {
+  cues = [AnyCue { ..first, jet: 0 }] + more
+  alone = planner.plan(show_of(jets, cues.filter(cue => cue.jet < 2))).pumps[0]
+  show = show_of(jets, cues)
+  together = planner.plan(show).pumps[0]
+  for j in 0..2 {
+    for c, cue in show.pumps[0].jets[j].cues {
+      best = min(alone[j].outcomes[c]?.lowest.height else 0, cue.height)
+      expect (together[j].outcomes[c]?.lowest.height else 0) >= best - max(cue.height / 50, 50_000)
     }
   }
 }

@@ -1,0 +1,38 @@
+// How a cue turned out, and whether that counts as a miss.
+import ./show { Cue }
+import ./units
+
+// Nobody in the audience would see less than this: 2% of a height or 5 cm, and 30 ms.
+const height_parts = 50
+const least_height_error = units.meter / 20
+const late_ticks = 3
+
+// What stood between a jet and its height, if it missed.
+pub type Obstacle = featured_jets | low_pressure | slow_valve
+
+// The water that left in one tick.
+pub data Throw { launched: Int, height: Int, peaks_at: Int, obstacle: Obstacle }
+
+// The lowest and the highest are from the beat to the end of the hold.
+pub data Outcome { on_beat: Throw, lowest: Throw, highest: Throw }
+
+pub fn Outcome.add(edit self, throw: Throw) {
+  if throw.height < @lowest.height { @lowest = throw }
+  if throw.height > @highest.height { @highest = throw }
+}
+
+pub type Miss = on_beat(Throw) | during_hold(Throw) | crowded_out
+
+// A cue has no outcome if another took the jet from it.
+pub fn miss_of(cue: Cue, outcome: Outcome?) -> Miss? {
+  played = outcome else return :crowded_out
+  if is_off(cue, played.on_beat) or is_late(cue, played.on_beat) { return :on_beat(played.on_beat) }
+  if is_off(cue, played.lowest) { return :during_hold(played.lowest) }
+  if is_off(cue, played.highest) { :during_hold(played.highest) } else { none }
+}
+
+pub fn tolerance(cue: Cue) -> Int { max(cue.height / height_parts, least_height_error) }
+
+fn is_off(cue: Cue, throw: Throw) -> Bool { (throw.height - cue.height).abs() > tolerance(cue) }
+
+pub fn is_late(cue: Cue, throw: Throw) -> Bool { throw.peaks_at - cue.at > late_ticks }
