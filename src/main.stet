@@ -1,4 +1,4 @@
-// fountain SHOW
+// fountain SHOW [--valves FILE]
 import cli
 import io
 import system
@@ -7,9 +7,13 @@ import ./report
 import ./show_file
 import ./stage
 import ./units
+import ./valve_program
 
 // Plans a musical fountain's show, and prints the heights that it would miss.
-data Options { show: cli.File }
+data Options {
+  show: cli.File,
+  valves: cli.File?,  // write the valve program here, as CSV
+}
 
 Options is cli.Cli { show as "SHOW" }
 
@@ -20,7 +24,27 @@ const bad_show: u8 = 1
 const bad_input: u8 = 2
 const lost_output: u8 = 3
 
+// Refuses an output that would replace another of the run's files.
+fn check_distinct(output: cli.File?, other: cli.File?) {
+  (some(first), some(second)) = (output, other) else return
+  is_same = (io.is_same_file(first.path(), second.path())
+      or io.is_within(first.path(), second.path())) catch e {
+    fail Failure { exit_code: bad_input, message: "{e}" }
+  }
+
+  if is_same {
+    fail Failure { exit_code: bad_input, message: "{first.text()} would overwrite {second.text()}" }
+  }
+}
+
+fn save(file: cli.File, fill: fn(fn([u8]) fails io.Error) fails io.Error) {
+  io.save_or_print(file.path(), fill) catch e {
+    fail Failure { exit_code: lost_output, message: "{e}" }
+  }
+}
+
 fn run(options: Options) {
+  check_distinct(options.valves, options.show)
   text = io.read_text(options.show.path()) catch e {
     fail Failure { exit_code: bad_input, message: "{e}" }
   }
@@ -34,6 +58,10 @@ fn run(options: Options) {
   summary = stage.perform(show, plan) catch dry {
     message = "{name}: the basin runs dry at {units.hundredths(dry.tick)} s"
     fail Failure { exit_code: bad_show, message }
+  }
+
+  if options.valves is some(file) {
+    save(file, add => valve_program.write(show, plan, summary.start, add))
   }
 
   io.with_stdout(add => add(report.text(show, plan, summary))) catch e {

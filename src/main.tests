@@ -1,5 +1,5 @@
 // These tests run the real main on a simulated machine.
-import server/scenarios { CommandResult, run_command, write_file }
+import server/scenarios { CommandResult, check_all_or_nothing, read_file, run_command, write_file }
 
 const trio: Str = embed "../shows/trio.show"
 
@@ -39,5 +39,29 @@ test "a show that can't be read or performed is refused" with scenarios {
 
     expect run_command("x")
       == CommandResult { exit_code: 2, stderr: "fountain: \"x\": no such file or folder\n" }
+  })
+}
+
+test "the valve program is saved, but never over the show" with scenarios {
+  with_tool(() => {
+    expect run_command("trio.show --valves v.csv") == CommandResult { stdout: trio_report }
+    expect (read_file("v.csv") else "").starts_with(
+      "seconds,jet,control,value\n-1.21,rose,light,pink\n"
+    )
+    expect run_command("trio.show --valves ./trio.show")
+      == CommandResult { exit_code: 2, stderr: "fountain: ./trio.show would overwrite trio.show\n" }
+    expect read_file("trio.show") == trio
+    expect run_command("trio.show --valves nowhere/v.csv").exit_code == 3
+  })
+}
+
+test "whatever fails, there's never half a valve program" with scenarios {
+  with_tool(() => {
+    write_file("v.csv", "the old program")
+    write_file(
+      "short.show",
+      "tempo 60\nbasin 9\npump p head=2 flow=1\njet j from=p x=0 nozzle=5\ncue j at=0 height=1",
+    )
+    check_all_or_nothing("short.show --valves v.csv")
   })
 }

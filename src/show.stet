@@ -49,6 +49,16 @@ pub type Step = Int where it >= 1
 
 pub type Light = white | red | amber | gold | green | aqua | blue | violet | pink
 
+// Returns the last cue whose beat has come.
+pub fn Jet.cue_at(self, tick: Int) -> Cue? {
+  @cues.get(@cues.partition_point(cue => cue.at <= tick) - 1)
+}
+
+// A light changes on the beat. Before that, it already has its first cue's color.
+pub fn Jet.light_at(self, tick: Int) -> Light {
+  @cue_at(tick)?.light else @cues.first()?.light else @light
+}
+
 pub fn Show.jet_count(self) -> Int { @pumps.sum(pump => pump.jets.size) }
 
 pub fn Show.cue_count(self) -> Int { @pumps.sum(pump => pump.jets.sum(jet => jet.cues.size)) }
