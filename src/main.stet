@@ -1,7 +1,8 @@
-// fountain SHOW [--valves FILE]
+// fountain SHOW [--valves FILE] [--frames FILE [--width PIXELS] [--from SECONDS] [--to SECONDS]]
 import cli
 import io
 import system
+import ./film
 import ./planner
 import ./report
 import ./show_file
@@ -12,8 +13,15 @@ import ./valve_program
 // Plans a musical fountain's show, and prints the heights that it would miss.
 data Options {
   show: cli.File,
-  valves: cli.File?,  // write the valve program here, as CSV
+  valves: cli.File?,        // write the valve program here, as CSV
+  frames: cli.File?,        // write the side view here, as an animated GIF
+  width: film.Width = 640,  // the frames' width in pixels
+  from: Seconds?,           // begin the frames this many seconds into the music
+  to: Seconds?,             // end the frames this many seconds into the music
 }
+
+// Its units are ticks.
+type Seconds = Decimal(2)
 
 Options is cli.Cli { show as "SHOW" }
 
@@ -45,6 +53,8 @@ fn save(file: cli.File, fill: fn(fn([u8]) fails io.Error) fails io.Error) {
 
 fn run(options: Options) {
   check_distinct(options.valves, options.show)
+  check_distinct(options.frames, options.show)
+  check_distinct(options.frames, options.valves)
   text = io.read_text(options.show.path()) catch e {
     fail Failure { exit_code: bad_input, message: "{e}" }
   }
@@ -60,8 +70,22 @@ fn run(options: Options) {
     fail Failure { exit_code: bad_show, message }
   }
 
+  from = max(options.from?.units else summary.start, summary.start)
+  to = min(options.to?.units else summary.end, summary.end)
+  if from > to {
+    span = "{units.hundredths(summary.start)} s to {units.hundredths(summary.end)} s"
+    fail Failure {
+      exit_code: bad_input,
+      message: "--from and --to leave nothing of the show, which is from {span}",
+    }
+  }
+
   if options.valves is some(file) {
     save(file, add => valve_program.write(show, plan, summary.start, add))
+  }
+
+  if options.frames is some(file) {
+    save(file, add => film.write(show, plan, film.Cut { width: options.width, from, to }, add))
   }
 
   io.with_stdout(add => add(report.text(show, plan, summary))) catch e {

@@ -1,5 +1,7 @@
 // These tests run the real main on a simulated machine.
-import server/scenarios { CommandResult, check_all_or_nothing, read_file, run_command, write_file }
+import server/scenarios {
+  CommandResult, check_all_or_nothing, read_file, read_file_bytes, run_command, write_file,
+}
 
 const trio: Str = embed "../shows/trio.show"
 
@@ -63,5 +65,22 @@ test "whatever fails, there's never half a valve program" with scenarios {
       "tempo 60\nbasin 9\npump p head=2 flow=1\njet j from=p x=0 nozzle=5\ncue j at=0 height=1",
     )
     check_all_or_nothing("short.show --valves v.csv")
+  })
+}
+
+test "frames are cut from the show, at the width that's asked for" with scenarios {
+  with_tool(() => {
+    expect run_command("trio.show --frames f.gif --width 160 --from -0.5 --to 0")
+      == CommandResult { stdout: trio_report }
+    frames = read_file_bytes("f.gif") else panic("it's saved")
+    expect frames.starts_with("GIF89a") and frames.le16(6) == 160 and frames.le16(8) == 90
+    expect run_command("trio.show --frames g.gif --from 8") == CommandResult {
+      exit_code: 2,
+      stderr: "fountain: --from and --to leave nothing of the show, which is from -1.21 s to 7.59 s\n",
+    }
+
+    expect run_command("trio.show --frames g.gif --width 5").exit_code == 2
+    expect run_command("trio.show --frames new --valves ./new")
+      == CommandResult { exit_code: 2, stderr: "fountain: new would overwrite ./new\n" }
   })
 }

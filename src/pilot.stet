@@ -2,7 +2,7 @@
 import ./balance { Ask }
 import ./outcome { Obstacle, Outcome, Throw }
 import ./schedule { Ceiling, Schedule, Shot }
-import ./show { Cue, Jet, Step }
+import ./show { Jet, Step }
 import ./track { Track }
 import ./units { Opening, Speed, fully_open }
 
@@ -86,7 +86,7 @@ fn Pilot.choose_shot(edit self, jet: Jet, tick: Int) {
 fn Pilot.turn(edit self, jet: Jet, tick: Int) {
   var lean = match @phase {
     :resting => @swivel.value()
-    :rising(shot) | :holding(shot) => lean_after(jet.cues[shot.cue], tick - shot.start)
+    :rising(shot) | :holding(shot) => jet.cues[shot.cue].lean_after(tick - shot.start)
   }
 
   if @phase is not :rising(_) and @shots.last() is some(next) {
@@ -95,11 +95,6 @@ fn Pilot.turn(edit self, jet: Jet, tick: Int) {
   }
 
   @swivel.move_toward(tick, lean)
-}
-
-fn lean_after(cue: Cue, ticks: Int) -> Int {
-  hold = cue.until - cue.at
-  if ticks >= hold { cue.last_lean } else { cue.lean + (cue.last_lean - cue.lean) * ticks / hold }
 }
 
 // Returns the Ask of a valve that could jump to any opening for its shot.

@@ -45,6 +45,12 @@ pub data Cue {
   light: Light,
 }
 
+// Returns the lean at some ticks into a cue's sweep.
+pub fn Cue.lean_after(self, ticks: Size) -> Lean {
+  hold = @until - @at
+  if ticks >= hold { @last_lean } else { @lean + (@last_lean - @lean) * ticks / hold }
+}
+
 pub type Step = Int where it >= 1
 
 pub type Light = white | red | amber | gold | green | aqua | blue | violet | pink
