@@ -63,6 +63,13 @@ pub fn Balance.keep_within_reach(edit self, asks: [Ask]) {
   }
 }
 
+// Whether a featured jet is short of its speed by enough to matter, which is 0.5% of its height.
+pub fn Balance.is_featured_jet_short(self, asks: [Ask]) -> Bool {
+  any jet in 0..asks.size {
+    @is_featured[jet] and @speed_of(jet) * 400 < asks[jet].speed * 399
+  }
+}
+
 fn Balance.allow(edit self, share: Share) {
   for jet, edit allowed in @allowed {
     allowed = if @is_featured[jet] or share == whole {

@@ -105,9 +105,13 @@ pub fn Pilot.unhurried(self, ask: Ask) -> Ask {
 // Moves the valve toward an opening. `allowed` is what the featured jets can spare.
 pub fn Pilot.move_valve(edit self, jet: Jet, tick: Int, opening: Opening, allowed: Opening) {
   @valve.move_toward(tick - jet.valve_delay, opening)
-  if @valve.value() > allowed { @missed_ceilings.push(Ceiling { tick, opening: allowed }) }
   limit = min(allowed, @ceiling)
   if @wants_water and limit < fully_open and @valve.value() >= limit { @has_given_way = true }
+}
+
+// Call this when a featured jet is short. If this valve is to blame, it'll close sooner next time.
+pub fn Pilot.note_ceiling(edit self, tick: Int, allowed: Opening) {
+  if @valve.value() > allowed { @missed_ceilings.push(Ceiling { tick, opening: allowed }) }
 }
 
 // Ends a tick in which the jet had this speed. If it was a shot's first tick, or the one whose

@@ -119,8 +119,10 @@ fn perfect(pump: Pump, shut: [Int]) -> List<JetPlan> {
       })
     }
 
-    if count > rough_rehearsals {
-      for jet, edit next in corrected {
+    for jet, edit next in corrected {
+      if pump.jets[jet].is_featured { continue }
+      if count > 1 { next.meet_halfway(schedules[jet]) }
+      if count > rough_rehearsals {
         next.ceilings.extend(pilots[jet].missed_ceilings)
         schedule.tighten(edit next.ceilings, pump.jets[jet].valve_step)
       }
@@ -158,6 +160,10 @@ fn rehearse(pump: Pump, edit schedules: [Schedule]) -> List<Pilot> {
     }
 
     real.set(openings)
+    if real.is_featured_jet_short(asks) {
+      for jet, edit pilot in pilots { pilot.note_ceiling(tick, real.allowed[jet]) }
+    }
+
     lessons.clear()
     for jet, edit pilot in pilots {
       if pilot.end(jets[jet], tick, real.speed_of(jet)) is some(cue) { lessons.push((jet, cue)) }

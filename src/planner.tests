@@ -82,3 +82,15 @@ test "the background is shut where it would cost a featured jet indirectly" {
   expect centimeters(played(jets[0], 0).lowest.height) >= 843
   expect centimeters(played(jets[3], 1).on_beat.height) == 300
 }
+
+// These two once lowered each other a little more in every rehearsal, until left had nothing.
+test "background jets that take turns keep the pressure that's left" {
+  jets = trio_plan("""
+    cue star at=0 hold=8 height=8
+    cue left at=2 hold=0.5 height=7
+    cue right at=2.6 height=8
+    """)
+  expect centimeters(played(jets[0], 0).lowest.height) >= 784
+  expect centimeters(played(jets[1], 0).lowest.height) >= 686
+  expect centimeters(played(jets[2], 0).on_beat.height) >= 500
+}

@@ -52,6 +52,15 @@ pub fn Schedule.running_order(self, cues: [Cue]) -> List<Shot> {
   order
 }
 
+// Takes back half of each correction. Background jets compete for what's left, and if all of them
+// corrected in full, they'd overshoot one way and then the other.
+pub fn Schedule.meet_halfway(edit self, before: Schedule) {
+  for cue, edit shot in @shots {
+    shot.start += (before.shots[cue].start - shot.start) / 2
+    shot.opening += (before.shots[cue].opening - shot.opening) / 2
+  }
+}
+
 // Sorts ceilings, and lowers each so that a valve that's under it can still get under the next.
 // After that, only the next one matters at any tick.
 pub fn tighten(edit ceilings: [Ceiling], step: Step) {

@@ -33,3 +33,9 @@ test "the next ceiling speaks for all the later ones" (given: List<(u8, Opening)
     expect next.opening_at(tick, Int(step) + 1) == lowest
   }
 }
+
+test "half a correction is rounded toward the whole, so that it gets there" {
+  var schedule = Schedule { shots: [Shot { cue: 0, start: -10, opening: 501 }] }
+  schedule.meet_halfway(Schedule { shots: [Shot { cue: 0, start: -30, opening: 500 }] })
+  expect schedule.shots == [Shot { cue: 0, start: -20, opening: 501 }]
+}
