@@ -14,8 +14,8 @@ const trio_report = """
   Of 500 L, the pipes hold 16 L and the air up to 9 L.
   2 heights are missed:
   beat  line  jet     asked     got  why
-     0    14  left   4.00 m  1.61 m  gave way to featured jets, 5.22 s into the hold
-     0    14  right  4.00 m  1.61 m  gave way to featured jets, 5.22 s into the hold
+     0    14  left   4.00 m  1.61 m  gave way to featured jets, in the hold at 5.22 s
+     0    14  right  4.00 m  1.61 m  gave way to featured jets, in the hold at 5.22 s
 
   """
 

@@ -48,7 +48,7 @@ fn row(jet: Str, cue: Cue, miss: Miss) -> List<Text> {
     :on_beat(throw) => (meters(throw.height), reason(throw.obstacle))
     :during_hold(throw) => (
       meters(throw.height),
-      "{reason(throw.obstacle)}, {hundredths(throw.peaks_at - cue.at)} s into the hold",
+      "{reason(throw.obstacle)}, in the hold at {hundredths(throw.peaks_at)} s",
     )
   }
 

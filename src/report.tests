@@ -34,3 +34,9 @@ test "a short cue just ahead of a tall one is crowded out" {
   expect missed("cue star at=5 height=0.5\ncue star at=5.2 hold=2 height=8")
     == ["5 9 star 0.50 m - the jet is busy with another cue"]
 }
+
+test "a miss in a hold is given by the music's clock" {
+  [row] =
+    missed("cue left at=10 hold=8 height=8\ncue star at=15 height=10") else panic("one misses")
+  expect row.starts_with("10 9 left 8.00 m 1.9") and row.contains("jets, in the hold at 14.")
+}

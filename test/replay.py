@@ -73,7 +73,7 @@ def check(path):
     parts, cues = read_show(path)
     command = [os.environ["PROGRAM"], path, "--valves", "valves.csv"]
     report = subprocess.run(command, check=True, capture_output=True, text=True).stdout
-    rows = [line.split() for line in report.splitlines()[4:] if "into the hold" not in line]
+    rows = [line.split() for line in report.splitlines()[4:] if "in the hold" not in line]
     reported = {(row[2], float(row[0])) for row in rows}
 
     moves = defaultdict(dict)
