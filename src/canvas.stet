@@ -105,7 +105,6 @@ table glyph(character: u8) -> Int {
   '8'  => 0o75757
   '9'  => 0o75717
   '-'  => 0o00700
-  '.'  => 0o00002
   else => 0
 }
 

@@ -94,3 +94,12 @@ test "background jets that take turns keep the pressure that's left" {
   expect centimeters(played(jets[1], 0).lowest.height) >= 686
   expect centimeters(played(jets[2], 0).on_beat.height) >= 500
 }
+
+test "as a last resort, every background cue gives way" {
+  pump = samples.trio_with("cue star,left at=1 height=3").pumps[0]
+  jets = without_background(pump, trio_plan("cue star at=1 height=3"))
+  expect centimeters(played(jets[0], 0).on_beat.height) == 300
+  expect jets[1].valve.commands.is_empty()
+  expect outcome.miss_of(pump.jets[1].cues[0], jets[1].outcomes[0])
+    is some(:on_beat(outcome.Throw { height: 0, obstacle: :featured_jets, .. }))
+}
