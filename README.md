@@ -1,2 +1,99 @@
 # Dancing Garden Fountain
-Plans and previews a musical fountain's show, launching water early so that it peaks on the beat.
+Plans and previews a musical fountain's show. Give it pumps, a tree of pipes, and jet heights timed
+to music. It launches water early so that it peaks on the beat, and trims each valve so that jets
+don't droop when their neighbors open. You get side-view frames, a valve program, and a list of the
+heights that the fountain can't make.
+
+    stet build -o tmp/fountain
+    tmp/fountain shows/waltz.show --frames tmp/waltz.gif --valves tmp/waltz.csv
+
+That show is a minute long, and takes under a second. Open the GIF in a browser. With no options,
+you get only the report:
+
+    $ tmp/fountain shows/trio.show
+    3 jets, 5 cues, from -1.21 s to 7.59 s.
+    Of 500 L, the pipes hold 16 L and the air up to 9 L.
+    2 heights are missed:
+    beat  line  jet     asked     got  why
+       0    14  left   4.00 m  1.61 m  gave way to featured jets, in the hold at 5.22 s
+       0    14  right  4.00 m  1.61 m  gave way to featured jets, in the hold at 5.22 s
+
+A miss is anything over 2% or 5 cm off, whichever is more, or over 30 ms late. Times count from the
+start of the music, so the first commands come before 0.
+
+| Option | |
+|-|-|
+| `--valves FILE` | The valve program, as CSV: `seconds,jet,control,value`. A control is `valve` (percent open), `swivel` (degrees) or `light`. A valve's commands are already early by its delay. |
+| `--frames FILE` | An animated GIF, at 25 frames a second. It has heights in meters, the beat, and a red dash at each missed height. |
+| `--width N` | The frames' width, from 160 to 3840 pixels. It's 640 by default. |
+| `--from S`, `--to S` | Keep only the frames between these seconds. |
+
+It exits with 0 even if heights are missed, 1 for a mistake in the show or a basin that runs dry, 2
+for a wrong option or a file that can't be read, and 3 if an output can't be written.
+
+## Show files
+    tempo 90
+    basin 500
+    pump main head=12 flow=12
+    pipe trunk from=main length=6 bore=50
+    jet rose from=trunk x=0 nozzle=16 delay=0.2 light=pink featured
+    jet fern from=trunk x=3 nozzle=12   # not featured, so it's background
+    group both jets=rose,fern
+    cue both at=0,4 hold=2 height=6,3 lean=0,-15
+
+Define a name before you use it, and the tempo before any cue. Numbers have up to three decimals.
+
+| Line | Setting | Meaning | Range | Default |
+|-|-|-|-|-|
+| `tempo N` | | beats a minute | 10 to 600 | |
+| `basin N` | | all the water, in liters | 1 to 100,000,000 | |
+| `pump NAME` | `head` | meters that it lifts with no flow | 0.1 to 100 | |
+| | `flow` | liters a second with nothing in the way | 0.1 to 10,000 | |
+| `pipe NAME` | `from` | the pump or pipe that feeds it | | |
+| | `length` | meters | 0.1 to 1000 | |
+| | `bore` | millimeters | 5 to 1000 | |
+| `jet NAME` | `from` | the pump or pipe that feeds it | | |
+| | `x` | meters to the right | -500 to 500 | |
+| | `nozzle` | millimeters across | 2 to 200 | |
+| | `travel` | the least seconds from shut to fully open | 0.01 to 10 | 0.3 |
+| | `delay` | seconds until the valve obeys a command | 0 to 10 | 0 |
+| | `swivel` | the most degrees a second that it turns | 1 to 12,000 | 90 |
+| | `light` | white, red, amber, gold, green, aqua, blue, violet or pink | | white |
+| | `featured` | has first call on the pressure | | |
+| `group NAME` | `jets` | jets or groups, with commas between | | |
+| `cue JETS` | `at` | one or more beats to peak on. The music starts at 0 | 0 to 100,000 | |
+| | `height` | meters | 0.1 to 100 | |
+| | `hold` | beats to go on peaking for | | 0 |
+| | `stagger` | beats from each jet to the next | | 0 |
+| | `lean` | degrees to the right | -60 to 60 | 0 |
+| | `sweep` | the lean at the end of the hold | -60 to 60 | `lean` |
+| | `light` | the color from this beat on | | the jet's |
+
+A cue's `height`, `lean`, `sweep` and `light` take one value for all of its jets, or one for each.
+
+## The model
+Everything advances in ticks of 10 ms, in whole numbers (src/units.stet). A pump's head falls with
+the square of its flow. A pipe loses 0.5 + 0.02 × length / bore velocity heads. A valve that's half
+open gives half the speed that the head behind it could. Droplets fly without drag, and land in the
+basin.
+
+src/planner.stet works backward from each beat, and rehearses the show until the launch times suit
+the pressures. src/stage.stet then performs the commands, and src/film.stet draws that.
+
+## What's proved, and what's tested
+Proved, for calls that return:
+- The water in the basin, the pipes and the air adds up to the same number of microliters after
+  every tick, and none of the three is ever negative.
+- A valve or a swivel gets at most one command in a tick, and none moves it by more than its step.
+  Working out that step from `travel` or `swivel`, and printing the commands, are only tested.
+- Given a tick's flows, the background is allowed water only if every featured jet has the pressure
+  that it needs, and it's allowed the largest share of which that's true. Adding up those flows, and
+  turning the share into openings, are only tested.
+- Performing a tick, and settling its valves, allocate no memory.
+
+Checked on every run: no featured cue is lower, by more than a miss, than it would be with no
+background at all. Where one is, the background is shut around it and the show is planned again.
+
+Only tested: that pressures follow the model, that water peaks on the beat or is reported, that
+neighbors don't droop, that droplets land on time and fit their ring, the show file's reader, and the
+frames. test/replay.py plays the valve program on a separate model in floats.
