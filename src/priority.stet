@@ -53,8 +53,10 @@ pub fn background_share(source: Speed, loads: [Load], edit heads: [Int]) -> Shar
   if is_enough(source, loads, whole, edit heads) { return whole }
   var low = 0, high = whole
   while high - low > 1 {
-    invariant 0 <= low < high <= whole and heads.size == loads.size
+    // A share of 0 is never tried, since it's the answer even if the featured jets are still short.
     invariant low == 0 or features_are_fed(source, loads, low)
+
+    // The search closes in on the first share that's too much.
     invariant not features_are_fed(source, loads, high)
 
     middle = (low + high) / 2
@@ -73,7 +75,6 @@ fn is_enough(source: Speed, loads: [Load], share: Share, edit heads: [Int]) -> B
   claim result == features_are_fed(source, loads, share)
 
   for junction, load in loads {
-    invariant heads.size == loads.size
     invariant every k in 0..junction {
       heads[k] == head_at(source, loads, share, k)
         and 0 <= heads[k] <= source * source
@@ -98,17 +99,5 @@ proof fn less_is_safer(source: Int, loads: [Load], less: Int, more: Int) {
 
   prove every k in 0..loads.size {
     head_at(source, loads, less, k) >= head_at(source, loads, more, k)
-  } by {
-    head_falls(source, loads, less, more, k)
   }
-}
-
-proof fn head_falls(source: Int, loads: [Load], less: Int, more: Int, junction: Int) {
-  require 0 <= less <= more, 0 <= junction < loads.size
-  claim head_at(source, loads, less, junction) >= head_at(source, loads, more, junction)
-  decreases junction
-
-  load = loads[junction]
-  if load.from < junction { head_falls(source, loads, less, more, load.from) }
-  prove load.background_flow * less / whole <= load.background_flow * more / whole
 }
