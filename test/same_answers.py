@@ -1,0 +1,51 @@
+#!/usr/bin/env python3
+"""Checks that the built program writes exactly what it did before it was tuned.
+
+The digests are of the report, the valve program and the frames. The built program is the only one
+that uses several cores and vector instructions, so the tests in src/ can't check this.
+"""
+import hashlib
+import os
+import subprocess
+from pathlib import Path
+
+from festival import festival
+
+WALTZ = (Path(__file__).resolve().parent.parent / "shows" / "waltz.show").read_text()
+
+# On this one's second pump, a featured jet droops until the background is shut around it.
+LOW_HEAD = festival(5, 900, 200).replace("travel=0.25", "travel=0.4").replace("head=22", "head=16")
+
+# Long silences, slow motors, and water that flies for nine seconds.
+SPARSE = """
+tempo 30
+basin 100000
+pump p head=100 flow=900
+pipe q from=p length=30 bore=200
+jet a from=q x=-400 nozzle=90 travel=10 delay=10 swivel=1 featured
+jet b from=p x=300 nozzle=200 travel=0.01 swivel=12000 light=red
+cue a at=0,400,2000 hold=90 height=80 lean=-60 sweep=60
+cue b at=1,2,3,420,2001 hold=0.5 height=100 lean=20 sweep=-35
+"""
+
+CASES = [
+    ("waltz", WALTZ, [], "c4d3bfad71b844e2"),
+    ("widest", WALTZ, ["--width", "3840", "--from", "44", "--to", "46"], "05d2867d98f38dd5"),
+    ("narrowest", WALTZ, ["--width", "161"], "9b3089a1996e362b"),
+    ("low head", LOW_HEAD, ["--from", "375", "--to", "390"], "8fe0070115f167ee"),
+    ("sparse", SPARSE, ["--from", "-20", "--to", "30"], "65cec1ec8af7b58b"),
+    ("festival", festival(), ["--from", "1730", "--to", "1760"], "39b660e038ae0235"),
+]
+
+differing = []
+for name, show, options, expected in CASES:
+    Path("a.show").write_text(show)
+    command = [os.environ["PROGRAM"], "a.show", "--valves", "a.csv", "--frames", "a.gif", *options]
+    digest = hashlib.sha256(subprocess.run(command, check=True, capture_output=True).stdout)
+    for output in ["a.csv", "a.gif"]:
+        digest.update(Path(output).read_bytes())
+        os.remove(output)
+    if digest.hexdigest()[:16] != expected:
+        differing.append((name, digest.hexdigest()[:16]))
+
+assert not differing, differing
