@@ -1,60 +1,10 @@
 // The rules in NOTES.md, tried on whole generated shows.
 import ./outcome
 import ./planner { Plan }
-import ./samples
+import ./samples { AnyCue, AnyCues, AnyJet, show_of }
 import ./show { Cue, Show }
 import ./stage { Stage }
-import ./units
 import ./water { Droplet }
-
-table Travel | seconds: Str {
-  instant    | "0.01"
-  quick      | "0.1"
-  usual      | "0.3"
-  slow       | "1.5"
-}
-
-data AnyJet {
-  source: Int where 0 <= it <= 2,
-  mm: Int where 8 <= it <= 24,
-  travel: Travel,
-  delay_ticks: Int where 0 <= it <= 30,
-}
-
-data AnyCue {
-  jet: Int where 0 <= it <= 4,
-  quarter: Int where 0 <= it <= 24,
-  hold: Int where 0 <= it <= 12,
-  decimeters: Int where 1 <= it <= 130,
-  lean: Int where -40 <= it <= 40,
-}
-
-type AnyCues = List<AnyCue> where it.size <= 12
-
-// The first two jets are featured.
-fn show_of(jets: [AnyJet; 5], cues: [AnyCue]) -> Show {
-  var text = """
-    tempo 240
-    basin 1000
-    pump p0 head=12 flow=14
-    pipe p1 from=p0 length=6 bore=50
-    pipe p2 from=p1 length=4 bore=32
-
-    """
-  for i, jet in jets {
-    text += "jet j{i} from=p{jet.source} x={i} nozzle={jet.mm} travel={jet.travel.seconds}"
-    text += " delay={units.hundredths(jet.delay_ticks)} {if i < 2 { "featured" } else { "" }}\n"
-  }
-
-  var taken = Set<(Int, Int)>()
-  for cue in cues {
-    if taken.has((cue.jet, cue.quarter)) { continue }
-    taken.add((cue.jet, cue.quarter))
-    text += "cue j{cue.jet} at={cue.quarter} hold={cue.hold} height={cue.decimeters}e-1 lean={cue.lean}\n"
-  }
-
-  samples.parse(text)
-}
 
 // Returns the droplets that a performance throws, apart from some that rise less than 5 cm.
 fn droplets_of(show: Show, plan: Plan) -> List<Droplet> {

@@ -1,6 +1,8 @@
 // Fountains for the other modules' tests.
+import random
 import ./show { Show }
 import ./show_file
+import ./units
 
 pub fn parse(text: Str) -> Show {
   show_file.parse(text) catch mistake { panic("line {mistake.line}: {mistake.message}") }
@@ -19,3 +21,83 @@ pub const trio = """
   """
 
 pub fn trio_with(cues: Str) -> Show { parse("{trio}\n{cues}") }
+
+pub table Travel | seconds: Str {
+  instant        | "0.01"
+  quick          | "0.1"
+  usual          | "0.3"
+  slow           | "1.5"
+}
+
+pub data AnyJet {
+  source: Int where 0 <= it <= 2,
+  mm: Int where 8 <= it <= 24,
+  travel: Travel,
+  delay_ticks: Int where 0 <= it <= 30,
+}
+
+pub data AnyCue {
+  jet: Int where 0 <= it <= 4,
+  quarter: Int where 0 <= it <= 24,
+  hold: Int where 0 <= it <= 12,
+  decimeters: Int where 1 <= it <= 130,
+  lean: Int where -40 <= it <= 40,
+}
+
+pub type AnyCues = List<AnyCue> where it.size <= 12
+
+// The first two jets are featured.
+pub fn show_of(jets: [AnyJet; 5], cues: [AnyCue]) -> Show {
+  var text = """
+    tempo 240
+    basin 1000
+    pump p0 head=12 flow=14
+    pipe p1 from=p0 length=6 bore=50
+    pipe p2 from=p1 length=4 bore=32
+
+    """
+  for i, jet in jets {
+    text += "jet j{i} from=p{jet.source} x={i} nozzle={jet.mm} travel={jet.travel.seconds}"
+    text += " delay={units.hundredths(jet.delay_ticks)} {if i < 2 { "featured" } else { "" }}\n"
+  }
+
+  var taken = Set<(Int, Int)>()
+  for cue in cues {
+    if taken.has((cue.jet, cue.quarter)) { continue }
+    taken.add((cue.jet, cue.quarter))
+    text += "cue j{cue.jet} at={cue.quarter} hold={cue.hold} height={cue.decimeters}e-1 lean={cue.lean}\n"
+  }
+
+  parse(text)
+}
+
+// Returns a short, crowded show with any tree of pipes, and up to 20 jets on one or two pumps.
+pub fn random_show(seed: u64) -> Show {
+  var rng = random.new(seed), text = "tempo 240\nbasin 1000000\n"
+  pumps = 1 + rng.below(2)
+  junctions = pumps + rng.below(4)
+  for i in 0..junctions {
+    text += if i < pumps {
+      "pump p{i} head={4 + rng.below(20)} flow={5 + rng.below(40)}\n"
+    } else {
+      "pipe p{i} from=p{rng.below(i)} length={1 + rng.below(20)} bore={25 + rng.below(80)}\n"
+    }
+  }
+
+  for jet in 0..1 + rng.below(20) {
+    source = rng.below(1 + rng.below(junctions))
+    travel = ["0.01", "0.1", "0.3", "0.3", "1.5"][rng.below(5)]
+    text += "jet j{jet} from=p{source} x={rng.below(9)} nozzle={4 + rng.below(20)} travel={travel}"
+    text += " delay=0.{rng.below(4)} swivel={[9, 90, 900][rng.below(3)]}"
+    text += if rng.below(4) == 0 { " featured\n" } else { "\n" }
+    var beat = rng.below(6) - 1
+    for _ in 0..max(rng.below(4), Int(jet == 0)) {
+      beat += 1 + rng.below(6)
+      text += "cue j{jet} at={beat} hold={rng.below(3) * rng.below(4)} height={1 + rng.below(130)}e-1"
+      text += " lean={rng.below(61) - 30} sweep={rng.below(3) * 20 - 20}"
+      text += " light={["red", "gold", "blue"][rng.below(3)]}\n"
+    }
+  }
+
+  parse(text)
+}

@@ -1,0 +1,187 @@
+// The plain version of ../planner.stet, which the tests compare it with.
+//
+// Turns cues into commands. The pressure that a cue will find depends on when the others launch,
+// and that depends on the pressures that they find. So the show is rehearsed a few times, and each
+// rehearsal corrects the schedule for the next.
+import ./balance { Ask, Balance }
+import ../outcome { Outcome }
+import ./pilot { Pilot }
+import ./schedule { Ceiling, Schedule, Shot }
+import ../show { Cue, Jet, Pump, Show }
+import ./track { Track }
+import ../units { Opening }
+
+const max_rehearsals = 16
+
+// A ceiling is never raised again, so none is kept from these first rehearsals, whose timing is
+// off.
+const rough_rehearsals = 3
+
+// How many ticks either side of a featured jet's droop the background is first shut for.
+const first_margin = 25
+
+// A list for each pump, with an item for each of its jets.
+pub data Plan { pumps: List<List<JetPlan>> }
+pub data JetPlan { valve: Track, swivel: Track, outcomes: List<Outcome?> }
+
+pub fn plan(show: Show) -> Plan { Plan { pumps: show.pumps.map(plan_pump) } }
+
+// Sharing out each tick's pressure nearly always protects the featured jets. But their valves are
+// wider when the background is on, and so take longer to close, and once in a while that costs one
+// of them some height. So the plan is checked against one with no background at all. Where a
+// featured jet is lower, the background is shut for longer and longer around that moment.
+fn plan_pump(pump: Pump) -> List<JetPlan> {
+  var plans = perfect(pump, shut: [])
+  if droops(pump, plans, none).is_empty() { return plans }
+
+  featured = pump.jets.map(jet => if jet.is_featured { jet } else { Jet { ..jet, cues: [] } })
+  alone = perfect(Pump { ..pump, jets: featured }, shut: [])
+  var shut = Set<Int>(), margin = first_margin
+  loop {
+    ticks = droops(pump, plans, alone)
+    if ticks.is_empty() { return plans }
+    if margin > length(pump) { return without_background(pump, alone) }
+    for droop in ticks {
+      for tick in droop - margin..=droop + margin { shut.add(tick) }
+    }
+
+    plans = perfect(pump, shut.keys())
+    margin *= 2
+  }
+}
+
+// Returns the ticks at which featured jets throw visibly lower than their cues ask, leaving out
+// those that do no better in the `rival` plan.
+fn droops(pump: Pump, plans: [JetPlan], rival: [JetPlan]?) -> List<Int> {
+  var ticks = List<Int>()
+  for j, jet in pump.jets {
+    if not jet.is_featured { continue }
+    for c, cue in jet.cues {
+      best = if rival is some(other) { min(lowest(other[j], c), cue.height) } else { cue.height }
+      if lowest(plans[j], c) < best - outcome.tolerance(cue) {
+        ticks.push(plans[j].outcomes[c]?.lowest.launched else cue.at)
+      }
+    }
+  }
+
+  ticks
+}
+
+// A cue that was crowded out threw nothing.
+fn lowest(plan: JetPlan, cue: Size) -> Int { plan.outcomes[cue]?.lowest.height else 0 }
+
+// Returns the tick at which a pump's last cue ends.
+fn length(pump: Pump) -> Int {
+  pump.jets.filter_map(jet => jet.cues.last()?.until).max() else 0
+}
+
+// The last resort is the featured jets' own plan, with every background cue giving way.
+fn without_background(pump: Pump, take alone: List<JetPlan>) -> List<JetPlan> {
+  for j, edit plan in alone {
+    if not pump.jets[j].is_featured { plan.outcomes = pump.jets[j].cues.map(gave_way) }
+  }
+
+  alone
+}
+
+fn gave_way(cue: Cue) -> Outcome? {
+  nothing = outcome.Throw {
+    launched: cue.at,
+    height: 0,
+    peaks_at: cue.at,
+    obstacle: :featured_jets,
+  }
+
+  Outcome { on_beat: nothing, lowest: nothing, highest: nothing }
+}
+
+// Rehearses until the schedules stop changing. The background valves are shut at the given ticks.
+fn perfect(pump: Pump, shut: [Int]) -> List<JetPlan> {
+  source = units.speed_to_reach(pump.head)
+  var schedules = pump.jets.map(jet => Schedule(jet, source))
+  for jet, edit first in schedules {
+    if pump.jets[jet].is_featured { continue }
+    first.ceilings = shut.map(tick => Ceiling { tick, opening: 0 })
+    schedule.tighten(edit first.ceilings, pump.jets[jet].valve_step)
+  }
+
+  var count = 0
+  loop {
+    var corrected = copy schedules
+    pilots = rehearse(pump, edit corrected)
+    count += 1
+    is_settled = corrected == schedules and pilots.all(pilot => pilot.missed_ceilings.is_empty())
+    if is_settled or count == max_rehearsals {
+      return pilots.map(pilot => JetPlan {
+        valve: pilot.valve,
+        swivel: pilot.swivel,
+        outcomes: pilot.outcomes,
+      })
+    }
+
+    for jet, edit next in corrected {
+      if pump.jets[jet].is_featured { continue }
+      if count > 1 { next.meet_halfway(schedules[jet]) }
+      if count > rough_rehearsals {
+        next.ceilings.extend(pilots[jet].missed_ceilings)
+        schedule.tighten(edit next.ceilings, pump.jets[jet].valve_step)
+      }
+    }
+
+    schedules = corrected
+  }
+}
+
+// Plays the schedules once through, and corrects their shots.
+fn rehearse(pump: Pump, edit schedules: [Schedule]) -> List<Pilot> {
+  jets = pump.jets
+  var pilots = List.filled_by(jets.size, jet => Pilot(jets[jet], schedules[jet]))
+  var tick = pilots.filter_map(pilot => pilot.first_tick()).min() else return pilots
+  var real = Balance(pump), ideal = Balance(pump)
+  var asks = List.filled(jets.size, Ask { speed: 0, low: 0, high: 0 }), ideal_asks = copy asks
+  var openings = List<Opening>.filled(jets.size, 0), lessons = List<(Size, Size)>()
+  while not pilots.all(pilot => pilot.is_done()) {
+    var has_changed = false
+    for jet, edit pilot in pilots {
+      ask = pilot.begin(jets[jet], tick)
+      if ask != asks[jet] { has_changed = true }
+      asks[jet] = ask
+    }
+
+    if has_changed {
+      real.settle(asks)
+      real.keep_within_reach(asks)
+    }
+
+    for jet, edit pilot in pilots {
+      pilot.move_valve(jets[jet], tick, real.openings[jet], real.allowed[jet])
+      openings[jet] = pilot.valve.value()
+      ideal_asks[jet] = pilot.unhurried(asks[jet])
+    }
+
+    real.set(openings)
+    if real.is_featured_jet_short(asks) {
+      for jet, edit pilot in pilots { pilot.note_ceiling(tick, real.allowed[jet]) }
+    }
+
+    lessons.clear()
+    for jet, edit pilot in pilots {
+      if pilot.end(jets[jet], tick, real.speed_of(jet)) is some(cue) { lessons.push((jet, cue)) }
+    }
+
+    // Next time, these shots aim for what they'd have had if their valves had been in place.
+    if not lessons.is_empty() {
+      ideal.set(openings)
+      ideal.settle(ideal_asks)
+      for (jet, cue) in lessons {
+        upward = units.upward_part(ideal.speed_of(jet), pilots[jet].swivel.value())
+        start = schedule.launch_tick(jets[jet].cues[cue], upward)
+        schedules[jet].shots[cue] = Shot { cue, start, opening: ideal.openings[jet] }
+      }
+    }
+
+    tick += 1
+  }
+
+  pilots
+}
