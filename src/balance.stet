@@ -1,51 +1,80 @@
 // Chooses a pump's valve openings for one tick. Each opening changes the pressure for all the
 // others, so they're adjusted together, in rounds, until they settle.
+import ./banks { LaneOpening, LaneSpeed, Openings, Seat, Speeds, lanes, lanes_where, max_speed }
 import ./network { Network }
-import ./priority { Load, Share, whole }
+import ./priority { Load, Loss, Share, whole }
 import ./show { Pump }
-import ./units { Opening, Speed, fully_open }
+import ./units { Speed, fully_open }
 
 // A round removes about as large a part of the error as the pipes keep of the pump's head. Whatever
 // is left after the last round is taken up in the next tick, which starts from there.
 const max_rounds = 40
 
-// The speed that a jet should have, and the openings that its valve can choose from. A valve that's
-// only on its way somewhere has no speed, and so takes the lowest.
-pub data Ask { speed: Speed, low: Opening, high: Opening } where low <= high
+// The speeds that a bank's jets should have, and the openings that their valves can choose from,
+// with `low` at most `high`. A valve that's only on its way somewhere has no speed, and so takes
+// the lowest.
+pub data Asks {
+  speed: Speeds = [0; lanes],
+  low: Openings = [0; lanes],
+  high: Openings = [0; lanes],
+}
 
+pub const unlimited: Openings = [fully_open; lanes]
+
+// Its lists have an item for each bank.
 pub type Balance {
   pub readonly network: Network,  // solved for `openings`
-  pub readonly openings: List<Opening>,
+  pub readonly openings: List<Openings>,
 
-  // How far each valve may open without robbing a featured jet. That overrides an Ask's `low`.
-  pub readonly allowed: List<Opening>,
-  is_featured: List<Bool>,
+  // How far each valve may open without robbing a featured jet. That overrides an ask's `low`.
+  pub readonly allowed: List<Openings>,
+  pub readonly is_limited: Bool = false,  // if it's false, they may all open fully
+  pub readonly featured: List<[LaneFlag; lanes]>,
 
-  // Scratch space, for each jet or each junction.
-  demands: List<Speed>,
+  // Scratch space, for each bank or each junction.
+  demands: List<Speeds>,
+  safe_pressures: List<Int>,
   loads: List<Load>,
+  per_area: List<F64>,
   heads: List<Int>,
+  losses: List<Loss>,
 }
+
+pub type LaneFlag = i32 where 0 <= it <= 1
 
 pub fn Balance.new(pump: Pump) -> Balance {
   network = Network(pump)
+  (bank_count, junction_count) = (network.banks.size, network.segments.size)
   Balance {
-    openings: List.filled(pump.jets.size, 0),
-    allowed: List.filled(pump.jets.size, fully_open),
-    is_featured: pump.jets.map(jet => jet.is_featured),
-    demands: List.filled(pump.jets.size, 0),
+    openings: List<Openings>.filled(bank_count, [0; lanes]),
+    allowed: List.filled(bank_count, unlimited),
+    featured: network.spread(pump.jets.map(jet => LaneFlag(i32(Int(jet.is_featured)))), 0),
+    demands: List<Speeds>.filled(bank_count, [0; lanes]),
+    safe_pressures: List.filled(bank_count, 0),
     loads: network.segments.map(segment => Load { from: segment.from }),
-    heads: List.filled(network.segments.size, 0),
+    per_area: network.segments.map(segment => 1.0 / F64(segment.area)),
+    heads: List.filled(junction_count, 0),
+    losses: List.filled(junction_count, Loss {}),
     network,
   }
 }
 
 // Finds the openings that the jets should have. A background valve may be left below its `low`.
-pub fn Balance.settle(edit self, asks: [Ask]) {
+pub simd fn Balance.settle(edit self, asks: [Asks]) {
   require asks.size == @openings.size
   claim never allocates
 
-  for _ in 0..max_rounds {
+  var round = 0
+  if @has_plenty(asks) {
+    @allow(whole)
+    while round < max_rounds and @is_still_safe() {
+      if @adjust(asks, keeps_to_low: false) { return }
+      round += 1
+    }
+  }
+
+  @find_needs(asks)
+  for _ in round..max_rounds {
     @allow(@background_share(asks))
     if @adjust(asks, keeps_to_low: false) { return }
   }
@@ -53,83 +82,168 @@ pub fn Balance.settle(edit self, asks: [Ask]) {
 
 // Call this after `settle`. If a background valve can't close as far as it should have, this leaves
 // it where it can get to, and has the other valves make up for it.
-pub fn Balance.keep_within_reach(edit self, asks: [Ask]) {
+pub simd fn Balance.keep_within_reach(edit self, asks: [Asks]) {
   require asks.size == @openings.size
   claim never allocates
 
-  if every jet in 0..asks.size { @openings[jet] >= asks[jet].low } { return }
+  if not @is_limited { return }
+  var too_low: u32 = 0
+  for b, ask in asks { too_low |= lanes_where(k => @openings[b][k] < ask.low[k]) }
+  if too_low == 0 { return }
   for _ in 0..max_rounds {
     if @adjust(asks, keeps_to_low: true) { return }
   }
 }
 
-// Whether a featured jet is short of its speed by enough to matter, which is 0.5% of its height.
-pub fn Balance.is_featured_jet_short(self, asks: [Ask]) -> Bool {
-  any jet in 0..asks.size {
-    @is_featured[jet] and @speed_of(jet) * 400 < asks[jet].speed * 399
-  }
-}
-
-fn Balance.allow(edit self, share: Share) {
-  for jet, edit allowed in @allowed {
-    allowed = if @is_featured[jet] or share == whole {
-      fully_open
-    } else {
-      opening_for(@demands[jet] * share / whole, @network.pressure_at(jet))
-    }
-  }
-}
-
 // Gives each valve the opening that suits the present pressure, and returns true if they've
 // settled.
-fn Balance.adjust(edit self, asks: [Ask], keeps_to_low: Bool) -> Bool {
-  var largest_change = 0
-  for jet, ask in asks {
-    wanted = opening_for(ask.speed, @network.pressure_at(jet)).clamp(ask.low, ask.high)
-    opening = min(wanted, if keeps_to_low { max(@allowed[jet], ask.low) } else { @allowed[jet] })
-    largest_change = max(largest_change, (opening - @openings[jet]).abs())
-    @openings[jet] = opening
+inline fn Balance.adjust(edit self, asks: [Asks], keeps_to_low: Bool) -> Bool {
+  var changes = [i32(0); lanes]
+  for b, ask in asks {
+    var openings = banks.openings_for(ask.speed, @network.pressure_at(b))
+    (allowed, before) = (@allowed[b], @openings[b])
+    for k in 0..lanes {
+      most = if keeps_to_low { max(allowed[k], ask.low[k]) } else { allowed[k] }
+      openings[k] = min(max(openings[k], ask.low[k]), min(ask.high[k], most))
+      changes[k] |= max(openings[k] - before[k], before[k] - openings[k])
+    }
+
+    @openings[b] = openings
   }
 
-  if largest_change > 0 { @network.solve(@openings) }
-  largest_change <= 1
+  if lanes_where(k => changes[k] > 0) != 0 { @network.solve(@openings) }
+  lanes_where(k => changes[k] > 1) == 0
+}
+
+inline fn Balance.allow(edit self, share: Share) {
+  if share == whole {
+    if @is_limited { @allowed.fill(unlimited) }
+  } else {
+    for b, edit allowed in @allowed {
+      var speeds = copy @demands[b]
+      for k in 0..lanes { speeds[k] = i32(u32(speeds[k]) * u32(share) / whole) }
+      var openings = banks.openings_for(speeds, @network.pressure_at(b))
+      featured = @featured[b]
+      for k in 0..lanes {
+        openings[k] = if featured[k] == 1 { fully_open } else { openings[k] }
+      }
+
+      allowed = openings
+    }
+  }
+
+  @is_limited = share < whole
 }
 
 // Replaces the openings with the ones that the valves really have.
-pub fn Balance.set(edit self, openings: [Opening]) {
-  if @openings == openings { return }
+pub fn Balance.set(edit self, openings: [Openings]) {
   @openings.copy_from(openings)
   @network.solve(@openings)
 }
 
-pub fn Balance.speed_of(self, jet: Size) -> Speed { @network.speed_of(jet, @openings[jet]) }
+// Starts from another balance of the same pump.
+pub fn Balance.copy_openings(edit self, other: Balance) {
+  @openings.copy_from(other.openings)
+  @network.copy_pressures(other.network)
+}
 
-fn opening_for(speed: Speed, pressure: Speed) -> Opening {
-  if speed == 0 { return 0 }
-  if speed >= pressure { return fully_open }
-  (speed * fully_open + pressure / 2) / pressure
+pub fn Balance.speed_of(self, seat: Seat) -> Speed {
+  @network.speed_of(seat.bank, @openings[seat.bank][seat.lane])
+}
+
+// An estimate in F32s is raised by this factor, which is far more than they could have lost.
+const margin = 1.0001
+
+// In most ticks the featured jets are nowhere near short. This overestimates the flows and needs of
+// every round whose pressures stay under `safe_pressures`. If the whole background fits even so,
+// those rounds don't have to work out its share.
+inline fn Balance.has_plenty(edit self, asks: [Asks]) -> Bool {
+  for edit load in @loads { load = Load { from: load.from } }
+  for b, ask in asks {
+    bank = @network.banks[b]
+    pressure = @network.pressure(bank.junction)
+    @safe_pressures[b] = pressure + pressure / 16
+    per_opening = F32(pressure + pressure / 16) * F32(1.0 / F64(fully_open))
+    featured = @featured[b]
+    var flows = [F32(0); lanes], needs = [LaneSpeed(0); lanes]
+    for k in 0..lanes {
+      speed = F32(ask.speed[k])
+      flows[k] = F32(bank.areas[k]) * max(speed, F32(ask.low[k]) * per_opening)
+      need = speed * F32(F64(fully_open) * margin) / F32(max(ask.high[k], 1))
+      rounded_up = i32(need.to_int_clamped(0, max_speed - 1)) + 1
+      needs[k] = if (featured[k] == 1) & (ask.speed[k] > 0) { rounded_up } else { 0 }
+    }
+
+    flow = ((flows[0] + flows[4]) + (flows[2] + flows[6]))
+      + ((flows[1] + flows[5]) + (flows[3] + flows[7]))
+    var need: LaneSpeed = 0
+    for k in 0..lanes { need = max(need, needs[k]) }
+    edit load = @loads[bank.junction]
+    load.featured_flow += flow.to_int_clamped(0, 1 << 50) + 1
+    load.need = max(load.need, need)
+  }
+
+  for junction in reverse 0..@loads.size {
+    load = @loads[junction]
+    if junction > 0 { @loads[load.from].featured_flow += load.featured_flow }
+    speed = F64(load.featured_flow) * (@per_area[junction] * margin)
+    @loads[junction].featured_flow = speed.to_int_clamped(0, max_speed)
+  }
+
+  priority.is_enough(@network.source, @loads, whole, edit @heads)
+}
+
+inline fn Balance.is_still_safe(self) -> Bool {
+  every b in 0..@safe_pressures.size { @network.pressure_at(b) <= @safe_pressures[b] }
+}
+
+// A valve that can't open any further in this tick needs the pressure to make up for it. So the
+// background can only rise as fast as the featured valves can follow. Every need above the pump's
+// own pressure is equally out of reach.
+inline fn Balance.find_needs(edit self, asks: [Asks]) {
+  out_of_reach = @network.source + 1
+  for edit load in @loads { load.need = 0 }
+  for b, ask in asks {
+    featured = @featured[b]
+    edit load = @loads[@network.banks[b].junction]
+    banks.each_lane(lanes_where(k => (featured[k] == 1) & (ask.speed[k] > 0)), k => {
+      wanted = Int(ask.speed[k]) * fully_open
+      need = if ask.high[k] == 0 { out_of_reach } else { wanted.ceil_div(ask.high[k]) }
+      load.need = max(load.need, min(need, out_of_reach))
+    })
+  }
 }
 
 // Adds up what the jets would draw at the present pressures, and asks how much of it can be spared.
-fn Balance.background_share(edit self, asks: [Ask]) -> Share {
-  for edit load in @loads { load = Load { from: load.from } }
-  var has_need = false
-  for jet, ask in asks {
-    nozzle = @network.nozzles[jet]
-    edit load = @loads[nozzle.from]
-    least = @network.speed_of(jet, ask.low)
-    if @is_featured[jet] {
-      load.featured_flow += nozzle.area * ask.speed.clamp(least, @network.speed_of(jet, ask.high))
-      load.need = max(load.need, pressure_needed(ask, @network.source))
-      has_need = has_need or ask.speed > 0
-    } else {
-      // This ignores `high`, or a jet that's been lowered would be scaled again from there.
-      @demands[jet] = ask.speed.clamp(least, @network.pressure_at(jet))
-      load.background_flow += nozzle.area * @demands[jet]
+inline fn Balance.background_share(edit self, asks: [Asks]) -> Share {
+  for edit load in @loads { load = Load { from: load.from, need: load.need } }
+  for b, ask in asks {
+    bank = @network.banks[b]
+    pressure = @network.pressure(bank.junction)
+    least = banks.speeds_through(ask.low, pressure)
+    most = banks.speeds_through(ask.high, pressure)
+    featured = @featured[b]
+    var demands = [LaneSpeed(0); lanes], featured_demands = [LaneSpeed(0); lanes]
+    for k in 0..lanes {
+      // The background ignores `high`, or a jet that's been lowered would be scaled again from
+      // there.
+      speed = max(ask.speed[k], least[k])
+      demands[k] = if featured[k] == 1 { 0 } else { min(speed, i32(pressure)) }
+      featured_demands[k] = if featured[k] == 1 { min(speed, most[k]) } else { 0 }
     }
+
+    var featured_flow = 0, background_flow = 0
+    for k in 0..lanes {
+      featured_flow += Int(bank.areas[k]) * Int(featured_demands[k])
+    }
+
+    for k in 0..lanes { background_flow += Int(bank.areas[k]) * Int(demands[k]) }
+    @demands[b] = demands
+    edit load = @loads[bank.junction]
+    load.featured_flow += featured_flow
+    load.background_flow += background_flow
   }
 
-  if not has_need { return whole }
   for junction in reverse 0..@loads.size {
     load = @loads[junction]
     if junction > 0 {
@@ -142,14 +256,6 @@ fn Balance.background_share(edit self, asks: [Ask]) -> Share {
     @loads[junction].background_flow = load.background_flow / area
   }
 
-  priority.background_share(@network.source, @loads, edit @heads)
-}
-
-// A valve that can't open any further in this tick needs the pressure to make up for it. So the
-// background can only rise as fast as the featured valves can follow. Every need above the pump's
-// own pressure is equally out of reach.
-fn pressure_needed(ask: Ask, source: Speed) -> Speed {
-  if ask.speed == 0 { return 0 }
-  if ask.speed * fully_open > source * ask.high { return source + 1 }
-  (ask.speed * fully_open).ceil_div(ask.high)
+  guess = priority.guess_share(@network.source, @loads, edit @losses)
+  priority.background_share(@network.source, @loads, guess, edit @heads)
 }

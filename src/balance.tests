@@ -1,4 +1,23 @@
+import ./plain/balance as plain { Ask }
 import ./samples
+
+// Lays out an Ask for each jet in banks.
+fn Balance.asks(self, each_jet: [Ask]) -> List<Asks> {
+  var asks = List.filled(@openings.size, Asks {})
+  for jet, seat in @network.seats {
+    asks[seat.bank].speed[seat.lane] = i32(each_jet[jet].speed)
+    asks[seat.bank].low[seat.lane] = i32(each_jet[jet].low)
+    asks[seat.bank].high[seat.lane] = i32(each_jet[jet].high)
+  }
+
+  asks
+}
+
+fn Balance.speed(self, jet: Size) -> Speed { @speed_of(@network.seats[jet]) }
+
+fn Balance.pick(self, rows: [Openings], jet: Size) -> Int {
+  rows[@network.seats[jet].bank][@network.seats[jet].lane]
+}
 
 // Returns the heights of the trio's star, left and right, with valves that can go anywhere.
 fn settled(centimeters: [Int; 3]) -> List<Int> {
@@ -9,8 +28,8 @@ fn settled(centimeters: [Int; 3]) -> List<Int> {
     high: fully_open,
   })
 
-  balance.settle(asks)
-  List.filled_by(3, jet => (units.peak_height(balance.speed_of(jet)) + 5000) / 10_000)
+  balance.settle(balance.asks(asks))
+  List.filled_by(3, jet => (units.peak_height(balance.speed(jet)) + 5000) / 10_000)
 }
 
 test "with pressure to spare, every jet gets its height whatever its neighbors do" {
@@ -46,9 +65,9 @@ test "the background never costs the featured jet its height" (
 test "a valve that's on its way somewhere keeps its opening, and its neighbors make up for it" {
   var balance = Balance(samples.trio_with("cue star at=0 height=1").pumps[0])
   holding = Ask { speed: 60_000, low: 0, high: fully_open }
-  balance.settle([holding, Ask { speed: 0, low: 7000, high: 9000 }, holding])
-  expect balance.openings[1] == 7000
-  expect (balance.speed_of(0) - 60_000).abs() < 20 and (balance.speed_of(2) - 60_000).abs() < 20
+  balance.settle(balance.asks([holding, Ask { speed: 0, low: 7000, high: 9000 }, holding]))
+  expect balance.pick(balance.openings, 1) == 7000
+  expect (balance.speed(0) - 60_000).abs() < 20 and (balance.speed(2) - 60_000).abs() < 20
 }
 
 test "a featured valve makes up for a background one that can't close in time" {
@@ -62,9 +81,9 @@ test "a featured valve makes up for a background one that can't close in time" {
   stuck = Ask { speed: 0, low: 9000, high: 9000 }
   anywhere = Ask { speed: 0, low: 0, high: fully_open }
   asks = [Ask { ..anywhere, speed: 150_000 }, stuck, stuck, Ask { ..anywhere, speed: 60_000 }]
-  balance.settle(asks)
-  expect balance.openings[1] == 0
-  balance.keep_within_reach(asks)
-  expect balance.openings[1] == 9000 and balance.allowed[1] == 0
-  expect (balance.speed_of(3) - 60_000).abs() < 20
+  balance.settle(balance.asks(asks))
+  expect balance.pick(balance.openings, 1) == 0
+  balance.keep_within_reach(balance.asks(asks))
+  expect balance.pick(balance.openings, 1) == 9000 and balance.pick(balance.allowed, 1) == 0
+  expect (balance.speed(3) - 60_000).abs() < 20
 }

@@ -1,10 +1,18 @@
 import math { pi }
 import ./samples
 
+// Takes an opening for each jet.
+fn Network.open(edit self, openings: [Opening]) {
+  @solve(@spread(openings.map(opening => banks.LaneOpening(i32(opening))), 0))
+}
+
 fn heights(pump: Pump, openings: [Opening]) -> List<Int> {
   var network = Network(pump)
-  network.solve(openings)
-  List.filled_by(openings.size, jet => units.peak_height(network.speed_of(jet, openings[jet])))
+  network.open(openings)
+  List.filled_by(
+    openings.size,
+    jet => units.peak_height(network.speed_of(network.seats[jet].bank, openings[jet])),
+  )
 }
 
 test "opening one jet makes its neighbors droop, and most of all those on its own branch" {
@@ -37,11 +45,11 @@ test "the heads obey the pump's curve and the Darcy-Weisbach equation" (
   }
 
   var network = Network(samples.parse("{text}cue j0 at=0 height=1").pumps[0])
-  network.solve(jets.map(jet => jet.opening))
+  network.open(jets.map(jet => jet.opening))
 
   var flows = List.filled(pipes.size + 1, 0.0)
   for i, jet in jets {
-    speed = F64(network.pressure_at(i)) / 1e4 * F64(jet.opening) / 1e4
+    speed = F64(network.pressure_at(network.seats[i].bank)) / 1e4 * F64(jet.opening) / 1e4
     flows[jet.from % (pipes.size + 1)] += speed * pi * (F64(jet.mm) / 2000.0).powi(2)
   }
 
@@ -56,10 +64,11 @@ test "the heads obey the pump's curve and the Darcy-Weisbach equation" (
 
   // Pressures are whole numbers. Being one off changes a flow by 1 / pressure, and the head that's
   // lost by twice that, which only counts where the jets have all but drained a pipe.
-  lowest = network.pressures.min() else panic("the pump is a junction")
+  lowest =
+    network.junctions.map(junction => junction.pressure).min() else panic("the pump is a junction")
   tolerance = 0.01 + 2.0 * 30.0 / F64(lowest)
   for junction, head in heads {
-    expect (F64(units.peak_height(network.pressures[junction])) / 1e6 - head).abs() < tolerance
+    expect (F64(units.peak_height(network.pressure(junction))) / 1e6 - head).abs() < tolerance
   }
 }
 
@@ -80,7 +89,7 @@ test "a badly overloaded pump still gives its free flow" {
   var text = "tempo 60\nbasin 9\npump p head=30 flow=50\n"
   for i in 0..110 { text += "jet j{i} from=p x=0 nozzle=55\n" }
   var network = Network(samples.parse("{text}cue j0 at=0 height=1").pumps[0])
-  network.solve(List.filled(110, fully_open))
+  network.open(List.filled(110, fully_open))
 
   // 50 L/s through 0.2613 m² is 0.19132 m/s, and the head of 2 mm takes 0.003% off that.
   expect network.pressure_at(0) == 1913
@@ -91,7 +100,7 @@ test "many valves that are barely open draw as much as one of the same area" {
   for i in 0..40 { text += "jet j{i} from=q x=0 nozzle=26\n" }
   pump = samples.parse("{text}cue j0 at=0 height=1").pumps[0]
   var many = Network(pump), single = Network(pump)
-  many.solve(List.filled(40, 9))
-  single.solve(List.filled_by(40, jet => if jet == 0 { 360 } else { 0 }))
+  many.open(List.filled(40, 9))
+  single.open(List.filled_by(40, jet => if jet == 0 { 360 } else { 0 }))
   expect many.pressure_at(0) == single.pressure_at(0)
 }

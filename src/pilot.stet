@@ -1,10 +1,12 @@
 // Steers one jet through a rehearsal, a tick at a time, and notes how each of its cues turned out.
-import ./balance { Ask }
 import ./outcome { Obstacle, Outcome, Throw }
 import ./schedule { Ceiling, Schedule, Shot }
 import ./show { Jet, Step }
 import ./track { Track }
 import ./units { Opening, Speed, fully_open }
+
+// One lane of a balance's Asks.
+pub data Ask { speed: Speed, low: Opening, high: Opening } where low <= high
 
 // A shot is `rising` until its water peaks on the beat. That's its first tick, if all goes well.
 type Phase = resting | rising(Shot) | holding(Shot)

@@ -2,13 +2,14 @@
 // and that depends on the pressures that they find. So the show is rehearsed a few times, and each
 // rehearsal corrects the schedule for the next.
 import parallel
-import ./balance { Ask, Balance }
+import ./balance { Asks, Balance }
+import ./banks { Seat }
 import ./outcome { Outcome }
-import ./pilot { Pilot }
+import ./pilot { Ask, Pilot }
 import ./schedule { Ceiling, Schedule, Shot }
 import ./show { Cue, Jet, Pump, Show }
 import ./track { Track }
-import ./units { Opening }
+import ./units
 
 const max_rehearsals = 16
 
@@ -138,45 +139,55 @@ fn rehearse(pump: Pump, edit schedules: [Schedule]) -> List<Pilot> {
   var pilots = List.filled_by(jets.size, jet => Pilot(jets[jet], schedules[jet]))
   var tick = pilots.filter_map(pilot => pilot.first_tick()).min() else return pilots
   var real = Balance(pump), ideal = Balance(pump)
-  var asks = List.filled(jets.size, Ask { speed: 0, low: 0, high: 0 }), ideal_asks = copy asks
-  var openings = List<Opening>.filled(jets.size, 0), lessons = List<(Size, Size)>()
+  seats = copy real.network.seats
+  var asks = List.filled(real.openings.size, Asks {}), ideal_asks = copy asks, before = copy asks
+  var lessons = List<(Size, Size)>()
   while not pilots.all(pilot => pilot.is_done()) {
-    var has_changed = false
+    before.copy_from(asks)
     for jet, edit pilot in pilots {
       ask = pilot.begin(jets[jet], tick)
-      if ask != asks[jet] { has_changed = true }
-      asks[jet] = ask
+      put(edit asks, seats[jet], ask)
+      put(edit ideal_asks, seats[jet], pilot.unhurried(ask))
     }
 
-    if has_changed {
+    if asks != before {
       real.settle(asks)
       real.keep_within_reach(asks)
     }
 
+    var is_short = false
     for jet, edit pilot in pilots {
-      pilot.move_valve(jets[jet], tick, real.openings[jet], real.allowed[jet])
-      openings[jet] = pilot.valve.value()
-      ideal_asks[jet] = pilot.unhurried(asks[jet])
+      Seat { bank, lane } = seats[jet]
+      pilot.move_valve(jets[jet], tick, real.openings[bank][lane], real.allowed[bank][lane])
+
+      // A featured jet is short if it loses 0.5% of its height.
+      if jets[jet].is_featured and real.speed_of(seats[jet]) * 400 < asks[bank].speed[lane] * 399 {
+        is_short = true
+      }
     }
 
-    real.set(openings)
-    if real.is_featured_jet_short(asks) {
-      for jet, edit pilot in pilots { pilot.note_ceiling(tick, real.allowed[jet]) }
+    if is_short {
+      for jet, seat in seats {
+        pilots[jet].note_ceiling(tick, real.allowed[seat.bank][seat.lane])
+      }
     }
 
     lessons.clear()
     for jet, edit pilot in pilots {
-      if pilot.end(jets[jet], tick, real.speed_of(jet)) is some(cue) { lessons.push((jet, cue)) }
+      if pilot.end(jets[jet], tick, real.speed_of(seats[jet])) is some(cue) {
+        lessons.push((jet, cue))
+      }
     }
 
     // Next time, these shots aim for what they'd have had if their valves had been in place.
     if not lessons.is_empty() {
-      ideal.set(openings)
+      ideal.copy_openings(real)
       ideal.settle(ideal_asks)
       for (jet, cue) in lessons {
-        upward = units.upward_part(ideal.speed_of(jet), pilots[jet].swivel.value())
+        upward = units.upward_part(ideal.speed_of(seats[jet]), pilots[jet].swivel.value())
         start = schedule.launch_tick(jets[jet].cues[cue], upward)
-        schedules[jet].shots[cue] = Shot { cue, start, opening: ideal.openings[jet] }
+        opening = ideal.openings[seats[jet].bank][seats[jet].lane]
+        schedules[jet].shots[cue] = Shot { cue, start, opening }
       }
     }
 
@@ -184,4 +195,10 @@ fn rehearse(pump: Pump, edit schedules: [Schedule]) -> List<Pilot> {
   }
 
   pilots
+}
+
+fn put(edit asks: [Asks], seat: Seat, ask: Ask) {
+  asks[seat.bank].speed[seat.lane] = i32(ask.speed)
+  asks[seat.bank].low[seat.lane] = i32(ask.low)
+  asks[seat.bank].high[seat.lane] = i32(ask.high)
 }

@@ -39,8 +39,9 @@ spec fn features_are_fed(source: Int, loads: [Load], share: Int) -> Bool {
   }
 }
 
+// The answer doesn't depend on the guess, but it's found sooner if it's the guess or one more.
 // `heads` is scratch space.
-pub fn background_share(source: Speed, loads: [Load], edit heads: [Int]) -> Share {
+pub fn background_share(source: Speed, loads: [Load], guess: Share, edit heads: [Int]) -> Share {
   require heads.size == loads.size
 
   // While the background gets anything at all, no featured jet is short of pressure.
@@ -50,17 +51,20 @@ pub fn background_share(source: Speed, loads: [Load], edit heads: [Int]) -> Shar
   claim every more in result + 1..=whole { not features_are_fed(source, loads, more) }
   claim never allocates
 
-  if is_enough(source, loads, whole, edit heads) { return whole }
-  var low = 0, high = whole
+  var low = 0, high = whole + 1, next = min(guess + 1, whole)
   while high - low > 1 {
     // A share of 0 is never tried, since it's the answer even if the featured jets are still short.
     invariant low == 0 or features_are_fed(source, loads, low)
 
     // The search closes in on the first share that's too much.
-    invariant not features_are_fed(source, loads, high)
+    invariant high > whole or not features_are_fed(source, loads, high)
 
-    middle = (low + high) / 2
-    if is_enough(source, loads, middle, edit heads) { low = middle } else { high = middle }
+    middle = if low < next < high and guess <= next <= guess + 2 { next } else { (low + high) / 2 }
+    if is_enough(source, loads, middle, edit heads) {
+      (low, next) = (middle, middle + 1)
+    } else {
+      (high, next) = (middle, middle - 1)
+    }
   }
 
   prove every more in high..=whole { not features_are_fed(source, loads, more) } by {
@@ -70,7 +74,8 @@ pub fn background_share(source: Speed, loads: [Load], edit heads: [Int]) -> Shar
   low
 }
 
-fn is_enough(source: Speed, loads: [Load], share: Share, edit heads: [Int]) -> Bool {
+// Whether every featured jet has its pressure when the background gets this share.
+pub fn is_enough(source: Speed, loads: [Load], share: Share, edit heads: [Int]) -> Bool {
   require heads.size == loads.size
   claim result == features_are_fed(source, loads, share)
 
@@ -90,6 +95,35 @@ fn is_enough(source: Speed, loads: [Load], share: Share, edit heads: [Int]) -> B
   }
 
   true
+}
+
+// Along the way to a junction, the head that's lost is squared × s² + 2 × linear × s + fixed, where
+// s is the background's fraction.
+pub data Loss { squared: F64 = 0.0, linear: F64 = 0.0, fixed: F64 = 0.0 }
+
+// Solves for the share as though no flow were rounded. `losses` is scratch space.
+pub fn guess_share(source: Speed, loads: [Load], edit losses: [Loss]) -> Share {
+  require losses.size == loads.size
+
+  var fraction = 1.0
+  for junction, load in loads {
+    before = if load.from < junction { losses[load.from] } else { Loss {} }
+    (featured, background) = (F64(load.featured_flow), F64(load.background_flow))
+    loss = Loss {
+      squared: before.squared + background * background,
+      linear: before.linear + background * featured,
+      fixed: before.fixed + featured * featured,
+    }
+
+    losses[junction] = loss
+    if load.need > 0 {
+      spare = max(F64(source * source - load.need * load.need) - loss.fixed, 0.0)
+      root = (loss.linear * loss.linear + loss.squared * spare).sqrt()
+      fraction = min(fraction, spare / (root + loss.linear + 1.0))
+    }
+  }
+
+  (fraction * F64(whole)).to_int_clamped(0, whole)
 }
 
 // Lowering the background never costs a featured jet any pressure.

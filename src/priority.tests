@@ -1,6 +1,6 @@
 fn share_of(loads: [Load]) -> Share {
-  var heads = List.filled(loads.size, 0)
-  background_share(5000, loads, edit heads)
+  var heads = List.filled(loads.size, 0), losses = List.filled(loads.size, Loss {})
+  background_share(5000, loads, guess_share(5000, loads, edit losses), edit heads)
 }
 
 test "the background gets what the featured jets leave" {
@@ -21,4 +21,16 @@ test "a loss in another branch doesn't count against a featured jet" {
   featured = Load { from: 0, need: 4000 }
   expect share_of([pump, featured, Load { from: 0, background_flow: 4096 }]) == whole
   expect share_of([pump, Load { ..featured, background_flow: 4096 }]) == 3000
+}
+
+test "the guess is within one of the share, and a bad guess gives the same share" (guess: Share) {
+  loads = [
+    Load { from: 0, featured_flow: 10_000, background_flow: 90_000 },
+    Load { from: 0, featured_flow: 5000, background_flow: 40_000, need: 80_000 },
+  ]
+
+  // By hand, the losses reach 60,000² at a fraction of 0.49578.
+  var heads = [0; 2], losses = [Loss {}; 2]
+  share = background_share(100_000, loads, guess, edit heads)
+  expect share == 2030 and share - guess_share(100_000, loads, edit losses) is 0 | 1
 }

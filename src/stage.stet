@@ -1,11 +1,12 @@
 // Performs a plan. It sees only the commands, as a real fountain would, and steps the valves,
 // pressures, flows and droplets together.
+import ./banks { Openings, lanes }
 import ./network { Network }
 import ./planner { Plan }
 import ./show { Show }
 import ./track { Playhead }
-import ./units { Opening }
 import ./water { Droplet, Water }
+import ./units
 
 pub data RanDry { tick: Int }
 
@@ -18,7 +19,7 @@ type Circuit {
   first_pipe: Size,
   first_jet: Size,
   motors: List<Motors>,
-  openings: List<Opening>,
+  openings: List<Openings>,
   flows: List<Size>,  // through each segment, in a tick
 }
 
@@ -42,7 +43,7 @@ pub fn Stage.new(show: Show, plan: Plan) -> Stage {
       first_pipe: pipe_count,
       first_jet: jet_count,
       motors: List.filled(pump.jets.size, Motors {}),
-      openings: List.filled(pump.jets.size, 0),
+      openings: List<Openings>.filled(network.banks.size, [0; lanes]),
       flows: List.filled(pump.pipes.size + 1, 0),
     })
 
@@ -95,8 +96,9 @@ pub fn Stage.step(edit self, show: Show, plan: Plan) {
     for j, edit motors in circuit.motors {
       opening =
         motors.valve.play_to(plan.pumps[p][j].valve, tick - show.pumps[p].jets[j].valve_delay)
-      if opening != circuit.openings[j] { has_moved = true }
-      circuit.openings[j] = opening
+      seat = circuit.network.seats[j]
+      if opening != circuit.openings[seat.bank][seat.lane] { has_moved = true }
+      circuit.openings[seat.bank][seat.lane] = i32(opening)
       _ = motors.swivel.play_to(plan.pumps[p][j].swivel, tick)
     }
 
@@ -114,8 +116,9 @@ fn Circuit.pump(edit self, edit water: Water) {
   claim water.total == old water.total
 
   @flows.fill(0)
-  for jet, nozzle in @network.nozzles {
-    @flows[nozzle.from] += @network.water_of(jet, @network.speed_of(jet, @openings[jet]))
+  for seat in @network.seats {
+    speed = @network.speed_of(seat.bank, @openings[seat.bank][seat.lane])
+    @flows[@network.banks[seat.bank].junction] += @network.water_of(seat, speed)
   }
 
   segments = @network.segments
@@ -129,12 +132,12 @@ fn Circuit.pump(edit self, edit water: Water) {
 fn Circuit.spray(self, edit water: Water, tick: Int) {
   claim water.total == old water.total
 
-  for jet, nozzle in @network.nozzles {
-    speed = @network.speed_of(jet, @openings[jet])
-    amount = @network.water_of(jet, speed)
+  for jet, seat in @network.seats {
+    speed = @network.speed_of(seat.bank, @openings[seat.bank][seat.lane])
+    amount = @network.water_of(seat, speed)
     if amount == 0 { continue }
     lean = @motors[jet].swivel.value
-    water.launch(@first_pipe + nozzle.from, Droplet {
+    water.launch(@first_pipe + @network.banks[seat.bank].junction, Droplet {
       amount,
       launched: i32(tick),
       jet: u32(@first_jet + jet),

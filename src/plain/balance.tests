@@ -142,7 +142,7 @@ fn Balance.background_share(edit self, asks: [Ask]) -> Share {
     @loads[junction].background_flow = load.background_flow / area
   }
 
-  priority.background_share(@network.source, @loads, edit @heads)
+  priority.background_share(@network.source, @loads, guess: whole, edit @heads)
 }
 
 // A valve that can't open any further in this tick needs the pressure to make up for it. So the

@@ -1,0 +1,25 @@
+test "a lane's speed is the whole-number quotient" (openings: Openings, pressure: Speed) {
+  for k, speed in speeds_through(openings, pressure) {
+    expect speed == pressure * Int(openings[k]) / fully_open
+  }
+}
+
+fn plain_opening_for(speed: Int, pressure: Int) -> Int {
+  if speed == 0 { return 0 }
+  if speed >= pressure { return fully_open }
+  (speed * fully_open + pressure / 2) / pressure
+}
+
+test "a lane's opening is the nearest whole number" (speeds: Speeds, pressure: Speed) {
+  for k, opening in openings_for(speeds, pressure) {
+    expect opening == plain_opening_for(speeds[k], pressure)
+  }
+}
+
+test "quotients that are exactly whole, or exactly halfway, aren't rounded the wrong way" {
+  pressure = each(0, 1, 3, 20_000, 60_000, 140_000, 440_000, 442_944)
+  for n in 0..=fully_open by 7 {
+    expect speeds_through([LaneOpening(i32(n)); lanes], pressure)[0] == pressure * n / fully_open
+    expect openings_for([LaneSpeed(i32(n)); lanes], pressure)[0] == plain_opening_for(n, pressure)
+  }
+}
