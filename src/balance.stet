@@ -135,10 +135,12 @@ inline fn Balance.allow(edit self, share: Share) {
   @is_limited = share < whole
 }
 
-// Replaces the openings with the ones that the valves really have.
-pub fn Balance.set(edit self, openings: [Openings]) {
+// Takes up where another balance left off. `allowed` is empty if that one wasn't limited.
+pub fn Balance.set(edit self, openings: [Openings], allowed: [Openings]) {
   @openings.copy_from(openings)
   @network.solve(@openings)
+  @is_limited = not allowed.is_empty()
+  if @is_limited { @allowed.copy_from(allowed) } else { @allowed.fill(unlimited) }
 }
 
 // Starts from another balance of the same pump.

@@ -1,6 +1,6 @@
 // Jets are worked on eight at a time, one in each lane of a vector. A bank is up to eight jets at
 // one junction, so they all have the same pressure. A lane without a jet stays shut.
-import ./units { Speed, fully_open, max_lean }
+import ./units { Speed, fully_open, max_lean, one }
 
 pub const lanes = 8
 
@@ -45,6 +45,39 @@ pub inline fn openings_for(speeds: Speeds, pressure: Speed) -> Openings {
   }
 
   openings
+}
+
+pub type Cosine = i32 where 0 <= it <= one
+
+pub inline fn cosines(leans: Leans) -> [Cosine; lanes] {
+  var row = [Cosine(0); lanes]
+  for k in 0..lanes { row[k] = i32(units.cosine(leans[k])) }
+  row
+}
+
+// Returns the part of each speed that a sine or a cosine gives.
+pub inline fn parts_of(speeds: Speeds, fractions: [Cosine; lanes]) -> Speeds {
+  var parts = [LaneSpeed(0); lanes]
+  for k in 0..lanes { parts[k] = i32(Int(speeds[k]) * Int(fractions[k]) / one) }
+  parts
+}
+
+// As in units.stet. A quotient that isn't whole is at least 2^-30 from one that is.
+pub inline fn speeds_along(upward: Speeds, cosines: [Cosine; lanes]) -> Speeds {
+  var speeds = [LaneSpeed(0); lanes]
+  for k in 0..lanes {
+    speed = (F64(upward[k]) * F64(one) / F64(cosines[k])).ceil()
+    speeds[k] = i32(speed.to_int_clamped(0, max_speed))
+  }
+
+  speeds
+}
+
+// As in units.stet.
+pub inline fn ticks_to_peak(upward: Speeds) -> [i32; lanes] {
+  var ticks = [i32(0); lanes]
+  for k in 0..lanes { ticks[k] = (upward[k] + units.gravity / 2) / units.gravity }
+  ticks
 }
 
 // Returns a bit for each lane that passes a test.

@@ -23,3 +23,11 @@ test "quotients that are exactly whole, or exactly halfway, aren't rounded the w
     expect openings_for([LaneSpeed(i32(n)); lanes], pressure)[0] == plain_opening_for(n, pressure)
   }
 }
+
+test "a lane leans as a single jet does" (height: units.Height, lean: units.Lean) {
+  upward = units.speed_to_reach(height)
+  row = cosines([LaneLean(i32(lean)); lanes])
+  speeds = speeds_along([LaneSpeed(i32(upward)); lanes], row)
+  expect speeds[0] == units.speed_along(upward, lean) and parts_of(speeds, row)[0] == upward
+  expect ticks_to_peak(speeds)[0] == units.ticks_to_peak(speeds[0])
+}

@@ -9,7 +9,7 @@ test "a miss is anything over 2%, 5 cm or 30 ms" {
   expect not is_missed(short, 950_000, 100) and is_missed(short, 949_999, 100)
 }
 
-fn is_missed(cue: Cue, height: Int, peaks_at: Int) -> Bool {
+fn is_missed(cue: Cue, height: i32, peaks_at: i32) -> Bool {
   throw = Throw { launched: 0, height, peaks_at, obstacle: :slow_valve }
   miss_of(cue, Outcome { on_beat: throw, lowest: throw, highest: throw }) is not none
 }

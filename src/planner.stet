@@ -2,13 +2,11 @@
 // and that depends on the pressures that they find. So the show is rehearsed a few times, and each
 // rehearsal corrects the schedule for the next.
 import parallel
-import ./balance { Asks, Balance }
-import ./banks { Seat }
 import ./outcome { Outcome }
-import ./pilot { Ask, Pilot }
-import ./schedule { Ceiling, Schedule, Shot }
+import ./rehearsal { JetPlan }
+import ./schedule { Ceiling, Schedule }
+import ./score { Score }
 import ./show { Cue, Jet, Pump, Show }
-import ./track { Track }
 import ./units
 
 const max_rehearsals = 16
@@ -22,7 +20,6 @@ const first_margin = 25
 
 // A list for each pump, with an item for each of its jets.
 pub data Plan { pumps: List<List<JetPlan>> }
-pub data JetPlan { valve: Track, swivel: Track, outcomes: List<Outcome?> }
 
 // Pumps don't affect each other, so they're planned side by side.
 pub fn plan(show: Show) -> Plan { Plan { pumps: parallel.map(show.pumps, plan_pump) } }
@@ -87,9 +84,9 @@ fn without_background(pump: Pump, take alone: List<JetPlan>) -> List<JetPlan> {
 
 fn gave_way(cue: Cue) -> Outcome? {
   nothing = outcome.Throw {
-    launched: cue.at,
+    launched: i32(cue.at),
     height: 0,
-    peaks_at: cue.at,
+    peaks_at: i32(cue.at),
     obstacle: :featured_jets,
   }
 
@@ -102,103 +99,31 @@ fn perfect(pump: Pump, shut: [Int]) -> List<JetPlan> {
   var schedules = pump.jets.map(jet => Schedule(jet, source))
   for jet, edit first in schedules {
     if pump.jets[jet].is_featured { continue }
-    first.ceilings = shut.map(tick => Ceiling { tick, opening: 0 })
+    first.ceilings = shut.map(tick => Ceiling { tick: i32(tick), opening: 0 })
     schedule.tighten(edit first.ceilings, pump.jets[jet].valve_step)
   }
 
-  var count = 0
-  loop {
-    var corrected = copy schedules
-    pilots = rehearse(pump, edit corrected)
-    count += 1
-    is_settled = corrected == schedules and pilots.all(pilot => pilot.missed_ceilings.is_empty())
-    if is_settled or count == max_rehearsals {
-      return pilots.map(pilot => JetPlan {
-        valve: pilot.valve,
-        swivel: pilot.swivel,
-        outcomes: pilot.outcomes,
-      })
+  score = Score(pump)
+  for count in 1..max_rehearsals {
+    notes = rehearsal.rehearse(pump, score, schedules)
+    is_settled = every jet in 0..notes.size {
+      notes[jet].corrected == schedules[jet].shots and notes[jet].missed_ceilings.is_empty()
     }
 
-    for jet, edit next in corrected {
-      if pump.jets[jet].is_featured { continue }
-      if count > 1 { next.meet_halfway(schedules[jet]) }
-      if count > rough_rehearsals {
-        next.ceilings.extend(pilots[jet].missed_ceilings)
+    if is_settled { break }
+    for jet, edit next in schedules {
+      if pump.jets[jet].is_featured or count == 1 {
+        next.shots.copy_from(notes[jet].corrected)
+      } else {
+        next.meet_halfway(notes[jet].corrected)
+      }
+
+      if count > rough_rehearsals and not notes[jet].missed_ceilings.is_empty() {
+        next.ceilings.extend(notes[jet].missed_ceilings)
         schedule.tighten(edit next.ceilings, pump.jets[jet].valve_step)
       }
     }
-
-    schedules = corrected
-  }
-}
-
-// Plays the schedules once through, and corrects their shots.
-fn rehearse(pump: Pump, edit schedules: [Schedule]) -> List<Pilot> {
-  jets = pump.jets
-  var pilots = List.filled_by(jets.size, jet => Pilot(jets[jet], schedules[jet]))
-  var tick = pilots.filter_map(pilot => pilot.first_tick()).min() else return pilots
-  var real = Balance(pump), ideal = Balance(pump)
-  seats = copy real.network.seats
-  var asks = List.filled(real.openings.size, Asks {}), ideal_asks = copy asks, before = copy asks
-  var lessons = List<(Size, Size)>()
-  while not pilots.all(pilot => pilot.is_done()) {
-    before.copy_from(asks)
-    for jet, edit pilot in pilots {
-      ask = pilot.begin(jets[jet], tick)
-      put(edit asks, seats[jet], ask)
-      put(edit ideal_asks, seats[jet], pilot.unhurried(ask))
-    }
-
-    if asks != before {
-      real.settle(asks)
-      real.keep_within_reach(asks)
-    }
-
-    var is_short = false
-    for jet, edit pilot in pilots {
-      Seat { bank, lane } = seats[jet]
-      pilot.move_valve(jets[jet], tick, real.openings[bank][lane], real.allowed[bank][lane])
-
-      // A featured jet is short if it loses 0.5% of its height.
-      if jets[jet].is_featured and real.speed_of(seats[jet]) * 400 < asks[bank].speed[lane] * 399 {
-        is_short = true
-      }
-    }
-
-    if is_short {
-      for jet, seat in seats {
-        pilots[jet].note_ceiling(tick, real.allowed[seat.bank][seat.lane])
-      }
-    }
-
-    lessons.clear()
-    for jet, edit pilot in pilots {
-      if pilot.end(jets[jet], tick, real.speed_of(seats[jet])) is some(cue) {
-        lessons.push((jet, cue))
-      }
-    }
-
-    // Next time, these shots aim for what they'd have had if their valves had been in place.
-    if not lessons.is_empty() {
-      ideal.copy_openings(real)
-      ideal.settle(ideal_asks)
-      for (jet, cue) in lessons {
-        upward = units.upward_part(ideal.speed_of(seats[jet]), pilots[jet].swivel.value())
-        start = schedule.launch_tick(jets[jet].cues[cue], upward)
-        opening = ideal.openings[seats[jet].bank][seats[jet].lane]
-        schedules[jet].shots[cue] = Shot { cue, start, opening }
-      }
-    }
-
-    tick += 1
   }
 
-  pilots
-}
-
-fn put(edit asks: [Asks], seat: Seat, ask: Ask) {
-  asks[seat.bank].speed[seat.lane] = i32(ask.speed)
-  asks[seat.bank].low[seat.lane] = i32(ask.low)
-  asks[seat.bank].high[seat.lane] = i32(ask.high)
+  rehearsal.final_run(pump, score, schedules)
 }

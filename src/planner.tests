@@ -1,4 +1,5 @@
 import ./samples
+import ./track
 
 fn trio_plan(cues: Str) -> List<JetPlan> { plan(samples.trio_with(cues)).pumps[0] }
 

@@ -4,10 +4,10 @@ import ./show { Cue, Jet, Step }
 import ./units { Opening, Speed, fully_open }
 
 // A cue's first water leaves at tick `start`, through this opening.
-pub data Shot { cue: Size, start: Int, opening: Opening }
+pub data Shot { cue: u32, start: i32, opening: u16 }
 
 // A background valve has to be down to this opening by this tick, or a featured jet would droop.
-pub data Ceiling { tick: Int, opening: Opening }
+pub data Ceiling { tick: i32, opening: u16 }
 
 pub data Schedule {
   shots: List<Shot>,  // one for each cue, in the cues' order
@@ -21,9 +21,9 @@ pub fn Schedule.new(jet: Jet, source: Speed) -> Schedule {
       cue = jet.cues[index]
       speed = min(units.speed_along(units.speed_to_reach(cue.height), cue.lean), source)
       Shot {
-        cue: index,
-        start: launch_tick(cue, units.upward_part(speed, cue.lean)),
-        opening: speed * fully_open / source,
+        cue: u32(index),
+        start: i32(launch_tick(cue, units.upward_part(speed, cue.lean))),
+        opening: u16(speed * fully_open / source),
       }
     }),
   }
@@ -39,37 +39,60 @@ pub fn launch_tick(cue: Cue, upward: Speed) -> Int {
 // Returns the shots in the order that they leave, which isn't the cues' order if a tall jet follows
 // closely on a short one. A shot is left out if a later cue is using the jet by then.
 pub fn Schedule.running_order(self, cues: [Cue]) -> List<Shot> {
-  var order = List<Shot>()
-  for shot in @shots.sorted_by(shot => (shot.start, -shot.cue)) {
-    if order.last() is some(ahead) and ahead.cue > shot.cue {
-      hold = cues[ahead.cue].until - cues[ahead.cue].at
-      if shot.start <= ahead.start + hold { continue }
+  // No water rises for long, so each shot only has a few others to pass.
+  var order = copy @shots
+  for i in 1..order.size {
+    shot = order[i]
+    var at = i
+    while at > 0 and order[at - 1].start >= shot.start {
+      order[at] = order[at - 1]
+      at -= 1
     }
 
-    order.push(shot)
+    order[at] = shot
   }
 
+  var kept = 0
+  for i in 0..order.size {
+    shot = order[i]
+    if kept > 0 and order[kept - 1].cue > shot.cue {
+      ahead = order[kept - 1]
+      if shot.start <= ahead.start + cues[ahead.cue].until - cues[ahead.cue].at { continue }
+    }
+
+    order[kept] = shot
+    kept += 1
+  }
+
+  order.truncate(kept)
   order
 }
 
 // Takes back half of each correction. Background jets compete for what's left, and if all of them
 // corrected in full, they'd overshoot one way and then the other.
-pub fn Schedule.meet_halfway(edit self, before: Schedule) {
+pub fn Schedule.meet_halfway(edit self, corrected: [Shot]) {
   for cue, edit shot in @shots {
-    shot.start += (before.shots[cue].start - shot.start) / 2
-    shot.opening += (before.shots[cue].opening - shot.opening) / 2
+    goal = corrected[cue]
+    shot.start = goal.start + (shot.start - goal.start) / 2
+    shot.opening = u16(goal.opening + (Int(shot.opening) - goal.opening) / 2)
   }
 }
 
-// Sorts ceilings, and lowers each so that a valve that's under it can still get under the next.
+// Sorts ceilings, and drops each that a valve has to be under anyway, to get under a later one.
 // After that, only the next one matters at any tick.
-pub fn tighten(edit ceilings: [Ceiling], step: Step) {
-  ceilings.sort_by_int(ceiling => ceiling.tick)
-  for i in reverse 1..ceilings.size {
-    later = ceilings[i]
-    edit ceiling = ceilings[i - 1]
-    ceiling.opening = min(ceiling.opening, later.opening_at(ceiling.tick, step))
+pub fn tighten(edit ceilings: List<Ceiling>, step: Step) {
+  ceilings.sort_by_int(ceiling => Int(ceiling.tick) * (fully_open + 1) - ceiling.opening)
+  var first_kept = ceilings.size
+  for i in reverse 0..ceilings.size {
+    ceiling = ceilings[i]
+    if ceiling.opening
+        < (ceilings.get(first_kept)?.opening_at(ceiling.tick, step) else fully_open) {
+      first_kept -= 1
+      ceilings[first_kept] = ceiling
+    }
   }
+
+  ceilings.remove_range(0, first_kept)
 }
 
 // Returns the widest opening at an earlier tick from which a valve can still get under the ceiling.

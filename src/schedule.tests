@@ -4,7 +4,7 @@ import ./samples
 fn order_of(cues: Str) -> List<(Int, Int)> {
   jet = samples.trio_with(cues).pumps[0].jets[0]
   schedule = Schedule(jet, units.speed_to_reach(12 * units.meter))
-  schedule.running_order(jet.cues).map(shot => (shot.cue, shot.start))
+  schedule.running_order(jet.cues).map(shot => (Int(shot.cue), Int(shot.start)))
 }
 
 test "water leaves early by the time that it takes to rise" {
@@ -20,22 +20,22 @@ test "a tall jet leaves before a short one that peaks just ahead of it" {
 }
 
 test "the next ceiling speaks for all the later ones" (given: List<(u8, Opening)>, step: u8) {
-  all = given.map(((tick, opening)) => Ceiling { tick, opening })
+  all = given.map(((tick, opening)) => Ceiling { tick, opening: u16(opening) })
   var ceilings = copy all
   tighten(edit ceilings, Int(step) + 1)
   for tick in 0..256 by 5 {
-    next = ceilings.first_where(ceiling => ceiling.tick >= tick) else continue
+    next = ceilings.first_where(ceiling => ceiling.tick >= tick)
     var lowest = fully_open
     for ceiling in all.filter(ceiling => ceiling.tick >= tick) {
       lowest = min(lowest, ceiling.opening + (ceiling.tick - tick) * (Int(step) + 1))
     }
 
-    expect next.opening_at(tick, Int(step) + 1) == lowest
+    expect (next?.opening_at(tick, Int(step) + 1) else fully_open) == lowest
   }
 }
 
 test "half a correction is rounded toward the whole, so that it gets there" {
-  var schedule = Schedule { shots: [Shot { cue: 0, start: -10, opening: 501 }] }
-  schedule.meet_halfway(Schedule { shots: [Shot { cue: 0, start: -30, opening: 500 }] })
+  var schedule = Schedule { shots: [Shot { cue: 0, start: -30, opening: 500 }] }
+  schedule.meet_halfway([Shot { cue: 0, start: -10, opening: 501 }])
   expect schedule.shots == [Shot { cue: 0, start: -20, opening: 501 }]
 }

@@ -78,7 +78,7 @@ pub fn sideways_part(speed: Speed, lean: Lean) -> Int {
 // Returns the speed at which a leaning jet rises as high as an upright one at `upward`.
 pub fn speed_along(upward: Speed, lean: Lean) -> Speed { (upward * one).ceil_div(cosine(lean)) }
 
-fn cosine(lean: Lean) -> Int { sines[90 * degree - lean.abs()] }
+pub fn cosine(lean: Lean) -> Int { sines[90 * degree - lean.abs()] }
 
 // Formats a count of hundredths, such as ticks as seconds, or an opening as a percentage.
 pub fn hundredths(count: Int) -> Text {

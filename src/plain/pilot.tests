@@ -124,9 +124,9 @@ pub fn Pilot.end(edit self, jet: Jet, tick: Int, speed: Speed) -> Size? {
   cue = jet.cues[shot.cue]
   upward = units.upward_part(speed, @swivel.value())
   throw = Throw {
-    launched: tick,
-    height: units.peak_height(upward),
-    peaks_at: tick + units.ticks_to_peak(upward),
+    launched: i32(tick),
+    height: i32(units.peak_height(upward)),
+    peaks_at: i32(tick + units.ticks_to_peak(upward)),
     obstacle: @obstacle(),
   }
 
@@ -138,7 +138,8 @@ pub fn Pilot.end(edit self, jet: Jet, tick: Int, speed: Speed) -> Size? {
     @outcomes[shot.cue] = Outcome { on_beat: throw, lowest: throw, highest: throw }
     @phase = :holding(shot)
   } else if edit @outcomes[shot.cue] is some(outcome) {
-    outcome.add(throw)
+    if throw.height < outcome.lowest.height { outcome.lowest = throw }
+    if throw.height > outcome.highest.height { outcome.highest = throw }
   }
 
   if throw.peaks_at >= cue.until { @phase = :resting }

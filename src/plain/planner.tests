@@ -86,9 +86,9 @@ fn without_background(pump: Pump, take alone: List<JetPlan>) -> List<JetPlan> {
 
 fn gave_way(cue: Cue) -> Outcome? {
   nothing = outcome.Throw {
-    launched: cue.at,
+    launched: i32(cue.at),
     height: 0,
-    peaks_at: cue.at,
+    peaks_at: i32(cue.at),
     obstacle: :featured_jets,
   }
 

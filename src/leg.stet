@@ -1,0 +1,353 @@
+// Plays one leg of a pump's rehearsal, which is a short stretch of ticks. What happens depends only
+// on the leg's State and Script, so a leg needn't be played twice with the same ones.
+//
+// A leg begins and ends in the middle of a tick, once the nozzles have turned and before the valves
+// move. At that point the jets' asks follow from the rest, so a State doesn't have to hold them.
+import ./balance { Asks, Balance }
+import ./banks { Lane, LaneSpeed, Openings, Seat, Speeds, each_lane, lanes, lanes_where, max_speed }
+import ./outcome { Throw }
+import ./pilots { LaneStep, Pilots, Tick, far_off, holding, resting, rising }
+import ./schedule { Ceiling, Shot }
+import ./score { Score }
+import ./show { Pump }
+import ./units { fully_open, max_lean }
+
+pub data Leg { from: Int, to: Int }
+
+// A shot or a ceiling, some ticks after the leg's start. Cues go by their numbers in the Score.
+pub data Launch { cue: u32, after: u16, opening: u16 }
+pub data Limit { jet: u32, after: u16, opening: u16 }
+
+// The shots and ceilings that can affect a leg, jet by jet and then in order.
+pub data Script { launches: List<Launch> = [], limits: List<Limit> = [] }
+
+// Adds what a jet will do in a leg, and then the next thing if it may have to get ready for that.
+// The lists begin with the first shot after the leg's start, and the first ceiling not before it.
+pub fn Script.add(
+  edit self,
+  score: Score,
+  leg: Leg,
+  jet: Size,
+  shots: [Shot],
+  ceilings: [Ceiling],
+) {
+  notice = score.notices[jet]
+  for shot in shots {
+    if shot.start > leg.to + notice.either { break }
+    opening = if shot.start > leg.to + notice.valve { 0 } else { shot.opening }
+    cue = u32(score.first_cues[jet] + shot.cue)
+    @launches.push(Launch { cue, after: u16(shot.start - leg.from), opening })
+    if shot.start > leg.to { break }
+  }
+
+  for ceiling in ceilings {
+    if ceiling.tick > leg.to + notice.valve { break }
+    @limits.push(Limit {
+      jet: u32(jet),
+      after: u16(ceiling.tick - leg.from),
+      opening: ceiling.opening,
+    })
+
+    if ceiling.tick >= leg.to { break }
+  }
+}
+
+// There's a word for each jet, with its valve, swivel, phase and whether it has given way. A jet
+// that isn't resting has two more, for its cue and the age of its shot. If the asks are the same as
+// in the tick before, the valves won't be settled again, and `allowed` has what they were allowed.
+pub data State { words: List<u32>, allowed: List<Openings>? = none }
+
+const field_bits = 14
+
+fn word_of(valve: Int, swivel: Int, phase: Int, has_given_way: Int) -> u32 {
+  u32(
+    valve | ((swivel + max_lean) << field_bits) | ((phase * 2 + has_given_way) << (2 * field_bits))
+  )
+}
+
+// Every valve is shut.
+pub fn State.at_rest(leans: [Int]) -> State {
+  State { words: leans.map(lean => word_of(0, lean, resting, 0)), allowed: [] }
+}
+
+// Next time, this cue should leave this long before its beat, through this opening.
+pub data Lesson { cue: u32, flight: u16, opening: u16 }
+
+// Water that peaked on its cue's beat, or else lower or higher than the rest of its hold in a leg.
+pub data Sighting { cue: u32, throw: Throw }
+
+// A rehearsal learns lessons, and watches only for featured jets that droop. The final run learns
+// nothing, and watches every jet.
+pub type Purpose = rehearsal | final_run
+
+// A bank's places in the script, and the speeds beyond which its water is worth a Sighting.
+data Watch {
+  launch: [u32; lanes] = [0; lanes],
+  limit: [u32; lanes] = [0; lanes],
+  lowest: Speeds = [0; lanes],
+  highest: Speeds = [max_speed; lanes],
+}
+
+pub type Player {
+  pub readonly pilots: List<Pilots>,
+
+  // What came of the last leg. A ceiling is missed where a valve that couldn't close in time left a
+  // featured jet short.
+  pub readonly lessons: List<Lesson> = [],
+  pub readonly missed_ceilings: List<Limit> = [],
+  pub readonly sightings: List<Sighting> = [],
+
+  purpose: Purpose,
+  real: Balance,
+  ideal: Balance,
+  asks: List<Asks>,
+  ideal_asks: List<Asks>,
+  watches: List<Watch>,
+  learners: List<Seat> = [],
+  has_changed: Bool = false,  // whether the asks differ from the last tick's
+}
+
+pub fn Player.new(pump: Pump, purpose: Purpose) -> Player {
+  real = Balance(pump)
+  valve_steps = real.network.spread(pump.jets.map(jet => LaneStep(i32(jet.valve_step))), 1)
+  swivel_steps = real.network.spread(pump.jets.map(jet => LaneStep(i32(jet.swivel_step))), 1)
+  count = valve_steps.size
+  Player {
+    pilots: List.filled_by(count, b => Pilots {
+      valve_step: valve_steps[b],
+      swivel_step: swivel_steps[b],
+    }),
+    purpose,
+    ideal: real,
+    real,
+    asks: List.filled(count, Asks {}),
+    ideal_asks: List.filled(count, Asks {}),
+    watches: List.filled(count, Watch {}),
+  }
+}
+
+// Returns the state at the leg's end. It calls `see` once the valves have moved in each tick.
+pub inline fn Player.play(
+  edit self,
+  score: Score,
+  leg: Leg,
+  state: State,
+  script: Script,
+  see: fn(Int, [Pilots]),
+) -> State {
+  @load(score, leg, state, script)
+  for tick in leg.from..leg.to {
+    @finish_tick(leg, i32(tick))
+    see(tick, @pilots)
+    @begin_tick(score, leg, script, i32(tick + 1))
+  }
+
+  @state(leg.to)
+}
+
+simd fn Player.load(edit self, score: Score, leg: Leg, state: State, script: Script) {
+  @lessons.clear()
+  @missed_ceilings.clear()
+  @sightings.clear()
+  @watches.fill(Watch {})
+  for edit pilots in @pilots {
+    pilots = Pilots { valve_step: pilots.valve_step, swivel_step: pilots.swivel_step }
+  }
+
+  var at = 0, launch = 0, limit = 0
+  for jet in 0..@real.network.seats.size {
+    seat = @real.network.seats[jet]
+    (word, k) = (Int(state.words[at]), seat.lane)
+    edit pilots = @pilots[seat.bank]
+    pilots.valve[k] = i32(word % (1 << field_bits))
+    pilots.swivel[k] = i32((word >> field_bits) % (1 << field_bits) - max_lean)
+    pilots.has_given_way[k] = i32((word >> (2 * field_bits)) % 2)
+    phase = word >> (2 * field_bits + 1)
+    at += 1
+    if phase != resting {
+      cue = state.words[at]
+      pilots.begin_shot(k, cue, score.targets[cue], leg.from - state.words[at + 1])
+      pilots.phase[k] = i32(phase)
+      @watch_afresh(seat)
+      at += 2
+    }
+
+    @expect_launch(score, leg, script, jet, launch)
+    while script.launches.get(launch) is some(next) and score.targets[next.cue].jet == jet {
+      launch += 1
+    }
+
+    @expect_limit(leg, script, jet, limit)
+    while script.limits.get(limit) is some(next) and next.jet == jet { limit += 1 }
+  }
+
+  for b, edit pilots in @pilots {
+    pilots.aim()
+    @asks[b] = pilots.ask(i32(leg.from))
+  }
+
+  @real.set(@pilots.map(pilots => pilots.valve), state.allowed else [])
+  @has_changed = state.allowed is none
+}
+
+fn Player.state(self, tick: Int) -> State {
+  var words = List<u32>()
+  seats = @real.network.seats
+  words.reserve(
+    seats.size + 2 * @pilots.sum(pilots => pilots.phase.count(phase => phase != resting))
+  )
+  for seat in seats {
+    (pilots, k) = (@pilots[seat.bank], seat.lane)
+    words.push(word_of(pilots.valve[k], pilots.swivel[k], pilots.phase[k], pilots.has_given_way[k]))
+    if pilots.phase[k] == resting { continue }
+
+    // After its first tick, a shot's age only matters to a sweep.
+    oldest = if pilots.sweep[k] == 0.0 { 1 } else { pilots.hold[k] }
+    words.push(pilots.cue[k])
+    words.push(u32(min(tick - pilots.start[k], oldest)))
+  }
+
+  if @has_changed { return State { words } }
+  State { words, allowed: if @real.is_limited { copy @real.allowed } else { [] } }
+}
+
+fn Player.watch_afresh(edit self, seat: Seat) {
+  edit watch = @watches[seat.bank]
+  if @purpose is :final_run { watch.highest[seat.lane] = 0 }
+  if @purpose is :final_run or @real.featured[seat.bank][seat.lane] == 1 {
+    watch.lowest[seat.lane] = max_speed
+  }
+}
+
+// Has a jet get ready for the script's launch at `index`, if that's one of its own.
+fn Player.expect_launch(edit self, score: Score, leg: Leg, script: Script, jet: Size, index: Size) {
+  Seat { bank, lane } = @real.network.seats[jet]
+  edit pilots = @pilots[bank]
+  @watches[bank].launch[lane] = u32(index)
+  if script.launches.get(index) is some(launch) and score.targets[launch.cue].jet == jet {
+    pilots.next_start[lane] = i32(leg.from + launch.after)
+    pilots.next_opening[lane] = launch.opening
+    pilots.next_lean[lane] = score.targets[launch.cue].lean
+  } else {
+    pilots.next_start[lane] = far_off
+  }
+}
+
+fn Player.expect_limit(edit self, leg: Leg, script: Script, jet: Size, index: Size) {
+  Seat { bank, lane } = @real.network.seats[jet]
+  edit pilots = @pilots[bank]
+  @watches[bank].limit[lane] = u32(index)
+  if script.limits.get(index) is some(limit) and limit.jet == jet {
+    pilots.ceiling_tick[lane] = i32(leg.from + limit.after)
+    pilots.ceiling_opening[lane] = limit.opening
+  } else {
+    pilots.ceiling_tick[lane] = far_off
+  }
+}
+
+// Starts the shots that are due, turns the nozzles, and works out what the jets ask for.
+simd fn Player.begin_tick(edit self, score: Score, leg: Leg, script: Script, tick: Tick) {
+  var changes = [i32(0); lanes]
+  for b in 0..@pilots.size {
+    due = lanes_where(k => @pilots[b].next_start[k] <= tick)
+    each_lane(due, k => {
+      index = Int(@watches[b].launch[k])
+      cue = script.launches[index].cue
+      @pilots[b].begin_shot(k, cue, score.targets[cue], tick)
+      @watch_afresh(Seat { bank: b, lane: k })
+      @expect_launch(score, leg, script, score.targets[cue].jet, index + 1)
+    })
+
+    each_lane(lanes_where(k => @pilots[b].ceiling_tick[k] < tick), k => {
+      index = Int(@watches[b].limit[k])
+      @expect_limit(leg, script, script.limits[index].jet, index + 1)
+    })
+
+    edit pilots = @pilots[b]
+    if pilots.steer(tick) or due != 0 { pilots.aim() }
+    asks = pilots.ask(tick)
+    edit before = @asks[b]
+    for k in 0..lanes {
+      changes[k] |= (asks.speed[k] ^ before.speed[k])
+        | (asks.low[k] ^ before.low[k])
+        | (asks.high[k] ^ before.high[k])
+    }
+
+    before = asks
+  }
+
+  @has_changed = lanes_where(k => changes[k] != 0) != 0
+}
+
+// Moves the valves, and sees what the jets throw.
+simd fn Player.finish_tick(edit self, leg: Leg, tick: Tick) {
+  if @has_changed {
+    @real.settle(@asks)
+    @real.keep_within_reach(@asks)
+  }
+
+  var short: u32 = 0
+  for b, edit pilots in @pilots {
+    pilots.move_valves(@real.openings[b], @real.allowed[b])
+    speeds = banks.speeds_through(pilots.valve, @real.network.pressure_at(b))
+    upward = banks.parts_of(speeds, pilots.cosine)
+    var peaks_at = banks.ticks_to_peak(upward)
+    for k in 0..lanes { peaks_at[k] += tick }
+
+    // A featured jet is short if it loses 0.5% of its height.
+    if @real.is_limited {
+      (featured, asked) = (@real.featured[b], @asks[b].speed)
+      short |= lanes_where(k => (featured[k] == 1) & (speeds[k] * 400 < asked[k] * 399))
+    }
+
+    // The schedule can learn from a shot's first tick, and from the one that peaks on the beat.
+    edit watch = @watches[b]
+    on_beat = lanes_where(k => (pilots.phase[k] == rising) & (peaks_at[k] >= pilots.at[k]))
+    if @purpose is :rehearsal {
+      first = lanes_where(k => (pilots.phase[k] == rising) & (pilots.start[k] == tick))
+      each_lane(on_beat | first, k => @learners.push(Seat { bank: b, lane: k }))
+    }
+
+    extreme = lanes_where(k => (upward[k] < watch.lowest[k]) | (upward[k] > watch.highest[k]))
+    each_lane(extreme & (on_beat | lanes_where(k => pilots.phase[k] == holding)), k => {
+      watch.lowest[k] = min(watch.lowest[k], upward[k])
+      watch.highest[k] = max(watch.highest[k], upward[k])
+      height = i32(units.peak_height(upward[k]))
+      throw = Throw { launched: tick, height, peaks_at: peaks_at[k], obstacle: pilots.obstacle(k) }
+      @sightings.push(Sighting { cue: pilots.cue[k], throw })
+    })
+
+    pilots.end(upward, peaks_at)
+  }
+
+  if short != 0 { @note_ceilings(u16(tick - leg.from)) }
+  if not @learners.is_empty() { @learn() }
+}
+
+// Each valve that's to blame for a featured jet being short will close sooner next time.
+inline fn Player.note_ceilings(edit self, after: u16) {
+  for b, allowed in @real.allowed {
+    each_lane(lanes_where(k => @pilots[b].valve[k] > allowed[k]), k => {
+      jet = u32(@real.network.banks[b].jets[k])
+      @missed_ceilings.push(Limit { jet, after, opening: u16(allowed[k]) })
+    })
+  }
+}
+
+// Next time, these shots aim for what they'd have had if their valves had been in place.
+inline fn Player.learn(edit self) {
+  for b, pilots in @pilots { @ideal_asks[b] = pilots.unhurried(@asks[b]) }
+  @ideal.copy_openings(@real)
+  @ideal.settle(@ideal_asks)
+  for seat in @learners {
+    pilots = @pilots[seat.bank]
+    upward = units.upward_part(@ideal.speed_of(seat), pilots.swivel[seat.lane])
+    @lessons.push(Lesson {
+      cue: pilots.cue[seat.lane],
+      flight: u16(units.ticks_to_peak(upward)),
+      opening: u16(@ideal.openings[seat.bank][seat.lane]),
+    })
+  }
+
+  @learners.clear()
+}

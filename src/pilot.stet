@@ -1,151 +1,0 @@
-// Steers one jet through a rehearsal, a tick at a time, and notes how each of its cues turned out.
-import ./outcome { Obstacle, Outcome, Throw }
-import ./schedule { Ceiling, Schedule, Shot }
-import ./show { Jet, Step }
-import ./track { Track }
-import ./units { Opening, Speed, fully_open }
-
-// One lane of a balance's Asks.
-pub data Ask { speed: Speed, low: Opening, high: Opening } where low <= high
-
-// A shot is `rising` until its water peaks on the beat. That's its first tick, if all goes well.
-type Phase = resting | rising(Shot) | holding(Shot)
-
-pub type Pilot {
-  pub readonly valve: Track,  // in the time that commands are sent, which is early by the delay
-  pub readonly swivel: Track,
-  pub readonly outcomes: List<Outcome?>,  // none for a cue that another took the jet from
-  pub readonly missed_ceilings: List<Ceiling> = [],
-
-  // These are in reverse, so that the next one is last.
-  shots: List<Shot>,
-  ceilings: List<Ceiling>,
-
-  phase: Phase = :resting,
-  upward: Speed = 0,  // what the present shot asks for
-  ceiling: Opening = fully_open,
-  wants_water: Bool = false,
-  has_given_way: Bool = false,
-}
-
-pub fn Pilot.new(jet: Jet, schedule: Schedule) -> Pilot {
-  Pilot {
-    valve: Track(jet.valve_step),
-    swivel: Track(jet.swivel_step),
-    outcomes: List.filled(jet.cues.size, none),
-    shots: schedule.running_order(jet.cues).reversed(),
-    ceilings: schedule.ceilings.reversed(),
-  }
-}
-
-// Returns a tick that's early enough for the first shot, or none if the jet has no cues.
-pub fn Pilot.first_tick(self) -> Int? {
-  first = try @shots.last()
-  first.start - 1 - max(fully_open.ceil_div(@valve.step), units.max_lean.ceil_div(@swivel.step))
-}
-
-pub fn Pilot.is_done(self) -> Bool {
-  @shots.is_empty() and @phase is :resting and @valve.value() == 0
-}
-
-// Begins a tick. It turns the nozzle, and returns what the jet would like from its valve.
-pub fn Pilot.begin(edit self, jet: Jet, tick: Int) -> Ask {
-  @choose_shot(jet, tick)
-  @turn(jet, tick)
-  while @ceilings.last() is some(ceiling) and ceiling.tick < tick { _ = @ceilings.pop() }
-  @ceiling = @ceilings.last()?.opening_at(tick, @valve.step) else fully_open
-
-  low = max(@valve.value() - @valve.step, 0)
-  high = @ceiling.clamp(low, min(@valve.value() + @valve.step, fully_open))
-  if @phase is not :resting {
-    @wants_water = true
-    return Ask { speed: units.speed_along(@upward, @swivel.value()), low, high }
-  }
-
-  // A resting valve stays as nearly shut as it can, and opens just in time.
-  needed = @shots.last().map(next => next.opening - leeway(next, tick, @valve.step)) else 0
-  @wants_water = needed > 0
-  opening = needed.clamp(low, high)
-  Ask { speed: 0, low: opening, high: opening }
-}
-
-// Returns how far a motor may still be from where a shot needs it. It arrives a tick early, which
-// leaves it a step either way to make up for a pressure that wasn't foreseen.
-fn leeway(shot: Shot, tick: Int, step: Step) -> Int { (shot.start - 1 - tick) * step }
-
-// The next beat matters more than the end of a hold, but no more than this one.
-fn Pilot.choose_shot(edit self, jet: Jet, tick: Int) {
-  next = @shots.last() else return
-  if next.start <= tick {
-    @phase = :rising(next)
-    @upward = units.speed_to_reach(jet.cues[next.cue].height)
-    _ = @shots.pop()
-  } else if @phase is :holding(_) {
-    if (next.opening - @valve.value()).abs() > leeway(next, tick, @valve.step) { @phase = :resting }
-  }
-}
-
-fn Pilot.turn(edit self, jet: Jet, tick: Int) {
-  var lean = match @phase {
-    :resting => @swivel.value()
-    :rising(shot) | :holding(shot) => jet.cues[shot.cue].lean_after(tick - shot.start)
-  }
-
-  if @phase is not :rising(_) and @shots.last() is some(next) {
-    slack = leeway(next, tick, @swivel.step)
-    lean = lean.clamp(jet.cues[next.cue].lean - slack, jet.cues[next.cue].lean + slack)
-  }
-
-  @swivel.move_toward(tick, lean)
-}
-
-// Returns the Ask of a valve that could jump to any opening for its shot.
-pub fn Pilot.unhurried(self, ask: Ask) -> Ask {
-  if @phase is :resting { ask } else { Ask { speed: ask.speed, low: 0, high: @ceiling } }
-}
-
-// Moves the valve toward an opening. `allowed` is what the featured jets can spare.
-pub fn Pilot.move_valve(edit self, jet: Jet, tick: Int, opening: Opening, allowed: Opening) {
-  @valve.move_toward(tick - jet.valve_delay, opening)
-  limit = min(allowed, @ceiling)
-  if @wants_water and limit < fully_open and @valve.value() >= limit { @has_given_way = true }
-}
-
-// Call this when a featured jet is short. If this valve is to blame, it'll close sooner next time.
-pub fn Pilot.note_ceiling(edit self, tick: Int, allowed: Opening) {
-  if @valve.value() > allowed { @missed_ceilings.push(Ceiling { tick, opening: allowed }) }
-}
-
-// Ends a tick in which the jet had this speed. If it was a shot's first tick, or the one whose
-// water peaks on the beat, this returns the shot's cue, since the schedule can learn from those
-// ticks.
-pub fn Pilot.end(edit self, jet: Jet, tick: Int, speed: Speed) -> Size? {
-  (:rising(shot) | :holding(shot)) = @phase else return none
-  cue = jet.cues[shot.cue]
-  upward = units.upward_part(speed, @swivel.value())
-  throw = Throw {
-    launched: tick,
-    height: units.peak_height(upward),
-    peaks_at: tick + units.ticks_to_peak(upward),
-    obstacle: @obstacle(),
-  }
-
-  if (upward - @upward).abs() * 1000 < @upward { @has_given_way = false }
-
-  // Lowered water peaks sooner, so a shot is timed by its peaks and not by the clock.
-  is_on_beat = @phase is :rising(_) and throw.peaks_at >= cue.at
-  if is_on_beat {
-    @outcomes[shot.cue] = Outcome { on_beat: throw, lowest: throw, highest: throw }
-    @phase = :holding(shot)
-  } else if edit @outcomes[shot.cue] is some(outcome) {
-    outcome.add(throw)
-  }
-
-  if throw.peaks_at >= cue.until { @phase = :resting }
-  if is_on_beat or tick == shot.start { shot.cue } else { none }
-}
-
-fn Pilot.obstacle(self) -> Obstacle {
-  if @has_given_way { return :featured_jets }
-  if @valve.value() == fully_open { :low_pressure } else { :slow_valve }
-}

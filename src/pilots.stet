@@ -1,0 +1,184 @@
+// Steers one bank of jets through a rehearsal, a tick at a time. Each field has a lane for each
+// jet.
+import ./balance { Asks, LaneFlag }
+import ./banks {
+  Lane, LaneLean, LaneOpening, LaneSpeed, Leans, Openings, Speeds, lanes, lanes_where, max_speed,
+}
+import ./outcome { Obstacle }
+import ./score { Target }
+import ./units { fully_open, max_lean, one }
+
+// No show comes near this tick.
+pub const far_off = 1 << 27
+
+pub type Tick = i32 where -far_off <= it <= far_off
+type Ticks = [Tick; lanes]
+
+// A motor's step, or the ticks that it needs to get anywhere, is at most this.
+const widest_turn = 2 * max_lean
+
+pub type LaneStep = i32 where 1 <= it <= widest_turn
+
+// A shot is rising until its water peaks on the beat. That's its first tick, if all goes well.
+pub const resting = 0
+pub const rising = 1
+pub const holding = 2
+
+pub data Pilots {
+  valve_step: [LaneStep; lanes],
+  swivel_step: [LaneStep; lanes],
+  valve: Openings = [0; lanes],
+  swivel: Leans = [0; lanes],
+  phase: [i32; lanes] = [resting; lanes],
+  has_given_way: [LaneFlag; lanes] = [0; lanes],
+
+  // The present shot. At some ticks from its start, it leans by `lean + sweep × ticks + nudge`.
+  cue: [u32; lanes] = [0; lanes],
+  start: Ticks = [0; lanes],
+  at: Ticks = [0; lanes],
+  hold: Ticks = [0; lanes],
+  upward: Speeds = [0; lanes],
+  lean: Leans = [0; lanes],
+  sweep: [F64; lanes] = [0.0; lanes],
+  nudge: [F64; lanes] = [0.0; lanes],
+
+  // The next shot and the next ceiling.
+  next_start: Ticks = [far_off; lanes],
+  next_opening: Openings = [0; lanes],
+  next_lean: Leans = [0; lanes],
+  ceiling_tick: Ticks = [far_off; lanes],
+  ceiling_opening: Openings = [fully_open; lanes],
+
+  // These follow from the rest. `speed` is what reaches `upward` at the present lean.
+  cosine: [banks.Cosine; lanes] = [one; lanes],
+  speed: Speeds = [0; lanes],
+  ceiling: Openings = [fully_open; lanes],
+  wants_water: [LaneFlag; lanes] = [0; lanes],
+}
+
+pub fn Pilots.begin_shot(edit self, k: Lane, cue: u32, target: Target, start: Int) {
+  @phase[k] = rising
+  @cue[k] = cue
+  @start[k] = i32(start)
+  @at[k] = target.at
+  @hold[k] = target.hold
+  @upward[k] = target.upward
+  @lean[k] = if target.hold == 0 { target.last_lean } else { target.lean }
+
+  // The nudge is half a unit of the dividend, which makes the quotient exact, as in banks.stet.
+  turn = Int(target.last_lean) - Int(@lean[k])
+  per_tick = 1.0 / F64(max(target.hold, 1))
+  @sweep[k] = F64(turn) * per_tick
+  @nudge[k] = F64(turn.sign()) * 0.5 * per_tick
+}
+
+// Returns how far a motor may still be from where the next shot needs it. It arrives a tick early,
+// which leaves it a step either way to make up for a pressure that wasn't foreseen.
+inline fn leeway(start: Tick, tick: Tick, step: LaneStep) -> i32 {
+  (start - 1 - tick).clamp(0, widest_turn) * step
+}
+
+// Ends each hold whose valve has to leave for the next shot, since the next beat matters more. Then
+// it turns the nozzles, and returns true if any moved.
+pub inline fn Pilots.steer(edit self, tick: Tick) -> Bool {
+  var phase = @phase, swept = [LaneLean(0); lanes], swivel = @swivel
+  for k in 0..lanes {
+    distance = max(@next_opening[k] - @valve[k], @valve[k] - @next_opening[k])
+    is_due = distance > leeway(@next_start[k], tick, @valve_step[k])
+    phase[k] = if (phase[k] == holding) & is_due { resting } else { phase[k] }
+  }
+
+  for k in 0..lanes {
+    turned = F64(min(tick - @start[k], @hold[k])).mul_add(@sweep[k], @nudge[k])
+    lean = @lean[k] + i32(turned.to_int_clamped(-widest_turn, widest_turn))
+    swept[k] = if phase[k] == resting { swivel[k] } else { lean }
+  }
+
+  for k in 0..lanes {
+    slack = leeway(@next_start[k], tick, @swivel_step[k])
+    in_reach = min(max(swept[k], @next_lean[k] - slack), @next_lean[k] + slack)
+    wanted = if phase[k] == rising { swept[k] } else { in_reach }
+    swivel[k] = min(max(wanted, swivel[k] - @swivel_step[k]), swivel[k] + @swivel_step[k])
+  }
+
+  has_turned = lanes_where(k => swivel[k] != @swivel[k]) != 0
+  @phase = phase
+  @swivel = swivel
+  has_turned
+}
+
+// Call this after a nozzle has turned or a shot has begun.
+pub inline fn Pilots.aim(edit self) {
+  @cosine = banks.cosines(@swivel)
+  @speed = banks.speeds_along(@upward, @cosine)
+}
+
+// Returns what the jets would like from their valves.
+pub inline fn Pilots.ask(edit self, tick: Tick) -> Asks {
+  var asks = Asks {}, ceiling = @ceiling, wants_water = @wants_water
+  for k in 0..lanes {
+    step = @valve_step[k]
+    ticks_left = (@ceiling_tick[k] - tick).clamp(0, fully_open)
+    ceiling[k] = min(@ceiling_opening[k] + ticks_left * step, fully_open)
+    low = max(@valve[k] - step, 0)
+    high = min(max(ceiling[k], low), min(@valve[k] + step, fully_open))
+
+    // A resting valve stays as nearly shut as it can, and opens just in time.
+    needed = @next_opening[k] - leeway(@next_start[k], tick, step)
+    opening = min(max(needed, low), high)
+    is_resting = @phase[k] == resting
+    wants_water[k] = if is_resting & (needed <= 0) { 0 } else { 1 }
+    asks.speed[k] = if is_resting { 0 } else { @speed[k] }
+    asks.low[k] = if is_resting { opening } else { low }
+    asks.high[k] = if is_resting { opening } else { high }
+  }
+
+  @ceiling = ceiling
+  @wants_water = wants_water
+  asks
+}
+
+// Returns the asks of valves that could jump to any opening for their shots.
+pub inline fn Pilots.unhurried(self, asks: Asks) -> Asks {
+  var low = asks.low, high = asks.high
+  for k in 0..lanes {
+    low[k] = if asks.speed[k] > 0 { 0 } else { low[k] }
+    high[k] = if asks.speed[k] > 0 { @ceiling[k] } else { high[k] }
+  }
+
+  Asks { speed: asks.speed, low, high }
+}
+
+// The openings are within the asks' reach. `allowed` is what the featured jets can spare.
+pub inline fn Pilots.move_valves(edit self, openings: Openings, allowed: Openings) {
+  var has_given_way = @has_given_way
+  for k in 0..lanes {
+    limit = min(allowed[k], @ceiling[k])
+    is_held_back = (limit < fully_open) & (openings[k] >= limit)
+    has_given_way[k] = max(has_given_way[k], if is_held_back { @wants_water[k] } else { 0 })
+  }
+
+  @valve = openings
+  @has_given_way = has_given_way
+}
+
+// Ends a tick in which the jets threw water at these speeds, to peak at these ticks. Lowered water
+// peaks sooner, so a shot is timed by its peaks and not by the clock.
+pub inline fn Pilots.end(edit self, upward: Speeds, peaks_at: [i32; lanes]) {
+  var phase = @phase, has_given_way = @has_given_way
+  for k in 0..lanes {
+    error = max(upward[k] - @upward[k], @upward[k] - upward[k])
+    is_met = (phase[k] != resting) & (error * 1000 < @upward[k])
+    has_given_way[k] = if is_met { 0 } else { has_given_way[k] }
+    phase[k] = if (phase[k] == rising) & (peaks_at[k] >= @at[k]) { holding } else { phase[k] }
+    phase[k] = if peaks_at[k] >= @at[k] + @hold[k] { resting } else { phase[k] }
+  }
+
+  @phase = phase
+  @has_given_way = has_given_way
+}
+
+pub fn Pilots.obstacle(self, k: Lane) -> Obstacle {
+  if @has_given_way[k] == 1 { return :featured_jets }
+  if @valve[k] == fully_open { :low_pressure } else { :slow_valve }
+}
