@@ -2,11 +2,14 @@
 // and that depends on the pressures that they find. So the show is rehearsed a few times, and each
 // rehearsal corrects the schedule for the next.
 import parallel
+import ./leg { Player }
+import ./network { Network }
 import ./outcome { Outcome }
-import ./rehearsal { JetPlan }
+import ./rehearsal { Low, Memory, Prompter }
 import ./schedule { Ceiling, Schedule }
 import ./score { Score }
 import ./show { Cue, Jet, Pump, Show }
+import ./track { Track }
 import ./units
 
 const max_rehearsals = 16
@@ -20,6 +23,7 @@ const first_margin = 25
 
 // A list for each pump, with an item for each of its jets.
 pub data Plan { pumps: List<List<JetPlan>> }
+pub data JetPlan { valve: Track, swivel: Track, outcomes: List<Outcome?> }
 
 // Pumps don't affect each other, so they're planned side by side.
 pub fn plan(show: Show) -> Plan { Plan { pumps: parallel.map(show.pumps, plan_pump) } }
@@ -29,44 +33,64 @@ pub fn plan(show: Show) -> Plan { Plan { pumps: parallel.map(show.pumps, plan_pu
 // of them some height. So the plan is checked against one with no background at all. Where a
 // featured jet is lower, the background is shut for longer and longer around that moment.
 fn plan_pump(pump: Pump) -> List<JetPlan> {
-  var plans = perfect(pump, shut: [])
-  if droops(pump, plans, none).is_empty() { return plans }
+  var draft = Draft(pump)
+  draft.perfect(pump, shut: [])
+  asked = featured_cues(pump).map(cue => cue.height)
+  if draft.droops(pump, asked).is_empty() { return draft.final_run(pump) }
 
-  featured = pump.jets.map(jet => if jet.is_featured { jet } else { Jet { ..jet, cues: [] } })
-  alone = perfect(Pump { ..pump, jets: featured }, shut: [])
+  best = best_alone(Pump {
+    name: pump.name,
+    head: pump.head,
+    free_flow: pump.free_flow,
+    pipes: pump.pipes,
+    jets: pump.jets.filter(jet => jet.is_featured),
+  })
+
   var shut = Set<Int>(), margin = first_margin
   loop {
-    ticks = droops(pump, plans, alone)
-    if ticks.is_empty() { return plans }
-    if margin > length(pump) { return without_background(pump, alone) }
+    ticks = draft.droops(pump, best)
+    if ticks.is_empty() { return draft.final_run(pump) }
+    if margin > length(pump) { return without_background(pump) }
     for droop in ticks {
       for tick in droop - margin..=droop + margin { shut.add(tick) }
     }
 
-    plans = perfect(pump, shut.keys())
+    draft.perfect(pump, shut.keys())
     margin *= 2
   }
 }
 
-// Returns the ticks at which featured jets throw visibly lower than their cues ask, leaving out
-// those that do no better in the `rival` plan.
-fn droops(pump: Pump, plans: [JetPlan], rival: [JetPlan]?) -> List<Int> {
-  var ticks = List<Int>()
+fn featured_cues(pump: Pump) -> List<Cue> {
+  pump.jets.flat_map(jet => if jet.is_featured { copy jet.cues } else { [] })
+}
+
+// Returns the height that each cue keeps to, on a pump that has only featured jets. A cue that's
+// crowded out throws nothing.
+fn best_alone(pump: Pump) -> List<Int> {
+  var draft = Draft(pump)
+  draft.perfect(pump, shut: [])
+  lows = draft.memory.lows()
+  cues = featured_cues(pump)
+  List.filled_by(cues.size, c => min(Int(lows.get(u32(c))?.height else 0), cues[c].height))
+}
+
+// Returns the ticks at which featured jets throw visibly lower than they could. `best` has a height
+// for each featured cue.
+fn Draft.droops(self, pump: Pump, best: [Int]) -> List<Int> {
+  lows = @memory.lows()
+  var ticks = List<Int>(), count = 0
   for j, jet in pump.jets {
     if not jet.is_featured { continue }
     for c, cue in jet.cues {
-      best = if rival is some(other) { min(lowest(other[j], c), cue.height) } else { cue.height }
-      if lowest(plans[j], c) < best - outcome.tolerance(cue) {
-        ticks.push(plans[j].outcomes[c]?.lowest.launched else cue.at)
-      }
+      number = u32(@score.first_cues[j] + c)
+      low = lows.get(number) else Low { cue: number, height: 0, launched: i32(cue.at) }
+      if low.height < best[count] - outcome.tolerance(cue) { ticks.push(low.launched) }
+      count += 1
     }
   }
 
   ticks
 }
-
-// A cue that was crowded out threw nothing.
-fn lowest(plan: JetPlan, cue: Size) -> Int { plan.outcomes[cue]?.lowest.height else 0 }
 
 // Returns the tick at which a pump's last cue ends.
 fn length(pump: Pump) -> Int {
@@ -74,7 +98,12 @@ fn length(pump: Pump) -> Int {
 }
 
 // The last resort is the featured jets' own plan, with every background cue giving way.
-fn without_background(pump: Pump, take alone: List<JetPlan>) -> List<JetPlan> {
+fn without_background(pump: Pump) -> List<JetPlan> {
+  featured = pump.jets.map(jet => if jet.is_featured { jet } else { Jet { ..jet, cues: [] } })
+  quiet = Pump { ..pump, jets: featured }
+  var draft = Draft(quiet)
+  draft.perfect(quiet, shut: [])
+  var alone = draft.final_run(quiet)
   for j, edit plan in alone {
     if not pump.jets[j].is_featured { plan.outcomes = pump.jets[j].cues.map(gave_way) }
   }
@@ -93,25 +122,35 @@ fn gave_way(cue: Cue) -> Outcome? {
   Outcome { on_beat: nothing, lowest: nothing, highest: nothing }
 }
 
-// Rehearses until the schedules stop changing. The background valves are shut at the given ticks.
-fn perfect(pump: Pump, shut: [Int]) -> List<JetPlan> {
+// A pump's schedules, and the memory whose latest rehearsal is of those.
+type Draft { score: Score, memory: Memory, schedules: List<Schedule> = [] }
+
+fn Draft.new(pump: Pump) -> Draft {
+  score = Score(pump)
+  Draft { memory: Memory(score), score }
+}
+
+// Starts from a first guess, and rehearses until the schedules stop changing. The background valves
+// are shut at the given ticks.
+fn Draft.perfect(edit self, pump: Pump, shut: [Int]) {
   source = units.speed_to_reach(pump.head)
-  var schedules = pump.jets.map(jet => Schedule(jet, source))
-  for jet, edit first in schedules {
+  @schedules = pump.jets.map(jet => Schedule(jet, source))
+  for jet, edit first in @schedules {
     if pump.jets[jet].is_featured { continue }
     first.ceilings = shut.map(tick => Ceiling { tick: i32(tick), opening: 0 })
     schedule.tighten(edit first.ceilings, pump.jets[jet].valve_step)
   }
 
-  score = Score(pump)
-  for count in 1..max_rehearsals {
-    notes = rehearsal.rehearse(pump, score, schedules)
+  for count in 1..=max_rehearsals {
+    @memory.rehearse(pump, @score, @schedules)
+    if count == max_rehearsals { return }
+    notes = @memory.notes(@score, @schedules)
     is_settled = every jet in 0..notes.size {
-      notes[jet].corrected == schedules[jet].shots and notes[jet].missed_ceilings.is_empty()
+      notes[jet].corrected == @schedules[jet].shots and notes[jet].missed_ceilings.is_empty()
     }
 
-    if is_settled { break }
-    for jet, edit next in schedules {
+    if is_settled { return }
+    for jet, edit next in @schedules {
       if pump.jets[jet].is_featured or count == 1 {
         next.shots.copy_from(notes[jet].corrected)
       } else {
@@ -124,6 +163,36 @@ fn perfect(pump: Pump, shut: [Int]) -> List<JetPlan> {
       }
     }
   }
+}
 
-  rehearsal.final_run(pump, score, schedules)
+// Plays the latest rehearsal again, to record its commands and how each cue turns out.
+fn Draft.final_run(take self, pump: Pump) -> List<JetPlan> {
+  running = rehearsal.running_of(pump, @schedules)
+  seats = Network(pump).seats
+  var plans = pump.jets.map(jet => JetPlan {
+    valve: Track(jet.valve_step),
+    swivel: Track(jet.swivel_step),
+    outcomes: List.filled(jet.cues.size, none),
+  })
+
+  var player = Player(pump, :final_run), prompter = Prompter(running, @score.first_tick)
+  for (legs, state) in @memory.path(1) {
+    prompter.turn_to(@score, running, legs[0])
+    _ = player.play(@score, legs[0], state, prompter.script, (tick, pilots) => {
+      for jet, seat in seats {
+        plans[jet].valve.move_toward(
+          tick - pump.jets[jet].valve_delay,
+          pilots[seat.bank].valve[seat.lane],
+        )
+        plans[jet].swivel.move_toward(tick, pilots[seat.bank].swivel[seat.lane])
+      }
+    })
+
+    for sighting in player.sightings {
+      jet = @score.targets[sighting.cue].jet
+      outcome.add(edit plans[jet].outcomes[sighting.cue - @score.first_cues[jet]], sighting.throw)
+    }
+  }
+
+  plans
 }

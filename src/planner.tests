@@ -98,9 +98,22 @@ test "background jets that take turns keep the pressure that's left" {
 
 test "as a last resort, every background cue gives way" {
   pump = samples.trio_with("cue star,left at=1 height=3").pumps[0]
-  jets = without_background(pump, trio_plan("cue star at=1 height=3"))
+  jets = without_background(pump)
   expect centimeters(played(jets[0], 0).on_beat.height) == 300
   expect jets[1].valve.commands.is_empty()
   expect outcome.miss_of(pump.jets[1].cues[0], jets[1].outcomes[0])
     is some(:on_beat(outcome.Throw { height: 0, obstacle: :featured_jets, .. }))
+}
+
+// With legs of a few ticks, nearly every act's first guess is wrong, and changes cross many acts.
+test "the way that a rehearsal is cut up doesn't change the plan" (seed: u64, ticks: u8) {
+  set_time_limit(120s)
+  pump = samples.random_show(seed).pumps[0]
+  var usual = Draft(pump), chopped = Draft(pump)
+  chopped.memory = Memory(chopped.score, sizes: (1 + ticks % 16, 1))
+  usual.perfect(pump, shut: [100, 101])
+  chopped.perfect(pump, shut: [])
+  chopped.perfect(pump, shut: [100, 101])
+  expect chopped.memory.lows() == usual.memory.lows()
+  expect chopped.final_run(pump) == usual.final_run(pump)
 }

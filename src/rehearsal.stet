@@ -1,99 +1,243 @@
-// Plays a pump's schedules once through, a leg at a time.
-import ./leg { Leg, Player, Script, State }
-import ./outcome { Outcome }
+// Rehearses a pump's schedules, and remembers how each leg went. Most of a show soon stops changing
+// from one rehearsal to the next, and those legs are looked up and not played.
+//
+// The legs are grouped in acts, which are rehearsed side by side. Each act starts from a guess at
+// the state that the one before will end in. If that was wrong it starts again, but only goes on
+// until it's back on the path that it took before, which is usually within a few legs.
+import ./leg { Leg, Lesson, Limit, Player, Script, Sighting, State }
 import ./schedule { Ceiling, Schedule, Shot }
 import ./score { Score }
 import ./show { Pump }
-import ./track { Track }
-import ./network
 
-const leg_ticks = 64
+// Short legs are likelier to be seen again, but take more memory.
+const least_leg_ticks = 64
+const most_legs = 4096
+const least_act_legs = 16
+const most_acts = 24
 
-pub data JetPlan { valve: Track, swivel: Track, outcomes: List<Outcome?> }
+// The lowest water of a featured cue, from its beat to the end of its hold.
+pub data Low { cue: u32, height: i32, launched: i32 }
 
-// What a rehearsal found, for each jet.
-pub data Notes { corrected: List<Shot>, missed_ceilings: List<Ceiling> = [] }
+// One playing of a leg. `entry` and `exit` are places in its own and the next Stop's `states`.
+data Take {
+  entry: u32,
+  exit: u32,
+  script: Script,
+  lessons: List<Lesson>,
+  missed_ceilings: List<Limit>,
+  lows: List<Low>,
+}
 
-fn legs_of(score: Score) -> List<Leg> {
-  List.filled_by((score.last_tick - score.first_tick).ceil_div(leg_ticks), i => {
-    from = score.first_tick + i * leg_ticks
-    Leg { from, to: from + leg_ticks }
+// The start of a leg, or an act's end. `state` and `take` are those of the latest rehearsal.
+data Stop { states: List<State> = [], takes: List<Take> = [], state: u32 = 0, chosen: Size = 0 }
+
+fn Stop.number_of(edit self, take state: State) -> u32 {
+  u32(@states.find_last(state) else {
+    @states.push(state)
+    @states.size - 1
   })
 }
 
-fn script_of(score: Score, leg: Leg, orders: [List<Shot>], schedules: [Schedule]) -> Script {
-  var script = Script {}
-  for jet, shots in orders {
-    ceilings = schedules[jet].ceilings
-    script.add(
-      score,
-      leg,
-      jet,
-      shots[shots.partition_point(shot => shot.start <= leg.from)..],
-      ceilings[ceilings.partition_point(ceiling => ceiling.tick < leg.from)..],
-    )
-  }
+type Act { legs: List<Leg>, stops: List<Stop> }
 
-  script
+fn Act.entry(self) -> read State { @stops[0].states[@stops[0].state] }
+
+fn Act.exit(self) -> read State { @stops[@legs.size].states[@stops[@legs.size].state] }
+
+// Each jet's shots in the order that they leave, and its ceilings.
+pub data Running { shots: List<Shot>, ceilings: [Ceiling] }
+
+pub fn running_of(pump: Pump, schedules: [Schedule]) -> List<Running> {
+  List.filled_by(schedules.size, jet => Running {
+    shots: schedules[jet].running_order(pump.jets[jet].cues),
+    ceilings: schedules[jet].ceilings,
+  })
 }
 
-pub fn rehearse(pump: Pump, score: Score, schedules: [Schedule]) -> List<Notes> {
-  orders = List.filled_by(schedules.size, jet => schedules[jet].running_order(pump.jets[jet].cues))
+// Writes the scripts for legs that follow each other.
+pub type Prompter { pub readonly script: Script = Script {}, places: List<(Size, Size)> }
+
+pub fn Prompter.new(running: [Running], tick: Int) -> Prompter {
+  Prompter {
+    places: running.map(
+      jet => (
+        jet.shots.partition_point(shot => shot.start <= tick),
+        jet.ceilings.partition_point(ceiling => ceiling.tick < tick),
+      )
+    ),
+  }
+}
+
+pub fn Prompter.turn_to(edit self, score: Score, running: [Running], leg: Leg) {
+  @script.launches.clear()
+  @script.limits.clear()
+  for j, jet in running {
+    var (shot, ceiling) = @places[j]
+    while shot < jet.shots.size and jet.shots[shot].start <= leg.from { shot += 1 }
+    while ceiling < jet.ceilings.size and jet.ceilings[ceiling].tick < leg.from { ceiling += 1 }
+    @places[j] = (shot, ceiling)
+    @script.add(score, leg, j, jet.shots[shot..], jet.ceilings[ceiling..])
+  }
+}
+
+// In a `repair`, the act has already been rehearsed with these schedules.
+fn Act.rehearse(
+  edit self,
+  pump: Pump,
+  score: Score,
+  running: [Running],
+  take entry: State,
+  repair: Bool,
+) {
+  var state = @stops[0].number_of(entry)
+  if repair and state == @stops[0].state { return }
+  var player = Player(pump, :rehearsal), prompter = Prompter(running, @legs[0].from)
+  for i, leg in @legs {
+    if repair and state == @stops[i].state { return }
+    prompter.turn_to(score, running, leg)
+    chosen = @stops[i].takes.find_last_where(
+      known => known.entry == state and known.script == prompter.script
+    ) else {
+      exit = player.play(score, leg, @stops[i].states[state], prompter.script, (_, _) => {})
+      played = Take {
+        entry: state,
+        exit: @stops[i + 1].number_of(exit),
+        script: prompter.script,
+        lessons: player.lessons,
+        missed_ceilings: player.missed_ceilings,
+        lows: lows_of(player.sightings),
+      }
+
+      @stops[i].takes.push(played)
+      @stops[i].takes.size - 1
+    }
+
+    @stops[i].state = state
+    @stops[i].chosen = chosen
+    state = @stops[i].takes[chosen].exit
+  }
+
+  @stops[@legs.size].state = state
+}
+
+fn lows_of(sightings: [Sighting]) -> List<Low> {
+  var lows = sightings.map(seen => Low {
+    cue: seen.cue,
+    height: seen.throw.height,
+    launched: seen.throw.launched,
+  })
+
+  lows.sort_by(low => (low.cue, low.height))
+  lows.dedup_by(low => low.cue)
+  copy lows[..]
+}
+
+// All that one pump's rehearsals have found.
+pub type Memory { acts: List<Act> }
+
+// `sizes` are the least ticks in a leg and legs in an act. They don't affect any result.
+pub fn Memory.new(score: Score, sizes: (Int, Int) = (least_leg_ticks, least_act_legs)) -> Memory {
+  ticks = score.last_tick - score.first_tick
+  leg_ticks = max(sizes.0, ticks.ceil_div(most_legs))
+  legs = List.filled_by(ticks.ceil_div(leg_ticks), i => {
+    from = score.first_tick + i * leg_ticks
+    Leg { from, to: from + leg_ticks }
+  })
+
+  Memory {
+    acts: legs.chunks(max(sizes.1, legs.size.ceil_div(most_acts)))
+      .map(part => Act { legs: part, stops: List.filled(part.size + 1, Stop {}) }),
+  }
+}
+
+pub fn Memory.rehearse(edit self, pump: Pump, score: Score, schedules: [Schedule]) {
+  running = running_of(pump, schedules)
+  @acts.parallel_each((_, edit act) => {
+    guess = if act.stops[0].states.is_empty() {
+      first_guess(pump, running, act.legs[0].from)
+    } else {
+      copy act.entry()
+    }
+
+    act.rehearse(pump, score, running, guess, repair: false)
+  })
+
+  // Nearly every wrong guess is mended in one more pass. Then the acts are checked in order, in
+  // case a change reached the end of one.
+  exits = @acts.map(act => copy act.exit())
+  @acts.parallel_each((a, edit act) => {
+    if a > 0 {
+      act.rehearse(pump, score, running, exits[a - 1], repair: true)
+    }
+  })
+
+  for a in 1..@acts.size {
+    entry = copy @acts[a - 1].exit()
+    @acts[a].rehearse(pump, score, running, entry, repair: true)
+  }
+}
+
+// All is still, with each nozzle where its last sweep ended. For the first act, that's right.
+fn first_guess(pump: Pump, running: [Running], tick: Int) -> State {
+  State.at_rest(List.filled_by(running.size, jet => {
+    shots = running[jet].shots
+    last = shots.get(shots.partition_point(shot => shot.start <= tick) - 1)
+    last.map(shot => pump.jets[jet].cues[shot.cue].last_lean) else 0
+  }))
+}
+
+// Visits the legs of the latest rehearsal, in order.
+inline fn Memory.each_take(self, visit: fn(Leg, Take)) {
+  for act in @acts {
+    for i, leg in act.legs { visit(leg, act.stops[i].takes[act.stops[i].chosen]) }
+  }
+}
+
+// What a rehearsal found, for one jet.
+pub data Notes { corrected: List<Shot>, missed_ceilings: List<Ceiling> = [] }
+
+// The schedules are those of the latest rehearsal.
+pub fn Memory.notes(self, score: Score, schedules: [Schedule]) -> List<Notes> {
   var notes = schedules.map(schedule => Notes { corrected: schedule.shots })
-  var player = Player(pump, :rehearsal), state = State.at_rest(List.filled(pump.jets.size, 0))
-  for leg in legs_of(score) {
-    state = player.play(score, leg, state, script_of(score, leg, orders, schedules), (_, _) => {})
-    for lesson in player.lessons {
+  @each_take((leg, played) => {
+    for lesson in played.lessons {
       target = score.targets[lesson.cue]
       edit shot = notes[target.jet].corrected[lesson.cue - score.first_cues[target.jet]]
       shot.start = target.at - lesson.flight
       shot.opening = lesson.opening
     }
 
-    for limit in player.missed_ceilings {
-      notes[limit.jet].missed_ceilings.push(Ceiling {
-        tick: i32(leg.from + limit.after),
-        opening: limit.opening,
-      })
+    for limit in played.missed_ceilings {
+      ceiling = Ceiling { tick: i32(leg.from + limit.after), opening: limit.opening }
+      notes[limit.jet].missed_ceilings.push(ceiling)
     }
-  }
+  })
 
   notes
 }
 
-// Records the commands, and how each cue turns out.
-pub fn final_run(pump: Pump, score: Score, schedules: [Schedule]) -> List<JetPlan> {
-  orders = List.filled_by(schedules.size, jet => schedules[jet].running_order(pump.jets[jet].cues))
-  seats = network.Network(pump).seats
-  var plans = pump.jets.map(jet => JetPlan {
-    valve: Track(jet.valve_step),
-    swivel: Track(jet.swivel_step),
-    outcomes: List.filled(jet.cues.size, none),
+// Returns the latest rehearsal's Low for each featured cue that was played, by the cue's number.
+pub fn Memory.lows(self) -> Map<u32, Low> {
+  var lows = Map<u32, Low>()
+  @each_take((_, played) => {
+    for low in played.lows {
+      edit lowest = lows.get_or_insert(low.cue, low)
+      if low.height < lowest.height { lowest = low }
+    }
   })
 
-  var player = Player(pump, :final_run), state = State.at_rest(List.filled(pump.jets.size, 0))
-  for leg in legs_of(score) {
-    state = player.play(
-      score,
-      leg,
-      state,
-      script_of(score, leg, orders, schedules),
-      (tick, pilots) => {
-        for jet, seat in seats {
-          plans[jet].valve.move_toward(
-            tick - pump.jets[jet].valve_delay,
-            pilots[seat.bank].valve[seat.lane],
-          )
-          plans[jet].swivel.move_toward(tick, pilots[seat.bank].swivel[seat.lane])
-        }
-      },
-    )
+  lows
+}
 
-    for sighting in player.sightings {
-      jet = score.targets[sighting.cue].jet
-      outcome.add(edit plans[jet].outcomes[sighting.cue - score.first_cues[jet]], sighting.throw)
+// Returns the latest rehearsal as longer legs, each with the state that it starts in.
+pub fn Memory.path(self, joined: Int) -> List<(List<Leg>, State)> {
+  var path = List<(List<Leg>, State)>()
+  for act in @acts {
+    for i in 0..act.legs.size by joined {
+      stop = act.stops[i]
+      path.push((act.legs[i..].first_items(joined), stop.states[stop.state]))
     }
   }
 
-  plans
+  path
 }
