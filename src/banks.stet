@@ -12,6 +12,11 @@ pub type LaneOpening = i32 where 0 <= it <= fully_open
 pub type LaneSpeed = i32 where 0 <= it <= max_speed
 pub type LaneLean = i32 where -max_lean <= it <= max_lean
 
+// A motor's step, or the ticks that it needs to get anywhere, is at most this.
+pub const widest_turn = 2 * max_lean
+
+pub type LaneStep = i32 where 1 <= it <= widest_turn
+
 pub type Openings = [LaneOpening; lanes]
 pub type Speeds = [LaneSpeed; lanes]
 pub type Leans = [LaneLean; lanes]

@@ -37,7 +37,7 @@ pub fn write(show: Show, plan: Plan, cut: Cut, add: fn([u8]) fails io.Error) {
   var batch = List<Snapshot>()
   for tick in cut.from..=cut.to by ticks_per_frame {
     while stage.tick <= tick {
-      stage.step(show, plan) catch _ { panic("the basin has lasted through the show before") }
+      stage.step(plan) catch _ { panic("the basin has lasted through the show before") }
     }
 
     batch.push(Snapshot { tick, droplets: stage.water.in_flight() })

@@ -4,9 +4,11 @@
 // A leg begins and ends in the middle of a tick, once the nozzles have turned and before the valves
 // move. At that point the jets' asks follow from the rest, so a State doesn't have to hold them.
 import ./balance { Asks, Balance }
-import ./banks { Lane, LaneSpeed, Openings, Seat, Speeds, each_lane, lanes, lanes_where, max_speed }
+import ./banks {
+  Lane, LaneSpeed, LaneStep, Openings, Seat, Speeds, each_lane, lanes, lanes_where, max_speed,
+}
 import ./outcome { Throw }
-import ./pilots { LaneStep, Pilots, Tick, far_off, holding, resting, rising }
+import ./pilots { Pilots, Tick, far_off, holding, resting, rising }
 import ./schedule { Ceiling, Shot }
 import ./score { Score }
 import ./show { Pump }

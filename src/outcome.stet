@@ -16,14 +16,9 @@ pub data Throw { launched: i32, height: i32, peaks_at: i32, obstacle: Obstacle }
 // The lowest and the highest are from the beat to the end of the hold.
 pub data Outcome { on_beat: Throw, lowest: Throw, highest: Throw }
 
-// A cue's first throw is the one that peaks on the beat.
-pub fn add(edit outcome: Outcome?, throw: Throw) {
-  if edit outcome is some(so_far) {
-    if throw.height < so_far.lowest.height { so_far.lowest = throw }
-    if throw.height > so_far.highest.height { so_far.highest = throw }
-  } else {
-    outcome = Outcome { on_beat: throw, lowest: throw, highest: throw }
-  }
+pub fn Outcome.add(edit self, throw: Throw) {
+  if throw.height < @lowest.height { @lowest = throw }
+  if throw.height > @highest.height { @highest = throw }
 }
 
 pub type Miss = on_beat(Throw) | during_hold(Throw) | crowded_out

@@ -2,7 +2,8 @@
 // jet.
 import ./balance { Asks, LaneFlag }
 import ./banks {
-  Lane, LaneLean, LaneOpening, LaneSpeed, Leans, Openings, Speeds, lanes, lanes_where, max_speed,
+  Lane, LaneLean, LaneOpening, LaneSpeed, LaneStep, widest_turn, Leans, Openings, Speeds, lanes,
+  lanes_where, max_speed,
 }
 import ./outcome { Obstacle }
 import ./score { Target }
@@ -13,11 +14,6 @@ pub const far_off = 1 << 27
 
 pub type Tick = i32 where -far_off <= it <= far_off
 type Ticks = [Tick; lanes]
-
-// A motor's step, or the ticks that it needs to get anywhere, is at most this.
-const widest_turn = 2 * max_lean
-
-pub type LaneStep = i32 where 1 <= it <= widest_turn
 
 // A shot is rising until its water peaks on the beat. That's its first tick, if all goes well.
 pub const resting = 0

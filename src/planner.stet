@@ -2,14 +2,12 @@
 // and that depends on the pressures that they find. So the show is rehearsed a few times, and each
 // rehearsal corrects the schedule for the next.
 import parallel
-import ./leg { Player }
-import ./network { Network }
+import ./final_run { PumpPlan }
 import ./outcome { Outcome }
-import ./rehearsal { Low, Memory, Prompter }
+import ./rehearsal { Low, Memory }
 import ./schedule { Ceiling, Schedule }
 import ./score { Score }
 import ./show { Cue, Jet, Pump, Show }
-import ./track { Track }
 import ./units
 
 const max_rehearsals = 16
@@ -21,9 +19,7 @@ const rough_rehearsals = 3
 // How many ticks either side of a featured jet's droop the background is first shut for.
 const first_margin = 25
 
-// A list for each pump, with an item for each of its jets.
-pub data Plan { pumps: List<List<JetPlan>> }
-pub data JetPlan { valve: Track, swivel: Track, outcomes: List<Outcome?> }
+pub data Plan { pumps: List<PumpPlan> }
 
 // Pumps don't affect each other, so they're planned side by side.
 pub fn plan(show: Show) -> Plan { Plan { pumps: parallel.map(show.pumps, plan_pump) } }
@@ -32,7 +28,7 @@ pub fn plan(show: Show) -> Plan { Plan { pumps: parallel.map(show.pumps, plan_pu
 // wider when the background is on, and so take longer to close, and once in a while that costs one
 // of them some height. So the plan is checked against one with no background at all. Where a
 // featured jet is lower, the background is shut for longer and longer around that moment.
-fn plan_pump(pump: Pump) -> List<JetPlan> {
+fn plan_pump(pump: Pump) -> PumpPlan {
   var draft = Draft(pump)
   draft.perfect(pump, shut: [])
   asked = featured_cues(pump).map(cue => cue.height)
@@ -98,14 +94,14 @@ fn length(pump: Pump) -> Int {
 }
 
 // The last resort is the featured jets' own plan, with every background cue giving way.
-fn without_background(pump: Pump) -> List<JetPlan> {
+fn without_background(pump: Pump) -> PumpPlan {
   featured = pump.jets.map(jet => if jet.is_featured { jet } else { Jet { ..jet, cues: [] } })
   quiet = Pump { ..pump, jets: featured }
   var draft = Draft(quiet)
   draft.perfect(quiet, shut: [])
   var alone = draft.final_run(quiet)
-  for j, edit plan in alone {
-    if not pump.jets[j].is_featured { plan.outcomes = pump.jets[j].cues.map(gave_way) }
+  for j, edit outcomes in alone.outcomes {
+    if not pump.jets[j].is_featured { outcomes = pump.jets[j].cues.map(gave_way) }
   }
 
   alone
@@ -165,34 +161,8 @@ fn Draft.perfect(edit self, pump: Pump, shut: [Int]) {
   }
 }
 
-// Plays the latest rehearsal again, to record its commands and how each cue turns out.
-fn Draft.final_run(take self, pump: Pump) -> List<JetPlan> {
-  running = rehearsal.running_of(pump, @schedules)
-  seats = Network(pump).seats
-  var plans = pump.jets.map(jet => JetPlan {
-    valve: Track(jet.valve_step),
-    swivel: Track(jet.swivel_step),
-    outcomes: List.filled(jet.cues.size, none),
-  })
-
-  var player = Player(pump, :final_run), prompter = Prompter(running, @score.first_tick)
-  for (legs, state) in @memory.path(1) {
-    prompter.turn_to(@score, running, legs[0])
-    _ = player.play(@score, legs[0], state, prompter.script, (tick, pilots) => {
-      for jet, seat in seats {
-        plans[jet].valve.move_toward(
-          tick - pump.jets[jet].valve_delay,
-          pilots[seat.bank].valve[seat.lane],
-        )
-        plans[jet].swivel.move_toward(tick, pilots[seat.bank].swivel[seat.lane])
-      }
-    })
-
-    for sighting in player.sightings {
-      jet = @score.targets[sighting.cue].jet
-      outcome.add(edit plans[jet].outcomes[sighting.cue - @score.first_cues[jet]], sighting.throw)
-    }
-  }
-
-  plans
+fn Draft.final_run(take self, pump: Pump) -> PumpPlan {
+  Draft { score, memory, schedules } = take self
+  path = memory.into_path(final_run.legs_in_reel)
+  final_run.run(pump, score, rehearsal.running_of(pump, schedules), path)
 }

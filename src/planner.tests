@@ -1,7 +1,8 @@
-import ./samples
-import ./track
+import ./plain/planner as plain { JetPlan }
+import ./plain/track
+import ./samples { by_jet, plan_by_jet }
 
-fn trio_plan(cues: Str) -> List<JetPlan> { plan(samples.trio_with(cues)).pumps[0] }
+fn trio_plan(cues: Str) -> List<JetPlan> { plan_by_jet(samples.trio_with(cues))[0] }
 
 fn played(jet: JetPlan, cue: Int) -> Outcome { jet.outcomes[cue] else panic("the cue is played") }
 
@@ -58,12 +59,12 @@ test "a nozzle is turned by the time its water leaves, and sweeps through the ho
 
 test "a pump with no cues stays shut" {
   show = samples.trio_with("cue star at=1 height=1\npump spare head=5 flow=1")
-  expect plan(show).pumps[1].is_empty() and plan(show).pumps[0][1].valve.commands.is_empty()
+  expect plan_by_jet(show)[1].is_empty() and plan_by_jet(show)[0][1].valve.commands.is_empty()
 }
 
 // Sharing out each tick's pressure isn't enough here, and by itself leaves j0 at 8.18 m.
 test "the background is shut where it would cost a featured jet indirectly" {
-  jets = plan(samples.parse("""
+  jets = plan_by_jet(samples.parse("""
     tempo 240
     basin 1000
     pump p0 head=12 flow=14
@@ -79,7 +80,7 @@ test "the background is shut where it would cost a featured jet indirectly" {
     cue j2 at=10 hold=12 height=5.5 lean=-25
     cue j3 at=12 hold=1 height=3.9 lean=-30
     cue j2,j3 at=40 height=3
-    """)).pumps[0]
+    """))[0]
   expect centimeters(played(jets[0], 0).lowest.height) >= 843
   expect centimeters(played(jets[3], 1).on_beat.height) == 300
 }
@@ -98,7 +99,7 @@ test "background jets that take turns keep the pressure that's left" {
 
 test "as a last resort, every background cue gives way" {
   pump = samples.trio_with("cue star,left at=1 height=3").pumps[0]
-  jets = without_background(pump)
+  jets = by_jet(pump, without_background(pump))
   expect centimeters(played(jets[0], 0).on_beat.height) == 300
   expect jets[1].valve.commands.is_empty()
   expect outcome.miss_of(pump.jets[1].cues[0], jets[1].outcomes[0])
@@ -115,5 +116,5 @@ test "the way that a rehearsal is cut up doesn't change the plan" (seed: u64, ti
   chopped.perfect(pump, shut: [])
   chopped.perfect(pump, shut: [100, 101])
   expect chopped.memory.lows() == usual.memory.lows()
-  expect chopped.final_run(pump) == usual.final_run(pump)
+  expect by_jet(pump, chopped.final_run(pump)) == by_jet(pump, usual.final_run(pump))
 }

@@ -229,8 +229,8 @@ pub fn Memory.lows(self) -> Map<u32, Low> {
   lows
 }
 
-// Returns the latest rehearsal as longer legs, each with the state that it starts in.
-pub fn Memory.path(self, joined: Int) -> List<(List<Leg>, State)> {
+// Returns the latest rehearsal in runs of a few legs, each with the state that it starts in.
+pub fn Memory.into_path(take self, joined: Int) -> List<(List<Leg>, State)> {
   var path = List<(List<Leg>, State)>()
   for act in @acts {
     for i in 0..act.legs.size by joined {

@@ -18,7 +18,7 @@ pub fn text(show: Show, plan: Plan, summary: Summary) -> Text {
   for p, pump in show.pumps {
     for j, jet in pump.jets {
       for c, cue in jet.cues {
-        miss = miss_of(cue, plan.pumps[p][j].outcomes[c]) else continue
+        miss = miss_of(cue, plan.pumps[p].outcomes[j][c]) else continue
         misses.push((cue.at, row(jet.name, cue, miss)))
       }
     }

@@ -13,7 +13,7 @@ fn droplets_of(show: Show, plan: Plan) -> List<Droplet> {
   full = stage.water.basin
   while not stage.is_over() {
     tick = stage.tick
-    stage.step(show, plan) catch _ { panic("the basin is large") }
+    stage.step(plan) catch _ { panic("the basin is large") }
     if tick % 20 == 0 {
       thrown.extend(stage.water.in_flight().filter(d => d.launched > tick - 20))
     }
@@ -42,7 +42,7 @@ test "water peaks on the beat at its height, or the report says that it doesn't"
   droplets = droplets_of(show, plan)
   for j, jet in show.pumps[0].jets {
     for c, cue in jet.cues {
-      if outcome.miss_of(cue, plan.pumps[0][j].outcomes[c]) is some(:on_beat(_) | :crowded_out) {
+      if outcome.miss_of(cue, plan.pumps[0].outcomes[j][c]) is some(:on_beat(_) | :crowded_out) {
         continue
       }
 
@@ -68,8 +68,8 @@ test "the background never makes a featured jet visibly lower" (
   together = planner.plan(show).pumps[0]
   for j in 0..2 {
     for c, cue in show.pumps[0].jets[j].cues {
-      best = min(alone[j].outcomes[c]?.lowest.height else 0, cue.height)
-      expect (together[j].outcomes[c]?.lowest.height else 0) >= best - max(cue.height / 50, 50_000)
+      best = min(alone.outcomes[j][c]?.lowest.height else 0, cue.height)
+      expect (together.outcomes[j][c]?.lowest.height else 0) >= best - max(cue.height / 50, 50_000)
     }
   }
 }

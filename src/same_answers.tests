@@ -1,21 +1,10 @@
 // The tuned code has to give exactly the answers of the plain versions in plain/.
-import ./planner
 import ./plain/planner as plain_planner
 import ./samples { AnyCue, AnyCues, AnyJet }
 import ./show { Show }
 
 fn expect_same_plan(show: Show) {
-  plan = planner.plan(show)
-  for p, pump in plain_planner.plan(show).pumps {
-    for j, plain in pump {
-      jet = plan.pumps[p][j]
-      expect jet.outcomes == plain.outcomes
-      expect jet.valve.commands.map(command => (command.tick, command.value))
-        == plain.valve.commands.map(command => (command.tick, command.value))
-      expect jet.swivel.commands.map(command => (command.tick, command.value))
-        == plain.swivel.commands.map(command => (command.tick, command.value))
-    }
-  }
+  expect samples.plan_by_jet(show) == plain_planner.plan(show).pumps
 }
 
 test "five jets are planned the plain way" (jets: [AnyJet; 5], first: AnyCue, more: AnyCues) {

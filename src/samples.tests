@@ -1,8 +1,14 @@
 // Fountains for the other modules' tests.
 import random
-import ./show { Show }
+import ./final_run { PumpPlan }
+import ./network { Network }
+import ./plain/planner as plain_planner { JetPlan }
+import ./plain/track { Track }
+import ./planner
+import ./show { Pump, Show }
 import ./show_file
 import ./units
+import ./valve_program
 
 pub fn parse(text: Str) -> Show {
   show_file.parse(text) catch mistake { panic("line {mistake.line}: {mistake.message}") }
@@ -100,4 +106,32 @@ pub fn random_show(seed: u64) -> Show {
   }
 
   parse(text)
+}
+
+// Unpacks a pump's plan into the plain planner's lists of commands.
+pub fn by_jet(pump: Pump, plan: PumpPlan) -> List<JetPlan> {
+  seats = Network(pump).seats
+  valves = valve_program.moves_of(plan.valves, seats)
+  swivels = valve_program.moves_of(plan.swivels, seats)
+  List.filled_by(seats.size, j => JetPlan {
+    valve: commands(pump.jets[j].valve_step, valves[j], pump.jets[j].valve_delay),
+    swivel: commands(pump.jets[j].swivel_step, swivels[j], 0),
+    outcomes: plan.outcomes[j],
+  })
+}
+
+fn commands(step: Int, moves: [(Int, Int)], delay: Int) -> Track {
+  var track = Track(step)
+  for (tick, position) in moves {
+    track.move_toward(tick - delay, position)
+    expect track.value() == position
+  }
+
+  track
+}
+
+// Plans a show, and unpacks each pump's plan.
+pub fn plan_by_jet(show: Show) -> List<List<JetPlan>> {
+  plan = planner.plan(show)
+  List.filled_by(show.pumps.size, p => by_jet(show.pumps[p], plan.pumps[p]))
 }

@@ -31,7 +31,7 @@ pub fn View.new(show: Show, plan: Plan, width: Size, height: Size) -> View {
     for j, jet in pump.jets {
       var cues = List<Cue>()
       for c, cue in jet.cues {
-        if outcome.miss_of(cue, plan.pumps[p][j].outcomes[c]) is not none { cues.push(cue) }
+        if outcome.miss_of(cue, plan.pumps[p].outcomes[j][c]) is not none { cues.push(cue) }
       }
 
       jets.push(jet)

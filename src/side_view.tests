@@ -5,7 +5,7 @@ import ./stage { Stage }
 fn frame_at(show: Show, tick: Int) -> (Camera, Canvas) {
   plan = planner.plan(show)
   var stage = Stage(show, plan)
-  while stage.tick <= tick { stage.step(show, plan) }
+  while stage.tick <= tick { stage.step(plan) }
   view = View(show, plan, 320, 180)
   (view.camera, view.draw(tick, stage.water.in_flight()))
 }

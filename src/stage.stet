@@ -1,6 +1,8 @@
 // Performs a plan. It sees only the commands, as a real fountain would, and steps the valves,
 // pressures, flows and droplets together.
-import ./banks { Openings, lanes }
+import arrays
+import ./banks { LaneOpening, Openings, lanes }
+import ./final_run { PumpPlan }
 import ./network { Network }
 import ./planner { Plan }
 import ./show { Show }
@@ -10,15 +12,14 @@ import ./units
 
 pub data RanDry { tick: Int }
 
-type Motors { valve: Playhead = Playhead(), swivel: Playhead = Playhead() }
-
 // One pump's share of the stage. Its junctions and jets are numbered from these offsets in the
 // water.
 type Circuit {
   network: Network,
   first_pipe: Size,
   first_jet: Size,
-  motors: List<Motors>,
+  valves: Playhead,
+  swivels: Playhead,
   openings: List<Openings>,
   flows: List<Size>,  // through each segment, in a tick
 }
@@ -34,15 +35,17 @@ pub type Stage {
 pub fn Stage.new(show: Show, plan: Plan) -> Stage {
   claim if succeeds { result.water.total == show.basin }
 
+  (tick, last_tick) = span(show, plan)
   var circuits = List<Circuit>(), pipe_count = 0, jet_count = 0, top_speed = 0
-  for pump in show.pumps {
+  for p, pump in show.pumps {
     network = Network(pump)
     top_speed = max(top_speed, network.source)
     circuits.push(Circuit {
       network,
       first_pipe: pipe_count,
       first_jet: jet_count,
-      motors: List.filled(pump.jets.size, Motors {}),
+      valves: Playhead(plan.pumps[p].valves, tick - 1),
+      swivels: Playhead(plan.pumps[p].swivels, tick - 1),
       openings: List<Openings>.filled(network.banks.size, [0; lanes]),
       flows: List.filled(pump.pipes.size + 1, 0),
     })
@@ -51,7 +54,6 @@ pub fn Stage.new(show: Show, plan: Plan) -> Stage {
     jet_count += pump.jets.size
   }
 
-  (tick, last_tick) = span(show, plan)
   var water = Water(show.basin, pipe_count, jet_count, top_speed)
   for circuit in circuits {
     for junction, segment in circuit.network.segments {
@@ -62,18 +64,29 @@ pub fn Stage.new(show: Show, plan: Plan) -> Stage {
   Stage { tick, water, last_tick, circuits }
 }
 
+// Returns the ticks of the first command and of the last command or cue, taking in tick 0.
 fn span(show: Show, plan: Plan) -> (Int, Int) {
   var first = 0, last = 0
   for p, pump in show.pumps {
-    for j, jet in pump.jets {
-      planned = plan.pumps[p][j]
-      if planned.valve.commands.first() is some(command) { first = min(first, command.tick) }
-      if planned.swivel.commands.first() is some(command) { first = min(first, command.tick) }
-      if planned.valve.commands.last() is some(command) {
-        last = max(last, command.tick + jet.valve_delay)
+    PumpPlan { valves, swivels, .. } = plan.pumps[p]
+    seats = Network(pump).seats
+    longest_delay = pump.jets.map(jet => jet.valve_delay).max() else 0
+    (from, to) = valves.span()
+    var valve = Playhead(valves, from - 1), swivel = Playhead(swivels, from - 1)
+    for tick in from..longest_delay {
+      if swivel.advance(swivels) { first = min(first, tick) }
+      _ = valve.advance(valves)
+      for j, seat in seats {
+        if valve.positions[seat.bank][seat.lane] > 0 {
+          first = min(first, tick - pump.jets[j].valve_delay)
+        }
       }
+    }
 
-      if jet.cues.last() is some(cue) { last = max(last, cue.until) }
+    last = max(last, pump.jets.filter_map(jet => jet.cues.last()?.until).max() else 0)
+    valve = Playhead(valves, last)
+    for tick in last + 1..=to {
+      if valve.advance(valves) { last = tick }
     }
   }
 
@@ -82,8 +95,8 @@ fn span(show: Show, plan: Plan) -> (Int, Int) {
 
 pub fn Stage.is_over(self) -> Bool { @tick > @last_tick and @water.is_air_empty() }
 
-// The show and the plan have to be the ones that the stage was made with.
-pub fn Stage.step(edit self, show: Show, plan: Plan) {
+// The plan has to be the one that the stage was made with.
+pub fn Stage.step(edit self, plan: Plan) {
   // The basin, the pipes and the air still hold all the water that there was.
   claim @water.basin + @water.pipes.sum() + @water.ring.sum(droplet => droplet.amount)
     == old @water.total
@@ -92,17 +105,15 @@ pub fn Stage.step(edit self, show: Show, plan: Plan) {
   tick = @tick
   @water.land(tick)
   for p, edit circuit in @circuits {
-    var has_moved = false
-    for j, edit motors in circuit.motors {
-      opening =
-        motors.valve.play_to(plan.pumps[p][j].valve, tick - show.pumps[p].jets[j].valve_delay)
-      seat = circuit.network.seats[j]
-      if opening != circuit.openings[seat.bank][seat.lane] { has_moved = true }
-      circuit.openings[seat.bank][seat.lane] = i32(opening)
-      _ = motors.swivel.play_to(plan.pumps[p][j].swivel, tick)
+    _ = circuit.swivels.advance(plan.pumps[p].swivels)
+    if circuit.valves.advance(plan.pumps[p].valves) {
+      for b, positions in circuit.valves.positions {
+        circuit.openings[b] = arrays.map(positions, position => LaneOpening(position))
+      }
+
+      circuit.network.solve(circuit.openings)
     }
 
-    if has_moved { circuit.network.solve(circuit.openings) }
     circuit.pump(edit @water) catch _ { fail RanDry { tick } }
     circuit.spray(edit @water, tick)
   }
@@ -136,7 +147,7 @@ fn Circuit.spray(self, edit water: Water, tick: Int) {
     speed = @network.speed_of(seat.bank, @openings[seat.bank][seat.lane])
     amount = @network.water_of(seat, speed)
     if amount == 0 { continue }
-    lean = @motors[jet].swivel.value
+    lean = @swivels.positions[seat.bank][seat.lane]
     water.launch(@first_pipe + @network.banks[seat.bank].junction, Droplet {
       amount,
       launched: i32(tick),
@@ -156,7 +167,7 @@ pub fn perform(show: Show, plan: Plan) -> Summary {
   at_rest = stage.water.basin
   var lowest = at_rest
   while not stage.is_over() {
-    stage.step(show, plan)
+    stage.step(plan)
     lowest = min(lowest, stage.water.basin)
   }
 

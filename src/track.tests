@@ -1,19 +1,50 @@
-test "a motor takes whole steps until it's near, and needs no command to stay" {
-  var track = Track(40)
-  for tick in -2..5 { track.move_toward(tick, 100) }
-  track.move_toward(9, -100)
-  expect track.commands.map(command => (command.tick, command.value))
-    == [(-2, 40), (-1, 80), (0, 100), (9, 60)]
-}
-
-test "playing a track repeats the moves that made it" (targets: List<i16>, step: u8) {
-  var track = Track(Int(step) + 1), values = List<Int>()
-  for tick, target in targets {
-    track.move_toward(tick, target)
-    values.push(track.value())
+// Records one bank's positions from tick -2, with a new reel every so many ticks.
+fn track_of(rows: [Positions], step: i32, reel_ticks: Int) -> Track {
+  var reels = List<Reel>()
+  for first in 0..rows.size by reel_ticks {
+    var recorder = Recorder(first - 2, [rows[first]])
+    for row in rows[first..].first_items(reel_ticks)[1..] { recorder.add([row]) }
+    reels.push(recorder.finish())
   }
 
-  var playhead = Playhead()
-  expect playhead.play_to(track, -1) == 0
-  for tick, value in values { expect playhead.play_to(track, tick) == value }
+  Track([[LaneStep(step); lanes]], reels)
+}
+
+test "a motor takes whole steps until it's near, and needs no command to stay" {
+  rows = List.filled(5, [Position(100); lanes]) + [[Position(-100); lanes]]
+  track = track_of(rows, 40, 100)
+  var playhead = Playhead(track, -3), moves = List<(Int, Int)>()
+  for tick in -2..=3 {
+    if playhead.advance(track) { moves.push((tick, playhead.positions[0][7])) }
+  }
+
+  expect moves == [(-2, 40), (-1, 80), (0, 100), (3, 60)]
+}
+
+test "playing a track repeats the moves that made it, from any tick" (
+  targets: List<(Positions, u8)>,
+  step: LaneStep,
+  reel_ticks: u16,
+  from: u8,
+) {
+  var rows = List<Positions>(), row = [Position(0); lanes]
+  for (target, ticks) in targets.first_items(8) {
+    for _ in 0..=2 * Int(ticks) {
+      row = toward(row, target, [step; lanes])
+      rows.push(row)
+    }
+  }
+
+  track = track_of(rows, step, 1 + Int(reel_ticks))
+  var playhead = Playhead(track, Int(from) - 5)
+  for i in Int(from) - 3..rows.size + 3 {
+    expect playhead.positions[0] == if i < 0 { [Position(0); lanes] } else { rows.get(i) else row }
+    _ = playhead.advance(track)
+  }
+}
+
+test "the sharpest turn fits" {
+  rows = [-6000, 6000, -6000, 6000, 0].map(lean => [Position(i32(lean)); lanes])
+  track = track_of(rows, 12_000, 9)
+  for i, row in rows { expect Playhead(track, i - 2).positions[0] == row }
 }

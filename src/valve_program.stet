@@ -1,7 +1,10 @@
 // Writes a plan as CSV, with a row for each command, in the order that they're sent.
 import io
+import ./banks { Seat }
+import ./network { Network }
 import ./planner { Plan }
 import ./show { Light, Show }
+import ./track { Playhead, Track }
 import ./units { hundredths }
 
 type Action = valve(Int) | swivel(Int) | light(Light)
@@ -11,6 +14,9 @@ data Row { tick: Int, jet: Str, action: Action }
 pub fn write(show: Show, plan: Plan, start: Int, add: fn([u8]) fails io.Error) {
   var rows = List<Row>()
   for p, pump in show.pumps {
+    seats = Network(pump).seats
+    swivels = moves_of(plan.pumps[p].swivels, seats)
+    valves = moves_of(plan.pumps[p].valves, seats)
     for j, jet in pump.jets {
       var light = jet.light_at(start)
       rows.push(Row { tick: start, jet: jet.name, action: :light(light) })
@@ -22,12 +28,12 @@ pub fn write(show: Show, plan: Plan, start: Int, add: fn([u8]) fails io.Error) {
         light = cue.light
       }
 
-      for command in plan.pumps[p][j].swivel.commands {
-        rows.push(Row { tick: command.tick, jet: jet.name, action: :swivel(command.value) })
+      for (tick, lean) in swivels[j] {
+        rows.push(Row { tick, jet: jet.name, action: :swivel(lean) })
       }
 
-      for command in plan.pumps[p][j].valve.commands {
-        rows.push(Row { tick: command.tick, jet: jet.name, action: :valve(command.value) })
+      for (tick, opening) in valves[j] {
+        rows.push(Row { tick: tick - jet.valve_delay, jet: jet.name, action: :valve(opening) })
       }
     }
   }
@@ -41,4 +47,19 @@ pub fn write(show: Show, plan: Plan, start: Int, add: fn([u8]) fails io.Error) {
       :light(light) => add("{hundredths(row.tick)},{row.jet},light,{light.name}\n")
     }
   }
+}
+
+// Returns each jet's moves, as ticks and positions.
+pub fn moves_of(track: Track, seats: [Seat]) -> List<List<(Int, Int)>> {
+  (from, to) = track.span()
+  var moves = List.filled(seats.size, List<(Int, Int)>()), playhead = Playhead(track, from - 1)
+  for tick in from..=to {
+    if not playhead.advance(track) { continue }
+    for j, seat in seats {
+      position = playhead.positions[seat.bank][seat.lane]
+      if position != (moves[j].last()?.1 else 0) { moves[j].push((tick, position)) }
+    }
+  }
+
+  moves
 }
