@@ -3,12 +3,13 @@ import cli
 import io
 import system
 import ./film
+import ./output
 import ./planner
 import ./report
 import ./show_file
 import ./stage
 import ./units
-import ./valve_program
+import ./valve_program { ValveProgram }
 
 // Plans a musical fountain's show, and prints the heights that it would miss.
 data Options {
@@ -33,8 +34,8 @@ const bad_input: u8 = 2
 const lost_output: u8 = 3
 
 // Refuses an output that would replace another of the run's files.
-fn check_distinct(output: cli.File?, other: cli.File?) {
-  (some(first), some(second)) = (output, other) else return
+fn check_distinct(written: cli.File?, other: cli.File?) {
+  (some(first), some(second)) = (written, other) else return
   is_same = (io.is_same_file(first.path(), second.path())
       or io.is_within(first.path(), second.path())) catch e {
     fail Failure { exit_code: bad_input, message: "{e}" }
@@ -81,7 +82,18 @@ fn run(options: Options) {
   }
 
   if options.valves is some(file) {
-    save(file, add => valve_program.write(show, plan, summary.start, add))
+    program = ValveProgram(show, plan, summary.start)
+    output.save(
+      file.path(),
+      0,
+      (edit count) => {
+        count += 1
+        if count <= program.piece_count() { count - 1 } else { none }
+      },
+      number => program.piece(plan, number),
+    ) catch e {
+      fail Failure { exit_code: lost_output, message: "{e}" }
+    }
   }
 
   if options.frames is some(file) {

@@ -1,5 +1,6 @@
 // Fountains for the other modules' tests.
 import random
+import ./banks { Seat }
 import ./final_run { PumpPlan }
 import ./network { Network }
 import ./plain/planner as plain_planner { JetPlan }
@@ -7,8 +8,9 @@ import ./plain/track { Track }
 import ./planner
 import ./show { Pump, Show }
 import ./show_file
+import ./track as packed
 import ./units
-import ./valve_program
+import ./valve_program as csv { ValveProgram }
 
 pub fn parse(text: Str) -> Show {
   show_file.parse(text) catch mistake { panic("line {mistake.line}: {mistake.message}") }
@@ -111,8 +113,8 @@ pub fn random_show(seed: u64) -> Show {
 // Unpacks a pump's plan into the plain planner's lists of commands.
 pub fn by_jet(pump: Pump, plan: PumpPlan) -> List<JetPlan> {
   seats = Network(pump).seats
-  valves = valve_program.moves_of(plan.valves, seats)
-  swivels = valve_program.moves_of(plan.swivels, seats)
+  valves = moves_of(plan.valves, seats)
+  swivels = moves_of(plan.swivels, seats)
   List.filled_by(seats.size, j => JetPlan {
     valve: commands(pump.jets[j].valve_step, valves[j], pump.jets[j].valve_delay),
     swivel: commands(pump.jets[j].swivel_step, swivels[j], 0),
@@ -134,4 +136,25 @@ fn commands(step: Int, moves: [(Int, Int)], delay: Int) -> Track {
 pub fn plan_by_jet(show: Show) -> List<List<JetPlan>> {
   plan = planner.plan(show)
   List.filled_by(show.pumps.size, p => by_jet(show.pumps[p], plan.pumps[p]))
+}
+
+// Returns each jet's moves, as ticks and positions.
+fn moves_of(track: packed.Track, seats: [Seat]) -> List<List<(Int, Int)>> {
+  (from, to) = track.span()
+  var moves = List.filled(seats.size, List<(Int, Int)>())
+  var playhead = packed.Playhead(track, from - 1)
+  for tick in from..=to {
+    if not playhead.advance(track) { continue }
+    for j, seat in seats {
+      position = playhead.positions[seat.bank][seat.lane]
+      if position != (moves[j].last()?.1 else 0) { moves[j].push((tick, position)) }
+    }
+  }
+
+  moves
+}
+
+pub fn valve_program(show: Show, plan: planner.Plan, start: Int) -> Text {
+  program = ValveProgram(show, plan, start)
+  List.filled_by(program.piece_count(), i => program.piece(plan, i)).flatten().utf8_lossy()
 }

@@ -15,6 +15,8 @@ pub fn Track.new(take steps: List<Steps>, take reels: List<Reel>) -> Track {
   Track { steps, reels }
 }
 
+pub fn Track.bank_count(self) -> Size { @steps.size }
+
 // Nothing moves outside these ticks, and there may be none.
 pub fn Track.span(self) -> (Int, Int) {
   (@reels.first()?.first_tick else 0, @reels.last()?.last_tick else -1)

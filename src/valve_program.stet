@@ -1,65 +1,154 @@
-// Writes a plan as CSV, with a row for each command, in the order that they're sent.
-import io
+// Writes a plan as CSV, with a row for each command, in the order that they're sent. Within a tick,
+// the rows go jet by jet: first its light, then its swivel and then its valve.
+import arrays
 import ./banks { Seat }
 import ./network { Network }
 import ./planner { Plan }
 import ./show { Light, Show }
-import ./track { Playhead, Track }
-import ./units { hundredths }
+import ./track { Playhead, Positions, Track }
+import ./units { fully_open, hundredths, max_lean }
 
-type Action = valve(Int) | swivel(Int) | light(Light)
-data Row { tick: Int, jet: Str, action: Action }
+// The file is made in pieces of about this many ticks times jets.
+const piece_size = 1 << 16
+const least_piece_ticks = 512
 
-// The lights are first set at tick `start`.
-pub fn write(show: Show, plan: Plan, start: Int, add: fn([u8]) fails io.Error) {
-  var rows = List<Row>()
+// Text is copied in whole blocks, and what's left over is overwritten by the text that follows.
+const block = 16
+
+// A word has up to seven bytes of text, and then their count.
+fn word_of(text: Str) -> u64 {
+  var word = u64(text.size) << 56
+  for i, byte in text.bytes { word |= u64(byte) << (8 * i) }
+  word
+}
+
+// The end of a row, for each lean or opening from the least.
+const endings: List<u64> =
+  List.filled_by(max_lean + fully_open + 1, i => word_of("{hundredths(i - max_lean)}\n"))
+
+// The text between a row's time and its value, with room to read whole blocks.
+data Label { bytes: List<u8>, size: Size }
+
+fn Label.new(text: Str) -> Label {
+  var bytes = copy text.bytes
+  bytes.grow_to(max(text.size.round_up(block), block), 0)
+  Label { bytes, size: text.size }
+}
+
+// A jet, with the ticks at which its light is set.
+data Channel {
+  pump: Size,
+  seat: Seat,
+  delay: Size,
+  lights: List<(Int, Light)>,
+  light: Label,
+  swivel: Label,
+  valve: Label,
+}
+
+pub type ValveProgram { channels: List<Channel>, start: Int, end: Int, piece_ticks: Int }
+
+// The lights are first set at tick `start`, and no command is sent before that.
+pub fn ValveProgram.new(show: Show, plan: Plan, start: Int) -> ValveProgram {
+  var channels = List<Channel>(), end = start + 1
   for p, pump in show.pumps {
     seats = Network(pump).seats
-    swivels = moves_of(plan.pumps[p].swivels, seats)
-    valves = moves_of(plan.pumps[p].valves, seats)
+    end = max(end, plan.pumps[p].valves.span().1 + 1)
     for j, jet in pump.jets {
-      var light = jet.light_at(start)
-      rows.push(Row { tick: start, jet: jet.name, action: :light(light) })
+      var lights = List<(Int, Light)>.filled(1, (start, jet.light_at(start)))
       for cue in jet.cues {
-        if cue.light != light {
-          rows.push(Row { tick: cue.at, jet: jet.name, action: :light(cue.light) })
-        }
-
-        light = cue.light
+        if cue.light != lights[lights.size - 1].1 { lights.push((cue.at, cue.light)) }
       }
 
-      for (tick, lean) in swivels[j] {
-        rows.push(Row { tick, jet: jet.name, action: :swivel(lean) })
-      }
-
-      for (tick, opening) in valves[j] {
-        rows.push(Row { tick: tick - jet.valve_delay, jet: jet.name, action: :valve(opening) })
-      }
+      channels.push(Channel {
+        pump: p,
+        seat: seats[j],
+        delay: jet.valve_delay,
+        lights,
+        light: Label(",{jet.name},light,"),
+        swivel: Label(",{jet.name},swivel,"),
+        valve: Label(",{jet.name},valve,"),
+      })
     }
   }
 
-  rows.sort_by_int(row => row.tick)
-  add("seconds,jet,control,value\n")
-  for row in rows {
-    match row.action {
-      :valve(opening) => add("{hundredths(row.tick)},{row.jet},valve,{hundredths(opening)}\n")
-      :swivel(lean) => add("{hundredths(row.tick)},{row.jet},swivel,{hundredths(lean)}\n")
-      :light(light) => add("{hundredths(row.tick)},{row.jet},light,{light.name}\n")
+  piece_ticks = max(piece_size / channels.size, least_piece_ticks)
+  ValveProgram { channels, start, end, piece_ticks }
+}
+
+pub fn ValveProgram.piece_count(self) -> Int { (@end - @start).ceil_div(@piece_ticks) }
+
+// The plan has to be the one that the program was made with.
+pub fn ValveProgram.piece(self, plan: Plan, number: Int) -> List<u8> {
+  var out = List<u8>()
+  if number == 0 { out.extend("seconds,jet,control,value\n") }
+  from = @start + number * @piece_ticks
+  put_rows(edit out, @channels, plan, from, min(from + @piece_ticks, @end))
+  out
+}
+
+// Where every bank's motors are in each of some ticks, tick by tick.
+fn unpack(track: Track, from: Int, ticks: Size) -> List<[i16; banks.lanes]> {
+  var playhead = Playhead(track, from), rows = List<[i16; banks.lanes]>()
+  rows.reserve(ticks * playhead.positions.size)
+  for _ in 0..ticks {
+    for positions in playhead.positions {
+      rows.push(arrays.map(positions, position => i16(position)))
     }
+
+    _ = playhead.advance(track)
+  }
+
+  rows
+}
+
+// Adds the rows from one tick up to another.
+fn put_rows(edit out: List<u8>, channels: [Channel], plan: Plan, from: Int, to: Int) {
+  longest_delay = channels.map(channel => channel.delay).max() else 0
+  valves = plan.pumps.map(pump => unpack(pump.valves, from - 1, to - from + 1 + longest_delay))
+  swivels = plan.pumps.map(pump => unpack(pump.swivels, from - 1, to - from + 1))
+  var next_lights = channels.map(channel => channel.lights.partition_point(((at, _)) => at < from))
+
+  room = channels.sum(channel => 3 * (channel.swivel.bytes.size + 2 * block))
+  var line = List.filled(room, u8(0))
+  for tick in from..to {
+    time = Label(hundredths(tick))
+    var at = 0
+    for c, channel in channels {
+      if channel.lights.get(next_lights[c]) is some((when, light)) and when == tick {
+        at = put_row(edit line, at, time, channel.light, word_of("{light.name}\n"))
+        next_lights[c] += 1
+      }
+
+      Seat { bank, lane } = channel.seat
+      bank_count = plan.pumps[channel.pump].valves.bank_count()
+      before = (tick - from) * bank_count + bank
+      leans = swivels[channel.pump][..]
+      lean = leans[before + bank_count][lane]
+      if lean != leans[before][lane] {
+        at = put_row(edit line, at, time, channel.swivel, endings[lean + max_lean])
+      }
+
+      openings = valves[channel.pump][before + channel.delay * bank_count..]
+      opening = openings[bank_count][lane]
+      if opening != openings[0][lane] {
+        at = put_row(edit line, at, time, channel.valve, endings[opening + max_lean])
+      }
+    }
+
+    out.extend(line[..at])
   }
 }
 
-// Returns each jet's moves, as ticks and positions.
-pub fn moves_of(track: Track, seats: [Seat]) -> List<List<(Int, Int)>> {
-  (from, to) = track.span()
-  var moves = List.filled(seats.size, List<(Int, Int)>()), playhead = Playhead(track, from - 1)
-  for tick in from..=to {
-    if not playhead.advance(track) { continue }
-    for j, seat in seats {
-      position = playhead.positions[seat.bank][seat.lane]
-      if position != (moves[j].last()?.1 else 0) { moves[j].push((tick, position)) }
-    }
+// Returns where the row ends.
+inline fn put_row(edit out: [u8], at: Size, time: Label, label: Label, ending: u64) -> Size {
+  out[at..at + block].copy_from(time.bytes[..block])
+  middle = at + time.size
+  out[middle..middle + block].copy_from(label.bytes[..block])
+  if label.size > block {
+    out[middle..middle + label.size].copy_from(label.bytes[..label.size])
   }
 
-  moves
+  out.store_le64(middle + label.size, ending)
+  middle + label.size + Int(ending >> 56)
 }

@@ -10,11 +10,10 @@ test "commands are listed in the order that they're sent" {
     cue a at=0 height=4.905 light=red
     cue a at=3 height=4.905 lean=-3 light=gold
     """)
-  var out = List<u8>()
-  write(show, planner.plan(show), -120, bytes => out.extend(bytes))
+  program = samples.valve_program(show, planner.plan(show), -120)
 
   // Half open gives a quarter of the head, and that water rises for a second.
-  expect out.utf8_lossy() == """
+  expect program == """
     seconds,jet,control,value
     -1.20,a,light,red
     -1.20,b,light,blue
@@ -31,6 +30,26 @@ test "commands are listed in the order that they're sent" {
     1.98,a,swivel,-1.00
     1.99,a,swivel,-3.00
     3.00,a,light,gold
+
+    """
+}
+
+test "a long name and the widest numbers fit their rows" {
+  name = "a-jet-whose-name-is-longer-than-a-block"
+  show = samples.parse("""
+    tempo 60
+    basin 100
+    pump p head=1 flow=10000
+    jet {name} from=p x=0 nozzle=2 travel=0.01 swivel=12000 light=violet
+    cue {name} at=0 height=4 lean=-60
+    """)
+  program = samples.valve_program(show, planner.plan(show), -24)
+  expect program.replace(name, "j") == """
+    seconds,jet,control,value
+    -0.24,j,light,violet
+    -0.24,j,swivel,-60.00
+    -0.24,j,valve,100.00
+    -0.22,j,valve,0.00
 
     """
 }
