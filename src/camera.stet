@@ -2,7 +2,7 @@
 import ./show { Show }
 import ./units { meter }
 
-const scale_bits = 32
+pub const scale_bits = 32
 
 // `waterline` is the pool's first row, and `middle` is the place that's in the center of the frame.
 pub data Camera { width: Size, height: Size, waterline: Size, middle: Int, scale: Int }

@@ -1,6 +1,9 @@
 // A picture whose pixels are positions in one palette: first the scenery's inks, and then each
 // light's shades, from the faintest spray to a white core.
+import arrays
+import hint
 import ./gif { Color }
+import ./lzw
 import ./show { Light }
 
 pub table Ink | rgb: u32 {
@@ -69,26 +72,77 @@ pub fn Canvas.fill(edit self, x: Int, y: Int, width: Size, height: Size, ink: In
 
 // Brightens a pixel by some shades. It takes the color of the last light to fall on it.
 pub fn Canvas.glow(edit self, x: Int, y: Int, light: Light, amount: Int) {
-  require amount >= 1
-
   if not (0 <= x < @width and 0 <= y < @height) { return }
   edit pixel = @pixels[y * @width + x]
-  pixel = shade_pixel(light, min(shade_in(pixel) + amount, shades))
+  pixel = brighter[Int(glow_of(light, amount)) + pixel]
+}
+
+// Where a light and an amount begin in `brighter`.
+pub type Glow = u16
+
+pub fn glow_of(light: Light, amount: Int) -> Glow {
+  require 1 <= amount <= shades
+
+  u16((Int(light) * shades + amount - 1) * lzw.color_count)
+}
+
+// For each Glow, what each pixel becomes. It's large enough for any u16 plus any u8.
+const brighter: [u8; (1 << 16) + 256] = arrays.filled_by(i => {
+  (glow, pixel) = (i / lzw.color_count, u8(i % lzw.color_count))
+  light = Light.all.get(glow / shades) else return 0
+  shade_pixel(light, min(shade_in(pixel) + glow % shades + 1, shades))
+})
+
+// Brightens pixels one after the other. A place is a row times the width, plus a column.
+pub fn Canvas.glow_all(edit self, places: [u32], glows: [Glow]) {
+  require places.size == glows.size
+
+  hint.no_inline()
+
+  edit pixels = @pixels[..]
+  whole = places.size.round_down(8)
+  for first in 0..whole by 8 {
+    (some_places, some_glows) = (places[first..first + 8], glows[first..first + 8])
+    for k in 0..8 {
+      edit pixel = pixels[some_places[k]]
+      pixel = brighter[Int(some_glows[k]) + pixel]
+    }
+  }
+
+  for i in whole..places.size {
+    edit pixel = pixels[places[i]]
+    pixel = brighter[Int(glows[i]) + pixel]
+  }
+}
+
+// Copies some rows from a canvas of the same size.
+pub fn Canvas.restore(edit self, other: Canvas, from: Size, to: Size) {
+  @pixels[from * @width..to * @width].copy_from(other.pixels[from * @width..to * @width])
 }
 
 // Returns 0 for scenery.
-fn shade_in(pixel: u8) -> Int {
-  if pixel < first_shade { 0 } else { (pixel - first_shade) % shades + 1 }
+inline fn shade_in(pixel: u8) -> u8 {
+  if pixel < first_shade { 0 } else { (pixel - u8(first_shade)) % shades + 1 }
 }
 
 fn shade_pixel(light: Light, shade: Int) -> u8 { u8(first_shade + Int(light) * shades + shade - 1) }
 
-// Mirrors the lit pixels of one row in another, dimmed and moved sideways.
+// Mirrors the lit pixels of one row in a lower one, dimmed and moved sideways.
 pub fn Canvas.reflect(edit self, from: Size, to: Size, shift: Int) {
-  for x in max(shift, 0)..min(@width + shift, @width) {
-    pixel = @pixels[from * @width + x - shift]
+  require from < to
+
+  (width, count) = (@width, @width - shift.abs())
+  @pixels.edit_split(to * width, (edit above, edit below) => {
+    dim(above[from * width + max(-shift, 0)..][..count], edit below[max(shift, 0)..][..count])
+  })
+}
+
+simd fn dim(from: [u8], edit to: [u8]) {
+  require from.size == to.size
+
+  for x, pixel in from {
     shade = shade_in(pixel)
-    if shade >= 3 { @pixels[to * @width + x] = pixel - u8(shade - shade / 3) }
+    to[x] = if shade >= 3 { pixel - min(shade - shade / 3, pixel) } else { to[x] }
   }
 }
 

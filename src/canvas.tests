@@ -1,5 +1,3 @@
-import ./lzw
-
 // Shows scenery as . or #, and a lit pixel as its shade.
 fn sketch(canvas: Canvas) -> List<Text> {
   canvas.pixels.chunks(canvas.width).map(

@@ -1,6 +1,4 @@
-// Performs a show and writes its side view as an animated GIF.
-import io
-import parallel
+// Performs a show and films its side view as an animated GIF, a clip at a time.
 import ./canvas
 import ./gif
 import ./planner { Plan }
@@ -11,18 +9,20 @@ import ./water { Droplet }
 
 const ticks_per_frame = 4
 
-// The performance has to be stepped in order, but this many frames are then drawn side by side.
-const batch_size = 32
+// The performance has to be stepped in order, but its clips are then drawn side by side. A clip has
+// as many frames as have this many pixels, within limits.
+const clip_pixels = 64 * 640 * 360
+const least_clip_frames = 8
+const most_clip_frames = 64
 
 pub type Width = Int where 160 <= it <= 3840, "has to be from 160 to 3840"
 
 // The frames are at tick `from`, and from there until tick `to`.
 pub data Cut { width: Width, from: Int, to: Int } where from <= to
 
-data Snapshot { tick: Int, droplets: List<Droplet> }
+pub type Film { format: gif.Format, view: View, cut: Cut }
 
-// The show has to be one that's been performed without running dry.
-pub fn write(show: Show, plan: Plan, cut: Cut, add: fn([u8]) fails io.Error) {
+pub fn Film.new(show: Show, plan: Plan, cut: Cut) -> Film {
   height = cut.width * 9 / 16
   format = gif.Format {
     width: u16(cut.width),
@@ -30,24 +30,42 @@ pub fn write(show: Show, plan: Plan, cut: Cut, add: fn([u8]) fails io.Error) {
     hundredths_per_frame: ticks_per_frame,
   }
 
-  view = View(show, plan, cut.width, height)
-  add(gif.header(format, canvas.palette))
+  Film { format, view: View(show, plan, cut.width, height), cut }
+}
 
-  var stage = Stage(show, plan) catch _ { panic("the basin has filled the pipes before") }
-  var batch = List<Snapshot>()
-  for tick in cut.from..=cut.to by ticks_per_frame {
-    while stage.tick <= tick {
-      stage.step(plan) catch _ { panic("the basin has lasted through the show before") }
-    }
+// The ticks of some frames, and all the droplets that are in them.
+pub type Clip { ticks: List<Int>, droplets: List<Droplet> }
 
-    batch.push(Snapshot { tick, droplets: stage.water.in_flight() })
-    if batch.size == batch_size or tick + ticks_per_frame > cut.to {
-      frames =
-        parallel.map(batch, shot => gif.frame(format, view.draw(shot.tick, shot.droplets).pixels))
-      for frame in frames { add(frame) }
-      batch.clear()
-    }
+// Performs the show up to the end of the next clip, if there is one. The show has to be one that's
+// been performed without running dry.
+pub fn Film.next_clip(self, plan: Plan, edit stage: Stage) -> Clip? {
+  from = @cut.from + max(stage.tick - @cut.from, 0).round_up(ticks_per_frame)
+  if from > @cut.to { return none }
+  pixels = Int(@format.width) * @format.height
+  frames = (clip_pixels / pixels).clamp(least_clip_frames, most_clip_frames)
+  ticks = List.filled_by(
+    min(frames, (@cut.to - from) / ticks_per_frame + 1),
+    i => from + i * ticks_per_frame,
+  )
+
+  while stage.tick <= from { step(edit stage, plan) }
+  var droplets = stage.water.in_flight()
+  while stage.tick <= ticks[ticks.size - 1] {
+    step(edit stage, plan)
+    stage.water.add_launched(stage.tick - 1, edit droplets)
   }
 
-  add(gif.trailer)
+  Clip { ticks, droplets }
+}
+
+fn step(edit stage: Stage, plan: Plan) {
+  stage.step(plan) catch _ { panic("the basin has lasted through the show before") }
+}
+
+// Returns a clip's part of the file.
+pub fn Film.develop(self, clip: Clip) -> List<u8> {
+  var out = if clip.ticks[0] == @cut.from { gif.header(@format, canvas.palette) } else { [] }
+  @view.draw(clip.ticks, clip.droplets, frame => out.append(gif.frame(@format, frame.pixels)))
+  if clip.ticks[clip.ticks.size - 1] + ticks_per_frame > @cut.to { out.extend(gif.trailer) }
+  out
 }

@@ -2,12 +2,12 @@
 import cli
 import io
 import system
-import ./film
+import ./film { Film }
 import ./output
 import ./planner
 import ./report
 import ./show_file
-import ./stage
+import ./stage { Stage }
 import ./units
 import ./valve_program { ValveProgram }
 
@@ -43,12 +43,6 @@ fn check_distinct(written: cli.File?, other: cli.File?) {
 
   if is_same {
     fail Failure { exit_code: bad_input, message: "{first.text()} would overwrite {second.text()}" }
-  }
-}
-
-fn save(file: cli.File, fill: fn(fn([u8]) fails io.Error) fails io.Error) {
-  io.save_or_print(file.path(), fill) catch e {
-    fail Failure { exit_code: lost_output, message: "{e}" }
   }
 }
 
@@ -97,7 +91,16 @@ fn run(options: Options) {
   }
 
   if options.frames is some(file) {
-    save(file, add => film.write(show, plan, film.Cut { width: options.width, from, to }, add))
+    frames = Film(show, plan, film.Cut { width: options.width, from, to })
+    start = Stage(show, plan) catch _ { panic("the basin has filled the pipes before") }
+    output.save(
+      file.path(),
+      start,
+      (edit rest) => frames.next_clip(plan, edit rest),
+      clip => frames.develop(clip),
+    ) catch e {
+      fail Failure { exit_code: lost_output, message: "{e}" }
+    }
   }
 
   io.with_stdout(add => add(report.text(show, plan, summary))) catch e {

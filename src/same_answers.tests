@@ -1,10 +1,13 @@
 // The tuned code has to give exactly the answers of the plain versions in plain/.
 import ./plain/planner as plain_planner
+import ./plain/side_view as plain_side_view
 import ./plain/valve_program as plain_valve_program
 import ./planner
 import ./samples { AnyCue, AnyCues, AnyJet }
 import ./show { Show }
-import ./stage
+import ./side_view { View }
+import ./stage { Stage }
+import ./water
 
 fn expect_same_plan(show: Show) {
   (plan, plain) = (planner.plan(show), plain_planner.plan(show))
@@ -23,4 +26,28 @@ test "five jets are planned the plain way" (jets: [AnyJet; 5], first: AnyCue, mo
 test "any layout is planned the plain way" (seed: u64) {
   set_time_limit(120s)
   expect_same_plan(samples.random_show(seed))
+}
+
+test "frames are drawn the plain way" (seed: u64, from: u8, extra_width: u8) {
+  set_time_limit(120s)
+  show = samples.random_show(seed)
+  plan = planner.plan(show)
+  plain_plan = plain_planner.Plan { pumps: samples.plan_by_jet(show) }
+  width = 160 + 2 * Int(extra_width)
+  plain = plain_side_view.View(show, plain_plan, width, width * 9 / 16)
+
+  var stage = Stage(show, plan), expected = List<List<u8>>(), droplets = List<water.Droplet>()
+  ticks = [0, 4, 40].map(later => from + later)
+  while stage.tick <= ticks[2] {
+    tick = stage.tick
+    stage.step(plan)
+    stage.water.add_launched(tick, edit droplets)
+    if ticks.has(tick) {
+      expected.push(plain.draw(tick, stage.water.in_flight()).pixels)
+    }
+  }
+
+  var frames = List<List<u8>>()
+  View(show, plan, width, width * 9 / 16).draw(ticks, droplets, frame => frames.push(frame.pixels))
+  expect frames == expected
 }

@@ -1,14 +1,12 @@
 // Draws the fountain from the side, at one tick.
 import ./camera { Camera, reach }
-import ./canvas { Canvas }
+import ./canvas { Canvas, glow_of }
 import ./outcome
 import ./planner { Plan }
-import ./show { Cue, Jet, Light, Show, Tempo }
+import ./show { Cue, Light, Show, Tempo }
+import ./spray { Nozzle, Spray, noise }
 import ./units { meter }
 import ./water { Droplet }
-
-// A droplet is drawn as several sparks, spread over the tick in which it left.
-const moments = 16
 
 // The lights flare for this many ticks after a cue's beat.
 const flare_ticks = 12
@@ -16,17 +14,28 @@ const flare_ticks = 12
 // A missed height is marked for its hold, and this many ticks more.
 const marker_ticks = 30
 
-// What's the same in every frame. `jets` is in the order that droplets number them.
+// From tick `at`, a jet has this light.
+data Beat { at: i32, light: Light }
+
+// `x` is a column.
+data Lamp { x: Int, first_light: Light, beats: List<Beat> }
+
+// `x` is a place in the garden.
+data Misses { x: Int, cues: List<Cue> }
+
+// What's the same in every frame. The lists are in the order that droplets number the jets.
 pub type View {
   camera: Camera,
   backdrop: Canvas,
   tempo: Tempo,
-  jets: List<Jet>,
-  missed: List<Jet>,  // with only the cues that they miss
+  nozzles: List<Nozzle>,
+  lamps: List<Lamp>,
+  misses: List<Misses>,
 }
 
 pub fn View.new(show: Show, plan: Plan, width: Size, height: Size) -> View {
-  var jets = List<Jet>(), missed = List<Jet>()
+  camera = Camera(show, width, height)
+  var nozzles = List<Nozzle>(), lamps = List<Lamp>(), misses = List<Misses>()
   for p, pump in show.pumps {
     for j, jet in pump.jets {
       var cues = List<Cue>()
@@ -34,13 +43,14 @@ pub fn View.new(show: Show, plan: Plan, width: Size, height: Size) -> View {
         if outcome.miss_of(cue, plan.pumps[p].outcomes[j][c]) is not none { cues.push(cue) }
       }
 
-      jets.push(jet)
-      missed.push(Jet { ..jet, cues })
+      beats = jet.cues.map(cue => Beat { at: i32(cue.at), light: cue.light })
+      nozzles.push(Nozzle(camera, jet.x, jet.nozzle))
+      lamps.push(Lamp { x: camera.column(jet.x), first_light: jet.light_at(-1), beats })
+      misses.push(Misses { x: jet.x, cues })
     }
   }
 
-  camera = Camera(show, width, height)
-  View { camera, backdrop: backdrop(camera), tempo: show.tempo, jets, missed }
+  View { camera, backdrop: backdrop(camera), tempo: show.tempo, nozzles, lamps, misses }
 }
 
 fn backdrop(camera: Camera) -> Canvas {
@@ -82,71 +92,71 @@ fn backdrop(camera: Camera) -> Canvas {
   canvas
 }
 
-// Returns bits that look random, but are the same in every frame.
-fn noise(a: Int, b: Int) -> u64 {
-  mixed = (u64.wrap(a) *% 0x9e37_79b9_7f4a_7c15 +% u64.wrap(b)) *% 0xbf58_476d_1ce4_e5b9
-  (mixed ^ (mixed >> 31)) *% 0x94d0_49bb_1331_11eb
-}
-
 // Returns a number from -128 to 127.
 fn scatter(a: Int, b: Int) -> Int { Int(noise(a, b) >> 56) - 128 }
 
-// Turns 16 bits into a number from -255 to 255 that's usually near 0.
-fn bell(bits: u64) -> Int { Int(bits & 0xff) - Int((bits >> 8) & 0xff) }
-
-pub fn View.draw(self, tick: Int, droplets: [Droplet]) -> Canvas {
-  var canvas = copy @backdrop
-  lamps = @jets.map(jet => lamp_of(jet, @camera, tick))
-  for droplet in droplets {
-    draw_droplet(edit canvas, @camera, lamps[droplet.jet], droplet, tick)
+// Draws a frame at each of some ticks, in order, and passes it to `see`. The droplets are those
+// that are in the air at any of the ticks, in the order that they left.
+pub inline fn View.draw(self, ticks: [Int], droplets: [Droplet], see: fn(Canvas)) {
+  var painter = Painter {
+    canvas: @backdrop,
+    spray: Spray(@camera, @nozzles, droplets),
+    beats_passed: @lamps.map(lamp => lamp.beats.partition_point(beat => beat.at <= ticks[0])),
+    misses_passed: @misses.map(jet => jet.cues.partition_point(cue => cue.at <= ticks[0])),
+    lights: List.filled(@lamps.size, (Light.white, 0)),
   }
 
-  for lamp in lamps { draw_lamp(edit canvas, @camera, lamp) }
-  draw_reflection(edit canvas, @camera, tick)
-  for jet in @missed { draw_miss(edit canvas, @camera, jet, tick) }
-
-  dot = @camera.dot()
-  beat = "{(tick * @tempo).floor_div(60_000 * units.ticks_per_second)}"
-  canvas.write(@camera.width - (8 * beat.size + 2) * dot, 4 * dot, 2 * dot, beat)
-  canvas
-}
-
-// How one jet's water looks in a frame.
-data Lamp { x: Int, nozzle: Int, light: Light, strength: Int, sparks: Int }
-
-// Wider jets and larger frames get more sparks.
-fn lamp_of(jet: Jet, camera: Camera, tick: Int) -> Lamp {
-  is_flaring = jet.cue_at(tick) is some(cue) and tick - cue.at < flare_ticks
-  Lamp {
-    x: jet.x,
-    nozzle: jet.nozzle,
-    light: jet.light_at(tick),
-    strength: if is_flaring { 4 } else { 2 },
-    sparks: (camera.width * camera.dot() * jet.nozzle / 1_000_000).clamp(3, 256),
+  for tick in ticks {
+    painter.draw(self, tick)
+    see(painter.canvas)
   }
 }
 
-// The spray widens as it flies. That's only in the picture, and the water keeps to its own path.
-fn draw_droplet(edit canvas: Canvas, camera: Camera, lamp: Lamp, droplet: Droplet, tick: Int) {
-  age = tick - droplet.launched
-  spread = 3 * lamp.nozzle + Int(droplet.upward) * age / 45
-  for spark in 0..lamp.sparks {
-    bits = noise(Int(droplet.jet) << 32 | spark, droplet.launched)
-    moment = age * moments + Int(bits >> 60)
-    risen = (2 * moments * Int(droplet.upward) - units.gravity * moment) * moment
-    y = risen / (2 * moments * moments) - bell(bits >> 24).abs() * spread / 128
-    x = lamp.x + Int(droplet.sideways) * moment / moments + bell(bits >> 40) * spread / 256
-    if y >= 0 {
-      canvas.glow(camera.column(x), camera.row(y), lamp.light, lamp.strength)
+// Its lists have an item for each jet. A light comes with its strength.
+type Painter {
+  canvas: Canvas,
+  spray: Spray,
+  beats_passed: List<Size>,
+  misses_passed: List<Size>,
+  lights: List<(Light, Int)>,
+}
+
+fn Painter.draw(edit self, view: View, tick: Int) {
+  camera = view.camera
+  for j, lamp in view.lamps {
+    edit passed = @beats_passed[j]
+    while lamp.beats.get(passed) is some(next) and next.at <= tick { passed += 1 }
+    @lights[j] = match lamp.beats.get(passed - 1) {
+      some(beat) => (beat.light, if tick - beat.at < flare_ticks { 4 } else { 2 })
+      none => (lamp.first_light, 2)
     }
   }
+
+  @canvas.restore(view.backdrop, 0, camera.height)
+  @spray.draw(edit @canvas, @lights.map(((light, strength)) => glow_of(light, strength)), tick)
+  @canvas.restore(view.backdrop, camera.waterline, camera.waterline + 1)
+
+  for j, (light, strength) in @lights {
+    draw_lamp(edit @canvas, camera, view.lamps[j].x, light, 3 * strength)
+  }
+
+  draw_reflection(edit @canvas, camera, tick)
+  for j, jet in view.misses {
+    edit passed = @misses_passed[j]
+    while jet.cues.get(passed) is some(next) and next.at <= tick { passed += 1 }
+    if jet.cues.get(passed - 1) is some(cue) { draw_miss(edit @canvas, camera, jet.x, cue, tick) }
+  }
+
+  dot = camera.dot()
+  beat = "{(tick * view.tempo).floor_div(60_000 * units.ticks_per_second)}"
+  @canvas.write(camera.width - (8 * beat.size + 2) * dot, 4 * dot, 2 * dot, beat)
 }
 
-fn draw_lamp(edit canvas: Canvas, camera: Camera, lamp: Lamp) {
+fn draw_lamp(edit canvas: Canvas, camera: Camera, column: Int, light: Light, amount: Int) {
   dot = camera.dot()
-  left = camera.column(lamp.x) - 3 * dot / 2
+  left = column - 3 * dot / 2
   for y in camera.waterline - dot..camera.waterline {
-    for x in left..left + 3 * dot { canvas.glow(x, y, lamp.light, 3 * lamp.strength) }
+    for x in left..left + 3 * dot { canvas.glow(x, y, light, amount) }
   }
 }
 
@@ -160,10 +170,9 @@ fn draw_reflection(edit canvas: Canvas, camera: Camera, tick: Int) {
 }
 
 // Draws a dash where the water should be peaking.
-fn draw_miss(edit canvas: Canvas, camera: Camera, jet: Jet, tick: Int) {
-  cue = jet.cue_at(tick) else return
+fn draw_miss(edit canvas: Canvas, camera: Camera, jet_x: Int, cue: Cue, tick: Int) {
   if tick > cue.until + marker_ticks { return }
   dot = camera.dot()
-  x = jet.x + reach(cue.height, cue.lean_after(tick - cue.at)) / 2
+  x = jet_x + reach(cue.height, cue.lean_after(tick - cue.at)) / 2
   canvas.fill(camera.column(x) - 3 * dot, camera.row(cue.height), 6 * dot, dot, :missed)
 }

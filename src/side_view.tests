@@ -7,7 +7,9 @@ fn frame_at(show: Show, tick: Int) -> (Camera, Canvas) {
   var stage = Stage(show, plan)
   while stage.tick <= tick { stage.step(plan) }
   view = View(show, plan, 320, 180)
-  (view.camera, view.draw(tick, stage.water.in_flight()))
+  var frame = Canvas(0, 0)
+  view.draw([tick], stage.water.in_flight(), canvas => { frame = canvas })
+  (view.camera, frame)
 }
 
 // Returns the column and the row of the highest pixel that passes a test.

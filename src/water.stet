@@ -109,3 +109,10 @@ pub fn Water.in_flight(self) -> List<Droplet> {
 
   droplets
 }
+
+// Adds the droplets that left in the latest tick.
+pub fn Water.add_launched(self, tick: Int, edit droplets: List<Droplet>) {
+  var first = @newest
+  while first > @oldest and @ring[(first - 1) & (@ring.size - 1)].launched == tick { first -= 1 }
+  for number in first..@newest { droplets.push(@ring[number & (@ring.size - 1)]) }
+}
