@@ -1,6 +1,7 @@
 // Performs a show and films its side view as an animated GIF, a clip at a time.
 import ./canvas
 import ./gif
+import ./lzw { Encoder }
 import ./planner { Plan }
 import ./show { Show }
 import ./side_view { View }
@@ -65,7 +66,12 @@ fn step(edit stage: Stage, plan: Plan) {
 // Returns a clip's part of the file.
 pub fn Film.develop(self, clip: Clip) -> List<u8> {
   var out = if clip.ticks[0] == @cut.from { gif.header(@format, canvas.palette) } else { [] }
-  @view.draw(clip.ticks, clip.droplets, frame => out.append(gif.frame(@format, frame.pixels)))
+  var encoder = Encoder()
+  @view.draw(
+    clip.ticks,
+    clip.droplets,
+    frame => gif.put_frame(edit out, edit encoder, @format, frame.pixels),
+  )
   if clip.ticks[clip.ticks.size - 1] + ticks_per_frame > @cut.to { out.extend(gif.trailer) }
   out
 }

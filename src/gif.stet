@@ -1,5 +1,5 @@
 // The parts of an animated GIF that loops. A file is a header, any number of frames and a trailer.
-import ./lzw
+import ./lzw { Encoder }
 
 pub data Color { red: u8, green: u8, blue: u8 }
 pub data Format { width: u16, height: u16, hundredths_per_frame: u16 }
@@ -27,23 +27,22 @@ pub fn header(format: Format, palette: [Color]) -> List<u8> {
   out
 }
 
-pub fn frame(format: Format, pixels: [u8]) -> List<u8> {
+pub fn put_frame(edit out: List<u8>, edit encoder: Encoder, format: Format, pixels: [u8]) {
   require pixels.size == Int(format.width) * Int(format.height)
 
   // The frame's delay, and then its place, which is the whole picture.
-  var out: List<u8> = [0x21, 0xf9, 4, 0]
+  out.extend([0x21, 0xf9, 4, 0])
   out.put_le16(format.hundredths_per_frame)
   out.extend([0, 0, 0x2c, 0, 0, 0, 0])
   out.put_le16(format.width)
   out.put_le16(format.height)
   out.extend([0, lzw.pixel_bits])
 
-  compressed = lzw.compress(pixels)
+  compressed = encoder.compress(pixels)
   for block in compressed.chunks(max_block) {
     out.push(u8(block.size))
     out.extend(block)
   }
 
   out.push(0)
-  out
 }

@@ -9,6 +9,8 @@ test "a header has a full palette" {
 }
 
 test "a frame, worked by hand" {
-  expect codec.hex(frame(format, List.filled(3, u8(5))))
+  var frame = List<u8>(), encoder = Encoder()
+  put_frame(edit frame, edit encoder, format, List.filled(3, u8(5)))
+  expect codec.hex(frame)
     == ["21f9040004000000", "2c000000000300010000", "07", "0480058281", "00"].join("")
 }

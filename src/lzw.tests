@@ -1,5 +1,10 @@
 import random
 
+fn compress(pixels: [u8]) -> List<u8> {
+  var encoder = Encoder()
+  encoder.compress(pixels)
+}
+
 // The usual way, a pixel and a bit at a time.
 fn plain_compress(pixels: [u8]) -> List<u8> {
   var codes: List<(Int, Int)> = [(128, 8)], table = Map<(Int, u8), Int>(), width = 8
@@ -56,7 +61,25 @@ test "so does noise, which widens the codes and fills the table" {
   expect compress(pixels) == plain_compress(pixels)
 
   // Some of these end just as the codes widen.
+  var encoder = Encoder()
   for size in 0..300 {
-    expect compress(pixels[..size]) == plain_compress(pixels[..size])
+    expect encoder.compress(pixels[..size]) == plain_compress(pixels[..size])
   }
+}
+
+test "so do pictures that end just as the table fills" {
+  // No pair of pixels comes twice, so each has a code of its own.
+  var pixels = List<u8>(), encoder = Encoder()
+  for stride in 1..64 by 2 {
+    for i in 0..color_count { pixels.push(u8(i * stride % color_count)) }
+  }
+
+  for size in codes_per_table - 2..=codes_per_table + 2 {
+    expect encoder.compress(pixels[..size]) == plain_compress(pixels[..size])
+  }
+}
+
+test "so does a picture of one color" {
+  pixels = List.filled(each(64, 65, 5050, 5051, 20_000), u8(127))
+  expect compress(pixels) == plain_compress(pixels)
 }
