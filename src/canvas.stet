@@ -2,6 +2,7 @@
 // light's shades, from the faintest spray to a white core.
 import arrays
 import hint
+import masks
 import ./gif { Color }
 import ./lzw
 import ./show { Light }
@@ -93,25 +94,37 @@ const brighter: [u8; (1 << 16) + 256] = arrays.filled_by(i => {
   shade_pixel(light, min(shade_in(pixel) + glow % shades + 1, shades))
 })
 
-// Brightens pixels one after the other. A place is a row times the width, plus a column.
-pub fn Canvas.glow_all(edit self, places: [u32], glows: [Glow]) {
-  require places.size == glows.size
+pub const glow_group = 4
+
+// Brightens pixels one after the other, with a Glow for each group of them. A place is a row times
+// the width, plus a column.
+pub simd fn Canvas.glow_all(edit self, places: [u32], glows: [Glow]) {
+  require places.size == glows.size * glow_group
 
   hint.no_inline()
 
-  edit pixels = @pixels[..]
-  whole = places.size.round_down(8)
-  for first in 0..whole by 8 {
-    (some_places, some_glows) = (places[first..first + 8], glows[first..first + 8])
-    for k in 0..8 {
-      edit pixel = pixels[some_places[k]]
-      pixel = brighter[Int(some_glows[k]) + pixel]
-    }
+  // Testing the places all at once is quicker than testing each as it's used.
+  var furthest: u32 = 0
+  for i, place in places {
+    invariant every k in 0..i { places[k] <= furthest }
+
+    furthest = max(furthest, place)
   }
 
-  for i in whole..places.size {
-    edit pixel = pixels[places[i]]
-    pixel = brighter[Int(glows[i]) + pixel]
+  edit pixels = @pixels[..Int(furthest) + 1]
+  for g in 0..glows.size / 2 {
+    glow_pixels(edit pixels, places, glows, 2 * g)
+    glow_pixels(edit pixels, places, glows, 2 * g + 1)
+  }
+
+  if glows.size % 2 == 1 { glow_pixels(edit pixels, places, glows, glows.size - 1) }
+}
+
+inline fn glow_pixels(edit pixels: [u8], places: [u32], glows: [Glow], group: Size) {
+  table = brighter[Int(glows[group])..Int(glows[group]) + 256]
+  for k in 0..glow_group {
+    edit pixel = pixels[places[group * glow_group + k]]
+    pixel = table[pixel]
   }
 }
 
@@ -137,13 +150,26 @@ pub fn Canvas.reflect(edit self, from: Size, to: Size, shift: Int) {
   })
 }
 
+// Most of a row is sky, so it's taken in blocks, and only those with some light are looked into.
 simd fn dim(from: [u8], edit to: [u8]) {
   require from.size == to.size
 
-  for x, pixel in from {
-    shade = shade_in(pixel)
-    to[x] = if shade >= 3 { pixel - min(shade - shade / 3, pixel) } else { to[x] }
+  whole = from.size.round_down(64)
+  for at in 0..whole by 64 {
+    var block = [u8(0); 64]
+    for k in 0..64 { block[k] = from[at + k] }
+    if masks.bitmask_x64(k => block[k] >= first_shade) == 0 { continue }
+    for k in 0..64 { block[k] = dimmed(block[k], to[at + k]) }
+    to[at..at + 64].copy_from(block)
   }
+
+  for x in whole..from.size { to[x] = dimmed(from[x], to[x]) }
+}
+
+// A lit pixel keeps a third of its shade. If that's none, what's behind it shows.
+inline fn dimmed(pixel: u8, behind: u8) -> u8 {
+  shade = shade_in(pixel)
+  if shade >= 3 { pixel - min(shade - shade / 3, pixel) } else { behind }
 }
 
 // A glyph is three dots wide and five high, and each octal digit is one of its rows.

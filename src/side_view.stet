@@ -106,8 +106,8 @@ pub inline fn View.draw(self, ticks: [Int], droplets: [Droplet], see: fn(Canvas)
     lights: List.filled(@lamps.size, (Light.white, 0)),
   }
 
-  for tick in ticks {
-    painter.draw(self, tick)
+  for i, tick in ticks {
+    painter.draw(self, tick, ticks.get(i + 1) else tick)
     see(painter.canvas)
   }
 }
@@ -121,7 +121,7 @@ type Painter {
   lights: List<(Light, Int)>,
 }
 
-fn Painter.draw(edit self, view: View, tick: Int) {
+fn Painter.draw(edit self, view: View, tick: Int, next_tick: Int) {
   camera = view.camera
   for j, lamp in view.lamps {
     edit passed = @beats_passed[j]
@@ -132,9 +132,14 @@ fn Painter.draw(edit self, view: View, tick: Int) {
     }
   }
 
-  @canvas.restore(view.backdrop, 0, camera.height)
-  @spray.draw(edit @canvas, @lights.map(((light, strength)) => glow_of(light, strength)), tick)
-  @canvas.restore(view.backdrop, camera.waterline, camera.waterline + 1)
+  @canvas.restore(view.backdrop, 0, camera.waterline)
+  @spray.draw(
+    edit @canvas,
+    @lights.map(((light, strength)) => glow_of(light, strength)),
+    tick,
+    next_tick,
+  )
+  @canvas.restore(view.backdrop, camera.waterline, camera.height)
 
   for j, (light, strength) in @lights {
     draw_lamp(edit @canvas, camera, view.lamps[j].x, light, 3 * strength)

@@ -7,12 +7,13 @@
 // error of a pixel's edge, about one in a thousand, is placed again exactly.
 import hint
 import ./camera { Camera, scale_bits }
-import ./canvas { Canvas, Glow }
+import ./canvas { Canvas, Glow, glow_group }
 import ./units
 import ./water { Droplet }
 
 const moments = 16
 const row = 16
+const group = glow_group
 const most_sparks = 256
 
 type SparkCount = Int where 1 <= it <= most_sparks
@@ -61,201 +62,216 @@ fn exact_place(camera: Camera, nozzle: Nozzle, droplet: Droplet, spark: Spark, t
   risen = (2 * moments * Int(droplet.upward) - units.gravity * moment) * moment
   y = risen / (2 * moments * moments) - spark.below * spread / 128
   x = nozzle.x + Int(droplet.sideways) * moment / moments + spark.right * spread / 256
-  if y < 0 { return none }
+  if y < 0 or age >= units.ticks_to_land(droplet.upward) { return none }
   (column, line) = (camera.column(x), camera.row(y))
   if 0 <= column < camera.width and line >= 0 { line * camera.width + column } else { none }
 }
 
-// A droplet's flight, in fractions of a pixel. Its speeds are for each moment, and a 256th of its
-// spread is `spread + widening × tick`, counting ticks from the Spray's origin.
+// Up to a row of one droplet's sparks. Its flight is in fractions of a pixel, with speeds for each
+// unit of a word's moment. A 256th of its spread is `spread + widening × tick`, counting ticks from
+// the Spray's origin.
 data Flight {
+  words: [i32; row],
   x: F32,
   sideways: F32,
-  upward: F32,
+  downward: F32,
   spread: F32,
   widening: F32,
-  lands: i32,
   jet: u32,
-  first_spark: u32,
-  sparks: u16,
+  droplet: u32,
+  lands: i16,
+  first_spark: u8,
+  groups: GroupCount,
 }
 
-// A spark's word has `right` + 256 in its low 9 bits, `below` in the next 8, and then the moment at
-// which it left. That leaves room for 2,048 ticks, and no droplet flies for more than 904.
-const below_shift = 9
-const moment_shift = 17
+type GroupCount = u8 where 1 <= it <= row / group
 
-type Departure = Int where 1 <= it < 2048
+// From its high end, a spark's word has `right` in 9 bits, the moment at which it left in 15, and
+// `below` in 8. A word that isn't a spark leaves at the last moment, and so is always under water.
+const right_shift = 23
+const moment_unit = 1 << 8
+const last_moment = (1 << right_shift) - moment_unit
+
+// A tick from the Spray's origin. No frame comes near the last moment.
+type Departure = Int where 1 <= it < 2000
 
 pub type Spray {
   droplets: [Droplet],
   nozzles: [Nozzle],
   camera: Camera,
   origin: Int,
-  flights: List<Flight>,
-  words: List<u32>,
+  per_micron: F64,
 
-  // An estimate is never too low, and never too high by as much as the lowest bit of its mask.
-  x_mask: i32,
-  y_mask: i32,
-  y_origin: F32,
-  gravity: F32,
+  // An estimate is off by less than its error. That's added to it, so it's never too low.
+  x_error: F64,
+  y_error: F64,
 
-  launched: Size = 0,      // how many of the droplets have left
-  flying: List<u32> = [],  // those of them that hadn't landed by the last frame
+  launched: Size = 0,          // how many of the droplets have left
+  flights: List<Flight> = [],  // those that may not have landed
 }
 
-// The droplets are in the order that they left, over fewer than 2,047 ticks.
-pub simd fn Spray.new(camera: Camera, nozzles: [Nozzle], droplets: [Droplet]) -> Spray {
+// The droplets are in the order that they left. They and the frames span fewer than 2,000 ticks.
+pub fn Spray.new(camera: Camera, nozzles: [Nozzle], droplets: [Droplet]) -> Spray {
   origin = Int(droplets.first()?.launched else 0) - 1
-  per_micron = F64(camera.scale) * F64(pixel) / F64(1 << scale_bits)
-  var count = 0, fastest = 0, widest = 0, furthest = 0, last_tick = origin
+  var fastest = 0, furthest = 0, last_tick = origin
   for droplet in droplets {
-    nozzle = nozzles[droplet.jet]
     ticks = units.ticks_to_land(droplet.upward)
-    count += nozzle.sparks
     fastest = max(fastest, droplet.upward)
-    widest = max(widest, nozzle.width)
     furthest = max(furthest, Int(droplet.sideways.abs()) * ticks)
     last_tick = max(last_tick, droplet.launched + ticks)
   }
 
   // `exact_place` rounds by under 3 micrometers across, and 4 up. Each F32 that's stored or worked
   // out is off by at most 2^-24 of itself, and these sums have a bound for each one.
+  per_micron = F64(camera.scale) * F64(pixel) / F64(1 << scale_bits)
+  widest = nozzles.map(nozzle => nozzle.width).max() else 0
   spread = F64(3 * widest + fastest * (last_tick - origin) / 45) * per_micron
   travel = F64(furthest) * per_micron
   climb = F64((fastest + units.gravity) * units.ticks_to_land(fastest)) * per_micron
   (width, height) = (F64(camera.width * pixel), F64(camera.waterline * pixel))
   x_error = 3.0 * per_micron + (3.0 * width + 3.0 * travel + 5.0 * spread) / F64(1 << 24) + 2.0
   y_error = 4.0 * per_micron + (3.0 * height + 3.5 * climb + 8.0 * spread) / F64(1 << 24) + 2.0
-
-  var flights = List<Flight>(), words = List.filled(count + row, u32(0)), at = 0
-  flights.reserve(droplets.size)
-  for droplet in droplets {
-    nozzle = nozzles[droplet.jet]
-    left = droplet.launched - origin
-    widening = F64(droplet.upward) * (per_micron / (45.0 * 256.0))
-    flights.push(Flight {
-      x: F32(F64(camera.width / 2 * pixel) + F64(nozzle.x - camera.middle) * per_micron + x_error),
-      sideways: F32(F64(droplet.sideways) * (per_micron / F64(moments))),
-      upward: F32(F64(droplet.upward) * (per_micron / F64(moments))),
-      spread: F32(F64(3 * nozzle.width) * (per_micron / 256.0) - widening * F64(left)),
-      widening: F32(widening),
-      lands: i32(left + units.ticks_to_land(droplet.upward)),
-      jet: droplet.jet,
-      first_spark: u32(at),
-      sparks: u16(nozzle.sparks),
-    })
-
-    put_words(edit words[at..], droplet, nozzle.sparks, left)
-    at += nozzle.sparks
-  }
-
-  Spray {
-    droplets,
-    nozzles,
-    camera,
-    origin,
-    flights,
-    words,
-    x_mask: mask_above(2.0 * x_error),
-    y_mask: mask_above(2.0 * y_error),
-    y_origin: F32(height + y_error),
-    gravity: F32(F64(units.gravity) * per_micron / F64(2 * moments * moments)),
-  }
+  Spray { droplets, nozzles, camera, origin, per_micron, x_error, y_error }
 }
 
-// It writes whole rows, and so a little too far.
-inline fn put_words(edit words: [u32], droplet: Droplet, sparks: SparkCount, left: Departure) {
-  for first in 0..sparks by row {
-    var block = [u32(0); row]
-    for k in 0..row {
-      spark = spark_of(droplet, first + k)
-      block[k] = u32(spark.right + 256)
-        | (u32(spark.below) << below_shift)
-        | (u32(left * moments - spark.ahead) << moment_shift)
-    }
-
-    words[first..first + row].copy_from(block)
-  }
-}
-
-// Returns the bits of a fraction that are all 0 if it's less than the margin.
-fn mask_above(margin: F64) -> i32 {
-  i32(pixel - (1 << min(margin.to_int_clamped(0, pixel).bit_width(), fraction_bits)))
-}
-
-// This many droplets' sparks are placed, and then lit.
-const batch = 32
-
-// Lights the sparks of a frame, which is later than the last. `glows` has an item for each jet. The
-// canvas's row at the waterline is spoiled, since that's where sparks go that can't be seen.
-pub simd fn Spray.draw(edit self, edit canvas: Canvas, glows: [Glow], tick: Int) {
-  now = tick - @origin
-  while @droplets.get(@launched) is some(next) and next.launched <= tick {
-    @flying.push(u32(@launched))
+// Adds the flights of the droplets that have left by a tick, and not landed.
+simd fn Spray.launch(edit self, tick: Int) {
+  hint.no_inline()
+  per_moment = @per_micron / F64(moments * moment_unit)
+  center = F64(@camera.width / 2 * pixel) + @x_error
+  while @droplets.get(@launched) is some(droplet) and droplet.launched <= tick {
     @launched += 1
+    lands = droplet.launched + units.ticks_to_land(droplet.upward)
+    if lands <= tick { continue }
+    nozzle = @nozzles[droplet.jet]
+    left: Departure = droplet.launched - @origin
+    widening = F64(droplet.upward) * @per_micron * (1.0 / (45.0 * 256.0))
+    for first in 0..nozzle.sparks by row {
+      count = min(nozzle.sparks - first, row)
+      @flights.push(Flight {
+        words: words_of(droplet, first, count, left),
+        x: F32(center + F64(nozzle.x - @camera.middle) * @per_micron),
+        sideways: F32(F64(droplet.sideways) * per_moment),
+        downward: F32(F64(-droplet.upward) * per_moment),
+        spread: F32(F64(3 * nozzle.width) * @per_micron / 256.0 - widening * F64(left)),
+        widening: F32(widening),
+        jet: droplet.jet,
+        droplet: u32(@launched - 1),
+        lands: i16(lands - @origin),
+        first_spark: u8(first),
+        groups: u8(count.ceil_div(group)),
+      })
+    }
+  }
+}
+
+inline fn words_of(droplet: Droplet, first: Int, count: Int, left: Departure) -> [i32; row] {
+  require 0 <= first < most_sparks
+
+  var words = [i32(0); row]
+  for k in 0..row {
+    spark = spark_of(droplet, first + k)
+    word = (spark.right << right_shift) + (left * moments - spark.ahead) * moment_unit + spark.below
+    words[k] = if k < count { i32(word) } else { last_moment }
   }
 
-  var kept = 0
-  for i in 0..@flying.size {
-    number = @flying[i]
-    @flying[kept] = number
-    kept += Int(@flights[number].lands > now)
-  }
+  words
+}
 
-  @flying.truncate(kept)
+// Returns the bits of a fraction that are all 0 if the true place may be in the pixel before.
+fn mask_for(error: F64) -> i32 {
+  i32(pixel - (1 << min((2.0 * error).to_int_clamped(0, pixel).bit_width(), fraction_bits)))
+}
+
+// This many flights' sparks are placed, and then lit.
+const batch = 64
+
+// Lights the sparks of a frame, given the tick of the next one. `glows` has an item for each jet.
+// The two rows from the waterline down are spoiled, since sparks that can't be seen go there.
+pub simd fn Spray.draw(edit self, edit canvas: Canvas, glows: [Glow], tick: Int, next_tick: Int) {
+  @launch(tick)
+  (now, next) = (tick - @origin, next_tick - @origin)
   width: Pixels = @camera.width
   waterline: Pixels = @camera.waterline
-  (ticks, moment) = (F32(now), F32(now * moments))
-  (x_mask, y_mask, y_origin, gravity) = (@x_mask, @y_mask, @y_origin, @gravity)
-  (right_edge, hidden) = (F32(width * pixel), F32(waterline * pixel + pixel / 2))
-  var places = [u32(0); batch * most_sparks + row], lamps = [u16(0); batch * most_sparks + row]
-  for numbers in @flying.chunks(batch) {
-    var count = 0
-    for number in numbers {
-      flight = @flights[number]
-      glow = u16(glows[flight.jet])
-      spread = flight.widening.mul_add(ticks, flight.spread)
-      for first in 0..Int(flight.sparks) by row {
-        words = @words[flight.first_spark + first..][..row]
-        var block = [u32(0); row], unsure: u32 = 0
-        for k in 0..row {
-          word = words[k]
-          age = moment - F32(i32(word >> moment_shift))
-          right = F32(i32(word & 511) - 256)
-          below = F32(i32((word >> (below_shift - 1)) & 510))
-          across = right.mul_add(spread, flight.sideways.mul_add(age, flight.x))
-          down = below.mul_add(spread, gravity.mul_add(age, -flight.upward).mul_add(age, y_origin))
-          x = i32(min(across, right_edge).to_int_clamped(0, 1 << 30))
-          y = i32(min(down, hidden).to_int_clamped(0, 1 << 30))
-          block[k] = u32((y >> fraction_bits) * i32(width) + (x >> fraction_bits))
-          unsure |= if (x & x_mask == 0) | (y & y_mask == 0) { u32(1) << k } else { 0 }
-        }
+  (right_edge, hidden) = (i32(width * pixel), i32(waterline * pixel + pixel / 2))
+  (ticks, moment) = (F32(now), F32(now * moments * moment_unit))
+  (x_mask, y_mask) = (mask_for(@x_error), mask_for(@y_error))
+  y_origin = F32(F64(waterline * pixel) + @y_error)
+  gravity = F32(F64(units.gravity) * @per_micron / F64(2 * (moments * moment_unit).pow(2)))
 
-        places[count + first..][..row].copy_from(block)
-        lamps[count + first..][..row].copy_from([glow; row])
-        if unsure != 0 {
-          @place_exactly(edit places[count..], number, first, unsure, tick)
+  var places = [u32(0); batch * row], group_glows = [u16(0); batch * row / group]
+  var doubts = [Doubt { droplet: 0, first_spark: 0, at: 0, sparks: 0 }; batch]
+  var kept: Size = 0
+  for start in 0..@flights.size by batch {
+    var count = 0, doubt_count = 0
+    edit flights = @flights[..]
+    for i in start..min(start + batch, flights.size) {
+      invariant 0 <= count <= (i - start) * (row / group) and 0 <= doubt_count <= i - start
+      invariant kept <= i
+
+      flight = copy flights[i]
+      var block = [u32(0); row], unsure: u16 = 0
+      for k in 0..row {
+        word = flight.words[k]
+        age = moment - F32(word & last_moment)
+        right = F32(word >> right_shift)
+        below = F32(word & (moment_unit - 1))
+        spread = flight.widening.mul_add(ticks, flight.spread)
+        across = right.mul_add(spread, flight.sideways.mul_add(age, flight.x))
+        down = below.mul_add(
+          spread + spread,
+          gravity.mul_add(age, flight.downward).mul_add(age, y_origin),
+        )
+        x = min(i32(across.to_int_clamped(0, 1 << 30)), right_edge)
+        y = min(i32(down.to_int_clamped(0, 1 << 30)), hidden)
+        block[k] = u32((y >> fraction_bits) * i32(width) + (x >> fraction_bits))
+        unsure |= if (word != last_moment) & ((x & x_mask == 0) | (y & y_mask == 0)) {
+          u16(1) << k
+        } else {
+          0
         }
       }
 
-      count += flight.sparks
+      places[count * group..count * group + row].copy_from(block)
+      group_glows[count..count + row / group].copy_from([glows[flight.jet]; row / group])
+      if unsure != 0 {
+        at = u16(count * group)
+        doubts[doubt_count] = Doubt {
+          droplet: flight.droplet,
+          first_spark: flight.first_spark,
+          at,
+          sparks: unsure,
+        }
+
+        doubt_count += 1
+      }
+
+      count += flight.groups
+      flights[kept] = flight
+      kept += Int(flight.lands > next)
     }
 
-    canvas.glow_all(places[..count], lamps[..count])
+    if doubt_count > 0 { @place_exactly(edit places, doubts[..doubt_count], tick) }
+    canvas.glow_all(places[..count * group], group_glows[..count])
   }
+
+  @flights.truncate(kept)
 }
 
-fn Spray.place_exactly(self, edit places: [u32], number: u32, first: Int, unsure: u32, tick: Int) {
+// A bit for each of a flight's sparks that may be in the wrong pixel. Its places begin at `at`.
+data Doubt { droplet: u32, first_spark: u8, at: u16, sparks: u16 }
+
+fn Spray.place_exactly(self, edit places: [u32], doubts: [Doubt], tick: Int) {
   hint.no_inline()
-  droplet = @droplets[number]
-  nozzle = @nozzles[droplet.jet]
-  var left = unsure
-  while left != 0 {
-    spark = first + left.trailing_zeros()
-    place = exact_place(@camera, nozzle, droplet, spark_of(droplet, spark), tick)
-    places[spark] = u32(place else @camera.waterline * @camera.width)
-    left &= left - 1
+  for doubt in doubts {
+    droplet = @droplets[doubt.droplet]
+    var left = doubt.sparks
+    while left != 0 {
+      k = left.trailing_zeros()
+      spark = spark_of(droplet, doubt.first_spark + k)
+      place = exact_place(@camera, @nozzles[droplet.jet], droplet, spark, tick)
+      places[doubt.at + k] = u32(place else @camera.waterline * @camera.width)
+      left &= left - 1
+    }
   }
 }
