@@ -1,6 +1,9 @@
 // Chooses a pump's valve openings for one tick. Each opening changes the pressure for all the
 // others, so they're adjusted together, in rounds, until they settle.
-import ./banks { LaneOpening, LaneSpeed, Openings, Seat, Speeds, lanes, lanes_where, max_speed }
+import arrays
+import ./banks {
+  LaneOpening, LaneSpeed, Openings, Seat, Speeds, lanes, lanes_where, max_speed, side_lanes,
+}
 import ./network { Network }
 import ./priority { Load, Loss, Share, whole }
 import ./show { Pump }
@@ -33,7 +36,7 @@ pub type Balance {
 
   // Scratch space, for each bank or each junction.
   demands: List<Speeds>,
-  safe_pressures: List<Int>,
+  safe_pressures: List<Speed>,
   loads: List<Load>,
   per_area: List<F64>,
   heads: List<Int>,
@@ -50,7 +53,7 @@ pub fn Balance.new(pump: Pump) -> Balance {
     allowed: List.filled(bank_count, unlimited),
     featured: network.spread(pump.jets.map(jet => LaneFlag(i32(Int(jet.is_featured)))), 0),
     demands: List<Speeds>.filled(bank_count, [0; lanes]),
-    safe_pressures: List.filled(bank_count, 0),
+    safe_pressures: List<Speed>.filled(junction_count, 0),
     loads: network.segments.map(segment => Load { from: segment.from }),
     per_area: network.segments.map(segment => 1.0 / F64(segment.area)),
     heads: List.filled(junction_count, 0),
@@ -100,7 +103,7 @@ pub simd fn Balance.keep_within_reach(edit self, asks: [Asks]) {
 inline fn Balance.adjust(edit self, asks: [Asks], keeps_to_low: Bool) -> Bool {
   var changes = [i32(0); lanes]
   for b, ask in asks {
-    var openings = banks.openings_for(ask.speed, @network.pressure_at(b))
+    var openings = banks.openings_for(ask.speed, @network.pressures_at(b))
     (allowed, before) = (@allowed[b], @openings[b])
     for k in 0..lanes {
       most = if keeps_to_low { max(allowed[k], ask.low[k]) } else { allowed[k] }
@@ -122,7 +125,7 @@ inline fn Balance.allow(edit self, share: Share) {
     for b, edit allowed in @allowed {
       var speeds = copy @demands[b]
       for k in 0..lanes { speeds[k] = i32(u32(speeds[k]) * u32(share) / whole) }
-      var openings = banks.openings_for(speeds, @network.pressure_at(b))
+      var openings = banks.openings_for(speeds, @network.pressures_at(b))
       featured = @featured[b]
       for k in 0..lanes {
         openings[k] = if featured[k] == 1 { fully_open } else { openings[k] }
@@ -150,39 +153,42 @@ pub fn Balance.copy_openings(edit self, other: Balance) {
 }
 
 pub fn Balance.speed_of(self, seat: Seat) -> Speed {
-  @network.speed_of(seat.bank, @openings[seat.bank][seat.lane])
+  @network.speed_of(seat, @openings[seat.bank][seat.lane])
 }
 
-// An estimate in F32s is raised by this factor, which is far more than they could have lost.
-const margin = 1.0001
+// An estimate in floats is raised by this factor, which is far more than they could have lost.
+const margin = 1.00001
 
 // In most ticks the featured jets are nowhere near short. This overestimates the flows and needs of
 // every round whose pressures stay under `safe_pressures`. If the whole background fits even so,
 // those rounds don't have to work out its share.
 inline fn Balance.has_plenty(edit self, asks: [Asks]) -> Bool {
-  for edit load in @loads { load = Load { from: load.from } }
+  for junction, edit load in @loads {
+    load = Load { from: load.from }
+    @safe_pressures[junction] = @network.pressure(junction) * 17 / 16
+  }
+
   for b, ask in asks {
     bank = @network.banks[b]
-    pressure = @network.pressure(bank.junction)
-    @safe_pressures[b] = pressure + pressure / 16
-    per_opening = F32(pressure + pressure / 16) * F32(1.0 / F64(fully_open))
+    per_1024 =
+      arrays.map(bank.junctions, junction => i32(@safe_pressures[junction] * 1024 / fully_open + 1))
     featured = @featured[b]
-    var flows = [F32(0); lanes], needs = [LaneSpeed(0); lanes]
+    var speeds = [LaneSpeed(0); lanes], needs = [LaneSpeed(0); lanes]
     for k in 0..lanes {
-      speed = F32(ask.speed[k])
-      flows[k] = F32(bank.areas[k]) * max(speed, F32(ask.low[k]) * per_opening)
-      need = speed * F32(F64(fully_open) * margin) / F32(max(ask.high[k], 1))
+      speeds[k] = max(ask.speed[k], min(ask.low[k] * banks.for_lane(per_1024, k) / 1024, max_speed))
+      need = F32(ask.speed[k]) * F32(F64(fully_open) * margin) / F32(max(ask.high[k], 1))
       rounded_up = i32(need.to_int_clamped(0, max_speed - 1)) + 1
       needs[k] = if (featured[k] == 1) & (ask.speed[k] > 0) { rounded_up } else { 0 }
     }
 
-    flow = ((flows[0] + flows[4]) + (flows[2] + flows[6]))
-      + ((flows[1] + flows[5]) + (flows[3] + flows[7]))
-    var need: LaneSpeed = 0
-    for k in 0..lanes { need = max(need, needs[k]) }
-    edit load = @loads[bank.junction]
-    load.featured_flow += flow.to_int_clamped(0, 1 << 50) + 1
-    load.need = max(load.need, need)
+    flows = banks.side_sums(bank.areas, k => speeds[k])
+    for side in 0..2 {
+      var need: LaneSpeed = 0
+      for k in 0..side_lanes { need = max(need, needs[side * side_lanes + k]) }
+      edit load = @loads[bank.junctions[side]]
+      load.featured_flow += flows[side]
+      load.need = max(load.need, need)
+    }
   }
 
   for junction in reverse 0..@loads.size {
@@ -195,9 +201,7 @@ inline fn Balance.has_plenty(edit self, asks: [Asks]) -> Bool {
   priority.is_enough(@network.source, @loads, whole, edit @heads)
 }
 
-inline fn Balance.is_still_safe(self) -> Bool {
-  every b in 0..@safe_pressures.size { @network.pressure_at(b) <= @safe_pressures[b] }
-}
+inline fn Balance.is_still_safe(self) -> Bool { @network.is_under(@safe_pressures) }
 
 // A valve that can't open any further in this tick needs the pressure to make up for it. So the
 // background can only rise as fast as the featured valves can follow. Every need above the pump's
@@ -207,8 +211,8 @@ inline fn Balance.find_needs(edit self, asks: [Asks]) {
   for edit load in @loads { load.need = 0 }
   for b, ask in asks {
     featured = @featured[b]
-    edit load = @loads[@network.banks[b].junction]
     banks.each_lane(lanes_where(k => (featured[k] == 1) & (ask.speed[k] > 0)), k => {
+      edit load = @loads[@network.junction_of(Seat { bank: b, lane: k })]
       wanted = Int(ask.speed[k]) * fully_open
       need = if ask.high[k] == 0 { out_of_reach } else { wanted.ceil_div(ask.high[k]) }
       load.need = max(load.need, min(need, out_of_reach))
@@ -221,29 +225,27 @@ inline fn Balance.background_share(edit self, asks: [Asks]) -> Share {
   for edit load in @loads { load = Load { from: load.from, need: load.need } }
   for b, ask in asks {
     bank = @network.banks[b]
-    pressure = @network.pressure(bank.junction)
-    least = banks.speeds_through(ask.low, pressure)
-    most = banks.speeds_through(ask.high, pressure)
+    pressures = @network.pressures_at(b)
+    least = banks.speeds_through(ask.low, pressures)
+    most = banks.speeds_through(ask.high, pressures)
     featured = @featured[b]
     var demands = [LaneSpeed(0); lanes], featured_demands = [LaneSpeed(0); lanes]
     for k in 0..lanes {
       // The background ignores `high`, or a jet that's been lowered would be scaled again from
       // there.
       speed = max(ask.speed[k], least[k])
-      demands[k] = if featured[k] == 1 { 0 } else { min(speed, i32(pressure)) }
+      demands[k] = if featured[k] == 1 { 0 } else { min(speed, i32(banks.for_lane(pressures, k))) }
       featured_demands[k] = if featured[k] == 1 { min(speed, most[k]) } else { 0 }
     }
 
-    var featured_flow = 0, background_flow = 0
-    for k in 0..lanes {
-      featured_flow += Int(bank.areas[k]) * Int(featured_demands[k])
-    }
-
-    for k in 0..lanes { background_flow += Int(bank.areas[k]) * Int(demands[k]) }
+    featured_flows = banks.side_sums(bank.areas, k => featured_demands[k])
+    background_flows = banks.side_sums(bank.areas, k => demands[k])
     @demands[b] = demands
-    edit load = @loads[bank.junction]
-    load.featured_flow += featured_flow
-    load.background_flow += background_flow
+    for side in 0..2 {
+      edit load = @loads[bank.junctions[side]]
+      load.featured_flow += featured_flows[side]
+      load.background_flow += background_flows[side]
+    }
   }
 
   for junction in reverse 0..@loads.size {

@@ -1,8 +1,11 @@
-// Jets are worked on eight at a time, one in each lane of a vector. A bank is up to eight jets at
-// one junction, so they all have the same pressure. A lane without a jet stays shut.
+// Jets are worked on sixteen at a time, one in each lane of a vector. That's a bank. Each of its
+// two sides has up to eight jets at one junction, so they have the same pressure. A lane without a
+// jet stays shut.
+import arrays
 import ./units { Speed, fully_open, max_lean, one }
 
-pub const lanes = 8
+pub const side_lanes = 8
+pub const lanes = 2 * side_lanes
 
 pub type Lane = Int where 0 <= it < lanes
 pub data Seat { bank: Size, lane: Lane }
@@ -17,48 +20,95 @@ pub const widest_turn = 2 * max_lean
 
 pub type LaneStep = i32 where 1 <= it <= widest_turn
 
+// The widest nozzle has a little under 2^25.
+pub type LaneArea = i32 where 0 <= it < 1 << 25
+
+pub type Areas = [LaneArea; lanes]
 pub type Openings = [LaneOpening; lanes]
 pub type Speeds = [LaneSpeed; lanes]
 pub type Leans = [LaneLean; lanes]
 
 pub const max_speed = (1 << 20) - 1
 
+// A value for each side of a bank.
+pub type Pressures = [Speed; 2]
+
+pub inline fn for_lane<T: Plain>(sides: [T; 2], lane: Lane) -> T {
+  if lane < side_lanes { sides[0] } else { sides[1] }
+}
+
+// Returns each side's sum of area × amount.
+pub inline fn side_sums(areas: Areas, amount: fn(Lane) -> LaneSpeed) -> [Int; 2] {
+  var products = [0; lanes], left = 0, right = 0
+  for k in 0..lanes { products[k] = Int(areas[k]) * Int(amount(k)) }
+  for k in 0..side_lanes { left += products[k] }
+  for k in 0..side_lanes { right += products[side_lanes + k] }
+  [left, right]
+}
+
 // Vectors can't divide whole numbers, so the quotients here come from floats. They're still exact.
 // Half a unit is added to each dividend, which keeps the quotient much further from a whole number
 // than a float's rounding could move it.
 
 // Returns the speed that each opening gives: pressure × opening / fully_open.
-pub inline fn speeds_through(openings: Openings, pressure: Speed) -> Speeds {
-  per_unit = F64(pressure) * (1.0 / F64(fully_open))
-  var speeds = [LaneSpeed(0); lanes]
+pub inline fn speeds_through(openings: Openings, pressures: Pressures) -> Speeds {
+  per_unit = arrays.map(pressures, pressure => F64(pressure) * (1.0 / F64(fully_open)))
+  var speeds = [F64(0); lanes]
   for k in 0..lanes {
-    speed = F64(openings[k]).mul_add(per_unit, 0.5 / F64(fully_open))
-    speeds[k] = i32(speed.to_int_clamped(0, max_speed))
+    speeds[k] = F64(openings[k]).mul_add(for_lane(per_unit, k), 0.5 / F64(fully_open))
   }
 
+  whole_speeds(speeds)
+}
+
+inline fn whole_speeds(exact: [F64; lanes]) -> Speeds {
+  var speeds = [LaneSpeed(0); lanes]
+  for k in 0..lanes { speeds[k] = i32(exact[k].to_int_clamped(0, max_speed)) }
   speeds
 }
 
 // Returns the opening that comes nearest to each speed. With no pressure, that's fully open.
-pub inline fn openings_for(speeds: Speeds, pressure: Speed) -> Openings {
-  inverse = 1.0 / F64(max(pressure, 1))
-  half = F64(pressure / 2) + 0.5
-  var openings = [LaneOpening(0); lanes]
+pub inline fn openings_for(speeds: Speeds, pressures: Pressures) -> Openings {
+  inverse = arrays.map(pressures, pressure => 1.0 / F64(max(pressure, 1)))
+  half = arrays.map(pressures, pressure => F64(pressure / 2) + 0.5)
+  var exact = [F64(0); lanes], openings = [LaneOpening(0); lanes]
   for k in 0..lanes {
-    opening = F64(speeds[k]).mul_add(F64(fully_open), half) * inverse
-    openings[k] = i32(opening.to_int_clamped(0, fully_open))
+    exact[k] = F64(speeds[k]).mul_add(F64(fully_open), for_lane(half, k)) * for_lane(inverse, k)
   }
 
+  for k in 0..lanes { openings[k] = i32(exact[k].to_int_clamped(0, fully_open)) }
   openings
 }
 
 pub type Cosine = i32 where 0 <= it <= one
 
+// Vectors can't look these up quickly, so they come from the cosine's series. A test checks that it
+// agrees with the table in units.stet for every lean.
 pub inline fn cosines(leans: Leans) -> [Cosine; lanes] {
   var row = [Cosine(0); lanes]
-  for k in 0..lanes { row[k] = i32(units.cosine(leans[k])) }
+  for k in 0..lanes {
+    square = F64(leans[k]) * F64(leans[k])
+    fourth = square * square
+    low = series[3]
+      .mul_add(square, series[2])
+      .mul_add(fourth, series[1].mul_add(square, series[0] + 0.5))
+    high =
+      series[7].mul_add(square, series[6]).mul_add(fourth, series[5].mul_add(square, series[4]))
+    row[k] = i32(high.mul_add(fourth * fourth, low).to_int_clamped(0, one))
+  }
+
   row
 }
+
+// The factor for each even power of a lean.
+const series: [F64; 8] = arrays.filled_by(n => {
+  var factor = F64(one)
+  for i in 1..=n {
+    factor *= -(1.0 / F64(units.degree)).to_radians().powi(2) / F64(2 * i * (2 * i - 1))
+  }
+
+  factor
+})
 
 // Returns the part of each speed that a sine or a cosine gives.
 pub inline fn parts_of(speeds: Speeds, fractions: [Cosine; lanes]) -> Speeds {
@@ -69,13 +119,12 @@ pub inline fn parts_of(speeds: Speeds, fractions: [Cosine; lanes]) -> Speeds {
 
 // As in units.stet. A quotient that isn't whole is at least 2^-30 from one that is.
 pub inline fn speeds_along(upward: Speeds, cosines: [Cosine; lanes]) -> Speeds {
-  var speeds = [LaneSpeed(0); lanes]
+  var speeds = [F64(0); lanes]
   for k in 0..lanes {
-    speed = (F64(upward[k]) * F64(one) / F64(cosines[k])).ceil()
-    speeds[k] = i32(speed.to_int_clamped(0, max_speed))
+    speeds[k] = (F64(upward[k]) * F64(one) / F64(cosines[k])).ceil()
   }
 
-  speeds
+  whole_speeds(speeds)
 }
 
 // As in units.stet.

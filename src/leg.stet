@@ -291,7 +291,7 @@ simd fn Player.finish_tick(edit self, leg: Leg, tick: Tick) {
   var short: u32 = 0
   for b, edit pilots in @pilots {
     pilots.move_valves(@real.openings[b], @real.allowed[b])
-    speeds = banks.speeds_through(pilots.valve, @real.network.pressure_at(b))
+    speeds = banks.speeds_through(pilots.valve, @real.network.pressures_at(b))
     upward = banks.parts_of(speeds, pilots.cosine)
     var peaks_at = banks.ticks_to_peak(upward)
     for k in 0..lanes { peaks_at[k] += tick }
@@ -330,7 +330,7 @@ simd fn Player.finish_tick(edit self, leg: Leg, tick: Tick) {
 inline fn Player.note_ceilings(edit self, after: u16) {
   for b, allowed in @real.allowed {
     each_lane(lanes_where(k => @pilots[b].valve[k] > allowed[k]), k => {
-      jet = u32(@real.network.banks[b].jets[k])
+      jet = @real.network.banks[b].jets[k]
       @missed_ceilings.push(Limit { jet, after, opening: u16(allowed[k]) })
     })
   }

@@ -3,7 +3,9 @@
 // Every loss of head goes with the square of the flow, so each part acts like a hole of some area.
 // Holes side by side add up, and two in a row act like one of area ab / √(a² + b²). That solves the
 // tree exactly, in one pass toward the pump and one pass back.
-import ./banks { Openings, Seat, lanes }
+import arrays
+import hint
+import ./banks { Areas, LaneOpening, Openings, Pressures, Seat, lanes, side_lanes }
 import ./show { Pipe, Pump }
 import ./units { Opening, Speed, fully_open, one }
 
@@ -16,11 +18,8 @@ const friction_loss = 20_000
 pub data Segment { from: Size, area: Area, volume: Size }
 pub type Area = Int where it >= 1
 
-// The widest nozzle has a little under 2^25.
-pub type NozzleArea = i32 where 0 <= it < 1 << 25
-
 // `jets` has the pump's number for the jet in each lane that's in use.
-pub data Bank { junction: Size, jets: List<Size>, areas: [NozzleArea; lanes] }
+pub data Bank { junctions: [u32; 2], areas: Areas = [0; lanes], jets: [u32; lanes] = [0; lanes] }
 
 type Fraction = Int where 0 <= it <= one
 
@@ -29,8 +28,8 @@ type Junction {
   from: Size,
   area: Area,
   pressure: Speed,
-  nozzle_area: Size = 0,  // times `fully_open`
-  pipe_area: Size = 0,
+  nozzle_area: u64 = 0,  // times `fully_open`
+  pipe_area: u64 = 0,
   passed: Fraction = one,  // how much of the pressure its segment passes on
 }
 
@@ -48,22 +47,30 @@ pub fn Network.new(pump: Pump) -> Network {
   outlet = Segment { from: 0, area: pump.free_flow * units.flow_scale / source, volume: 0 }
   segments = [outlet] + pump.pipes.map(pipe_segment)
 
-  var banks = List<Bank>(), seats = List<Seat>(), latest = List<Size?>.filled(segments.size, none)
+  // Each junction fills one side before it starts another.
+  var filled = List<Bank>(), seats = List<Seat>(), sides = 0
+  var free = List<Seat?>.filled(segments.size, none)
   for j, jet in pump.jets {
-    if latest[jet.from].map(bank => banks[bank].jets.size == lanes) else true {
-      latest[jet.from] = banks.size
-      banks.push(Bank { junction: jet.from, jets: [], areas: [0; lanes] })
+    seat = free[jet.from] else {
+      if sides % 2 == 0 { filled.push(Bank { junctions: [u32(jet.from); 2] }) }
+      filled[sides / 2].junctions[sides % 2] = u32(jet.from)
+      sides += 1
+      Seat { bank: filled.size - 1, lane: (sides - 1) % 2 * side_lanes }
     }
 
-    bank = latest[jet.from] else panic("the junction has just been given a bank")
-    seats.push(Seat { bank, lane: banks[bank].jets.size })
-    banks[bank].areas[seats[j].lane] = i32(circle_area(jet.nozzle))
-    banks[bank].jets.push(j)
+    filled[seat.bank].areas[seat.lane] = i32(circle_area(jet.nozzle))
+    filled[seat.bank].jets[seat.lane] = u32(j)
+    seats.push(seat)
+    free[jet.from] = if (seat.lane + 1) % side_lanes == 0 {
+      none
+    } else {
+      Seat { ..seat, lane: seat.lane + 1 }
+    }
   }
 
   junctions =
     segments.map(segment => Junction { from: segment.from, area: segment.area, pressure: source })
-  Network { source, segments, banks, seats, junctions }
+  Network { source, segments, banks: filled, seats, junctions }
 }
 
 fn pipe_segment(pipe: Pipe) -> Segment {
@@ -86,36 +93,58 @@ pub simd fn Network.solve(edit self, openings: [Openings]) {
 
   edit junctions = @junctions[..]
   for b, bank in @banks {
-    var area = 0
-    for k in 0..lanes { area += Int(bank.areas[k]) * Int(openings[b][k]) }
-    junctions[bank.junction].nozzle_area += area
+    var row = [LaneOpening(0); lanes]
+    for k in 0..lanes { row[k] = openings[b][k] }
+    areas = banks.side_sums(bank.areas, k => row[k])
+    for side in 0..2 {
+      junctions[bank.junctions[side]].nozzle_area += u64(areas[side])
+    }
   }
 
-  for j in reverse 0..junctions.size {
-    edit junction = junctions[j]
-    load = (junction.nozzle_area + fully_open / 2) / fully_open + junction.pipe_area
-    passed = fraction_passed(junction.area, load)
-    from = junction.from
-    junction.passed = passed
-    junction.nozzle_area = 0
-    junction.pipe_area = 0
-    if j > 0 { junctions[from].pipe_area += load * passed / one }
+  for j in reverse 1..junctions.size {
+    from = junctions[j].from
+    passed_on = junctions[j].settle()
+    junctions[from].pipe_area += passed_on
   }
 
-  for j in 0..junctions.size {
-    before = if j == 0 { @source } else { junctions[junctions[j].from].pressure }
+  _ = junctions[0].settle()
+  junctions[0].pressure = (@source * junctions[0].passed + one / 2) / one
+  for j in 1..junctions.size {
+    before = junctions[junctions[j].from].pressure
     junctions[j].pressure = (before * junctions[j].passed + one / 2) / one
   }
+}
+
+// Works out what the segment passes on, and returns the area that it and all beyond it act like.
+inline fn Junction.settle(edit self) -> u64 {
+  load = (@nozzle_area + fully_open / 2) / fully_open + @pipe_area
+  @nozzle_area = 0
+  @pipe_area = 0
+  @passed = fraction_passed(u64(@area), load)
+  load * u64(@passed) / one
 }
 
 // Returns area / √(area² + load²). Both are first scaled so that the larger has 30 bits, which
 // keeps the precision of small ones, and the squares of large ones in range. With no load, that's
 // exactly one.
-inline fn fraction_passed(area: Area, load: Size) -> Fraction {
-  zeros = u64(area | load).leading_zeros()
-  a = (u64(area) << zeros) >> 34
-  b = (u64(load) << zeros) >> 34
-  Int(a * one / u64(Int(a * a + b * b).isqrt()))
+inline fn fraction_passed(area: u64, load: u64) -> Fraction {
+  require area >= 1
+
+  // The shifts to the left only lose zeros.
+  zeros = (area | load).leading_zeros()
+  a = Int((area <<% zeros) >> 34)
+  b = Int((load <<% zeros) >> 34)
+  Int(u64(a * one) / u64(square_root(a * a + b * b)))
+}
+
+// This is `isqrt`, but the float's root is used while it's still being checked.
+inline fn square_root(n: Int) -> Int {
+  require 0 <= n < 1 << 61
+
+  root = F64(n).sqrt().to_int(0, 1 << 31) else panic("the root has at most 31 bits")
+  if 0 <= n - root * root <= 2 * root { return root }
+  hint.cold_path()
+  n.isqrt()
 }
 
 // Takes the pressures from a network of the same pump, which is quicker than solving it again.
@@ -124,12 +153,25 @@ pub fn Network.copy_pressures(edit self, other: Network) { @junctions.copy_from(
 // Returns the pressure at a junction, as of the last solve.
 pub fn Network.pressure(self, junction: Size) -> Speed { @junctions[junction].pressure }
 
-// Returns the pressure behind a bank's valves.
-pub fn Network.pressure_at(self, bank: Size) -> Speed { @pressure(@banks[bank].junction) }
+// Whether no junction's pressure is above its limit.
+pub inline fn Network.is_under(self, limits: [Speed]) -> Bool {
+  require limits.size == @junctions.size
+
+  every j in 0..limits.size { @junctions[j].pressure <= limits[j] }
+}
+
+// Returns the pressures behind a bank's valves.
+pub inline fn Network.pressures_at(self, bank: Size) -> Pressures {
+  arrays.map(@banks[bank].junctions, junction => @junctions[junction].pressure)
+}
+
+pub fn Network.junction_of(self, seat: Seat) -> Size {
+  @banks[seat.bank].junctions[seat.lane / side_lanes]
+}
 
 // A valve is linear: half open, it gives half the speed, and so a quarter of the height.
-pub fn Network.speed_of(self, bank: Size, opening: Opening) -> Speed {
-  @pressure_at(bank) * opening / fully_open
+pub fn Network.speed_of(self, seat: Seat, opening: Opening) -> Speed {
+  @pressure(@junction_of(seat)) * opening / fully_open
 }
 
 // Returns the water that a jet throws in a tick.

@@ -11,7 +11,7 @@ fn heights(pump: Pump, openings: [Opening]) -> List<Int> {
   network.open(openings)
   List.filled_by(
     openings.size,
-    jet => units.peak_height(network.speed_of(network.seats[jet].bank, openings[jet])),
+    jet => units.peak_height(network.speed_of(network.seats[jet], openings[jet])),
   )
 }
 
@@ -49,7 +49,8 @@ test "the heads obey the pump's curve and the Darcy-Weisbach equation" (
 
   var flows = List.filled(pipes.size + 1, 0.0)
   for i, jet in jets {
-    speed = F64(network.pressure_at(network.seats[i].bank)) / 1e4 * F64(jet.opening) / 1e4
+    speed =
+      F64(network.pressure(network.junction_of(network.seats[i]))) / 1e4 * F64(jet.opening) / 1e4
     flows[jet.from % (pipes.size + 1)] += speed * pi * (F64(jet.mm) / 2000.0).powi(2)
   }
 
@@ -92,7 +93,7 @@ test "a badly overloaded pump still gives its free flow" {
   network.open(List.filled(110, fully_open))
 
   // 50 L/s through 0.2613 m² is 0.19132 m/s, and the head of 2 mm takes 0.003% off that.
-  expect network.pressure_at(0) == 1913
+  expect network.pressure(0) == 1913
 }
 
 test "many valves that are barely open draw as much as one of the same area" {
@@ -102,5 +103,10 @@ test "many valves that are barely open draw as much as one of the same area" {
   var many = Network(pump), single = Network(pump)
   many.open(List.filled(40, 9))
   single.open(List.filled_by(40, jet => if jet == 0 { 360 } else { 0 }))
-  expect many.pressure_at(0) == single.pressure_at(0)
+  expect many.pressure(1) == single.pressure(1)
+}
+
+test "a root is exact just under a square, where a float rounds up" (root: u32) {
+  whole = Int(root / 4) + 1
+  expect square_root(whole * whole) == whole and square_root(whole * whole - 1) == whole - 1
 }

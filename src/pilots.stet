@@ -77,17 +77,21 @@ inline fn leeway(start: Tick, tick: Tick, step: LaneStep) -> i32 {
 // Ends each hold whose valve has to leave for the next shot, since the next beat matters more. Then
 // it turns the nozzles, and returns true if any moved.
 pub inline fn Pilots.steer(edit self, tick: Tick) -> Bool {
-  var phase = @phase, swept = [LaneLean(0); lanes], swivel = @swivel
+  var phase = @phase, swept = [i32(0); lanes], swivel = @swivel
   for k in 0..lanes {
     distance = max(@next_opening[k] - @valve[k], @valve[k] - @next_opening[k])
     is_due = distance > leeway(@next_start[k], tick, @valve_step[k])
     phase[k] = if (phase[k] == holding) & is_due { resting } else { phase[k] }
   }
 
+  var ages = [F64(0); lanes], turned = [i32(0); lanes]
+  for k in 0..lanes { ages[k] = F64(min(tick - @start[k], @hold[k])) }
   for k in 0..lanes {
-    turned = F64(min(tick - @start[k], @hold[k])).mul_add(@sweep[k], @nudge[k])
-    lean = @lean[k] + i32(turned.to_int_clamped(-widest_turn, widest_turn))
-    swept[k] = if phase[k] == resting { swivel[k] } else { lean }
+    turned[k] = i32(ages[k].mul_add(@sweep[k], @nudge[k]).to_int_clamped(-widest_turn, widest_turn))
+  }
+
+  for k in 0..lanes {
+    swept[k] = if phase[k] == resting { swivel[k] } else { @lean[k] + turned[k] }
   }
 
   for k in 0..lanes {

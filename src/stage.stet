@@ -128,8 +128,8 @@ fn Circuit.pump(edit self, edit water: Water) {
 
   @flows.fill(0)
   for seat in @network.seats {
-    speed = @network.speed_of(seat.bank, @openings[seat.bank][seat.lane])
-    @flows[@network.banks[seat.bank].junction] += @network.water_of(seat, speed)
+    speed = @network.speed_of(seat, @openings[seat.bank][seat.lane])
+    @flows[@network.junction_of(seat)] += @network.water_of(seat, speed)
   }
 
   segments = @network.segments
@@ -144,11 +144,11 @@ fn Circuit.spray(self, edit water: Water, tick: Int) {
   claim water.total == old water.total
 
   for jet, seat in @network.seats {
-    speed = @network.speed_of(seat.bank, @openings[seat.bank][seat.lane])
+    speed = @network.speed_of(seat, @openings[seat.bank][seat.lane])
     amount = @network.water_of(seat, speed)
     if amount == 0 { continue }
     lean = @swivels.positions[seat.bank][seat.lane]
-    water.launch(@first_pipe + @network.banks[seat.bank].junction, Droplet {
+    water.launch(@first_pipe + @network.junction_of(seat), Droplet {
       amount,
       launched: i32(tick),
       jet: u32(@first_jet + jet),
