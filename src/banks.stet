@@ -80,12 +80,13 @@ pub inline fn openings_for(speeds: Speeds, pressures: Pressures) -> Openings {
   openings
 }
 
-pub type Cosine = i32 where 0 <= it <= one
+// These are whole numbers of parts of `one`. They're only multiplied and divided by, as floats.
+pub type Cosines = [F64; lanes]
 
 // Vectors can't look these up quickly, so they come from the cosine's series. A test checks that it
 // agrees with the table in units.stet for every lean.
-pub inline fn cosines(leans: Leans) -> [Cosine; lanes] {
-  var row = [Cosine(0); lanes]
+pub inline fn cosines(leans: Leans) -> Cosines {
+  var row = [F64(0); lanes]
   for k in 0..lanes {
     square = F64(leans[k]) * F64(leans[k])
     fourth = square * square
@@ -94,7 +95,7 @@ pub inline fn cosines(leans: Leans) -> [Cosine; lanes] {
       .mul_add(fourth, series[1].mul_add(square, series[0] + 0.5))
     high =
       series[7].mul_add(square, series[6]).mul_add(fourth, series[5].mul_add(square, series[4]))
-    row[k] = i32(high.mul_add(fourth * fourth, low).to_int_clamped(0, one))
+    row[k] = high.mul_add(fourth * fourth, low).floor()
   }
 
   row
@@ -110,19 +111,28 @@ const series: [F64; 8] = arrays.filled_by(n => {
   factor
 })
 
-// Returns the part of each speed that a sine or a cosine gives.
-pub inline fn parts_of(speeds: Speeds, fractions: [Cosine; lanes]) -> Speeds {
-  var parts = [LaneSpeed(0); lanes]
-  for k in 0..lanes { parts[k] = i32(Int(speeds[k]) * Int(fractions[k]) / one) }
-  parts
+// As in units.stet. Each product has at most 50 bits, and so is exact.
+pub inline fn upward_parts(speeds: Speeds, cosines: Cosines) -> Speeds {
+  var parts = [F64(0); lanes]
+  for k in 0..lanes { parts[k] = F64(speeds[k]) * (cosines[k] * (1.0 / F64(one))) }
+  whole_speeds(parts)
+}
+
+// Returns the water that each jet throws in a tick: area × speed / flow_scale.
+pub inline fn water_of(areas: Areas, speeds: Speeds) -> [i32; lanes] {
+  var exact = [F64(0); lanes], amounts = [i32(0); lanes]
+  for k in 0..lanes {
+    exact[k] = F64(areas[k]).mul_add(F64(speeds[k]), 0.5) * (1.0 / F64(units.flow_scale))
+  }
+
+  for k in 0..lanes { amounts[k] = i32(exact[k].to_int_clamped(0, 1 << 26)) }
+  amounts
 }
 
 // As in units.stet. A quotient that isn't whole is at least 2^-30 from one that is.
-pub inline fn speeds_along(upward: Speeds, cosines: [Cosine; lanes]) -> Speeds {
+pub inline fn speeds_along(upward: Speeds, cosines: Cosines) -> Speeds {
   var speeds = [F64(0); lanes]
-  for k in 0..lanes {
-    speeds[k] = (F64(upward[k]) * F64(one) / F64(cosines[k])).ceil()
-  }
+  for k in 0..lanes { speeds[k] = (F64(upward[k]) * F64(one) / cosines[k]).ceil() }
 
   whole_speeds(speeds)
 }

@@ -32,13 +32,21 @@ test "a lane leans as a single jet does" (height: units.Height, lean: units.Lean
   upward = units.speed_to_reach(height)
   row = cosines([LaneLean(i32(lean)); lanes])
   speeds = speeds_along([LaneSpeed(i32(upward)); lanes], row)
-  expect speeds[0] == units.speed_along(upward, lean) and parts_of(speeds, row)[0] == upward
+  expect speeds[0] == units.speed_along(upward, lean) and upward_parts(speeds, row)[0] == upward
   expect ticks_to_peak(speeds)[0] == units.ticks_to_peak(speeds[0])
 }
 
 test "the series gives the table's cosine for every lean" {
   for first in -max_lean..=max_lean by lanes {
     leans: Leans = arrays.filled_by(k => LaneLean(i32(min(first + k, max_lean))))
-    for k, cosine in cosines(leans) { expect cosine == units.cosine(leans[k]) }
+    for k, cosine in cosines(leans) { expect cosine == F64(units.cosine(leans[k])) }
   }
+}
+
+test "a lane's water is the whole-number quotient" (areas: Areas, speeds: Speeds) {
+  for k, amount in water_of(areas, speeds) {
+    expect amount == Int(areas[k]) * Int(speeds[k]) / units.flow_scale
+  }
+
+  expect water_of([LaneArea(31_000_000); lanes], [LaneSpeed(442_000); lanes])[0] == 13_702_000
 }

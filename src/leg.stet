@@ -292,7 +292,7 @@ simd fn Player.finish_tick(edit self, leg: Leg, tick: Tick) {
   for b, edit pilots in @pilots {
     pilots.move_valves(@real.openings[b], @real.allowed[b])
     speeds = banks.speeds_through(pilots.valve, @real.network.pressures_at(b))
-    upward = banks.parts_of(speeds, pilots.cosine)
+    upward = banks.upward_parts(speeds, pilots.cosine)
     var peaks_at = banks.ticks_to_peak(upward)
     for k in 0..lanes { peaks_at[k] += tick }
 

@@ -92,7 +92,10 @@ fn run(options: Options) {
 
   if options.frames is some(file) {
     frames = Film(show, plan, film.Cut { width: options.width, from, to })
-    start = Stage(show, plan) catch _ { panic("the basin has filled the pipes before") }
+    start = Stage(show, plan, needed_from: from) catch _ {
+      panic("the basin has filled the pipes before")
+    }
+
     output.save(
       file.path(),
       start,

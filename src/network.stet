@@ -174,11 +174,6 @@ pub fn Network.speed_of(self, seat: Seat, opening: Opening) -> Speed {
   @pressure(@junction_of(seat)) * opening / fully_open
 }
 
-// Returns the water that a jet throws in a tick.
-pub fn Network.water_of(self, seat: Seat, speed: Speed) -> Size {
-  Int(@banks[seat.bank].areas[seat.lane]) * speed / units.flow_scale
-}
-
 // Lays out a value for each jet by bank and lane.
 pub fn Network.spread<T: Plain>(self, values: [T], unused: T) -> List<[T; lanes]> {
   var rows = List.filled(@banks.size, [unused; lanes])

@@ -46,7 +46,7 @@ pub data Pilots {
   ceiling_opening: Openings = [fully_open; lanes],
 
   // These follow from the rest. `speed` is what reaches `upward` at the present lean.
-  cosine: [banks.Cosine; lanes] = [one; lanes],
+  cosine: banks.Cosines = [F64(one); lanes],
   speed: Speeds = [0; lanes],
   ceiling: Openings = [fully_open; lanes],
   wants_water: [LaneFlag; lanes] = [0; lanes],

@@ -1,14 +1,15 @@
 // Performs a plan. It sees only the commands, as a real fountain would, and steps the valves,
 // pressures, flows and droplets together.
 import arrays
-import ./banks { LaneOpening, Openings, lanes }
+import parallel
+import ./banks { LaneOpening, Openings, Speeds, lanes, side_lanes }
 import ./final_run { PumpPlan }
 import ./network { Network }
 import ./planner { Plan }
 import ./show { Show }
 import ./track { Playhead }
-import ./water { Droplet, Water }
 import ./units
+import ./water { Droplet, Water }
 
 pub data RanDry { tick: Int }
 
@@ -21,8 +22,12 @@ type Circuit {
   valves: Playhead,
   swivels: Playhead,
   openings: List<Openings>,
+  throws: List<Throws>,
   flows: List<Size>,  // through each segment, in a tick
 }
+
+// What leaves a bank's nozzles in a tick.
+data Throws { amounts: [i32; lanes] = [0; lanes], speeds: Speeds = [0; lanes] }
 
 pub type Stage {
   pub readonly tick: Int,  // the next to be stepped
@@ -31,25 +36,32 @@ pub type Stage {
   circuits: List<Circuit>,
 }
 
-// The stage begins at the first command or at the start of the music, with its pipes filled.
-pub fn Stage.new(show: Show, plan: Plan) -> Stage {
+// The stage begins at the first command or at the start of the music, with its pipes filled. If
+// it's only needed from a later tick, it begins a little before that, with nothing in the air. By
+// that tick, all the water that it has missed would have landed.
+pub fn Stage.new(show: Show, plan: Plan, needed_from: Int? = none) -> Stage {
   claim if succeeds { result.water.total == show.basin }
 
-  (tick, last_tick) = span(show, plan)
-  var circuits = List<Circuit>(), pipe_count = 0, jet_count = 0, top_speed = 0
+  (first_tick, last_tick) = span(show, plan)
+  top_speed = units.speed_to_reach(show.pumps.map(pump => pump.head).max() else 0)
+  tick =
+    max(first_tick, needed_from.map(from => from - units.ticks_to_land(top_speed)) else first_tick)
+  var circuits = List<Circuit>(), pipe_count = 0, jet_count = 0
   for p, pump in show.pumps {
     network = Network(pump)
-    top_speed = max(top_speed, network.source)
-    circuits.push(Circuit {
+    var circuit = Circuit {
       network,
       first_pipe: pipe_count,
       first_jet: jet_count,
       valves: Playhead(plan.pumps[p].valves, tick - 1),
       swivels: Playhead(plan.pumps[p].swivels, tick - 1),
       openings: List<Openings>.filled(network.banks.size, [0; lanes]),
+      throws: List.filled(network.banks.size, Throws {}),
       flows: List.filled(pump.pipes.size + 1, 0),
-    })
+    }
 
+    circuit.follow_valves()
+    circuits.push(circuit)
     pipe_count += pump.pipes.size + 1
     jet_count += pump.jets.size
   }
@@ -106,14 +118,7 @@ pub fn Stage.step(edit self, plan: Plan) {
   @water.land(tick)
   for p, edit circuit in @circuits {
     _ = circuit.swivels.advance(plan.pumps[p].swivels)
-    if circuit.valves.advance(plan.pumps[p].valves) {
-      for b, positions in circuit.valves.positions {
-        circuit.openings[b] = arrays.map(positions, position => LaneOpening(position))
-      }
-
-      circuit.network.solve(circuit.openings)
-    }
-
+    if circuit.valves.advance(plan.pumps[p].valves) { circuit.follow_valves() }
     circuit.pump(edit @water) catch _ { fail RanDry { tick } }
     circuit.spray(edit @water, tick)
   }
@@ -121,19 +126,35 @@ pub fn Stage.step(edit self, plan: Plan) {
   @tick += 1
 }
 
-// Brings a tick's water from the basin to the junctions whose jets will throw it. The pipes are
-// rigid, so each takes in exactly what leaves it.
-fn Circuit.pump(edit self, edit water: Water) {
-  claim water.total == old water.total
+// Works out the flows that the valves now give. The pipes are rigid, so each takes in exactly what
+// leaves it.
+simd fn Circuit.follow_valves(edit self) {
+  for b, positions in @valves.positions {
+    @openings[b] = arrays.map(positions, position => LaneOpening(position))
+  }
 
+  @network.solve(@openings)
   @flows.fill(0)
-  for seat in @network.seats {
-    speed = @network.speed_of(seat, @openings[seat.bank][seat.lane])
-    @flows[@network.junction_of(seat)] += @network.water_of(seat, speed)
+  for b, bank in @network.banks {
+    speeds = banks.speeds_through(@openings[b], @network.pressures_at(b))
+    amounts = banks.water_of(bank.areas, speeds)
+    @throws[b] = Throws { amounts, speeds }
+    for side in 0..2 {
+      var flow: i32 = 0
+      for k in 0..side_lanes { flow += amounts[side * side_lanes + k] }
+      @flows[bank.junctions[side]] += flow
+    }
   }
 
   segments = @network.segments
   for junction in reverse 1..segments.size { @flows[segments[junction].from] += @flows[junction] }
+}
+
+// Brings a tick's water from the basin to the junctions whose jets will throw it.
+fn Circuit.pump(self, edit water: Water) {
+  claim water.total == old water.total
+
+  segments = @network.segments
   water.draw(@first_pipe, @flows[0])
   for junction in 1..segments.size {
     water.pass(@first_pipe + segments[junction].from, @first_pipe + junction, @flows[junction])
@@ -144,9 +165,9 @@ fn Circuit.spray(self, edit water: Water, tick: Int) {
   claim water.total == old water.total
 
   for jet, seat in @network.seats {
-    speed = @network.speed_of(seat, @openings[seat.bank][seat.lane])
-    amount = @network.water_of(seat, speed)
+    amount = @throws[seat.bank].amounts[seat.lane]
     if amount == 0 { continue }
+    speed = @throws[seat.bank].speeds[seat.lane]
     lean = @swivels.positions[seat.bank][seat.lane]
     water.launch(@first_pipe + @network.junction_of(seat), Droplet {
       amount,
@@ -161,15 +182,35 @@ fn Circuit.spray(self, edit water: Water, tick: Int) {
 // What a whole performance came to. `end` is the first tick at which all is still.
 pub data Summary { start: Int, end: Int, in_pipes: Int, most_in_air: Int }
 
-pub fn perform(show: Show, plan: Plan) -> Summary {
-  var stage = Stage(show, plan)
-  start = stage.tick
-  at_rest = stage.water.basin
-  var lowest = at_rest
-  while not stage.is_over() {
-    stage.step(plan)
-    lowest = min(lowest, stage.water.basin)
-  }
+// A long show is performed in this many parts, side by side.
+const most_parts = 16
+const least_part_ticks = 4096
 
-  Summary { start, end: stage.tick, in_pipes: show.basin - at_rest, most_in_air: at_rest - lowest }
+// `part_ticks` doesn't affect the result.
+pub fn perform(show: Show, plan: Plan, part_ticks: Int = least_part_ticks) -> Summary {
+  at_rest = Stage(show, plan).water.basin
+  (start, last_tick) = span(show, plan)
+  count = ((last_tick - start) / part_ticks).clamp(1, most_parts)
+
+  // Before a part is needed, its basin is at least as full as it should be. So it's never the first
+  // to run dry there, or the lowest.
+  parts = parallel.filled_by(count, part => {
+    var stage = Stage(show, plan, needed_from: start + (last_tick - start) * part / count)
+    until = start + (last_tick - start) * (part + 1) / count
+    var lowest = at_rest
+    while stage.tick < until or (part == count - 1 and not stage.is_over()) {
+      stage.step(plan)
+      lowest = min(lowest, stage.water.basin)
+    }
+
+    (lowest, stage.tick)
+  })
+
+  lowest = parts.map(part => part.0).min() else at_rest
+  Summary {
+    start,
+    end: parts[count - 1].1,
+    in_pipes: show.basin - at_rest,
+    most_in_air: at_rest - lowest,
+  }
 }

@@ -57,3 +57,18 @@ test "a basin that's too small stops the show" {
 fn play_to(edit stage: Stage, plan: Plan, tick: Int) {
   while stage.tick < tick { stage.step(plan) }
 }
+
+fn outcome_of(show: Show, plan: Plan, part_ticks: Int) -> Text {
+  "{perform(show, plan, part_ticks) catch dry { return "dry at {dry.tick}" }}"
+}
+
+test "a show comes to the same in parts as it does whole" (seed: u64, room: u8) {
+  set_time_limit(120s)
+  roomy = samples.random_show(seed)
+  plan = planner.plan(roomy)
+  whole = perform(roomy, plan, part_ticks: 1_000_000)
+  expect perform(roomy, plan, part_ticks: 100) == whole
+
+  small = Show { ..roomy, basin: whole.in_pipes + whole.most_in_air * room / 200 }
+  expect outcome_of(small, plan, 100) == outcome_of(small, plan, 1_000_000)
+}
