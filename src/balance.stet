@@ -70,7 +70,7 @@ pub simd fn Balance.settle(edit self, asks: [Asks]) {
   var round = 0
   if @has_plenty(asks) {
     @allow(whole)
-    while round < max_rounds and @is_still_safe() {
+    while round < max_rounds and (round == 0 or @network.is_under(@safe_pressures)) {
       if @adjust(asks, keeps_to_low: false) { return }
       round += 1
     }
@@ -200,8 +200,6 @@ inline fn Balance.has_plenty(edit self, asks: [Asks]) -> Bool {
 
   priority.is_enough(@network.source, @loads, whole, edit @heads)
 }
-
-inline fn Balance.is_still_safe(self) -> Bool { @network.is_under(@safe_pressures) }
 
 // A valve that can't open any further in this tick needs the pressure to make up for it. So the
 // background can only rise as fast as the featured valves can follow. Every need above the pump's

@@ -52,7 +52,8 @@ pub inline fn side_sums(areas: Areas, amount: fn(Lane) -> LaneSpeed) -> [Int; 2]
 
 // Returns the speed that each opening gives: pressure × opening / fully_open.
 pub inline fn speeds_through(openings: Openings, pressures: Pressures) -> Speeds {
-  per_unit = arrays.map(pressures, pressure => F64(pressure) * (1.0 / F64(fully_open)))
+  [left, right] = pressures
+  per_unit = [F64(left) * (1.0 / F64(fully_open)), F64(right) * (1.0 / F64(fully_open))]
   var speeds = [F64(0); lanes]
   for k in 0..lanes {
     speeds[k] = F64(openings[k]).mul_add(for_lane(per_unit, k), 0.5 / F64(fully_open))
@@ -69,8 +70,9 @@ inline fn whole_speeds(exact: [F64; lanes]) -> Speeds {
 
 // Returns the opening that comes nearest to each speed. With no pressure, that's fully open.
 pub inline fn openings_for(speeds: Speeds, pressures: Pressures) -> Openings {
-  inverse = arrays.map(pressures, pressure => 1.0 / F64(max(pressure, 1)))
-  half = arrays.map(pressures, pressure => F64(pressure / 2) + 0.5)
+  [left, right] = pressures
+  inverse = [1.0 / F64(max(left, 1)), 1.0 / F64(max(right, 1))]
+  half = [F64(left / 2) + 0.5, F64(right / 2) + 0.5]
   var exact = [F64(0); lanes], openings = [LaneOpening(0); lanes]
   for k in 0..lanes {
     exact[k] = F64(speeds[k]).mul_add(F64(fully_open), for_lane(half, k)) * for_lane(inverse, k)

@@ -3,7 +3,6 @@
 // Every loss of head goes with the square of the flow, so each part acts like a hole of some area.
 // Holes side by side add up, and two in a row act like one of area ab / √(a² + b²). That solves the
 // tree exactly, in one pass toward the pump and one pass back.
-import arrays
 import hint
 import ./banks { Areas, LaneOpening, Openings, Pressures, Seat, lanes, side_lanes }
 import ./show { Pipe, Pump }
@@ -162,7 +161,8 @@ pub inline fn Network.is_under(self, limits: [Speed]) -> Bool {
 
 // Returns the pressures behind a bank's valves.
 pub inline fn Network.pressures_at(self, bank: Size) -> Pressures {
-  arrays.map(@banks[bank].junctions, junction => @junctions[junction].pressure)
+  [left, right] = @banks[bank].junctions
+  [@pressure(left), @pressure(right)]
 }
 
 pub fn Network.junction_of(self, seat: Seat) -> Size {

@@ -4,10 +4,11 @@
 import parallel
 import ./final_run { PumpPlan }
 import ./outcome { Outcome }
-import ./rehearsal { Low, Memory }
+import ./rehearsal { Memory }
 import ./schedule { Ceiling, Schedule }
 import ./score { Score }
 import ./show { Cue, Jet, Pump, Show }
+import ./takes { Low }
 import ./units
 
 const max_rehearsals = 16
@@ -141,20 +142,20 @@ fn Draft.perfect(edit self, pump: Pump, shut: [Int]) {
     @memory.rehearse(pump, @score, @schedules)
     if count == max_rehearsals { return }
     notes = @memory.notes(@score, @schedules)
-    is_settled = every jet in 0..notes.size {
-      notes[jet].corrected == @schedules[jet].shots and notes[jet].missed_ceilings.is_empty()
+    is_settled = every jet in 0..pump.jets.size {
+      notes.corrected[jet] == @schedules[jet].shots and notes.missed_ceilings[jet].is_empty()
     }
 
     if is_settled { return }
     for jet, edit next in @schedules {
       if pump.jets[jet].is_featured or count == 1 {
-        next.shots.copy_from(notes[jet].corrected)
+        next.shots.copy_from(notes.corrected[jet])
       } else {
-        next.meet_halfway(notes[jet].corrected)
+        next.meet_halfway(notes.corrected[jet])
       }
 
-      if count > rough_rehearsals and not notes[jet].missed_ceilings.is_empty() {
-        next.ceilings.extend(notes[jet].missed_ceilings)
+      if count > rough_rehearsals and not notes.missed_ceilings[jet].is_empty() {
+        next.ceilings.extend(notes.missed_ceilings[jet])
         schedule.tighten(edit next.ceilings, pump.jets[jet].valve_step)
       }
     }

@@ -4,10 +4,11 @@
 // The legs are grouped in acts, which are rehearsed side by side. Each act starts from a guess at
 // the state that the one before will end in. If that was wrong it starts again, but only goes on
 // until it's back on the path that it took before, which is usually within a few legs.
-import ./leg { Leg, Lesson, Limit, Player, Script, Sighting, State }
+import ./leg { Leg, Player, Script, State }
 import ./schedule { Ceiling, Schedule, Shot }
 import ./score { Score }
 import ./show { Pump }
+import ./takes { Low, PackedScript, Take }
 
 // Short legs are likelier to be seen again, but take more memory.
 const least_leg_ticks = 64
@@ -15,20 +16,7 @@ const most_legs = 4096
 const least_act_legs = 16
 const most_acts = 24
 
-// The lowest water of a featured cue, from its beat to the end of its hold.
-pub data Low { cue: u32, height: i32, launched: i32 }
-
-// One playing of a leg. `entry` and `exit` are places in its own and the next Stop's `states`.
-data Take {
-  entry: u32,
-  exit: u32,
-  script: Script,
-  lessons: List<Lesson>,
-  missed_ceilings: List<Limit>,
-  lows: List<Low>,
-}
-
-// The start of a leg, or an act's end. `state` and `take` are those of the latest rehearsal.
+// The start of a leg, or an act's end. `state` and `chosen` are those of the latest rehearsal.
 data Stop { states: List<State> = [], takes: List<Take> = [], state: u32 = 0, chosen: Size = 0 }
 
 fn Stop.number_of(edit self, take state: State) -> u32 {
@@ -92,23 +80,15 @@ fn Act.rehearse(
   var state = @stops[0].number_of(entry)
   if repair and state == @stops[0].state { return }
   var player = Player(pump, :rehearsal), prompter = Prompter(running, @legs[0].from)
+  var script = PackedScript()
   for i, leg in @legs {
     if repair and state == @stops[i].state { return }
     prompter.turn_to(score, running, leg)
-    chosen = @stops[i].takes.find_last_where(
-      known => known.entry == state and known.script == prompter.script
-    ) else {
-      exit = player.play(score, leg, @stops[i].states[state], prompter.script, (_, _) => {})
-      played = Take {
-        entry: state,
-        exit: @stops[i + 1].number_of(exit),
-        script: prompter.script,
-        lessons: player.lessons,
-        missed_ceilings: player.missed_ceilings,
-        lows: lows_of(player.sightings),
-      }
-
-      @stops[i].takes.push(played)
+    script.set(prompter.script)
+    chosen = @stops[i].takes.find_last_where(known => known.is_of(state, script)) else {
+      ending = player.play(score, leg, @stops[i].states[state], prompter.script, (_, _) => {})
+      exit = @stops[i + 1].number_of(ending)
+      @stops[i].takes.push(Take(leg, state, exit, script, player))
       @stops[i].takes.size - 1
     }
 
@@ -118,18 +98,6 @@ fn Act.rehearse(
   }
 
   @stops[@legs.size].state = state
-}
-
-fn lows_of(sightings: [Sighting]) -> List<Low> {
-  var lows = sightings.map(seen => Low {
-    cue: seen.cue,
-    height: seen.throw.height,
-    launched: seen.throw.launched,
-  })
-
-  lows.sort_by(low => (low.cue, low.height))
-  lows.dedup_by(low => low.cue)
-  copy lows[..]
 }
 
 // All that one pump's rehearsals have found.
@@ -193,37 +161,41 @@ inline fn Memory.each_take(self, visit: fn(Leg, Take)) {
   }
 }
 
-// What a rehearsal found, for one jet.
-pub data Notes { corrected: List<Shot>, missed_ceilings: List<Ceiling> = [] }
+// What a rehearsal found, with a list for each jet.
+pub data Notes { corrected: List<List<Shot>>, missed_ceilings: List<List<Ceiling>> }
 
 // The schedules are those of the latest rehearsal.
-pub fn Memory.notes(self, score: Score, schedules: [Schedule]) -> List<Notes> {
-  var notes = schedules.map(schedule => Notes { corrected: schedule.shots })
+pub fn Memory.notes(self, score: Score, schedules: [Schedule]) -> Notes {
+  var corrected = schedules.map(schedule => copy schedule.shots)
+  var missed_ceilings = List.filled(schedules.size, List<Ceiling>())
   @each_take((leg, played) => {
-    for lesson in played.lessons {
-      target = score.targets[lesson.cue]
-      edit shot = notes[target.jet].corrected[lesson.cue - score.first_cues[target.jet]]
-      shot.start = target.at - lesson.flight
-      shot.opening = lesson.opening
-    }
-
-    for limit in played.missed_ceilings {
-      ceiling = Ceiling { tick: i32(leg.from + limit.after), opening: limit.opening }
-      notes[limit.jet].missed_ceilings.push(ceiling)
-    }
+    played.unpack(
+      leg,
+      learn: lesson => {
+        target = score.targets[lesson.cue]
+        edit shot = corrected[target.jet][lesson.cue - score.first_cues[target.jet]]
+        shot.start = target.at - lesson.flight
+        shot.opening = lesson.opening
+      },
+      miss: limit => missed_ceilings[limit.jet].push(Ceiling {
+        tick: i32(leg.from + limit.after),
+        opening: limit.opening,
+      }),
+      droop: _ => {},
+    )
   })
 
-  notes
+  Notes { corrected, missed_ceilings }
 }
 
 // Returns the latest rehearsal's Low for each featured cue that was played, by the cue's number.
 pub fn Memory.lows(self) -> Map<u32, Low> {
   var lows = Map<u32, Low>()
-  @each_take((_, played) => {
-    for low in played.lows {
+  @each_take((leg, played) => {
+    played.unpack(leg, learn: _ => {}, miss: _ => {}, droop: low => {
       edit lowest = lows.get_or_insert(low.cue, low)
       if low.height < lowest.height { lowest = low }
-    }
+    })
   })
 
   lows
