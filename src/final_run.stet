@@ -13,6 +13,9 @@ import ./track { Position, Positions, Recorder, Reel, Track }
 // A playhead has to start from the beginning of a reel, so they're kept short.
 pub const legs_in_reel = 8
 
+// Reels are recorded this many at a time, so that few of their outcomes wait to be joined.
+const batch_size = 64
+
 // A valve's track is in the time that it obeys, so its commands are sent earlier by its delay.
 // `outcomes` has a list for each jet, with none for a cue that another took the jet from.
 pub data PumpPlan { valves: Track, swivels: Track, outcomes: List<List<Outcome?>> }
@@ -21,23 +24,19 @@ pub data PumpPlan { valves: Track, swivels: Track, outcomes: List<List<Outcome?>
 data Recording { valves: Reel, swivels: Reel, outcomes: List<(u32, Outcome)> }
 
 pub fn run(pump: Pump, score: Score, running: [Running], path: [(List<Leg>, State)]) -> PumpPlan {
-  recordings = parallel.map(path, ((legs, state)) => record(pump, score, running, legs, state))
   var outcomes = pump.jets.map(jet => List<Outcome?>.filled(jet.cues.size, none))
   var valves = List<Reel>(), swivels = List<Reel>()
-  for recording in take recordings {
-    for (cue, part) in recording.outcomes {
-      jet = score.targets[cue].jet
-      edit whole = outcomes[jet][cue - score.first_cues[jet]]
-      if edit whole is some(earlier) {
-        earlier.add(part.lowest)
-        earlier.add(part.highest)
-      } else {
-        whole = part
+  for batch in path.chunks(batch_size) {
+    recordings = parallel.map(batch, ((legs, state)) => record(pump, score, running, legs, state))
+    for recording in take recordings {
+      for (cue, part) in recording.outcomes {
+        jet = score.targets[cue].jet
+        join(edit outcomes[jet][cue - score.first_cues[jet]], part)
       }
-    }
 
-    valves.push(take recording.valves)
-    swivels.push(take recording.swivels)
+      valves.push(take recording.valves)
+      swivels.push(take recording.swivels)
+    }
   }
 
   pilots = Player(pump, :final_run).pilots
@@ -45,6 +44,16 @@ pub fn run(pump: Pump, score: Score, running: [Running], path: [(List<Leg>, Stat
     valves: Track(pilots.map(bank => bank.valve_step), valves),
     swivels: Track(pilots.map(bank => bank.swivel_step), swivels),
     outcomes,
+  }
+}
+
+// Adds a later part of a cue's hold.
+fn join(edit whole: Outcome?, part: Outcome) {
+  if edit whole is some(earlier) {
+    earlier.add(part.lowest)
+    earlier.add(part.highest)
+  } else {
+    whole = part
   }
 }
 

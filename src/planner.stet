@@ -32,7 +32,7 @@ pub fn plan(show: Show) -> Plan { Plan { pumps: parallel.map(show.pumps, plan_pu
 fn plan_pump(pump: Pump) -> PumpPlan {
   var draft = Draft(pump)
   draft.perfect(pump, shut: [])
-  asked = featured_cues(pump).map(cue => cue.height)
+  asked = featured_cues(pump).map(cue => Int(cue.height))
   if draft.droops(pump, asked).is_empty() { return draft.final_run(pump) }
 
   best = best_alone(Pump {
@@ -80,7 +80,7 @@ fn Draft.droops(self, pump: Pump, best: [Int]) -> List<Int> {
     if not jet.is_featured { continue }
     for c, cue in jet.cues {
       number = u32(@score.first_cues[j] + c)
-      low = lows.get(number) else Low { cue: number, height: 0, launched: i32(cue.at) }
+      low = lows.get(number) else Low { cue: number, height: 0, launched: cue.at }
       if low.height < best[count] - outcome.tolerance(cue) { ticks.push(low.launched) }
       count += 1
     }
@@ -110,9 +110,9 @@ fn without_background(pump: Pump) -> PumpPlan {
 
 fn gave_way(cue: Cue) -> Outcome? {
   nothing = outcome.Throw {
-    launched: i32(cue.at),
+    launched: cue.at,
     height: 0,
-    peaks_at: i32(cue.at),
+    peaks_at: cue.at,
     obstacle: :featured_jets,
   }
 

@@ -31,11 +31,11 @@ pub fn Score.new(pump: Pump) -> Score {
       rightmost = max(rightmost, max(cue.lean, cue.last_lean))
       targets.push(Target {
         jet: u32(j),
-        at: i32(cue.at),
-        hold: i32(cue.until - cue.at),
+        at: cue.at,
+        hold: cue.until - cue.at,
         upward: i32(units.speed_to_reach(cue.height)),
-        lean: i16(cue.lean),
-        last_lean: i16(cue.last_lean),
+        lean: cue.lean,
+        last_lean: cue.last_lean,
       })
     }
 

@@ -1,5 +1,5 @@
 // A fountain and its show, in the fixed-point units of units.stet.
-import ./units { Height, Lean }
+import ./units { Height, Lean, max_height, max_lean }
 
 pub data Show { tempo: Tempo, basin: Size, pumps: List<Pump> }
 
@@ -36,19 +36,22 @@ pub data Jet {
 // and one ends no later than the next begins.
 pub data Cue {
   line: Int,
-  beat: Size,  // in thousandths
-  at: Size,
-  until: Size,
-  height: Height,
-  lean: Lean,
-  last_lean: Lean,
+  beat: Count,  // in thousandths
+  at: Count,
+  until: Count,
+  height: i32 where 0 <= it <= max_height,
+  lean: i16 where -max_lean <= it <= max_lean,
+  last_lean: i16 where -max_lean <= it <= max_lean,
   light: Light,
 }
 
+// A show lasts up to 100,000 beats, which at the slowest tempo is 60 million ticks.
+pub type Count = i32 where 0 <= it <= 100_000_000
+
 // Returns the lean at some ticks into a cue's sweep.
 pub fn Cue.lean_after(self, ticks: Size) -> Lean {
-  hold = @until - @at
-  if ticks >= hold { @last_lean } else { @lean + (@last_lean - @lean) * ticks / hold }
+  hold = Int(@until) - @at
+  if ticks >= hold { @last_lean } else { @lean + (Int(@last_lean) - @lean) * ticks / hold }
 }
 
 pub type Step = Int where it >= 1

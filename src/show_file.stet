@@ -155,7 +155,16 @@ fn Reader.read_cue(edit self, edit line: Statement) {
       if beat + hold > beats.high.units { fail line.mistake("the cue goes on past beat 100000") }
       at = show.tick_of(beat, tempo)
       until = show.tick_of(beat + hold, tempo)
-      jet.cues.push(Cue { line: line.line, beat, at, until, height, lean, last_lean, light })
+      jet.cues.push(Cue {
+        line: line.line,
+        beat: i32(beat),
+        at: i32(at),
+        until: i32(until),
+        height: i32(height),
+        lean: i16(lean),
+        last_lean: i16(last_lean),
+        light,
+      })
     }
   }
 }

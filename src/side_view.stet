@@ -43,7 +43,7 @@ pub fn View.new(show: Show, plan: Plan, width: Size, height: Size) -> View {
         if outcome.miss_of(cue, plan.pumps[p].outcomes[j][c]) is not none { cues.push(cue) }
       }
 
-      beats = jet.cues.map(cue => Beat { at: i32(cue.at), light: cue.light })
+      beats = jet.cues.map(cue => Beat { at: cue.at, light: cue.light })
       nozzles.push(Nozzle(camera, jet.x, jet.nozzle))
       lamps.push(Lamp { x: camera.column(jet.x), first_light: jet.light_at(-1), beats })
       misses.push(Misses { x: jet.x, cues })

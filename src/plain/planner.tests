@@ -86,9 +86,9 @@ fn without_background(pump: Pump, take alone: List<JetPlan>) -> List<JetPlan> {
 
 fn gave_way(cue: Cue) -> Outcome? {
   nothing = outcome.Throw {
-    launched: i32(cue.at),
+    launched: cue.at,
     height: 0,
-    peaks_at: i32(cue.at),
+    peaks_at: cue.at,
     obstacle: :featured_jets,
   }
 
