@@ -33,23 +33,28 @@ const bad_show: u8 = 1
 const bad_input: u8 = 2
 const lost_output: u8 = 3
 
+data Named { path: Path, name: Text }
+
 // Refuses an output that would replace another of the run's files.
-fn check_distinct(written: cli.File?, other: cli.File?) {
-  (some(first), some(second)) = (written, other) else return
-  is_same = (io.is_same_file(first.path(), second.path())
-      or io.is_within(first.path(), second.path())) catch e {
+fn check_distinct(first: Named, second: Named) {
+  is_same = (io.is_same_file(first.path, second.path)
+      or io.is_within(first.path, second.path)) catch e {
     fail Failure { exit_code: bad_input, message: "{e}" }
   }
 
   if is_same {
-    fail Failure { exit_code: bad_input, message: "{first.text()} would overwrite {second.text()}" }
+    fail Failure { exit_code: bad_input, message: "{first.name} would overwrite {second.name}" }
   }
 }
 
 fn run(options: Options) {
-  check_distinct(options.valves, options.show)
-  check_distinct(options.frames, options.show)
-  check_distinct(options.frames, options.valves)
+  var files: List<Named> = [Named { path: options.show.path(), name: options.show.text() }]
+  if options.valves is some(file) { files.push(Named { path: file.path(), name: file.text() }) }
+  if options.frames is some(file) { files.push(Named { path: file.path(), name: file.text() }) }
+  for i, later in files {
+    for earlier in files[..i] { check_distinct(later, earlier) }
+  }
+
   text = io.read_text(options.show.path()) catch e {
     fail Failure { exit_code: bad_input, message: "{e}" }
   }
