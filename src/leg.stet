@@ -72,6 +72,13 @@ pub fn State.at_rest(leans: [Int]) -> State {
   State { words: leans.map(lean => word_of(0, lean, resting, 0)), allowed: [] }
 }
 
+// Whether every jet is resting with its valve shut, so that nothing will move until a shot is due.
+fn State.is_at_rest(self) -> Bool {
+  @allowed == some([]) and @words.all(word => {
+    word % (1 << field_bits) == 0 and word >> (2 * field_bits + 1) == resting
+  })
+}
+
 // Next time, this cue should leave this long before its beat, through this opening.
 pub data Lesson { cue: u32, flight: u16, opening: u16 }
 
@@ -138,10 +145,11 @@ pub inline fn Player.play(
   see: fn(Int, [Pilots]),
 ) -> State {
   @load(score, leg, state, script)
+  is_silent = script.launches.is_empty() and script.limits.is_empty() and state.is_at_rest()
   for tick in leg.from..leg.to {
-    @finish_tick(leg, i32(tick))
+    if not is_silent { @finish_tick(leg, i32(tick)) }
     see(tick, @pilots)
-    @begin_tick(score, leg, script, i32(tick + 1))
+    if not is_silent { @begin_tick(score, leg, script, i32(tick + 1)) }
   }
 
   @state(leg.to)

@@ -28,6 +28,16 @@ test "any layout is planned the plain way" (seed: u64) {
   expect_same_plan(samples.random_show(seed))
 }
 
+// The nozzle has to start turning, and the valve opening, long before each cue.
+test "silences are planned the plain way" {
+  expect_same_plan(samples.trio_with("""
+    jet slow from=trunk x=5 nozzle=10 travel=4 swivel=10
+    cue star,left,right at=1,20 hold=1 height=8
+    cue slow at=0,30 hold=2 height=5 lean=-40 sweep=30
+    cue left at=45 height=2
+    """))
+}
+
 test "frames are drawn the plain way" (seed: u64, from: u8, extra_width: u8) {
   set_time_limit(120s)
   show = samples.random_show(seed)
