@@ -19,6 +19,13 @@ fn expect_same_plan(show: Show) {
   expect samples.valve_program(show, plan, start) == plain_program.utf8_lossy()
 }
 
+const waltz: Str = embed "../shows/waltz.show"
+
+test "the waltz is planned the plain way" {
+  set_time_limit(120s)
+  expect_same_plan(samples.parse(waltz))
+}
+
 test "five jets are planned the plain way" (jets: [AnyJet; 5], first: AnyCue, more: AnyCues) {
   expect_same_plan(samples.show_of(jets, [first] + more))
 }
