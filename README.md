@@ -7,7 +7,7 @@ heights that the fountain can't make.
     stet build -o tmp/fountain
     tmp/fountain shows/waltz.show --frames tmp/waltz.gif --valves tmp/waltz.csv
 
-That show is a minute long, and takes under a second. Open the GIF in a browser. With no options,
+That show is a minute long, and takes about a tenth of a second. Open the GIF in a browser. With no options,
 you get only the report:
 
     $ tmp/fountain shows/trio.show
@@ -80,15 +80,35 @@ basin.
 src/planner.stet works backward from each beat, and rehearses the show until the launch times suit
 the pressures. src/stage.stet then performs the commands, and src/film.stet draws that.
 
+## Speed
+test/festival.py prints a 30-minute show with 96 jets and about 100,000 cues. On four cores:
+
+| Run | Time | Memory |
+|-|-|-|
+| The report alone | 1.3 s | 58 MB |
+| With `--valves` and `--frames` | 7 s | 85 MB |
+
+- Jets are worked on sixteen at a time, in vectors (src/banks.stet). That gains the most where a
+  junction has several jets.
+- A stretch of a rehearsal that hasn't changed is looked up and not played again
+  (src/rehearsal.stet). Rehearsals, the performance and both outputs are cut up among the cores.
+- Some quotients, and the places of the spray's sparks, are worked out in floats. Each is either
+  exact or checked against a bound on its error, so every answer is that of the whole-number model.
+
+src/plain/ has that model written plainly, a jet and a tick at a time. Only the tests use it.
+
 ## What's proved, and what's tested
 Proved, for calls that return:
 - The water in the basin, the pipes and the air adds up to the same number of microliters after
-  every tick, and none of the three is ever negative.
-- A valve or a swivel gets at most one command in a tick, and none moves it by more than its step.
-  Working out that step from `travel` or `swivel`, and printing the commands, are only tested.
+  every tick, and none of the three is ever negative. A long show is performed in parts, and that's
+  proved of each. That the parts come to the same as one performance is only tested.
+- As the commands are played, no valve or swivel moves by more than its step from one tick to the
+  next. The outputs are made in parts, each of which starts playing partway. That those starts join
+  up is only tested, as are working out the step from `travel` or `swivel`, and printing the commands.
 - Given a tick's flows, the background is allowed water only if every featured jet has the pressure
   that it needs, and it's allowed the largest share of which that's true. Adding up those flows, and
-  turning the share into openings, are only tested.
+  turning the share into openings, are only tested. So is the overestimate of the flows that lets
+  most ticks allow the whole background without adding them up exactly.
 - Performing a tick, and settling its valves, allocate no memory.
 
 Checked on every run: no featured cue is lower, by more than a miss, than it would be with no
@@ -96,4 +116,5 @@ background at all. Where one is, the background is shut around it and the show i
 
 Only tested: that pressures follow the model, that water peaks on the beat or is reported, that
 neighbors don't droop, that droplets land on time and fit their ring, the show file's reader, and the
-frames. test/replay.py plays the valve program on a separate model in floats.
+frames. It's also only tested that plans, valve programs and frames are exactly those of src/plain/.
+test/replay.py plays the valve program on a separate model in floats.

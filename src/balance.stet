@@ -98,8 +98,7 @@ pub simd fn Balance.keep_within_reach(edit self, asks: [Asks]) {
   }
 }
 
-// Gives each valve the opening that suits the present pressure, and returns true if they've
-// settled.
+// Gives each valve the opening that suits the present pressure. Returns true if they've settled.
 inline fn Balance.adjust(edit self, asks: [Asks], keeps_to_low: Bool) -> Bool {
   var changes = [i32(0); lanes]
   for b, ask in asks {
@@ -229,8 +228,7 @@ inline fn Balance.background_share(edit self, asks: [Asks]) -> Share {
     featured = @featured[b]
     var demands = [LaneSpeed(0); lanes], featured_demands = [LaneSpeed(0); lanes]
     for k in 0..lanes {
-      // The background ignores `high`, or a jet that's been lowered would be scaled again from
-      // there.
+      // The background ignores `high`, or a lowered jet would be scaled again from there.
       speed = max(ask.speed[k], least[k])
       demands[k] = if featured[k] == 1 { 0 } else { min(speed, i32(banks.for_lane(pressures, k))) }
       featured_demands[k] = if featured[k] == 1 { min(speed, most[k]) } else { 0 }

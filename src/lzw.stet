@@ -112,8 +112,7 @@ simd fn Encoder.fill_table(edit self, pixels: [u8], edit from: Size) -> Size {
         return count + 1
       }
 
-      // The next string may begin here. Its run is looked up now, while the branch below is in
-      // doubt.
+      // The next string may begin here. Its run is looked up while the branch below is in doubt.
       color = pixels[at]
       run = run_at(ends, at)
       edit known = @is_known[color * known_row_size + code / 64]

@@ -1,5 +1,4 @@
-// Steers one bank of jets through a rehearsal, a tick at a time. Each field has a lane for each
-// jet.
+// Steers a bank of jets through a rehearsal, a tick at a time. Each field has a lane for each jet.
 import ./balance { Asks, LaneFlag }
 import ./banks {
   Lane, LaneLean, LaneOpening, LaneSpeed, LaneStep, widest_turn, Leans, Openings, Speeds, lanes,

@@ -4,7 +4,7 @@
 //
 // `exact_place` says which pixel a spark is in. A show has billions of them, so they're first
 // placed sixteen at a time in F32s, whose error is bounded. Only a spark that comes out within that
-// error of a pixel's edge, about one in a thousand, is placed again exactly.
+// error of a pixel's edge, which is rare, is placed again exactly.
 import hint
 import ./camera { Camera, scale_bits }
 import ./canvas { Canvas, Glow, glow_group }

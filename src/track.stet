@@ -1,5 +1,5 @@
 // The commands for a pump's valves, or for its swivels, packed into a few bits each. They can only
-// be read through a Playhead, so that's the one place that keeps a motor within its speed.
+// be read through a Playhead, which keeps each motor within its speed from one tick to the next.
 import ./banks { LaneStep, lanes, lanes_where, side_lanes }
 import ./units { fully_open, max_lean }
 
