@@ -106,6 +106,7 @@ pub simd fn Canvas.glow_all(edit self, places: [u32], glows: [Glow]) {
   // Testing the places all at once is quicker than testing each as it's used.
   var furthest: u32 = 0
   for i, place in places {
+    // With this, the loops below need no test of a place.
     invariant every k in 0..i { places[k] <= furthest }
 
     furthest = max(furthest, place)

@@ -206,7 +206,10 @@ pub simd fn Spray.draw(edit self, edit canvas: Canvas, glows: [Glow], tick: Int,
     var count = 0, doubt_count = 0
     edit flights = @flights[..]
     for i in start..min(start + batch, flights.size) {
+      // The batch's arrays have room, so their indexes needn't be tested.
       invariant 0 <= count <= (i - start) * (row / group) and 0 <= doubt_count <= i - start
+
+      // A flight only ever moves toward the front.
       invariant kept <= i
 
       flight = copy flights[i]
