@@ -1,6 +1,5 @@
 // Chooses a pump's valve openings for one tick. Each opening changes the pressure for all the
 // others, so they're adjusted together, in rounds, until they settle.
-import arrays
 import ./banks {
   LaneOpening, LaneSpeed, Openings, Seat, Speeds, lanes, lanes_where, max_speed, side_lanes,
 }
@@ -169,8 +168,11 @@ inline fn Balance.has_plenty(edit self, asks: [Asks]) -> Bool {
 
   for b, ask in asks {
     bank = @network.banks[b]
-    per_1024 =
-      arrays.map(bank.junctions, junction => i32(@safe_pressures[junction] * 1024 / fully_open + 1))
+    var per_1024 = [i32(0); 2]
+    for side in 0..2 {
+      per_1024[side] = i32(@safe_pressures[bank.junctions[side]] * 1024 / fully_open + 1)
+    }
+
     featured = @featured[b]
     var speeds = [LaneSpeed(0); lanes], needs = [LaneSpeed(0); lanes]
     for k in 0..lanes {

@@ -1,7 +1,6 @@
 // Jets are worked on sixteen at a time, one in each lane of a vector. That's a bank. Each of its
 // two sides has up to eight jets at one junction, so they have the same pressure. A lane without a
 // jet stays shut.
-import arrays
 import ./units { Speed, fully_open, max_lean, one }
 
 pub const side_lanes = 8
@@ -35,6 +34,13 @@ pub type Pressures = [Speed; 2]
 
 pub inline fn for_lane<T: Plain>(sides: [T; 2], lane: Lane) -> T {
   if lane < side_lanes { sides[0] } else { sides[1] }
+}
+
+// Returns a row with a value for each lane.
+pub inline fn row_of<T: Plain>(value: fn(Lane) -> T) -> [T; lanes] {
+  var row = [value(0); lanes]
+  for k in 0..lanes { row[k] = value(k) }
+  row
 }
 
 // Returns each side's sum of area × amount.
@@ -104,14 +110,15 @@ pub inline fn cosines(leans: Leans) -> Cosines {
 }
 
 // The factor for each even power of a lean.
-const series: [F64; 8] = arrays.filled_by(n => {
-  var factor = F64(one)
-  for i in 1..=n {
-    factor *= -(1.0 / F64(units.degree)).to_radians().powi(2) / F64(2 * i * (2 * i - 1))
+const series: [F64; 8] = {
+  var factors = [F64(one); 8]
+  for i in 1..8 {
+    ratio = -(1.0 / F64(units.degree)).to_radians().powi(2) / F64(2 * i * (2 * i - 1))
+    factors[i] = factors[i - 1] * ratio
   }
 
-  factor
-})
+  factors
+}
 
 // As in units.stet. Each product has at most 50 bits, and so is exact.
 pub inline fn upward_parts(speeds: Speeds, cosines: Cosines) -> Speeds {

@@ -1,5 +1,3 @@
-import arrays
-
 test "a lane's speed is the whole-number quotient" (openings: Openings, pressures: Pressures) {
   for k, speed in speeds_through(openings, pressures) {
     expect speed == pressures[k / side_lanes] * Int(openings[k]) / fully_open
@@ -38,7 +36,7 @@ test "a lane leans as a single jet does" (height: units.Height, lean: units.Lean
 
 test "the series gives the table's cosine for every lean" {
   for first in -max_lean..=max_lean by lanes {
-    leans: Leans = arrays.filled_by(k => LaneLean(i32(min(first + k, max_lean))))
+    leans: Leans = row_of(k => LaneLean(i32(min(first + k, max_lean))))
     for k, cosine in cosines(leans) { expect cosine == F64(units.cosine(leans[k])) }
   }
 }

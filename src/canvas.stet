@@ -1,7 +1,5 @@
 // A picture whose pixels are positions in one palette: first the scenery's inks, and then each
 // light's shades, from the faintest spray to a white core.
-import arrays
-import hint
 import masks
 import ./gif { Color }
 import ./lzw
@@ -88,11 +86,19 @@ pub fn glow_of(light: Light, amount: Int) -> Glow {
 }
 
 // For each Glow, what each pixel becomes. It's large enough for any u16 plus any u8.
-const brighter: [u8; (1 << 16) + 256] = arrays.filled_by(i => {
-  (glow, pixel) = (i / lzw.color_count, u8(i % lzw.color_count))
-  light = Light.all.get(glow / shades) else return 0
-  shade_pixel(light, min(shade_in(pixel) + glow % shades + 1, shades))
-})
+const brighter: [u8; (1 << 16) + 256] = {
+  var results = [u8(0); (1 << 16) + 256]
+  for light in Light.all {
+    for amount in 1..=shades {
+      for pixel in 0..lzw.color_count {
+        shade = min(shade_in(u8(pixel)) + amount, shades)
+        results[Int(glow_of(light, amount)) + pixel] = shade_pixel(light, shade)
+      }
+    }
+  }
+
+  results
+}
 
 pub const glow_group = 4
 
@@ -100,8 +106,6 @@ pub const glow_group = 4
 // the width, plus a column.
 pub simd fn Canvas.glow_all(edit self, places: [u32], glows: [Glow]) {
   require places.size == glows.size * glow_group
-
-  hint.no_inline()
 
   // Testing the places all at once is quicker than testing each as it's used.
   var furthest: u32 = 0

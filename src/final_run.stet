@@ -1,6 +1,5 @@
 // Plays a pump's last rehearsal again, to record its commands and how each cue turns out. The state
 // at the start of every leg is known by then, so the reels are recorded side by side.
-import arrays
 import parallel
 import ./banks { lanes }
 import ./leg { Leg, Player, State }
@@ -72,8 +71,8 @@ fn record(
     prompter.turn_to(score, running, leg)
     state = player.play(score, leg, state, prompter.script, (tick, pilots) => {
       for b, bank in pilots {
-        openings[b] = arrays.map(bank.valve, opening => Position(opening))
-        leans[b] = arrays.map(bank.swivel, lean => Position(lean))
+        openings[b] = banks.row_of(k => Position(bank.valve[k]))
+        leans[b] = banks.row_of(k => Position(bank.swivel[k]))
       }
 
       if edit recorders is some((valves, swivels)) {

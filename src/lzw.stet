@@ -3,7 +3,6 @@
 // A frame is mostly long runs of sky. So this first marks where each run ends, and keeps the code
 // for each length of each color's run. A string's opening run then takes one step, and not one for
 // each pixel. The codes are exactly those that the usual way gives.
-import arrays
 import masks
 
 pub const pixel_bits = 7
@@ -29,6 +28,13 @@ const known_row_size = code_count / 64 + 8
 // goes on past them all.
 data Ends { bits: u64, next: u32 }
 
+// A string of one pixel has that pixel's color as its code.
+const single_pixels: [Code; color_count] = {
+  var codes = [Code(0); color_count]
+  for color in 0..color_count { codes[color] = u16(color) }
+  codes
+}
+
 // It keeps its tables from one picture to the next, and leaves them cleared.
 pub type Encoder {
   // For a pixel and a string's code, the code of the string that's longer by that pixel. It's only
@@ -37,7 +43,7 @@ pub type Encoder {
   longer: Box<[Code; color_count * row_size]> = Box.of([0; color_count * row_size]),
 
   // The codes for strings of only one color, by their length and then their color.
-  runs: List<[Code; color_count]> = [arrays.filled_by(color => Code(u16(color))); 2],
+  runs: List<[Code; color_count]> = [single_pixels; 2],
   longest_runs: [u16; color_count] = [1; color_count],
 
   // The codes since the table was cleared.

@@ -3,7 +3,6 @@
 // Every loss of head goes with the square of the flow, so each part acts like a hole of some area.
 // Holes side by side add up, and two in a row act like one of area ab / √(a² + b²). That solves the
 // tree exactly, in one pass toward the pump and one pass back.
-import hint
 import ./banks { Areas, LaneOpening, Openings, Pressures, Seat, lanes, side_lanes }
 import ./show { Pipe, Pump }
 import ./units { Opening, Speed, fully_open, one }
@@ -142,7 +141,6 @@ inline fn square_root(n: Int) -> Int {
 
   root = F64(n).sqrt().to_int(0, 1 << 31) else panic("the root has at most 31 bits")
   if 0 <= n - root * root <= 2 * root { return root }
-  hint.cold_path()
   n.isqrt()
 }
 

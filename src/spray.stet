@@ -5,7 +5,6 @@
 // `exact_place` says which pixel a spark is in. A show has billions of them, so they're first
 // placed sixteen at a time in F32s, whose error is bounded. Only a spark that comes out within that
 // error of a pixel's edge, which is rare, is placed again exactly.
-import hint
 import ./camera { Camera, scale_bits }
 import ./canvas { Canvas, Glow, glow_group }
 import ./units
@@ -136,7 +135,6 @@ pub fn Spray.new(camera: Camera, nozzles: [Nozzle], droplets: [Droplet]) -> Spra
 
 // Adds the flights of the droplets that have left by a tick, and not landed.
 simd fn Spray.launch(edit self, tick: Int) {
-  hint.no_inline()
   per_moment = @per_micron / F64(moments * moment_unit)
   center = F64(@camera.width / 2 * pixel) + @x_error
   while @droplets.get(@launched) is some(droplet) and droplet.launched <= tick {
@@ -265,7 +263,6 @@ pub simd fn Spray.draw(edit self, edit canvas: Canvas, glows: [Glow], tick: Int,
 data Doubt { droplet: u32, first_spark: u8, at: u16, sparks: u16 }
 
 fn Spray.place_exactly(self, edit places: [u32], doubts: [Doubt], tick: Int) {
-  hint.no_inline()
   for doubt in doubts {
     droplet = @droplets[doubt.droplet]
     var left = doubt.sparks

@@ -1,6 +1,5 @@
 // Performs a plan. It sees only the commands, as a real fountain would, and steps the valves,
 // pressures, flows and droplets together.
-import arrays
 import parallel
 import ./banks { LaneOpening, Openings, Speeds, lanes, side_lanes }
 import ./final_run { PumpPlan }
@@ -130,7 +129,7 @@ pub fn Stage.step(edit self, plan: Plan) {
 // leaves it.
 simd fn Circuit.follow_valves(edit self) {
   for b, positions in @valves.positions {
-    @openings[b] = arrays.map(positions, position => LaneOpening(position))
+    @openings[b] = banks.row_of(k => LaneOpening(positions[k]))
   }
 
   @network.solve(@openings)

@@ -1,6 +1,5 @@
 // Writes a plan as CSV, with a row for each command, in the order that they're sent. Within a tick,
 // the rows go jet by jet: first its light, then its swivel and then its valve.
-import arrays
 import ./banks { Seat }
 import ./network { Network }
 import ./planner { Plan }
@@ -92,9 +91,7 @@ fn unpack(track: Track, from: Int, ticks: Size) -> List<[i16; banks.lanes]> {
   var playhead = Playhead(track, from), rows = List<[i16; banks.lanes]>()
   rows.reserve(ticks * playhead.positions.size)
   for _ in 0..ticks {
-    for positions in playhead.positions {
-      rows.push(arrays.map(positions, position => i16(position)))
-    }
+    for positions in playhead.positions { rows.push(banks.row_of(k => i16(positions[k]))) }
 
     _ = playhead.advance(track)
   }
