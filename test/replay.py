@@ -1,112 +1,219 @@
 #!/usr/bin/env python3
-"""Replays the built program's valve program on a model that's written from README.md, in floats.
+"""Plays the built program's valve programs on model.py, and holds its reports to that water.
 
-It checks that no motor is too fast, and that each cue is either reported or peaks on its beat.
+    PROGRAM=tmp/fountain test/replay.py [FIRST_SEED LAST_SEED]
 """
-import csv
-import math
 import os
+import re
 import subprocess
-from collections import defaultdict
+import sys
+import tempfile
+from collections import Counter, namedtuple
+from itertools import accumulate
 from pathlib import Path
 
-G = 9.81
+import model
+from festival import festival
+from model import G, TICKS, nearest_tick
+from random_show import random_show
+
 SHOWS = Path(__file__).resolve().parent.parent / "shows"
 
+# A peak is rounded to a tick, and may be three late.
+SAME_TICK = 0.55
+LATE = 3
 
-def read_show(path):
-    parts, groups, cues = {}, {}, []
-    for line in path.read_text().splitlines():
-        words = line.split("#")[0].split()
-        if not words:
+# The report rounds a height to the centimeter.
+HALF_CENTIMETER = 0.005
+
+ROW = re.compile(
+    r" *(?P<beat>\S+) +\d+ +(?P<jet>\S+) +\S+ m +(?:-|(?P<got>\S+) m) +(?P<why>[a-z ]+)"
+    r"(?:, (?P<late>\S+) s late|, in the hold at (?P<hold>\S+) s)?"
+)
+
+# `misses` has the report's rows, by jet and beat.
+Run = namedtuple("Run", "parts cues report misses lights throws")
+
+checked = Counter()
+
+
+def run(text):
+    parts, cues = model.read_show(text)
+    with tempfile.TemporaryDirectory() as folder:
+        Path(folder, "a.show").write_text(text)
+        command = [os.environ["PROGRAM"], f"{folder}/a.show", "--valves", f"{folder}/a.csv"]
+        report = subprocess.run(command, check=True, capture_output=True, text=True).stdout
+        moves, lights = model.read_program(parts, f"{folder}/a.csv")
+
+    rows = [ROW.fullmatch(line) for line in report.splitlines()[4:]]
+    misses = {(row["jet"], float(row["beat"])): row for row in rows}
+    ticks = [0, *moves, *(cue.until for each in cues.values() for cue in each)]
+    throws = model.perform(parts, moves, range(min(ticks), max(ticks) + 1))
+    return Run(parts, cues, report, misses, lights, throws)
+
+
+def tolerance(cue):
+    return max(cue.height * 0.02, 0.05)
+
+
+def rounding(height):
+    """How far the program's whole numbers may put a height from the model's."""
+    return 0.0001 + height * 0.0002
+
+
+def excess(cue, throw):
+    """How far a throw is beyond the tolerance, in units of `rounding`. Over 1 is surely a miss."""
+    return (abs(throw.height - cue.height) - tolerance(cue)) / rounding(throw.height)
+
+
+def on_beat(played, cue):
+    """The throws that peak on a cue's beat, or as late as the report says."""
+    miss = played.misses.get((cue.jet, cue.beat))
+    least, most = [nearest_tick(float(miss["late"]))] * 2 if miss and miss["late"] else [0, LATE]
+    first, last = cue.at + least - SAME_TICK, cue.at + most + SAME_TICK
+    return [throw for throw in played.throws[cue.jet] if first <= throw.peaks_at <= last]
+
+
+def hold_from(played, cue, first):
+    """The throws from `first` to the hold's end, or until the valve may leave for another cue."""
+    launches = [
+        other.at - (2 * other.height / G) ** 0.5 * TICKS
+        for other in played.cues[cue.jet]
+        if other.at > cue.at or (other.at > first.tick and other != cue)
+    ]
+    next_launch = min(launches, default=float("inf"))
+    travel = float(played.parts[cue.jet]["travel"]) * TICKS
+    throws = played.throws[cue.jet]
+    held = [first]
+    for throw in throws[first.tick - throws[0].tick + 1 :]:
+        last = held[-1]
+
+        # It may have to reach either end of its travel, with its speed rounded down, a tick early.
+        notice = max(last.opening, 1 - last.opening) * travel * 1.02 + 2
+        if last.peaks_at >= cue.until - SAME_TICK or throw.tick >= next_launch - notice:
+            break
+        held.append(throw)
+    return held
+
+
+def is_reported(miss, cue, throw):
+    """Whether a row gives this throw's height, and it's a miss."""
+    is_off = miss["late"] or excess(cue, throw) >= -1
+    is_got = abs(throw.height - float(miss["got"])) <= HALF_CENTIMETER + rounding(throw.height)
+    is_wide_open = {"not enough pressure": True, "valve too slow": False}.get(miss["why"])
+    return is_off and is_got and is_wide_open in (None, throw.opening == 1)
+
+
+def fits_report(cue, miss, held):
+    if not miss:
+        return all(excess(cue, throw) <= 1 for throw in held)
+    if not miss["hold"]:
+        return is_reported(miss, cue, held[0])
+
+    # The row has the lowest water of the hold, or the highest if none was too low.
+    got, slack = float(miss["got"]), HALF_CENTIMETER + rounding(float(miss["got"]))
+    low, high = (got, float("inf")) if got < cue.height else (cue.height - tolerance(cue), got)
+    return excess(cue, held[0]) <= 1 and all(low - slack <= t.height <= high + slack for t in held)
+
+
+def check_cue(played, cue):
+    miss = played.misses.get((cue.jet, cue.beat))
+    checked[miss["why"] if miss else "hit"] += 1
+    if miss and not miss["got"]:
+        # Another cue's water has to leave, or be held, while this one's would be rising.
+        rise = (2 * cue.height / G) ** 0.5 * TICKS
+        assert any(
+            other.at - (2 * other.height / G) ** 0.5 * TICKS <= cue.at + 1
+            and other.until >= cue.at - rise - 1
+            for other in played.cues[cue.jet]
+            if other != cue
+        ), f"the jet isn't busy: {cue}"
+        return
+
+    holds = (hold_from(played, cue, first) for first in on_beat(played, cue))
+    held = next((held for held in holds if fits_report(cue, miss, held)), None)
+    assert held, f"the water doesn't do what the report says: {cue}, {miss and miss[0]}"
+    checked["held for a second"] += not miss and len(held) > TICKS
+    if not miss:
+        return
+
+    checked["late"] += bool(miss["late"])
+    if miss["why"] == "gave way to featured jets":
+        assert "featured" not in played.parts[cue.jet], f"a featured jet gave way: {cue}"
+    if miss["hold"]:
+        checked["too high in a hold" if float(miss["got"]) > cue.height else "low in a hold"] += 1
+        when = nearest_tick(float(miss["hold"]))
+        assert any(
+            abs(throw.peaks_at - when) <= SAME_TICK and is_reported(miss, cue, throw)
+            for throw in played.throws[cue.jet]
+        ), f"no water peaks then at that height: {miss[0]}"
+
+
+def check_priority(text, played):
+    """A featured cue that's hit with no background is within a miss of that with it."""
+    featured = [jet for jet in played.cues if "featured" in played.parts[jet]]
+    lines = [
+        line for line in text.splitlines() if line.split()[0] != "cue" or line.split()[1] in featured
+    ]
+    cues = [cue for jet in featured for cue in played.cues[jet]]
+    alone = run("\n".join(lines)) if cues else None
+    for cue in cues:
+        if (cue.jet, cue.beat) in alone.misses:
             continue
-        kind, name = words[:2]
-        settings = dict(word.partition("=")[::2] for word in words[2:])
-        if kind == "tempo":
-            beat_seconds = 60 / float(name)
-        elif kind in ("pump", "pipe", "jet"):
-            parts[name] = {"kind": kind, **settings}
-            groups[name] = [name]
-        elif kind == "group":
-            groups[name] = [jet for group in settings["jets"].split(",") for jet in groups[group]]
-        elif kind == "cue":
-            heights = settings["height"].split(",")
-            for i, jet in enumerate(jet for group in name.split(",") for jet in groups[group]):
-                for at in settings["at"].split(","):
-                    beat = round(float(at) + i * float(settings.get("stagger", 0)), 3)
-                    cues.append((jet, beat, beat * beat_seconds, float(heights[i % len(heights)])))
-    return parts, cues
+        checked["featured"] += 1
+        holds = [hold_from(played, cue, first) for first in on_beat(played, cue)]
+        kept = max((min(throw.height for throw in held) for held in holds), default=0)
+        assert kept >= cue.height - 2 * tolerance(cue), f"the background lowers {cue} to {kept}"
 
 
-def area(millimeters):
-    return math.pi * (float(millimeters) / 2000) ** 2
+def check_water(played):
+    pipes = [part for part in played.parts.values() if part["kind"] == "pipe"]
+    in_pipes = sum(model.area(pipe["bore"]) * float(pipe["length"]) * 1000 for pipe in pipes)
+    changes = Counter()
+    for throws in played.throws.values():
+        for throw in throws:
+            changes[throw.tick] += throw.liters
+            changes[throw.tick + int(2 * (throw.peaks_at - throw.tick)) + 1] -= throw.liters
+    in_air = max(accumulate(changes[tick] for tick in sorted(changes)))
+
+    # The report rounds up to a liter.
+    reported = re.search(r"pipes hold (\d+) L and the air up to (\d+) L", played.report).groups()
+    for liters, exact in zip(reported, [in_pipes, in_air]):
+        assert exact * 0.999 <= int(liters) < exact * 1.001 + 1, f"{liters} L isn't {exact}"
 
 
-def resistance(part):
-    """The head that a pump or a pipe loses, over the square of its flow."""
-    if part["kind"] == "pump":
-        return float(part["head"]) / (float(part["flow"]) / 1000) ** 2
-    loss = 0.5 + 0.02 * float(part["length"]) / (float(part["bore"]) / 1000)
-    return loss / (2 * G * area(part["bore"]) ** 2)
+def check_lights(played):
+    start = nearest_tick(float(re.search(r"from (\S+) s", played.report)[1]))
+    for jet, cues in played.cues.items():
+        first = (start, cues[0].light if cues else played.parts[jet]["light"])
+        changes = [(b.at, b.light) for a, b in zip(cues, cues[1:]) if a.light != b.light]
+        assert played.lights[jet] == [first, *changes], f"{jet} has the wrong lights"
 
 
-def jet_speeds(parts, openings):
-    conductance = defaultdict(float)  # The flow beyond each junction is this times √head.
-    for name, part in reversed(parts.items()):
-        if part["kind"] == "jet":
-            conductance[part["from"]] += area(part["nozzle"]) * openings[name] * math.sqrt(2 * G)
-        elif part["kind"] == "pipe":
-            beyond = conductance[name]
-            conductance[part["from"]] += beyond / math.sqrt(1 + resistance(part) * beyond**2)
-
-    heads, speeds = {}, {}
-    for name, part in parts.items():
-        before = float(part["head"]) if part["kind"] == "pump" else heads[part["from"]]
-        if part["kind"] == "jet":
-            speeds[name] = openings[name] * math.sqrt(2 * G * before)
-        else:
-            heads[name] = before / (1 + resistance(part) * conductance[name] ** 2)
-    return speeds
+def check(text):
+    played = run(text)
+    for cues in played.cues.values():
+        for cue in cues:
+            check_cue(played, cue)
+    check_water(played)
+    check_lights(played)
+    return played
 
 
-def check(path):
-    parts, cues = read_show(path)
-    command = [os.environ["PROGRAM"], path, "--valves", "valves.csv"]
-    report = subprocess.run(command, check=True, capture_output=True, text=True).stdout
-    rows = [line.split() for line in report.splitlines()[4:] if "in the hold" not in line]
-    reported = {(row[2], float(row[0])) for row in rows}
+if __name__ == "__main__":
+    check((SHOWS / "trio.show").read_text())
+    check((SHOWS / "waltz.show").read_text())
 
-    moves = defaultdict(dict)
-    with open("valves.csv") as file:
-        for row in csv.DictReader(file):
-            if row["control"] == "light":
-                continue
-            delay = float(parts[row["jet"]].get("delay", 0)) if row["control"] == "valve" else 0
-            tick = round((float(row["seconds"]) + delay) * 100)
-            assert (row["jet"], row["control"]) not in moves[tick], f"two at once: {row}"
-            moves[tick][row["jet"], row["control"]] = float(row["value"])
+    # This one is long enough to be performed in parts, and its valve program has many pieces.
+    check(festival(beats=168))
 
-    motors, peaks = defaultdict(float), defaultdict(list)
-    for tick in range(min(moves), max(moves) + 1):
-        for (jet, control), value in moves[tick].items():
-            travel, swivel = float(parts[jet].get("travel", 0.3)), float(parts[jet].get("swivel", 90))
-            per_second = 100 / travel if control == "valve" else swivel
-            assert abs(value - motors[jet, control]) <= per_second / 100 + 1e-9, (jet, control, tick)
-            motors[jet, control] = value
-        openings = {jet: motors[jet, "valve"] / 100 for jet in parts}
-        assert all(0 <= opening <= 1 for opening in openings.values())
-        for jet, speed in jet_speeds(parts, openings).items():
-            upward = speed * math.cos(math.radians(motors[jet, "swivel"]))
-            peaks[jet].append((tick / 100 + upward / G, upward**2 / (2 * G)))
+    first_seed, last_seed = map(int, sys.argv[1:] or [1, 150])
+    for seed in range(first_seed, last_seed + 1):
+        try:
+            check_priority(random_show(seed), check(random_show(seed)))
+        except AssertionError as error:
+            sys.exit(f"random show {seed}: {error}")
 
-    assert not any(openings.values()), "a valve is left open"
-    for jet, beat, seconds, asked in cues:
-        is_hit = any(
-            abs(when - seconds) <= 0.04 and abs(height - asked) <= max(asked * 0.02, 0.05)
-            for when, height in peaks[jet]
-        )
-        assert is_hit != ((jet, beat) in reported), f"{path.name}: {jet} at beat {beat}"
-
-
-check(SHOWS / "trio.show")
-check(SHOWS / "waltz.show")
+    # Every kind of row, and of cue without one, has come up.
+    print(dict(checked))
+    assert len(+checked) == 10
