@@ -37,7 +37,7 @@ test "a lane leans as a single jet does" (height: units.Height, lean: units.Lean
 test "the series gives the table's cosine for every lean" {
   for first in -max_lean..=max_lean by lanes {
     leans: Leans = row_of(k => LaneLean(i32(min(first + k, max_lean))))
-    for k, cosine in cosines(leans) { expect cosine == F64(units.cosine(leans[k])) }
+    for k, cosine in cosines(leans) { expect cosine == units.cosine(leans[k]) }
   }
 }
 

@@ -138,6 +138,7 @@ inline fn fraction_passed(area: u64, load: u64) -> Fraction {
 // This is `isqrt`, but the float's root is used while it's still being checked.
 inline fn square_root(n: Int) -> Int {
   require 0 <= n < 1 << 61
+  claim result * result <= n < (result + 1) * (result + 1)
 
   root = F64(n).sqrt().to_int(0, 1 << 31) else panic("the root has at most 31 bits")
   if 0 <= n - root * root <= 2 * root { return root }

@@ -1,4 +1,6 @@
 // Steers a bank of jets through a rehearsal, a tick at a time. Each field has a lane for each jet.
+part proofs/pilots
+
 import ./balance { Asks, LaneFlag }
 import ./banks {
   Lane, LaneLean, LaneOpening, LaneSpeed, LaneStep, widest_turn, Leans, Openings, Speeds, lanes,
@@ -45,7 +47,7 @@ pub data Pilots {
   ceiling_opening: Openings = [fully_open; lanes],
 
   // These follow from the rest. `speed` is what reaches `upward` at the present lean.
-  cosine: banks.Cosines = [F64(one); lanes],
+  cosine: banks.Cosines = [one; lanes],
   speed: Speeds = [0; lanes],
   ceiling: Openings = [fully_open; lanes],
   wants_water: [LaneFlag; lanes] = [0; lanes],
@@ -60,11 +62,17 @@ pub fn Pilots.begin_shot(edit self, k: Lane, cue: u32, target: Target, start: In
   @upward[k] = target.upward
   @lean[k] = if target.hold == 0 { target.last_lean } else { target.lean }
 
-  // The nudge is half a unit of the dividend, which makes the quotient exact, as in banks.stet.
-  turn = Int(target.last_lean) - Int(@lean[k])
-  per_tick = 1.0 / F64(max(target.hold, 1))
-  @sweep[k] = F64(turn) * per_tick
-  @nudge[k] = F64(turn.sign()) * 0.5 * per_tick
+  (@sweep[k], @nudge[k]) = sweep_of(Int(target.last_lean) - Int(@lean[k]), max(target.hold, 1))
+}
+
+// Returns a sweep and its nudge, which is half a unit of the dividend, as in banks.stet.
+inline fn sweep_of(turn: Int, hold: Int) -> (F64, F64) {
+  per_tick = 1.0 / F64(hold)
+  (F64(turn) * per_tick, F64(turn.sign()) * 0.5 * per_tick)
+}
+
+inline fn turn_after(age: F64, sweep: F64, nudge: F64) -> Int {
+  age.mul_add(sweep, nudge).to_int_clamped(-widest_turn, widest_turn)
 }
 
 // Returns how far a motor may still be from where the next shot needs it. It arrives a tick early,
@@ -85,9 +93,7 @@ pub inline fn Pilots.steer(edit self, tick: Tick) -> Bool {
 
   var ages = [F64(0); lanes], turned = [i32(0); lanes]
   for k in 0..lanes { ages[k] = F64(min(tick - @start[k], @hold[k])) }
-  for k in 0..lanes {
-    turned[k] = i32(ages[k].mul_add(@sweep[k], @nudge[k]).to_int_clamped(-widest_turn, widest_turn))
-  }
+  for k in 0..lanes { turned[k] = i32(turn_after(ages[k], @sweep[k], @nudge[k])) }
 
   for k in 0..lanes {
     swept[k] = if phase[k] == resting { swivel[k] } else { @lean[k] + turned[k] }
