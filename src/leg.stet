@@ -118,8 +118,8 @@ pub type Player {
 
 pub fn Player.new(pump: Pump, purpose: Purpose) -> Player {
   real = Balance(pump)
-  valve_steps = real.network.spread(pump.jets.map(jet => LaneStep(i32(jet.valve_step))), 1)
-  swivel_steps = real.network.spread(pump.jets.map(jet => LaneStep(i32(jet.swivel_step))), 1)
+  valve_steps = real.network.spread(pump.jets.map(jet => LaneStep(i32(jet.valve_step()))), 1)
+  swivel_steps = real.network.spread(pump.jets.map(jet => LaneStep(i32(jet.swivel_step()))), 1)
   count = valve_steps.size
   Player {
     pilots: List.filled_by(count, b => Pilots {

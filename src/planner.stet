@@ -135,7 +135,7 @@ fn Draft.perfect(edit self, pump: Pump, shut: [Int]) {
   for jet, edit first in @schedules {
     if pump.jets[jet].is_featured { continue }
     first.ceilings = shut.map(tick => Ceiling { tick: i32(tick), opening: 0 })
-    schedule.tighten(edit first.ceilings, pump.jets[jet].valve_step)
+    schedule.tighten(edit first.ceilings, pump.jets[jet].valve_step())
   }
 
   for count in 1..=max_rehearsals {
@@ -156,7 +156,7 @@ fn Draft.perfect(edit self, pump: Pump, shut: [Int]) {
 
       if count > rough_rehearsals and not notes.missed_ceilings[jet].is_empty() {
         next.ceilings.extend(notes.missed_ceilings[jet])
-        schedule.tighten(edit next.ceilings, pump.jets[jet].valve_step)
+        schedule.tighten(edit next.ceilings, pump.jets[jet].valve_step())
       }
     }
   }

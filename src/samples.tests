@@ -116,8 +116,8 @@ pub fn by_jet(pump: Pump, plan: PumpPlan) -> List<JetPlan> {
   valves = moves_of(plan.valves, seats)
   swivels = moves_of(plan.swivels, seats)
   List.filled_by(seats.size, j => JetPlan {
-    valve: commands(pump.jets[j].valve_step, valves[j], pump.jets[j].valve_delay),
-    swivel: commands(pump.jets[j].swivel_step, swivels[j], 0),
+    valve: commands(pump.jets[j].valve_step(), valves[j], pump.jets[j].valve_delay),
+    swivel: commands(pump.jets[j].swivel_step(), swivels[j], 0),
     outcomes: plan.outcomes[j],
   })
 }

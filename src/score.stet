@@ -39,8 +39,8 @@ pub fn Score.new(pump: Pump) -> Score {
       })
     }
 
-    valve = fully_open.ceil_div(jet.valve_step)
-    either = max(valve, (rightmost - leftmost).ceil_div(jet.swivel_step))
+    valve = fully_open.ceil_div(jet.valve_step())
+    either = max(valve, (rightmost - leftmost).ceil_div(jet.swivel_step()))
     notices.push(Notice { valve, either })
     (some(first), some(last)) = (jet.cues.first(), jet.cues.last()) else continue
     first_tick = min(first_tick, first.at - longest_rise - either - 1)

@@ -25,10 +25,10 @@ pub data Jet {
   x: Int,
   nozzle: Size,
   is_featured: Bool,
-  valve_step: Step,   // the most that its opening can change in a tick
+  travel: Travel,
   valve_delay: Size,  // the ticks from a command until the valve obeys it
-  swivel_step: Step,  // the most that its lean can change in a tick
-  light: Light,       // for cues that don't name one
+  swivel: Swivel,
+  light: Light,  // for cues that don't name one
   cues: List<Cue> = [],
 }
 
@@ -54,7 +54,28 @@ pub fn Cue.lean_after(self, ticks: Size) -> Lean {
   if ticks >= hold { @last_lean } else { @lean + (Int(@last_lean) - @lean) * ticks / hold }
 }
 
-pub type Step = Int where it >= 1
+// The least milliseconds from shut to fully open.
+pub type Travel = Int where 10 <= it <= 10_000
+
+// The most that a nozzle turns in a second, in thousandths of a degree.
+pub type Swivel = Int where 1000 <= it <= 12_000_000
+
+// The most that a motor moves in a tick.
+pub type Step = Int where 1 <= it <= 2 * max_lean
+
+pub fn Jet.valve_step(self) -> Step {
+  // It's the largest at which all 10,000 of an opening, in ticks of 10 ms, take the travel time.
+  claim result * @travel <= 10_000 * 10 < (result + 1) * @travel
+
+  units.fully_open * units.ms_per_tick / @travel
+}
+
+pub fn Jet.swivel_step(self) -> Step {
+  // It's the largest at which a second's 100 ticks, in hundredths of a degree, are within `swivel`.
+  claim result * 100 * 10 <= @swivel < (result + 1) * 100 * 10
+
+  @swivel * units.degree / (1000 * units.ticks_per_second)
+}
 
 pub type Light = white | red | amber | gold | green | aqua | blue | violet | pink
 

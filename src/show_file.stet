@@ -1,7 +1,7 @@
 // Reads a show file. README.md describes the format.
 import ./show { Cue, Jet, Light, Pipe, Pump, Show, Tempo }
 import ./statement { Mistake, Range, Statement }
-import ./units
+import ./units { ms_per_tick }
 
 // These ranges keep the fixed-point arithmetic precise, and inside 64 bits.
 const basin_liters = Range { low: 1, high: 100_000_000 }
@@ -18,8 +18,6 @@ const beats_per_minute = Range { low: 10, high: 600 }
 const beats = Range { low: 0, high: 100_000 }
 const height_meters = Range { low: 0.1, high: 100 }
 const lean_degrees = Range { low: -60, high: 60 }
-
-const ms_per_tick = 1000 / units.ticks_per_second
 
 data JetId { pump: Size, jet: Size }
 
@@ -107,11 +105,20 @@ fn Reader.read_pipe(edit self, edit line: Statement) {
 }
 
 fn Reader.read_jet(edit self, edit line: Statement) {
+  // The new jet's motors have the speeds that its line gives.
+  claim if succeeds {
+    any pump in @pumps {
+      pump.jets.last() is some(jet)
+        and jet.name == (old line).subject
+        and (old line).gives("travel", "0.3", jet.travel)
+        and (old line).gives("swivel", "90", jet.swivel)
+    }
+  }
+
   (pump, from) = @take_source(edit line)
   @define(line, :jets([JetId { pump, jet: @pumps[pump].jets.size }]))
 
-  // Steps are rounded down, so that nothing moves faster than the file allows.
-  travel_ms = line.take_number("travel", travel_seconds, "0.3")
+  travel = line.take_number("travel", travel_seconds, "0.3")
   swivel = line.take_number("swivel", degrees_per_second, "90")
   light = line.take_text("light", "white")
   @pumps[pump].jets.push(Jet {
@@ -120,9 +127,9 @@ fn Reader.read_jet(edit self, edit line: Statement) {
     x: line.take_number("x", x_meters) * (units.meter / 1000),
     nozzle: line.take_number("nozzle", nozzle_millimeters),
     is_featured: line.take_flag("featured"),
-    valve_step: units.fully_open * ms_per_tick / travel_ms,
+    travel,
     valve_delay: (line.take_number("delay", delay_seconds, "0") + ms_per_tick / 2) / ms_per_tick,
-    swivel_step: swivel * units.degree / (1000 * units.ticks_per_second),
+    swivel,
     light: parse_light(line, light),
   })
 }

@@ -29,14 +29,15 @@ test "a layout is read into fixed-point units" {
     x: -1_500_000,
     nozzle: 12_000,
     is_featured: true,
-    valve_step: 142,
+    travel: 700,
     valve_delay: 13,
-    swivel_step: 45,
+    swivel: 45_000,
     light: :pink,
   }
 
+  expect (pump.jets[0].valve_step(), pump.jets[0].swivel_step()) == (142, 45)
   fern = pump.jets[1]
-  expect (fern.valve_step, fern.valve_delay, fern.swivel_step) == (333, 0, 90)
+  expect (fern.valve_step(), fern.valve_delay, fern.swivel_step()) == (333, 0, 90)
   expect fern.light == :white and not fern.is_featured
 }
 

@@ -44,6 +44,14 @@ pub fn Statement.take_text(edit self, key: Str, default: Str? = none) -> Text {
   value else fail @mistake("'{key}' needs a value, as in {key}=…")
 }
 
+// Whether a setting, or else its default, is this many thousandths.
+pub spec fn Statement.gives(self, key: Str, default: Str, thousandths: Int) -> Bool {
+  match @settings.get(key) {
+    none => Number.read(default)?.units == thousandths
+    some(value) => value is some(text) and Number.read(text)?.units == thousandths
+  }
+}
+
 // Returns a number in thousandths.
 pub fn Statement.take_number(edit self, key: Str, range: Range, default: Str? = none) -> Int {
   text = @take_text(key, default)

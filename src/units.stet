@@ -11,6 +11,7 @@
 // A pressure is kept as the speed that it would give to a free jet, since flows are linear in that.
 
 pub const ticks_per_second = 100
+pub const ms_per_tick = 1000 / ticks_per_second
 pub const meter = 1_000_000
 pub const liter = 1_000_000
 pub const degree = 100

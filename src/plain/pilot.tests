@@ -30,8 +30,8 @@ pub type Pilot {
 
 pub fn Pilot.new(jet: Jet, schedule: Schedule) -> Pilot {
   Pilot {
-    valve: Track(jet.valve_step),
-    swivel: Track(jet.swivel_step),
+    valve: Track(jet.valve_step()),
+    swivel: Track(jet.swivel_step()),
     outcomes: List.filled(jet.cues.size, none),
     shots: schedule.running_order(jet.cues).reversed(),
     ceilings: schedule.ceilings.reversed(),

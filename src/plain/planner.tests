@@ -102,7 +102,7 @@ fn perfect(pump: Pump, shut: [Int]) -> List<JetPlan> {
   for jet, edit first in schedules {
     if pump.jets[jet].is_featured { continue }
     first.ceilings = shut.map(tick => Ceiling { tick, opening: 0 })
-    schedule.tighten(edit first.ceilings, pump.jets[jet].valve_step)
+    schedule.tighten(edit first.ceilings, pump.jets[jet].valve_step())
   }
 
   var count = 0
@@ -124,7 +124,7 @@ fn perfect(pump: Pump, shut: [Int]) -> List<JetPlan> {
       if count > 1 { next.meet_halfway(schedules[jet]) }
       if count > rough_rehearsals {
         next.ceilings.extend(pilots[jet].missed_ceilings)
-        schedule.tighten(edit next.ceilings, pump.jets[jet].valve_step)
+        schedule.tighten(edit next.ceilings, pump.jets[jet].valve_step())
       }
     }
 
