@@ -1,5 +1,6 @@
 // Chooses a pump's valve openings for one tick. Each opening changes the pressure for all the
 // others, so they're adjusted together, in rounds, until they settle.
+import ./asks { Asks }
 import ./banks {
   LaneOpening, LaneSpeed, Openings, Seat, Speeds, lanes, lanes_where, max_speed, side_lanes,
 }
@@ -11,15 +12,6 @@ import ./units { Speed, fully_open }
 // A round removes about as large a part of the error as the pipes keep of the pump's head. Whatever
 // is left after the last round is taken up in the next tick, which starts from there.
 const max_rounds = 40
-
-// The speeds that a bank's jets should have, and the openings that their valves can choose from,
-// with `low` at most `high`. A valve that's only on its way somewhere has no speed, and so takes
-// the lowest.
-pub data Asks {
-  speed: Speeds = [0; lanes],
-  low: Openings = [0; lanes],
-  high: Openings = [0; lanes],
-}
 
 pub const unlimited: Openings = [fully_open; lanes]
 
@@ -41,6 +33,10 @@ pub type Balance {
   heads: List<Int>,
   losses: List<Loss>,
 }
+  claim @allowed.size == @openings.size
+  claim @is_limited or every row in @allowed {
+    every k in 0..lanes { row[k] == fully_open }
+  }
 
 pub type LaneFlag = i32 where 0 <= it <= 1
 
@@ -61,22 +57,43 @@ pub fn Balance.new(pump: Pump) -> Balance {
   }
 }
 
+// Whether every opening is one that its valve can choose.
+pub spec fn Balance.is_within(self, asks: [Asks]) -> Bool {
+  asks.size == @openings.size and every b in 0..asks.size {
+    every k in 0..lanes { asks[b].low[k] <= @openings[b][k] <= asks[b].high[k] }
+  }
+}
+
+// The same, but a valve may be as far below its `low` as it's told to be.
+pub spec fn Balance.is_nearly_within(self, asks: [Asks]) -> Bool {
+  asks.size == @openings.size and asks.size == @allowed.size and every b in 0..asks.size {
+    every k in 0..lanes {
+      min(asks[b].low[k], @allowed[b][k]) <= @openings[b][k] <= asks[b].high[k]
+    }
+  }
+}
+
 // Finds the openings that the jets should have. A background valve may be left below its `low`.
 pub simd fn Balance.settle(edit self, asks: [Asks]) {
   require asks.size == @openings.size
   claim never allocates
+  claim @is_nearly_within(asks)
 
   var round = 0
   if @has_plenty(asks) {
     @allow(whole)
     while round < max_rounds and (round == 0 or @network.is_under(@safe_pressures)) {
+      invariant round == 0 or @is_nearly_within(asks)
+
       if @adjust(asks, keeps_to_low: false) { return }
       round += 1
     }
   }
 
   @find_needs(asks)
-  for _ in round..max_rounds {
+  for later in round..max_rounds {
+    invariant later == 0 or @is_nearly_within(asks)
+
     @allow(@background_share(asks))
     if @adjust(asks, keeps_to_low: false) { return }
   }
@@ -86,19 +103,34 @@ pub simd fn Balance.settle(edit self, asks: [Asks]) {
 // it where it can get to, and has the other valves make up for it.
 pub simd fn Balance.keep_within_reach(edit self, asks: [Asks]) {
   require asks.size == @openings.size
+  proved require @is_nearly_within(asks)
   claim never allocates
+  claim @is_within(asks)
 
   if not @is_limited { return }
-  var too_low: u32 = 0
-  for b, ask in asks { too_low |= lanes_where(k => @openings[b][k] < ask.low[k]) }
-  if too_low == 0 { return }
-  for _ in 0..max_rounds {
+  var is_too_low = false
+  for b, ask in asks {
+    invariant is_too_low or every c in 0..b {
+      every k in 0..lanes { @openings[c][k] >= asks[c].low[k] }
+    }
+
+    if lanes_where(k => @openings[b][k] < ask.low[k]) != 0 { is_too_low = true }
+  }
+
+  if not is_too_low { return }
+  for round in 0..max_rounds {
+    invariant round == 0 or @is_within(asks)
+
     if @adjust(asks, keeps_to_low: true) { return }
   }
 }
 
 // Gives each valve the opening that suits the present pressure. Returns true if they've settled.
 inline fn Balance.adjust(edit self, asks: [Asks], keeps_to_low: Bool) -> Bool {
+  require asks.size == @openings.size
+  claim @is_nearly_within(asks)
+  claim if keeps_to_low { @is_within(asks) }
+
   var changes = [i32(0); lanes]
   for b, ask in asks {
     var openings = banks.openings_for(ask.speed, @network.pressures_at(b))

@@ -3,14 +3,10 @@ import ./samples
 
 // Lays out an Ask for each jet in banks.
 fn Balance.asks(self, each_jet: [Ask]) -> List<Asks> {
-  var asks = List.filled(@openings.size, Asks {})
-  for jet, seat in @network.seats {
-    asks[seat.bank].speed[seat.lane] = i32(each_jet[jet].speed)
-    asks[seat.bank].low[seat.lane] = i32(each_jet[jet].low)
-    asks[seat.bank].high[seat.lane] = i32(each_jet[jet].high)
-  }
-
-  asks
+  speeds = @network.spread(each_jet.map(ask => banks.LaneSpeed(i32(ask.speed))), 0)
+  lows = @network.spread(each_jet.map(ask => banks.LaneOpening(i32(ask.low))), 0)
+  highs = @network.spread(each_jet.map(ask => banks.LaneOpening(i32(ask.high))), 0)
+  List.filled_by(speeds.size, b => Asks(speeds[b], lows[b], highs[b]))
 }
 
 fn Balance.speed(self, jet: Size) -> Speed { @speed_of(@network.seats[jet]) }

@@ -3,7 +3,8 @@
 //
 // A leg begins and ends in the middle of a tick, once the nozzles have turned and before the valves
 // move. At that point the jets' asks follow from the rest, so a State doesn't have to hold them.
-import ./balance { Asks, Balance }
+import ./asks { Asks }
+import ./balance { Balance }
 import ./banks {
   Lane, LaneSpeed, LaneStep, Openings, Seat, Speeds, each_lane, lanes, lanes_where, max_speed,
 }
@@ -129,8 +130,8 @@ pub fn Player.new(pump: Pump, purpose: Purpose) -> Player {
     purpose,
     ideal: real,
     real,
-    asks: List.filled(count, Asks {}),
-    ideal_asks: List.filled(count, Asks {}),
+    asks: List.filled(count, Asks.shut()),
+    ideal_asks: List.filled(count, Asks.shut()),
     watches: List.filled(count, Watch {}),
   }
 }

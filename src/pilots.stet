@@ -1,7 +1,8 @@
 // Steers a bank of jets through a rehearsal, a tick at a time. Each field has a lane for each jet.
 part proofs/pilots
 
-import ./balance { Asks, LaneFlag }
+import ./asks { Asks }
+import ./balance { LaneFlag }
 import ./banks {
   Lane, LaneLean, LaneOpening, LaneSpeed, LaneStep, widest_turn, Leans, Openings, Speeds, lanes,
   lanes_where, max_speed,
@@ -118,9 +119,19 @@ pub inline fn Pilots.aim(edit self) {
   @speed = banks.speeds_along(@upward, @cosine)
 }
 
+// Whether each valve can get to any of its ask's openings in one step.
+pub spec fn Pilots.can_reach(self, asks: Asks) -> Bool {
+  every k in 0..lanes {
+    @valve[k] - @valve_step[k] <= asks.low[k] and asks.high[k] <= @valve[k] + @valve_step[k]
+  }
+}
+
 // Returns what the jets would like from their valves.
 pub inline fn Pilots.ask(edit self, tick: Tick) -> Asks {
-  var asks = Asks {}, ceiling = @ceiling, wants_water = @wants_water
+  claim @can_reach(result)
+
+  var speeds = [LaneSpeed(0); lanes], lows = [LaneOpening(0); lanes], highs = copy lows
+  var ceiling = @ceiling, wants_water = @wants_water
   for k in 0..lanes {
     step = @valve_step[k]
     ticks_left = (@ceiling_tick[k] - tick).clamp(0, fully_open)
@@ -133,14 +144,14 @@ pub inline fn Pilots.ask(edit self, tick: Tick) -> Asks {
     opening = min(max(needed, low), high)
     is_resting = @phase[k] == resting
     wants_water[k] = if is_resting & (needed <= 0) { 0 } else { 1 }
-    asks.speed[k] = if is_resting { 0 } else { @speed[k] }
-    asks.low[k] = if is_resting { opening } else { low }
-    asks.high[k] = if is_resting { opening } else { high }
+    speeds[k] = if is_resting { 0 } else { @speed[k] }
+    lows[k] = if is_resting { opening } else { low }
+    highs[k] = if is_resting { opening } else { high }
   }
 
   @ceiling = ceiling
   @wants_water = wants_water
-  asks
+  Asks(speeds, lows, highs)
 }
 
 // Returns the asks of valves that could jump to any opening for their shots.
@@ -151,7 +162,7 @@ pub inline fn Pilots.unhurried(self, asks: Asks) -> Asks {
     high[k] = if asks.speed[k] > 0 { @ceiling[k] } else { high[k] }
   }
 
-  Asks { speed: asks.speed, low, high }
+  Asks(asks.speed, low, high)
 }
 
 // The openings are within the asks' reach. `allowed` is what the featured jets can spare.
