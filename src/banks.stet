@@ -24,6 +24,9 @@ pub type LaneStep = i32 where 1 <= it <= widest_turn
 // The widest nozzle has a little under 2^25.
 pub type LaneArea = i32 where 0 <= it < 1 << 25
 
+pub type LaneFlag = i32 where 0 <= it <= 1
+
+pub type Flags = [LaneFlag; lanes]
 pub type Areas = [LaneArea; lanes]
 pub type Openings = [LaneOpening; lanes]
 pub type Speeds = [LaneSpeed; lanes]
@@ -48,10 +51,22 @@ pub inline fn row_of<T: Plain>(value: fn(Lane) -> T) -> [T; lanes] {
   row
 }
 
-// Returns each side's sum of area × amount.
-pub inline fn side_sums(areas: Areas, amount: fn(Lane) -> LaneSpeed) -> [Int; 2] {
+// A side's sum of area × amount.
+pub spec fn side_sum(areas: Areas, amounts: Speeds, side: Int) -> Int {
+  opaque
+
+  require 0 <= side < 2
+  claim result >= 0
+
+  first = side * side_lanes
+  range_list(0, side_lanes).sum(k => areas[first + k] * amounts[first + k])
+}
+
+pub inline fn side_sums(areas: Areas, amounts: Speeds) -> [Int; 2] {
+  claim result[0] == side_sum(areas, amounts, 0) and result[1] == side_sum(areas, amounts, 1)
+
   var products = [0; lanes], left = 0, right = 0
-  for k in 0..lanes { products[k] = Int(areas[k]) * Int(amount(k)) }
+  for k in 0..lanes { products[k] = Int(areas[k]) * Int(amounts[k]) }
   for k in 0..side_lanes { left += products[k] }
   for k in 0..side_lanes { right += products[side_lanes + k] }
   [left, right]
@@ -118,6 +133,36 @@ pub inline fn openings_for(speeds: Speeds, pressures: Pressures) -> Openings {
 
   for k in 0..lanes { openings[k] = i32(exact[k].to_int_clamped(0, fully_open)) }
   openings
+}
+
+// The least pressure that gives a speed through an opening. No pump has as much as `max_speed`.
+pub spec fn pressure_for(speed: Int, opening: Int) -> Int {
+  claim 0 <= result <= max_speed
+
+  if speed <= 0 { return 0 }
+  if opening <= 0 { max_speed } else { min((speed * fully_open).ceil_div(opening), max_speed) }
+}
+
+pub inline fn pressures_for(speeds: Speeds, openings: Openings) -> Speeds {
+  claim every k in 0..lanes { result[k] == pressure_for(speeds[k], openings[k]) }
+
+  var divisors = [F64(0); lanes], exact = [F64(0); lanes]
+  for k in 0..lanes { divisors[k] = F64(max(openings[k], 1)) }
+  for k in 0..lanes {
+    invariant every j in 0..k {
+      whole(exact[j], max_speed) == pressure_for(speeds[j], max(openings[j], 1))
+    }
+
+    exact[k] = (F64(speeds[k]).mul_add(F64(fully_open), -0.5) / divisors[k]).ceil()
+    proof pressure_is_exact(speeds[k], max(openings[k], 1), exact[k])
+  }
+
+  var pressures = whole_speeds(exact)
+  for k in 0..lanes {
+    pressures[k] = if (openings[k] == 0) & (speeds[k] > 0) { max_speed } else { pressures[k] }
+  }
+
+  pressures
 }
 
 type LaneCosine = i32 where one / 2 <= it <= one

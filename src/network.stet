@@ -3,7 +3,7 @@
 // Every loss of head goes with the square of the flow, so each part acts like a hole of some area.
 // Holes side by side add up, and two in a row act like one of area ab / √(a² + b²). That solves the
 // tree exactly, in one pass toward the pump and one pass back.
-import ./banks { Areas, LaneOpening, Openings, Pressures, Seat, lanes, side_lanes }
+import ./banks { Areas, LaneSpeed, Openings, Pressures, Seat, lanes, side_lanes }
 import ./show { Pipe, Pump }
 import ./units { Opening, Speed, fully_open, one }
 
@@ -38,9 +38,16 @@ pub type Network {
   pub readonly seats: List<Seat>,  // for each jet
   junctions: List<Junction>,
 }
+  claim @junctions.size == @segments.size
+  claim every j in 1..@segments.size { @segments[j].from < j }
+  claim every bank in @banks {
+    bank.junctions[0] < @segments.size and bank.junctions[1] < @segments.size
+  }
 
 // Every valve starts shut.
 pub fn Network.new(pump: Pump) -> Network {
+  require every n in 0..pump.pipes.size { pump.pipes[n].from <= n }
+
   source = units.speed_to_reach(pump.head)
   outlet = Segment { from: 0, area: pump.free_flow * units.flow_scale / source, volume: 0 }
   segments = [outlet] + pump.pipes.map(pipe_segment)
@@ -91,9 +98,9 @@ pub simd fn Network.solve(edit self, openings: [Openings]) {
 
   edit junctions = @junctions[..]
   for b, bank in @banks {
-    var row = [LaneOpening(0); lanes]
+    var row = [LaneSpeed(0); lanes]
     for k in 0..lanes { row[k] = openings[b][k] }
-    areas = banks.side_sums(bank.areas, k => row[k])
+    areas = banks.side_sums(bank.areas, row)
     for side in 0..2 {
       junctions[bank.junctions[side]].nozzle_area += u64(areas[side])
     }

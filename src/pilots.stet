@@ -2,10 +2,9 @@
 part proofs/pilots
 
 import ./asks { Asks }
-import ./balance { LaneFlag }
 import ./banks {
-  Lane, LaneLean, LaneOpening, LaneSpeed, LaneStep, widest_turn, Leans, Openings, Speeds, lanes,
-  lanes_where, max_speed,
+  Lane, LaneFlag, LaneLean, LaneOpening, LaneSpeed, LaneStep, widest_turn, Leans, Openings, Speeds,
+  lanes, lanes_where, max_speed,
 }
 import ./outcome { Obstacle }
 import ./score { Target }

@@ -79,3 +79,17 @@ proof fn speed_along_is_exact(upward: LaneSpeed, cosine: LaneCosine, exact: F64)
   prove quotient <= F64(speed)
   is_between(exact, speed, max_speed)
 }
+
+proof fn pressure_is_exact(speed: LaneSpeed, opening: LaneOpening, exact: F64) {
+  spec quotient = F64(speed).mul_add(F64(fully_open), -0.5) / F64(opening)
+
+  require opening >= 1, identical(exact, quotient.ceil())
+
+  claim whole(exact, max_speed) == pressure_for(speed, opening)
+
+  pressure = (Int(speed) * fully_open).ceil_div(opening)
+  prove 0 <= pressure <= 1 << 34
+  prove (pressure - 1) * opening < Int(speed) * fully_open <= pressure * opening
+  prove quotient <= F64(pressure)
+  is_between(exact, pressure, max_speed)
+}
