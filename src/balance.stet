@@ -1,7 +1,7 @@
 // Chooses a pump's valve openings for one tick. Each opening changes the pressure for all the
 // others, so they're adjusted together, in rounds, until they settle.
 import ./asks { Asks }
-import ./banks { Flags, LaneFlag, Openings, Seat, lanes, lanes_where }
+import ./banks { Flags, LaneFlag, Openings, Seat, for_lane, lanes, lanes_where, opening_for }
 import ./demand { Demand }
 import ./network { Network }
 import ./priority { Share, whole }
@@ -25,7 +25,7 @@ pub type Balance {
   pub readonly featured: List<Flags>,
   demand: Demand,
 }
-  claim @allowed.size == @openings.size
+  claim @allowed.size == @openings.size and @openings.size == @network.banks.size
   claim @is_limited or every row in @allowed {
     every k in 0..lanes { row[k] == fully_open }
   }
@@ -39,6 +39,29 @@ pub fn Balance.new(pump: Pump) -> Balance {
     featured: network.spread(pump.jets.map(jet => LaneFlag(i32(Int(jet.is_featured)))), 0),
     demand: Demand(network),
     network,
+  }
+}
+
+// Whether the featured valves may open fully, and each of the others as far as gives the
+// background's fair share of its speed, at the present pressures.
+spec fn Balance.is_fair(self, asks: [Asks]) -> Bool {
+  if not demand.fits(@network, @featured, asks) { return false }
+  @allows(
+    demand.fair_share(@network, @featured, asks),
+    demand.speeds_of(@network, @featured, asks, false),
+  )
+}
+
+spec fn Balance.allows(self, share: Int, speeds: [banks.Speeds]) -> Bool {
+  speeds.size == @allowed.size and @featured.size == @allowed.size and every b in 0..@allowed.size {
+    every k in 0..lanes {
+      @allowed[b][k]
+        == if @featured[b][k] == 1 or share == whole {
+          fully_open
+        } else {
+          opening_for(speeds[b][k] * share / whole, for_lane(@network.behind(b), k))
+        }
+    }
   }
 }
 
@@ -66,10 +89,11 @@ pub simd fn Balance.settle(edit self, asks: [Asks]) {
 
   @demand.find_needs(@network, @featured, asks)
   var round = 0
-  if @demand.has_plenty(@network, asks) {
+  if @demand.has_plenty(@network, @featured, asks) {
     @allow(whole)
     while round < max_rounds and (round == 0 or @network.is_under(@demand.safe_pressures)) {
       invariant round == 0 or @is_nearly_within(asks)
+      invariant @network.has_layout_of(old @network) and not @is_limited
 
       if @adjust(asks, keeps_to_low: false) { return }
       round += 1
@@ -78,6 +102,8 @@ pub simd fn Balance.settle(edit self, asks: [Asks]) {
 
   for later in round..max_rounds {
     invariant later == 0 or @is_nearly_within(asks)
+    invariant @network.has_layout_of(old @network)
+      and @demand.knows_needs(@network, @featured, asks)
 
     @allow(@demand.background_share(@network, @featured, asks))
     if @adjust(asks, keeps_to_low: false) { return }
@@ -113,6 +139,20 @@ pub simd fn Balance.keep_within_reach(edit self, asks: [Asks]) {
 // Gives each valve the opening that suits the present pressure. Returns true if they've settled.
 inline fn Balance.adjust(edit self, asks: [Asks], keeps_to_low: Bool) -> Bool {
   require asks.size == @openings.size
+
+  // Every round of `settle` keeps to the fair share, whether or not it searched for it.
+  proved require keeps_to_low or @is_fair(asks)
+
+  // Each valve gets the nearest opening to its speed that it can choose, unless it's held back.
+  claim asks.size == @openings.size and asks.size == old @network.banks.size
+  claim every b in 0..asks.size {
+    every k in 0..lanes {
+      nearest = opening_for(asks[b].speed[k], for_lane((old @network).behind(b), k))
+      most = if keeps_to_low { max(@allowed[b][k], asks[b].low[k]) } else { @allowed[b][k] }
+      @openings[b][k] == min(nearest.clamp(asks[b].low[k], asks[b].high[k]), most)
+    }
+  }
+
   claim @is_nearly_within(asks)
   claim if keeps_to_low { @is_within(asks) }
 
@@ -134,6 +174,9 @@ inline fn Balance.adjust(edit self, asks: [Asks], keeps_to_low: Bool) -> Bool {
 }
 
 inline fn Balance.allow(edit self, share: Share) {
+  require @demand.background.size == @allowed.size, @featured.size == @allowed.size
+  claim @allows(share, @demand.background)
+
   if share == whole {
     if @is_limited { @allowed.fill(unlimited) }
   } else {

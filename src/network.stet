@@ -158,6 +158,14 @@ pub fn Network.copy_pressures(edit self, other: Network) { @junctions.copy_from(
 // Returns the pressure at a junction, as of the last solve.
 pub fn Network.pressure(self, junction: Size) -> Speed { @junctions[junction].pressure }
 
+// Whether two networks have the same pump, pipes and jets, whatever their valves are doing.
+pub spec fn Network.has_layout_of(self, other: Network) -> Bool {
+  @source == other.source
+    and @segments == other.segments
+    and @banks == other.banks
+    and @seats == other.seats
+}
+
 // Whether no junction's pressure is above its limit.
 pub inline fn Network.is_under(self, limits: [Speed]) -> Bool {
   require limits.size == @junctions.size
@@ -165,8 +173,18 @@ pub inline fn Network.is_under(self, limits: [Speed]) -> Bool {
   every j in 0..limits.size { @junctions[j].pressure <= limits[j] }
 }
 
-// Returns the pressures behind a bank's valves.
+// The pressures behind a bank's valves.
+pub spec fn Network.behind(self, bank: Int) -> Pressures {
+  some(found) = @banks.get(bank) else return [0, 0]
+  [
+    @junctions.get(found.junctions[0])?.pressure else 0,
+    @junctions.get(found.junctions[1])?.pressure else 0,
+  ]
+}
+
 pub inline fn Network.pressures_at(self, bank: Size) -> Pressures {
+  claim result == @behind(bank)
+
   [left, right] = @banks[bank].junctions
   [@pressure(left), @pressure(right)]
 }

@@ -18,7 +18,7 @@ pub data Load {
 }
 
 // The head that's left at a junction, as the square of a pressure.
-spec fn head_at(source: Int, loads: [Load], share: Int, junction: Int) -> Int {
+pub spec fn head_at(source: Int, loads: [Load], share: Int, junction: Int) -> Int {
   decreases max(junction, 0)
 
   if not 0 <= junction < loads.size { return 0 }
@@ -33,10 +33,20 @@ spec fn head_at(source: Int, loads: [Load], share: Int, junction: Int) -> Int {
   max(before - flow * flow, 0)
 }
 
-spec fn features_are_fed(source: Int, loads: [Load], share: Int) -> Bool {
+pub spec fn features_are_fed(source: Int, loads: [Load], share: Int) -> Bool {
   every k in 0..loads.size {
     head_at(source, loads, share, k) >= loads[k].need * loads[k].need
   }
+}
+
+// The largest share up to `most` that leaves the featured jets fed, or else 0.
+pub spec fn largest_share(source: Int, loads: [Load], most: Int) -> Int {
+  claim 0 <= result <= max(most, 0)
+  claim result == 0 or features_are_fed(source, loads, result)
+  claim every more in result + 1..=most { not features_are_fed(source, loads, more) }
+
+  if most <= 0 { return 0 }
+  if features_are_fed(source, loads, most) { most } else { largest_share(source, loads, most - 1) }
 }
 
 // The answer doesn't depend on the guess, but it's found sooner if it's the guess or one more.
@@ -49,6 +59,7 @@ pub fn background_share(source: Speed, loads: [Load], guess: Share, edit heads: 
 
   // The background is lowered no further than it has to be.
   claim every more in result + 1..=whole { not features_are_fed(source, loads, more) }
+  claim result == largest_share(source, loads, whole)
   claim never allocates
 
   var low = 0, high = whole + 1, next = min(guess + 1, whole)
@@ -134,4 +145,40 @@ proof fn less_is_safer(source: Int, loads: [Load], less: Int, more: Int) {
   prove every k in 0..loads.size {
     head_at(source, loads, less, k) >= head_at(source, loads, more, k)
   }
+}
+
+// Whether each junction needs the same in both, and has no more flow in `light` than in `heavy`.
+pub spec fn is_lighter(light: [Load], heavy: [Load]) -> Bool {
+  light.size == heavy.size and every j in 0..light.size {
+    light[j].from == heavy[j].from
+      and light[j].need == heavy[j].need
+      and light[j].featured_flow + light[j].background_flow
+        <= heavy[j].featured_flow + heavy[j].background_flow
+  }
+}
+
+// If the whole background fits an overestimate of the flows, it fits the flows.
+pub proof fn lighter_is_safer(source: Int, light: [Load], heavy: [Load]) {
+  require is_lighter(light, heavy), features_are_fed(source, heavy, whole)
+  claim largest_share(source, light, whole) == whole
+
+  prove every k in 0..light.size {
+    head_at(source, light, whole, k) >= head_at(source, heavy, whole, k)
+  } by {
+    lighter_keeps_more(source, light, heavy, k)
+  }
+
+  prove features_are_fed(source, light, whole)
+}
+
+proof fn lighter_keeps_more(source: Int, light: [Load], heavy: [Load], k: Int) {
+  require is_lighter(light, heavy), 0 <= k < light.size
+  decreases k
+  claim head_at(source, light, whole, k) >= head_at(source, heavy, whole, k)
+
+  if light[k].from < k { lighter_keeps_more(source, light, heavy, light[k].from) }
+  less = light[k].featured_flow + light[k].background_flow * whole / whole
+  more = heavy[k].featured_flow + heavy[k].background_flow * whole / whole
+  prove 0 <= less <= more
+  prove less * less <= more * more
 }

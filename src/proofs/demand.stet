@@ -1,0 +1,72 @@
+// Why `has_plenty` only skips the search when that would give the background its whole share.
+part of demand
+
+// Whether `speeds` has what's unhindered at the limit of each junction's pressure.
+spec fn is_at_limits(network: Network, asks: [Asks], limits: [Speed], speeds: [Speeds]) -> Bool {
+  limits.size == network.segments.size
+    and speeds.size == network.banks.size
+    and asks.size == speeds.size
+    and every b in 0..speeds.size {
+      junctions = network.banks[b].junctions
+      speeds[b] == unhindered(asks[b], [limits[junctions[0]], limits[junctions[1]]])
+    }
+}
+
+proof fn overestimate_is_safe(
+  network: Network,
+  featured: [Flags],
+  asks: [Asks],
+  limits: [Speed],
+  speeds: [Speeds],
+  heavy: [Load],
+) {
+  require fits(network, featured, asks), is_at_limits(network, asks, limits, speeds)
+  require network.is_under(limits), heavy.size == network.segments.size
+  require every j in 0..heavy.size {
+    heavy[j].from == network.segments[j].from
+      and heavy[j].featured_flow == flows.flow_into(network, speeds, j) / network.segments[j].area
+      and heavy[j].need == need_at(network.banks, featured, asks, j, asks.size)
+  }
+
+  require priority.features_are_fed(network.source, heavy, whole)
+  claim fair_share(network, featured, asks) == whole
+
+  first = speeds_of(network, featured, asks, true)
+  second = speeds_of(network, featured, asks, false)
+  prove every b in 0..speeds.size {
+    every k in 0..lanes { first[b][k] + second[b][k] <= speeds[b][k] }
+  } by {
+    junctions = network.banks[b].junctions
+    draws_are_covered(asks[b], featured[b], network.behind(b), [
+      limits[junctions[0]],
+      limits[junctions[1]],
+    ])
+  }
+
+  prove every j in 0..heavy.size {
+    speed_in(network, first, j) + speed_in(network, second, j) <= heavy[j].featured_flow
+  } by {
+    flows.flow_is_covered(network, speeds, first, second, j)
+    quotients_are_covered(
+      flows.flow_into(network, first, j),
+      flows.flow_into(network, second, j),
+      flows.flow_into(network, speeds, j),
+      network.segments[j].area,
+    )
+  }
+
+  priority.lighter_is_safer(network.source, loads_of(network, featured, asks), heavy)
+}
+
+proof fn draws_are_covered(asks: Asks, featured: Flags, pressures: Pressures, limits: Pressures) {
+  require pressures[0] <= limits[0], pressures[1] <= limits[1]
+
+  spec first = row_of_speeds(asks, featured, pressures, true)
+  spec second = row_of_speeds(asks, featured, pressures, false)
+  claim every k in 0..lanes { first[k] + second[k] <= unhindered(asks, limits)[k] }
+}
+
+proof fn quotients_are_covered(first: Int, second: Int, most: Int, area: Int) {
+  require 0 <= first, 0 <= second, first + second <= most, area >= 1
+  claim first / area + second / area <= most / area
+}
