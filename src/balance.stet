@@ -43,40 +43,53 @@ pub fn Balance.new(pump: Pump) -> Balance {
 }
 
 // Whether the featured valves may open fully, and each of the others as far as gives the
-// background's fair share of its speed, at the present pressures.
-spec fn Balance.is_fair(self, asks: [Asks]) -> Bool {
-  if not demand.fits(@network, @featured, asks) { return false }
-  @allows(
-    demand.fair_share(@network, @featured, asks),
-    demand.speeds_of(@network, @featured, asks, false),
-  )
+// background's fair share of its speed, at a network's pressures.
+spec fn Balance.is_fair(self, network: Network, asks: [Asks]) -> Bool {
+  if not demand.fits(network, @featured, asks) { return false }
+  share = demand.fair_share(network, @featured, asks)
+  @allows(network, share, demand.speeds_of(network, @featured, asks, are_featured: false))
 }
 
-spec fn Balance.allows(self, share: Int, speeds: [banks.Speeds]) -> Bool {
+spec fn Balance.allows(self, network: Network, share: Int, speeds: [banks.Speeds]) -> Bool {
   speeds.size == @allowed.size and @featured.size == @allowed.size and every b in 0..@allowed.size {
     every k in 0..lanes {
       @allowed[b][k]
         == if @featured[b][k] == 1 or share == whole {
           fully_open
         } else {
-          opening_for(speeds[b][k] * share / whole, for_lane(@network.behind(b), k))
+          opening_for(speeds[b][k] * share / whole, for_lane(network.behind(b), k))
         }
     }
   }
 }
 
-// Whether every opening is one that its valve can choose.
-pub spec fn Balance.is_within(self, asks: [Asks]) -> Bool {
-  asks.size == @openings.size and every b in 0..asks.size {
-    every k in 0..lanes { asks[b].low[k] <= @openings[b][k] <= asks[b].high[k] }
+// Whether each valve has the nearest opening to its speed that it can choose, at a network's
+// pressures, or else all that it's allowed.
+spec fn Balance.is_chosen(self, network: Network, asks: [Asks], keeps_to_low: Bool) -> Bool {
+  asks.size == @openings.size and asks.size == @allowed.size and every b in 0..asks.size {
+    every k in 0..lanes {
+      nearest = opening_for(asks[b].speed[k], for_lane(network.behind(b), k))
+      most = if keeps_to_low { max(@allowed[b][k], asks[b].low[k]) } else { @allowed[b][k] }
+      @openings[b][k] == min(min(max(nearest, asks[b].low[k]), asks[b].high[k]), most)
+    }
   }
 }
 
-// The same, but a valve may be as far below its `low` as it's told to be.
+// Whether every opening is one that its valve can choose, and is only over what it's allowed if the
+// valve can't close any further.
+pub spec fn Balance.is_within(self, asks: [Asks]) -> Bool {
+  asks.size == @openings.size and asks.size == @allowed.size and every b in 0..asks.size {
+    every k in 0..lanes {
+      asks[b].low[k] <= @openings[b][k] <= min(asks[b].high[k], max(@allowed[b][k], asks[b].low[k]))
+    }
+  }
+}
+
+// The same, but each valve keeps to what it's allowed, even if that's below its `low`.
 pub spec fn Balance.is_nearly_within(self, asks: [Asks]) -> Bool {
   asks.size == @openings.size and asks.size == @allowed.size and every b in 0..asks.size {
     every k in 0..lanes {
-      min(asks[b].low[k], @allowed[b][k]) <= @openings[b][k] <= asks[b].high[k]
+      min(asks[b].low[k], @allowed[b][k]) <= @openings[b][k] <= min(asks[b].high[k], @allowed[b][k])
     }
   }
 }
@@ -86,6 +99,13 @@ pub simd fn Balance.settle(edit self, asks: [Asks]) {
   require asks.size == @openings.size
   claim never allocates
   claim @is_nearly_within(asks)
+
+  // The openings are the fair ones, at the pressures that the last round began with.
+  claim any last: Network {
+    last.has_layout_of(@network)
+      and @is_fair(last, asks)
+      and @is_chosen(last, asks, keeps_to_low: false)
+  }
 
   @demand.find_needs(@network, @featured, asks)
   var round = 0
@@ -107,6 +127,28 @@ pub simd fn Balance.settle(edit self, asks: [Asks]) {
 
     @allow(@demand.background_share(@network, @featured, asks))
     if @adjust(asks, keeps_to_low: false) { return }
+  }
+}
+
+// If `settle` leaves any background valve open at all, the head that's left at each featured jet
+// is enough for the speed that it asks for.
+pub proof fn background_gives_way_first(
+  balance: Balance,
+  last: Network,
+  asks: [Asks],
+  open: Seat,
+  fed: Seat,
+) {
+  spec featured = balance.featured
+
+  require balance.is_fair(last, asks), balance.is_chosen(last, asks, keeps_to_low: false)
+  require open.bank < asks.size and featured[open.bank][open.lane] == 0
+  require fed.bank < asks.size and featured[fed.bank][fed.lane] == 1
+
+  claim if balance.openings[open.bank][open.lane] > 0 { demand.is_fed(last, featured, asks, fed) }
+
+  if balance.openings[open.bank][open.lane] > 0 {
+    demand.any_share_feeds(last, featured, asks, fed)
   }
 }
 
@@ -141,20 +183,12 @@ inline fn Balance.adjust(edit self, asks: [Asks], keeps_to_low: Bool) -> Bool {
   require asks.size == @openings.size
 
   // Every round of `settle` keeps to the fair share, whether or not it searched for it.
-  proved require keeps_to_low or @is_fair(asks)
+  proved require keeps_to_low or @is_fair(@network, asks)
 
-  // Each valve gets the nearest opening to its speed that it can choose, unless it's held back.
-  claim asks.size == @openings.size and asks.size == old @network.banks.size
-  claim every b in 0..asks.size {
-    every k in 0..lanes {
-      nearest = opening_for(asks[b].speed[k], for_lane((old @network).behind(b), k))
-      most = if keeps_to_low { max(@allowed[b][k], asks[b].low[k]) } else { @allowed[b][k] }
-      @openings[b][k] == min(nearest.clamp(asks[b].low[k], asks[b].high[k]), most)
-    }
-  }
-
-  claim @is_nearly_within(asks)
-  claim if keeps_to_low { @is_within(asks) }
+  claim keeps_to_low or @is_fair(old @network, asks)
+  claim @is_chosen(old @network, asks, keeps_to_low)
+  claim @network.has_layout_of(old @network)
+  claim if keeps_to_low { @is_within(asks) } else { @is_nearly_within(asks) }
 
   var changes = [i32(0); lanes]
   for b, ask in asks {
@@ -175,7 +209,7 @@ inline fn Balance.adjust(edit self, asks: [Asks], keeps_to_low: Bool) -> Bool {
 
 inline fn Balance.allow(edit self, share: Share) {
   require @demand.background.size == @allowed.size, @featured.size == @allowed.size
-  claim @allows(share, @demand.background)
+  claim @allows(@network, share, @demand.background)
 
   if share == whole {
     if @is_limited { @allowed.fill(unlimited) }

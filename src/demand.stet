@@ -4,7 +4,7 @@ part proofs/demand
 
 import ./asks { Asks }
 import ./banks {
-  LaneFlag, LaneSpeed, Flags, Pressures, Speeds, lanes, max_speed, side_lanes, for_lane,
+  LaneFlag, LaneSpeed, Flags, Pressures, Seat, Speeds, lanes, max_speed, side_lanes, for_lane,
   speed_through,
 }
 import ./flows
@@ -104,6 +104,16 @@ pub spec fn fair_share(network: Network, featured: [Flags], asks: [Asks]) -> Int
   require fits(network, featured, asks)
 
   priority.largest_share(network.source, loads_of(network, featured, asks), whole)
+}
+
+// Whether the fair share leaves a jet the head that gives its speed through its widest opening.
+pub spec fn is_fed(network: Network, featured: [Flags], asks: [Asks], seat: Seat) -> Bool {
+  require fits(network, featured, asks), seat.bank < asks.size
+
+  need = banks.pressure_for(asks[seat.bank].speed[seat.lane], asks[seat.bank].high[seat.lane])
+  (loads, share) = (loads_of(network, featured, asks), fair_share(network, featured, asks))
+  junction = network.banks[seat.bank].junctions[seat.lane / side_lanes]
+  priority.head_at(network.source, loads, share, junction) >= need * need
 }
 
 // This is all scratch space, with an item for each bank or each junction.

@@ -23,8 +23,23 @@ pub fn Outcome.add(edit self, throw: Throw) {
 
 pub type Miss = on_beat(Throw) | during_hold(Throw) | crowded_out
 
+// Whether a height is within 2% of a cue's, or 5 cm.
+spec fn is_near(cue: Cue, throw: Throw) -> Bool {
+  error = (throw.height - cue.height).abs()
+  100 * error <= 2 * cue.height or error <= 50_000
+}
+
 // A cue has no outcome if another took the jet from it.
 pub fn miss_of(cue: Cue, outcome: Outcome?) -> Miss? {
+  // A cue goes unreported just when it's played, at most 30 ms late, and near its height
+  // throughout.
+  claim (result is none)
+    == (outcome is some(kept)
+      and kept.on_beat.peaks_at <= cue.at + 3
+      and is_near(cue, kept.on_beat)
+      and is_near(cue, kept.lowest)
+      and is_near(cue, kept.highest))
+
   played = outcome else return :crowded_out
   if is_off(cue, played.on_beat) or is_late(cue, played.on_beat) { return :on_beat(played.on_beat) }
   if is_off(cue, played.lowest) { return :during_hold(played.lowest) }

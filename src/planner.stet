@@ -30,23 +30,21 @@ pub fn plan(show: Show) -> Plan { Plan { pumps: parallel.map(show.pumps, plan_pu
 // of them some height. So the plan is checked against one with no background at all. Where a
 // featured jet is lower, the background is shut for longer and longer around that moment.
 fn plan_pump(pump: Pump) -> PumpPlan {
+  // No featured cue is lower, by more than a miss, than it would be with no background at all.
+  claim if best_alone(pump) returns best and without_background(pump) returns alone {
+    keeps_to(pump, result, best) or identical(result, alone)
+  }
+
   var draft = Draft(pump)
   draft.perfect(pump, shut: [])
-  asked = featured_cues(pump).map(cue => Int(cue.height))
-  if draft.droops(pump, asked).is_empty() { return draft.final_run(pump) }
+  asked = asked_heights(pump)
+  if draft.droops(pump, asked).is_empty() { return draft.checked_run(pump, asked) }
 
-  best = best_alone(Pump {
-    name: pump.name,
-    head: pump.head,
-    free_flow: pump.free_flow,
-    pipes: pump.pipes,
-    jets: pump.jets.filter(jet => jet.is_featured),
-  })
-
+  best = best_alone(pump)
   var shut = Set<Int>(), margin = first_margin
   loop {
     ticks = draft.droops(pump, best)
-    if ticks.is_empty() { return draft.final_run(pump) }
+    if ticks.is_empty() { return draft.checked_run(pump, best) }
     if margin > length(pump) { return without_background(pump) }
     for droop in ticks {
       for tick in droop - margin..=droop + margin { shut.add(tick) }
@@ -57,33 +55,76 @@ fn plan_pump(pump: Pump) -> PumpPlan {
   }
 }
 
-fn featured_cues(pump: Pump) -> List<Cue> {
-  pump.jets.flat_map(jet => if jet.is_featured { copy jet.cues } else { [] })
-}
+// A height for one of a featured jet's cues.
+data Goal { jet: Size, cue: Size, height: Int }
 
-// Returns the height that each cue keeps to, on a pump that has only featured jets. A cue that's
-// crowded out throws nothing.
-fn best_alone(pump: Pump) -> List<Int> {
-  var draft = Draft(pump)
-  draft.perfect(pump, shut: [])
-  lows = draft.memory.lows()
-  cues = featured_cues(pump)
-  List.filled_by(cues.size, c => min(Int(lows.get(u32(c))?.height else 0), cues[c].height))
-}
+// Returns a goal for each featured cue, jet by jet.
+fn asked_heights(pump: Pump) -> List<Goal> {
+  claim every j, jet in pump.jets {
+    not jet.is_featured
+      or every c, cue in jet.cues { result.has(Goal { jet: j, cue: c, height: cue.height }) }
+  }
 
-// Returns the ticks at which featured jets throw visibly lower than they could. `best` has a height
-// for each featured cue.
-fn Draft.droops(self, pump: Pump, best: [Int]) -> List<Int> {
-  lows = @memory.lows()
-  var ticks = List<Int>(), count = 0
+  var goals = List<Goal>()
   for j, jet in pump.jets {
     if not jet.is_featured { continue }
-    for c, cue in jet.cues {
-      number = u32(@score.first_cues[j] + c)
-      low = lows.get(number) else Low { cue: number, height: 0, launched: cue.at }
-      if low.height < best[count] - outcome.tolerance(cue) { ticks.push(low.launched) }
-      count += 1
-    }
+    for c, cue in jet.cues { goals.push(Goal { jet: j, cue: c, height: cue.height }) }
+  }
+
+  goals
+}
+
+// Lowers each of those goals to the height that its cue keeps to, if the pump has only its featured
+// jets. A cue that's crowded out throws nothing.
+fn best_alone(pump: Pump) -> List<Goal> {
+  spec asked = asked_heights(pump)
+  claim result.size == asked.size and every i, goal in result {
+    goal.jet == asked[i].jet and goal.cue == asked[i].cue and goal.height <= asked[i].height
+  }
+
+  alone = Pump {
+    name: pump.name,
+    head: pump.head,
+    free_flow: pump.free_flow,
+    pipes: pump.pipes,
+    jets: pump.jets.filter(jet => jet.is_featured),
+  }
+
+  var draft = Draft(alone)
+  draft.perfect(alone, shut: [])
+  lows = draft.memory.lows()
+  var goals = asked_heights(pump)
+  for number, edit goal in goals {
+    goal.height = min(goal.height, lows.get(u32(number))?.height else 0)
+  }
+
+  goals
+}
+
+// Whether no cue's water is visibly lower than its goal, from its beat to the end of its hold.
+spec fn keeps_to(pump: Pump, plan: PumpPlan, goals: [Goal]) -> Bool {
+  every goal in goals {
+    goal.jet < min(pump.jets.size, plan.outcomes.size)
+      and pump.jets[goal.jet].cues.get(goal.cue) is some(cue)
+      and plan.outcomes[goal.jet].get(goal.cue) is some(played)
+      and (played?.lowest.height else 0) + max(cue.height / 50, 50_000) >= goal.height
+  }
+}
+
+fn is_met(pump: Pump, plan: PumpPlan, goal: Goal) -> Bool {
+  lowest = plan.outcomes[goal.jet][goal.cue]?.lowest.height else 0
+  lowest + outcome.tolerance(pump.jets[goal.jet].cues[goal.cue]) >= goal.height
+}
+
+// Returns the ticks at which the latest rehearsal's water was visibly lower than a goal.
+fn Draft.droops(self, pump: Pump, goals: [Goal]) -> List<Int> {
+  lows = @memory.lows()
+  var ticks = List<Int>()
+  for goal in goals {
+    cue = pump.jets[goal.jet].cues[goal.cue]
+    number = u32(@score.first_cues[goal.jet] + goal.cue)
+    low = lows.get(number) else Low { cue: number, height: 0, launched: cue.at }
+    if low.height < goal.height - outcome.tolerance(cue) { ticks.push(low.launched) }
   }
 
   ticks
@@ -166,4 +207,17 @@ fn Draft.final_run(take self, pump: Pump) -> PumpPlan {
   Draft { score, memory, schedules } = take self
   path = memory.into_path(final_run.legs_in_reel)
   final_run.run(pump, score, rehearsal.running_of(pump, schedules), path)
+}
+
+// The latest rehearsal had no droops. But that was pieced together from memory, so this checks the
+// outcomes that are really reported.
+fn Draft.checked_run(take self, pump: Pump, goals: [Goal]) -> PumpPlan {
+  claim keeps_to(pump, result, goals)
+
+  plan = @final_run(pump)
+  if not goals.all(goal => is_met(pump, plan, goal)) {
+    panic("the final run repeats the latest rehearsal")
+  }
+
+  plan
 }

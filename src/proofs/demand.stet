@@ -1,4 +1,5 @@
-// Why `has_plenty` only skips the search when that would give the background its whole share.
+// Why `has_plenty` only skips the search when that would give the background its whole share,
+// and why any share at all means that every featured jet is fed.
 part of demand
 
 // Whether `speeds` has what's unhindered at the limit of each junction's pressure.
@@ -69,4 +70,22 @@ proof fn draws_are_covered(asks: Asks, featured: Flags, pressures: Pressures, li
 proof fn quotients_are_covered(first: Int, second: Int, most: Int, area: Int) {
   require 0 <= first, 0 <= second, first + second <= most, area >= 1
   claim first / area + second / area <= most / area
+}
+
+pub proof fn any_share_feeds(network: Network, featured: [Flags], asks: [Asks], seat: Seat) {
+  require fits(network, featured, asks), fair_share(network, featured, asks) != 0
+  require seat.bank < asks.size and featured[seat.bank][seat.lane] == 1
+  claim is_fed(network, featured, asks, seat)
+
+  unfold fair_share(network, featured, asks)
+  need_is_counted(network.banks, featured, asks, seat, asks.size)
+}
+
+proof fn need_is_counted(all: [Bank], featured: [Flags], asks: [Asks], seat: Seat, count: Int) {
+  require seat.bank < count <= all.size, featured.size == all.size, asks.size == all.size
+  decreases count
+  claim needs_of(asks[seat.bank], featured[seat.bank])[seat.lane]
+    <= need_at(all, featured, asks, all[seat.bank].junctions[seat.lane / side_lanes], count)
+
+  if seat.bank < count - 1 { need_is_counted(all, featured, asks, seat, count - 1) }
 }
