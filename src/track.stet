@@ -1,6 +1,7 @@
 // The commands for a pump's valves, or for its swivels, packed into a few bits each. They can only
 // be read through a Playhead, which keeps each motor within its speed from one tick to the next.
-import ./banks { LaneStep, lanes, lanes_where, side_lanes }
+import ./banks { LaneStep, lanes, lanes_where }
+import ./packing
 import ./units { fully_open, max_lean }
 
 // An opening or a lean, for each of a bank's motors.
@@ -27,14 +28,6 @@ pub fn Track.span(self) -> (Int, Int) {
 // then each side's changes of speed, in as few bits as the largest of them needs.
 pub type Reel { first_tick: Int, last_tick: Int, start: List<Positions>, bytes: List<u8> }
 
-// Four lanes are packed into each half of a side, in this many bytes.
-type HalfSize = Int where 0 <= it <= 8
-
-const half = side_lanes / 2
-
-// A half is read as a u64, so a reel ends with this much padding.
-const padding = 8
-
 // A longer gap is cut up by ticks in which nothing changes.
 const longest_gap = 255
 
@@ -46,7 +39,7 @@ pub type Recorder { reel: Reel, motions: List<Motion>, last_change: Int, scratch
 pub fn Recorder.new(tick: Int, take start: List<Positions>) -> Recorder {
   Recorder {
     motions: start.map(positions => Motion { positions }),
-    scratch: List.filled(1 + start.size * 2 * (1 + 2 * 8), 0),
+    scratch: List.filled(1 + start.size * packing.most_bytes, 0),
     reel: Reel { first_tick: tick, last_tick: tick, start, bytes: [] },
     last_change: tick,
   }
@@ -60,31 +53,15 @@ pub simd fn Recorder.add(edit self, positions: [Positions]) {
   edit out = @scratch[..]
   var at = 1
   for b, edit motion in @motions {
-    var speeds = [i32(0); lanes], codes = [u32(0); lanes]
+    var speeds = [i32(0); lanes], codes = [u16(0); lanes]
     for k in 0..lanes {
       speeds[k] = positions[b][k] - motion.positions[k]
       change = speeds[k] - motion.speeds[k]
-      codes[k] = u32(if change < 0 { -2 * change - 1 } else { 2 * change })
+      codes[k] = u16(if change < 0 { -2 * change - 1 } else { 2 * change })
     }
 
     motion = Motion { positions: positions[b], speeds }
-    for side in 0..2 {
-      var all: u32 = 0
-      for k in 0..side_lanes { all |= codes[side * side_lanes + k] }
-      size: HalfSize = (all.bit_width() + 1) / 2
-      out[at] = u8(size)
-      at += 1
-      if size == 0 { continue }
-      for h in 0..2 {
-        var word: u64 = 0
-        for k in 0..half {
-          word |= u64(codes[side * side_lanes + h * half + k]) << (2 * size * k)
-        }
-
-        out.store_le64(at, word)
-        at += size
-      }
-    }
+    at = packing.put(edit out, at, codes)
   }
 
   gap = @reel.last_tick - @last_change
@@ -96,7 +73,7 @@ pub simd fn Recorder.add(edit self, positions: [Positions]) {
 }
 
 pub fn Recorder.finish(take self) -> Reel {
-  @reel.bytes.grow_by(padding, 0)
+  @reel.bytes.grow_by(packing.padding, 0)
   Reel { ..@reel, bytes: copy @reel.bytes[..] }
 }
 
@@ -192,20 +169,8 @@ simd fn Playhead.unpack(edit self, track: Track) {
   if @last_change + bytes[@at] == @tick {
     var at = @at + 1
     for edit motion in @motions {
-      var codes = [u16(0); lanes]
-      for side in 0..2 {
-        size: HalfSize = bytes[at]
-        for h in 0..2 {
-          word = bytes.load_le64(at + 1 + h * size)
-          for k in 0..half {
-            codes[side * side_lanes + h * half + k] =
-              u16((word >> (2 * size * k)) & ((1 << (2 * size)) - 1))
-          }
-        }
-
-        at += 1 + 2 * size
-      }
-
+      (codes, end) = packing.read(bytes, at)
+      at = end
       for k in 0..lanes {
         magnitude = (i32(codes[k]) + 1) / 2
         motion.speeds[k] += if codes[k] % 2 == 1 { -magnitude } else { magnitude }
