@@ -39,7 +39,7 @@ pub type Clip { ticks: List<Int>, droplets: List<Droplet> }
 
 // Performs the show up to the end of the next clip, if there is one. The show has to be one that's
 // been performed without running dry.
-pub fn Film.next_clip(self, plan: Plan, edit stage: Stage) -> Clip? {
+pub fn Film.next_clip(self, edit stage: Stage) -> Clip? {
   from = @cut.from + max(stage.tick - @cut.from, 0).round_up(ticks_per_frame)
   if from > @cut.to { return none }
   pixels = Int(@format.width) * @format.height
@@ -49,18 +49,18 @@ pub fn Film.next_clip(self, plan: Plan, edit stage: Stage) -> Clip? {
     i => from + i * ticks_per_frame,
   )
 
-  while stage.tick <= from { step(edit stage, plan) }
+  while stage.tick <= from { step(edit stage) }
   var droplets = stage.water.in_flight()
   while stage.tick <= ticks[ticks.size - 1] {
-    step(edit stage, plan)
+    step(edit stage)
     stage.water.add_launched(stage.tick - 1, edit droplets)
   }
 
   Clip { ticks, droplets }
 }
 
-fn step(edit stage: Stage, plan: Plan) {
-  stage.step(plan) catch _ { panic("the basin has lasted through the show before") }
+fn step(edit stage: Stage) {
+  stage.step() catch _ { panic("the basin has lasted through the show before") }
 }
 
 // Returns a clip's part of the file.

@@ -2,12 +2,14 @@
 // at the start of every leg is known by then, so the reels are recorded side by side.
 import parallel
 import ./banks { lanes }
-import ./leg { Leg, Player, State }
+import ./leg { Leg, Player, Script, State }
 import ./outcome { Outcome }
+import ./pilots { Pilots }
+import ./reel { Position, Positions, Recorder, Reel }
 import ./rehearsal { Prompter, Running }
 import ./score { Score }
 import ./show { Pump }
-import ./track { Position, Positions, Recorder, Reel, Track }
+import ./track { Track }
 
 // A playhead has to start from the beginning of a reel, so they're kept short.
 pub const legs_in_reel = 8
@@ -17,14 +19,16 @@ const batch_size = 64
 
 // A valve's track is in the time that it obeys, so its commands are sent earlier by its delay.
 // `outcomes` has a list for each jet, with none for a cue that another took the jet from.
-pub data PumpPlan { valves: Track, swivels: Track, outcomes: List<List<Outcome?>> }
+pub data PumpPlan { valves: Frozen<Track>, swivels: Frozen<Track>, outcomes: List<List<Outcome?>> }
 
 // Its outcomes have their cues' numbers, and only cover the reel's own ticks.
 data Recording { valves: Reel, swivels: Reel, outcomes: List<(u32, Outcome)> }
 
 pub fn run(pump: Pump, score: Score, running: [Running], path: [(List<Leg>, State)]) -> PumpPlan {
   var outcomes = pump.jets.map(jet => List<Outcome?>.filled(jet.cues.size, none))
-  var valves = List<Reel>(), swivels = List<Reel>()
+  player = Player(pump, :final_run)
+  var valves = Track(player.valve_steps(), score.first_tick - 1)
+  var swivels = Track(player.swivel_steps(), score.first_tick)
   for batch in path.chunks(batch_size) {
     recordings = parallel.map(batch, ((legs, state)) => record(pump, score, running, legs, state))
     for recording in take recordings {
@@ -33,17 +37,12 @@ pub fn run(pump: Pump, score: Score, running: [Running], path: [(List<Leg>, Stat
         join(edit outcomes[jet][cue - score.first_cues[jet]], part)
       }
 
-      valves.push(take recording.valves)
-      swivels.push(take recording.swivels)
+      valves.add(take recording.valves)
+      swivels.add(take recording.swivels)
     }
   }
 
-  pilots = Player(pump, :final_run).pilots
-  PumpPlan {
-    valves: Track(pilots.map(bank => bank.valve_step), valves),
-    swivels: Track(pilots.map(bank => bank.swivel_step), swivels),
-    outcomes,
-  }
+  PumpPlan { valves: Frozen.of(valves), swivels: Frozen.of(swivels), outcomes }
 }
 
 // Adds a later part of a cue's hold.
@@ -64,25 +63,13 @@ fn record(
   take state: State,
 ) -> Recording {
   var player = Player(pump, :final_run), prompter = Prompter(running, legs[0].from)
-  var openings = List<Positions>.filled(player.pilots.size, [0; lanes]), leans = copy openings
-  var recorders: (Recorder, Recorder)? = none
+  prompter.turn_to(score, running, legs[0])
+  player.load(score, legs[0], state, prompter.script)
+  var motors = Motors(player, legs[0].from)
   var outcomes = List<(u32, Outcome)>(), latest = List.filled(pump.jets.size, -1)
-  for leg in legs {
-    prompter.turn_to(score, running, leg)
-    state = player.play(score, leg, state, prompter.script, (tick, pilots) => {
-      for b, bank in pilots {
-        openings[b] = banks.row_of(k => Position(bank.valve[k]))
-        leans[b] = banks.row_of(k => Position(bank.swivel[k]))
-      }
-
-      if edit recorders is some((valves, swivels)) {
-        valves.add(openings)
-        swivels.add(leans)
-      } else {
-        recorders = (Recorder(tick, openings), Recorder(tick, leans))
-      }
-    })
-
+  for next in legs {
+    prompter.turn_to(score, running, next)
+    state = motors.record(edit player, score, next, state, prompter.script)
     for seen in player.sightings {
       edit index = latest[score.targets[seen.cue].jet]
       if index >= 0 and outcomes[index].0 == seen.cue {
@@ -96,6 +83,46 @@ fn record(
     }
   }
 
-  (valves, swivels) = take recorders else panic("a leg has at least one tick")
+  Motors { valves, swivels, .. } = take motors
   Recording { valves: valves.finish(), swivels: swivels.finish(), outcomes: copy outcomes[..] }
 }
+
+// Records what a player's motors do. `row` is scratch space.
+type Motors { valves: Recorder, swivels: Recorder, row: List<Positions> }
+
+// The player is in the middle of a tick, so its valves are still where the tick before left them.
+fn Motors.new(player: Player, tick: Int) -> Motors {
+  Motors {
+    valves: Recorder(player.valve_steps(), tick - 1, player.pilots.map(bank => openings_of(bank))),
+    swivels: Recorder(player.swivel_steps(), tick, player.pilots.map(bank => leans_of(bank))),
+    row: List<Positions>.filled(player.pilots.size, [0; lanes]),
+  }
+}
+
+// Plays a leg as `Player.play` does, and records each move.
+fn Motors.record(
+  edit self,
+  edit player: Player,
+  score: Score,
+  next: Leg,
+  state: State,
+  script: Script,
+) -> State {
+  player.load(score, next, state, script)
+  is_silent = leg.is_silent(state, script)
+  for tick in next.from..next.to {
+    if not is_silent { player.finish_tick(next, i32(tick)) }
+    for b, bank in player.pilots { @row[b] = openings_of(bank) }
+    @valves.add(@row)
+
+    if not is_silent { player.begin_tick(score, next, script, i32(tick + 1)) }
+    for b, bank in player.pilots { @row[b] = leans_of(bank) }
+    @swivels.add(@row)
+  }
+
+  player.state(next.to)
+}
+
+inline fn openings_of(bank: Pilots) -> Positions { banks.row_of(k => Position(bank.valve[k])) }
+
+inline fn leans_of(bank: Pilots) -> Positions { banks.row_of(k => Position(bank.swivel[k])) }

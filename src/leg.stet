@@ -10,6 +10,7 @@ import ./banks {
 }
 import ./outcome { Throw }
 import ./pilots { Pilots, Tick, far_off, holding, resting, rising }
+import ./reel { Steps }
 import ./schedule { Ceiling, Shot }
 import ./score { Score }
 import ./show { Pump }
@@ -136,27 +137,30 @@ pub fn Player.new(pump: Pump, purpose: Purpose) -> Player {
   }
 }
 
-// Returns the state at the leg's end. It calls `see` once the valves have moved in each tick.
-pub inline fn Player.play(
-  edit self,
-  score: Score,
-  leg: Leg,
-  state: State,
-  script: Script,
-  see: fn(Int, [Pilots]),
-) -> State {
+pub fn Player.valve_steps(self) -> List<Steps> { @pilots.map(bank => bank.valve_step) }
+
+pub fn Player.swivel_steps(self) -> List<Steps> { @pilots.map(bank => bank.swivel_step) }
+
+// Returns the state at the leg's end.
+pub fn Player.play(edit self, score: Score, leg: Leg, state: State, script: Script) -> State {
   @load(score, leg, state, script)
-  is_silent = script.launches.is_empty() and script.limits.is_empty() and state.is_at_rest()
-  for tick in leg.from..leg.to {
-    if not is_silent { @finish_tick(leg, i32(tick)) }
-    see(tick, @pilots)
-    if not is_silent { @begin_tick(score, leg, script, i32(tick + 1)) }
+  if not is_silent(state, script) {
+    for tick in leg.from..leg.to {
+      @finish_tick(leg, i32(tick))
+      @begin_tick(score, leg, script, i32(tick + 1))
+    }
   }
 
   @state(leg.to)
 }
 
-simd fn Player.load(edit self, score: Score, leg: Leg, state: State, script: Script) {
+// Whether nothing is due in a leg, so that its ticks can be skipped.
+pub fn is_silent(state: State, script: Script) -> Bool {
+  script.launches.is_empty() and script.limits.is_empty() and state.is_at_rest()
+}
+
+// Gets ready to play a leg.
+pub simd fn Player.load(edit self, score: Score, leg: Leg, state: State, script: Script) {
   @lessons.clear()
   @missed_ceilings.clear()
   @sightings.clear()
@@ -201,7 +205,7 @@ simd fn Player.load(edit self, score: Score, leg: Leg, state: State, script: Scr
   @has_changed = state.allowed is none
 }
 
-fn Player.state(self, tick: Int) -> State {
+pub fn Player.state(self, tick: Int) -> State {
   var words = List<u32>()
   seats = @real.network.seats
   words.reserve(
@@ -257,7 +261,7 @@ fn Player.expect_limit(edit self, leg: Leg, script: Script, jet: Size, index: Si
 }
 
 // Starts the shots that are due, turns the nozzles, and works out what the jets ask for.
-simd fn Player.begin_tick(edit self, score: Score, leg: Leg, script: Script, tick: Tick) {
+pub simd fn Player.begin_tick(edit self, score: Score, leg: Leg, script: Script, tick: Tick) {
   var changes = [i32(0); lanes]
   for b in 0..@pilots.size {
     due = lanes_where(k => @pilots[b].next_start[k] <= tick)
@@ -291,7 +295,7 @@ simd fn Player.begin_tick(edit self, score: Score, leg: Leg, script: Script, tic
 }
 
 // Moves the valves, and sees what the jets throw.
-simd fn Player.finish_tick(edit self, leg: Leg, tick: Tick) {
+pub simd fn Player.finish_tick(edit self, leg: Leg, tick: Tick) {
   if @has_changed {
     @real.settle(@asks)
     @real.keep_within_reach(@asks)

@@ -104,7 +104,7 @@ fn run(options: Options) {
     output.save(
       file.path(),
       start,
-      (edit rest) => frames.next_clip(plan, edit rest),
+      (edit rest) => frames.next_clip(edit rest),
       clip => frames.develop(clip),
     ) catch e {
       fail Failure { exit_code: lost_output, message: "{e}" }

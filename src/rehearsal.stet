@@ -86,7 +86,7 @@ fn Act.rehearse(
     prompter.turn_to(score, running, leg)
     script.set(prompter.script)
     chosen = @stops[i].takes.find_last_where(known => known.is_of(state, script)) else {
-      ending = player.play(score, leg, @stops[i].states[state], prompter.script, (_, _) => {})
+      ending = player.play(score, leg, @stops[i].states[state], prompter.script)
       exit = @stops[i + 1].number_of(ending)
       @stops[i].takes.push(Take(leg, state, exit, script, player))
       @stops[i].takes.size - 1

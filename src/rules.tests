@@ -13,7 +13,7 @@ fn droplets_of(show: Show, plan: Plan) -> List<Droplet> {
   full = stage.water.basin
   while not stage.is_over() {
     tick = stage.tick
-    stage.step(plan) catch _ { panic("the basin is large") }
+    stage.step() catch _ { panic("the basin is large") }
     if tick % 20 == 0 {
       thrown.extend(stage.water.in_flight().filter(d => d.launched > tick - 20))
     }

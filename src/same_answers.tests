@@ -57,7 +57,7 @@ test "frames are drawn the plain way" (seed: u64, from: u8, extra_width: u8) {
   ticks = [0, 4, 40].map(later => from + later)
   while stage.tick <= ticks[2] {
     tick = stage.tick
-    stage.step(plan)
+    stage.step()
     stage.water.add_launched(tick, edit droplets)
     if ticks.has(tick) {
       expected.push(plain.draw(tick, stage.water.in_flight()).pixels)

@@ -139,14 +139,14 @@ pub fn plan_by_jet(show: Show) -> List<List<JetPlan>> {
 }
 
 // Returns each jet's moves, as ticks and positions.
-fn moves_of(track: packed.Track, seats: [Seat]) -> List<List<(Int, Int)>> {
+fn moves_of(track: Frozen<packed.Track>, seats: [Seat]) -> List<List<(Int, Int)>> {
   (from, to) = track.span()
   var moves = List.filled(seats.size, List<(Int, Int)>())
   var playhead = packed.Playhead(track, from - 1)
   for tick in from..=to {
-    if not playhead.advance(track) { continue }
+    if not playhead.advance() { continue }
     for j, seat in seats {
-      position = playhead.positions[seat.bank][seat.lane]
+      position = playhead.positions()[seat.bank][seat.lane]
       if position != (moves[j].last()?.1 else 0) { moves[j].push((tick, position)) }
     }
   }

@@ -5,7 +5,7 @@ import ./stage { Stage }
 fn frame_at(show: Show, tick: Int) -> (Camera, Canvas) {
   plan = planner.plan(show)
   var stage = Stage(show, plan)
-  while stage.tick <= tick { stage.step(plan) }
+  while stage.tick <= tick { stage.step() }
   view = View(show, plan, 320, 180)
   var frame = Canvas(0, 0)
   view.draw([tick], stage.water.in_flight(), canvas => { frame = canvas })

@@ -85,10 +85,10 @@ fn span(show: Show, plan: Plan) -> (Int, Int) {
     (from, to) = valves.span()
     var valve = Playhead(valves, from - 1), swivel = Playhead(swivels, from - 1)
     for tick in from..longest_delay {
-      if swivel.advance(swivels) { first = min(first, tick) }
-      _ = valve.advance(valves)
+      if swivel.advance() { first = min(first, tick) }
+      _ = valve.advance()
       for j, seat in seats {
-        if valve.positions[seat.bank][seat.lane] > 0 {
+        if valve.positions()[seat.bank][seat.lane] > 0 {
           first = min(first, tick - pump.jets[j].valve_delay)
         }
       }
@@ -97,7 +97,7 @@ fn span(show: Show, plan: Plan) -> (Int, Int) {
     last = max(last, pump.jets.filter_map(jet => jet.cues.last()?.until).max() else 0)
     valve = Playhead(valves, last)
     for tick in last + 1..=to {
-      if valve.advance(valves) { last = tick }
+      if valve.advance() { last = tick }
     }
   }
 
@@ -106,8 +106,7 @@ fn span(show: Show, plan: Plan) -> (Int, Int) {
 
 pub fn Stage.is_over(self) -> Bool { @tick > @last_tick and @water.is_air_empty() }
 
-// The plan has to be the one that the stage was made with.
-pub fn Stage.step(edit self, plan: Plan) {
+pub fn Stage.step(edit self) {
   // The basin, the pipes and the air still hold all the water that there was.
   claim @water.basin + @water.pipes.sum() + @water.ring.sum(droplet => droplet.amount)
     == old @water.total
@@ -115,9 +114,9 @@ pub fn Stage.step(edit self, plan: Plan) {
 
   tick = @tick
   @water.land(tick)
-  for p, edit circuit in @circuits {
-    _ = circuit.swivels.advance(plan.pumps[p].swivels)
-    if circuit.valves.advance(plan.pumps[p].valves) { circuit.follow_valves() }
+  for edit circuit in @circuits {
+    _ = circuit.swivels.advance()
+    if circuit.valves.advance() { circuit.follow_valves() }
     circuit.pump(edit @water) catch _ { fail RanDry { tick } }
     circuit.spray(edit @water, tick)
   }
@@ -128,7 +127,7 @@ pub fn Stage.step(edit self, plan: Plan) {
 // Works out the flows that the valves now give. The pipes are rigid, so each takes in exactly what
 // leaves it.
 simd fn Circuit.follow_valves(edit self) {
-  for b, positions in @valves.positions {
+  for b, positions in @valves.positions() {
     @openings[b] = banks.row_of(k => LaneOpening(positions[k]))
   }
 
@@ -167,7 +166,7 @@ fn Circuit.spray(self, edit water: Water, tick: Int) {
     amount = @throws[seat.bank].amounts[seat.lane]
     if amount == 0 { continue }
     speed = @throws[seat.bank].speeds[seat.lane]
-    lean = @swivels.positions[seat.bank][seat.lane]
+    lean = @swivels.positions()[seat.bank][seat.lane]
     water.launch(@first_pipe + @network.junction_of(seat), Droplet {
       amount,
       launched: i32(tick),
@@ -198,7 +197,7 @@ pub fn perform(show: Show, plan: Plan, part_ticks: Int = least_part_ticks) -> Su
     until = start + (last_tick - start) * (part + 1) / count
     var lowest = at_rest
     while stage.tick < until or (part == count - 1 and not stage.is_over()) {
-      stage.step(plan)
+      stage.step()
       lowest = min(lowest, stage.water.basin)
     }
 

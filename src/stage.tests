@@ -15,7 +15,7 @@ test "the pipes stay exactly full, and in the end the rest is back in the basin"
   full = copy stage.water.pipes
   expect full == [0, 11_780_970, 3_769_911, 0]
   while not stage.is_over() {
-    stage.step(plan)
+    stage.step()
     expect stage.water.pipes == full
     expect stage.water.basin + full.sum() + stage.water.in_flight().sum(d => d.amount) == show.basin
     least = min(least, stage.water.basin)
@@ -30,7 +30,7 @@ test "on the beat, each jet has water that's standing still at its height" {
   plan = planner.plan(show)
   var stage = Stage(show, plan)
   expect stage.tick < -90
-  while stage.tick <= 0 { stage.step(plan) }
+  while stage.tick <= 0 { stage.step() }
   for jet in 0..4 {
     expect stage.water.in_flight().any(droplet => {
       age = -Int(droplet.launched)
@@ -50,12 +50,12 @@ test "a basin that's too small stops the show" {
   // The pipes take 15.55 L, and the jet throws 1.97 L/s from tick 100, and a little before.
   show = Show { ..roomy, basin: 18 * units.liter }
   var stage = Stage(show, plan)
-  play_to(edit stage, plan, 205)
-  expect play_to(edit stage, plan, 225) fails RanDry { .. }
+  play_to(edit stage, 205)
+  expect play_to(edit stage, 225) fails RanDry { .. }
 }
 
-fn play_to(edit stage: Stage, plan: Plan, tick: Int) {
-  while stage.tick < tick { stage.step(plan) }
+fn play_to(edit stage: Stage, tick: Int) {
+  while stage.tick < tick { stage.step() }
 }
 
 fn outcome_of(show: Show, plan: Plan, part_ticks: Int) -> Text {

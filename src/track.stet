@@ -1,186 +1,120 @@
-// The commands for a pump's valves, or for its swivels, packed into a few bits each. They can only
-// be read through a Playhead, which keeps each motor within its speed from one tick to the next.
-import ./banks { LaneStep, lanes, lanes_where }
-import ./packing
-import ./units { fully_open, max_lean }
+// The commands for a pump's valves, or for its swivels, through a whole show.
+import ./banks { lanes }
+import ./reel { Place, Positions, Recorder, Reel, Steps, is_in_reach }
 
-// An opening or a lean, for each of a bank's motors.
-pub type Position = i32 where -max_lean <= it <= fully_open
-pub type Positions = [Position; lanes]
-pub type Steps = [LaneStep; lanes]
+// `rows` has the positions that were recorded, from the first tick to the last.
+pub type Track {
+  pub readonly steps: List<Steps>,
+  first_tick: Int,
+  last_tick: Int,
+  reels: List<Reel>,
+  rows: ProofOnly<List<List<Positions>>>,
+}
+  claim @first_tick <= @last_tick and @rows.size == @last_tick - @first_tick + 1
+  // Every motor starts at 0, and never moves by more than its step.
+  claim @rows[0].size == @steps.size and every bank in @rows[0] {
+    every k in 0..lanes { bank[k] == 0 }
+  }
+  claim every i in 1..@rows.size { is_in_reach(@steps, @rows[i - 1], @rows[i]) }
+  // The reels follow each other, and have those rows.
+  claim @reels.size >= 1
+    and @reels[0].start.tick == @first_tick
+    and @reels[@reels.size - 1].end.tick == @last_tick
+  claim every r in 1..@reels.size { @reels[r].start.tick == @reels[r - 1].end.tick }
+  claim every part in @reels {
+    every place in part.places {
+      @first_tick <= place.tick <= @last_tick and place.positions == @rows[place.tick - @first_tick]
+    }
+  }
 
-// A motor starts at 0, and stays where its last command left it. The reels follow each other.
-pub type Track { steps: List<Steps>, reels: List<Reel> }
-
-pub fn Track.new(take steps: List<Steps>, take reels: List<Reel>) -> Track {
-  Track { steps, reels }
+// Where the motors are at any tick. They stay where their last commands left them.
+pub spec fn Track.at(self, tick: Int) -> [Positions] {
+  @rows[min(max(tick, @first_tick), @last_tick) - @first_tick]
 }
 
-pub fn Track.bank_count(self) -> Size { @steps.size }
+// No motor moves by more than its step between any two ticks, whichever playheads read them.
+pub proof fn is_never_too_fast(track: Track, tick: Int) {
+  claim is_in_reach(track.steps, track.at(tick), track.at(tick + 1))
+}
+
+// Nothing has moved by the given tick.
+pub fn Track.new(take steps: List<Steps>, tick: Int) -> Track {
+  claim result.steps == steps
+
+  at_rest = Recorder(steps, tick, List<Positions>.filled(steps.size, [0; lanes])).finish()
+  Track {
+    steps,
+    first_tick: tick,
+    last_tick: tick,
+    rows: proof_only([at_rest.end.positions]),
+    reels: [at_rest],
+  }
+}
+
+// The reel has to begin when and where the last one ended.
+pub fn Track.add(edit self, take next: Reel) {
+  require next.steps == @steps and next.start.tick == @last_tick
+  require next.start.positions == @reels[@reels.size - 1].end.positions
+  claim @steps == old @steps
+  claim @rows == old @rows + next.places[1..].map(place => place.positions)
+
+  @rows = proof_only(@rows + next.places[1..].map(place => place.positions))
+  @last_tick = next.end.tick
+  @reels.push(next)
+}
 
 // Nothing moves outside these ticks, and there may be none.
-pub fn Track.span(self) -> (Int, Int) {
-  (@reels.first()?.first_tick else 0, @reels.last()?.last_tick else -1)
-}
-
-// Where the motors are in one tick, and how they go on from there. Motors mostly keep their speed,
-// so `bytes` has only the ticks in which one doesn't. For each it has the ticks since the last, and
-// then each side's changes of speed, in as few bits as the largest of them needs.
-pub type Reel { first_tick: Int, last_tick: Int, start: List<Positions>, bytes: List<u8> }
-
-// A longer gap is cut up by ticks in which nothing changes.
-const longest_gap = 255
-
-data Motion { positions: Positions, speeds: [i32; lanes] = [0; lanes] }
-
-pub type Recorder { reel: Reel, motions: List<Motion>, last_change: Int, scratch: List<u8> }
-
-// Starts a reel with the positions at a tick.
-pub fn Recorder.new(tick: Int, take start: List<Positions>) -> Recorder {
-  Recorder {
-    motions: start.map(positions => Motion { positions }),
-    scratch: List.filled(1 + start.size * packing.most_bytes, 0),
-    reel: Reel { first_tick: tick, last_tick: tick, start, bytes: [] },
-    last_change: tick,
-  }
-}
-
-// Adds the next tick's positions.
-pub simd fn Recorder.add(edit self, positions: [Positions]) {
-  require positions.size == @motions.size
-
-  @reel.last_tick += 1
-  edit out = @scratch[..]
-  var at = 1
-  for b, edit motion in @motions {
-    var speeds = [i32(0); lanes], codes = [u16(0); lanes]
-    for k in 0..lanes {
-      speeds[k] = positions[b][k] - motion.positions[k]
-      change = speeds[k] - motion.speeds[k]
-      codes[k] = u16(if change < 0 { -2 * change - 1 } else { 2 * change })
-    }
-
-    motion = Motion { positions: positions[b], speeds }
-    at = packing.put(edit out, at, codes)
-  }
-
-  gap = @reel.last_tick - @last_change
-  if at > 1 + 2 * @motions.size or gap == longest_gap {
-    out[0] = u8(gap)
-    @reel.bytes.extend(out[..at])
-    @last_change = @reel.last_tick
-  }
-}
-
-pub fn Recorder.finish(take self) -> Reel {
-  @reel.bytes.grow_by(packing.padding, 0)
-  Reel { ..@reel, bytes: copy @reel.bytes[..] }
-}
+pub fn Track.span(self) -> (Int, Int) { (@first_tick + 1, @last_tick) }
 
 // A place in a track that's being played.
 pub type Playhead {
-  pub readonly positions: List<Positions>,
+  pub readonly track: Frozen<Track>,
   pub readonly tick: Int,
+  reel: Size,
+  place: Place,
+}
+  claim @reel < @track.reels.size and @track.reels[@reel].has(@place)
+  claim @place.tick == min(max(@tick, @track.first_tick), @track.last_tick)
 
-  // Where the commands say to be. The place is `at` in the reel before `next_reel`.
-  motions: List<Motion>,
-  next_reel: Size,
-  at: Size = 0,
-  last_change: Int = 0,
+pub inline fn Playhead.positions(self) -> [Positions] {
+  // They're just as they were recorded, wherever the playhead began.
+  claim result == @track.at(@tick)
+
+  @place.positions
 }
 
 // Returns a playhead that has obeyed the commands up to and including a tick.
-pub fn Playhead.new(track: Track, tick: Int) -> Playhead {
-  next_reel = max(track.reels.partition_point(reel => reel.first_tick <= tick) - 1, 0)
-  var playhead = Playhead {
-    positions: List<Positions>.filled(track.steps.size, [0; lanes]),
-    tick,
-    motions: List.filled(track.steps.size, Motion { positions: [0; lanes] }),
-    next_reel,
+pub fn Playhead.new(track: Frozen<Track>, tick: Int) -> Playhead {
+  claim identical(result.track, track) and result.tick == tick
+
+  goal = min(max(tick, track.first_tick), track.last_tick)
+  r = track.reels.partition_point(part => part.start.tick <= goal) - 1
+  var place = track.reels[r].start
+  while place.tick < goal {
+    invariant track.reels[r].has(place) and place.tick <= goal
+
+    _ = track.reels[r].play(edit place)
   }
 
-  if track.reels.get(next_reel) is some(reel) and reel.first_tick <= tick {
-    playhead.tick = reel.first_tick - 1
-    while playhead.tick < min(tick, reel.last_tick) { playhead.unpack(track) }
-    playhead.tick = tick
-    playhead.positions = playhead.motions.map(motion => motion.positions)
-  }
-
-  playhead
+  Playhead { track, tick, reel: r, place }
 }
 
-// Obeys the next tick's commands, and returns true if any motor moved. The track has to be the one
-// that the playhead was made with.
-pub simd fn Playhead.advance(edit self, track: Track) -> Bool {
-  require track.steps.size == @positions.size, @motions.size == @positions.size
+// Obeys the next tick's commands, and returns false if no motor moved.
+pub fn Playhead.advance(edit self) -> Bool {
   claim never allocates
+  claim identical(@track, old @track) and @tick == old @tick + 1
+  claim result or @track.at(@tick) == @track.at(@tick - 1)
 
-  // No motor moves by more than its step.
-  claim @positions.size == old @positions.size
-  claim every b in 0..@positions.size {
-    every k in 0..lanes {
-      (@positions[b][k] - old @positions[b][k]).abs() <= track.steps[b][k]
-    }
-  }
-
-  @unpack(track)
-  var moved: u32 = 0
-  for b in 0..@positions.size {
-    before = @positions[b]
-    after = toward(before, @motions[b].positions, track.steps[b])
-    moved |= lanes_where(k => after[k] != before[k])
-    @positions[b] = after
-  }
-
-  moved != 0
-}
-
-// Moves each motor as near to its target as one step allows.
-inline fn toward(now: Positions, target: Positions, steps: Steps) -> Positions {
-  claim every k in 0..lanes {
-    if (target[k] - now[k]).abs() <= steps[k] {
-      result[k] == target[k]
-    } else {
-      (result[k] - now[k]).abs() == steps[k]
-        and (target[k] - result[k]).abs() == (target[k] - now[k]).abs() - steps[k]
-    }
-  }
-
-  var next = now
-  for k in 0..lanes {
-    next[k] = min(max(target[k], now[k] - steps[k]), now[k] + steps[k])
-  }
-
-  next
-}
-
-// Works out the next tick's `motions`.
-simd fn Playhead.unpack(edit self, track: Track) {
   @tick += 1
-  if track.reels.get(@next_reel) is some(next) and next.first_tick == @tick {
-    for b, edit motion in @motions { motion = Motion { positions: next.start[b] } }
-    (@next_reel, @at, @last_change) = (@next_reel + 1, 0, @tick)
-    return
+  if not @track.first_tick < @tick <= @track.last_tick { return false }
+  while @place.tick == @track.reels[@reel].end.tick {
+    invariant @reel < @track.reels.size
+      and @track.reels[@reel].has(@place)
+      and @place.tick == @tick - 1
+
+    @reel += 1
+    @track.reels[@reel].rewind(edit @place)
   }
 
-  reel = track.reels.get(@next_reel - 1) else return
-  if @tick > reel.last_tick { return }
-  bytes = reel.bytes[..]
-  if @last_change + bytes[@at] == @tick {
-    var at = @at + 1
-    for edit motion in @motions {
-      (codes, end) = packing.read(bytes, at)
-      at = end
-      for k in 0..lanes {
-        magnitude = (i32(codes[k]) + 1) / 2
-        motion.speeds[k] += if codes[k] % 2 == 1 { -magnitude } else { magnitude }
-      }
-    }
-
-    (@at, @last_change) = (at, @tick)
-  }
-
-  for edit motion in @motions {
-    for k in 0..lanes { motion.positions[k] += motion.speeds[k] }
-  }
+  @track.reels[@reel].play(edit @place)
 }

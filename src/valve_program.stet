@@ -4,7 +4,7 @@ import ./banks { Seat }
 import ./network { Network }
 import ./planner { Plan }
 import ./show { Light, Show }
-import ./track { Playhead, Positions, Track }
+import ./track { Playhead, Track }
 import ./units { fully_open, hundredths, max_lean }
 
 // The file is made in pieces of about this many ticks times jets.
@@ -87,13 +87,13 @@ pub fn ValveProgram.piece(self, plan: Plan, number: Int) -> List<u8> {
 }
 
 // Where every bank's motors are in each of some ticks, tick by tick.
-fn unpack(track: Track, from: Int, ticks: Size) -> List<[i16; banks.lanes]> {
+fn unpack(track: Frozen<Track>, from: Int, ticks: Size) -> List<[i16; banks.lanes]> {
   var playhead = Playhead(track, from), rows = List<[i16; banks.lanes]>()
-  rows.reserve(ticks * playhead.positions.size)
+  rows.reserve(ticks * playhead.positions().size)
   for _ in 0..ticks {
-    for positions in playhead.positions { rows.push(banks.row_of(k => i16(positions[k]))) }
+    for positions in playhead.positions() { rows.push(banks.row_of(k => i16(positions[k]))) }
 
-    _ = playhead.advance(track)
+    _ = playhead.advance()
   }
 
   rows
@@ -118,7 +118,7 @@ fn put_rows(edit out: List<u8>, channels: [Channel], plan: Plan, from: Int, to: 
       }
 
       Seat { bank, lane } = channel.seat
-      bank_count = plan.pumps[channel.pump].valves.bank_count()
+      bank_count = plan.pumps[channel.pump].valves.steps.size
       before = (tick - from) * bank_count + bank
       leans = swivels[channel.pump][..]
       lean = leans[before + bank_count][lane]
