@@ -3,8 +3,9 @@
 import parallel
 import ./banks { lanes }
 import ./leg { Leg, Player, Script, State }
+import ./network { Network }
 import ./outcome { Outcome }
-import ./pilots { Pilots }
+import ./pilots { Pilots, are_within }
 import ./reel { Position, Positions, Recorder, Reel }
 import ./rehearsal { Prompter, Running }
 import ./score { Score }
@@ -21,10 +22,17 @@ const batch_size = 64
 // `outcomes` has a list for each jet, with none for a cue that another took the jet from.
 pub data PumpPlan { valves: Frozen<Track>, swivels: Frozen<Track>, outcomes: List<List<Outcome?>> }
 
+// Whether the tracks hold each jet to the steps of its own motors.
+pub spec fn PumpPlan.has_motors_of(self, pump: Pump, layout: Network) -> Bool {
+  leg.are_steps_of(pump, layout.seats, @valves.steps, @swivels.steps)
+}
+
 // Its outcomes have their cues' numbers, and only cover the reel's own ticks.
 data Recording { valves: Reel, swivels: Reel, outcomes: List<(u32, Outcome)> }
 
 pub fn run(pump: Pump, score: Score, running: [Running], path: [(List<Leg>, State)]) -> PumpPlan {
+  claim if Network(pump) returns layout { result.has_motors_of(pump, layout) }
+
   var outcomes = pump.jets.map(jet => List<Outcome?>.filled(jet.cues.size, none))
   player = Player(pump, :final_run)
   var valves = Track(player.valve_steps(), score.first_tick - 1)
@@ -68,6 +76,8 @@ fn record(
   var motors = Motors(player, legs[0].from)
   var outcomes = List<(u32, Outcome)>(), latest = List.filled(pump.jets.size, -1)
   for next in legs {
+    invariant motors.follow(player.pilots) and player.is_in(state)
+
     prompter.turn_to(score, running, next)
     state = motors.record(edit player, score, next, state, prompter.script)
     for seen in player.sightings {
@@ -90,8 +100,26 @@ fn record(
 // Records what a player's motors do. `row` is scratch space.
 type Motors { valves: Recorder, swivels: Recorder, row: List<Positions> }
 
+// Whether the recorders have the player's motors, and have them where it does.
+spec fn Motors.follow(self, pilots: [Pilots]) -> Bool {
+  (valves, swivels) = (@valves.reel, @swivels.reel)
+  @row.size == pilots.size
+    and valves.steps.size == pilots.size
+    and swivels.steps.size == pilots.size
+    and every b, bank in pilots {
+      valves.steps[b] == bank.valve_step
+        and swivels.steps[b] == bank.swivel_step
+        and every k in 0..lanes {
+          valves.end.positions[b][k] == bank.valve[k]
+            and swivels.end.positions[b][k] == bank.swivel[k]
+        }
+    }
+}
+
 // The player is in the middle of a tick, so its valves are still where the tick before left them.
 fn Motors.new(player: Player, tick: Int) -> Motors {
+  claim result.follow(player.pilots)
+
   Motors {
     valves: Recorder(player.valve_steps(), tick - 1, player.pilots.map(bank => openings_of(bank))),
     swivels: Recorder(player.swivel_steps(), tick, player.pilots.map(bank => leans_of(bank))),
@@ -108,19 +136,39 @@ fn Motors.record(
   state: State,
   script: Script,
 ) -> State {
+  proved require @follow(player.pilots) and player.is_in(state)
+  claim @follow(player.pilots) and player.is_in(result)
+
   player.load(score, next, state, script)
   is_silent = leg.is_silent(state, script)
   for tick in next.from..next.to {
-    if not is_silent { player.finish_tick(next, i32(tick)) }
-    for b, bank in player.pilots { @row[b] = openings_of(bank) }
-    @valves.add(@row)
+    invariant @follow(player.pilots) and player.is_ready()
 
+    spec before = player.pilots
+    if not is_silent { player.finish_tick(next, i32(tick)) }
+    @add_valves(player.pilots, proof_only(before))
+    spec between = player.pilots
     if not is_silent { player.begin_tick(score, next, script, i32(tick + 1)) }
-    for b, bank in player.pilots { @row[b] = leans_of(bank) }
-    @swivels.add(@row)
+    @add_swivels(player.pilots, proof_only(between))
   }
 
   player.state(next.to)
+}
+
+inline fn Motors.add_valves(edit self, pilots: [Pilots], before: ProofOnly<List<Pilots>>) {
+  proved require @follow(before) and are_within(before, pilots, valve_steps: 1, swivel_steps: 0)
+  claim @follow(pilots)
+
+  for b, bank in pilots { @row[b] = openings_of(bank) }
+  @valves.add(@row)
+}
+
+inline fn Motors.add_swivels(edit self, pilots: [Pilots], before: ProofOnly<List<Pilots>>) {
+  proved require @follow(before) and are_within(before, pilots, valve_steps: 0, swivel_steps: 1)
+  claim @follow(pilots)
+
+  for b, bank in pilots { @row[b] = leans_of(bank) }
+  @swivels.add(@row)
 }
 
 inline fn openings_of(bank: Pilots) -> Positions { banks.row_of(k => Position(bank.valve[k])) }

@@ -8,13 +8,14 @@ import ./balance { Balance }
 import ./banks {
   Lane, LaneSpeed, LaneStep, Openings, Seat, Speeds, each_lane, lanes, lanes_where, max_speed,
 }
+import ./network { Network }
 import ./outcome { Throw }
-import ./pilots { Pilots, Tick, far_off, holding, resting, rising }
+import ./pilots { Pilots, Tick, are_within, far_off, holding, resting, rising }
 import ./reel { Steps }
 import ./schedule { Ceiling, Shot }
 import ./score { Score }
 import ./show { Pump }
-import ./units { fully_open, max_lean }
+import ./units { Lean, Opening, fully_open, max_lean }
 
 pub data Leg { from: Int, to: Int }
 
@@ -56,17 +57,31 @@ pub fn Script.add(
   }
 }
 
-// There's a word for each jet, with its valve, swivel, phase and whether it has given way. A jet
-// that isn't resting has two more, for its cue and the age of its shot. If the asks are the same as
-// in the tick before, the valves won't be settled again, and `allowed` has what they were allowed.
+// There's a word for each jet, with its valve, swivel, phase and whether it has given way. After
+// those, each jet that isn't resting has two more, for its cue and the age of its shot. If the asks
+// are the same as in the tick before, the valves won't be settled again, and `allowed` has what
+// they were allowed.
 pub data State { words: List<u32>, allowed: List<Openings>? = none }
 
 const field_bits = 14
 
-fn word_of(valve: Int, swivel: Int, phase: Int, has_given_way: Int) -> u32 {
+fn word_of(valve: Opening, swivel: Lean, phase: Int, has_given_way: Int) -> u32 {
+  claim valve_in(result) == valve and swivel_in(result) == swivel
+
   u32(
     valve | ((swivel + max_lean) << field_bits) | ((phase * 2 + has_given_way) << (2 * field_bits))
   )
+}
+
+inline fn valve_in(word: u32) -> Int { word % (1 << field_bits) }
+
+inline fn swivel_in(word: u32) -> Int { Int(word >> field_bits) % (1 << field_bits) - max_lean }
+
+// Whether a word has a jet's valve and swivel where its pilot does.
+spec fn is_word_for(word: u32, pilots: [Pilots], seat: Seat) -> Bool {
+  seat.bank < pilots.size
+    and valve_in(word) == pilots[seat.bank].valve[seat.lane]
+    and swivel_in(word) == pilots[seat.bank].swivel[seat.lane]
 }
 
 // Every valve is shut.
@@ -77,7 +92,7 @@ pub fn State.at_rest(leans: [Int]) -> State {
 // Whether every jet is resting with its valve shut, so that nothing will move until a shot is due.
 fn State.is_at_rest(self) -> Bool {
   @allowed == some([]) and @words.all(word => {
-    word % (1 << field_bits) == 0 and word >> (2 * field_bits + 1) == resting
+    valve_in(word) == 0 and word >> (2 * field_bits + 1) == resting
   })
 }
 
@@ -117,8 +132,45 @@ pub type Player {
   learners: List<Seat> = [],
   has_changed: Bool = false,  // whether the asks differ from the last tick's
 }
+  claim @pilots.size == @real.openings.size and @asks.size == @pilots.size
+
+// Whether the balance has the valves where they are.
+pub spec fn Player.is_balanced(self) -> Bool {
+  every b in 0..@pilots.size { @real.openings[b] == @pilots[b].valve }
+}
+
+// Whether the valves are ready to move, and are only asked for what they can reach.
+pub spec fn Player.is_ready(self) -> Bool {
+  @is_balanced() and every b in 0..@pilots.size { @pilots[b].can_reach(@asks[b]) }
+}
+
+// Whether the motors are where a state has them.
+pub spec fn Player.is_in(self, state: State) -> Bool {
+  seats = @real.network.seats
+  seats.size <= state.words.size
+    and every jet in 0..seats.size { is_word_for(state.words[jet], @pilots, seats[jet]) }
+}
+
+// Whether each jet's lane has the steps of its own motors.
+pub spec fn are_steps_of(pump: Pump, seats: [Seat], valves: [Steps], swivels: [Steps]) -> Bool {
+  seats.size == pump.jets.size and every jet, seat in seats {
+    seat.bank < valves.size
+      and seat.bank < swivels.size
+      and valves[seat.bank][seat.lane] == pump.jets[jet].valve_step()
+      and swivels[seat.bank][seat.lane] == pump.jets[jet].swivel_step()
+  }
+}
 
 pub fn Player.new(pump: Pump, purpose: Purpose) -> Player {
+  claim if Network(pump) returns layout {
+    are_steps_of(
+      pump,
+      layout.seats,
+      result.pilots.map(bank => bank.valve_step),
+      result.pilots.map(bank => bank.swivel_step),
+    )
+  }
+
   real = Balance(pump)
   valve_steps = real.network.spread(pump.jets.map(jet => LaneStep(i32(jet.valve_step()))), 1)
   swivel_steps = real.network.spread(pump.jets.map(jet => LaneStep(i32(jet.swivel_step()))), 1)
@@ -146,6 +198,8 @@ pub fn Player.play(edit self, score: Score, leg: Leg, state: State, script: Scri
   @load(score, leg, state, script)
   if not is_silent(state, script) {
     for tick in leg.from..leg.to {
+      invariant @is_ready()
+
       @finish_tick(leg, i32(tick))
       @begin_tick(score, leg, script, i32(tick + 1))
     }
@@ -161,24 +215,37 @@ pub fn is_silent(state: State, script: Script) -> Bool {
 
 // Gets ready to play a leg.
 pub simd fn Player.load(edit self, score: Score, leg: Leg, state: State, script: Script) {
+  claim @is_ready() and @is_in(state)
+
+  // No motor jumps from one leg to the next.
+  claim if (old self).is_in(state) { are_within(old @pilots, @pilots, 0, 0) }
+
   @lessons.clear()
   @missed_ceilings.clear()
   @sightings.clear()
   @watches.fill(Watch {})
   for edit pilots in @pilots {
-    pilots = Pilots { valve_step: pilots.valve_step, swivel_step: pilots.swivel_step }
+    pilots = Pilots {
+      valve_step: pilots.valve_step,
+      swivel_step: pilots.swivel_step,
+      valve: pilots.valve,
+      swivel: pilots.swivel,
+    }
   }
 
-  var at = 0, launch = 0, limit = 0
+  var at = @real.network.seats.size, launch = 0, limit = 0
   for jet in 0..@real.network.seats.size {
+    invariant @pilots.size == old @pilots.size and jet <= state.words.size
+    invariant every j in 0..jet { is_word_for(state.words[j], @pilots, @real.network.seats[j]) }
+    invariant if (old self).is_in(state) { are_within(old @pilots, @pilots, 0, 0) }
+
     seat = @real.network.seats[jet]
-    (word, k) = (Int(state.words[at]), seat.lane)
+    (word, k) = (state.words[jet], seat.lane)
     edit pilots = @pilots[seat.bank]
-    pilots.valve[k] = i32(word % (1 << field_bits))
-    pilots.swivel[k] = i32((word >> field_bits) % (1 << field_bits) - max_lean)
+    pilots.valve[k] = i32(valve_in(word))
+    pilots.swivel[k] = i32(swivel_in(word))
     pilots.has_given_way[k] = i32((word >> (2 * field_bits)) % 2)
     phase = word >> (2 * field_bits + 1)
-    at += 1
     if phase != resting {
       cue = state.words[at]
       pilots.begin_shot(k, cue, score.targets[cue], leg.from - state.words[at + 1])
@@ -206,6 +273,8 @@ pub simd fn Player.load(edit self, score: Score, leg: Leg, state: State, script:
 }
 
 pub fn Player.state(self, tick: Int) -> State {
+  claim @is_in(result)
+
   var words = List<u32>()
   seats = @real.network.seats
   words.reserve(
@@ -214,6 +283,13 @@ pub fn Player.state(self, tick: Int) -> State {
   for seat in seats {
     (pilots, k) = (@pilots[seat.bank], seat.lane)
     words.push(word_of(pilots.valve[k], pilots.swivel[k], pilots.phase[k], pilots.has_given_way[k]))
+  }
+
+  for seat in seats {
+    invariant seats.size <= words.size
+      and every j in 0..seats.size { is_word_for(words[j], @pilots, seats[j]) }
+
+    (pilots, k) = (@pilots[seat.bank], seat.lane)
     if pilots.phase[k] == resting { continue }
 
     // After its first tick, a shot's age only matters to a sweep.
@@ -262,8 +338,16 @@ fn Player.expect_limit(edit self, leg: Leg, script: Script, jet: Size, index: Si
 
 // Starts the shots that are due, turns the nozzles, and works out what the jets ask for.
 pub simd fn Player.begin_tick(edit self, score: Score, leg: Leg, script: Script, tick: Tick) {
+  proved require @is_balanced()
+  claim @is_ready()
+  claim are_within(old @pilots, @pilots, valve_steps: 0, swivel_steps: 1)
+
   var changes = [i32(0); lanes]
   for b in 0..@pilots.size {
+    invariant are_within(old @pilots, @pilots, valve_steps: 0, swivel_steps: 1)
+    invariant every c in b..@pilots.size { @pilots[c].swivel == (old @pilots)[c].swivel }
+    invariant every c in 0..b { @pilots[c].can_reach(@asks[c]) }
+
     due = lanes_where(k => @pilots[b].next_start[k] <= tick)
     each_lane(due, k => {
       index = Int(@watches[b].launch[k])
@@ -296,6 +380,10 @@ pub simd fn Player.begin_tick(edit self, score: Score, leg: Leg, script: Script,
 
 // Moves the valves, and sees what the jets throw.
 pub simd fn Player.finish_tick(edit self, leg: Leg, tick: Tick) {
+  proved require @is_ready()
+  claim @is_balanced()
+  claim are_within(old @pilots, @pilots, valve_steps: 1, swivel_steps: 0)
+
   if @has_changed {
     @real.settle(@asks)
     @real.keep_within_reach(@asks)

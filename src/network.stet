@@ -38,6 +38,10 @@ pub type Network {
   pub readonly seats: List<Seat>,  // for each jet
   junctions: List<Junction>,
 }
+  // Each jet has a lane of its own.
+  claim every j, seat in @seats {
+    seat.bank < @banks.size and every i in 0..j { @seats[i] != seat }
+  }
   claim @junctions.size == @segments.size
   claim every j in 1..@segments.size { @segments[j].from < j }
   claim every bank in @banks {
@@ -46,8 +50,10 @@ pub type Network {
 
 // Every valve starts shut.
 pub fn Network.new(pump: Pump) -> Network {
-  require every n in 0..pump.pipes.size { pump.pipes[n].from <= n }
+  claim result.seats.size == pump.jets.size
 
+  is_tree = every n in 0..pump.pipes.size { pump.pipes[n].from <= n }
+  if not is_tree { panic("a pipe comes after the one that feeds it") }
   source = units.speed_to_reach(pump.head)
   outlet = Segment { from: 0, area: pump.free_flow * units.flow_scale / source, volume: 0 }
   segments = [outlet] + pump.pipes.map(pipe_segment)
@@ -56,6 +62,21 @@ pub fn Network.new(pump: Pump) -> Network {
   var filled = List<Bank>(), seats = List<Seat>(), sides = 0
   var free = List<Seat?>.filled(segments.size, none)
   for j, jet in pump.jets {
+    invariant seats.size == j and sides >= 0 and filled.size == (sides + 1) / 2
+    invariant every later, taken in seats {
+      side_of(taken) < sides and every i in 0..later { seats[i] != taken }
+    }
+
+    invariant every junction, place in free {
+      if place is some(next) {
+        side_of(next) < sides
+          and (every taken in seats { side_of(taken) != side_of(next) or taken.lane < next.lane })
+          and every other in 0..free.size {
+            if other != junction and free[other] is some(rival) { side_of(rival) != side_of(next) }
+          }
+      }
+    }
+
     seat = free[jet.from] else {
       if sides % 2 == 0 { filled.push(Bank { junctions: [u32(jet.from); 2] }) }
       filled[sides / 2].junctions[sides % 2] = u32(jet.from)
@@ -77,6 +98,8 @@ pub fn Network.new(pump: Pump) -> Network {
     segments.map(segment => Junction { from: segment.from, area: segment.area, pressure: source })
   Network { source, segments, banks: filled, seats, junctions }
 }
+
+spec fn side_of(seat: Seat) -> Int { 2 * seat.bank + seat.lane / side_lanes }
 
 fn pipe_segment(pipe: Pipe) -> Segment {
   area = circle_area(pipe.bore)
@@ -200,6 +223,9 @@ pub fn Network.speed_of(self, seat: Seat, opening: Opening) -> Speed {
 
 // Lays out a value for each jet by bank and lane.
 pub fn Network.spread<T: Plain>(self, values: [T], unused: T) -> List<[T; lanes]> {
+  claim result.size == @banks.size and values.size >= @seats.size
+  claim every jet, seat in @seats { identical(result[seat.bank][seat.lane], values[jet]) }
+
   var rows = List.filled(@banks.size, [unused; lanes])
   for jet, seat in @seats { rows[seat.bank][seat.lane] = values[jet] }
   rows

@@ -53,6 +53,24 @@ pub data Pilots {
   wants_water: [LaneFlag; lanes] = [0; lanes],
 }
 
+// Whether two lists have the same motors, and each valve and swivel is within so many steps.
+pub spec fn are_within(
+  before: [Pilots],
+  after: [Pilots],
+  valve_steps: Int,
+  swivel_steps: Int,
+) -> Bool {
+  before.size == after.size
+    and every b in 0..after.size { after[b].is_within(before[b], valve_steps, swivel_steps) }
+}
+
+pub spec fn Pilots.is_within(self, before: Pilots, valve_steps: Int, swivel_steps: Int) -> Bool {
+  @valve_step == before.valve_step and @swivel_step == before.swivel_step and every k in 0..lanes {
+    (@valve[k] - before.valve[k]).abs() <= valve_steps * @valve_step[k]
+      and (@swivel[k] - before.swivel[k]).abs() <= swivel_steps * @swivel_step[k]
+  }
+}
+
 pub fn Pilots.begin_shot(edit self, k: Lane, cue: u32, target: Target, start: Int) {
   @phase[k] = rising
   @cue[k] = cue
@@ -84,6 +102,8 @@ inline fn leeway(start: Tick, tick: Tick, step: LaneStep) -> i32 {
 // Ends each hold whose valve has to leave for the next shot, since the next beat matters more. Then
 // it turns the nozzles, and returns true if any moved.
 pub inline fn Pilots.steer(edit self, tick: Tick) -> Bool {
+  claim every k in 0..lanes { (@swivel[k] - old @swivel[k]).abs() <= @swivel_step[k] }
+
   var phase = @phase, swept = [i32(0); lanes], swivel = @swivel
   for k in 0..lanes {
     distance = max(@next_opening[k] - @valve[k], @valve[k] - @next_opening[k])

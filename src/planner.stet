@@ -3,6 +3,7 @@
 // rehearsal corrects the schedule for the next.
 import parallel
 import ./final_run { PumpPlan }
+import ./network { Network }
 import ./outcome { Outcome }
 import ./rehearsal { Memory }
 import ./schedule { Ceiling, Schedule }
@@ -23,13 +24,22 @@ const first_margin = 25
 pub data Plan { pumps: List<PumpPlan> }
 
 // Pumps don't affect each other, so they're planned side by side.
-pub fn plan(show: Show) -> Plan { Plan { pumps: parallel.map(show.pumps, plan_pump) } }
+pub fn plan(show: Show) -> Plan {
+  claim result.pumps.size == show.pumps.size
+  claim every p, pump in show.pumps {
+    if plan_pump(pump) returns own { identical(result.pumps[p], own) }
+  }
+
+  Plan { pumps: parallel.map(show.pumps, plan_pump) }
+}
 
 // Sharing out each tick's pressure nearly always protects the featured jets. But their valves are
 // wider when the background is on, and so take longer to close, and once in a while that costs one
 // of them some height. So the plan is checked against one with no background at all. Where a
 // featured jet is lower, the background is shut for longer and longer around that moment.
 fn plan_pump(pump: Pump) -> PumpPlan {
+  claim if Network(pump) returns layout { result.has_motors_of(pump, layout) }
+
   // No featured cue is lower, by more than a miss, than it would be with no background at all.
   claim if best_alone(pump) returns best and without_background(pump) returns alone {
     keeps_to(pump, result, best) or identical(result, alone)
@@ -141,7 +151,7 @@ fn without_background(pump: Pump) -> PumpPlan {
   quiet = Pump { ..pump, jets: featured }
   var draft = Draft(quiet)
   draft.perfect(quiet, shut: [])
-  var alone = draft.final_run(quiet)
+  var alone = draft.final_run(pump)
   for j, edit outcomes in alone.outcomes {
     if not pump.jets[j].is_featured { outcomes = pump.jets[j].cues.map(gave_way) }
   }

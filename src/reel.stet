@@ -81,13 +81,7 @@ pub fn Recorder.new(
 
 // Adds the next tick's positions.
 pub simd fn Recorder.add(edit self, positions: [Positions]) {
-  require positions.size == @reel.steps.size, positions.size == @reel.end.positions.size
-  require every b in 0..positions.size {
-    every k in 0..lanes {
-      (positions[b][k] - @reel.end.positions[b][k]).abs() <= @reel.steps[b][k]
-    }
-  }
-
+  proved require is_in_reach(@reel.steps, @reel.end.positions, positions)
   claim @reel.steps == old @reel.steps and @reel.end.positions == positions
   claim @reel.places == old @reel.places + [@reel.end]
 

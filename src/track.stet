@@ -29,6 +29,8 @@ pub type Track {
 
 // Where the motors are at any tick. They stay where their last commands left them.
 pub spec fn Track.at(self, tick: Int) -> [Positions] {
+  claim result.size == @steps.size
+
   @rows[min(max(tick, @first_tick), @last_tick) - @first_tick]
 }
 

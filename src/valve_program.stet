@@ -3,6 +3,7 @@
 import ./banks { Seat }
 import ./network { Network }
 import ./planner { Plan }
+import ./reel { Positions }
 import ./show { Light, Show }
 import ./track { Playhead, Track }
 import ./units { fully_open, hundredths, max_lean }
@@ -88,15 +89,36 @@ pub fn ValveProgram.piece(self, plan: Plan, number: Int) -> List<u8> {
 
 // Where every bank's motors are in each of some ticks, tick by tick.
 fn unpack(track: Frozen<Track>, from: Int, ticks: Size) -> List<[i16; banks.lanes]> {
+  // Every piece of the file sees the same track, so no motor jumps from one piece to the next.
+  claim result.size == ticks * track.steps.size
+  claim every i in 0..ticks { has_tick(result, i * track.steps.size, track.at(from + i)) }
+
   var playhead = Playhead(track, from), rows = List<[i16; banks.lanes]>()
   rows.reserve(ticks * playhead.positions().size)
-  for _ in 0..ticks {
-    for positions in playhead.positions() { rows.push(banks.row_of(k => i16(positions[k]))) }
+  for done in 0..ticks {
+    invariant identical(playhead.track, track) and playhead.tick == from + done
+    invariant rows.size == done * track.steps.size
+    invariant every i in 0..done { has_tick(rows, i * track.steps.size, track.at(from + i)) }
 
+    add_tick(edit rows, playhead.positions())
     _ = playhead.advance()
   }
 
   rows
+}
+
+// Whether a tick's positions are in the rows from `first` on.
+spec fn has_tick(rows: [[i16; banks.lanes]], first: Int, all: [Positions]) -> Bool {
+  0 <= first and first + all.size <= rows.size and every b, positions in all {
+    every k in 0..banks.lanes { rows[first + b][k] == positions[k] }
+  }
+}
+
+inline fn add_tick(edit rows: List<[i16; banks.lanes]>, all: [Positions]) {
+  claim (old rows).is_prefix_of(rows) and rows.size == old rows.size + all.size
+  claim has_tick(rows, old rows.size, all)
+
+  for positions in all { rows.push(banks.row_of(k => i16(positions[k]))) }
 }
 
 // Adds the rows from one tick up to another.
