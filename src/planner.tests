@@ -106,6 +106,12 @@ test "as a last resort, every background cue gives way" {
     is some(:on_beat(outcome.Throw { height: 0, obstacle: :featured_jets, .. }))
 }
 
+test "the last resort still changes the lights, even after the featured jets have finished" {
+  show = samples.trio_with("cue star,left at=1 height=3\ncue left at=9 height=3 light=red")
+  program = samples.valve_program(show, Plan { pumps: [without_background(show.pumps[0])] }, -100)
+  expect program.ends_with("\n9.00,left,light,red\n")
+}
+
 // With legs of a few ticks, nearly every act's first guess is wrong, and changes cross many acts.
 test "the way that a rehearsal is cut up doesn't change the plan" (seed: u64, ticks: u8) {
   set_time_limit(120s)

@@ -60,6 +60,7 @@ pub fn ValveProgram.new(show: Show, plan: Plan, start: Int) -> ValveProgram {
         if cue.light != lights[lights.size - 1].1 { lights.push((cue.at, cue.light)) }
       }
 
+      end = max(end, lights[lights.size - 1].0 + 1)
       channels.push(Channel {
         pump: p,
         seat: seats[j],
