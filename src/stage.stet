@@ -65,7 +65,7 @@ pub fn Stage.new(show: Show, plan: Plan, needed_from: Int? = none) -> Stage {
     jet_count += pump.jets.size
   }
 
-  var water = Water(show.basin, pipe_count, jet_count, top_speed)
+  var water = Water(show.basin, pipe_count, jet_count, top_speed, first_tick: tick)
   for circuit in circuits {
     for junction, segment in circuit.network.segments {
       water.draw(circuit.first_pipe + junction, segment.volume) catch _ { fail RanDry { tick } }

@@ -1,9 +1,14 @@
 // Where all the water is: in the basin, in a pipe, or in the air as a droplet. Water can only be
 // moved from one of those to another.
+part proofs/water
+
 import ./units { Speed }
 
 // What one jet threw in one tick. Its path is fixed at launch, so it isn't touched until it lands.
 pub data Droplet { amount: Size, launched: i32, jet: u32, upward: i32, sideways: i32 }
+
+// The first tick at which a droplet is back in the basin.
+pub spec fn Droplet.landing(self) -> Int { @launched + 2 * @upward / units.gravity + 1 }
 
 pub data BasinIsDry {}
 
@@ -11,6 +16,8 @@ pub type Water {
   pub readonly total: Size,
   pub readonly basin: Size,
   pub readonly pipes: List<Size>,
+  pub readonly air: Size = 0,
+  pub readonly tick: Int,  // the latest in which droplets have landed
 
   // Droplets take the ring's slots in turn, and one that has landed has no water. Those numbered
   // from `oldest` up to `newest` may still be in the air.
@@ -18,18 +25,39 @@ pub type Water {
   oldest: Size = 0,
   newest: Size = 0,
 
-  // For each coming tick, a chain of the slots that land then. `landings` is also a ring.
+  // For each coming tick, a chain of the slots that land then. `landings` is also a ring, in which
+  // the present tick is at `now`. A slot's depth is the number that come after it in its chain.
   landings: List<u32>,
+  now: Size = 0,
   next_to_land: List<u32>,
+  depths: ProofOnly<List<Depth>>,
 }
   claim @basin + @pipes.sum() + @ring.sum(droplet => droplet.amount) == @total
+  claim @air == @ring.sum(droplet => droplet.amount)
+  // Every droplet that's in the air is yet to land, and is on the chain for its own tick.
+  claim are_linked(@ring, @next_to_land, @depths)
+  claim @now < @landings.size and are_due(@ring, @depths, @landings, @now, @tick)
+
+// The water that's in the air, and will still be after a tick.
+pub spec fn Water.aloft_after(self, tick: Int) -> Int { aloft_after(@ring, tick) }
+
+spec fn aloft_after(ring: [Droplet], tick: Int) -> Int {
+  ring.sum(droplet => if droplet.landing() > tick { droplet.amount } else { 0 })
+}
 
 const end_of_chain = u32.max_value()
 
 // All the water starts in the basin. The ring has room for every jet to throw at `top_speed` in
 // every tick, so it never fills.
-pub fn Water.new(total: Size, pipe_count: Size, jet_count: Size, top_speed: Speed) -> Water {
+pub fn Water.new(
+  total: Size,
+  pipe_count: Size,
+  jet_count: Size,
+  top_speed: Speed,
+  first_tick: Int = 0,
+) -> Water {
   claim result.total == total and result.basin == total
+  claim result.tick == first_tick - 1 and every later: Int { result.aloft_after(later) == 0 }
 
   longest_flight = units.ticks_to_land(top_speed)
   slots = power_of_two_above(jet_count * longest_flight)
@@ -38,9 +66,11 @@ pub fn Water.new(total: Size, pipe_count: Size, jet_count: Size, top_speed: Spee
     total,
     basin: total,
     pipes: List.filled(pipe_count, 0),
+    tick: first_tick - 1,
     ring: List.filled(slots, empty),
-    landings: List.filled(power_of_two_above(longest_flight), end_of_chain),
+    landings: List.filled(longest_flight + 1, end_of_chain),
     next_to_land: List.filled(slots, end_of_chain),
+    depths: proof_only(range_list(0, slots).map(_ => Depth { count: 0 })),
   }
 }
 
@@ -68,32 +98,69 @@ pub fn Water.pass(edit self, from: Size, to: Size, amount: Size) {
 
 // Throws water from a pipe into the air.
 pub fn Water.launch(edit self, pipe: Size, droplet: Droplet) {
-  require droplet.amount <= @pipes[pipe]
+  require 0 < droplet.amount <= @pipes[pipe], droplet.launched == @tick
+  claim every later: Int {
+    @aloft_after(later)
+      == old @aloft_after(later) + if droplet.landing() > later { droplet.amount } else { 0 }
+  }
+
   claim @total == old @total
   claim never allocates
 
   slot = @newest & (@ring.size - 1)
-  if @ring[slot].amount != 0 { panic("the ring has room for the longest flight") }
+  flight = units.ticks_to_land(droplet.upward)
+  if @ring[slot].amount != 0 or slot >= end_of_chain or flight >= @landings.size {
+    panic("the rings have room for the longest flight")
+  }
+
   @pipes[pipe] -= droplet.amount
+  @air += droplet.amount
   @ring[slot] = droplet
   @newest += 1
 
-  landing = (droplet.launched + units.ticks_to_land(droplet.upward)) & (@landings.size - 1)
+  landing = if @now + flight < @landings.size {
+    @now + flight
+  } else {
+    @now + flight - @landings.size
+  }
+
+  @depths = proof_only(@depths.with_item_at(slot, depth_above(@depths, @landings[landing])))
   @next_to_land[slot] = replace(edit @landings[landing], u32(slot))
 }
 
-// Returns the droplets that come down in this tick to the basin. Call it for every tick, in order.
+// Returns the droplets that come down in this tick to the basin.
 pub fn Water.land(edit self, tick: Int) {
+  require tick == @tick + 1
+
+  // All the water that's due comes down, and no other.
+  claim @tick == tick and @air == old @aloft_after(tick)
+  claim every later: Int {
+    later < tick or @aloft_after(later) == old @aloft_after(later)
+  }
+
   claim @total == old @total
   claim never allocates
 
-  var slot = replace(edit @landings[tick & (@landings.size - 1)], end_of_chain)
+  @tick = tick
+  @now = if @now + 1 < @landings.size { @now + 1 } else { 0 }
+  var slot = replace(edit @landings[@now], end_of_chain)
   while slot != end_of_chain {
+    invariant @basin + @pipes.sum() + @air == @total
+      and @air == @ring.sum(droplet => droplet.amount)
+    invariant are_linked(@ring, @next_to_land, @depths) and is_chain_for(@ring, @depths, slot, tick)
+    invariant has_only_lost(@ring, old @ring, tick)
+
+    @air -= @ring[slot].amount
     @basin += @ring[slot].amount
     @ring[slot].amount = 0
     slot = @next_to_land[slot]
   }
 
+  prove every later: Int {
+    later < tick or aloft_after(@ring, later) == aloft_after(old @ring, later)
+  }
+
+  prove @air == aloft_after(@ring, tick)
   while @oldest < @newest and @ring[@oldest & (@ring.size - 1)].amount == 0 { @oldest += 1 }
 }
 

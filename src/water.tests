@@ -5,7 +5,7 @@ type Throw = Int where 0 <= it <= top_speed
 test "the air matches a plain list whose droplets are stepped until they're down" (
   throws: List<(Throw, Throw)>,
 ) {
-  var water = Water(1_000_000, pipe_count: 2, jet_count: 2, top_speed: top_speed)
+  var water = Water(1_000_000, pipe_count: 2, jet_count: 2, top_speed: top_speed, first_tick: -7)
   var air = List<(Droplet, Int, Int)>()  // with twice its height, and its speed
   var rounds: List<(Throw, Throw)> = throws + throws + throws
   rounds.grow_by(20, (0, 0))
