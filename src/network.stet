@@ -42,7 +42,10 @@ pub type Network {
   claim every j, seat in @seats {
     seat.bank < @banks.size and every i in 0..j { @seats[i] != seat }
   }
-  claim @junctions.size == @segments.size
+  // No pressure is above the pump's own.
+  claim every junction in @junctions { junction.pressure <= @source }
+  // The pipes form a tree, and every jet is on it.
+  claim @segments.size >= 1 and @junctions.size == @segments.size
   claim every j in 1..@segments.size { @segments[j].from < j }
   claim every bank in @banks {
     bank.junctions[0] < @segments.size and bank.junctions[1] < @segments.size
@@ -176,7 +179,11 @@ inline fn square_root(n: Int) -> Int {
 }
 
 // Takes the pressures from a network of the same pump, which is quicker than solving it again.
-pub fn Network.copy_pressures(edit self, other: Network) { @junctions.copy_from(other.junctions) }
+pub fn Network.copy_pressures(edit self, other: Network) {
+  require @source == other.source
+
+  @junctions.copy_from(other.junctions)
+}
 
 // Returns the pressure at a junction, as of the last solve.
 pub fn Network.pressure(self, junction: Size) -> Speed { @junctions[junction].pressure }

@@ -64,8 +64,10 @@ pub fn ticks_to_land(upward: Speed) -> Size {
   2 * upward / gravity + 1
 }
 
+type Sine = i32 where 0 <= it <= one
+
 // The sine of each lean from upright to a right angle. It's worked out when the program is built.
-const sines: List<i32> = List.filled_by(90 * degree + 1, lean => {
+const sines: List<Sine> = List.filled_by(90 * degree + 1, lean => {
   sine = (F64(lean) / F64(degree)).to_radians().sin()
   i32((sine * F64(one)).round().to_int() else panic("a sine is at most 1"))
 })
