@@ -223,8 +223,10 @@ pub inline fn Demand.has_plenty(
 
   for junction, edit limit in @safe_pressures { limit = network.pressure(junction) * 17 / 16 }
   for b, bank in network.banks {
+    invariant is_at_limits(network, asks, @safe_pressures, @speeds, b)
+
     [left, right] = bank.junctions
-    @speeds[b] = unhindered(asks[b], [@safe_pressures[left], @safe_pressures[right]])
+    @speeds[b] = overestimate(asks[b], [@safe_pressures[left], @safe_pressures[right]])
   }
 
   flows.add_up(network, @speeds, edit @featured_flows)
@@ -247,14 +249,27 @@ pub inline fn Demand.has_plenty(
   priority.is_enough(network.source, @loads, whole, edit @heads)
 }
 
-// Returns the speed that each jet asks for, or the least that its valve can give if that's more.
-inline fn unhindered(asks: Asks, pressures: Pressures) -> Speeds {
-  claim every k in 0..lanes {
-    result[k] == max(asks.speed[k], speed_through(asks.low[k], for_lane(pressures, k)))
+// Whether each speed is at least what its jet asks for, and what its valve's lowest opening gives.
+spec fn is_overestimate(speeds: Speeds, asks: Asks, pressures: Pressures) -> Bool {
+  every k in 0..lanes {
+    speeds[k] >= max(asks.speed[k], speed_through(asks.low[k], for_lane(pressures, k)))
+  }
+}
+
+inline fn overestimate(asks: Asks, pressures: Pressures) -> Speeds {
+  claim is_overestimate(result, asks, pressures)
+
+  per_1024 = [i32(pressures[0] * 1024 / fully_open + 1), i32(pressures[1] * 1024 / fully_open + 1)]
+  var speeds = [LaneSpeed(0); lanes]
+  for k in 0..lanes {
+    invariant every j in 0..k {
+      speeds[j] >= max(asks.speed[j], speed_through(asks.low[j], for_lane(pressures, j)))
+    }
+
+    speeds[k] = max(asks.speed[k], min(asks.low[k] * for_lane(per_1024, k) / 1024, max_speed))
+    proof rounding_up_is_safe(asks.low[k], for_lane(pressures, k))
   }
 
-  var speeds = banks.speeds_through(asks.low, pressures)
-  for k in 0..lanes { speeds[k] = max(speeds[k], asks.speed[k]) }
   speeds
 }
 
@@ -272,18 +287,16 @@ inline fn draws_of(asks: Asks, featured: Flags, pressures: Pressures) -> (Speeds
   claim result.0 == row_of_speeds(asks, featured, pressures, true)
   claim result.1 == row_of_speeds(asks, featured, pressures, false)
 
-  speeds = unhindered(asks, pressures)
+  least = banks.speeds_through(asks.low, pressures)
   most = banks.speeds_through(asks.high, pressures)
   var of_featured = [LaneSpeed(0); lanes], of_background = [LaneSpeed(0); lanes]
   for k in 0..lanes {
-    // The background ignores `high`, or a lowered jet would be scaled again from there.
-    of_background[k] = if featured[k] == 1 {
-      0
-    } else {
-      min(speeds[k], i32(for_lane(pressures, k)))
-    }
+    speed = max(asks.speed[k], least[k])
 
-    of_featured[k] = if featured[k] == 1 { min(speeds[k], most[k]) } else { 0 }
+    // The background ignores `high`, or a lowered jet would be scaled again from there.
+    of_background[k] = if featured[k] == 1 { 0 } else { min(speed, i32(for_lane(pressures, k))) }
+
+    of_featured[k] = if featured[k] == 1 { min(speed, most[k]) } else { 0 }
   }
 
   (of_featured, of_background)

@@ -42,11 +42,13 @@ pub type Network {
   claim every j, seat in @seats {
     seat.bank < @banks.size and every i in 0..j { @seats[i] != seat }
   }
+  // No solve leaves anything behind for the next.
+  claim every junction in @junctions { junction.nozzle_area == 0 and junction.pipe_area == 0 }
   // No pressure is above the pump's own.
   claim every junction in @junctions { junction.pressure <= @source }
   // The pipes form a tree, and every jet is on it.
   claim @segments.size >= 1 and @junctions.size == @segments.size
-  claim every j in 1..@segments.size { @segments[j].from < j }
+  claim every j in 1..@segments.size { @junctions[j].from < j and @segments[j].from < j }
   claim every bank in @banks {
     bank.junctions[0] < @segments.size and bank.junctions[1] < @segments.size
   }
@@ -133,6 +135,10 @@ pub simd fn Network.solve(edit self, openings: [Openings]) {
   }
 
   for j in reverse 1..junctions.size {
+    invariant every done in j..junctions.size {
+      junctions[done].nozzle_area == 0 and junctions[done].pipe_area == 0
+    }
+
     from = junctions[j].from
     passed_on = junctions[j].settle()
     junctions[from].pipe_area += passed_on

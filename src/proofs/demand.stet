@@ -2,14 +2,21 @@
 // and why any share at all means that every featured jet is fed.
 part of demand
 
-// Whether `speeds` has what's unhindered at the limit of each junction's pressure.
-spec fn is_at_limits(network: Network, asks: [Asks], limits: [Speed], speeds: [Speeds]) -> Bool {
+// Whether the first `count` banks' speeds are overestimates, even at the limit of each junction's
+// pressure.
+spec fn is_at_limits(
+  network: Network,
+  asks: [Asks],
+  limits: [Speed],
+  speeds: [Speeds],
+  count: Int,
+) -> Bool {
   limits.size == network.segments.size
     and speeds.size == network.banks.size
     and asks.size == speeds.size
-    and every b in 0..speeds.size {
+    and every b in 0..min(count, speeds.size) {
       junctions = network.banks[b].junctions
-      speeds[b] == unhindered(asks[b], [limits[junctions[0]], limits[junctions[1]]])
+      is_overestimate(speeds[b], asks[b], [limits[junctions[0]], limits[junctions[1]]])
     }
 }
 
@@ -21,7 +28,7 @@ proof fn overestimate_is_safe(
   speeds: [Speeds],
   heavy: [Load],
 ) {
-  require fits(network, featured, asks), is_at_limits(network, asks, limits, speeds)
+  require fits(network, featured, asks), is_at_limits(network, asks, limits, speeds, speeds.size)
   require network.is_under(limits), heavy.size == network.segments.size
   require every j in 0..heavy.size {
     heavy[j].from == network.segments[j].from
@@ -38,10 +45,13 @@ proof fn overestimate_is_safe(
     every k in 0..lanes { first[b][k] + second[b][k] <= speeds[b][k] }
   } by {
     junctions = network.banks[b].junctions
-    draws_are_covered(asks[b], featured[b], network.behind(b), [
-      limits[junctions[0]],
-      limits[junctions[1]],
-    ])
+    draws_are_covered(
+      asks[b],
+      featured[b],
+      network.behind(b),
+      [limits[junctions[0]], limits[junctions[1]]],
+      speeds[b],
+    )
   }
 
   prove every j in 0..heavy.size {
@@ -59,12 +69,18 @@ proof fn overestimate_is_safe(
   priority.lighter_is_safer(network.source, loads_of(network, featured, asks), heavy)
 }
 
-proof fn draws_are_covered(asks: Asks, featured: Flags, pressures: Pressures, limits: Pressures) {
-  require pressures[0] <= limits[0], pressures[1] <= limits[1]
+proof fn draws_are_covered(
+  asks: Asks,
+  featured: Flags,
+  pressures: Pressures,
+  limits: Pressures,
+  most: Speeds,
+) {
+  require pressures[0] <= limits[0], pressures[1] <= limits[1], is_overestimate(most, asks, limits)
 
   spec first = row_of_speeds(asks, featured, pressures, true)
   spec second = row_of_speeds(asks, featured, pressures, false)
-  claim every k in 0..lanes { first[k] + second[k] <= unhindered(asks, limits)[k] }
+  claim every k in 0..lanes { first[k] + second[k] <= most[k] }
 }
 
 proof fn quotients_are_covered(first: Int, second: Int, most: Int, area: Int) {
@@ -88,4 +104,11 @@ proof fn need_is_counted(all: [Bank], featured: [Flags], asks: [Asks], seat: Sea
     <= need_at(all, featured, asks, all[seat.bank].junctions[seat.lane / side_lanes], count)
 
   if seat.bank < count - 1 { need_is_counted(all, featured, asks, seat, count - 1) }
+}
+
+proof fn rounding_up_is_safe(opening: banks.LaneOpening, pressure: Speed) {
+  claim speed_through(opening, pressure)
+    <= min(opening * (pressure * 1024 / fully_open + 1) / 1024, max_speed)
+
+  prove opening * (pressure * 1024 / fully_open + 1) * fully_open >= opening * pressure * 1024
 }
