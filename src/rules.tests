@@ -1,22 +1,22 @@
 // The rules in NOTES.md, tried on whole generated shows.
 import ./outcome
 import ./planner { Plan }
+import ./report
 import ./samples { AnyCue, AnyCues, AnyJet, show_of }
-import ./show { Cue, Show }
+import ./show { Cue, Jet, Show }
 import ./stage { Stage }
+import ./units
 import ./water { Droplet }
 
-// Returns the droplets that a performance throws, apart from some that rise less than 5 cm.
+// Returns every droplet that a performance throws.
 fn droplets_of(show: Show, plan: Plan) -> List<Droplet> {
   var stage = Stage(show, plan) catch _ { panic("the basin is large") }
   var thrown = List<Droplet>()
-  full = stage.water.basin
+  (full, pipes) = (stage.water.basin, copy stage.water.pipes)
   while not stage.is_over() {
-    tick = stage.tick
     stage.step() catch _ { panic("the basin is large") }
-    if tick % 20 == 0 {
-      thrown.extend(stage.water.in_flight().filter(d => d.launched > tick - 20))
-    }
+    stage.water.add_launched(stage.tick - 1, edit thrown)
+    expect stage.water.pipes == pipes
   }
 
   expect stage.water.basin == full
@@ -55,6 +55,119 @@ test "water peaks on the beat at its height, or the report says that it doesn't"
       )
     }
   }
+}
+
+// The height in meters that a jet's water reaches, and the tick that's nearest to when it does.
+data Peak { meters: F64, tick: Int }
+
+// Each droplet's upward speed, by its jet and the tick in which it left.
+type Launches { speeds: Map<(Int, Int), Int> }
+
+fn Launches.new(show: Show, plan: Plan) -> Launches {
+  Launches {
+    speeds: Map.of(droplets_of(show, plan), d => ((Int(d.jet), Int(d.launched)), Int(d.upward))),
+  }
+}
+
+fn Launches.peak(self, jet: Int, launched: Int) -> Peak {
+  speed = F64(@speeds.get((jet, launched)) else 0) / 1e4
+  Peak { meters: speed * speed / 19.62, tick: launched + (speed / 0.0981).round().to_int_clamped() }
+}
+
+// Returns a hold's peaks from its first launch to its end, or until the valve may have to leave for
+// a cue whose water is still to come.
+fn Launches.hold(self, number: Int, jet: Jet, cue: Cue, first: Int) -> List<Peak> {
+  waiting = jet.cues.filter(other => other.at > cue.at or first < other.at < cue.at)
+  next_launch = waiting.map(other => other.at - (2 * Int(other.height) / 981).isqrt() - 1).min()
+  last = (next_launch else 1_000_000) - (10_000).ceil_div(jet.valve_step()) - 1
+  var held: List<Peak> = [@peak(number, first)]
+  while held[held.size - 1].tick < cue.until and first + held.size <= last {
+    held.push(@peak(number, first + held.size))
+  }
+
+  held
+}
+
+// Returns the words of each of the report's rows, by its cue's line.
+fn rows_of(show: Show, plan: Plan) -> Map<Text, List<Text>> {
+  text = report.text(show, plan, stage.perform(show, plan))
+  rows = text.lines().map(line => line.words().map(word => copy word))
+  Map.of(rows[min(4, rows.size)..], words => (copy words[1], copy words))
+}
+
+// `row` has the words beat, line, jet, asked, m, got, m, and then the reason.
+fn expect_told(cue: Cue, held: [Peak], row: [Text]?, extremes: [Peak]) {
+  asked = F64(cue.height) / 1e6
+  allowed = max(asked * 0.02, 0.05) + 2e-6
+  words = row else {
+    expect held[0].tick - cue.at is 0..=3
+    expect held.all(peak => (peak.meters - asked).abs() <= allowed)
+    return
+  }
+
+  got = words[5].to_float() else panic("the cue was played")
+  if not words.has("hold") {
+    expect (held[0].meters - got).abs() < 0.00501
+    expect words.has("late") == (held[0].tick > cue.at + 3)
+    return
+  }
+
+  // The row has water that was really thrown, and the worst of the hold.
+  when = words[words.size - 2]
+  expect extremes.any(
+    peak => (peak.meters - got).abs() < 0.00501 and units.hundredths(peak.tick) == when
+  )
+  expect held.all(peak => if got < asked {
+    peak.meters > got - 0.00501
+  } else {
+    peak.meters < got + 0.00501
+  })
+}
+
+test "water keeps its height through a hold, or the report gives the height that it got" (
+  seed: u64,
+) {
+  set_time_limit(120s)
+  show = samples.random_show(seed)
+  plan = planner.plan(show)
+  (launches, rows) = (Launches(show, plan), rows_of(show, plan))
+  var number = 0
+  for p, pump in show.pumps {
+    for j, jet in pump.jets {
+      for c, cue in jet.cues {
+        row = rows.get("{cue.line}")
+        played = plan.pumps[p].outcomes[j][c] else {
+          expect row is some(words) and words.has("busy")
+          continue
+        }
+
+        extremes =
+          [played.lowest, played.highest].map(throw => launches.peak(number, throw.launched))
+        expect_told(cue, launches.hold(number, jet, cue, played.on_beat.launched), row, extremes)
+      }
+
+      number += 1
+    }
+  }
+}
+
+type Modest = Int where 1 <= it <= 30
+
+// Any three jets of up to 3 m fit this pump. With its valve left alone, left would lose up to 40%.
+test "a held jet doesn't droop, whatever modest heights its neighbors pulse to" (
+  decimeters: [Modest; 3],
+  beats: [Modest; 2],
+) {
+  show = samples.trio_with("""
+    cue left at=0 hold=4 height={decimeters[0]}e-1
+    cue star at={beats[0]}e-1 hold=0.5 height={decimeters[1]}e-1
+    cue right at={beats[1]}e-1 hold=0.5 height={decimeters[2]}e-1
+    """)
+  (plan, left) = (planner.plan(show), show.pumps[0].jets[1])
+  played = plan.pumps[0].outcomes[1][0] else panic("it's the jet's only cue")
+  held = Launches(show, plan).hold(1, left, left.cues[0], played.on_beat.launched)
+  expect held.size >= 400
+    and held.all(peak => (peak.meters - F64(decimeters[0]) / 10.0).abs() < 0.002)
 }
 
 test "the background never makes a featured jet visibly lower" (

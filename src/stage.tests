@@ -72,3 +72,14 @@ test "a show comes to the same in parts as it does whole" (seed: u64, room: u8) 
   small = Show { ..roomy, basin: whole.in_pipes + whole.most_in_air * room / 200 }
   expect outcome_of(small, plan, 100) == outcome_of(small, plan, 1_000_000)
 }
+
+test "a stage that begins partway has the same droplets once it's needed" (seed: u64, from: u8) {
+  set_time_limit(120s)
+  show = samples.random_show(seed)
+  plan = planner.plan(show)
+  tick = 200 + 2 * Int(from)
+  var whole = Stage(show, plan), part = Stage(show, plan, needed_from: tick)
+  play_to(edit whole, tick + 1)
+  play_to(edit part, tick + 1)
+  expect part.water.in_flight() == whole.water.in_flight() and part.water.basin == whole.water.basin
+}

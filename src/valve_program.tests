@@ -1,4 +1,5 @@
 import ./samples
+import ./stage
 
 test "commands are listed in the order that they're sent" {
   show = samples.parse("""
@@ -52,4 +53,18 @@ test "a long name and the widest numbers fit their rows" {
     -0.22,j,valve,0.00
 
     """
+}
+
+test "the way that the file is cut into pieces doesn't change it" (seed: u64, ticks: u8) {
+  set_time_limit(120s)
+  show = samples.random_show(seed)
+  plan = planner.plan(show)
+  whole = ValveProgram {
+    ..ValveProgram(show, plan, stage.perform(show, plan).start),
+    piece_ticks: 1_000_000,
+  }
+
+  chopped = ValveProgram { ..whole, piece_ticks: 20 + Int(ticks) }
+  expect List.filled_by(chopped.piece_count(), i => chopped.piece(plan, i)).flatten()
+    == whole.piece(plan, 0)
 }
