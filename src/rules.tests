@@ -153,7 +153,7 @@ test "water keeps its height through a hold, or the report gives the height that
 
 type Modest = Int where 1 <= it <= 30
 
-// Any three jets of up to 3 m fit this pump. With its valve left alone, left would lose up to 40%.
+// Any three jets of up to 3 m fit this pump. An untrimmed valve would lose up to a quarter.
 test "a held jet doesn't droop, whatever modest heights its neighbors pulse to" (
   decimeters: [Modest; 3],
   beats: [Modest; 2],
