@@ -115,6 +115,8 @@ pub simd fn Balance.settle(edit self, asks: [Asks]) {
       invariant round == 0 or @is_nearly_within(asks)
       invariant @network.has_layout_of(old @network) and not @is_limited
 
+      // The search that's skipped would have given the same.
+      prove demand.fair_share(@network, @featured, asks) == whole
       if @adjust(asks, keeps_to_low: false) { return }
       round += 1
     }
@@ -126,6 +128,9 @@ pub simd fn Balance.settle(edit self, asks: [Asks]) {
       and @demand.knows_needs(@network, @featured, asks)
 
     @allow(@demand.background_share(@network, @featured, asks))
+
+    // Saying this here keeps the proof of the next call quick.
+    prove @is_fair(@network, asks)
     if @adjust(asks, keeps_to_low: false) { return }
   }
 }

@@ -267,7 +267,6 @@ inline fn overestimate(asks: Asks, pressures: Pressures) -> Speeds {
     }
 
     speeds[k] = max(asks.speed[k], min(asks.low[k] * for_lane(per_1024, k) / 1024, max_speed))
-    proof rounding_up_is_safe(asks.low[k], for_lane(pressures, k))
   }
 
   speeds

@@ -76,6 +76,7 @@ fn record(
   var motors = Motors(player, legs[0].from)
   var outcomes = List<(u32, Outcome)>(), latest = List.filled(pump.jets.size, -1)
   for next in legs {
+    // Each leg takes up the motors where the last one left them.
     invariant motors.follow(player.pilots) and player.is_in(state)
 
     prompter.turn_to(score, running, next)

@@ -198,8 +198,6 @@ pub fn Player.play(edit self, score: Score, leg: Leg, state: State, script: Scri
   @load(score, leg, state, script)
   if not is_silent(state, script) {
     for tick in leg.from..leg.to {
-      invariant @is_ready()
-
       @finish_tick(leg, i32(tick))
       @begin_tick(score, leg, script, i32(tick + 1))
     }
@@ -286,9 +284,6 @@ pub fn Player.state(self, tick: Int) -> State {
   }
 
   for seat in seats {
-    invariant seats.size <= words.size
-      and every j in 0..seats.size { is_word_for(words[j], @pilots, seats[j]) }
-
     (pilots, k) = (@pilots[seat.bank], seat.lane)
     if pilots.phase[k] == resting { continue }
 
@@ -346,7 +341,6 @@ pub simd fn Player.begin_tick(edit self, score: Score, leg: Leg, script: Script,
   for b in 0..@pilots.size {
     invariant are_within(old @pilots, @pilots, valve_steps: 0, swivel_steps: 1)
     invariant every c in b..@pilots.size { @pilots[c].swivel == (old @pilots)[c].swivel }
-    invariant every c in 0..b { @pilots[c].can_reach(@asks[c]) }
 
     due = lanes_where(k => @pilots[b].next_start[k] <= tick)
     each_lane(due, k => {

@@ -97,7 +97,6 @@ pub inline fn read(bytes: [u8], at: Size) -> (Codes, Size) {
     unfold packed(codes)
     side_reads_back(bytes, at, codes, 0)
     side_reads_back(bytes, middle, codes, 1)
-    prove every k in 0..lanes { found[k] == codes[k] }
   }
 
   (found, end)

@@ -167,8 +167,6 @@ pub proof fn lighter_is_safer(source: Int, light: [Load], heavy: [Load]) {
   } by {
     lighter_keeps_more(source, light, heavy, k)
   }
-
-  prove features_are_fed(source, light, whole)
 }
 
 proof fn lighter_keeps_more(source: Int, light: [Load], heavy: [Load], k: Int) {

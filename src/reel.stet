@@ -87,7 +87,6 @@ pub simd fn Recorder.add(edit self, positions: [Positions]) {
 
   size = @reel.end.move_to(positions, edit @scratch)
   if size > 0 { @reel.bytes.extend(@scratch[..size]) }
-  proof extends_reel(old @reel.bytes, @reel.places, @scratch[..size], @reel.end)
   prove @reel.bytes == old @reel.bytes + @scratch[..size]
   @reel.places = proof_only(@reel.places + [@reel.end])
 }
@@ -104,21 +103,14 @@ inline fn Place.move_to(edit self, positions: [Positions], edit out: [u8]) -> Si
       @positions[c] == positions[c] and is_sum(@positions[c], (old @positions)[c], @moves[c])
     }
 
-    invariant every c in b..positions.size {
-      @positions[c] == (old @positions)[c] and @moves[c] == (old @moves)[c]
-    }
-
     invariant size == 1 + changes(old @moves, @moves, b).size
     invariant b == 0 or (size <= out.size and out[1..size] == changes(old @moves, @moves, b))
 
     spec earlier = @moves
-    spec written = out
-    spec from = size
     moves = difference(positions[b], @positions[b])
     size = packing.put(edit out, size, codes_of(@moves[b], moves))
     (@positions[b], @moves[b]) = (positions[b], moves)
     proof later_banks_are_ignored(old @moves, earlier, @moves, b)
-    prove out[1..size] == written[1..from] + packing.packed(codes_of((old @moves)[b], moves))
   }
 
   @tick += 1
@@ -159,7 +151,6 @@ pub fn Recorder.finish(take self) -> Reel {
   claim result.steps == @reel.steps and result.places == @reel.places
 
   padding = [u8(0); packing.padding]
-  proof pads_reel(@reel.bytes, @reel.places, padding)
   Reel { ..@reel, bytes: concat([@reel.bytes, padding]) }
 }
 
@@ -183,7 +174,6 @@ pub simd fn Reel.play(self, edit place: Place) -> Bool {
   claim result or place.positions == old place.positions
 
   spec next = @places[place.tick + 1 - @start.tick]
-  prove leads_to(@bytes, place, next)
   place.follow(@bytes, proof_only(next))
 }
 
@@ -192,7 +182,6 @@ inline fn Place.follow(edit self, bytes: [u8], next: ProofOnly<Place>) -> Bool {
   claim self == next
   claim result or @positions == old @positions
 
-  proof unfold leads_to(bytes, self, next)
   @tick += 1
   if @last_change + bytes[@at] == @tick {
     @at = read_changes(bytes, @at + 1, edit @moves, proof_only(next.moves))
@@ -216,16 +205,11 @@ inline fn read_changes(
   var at = from
   for b in 0..moves.size {
     invariant at == from + changes(old moves, next, b).size
-    invariant every c in 0..moves.size {
-      moves[c] == if c < b { next[c] } else { (old moves)[c] }
-    }
 
     proof bank_appears(bytes, from, old moves, next, b, next.size)
     (codes, end) = packing.read(bytes, at)
-    prove codes == codes_of(moves[b], next[b])
     var row = copy moves[b]
     for k in 0..lanes { row[k] += change_of(codes[k]) }
-    prove row == next[b]
     (moves[b], at) = (row, end)
   }
 
@@ -244,15 +228,10 @@ inline fn add_moves(
 
   var has_moved = false
   for b, row in moves {
-    invariant every c in 0..moves.size {
-      positions[c] == if c < b { next[c] } else { (old positions)[c] }
-    }
-
     invariant has_moved or every c in 0..b { next[c] == (old positions)[c] }
 
     var after = copy positions[b]
     for k in 0..lanes { after[k] += row[k] }
-    prove after == next[b]
     positions[b] = after
     if lanes_where(k => row[k] != 0) != 0 { has_moved = true }
   }

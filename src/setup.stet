@@ -141,11 +141,7 @@ pub inline fn Rig.solve(
   claim solved(@at_rest, openings_of(valves)) == network and network.has_layout_of(@at_rest)
   claim openings == openings_of(valves)
 
-  for b, positions in valves {
-    invariant every c in 0..b { openings[c] == opening_row(valves[c]) }
-
-    openings[b] = banks.row_of(k => LaneOpening(positions[k]))
-  }
+  for b, positions in valves { openings[b] = banks.row_of(k => LaneOpening(positions[k])) }
 
   prove openings == openings_of(valves)
   network.copy_pressures(@at_rest)

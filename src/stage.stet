@@ -150,12 +150,6 @@ inline fn step_all(edit circuits: [Circuit], _rigs: [Rig], edit water: Water, ti
   }
 
   for p in 0..circuits.size {
-    invariant water.total == old water.total and water.tick == old water.tick
-    invariant every q, circuit in circuits {
-      identical(circuit.rig, (old circuits)[q].rig)
-        and circuit.valves.tick == (old circuits)[q].valves.tick + if q < p { 1 } else { 0 }
-    }
-
     invariant if are_at(old circuits, _rigs, tick - 1) {
       every later: Int {
         water.aloft_after(later)
@@ -325,13 +319,9 @@ fn perform_part(setup: Setup, from: Int, to: Int, is_last: Bool) -> Part {
     invariant identical(stage.setup, setup)
       and stage.is_true_from(from)
       and (is_last or stage.tick <= to)
-    invariant is_most_in_air(setup, from, stage.tick, most_in_air)
 
     stage.step()
-    if stage.tick > from {
-      prove stage.water.air == setup.in_air(stage.tick - 1)
-      most_in_air = max(most_in_air, stage.water.air)
-    }
+    if stage.tick > from { most_in_air = max(most_in_air, stage.water.air) }
   }
 
   Part { end: stage.tick, most_in_air }

@@ -92,11 +92,7 @@ pub fn Playhead.new(track: Frozen<Track>, tick: Int) -> Playhead {
   goal = min(max(tick, track.first_tick), track.last_tick)
   r = track.reels.partition_point(part => part.start.tick <= goal) - 1
   var place = track.reels[r].start
-  while place.tick < goal {
-    invariant track.reels[r].has(place) and place.tick <= goal
-
-    _ = track.reels[r].play(edit place)
-  }
+  while place.tick < goal { _ = track.reels[r].play(edit place) }
 
   Playhead { track, tick, reel: r, place }
 }

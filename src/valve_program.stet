@@ -97,9 +97,7 @@ fn unpack(track: Frozen<Track>, from: Int, ticks: Size) -> List<[i16; banks.lane
   var playhead = Playhead(track, from), rows = List<[i16; banks.lanes]>()
   rows.reserve(ticks * playhead.positions().size)
   for done in 0..ticks {
-    invariant identical(playhead.track, track) and playhead.tick == from + done
     invariant rows.size == done * track.steps.size
-    invariant every i in 0..done { has_tick(rows, i * track.steps.size, track.at(from + i)) }
 
     add_tick(edit rows, playhead.positions())
     _ = playhead.advance()

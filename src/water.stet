@@ -156,10 +156,6 @@ pub fn Water.land(edit self, tick: Int) {
     slot = @next_to_land[slot]
   }
 
-  prove every later: Int {
-    later < tick or aloft_after(@ring, later) == aloft_after(old @ring, later)
-  }
-
   prove @air == aloft_after(@ring, tick)
   while @oldest < @newest and @ring[@oldest & (@ring.size - 1)].amount == 0 { @oldest += 1 }
 }

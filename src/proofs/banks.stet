@@ -14,8 +14,6 @@ proof fn speed_is_exact(opening: LaneOpening, pressure: Speed, exact: F64) {
   require identical(exact, F64(opening).mul_add(per_unit, 0.5 / F64(fully_open)))
 
   claim whole(exact, max_speed) == speed_through(opening, pressure)
-
-  unfold whole(exact, max_speed)
 }
 
 proof fn opening_is_exact(speed: LaneSpeed, pressure: Speed, exact: F64) {
@@ -27,15 +25,7 @@ proof fn opening_is_exact(speed: LaneSpeed, pressure: Speed, exact: F64) {
 
   spec wanted = Int(speed) * fully_open + pressure / 2
   spec divisor = max(pressure, 1)
-  prove (dividend - F64(wanted) - 0.5).abs() <= 0.001
   reciprocal_is_exact(wanted, divisor, dividend)
-  prove if speed >= divisor {
-    wanted / divisor >= fully_open
-  } else {
-    wanted / divisor <= fully_open
-  }
-
-  prove if speed == 0 { wanted / divisor == 0 }
 }
 
 proof fn reciprocal_is_exact(n: Int, divisor: Int, moved: F64) {
@@ -49,21 +39,16 @@ proof fn reciprocal_is_exact(n: Int, divisor: Int, moved: F64) {
 
   prove F64(n / divisor) <= exact
   prove exact < F64(n / divisor + 1)
-  is_between(exact, n / divisor, fully_open)
 }
 
 proof fn is_between(exact: F64, n: Int, most: Int) {
   require 0 <= n < 1 << 40, 0 <= most < 1 << 30, F64(n) <= exact, exact < F64(n + 1)
   claim whole(exact, most) == min(n, most)
-
-  unfold whole(exact, most)
 }
 
 proof fn water_is_exact(area: LaneArea, speed: LaneSpeed, exact: F64) {
   require identical(exact, F64(area).mul_add(F64(speed), 0.5) * (1.0 / F64(units.flow_scale)))
   claim whole(exact, max_water) == area * speed / units.flow_scale
-
-  unfold whole(exact, max_water)
 }
 
 proof fn speed_along_is_exact(upward: LaneSpeed, cosine: LaneCosine, exact: F64) {
@@ -90,6 +75,5 @@ proof fn pressure_is_exact(speed: LaneSpeed, opening: LaneOpening, exact: F64) {
   pressure = (Int(speed) * fully_open).ceil_div(opening)
   prove 0 <= pressure <= 1 << 34
   prove (pressure - 1) * opening < Int(speed) * fully_open <= pressure * opening
-  prove quotient <= F64(pressure)
   is_between(exact, pressure, max_speed)
 }

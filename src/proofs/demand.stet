@@ -58,12 +58,6 @@ proof fn overestimate_is_safe(
     speed_in(network, first, j) + speed_in(network, second, j) <= heavy[j].featured_flow
   } by {
     flows.flow_is_covered(network, speeds, first, second, j)
-    quotients_are_covered(
-      flows.flow_into(network, first, j),
-      flows.flow_into(network, second, j),
-      flows.flow_into(network, speeds, j),
-      network.segments[j].area,
-    )
   }
 
   priority.lighter_is_safer(network.source, loads_of(network, featured, asks), heavy)
@@ -83,17 +77,11 @@ proof fn draws_are_covered(
   claim every k in 0..lanes { first[k] + second[k] <= most[k] }
 }
 
-proof fn quotients_are_covered(first: Int, second: Int, most: Int, area: Int) {
-  require 0 <= first, 0 <= second, first + second <= most, area >= 1
-  claim first / area + second / area <= most / area
-}
-
 pub proof fn any_share_feeds(network: Network, featured: [Flags], asks: [Asks], seat: Seat) {
   require fits(network, featured, asks), fair_share(network, featured, asks) != 0
   require seat.bank < asks.size and featured[seat.bank][seat.lane] == 1
   claim is_fed(network, featured, asks, seat)
 
-  unfold fair_share(network, featured, asks)
   need_is_counted(network.banks, featured, asks, seat, asks.size)
 }
 
@@ -104,11 +92,4 @@ proof fn need_is_counted(all: [Bank], featured: [Flags], asks: [Asks], seat: Sea
     <= need_at(all, featured, asks, all[seat.bank].junctions[seat.lane / side_lanes], count)
 
   if seat.bank < count - 1 { need_is_counted(all, featured, asks, seat, count - 1) }
-}
-
-proof fn rounding_up_is_safe(opening: banks.LaneOpening, pressure: Speed) {
-  claim speed_through(opening, pressure)
-    <= min(opening * (pressure * 1024 / fully_open + 1) / 1024, max_speed)
-
-  prove opening * (pressure * 1024 / fully_open + 1) * fully_open >= opening * pressure * 1024
 }

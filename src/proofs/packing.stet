@@ -23,10 +23,6 @@ proof fn side_reads_back(bytes: [u8], at: Size, codes: Codes, side: Side) {
 
   (size, first) = (size_for(codes, side), side * side_lanes)
   prove bytes[at] == packed_side(codes, side)[0]
-  prove every i in 0..size { bytes[at + 1 + i] == packed_side(codes, side)[1 + i] }
-  prove every i in 0..size {
-    bytes[at + 1 + size + i] == packed_side(codes, side)[1 + size + i]
-  }
 
   half_reads_back(bytes.load_le64(at + 1), codes, first, size)
   half_reads_back(bytes.load_le64(at + 1 + size), codes, first + half_lanes, size)
@@ -38,5 +34,5 @@ proof fn half_reads_back(word: u64, codes: Codes, first: Half, size: HalfSize) {
   }
 
   require every k in 0..4 { Int(codes[first + k]) >> (2 * size) == 0 }
-  claim every k in 0..4 { code_in(word, size, k) == codes[first + k] } by { cases size }
+  claim every k in 0..4 { code_in(word, size, k) == codes[first + k] }
 }

@@ -10,7 +10,6 @@ pub proof fn sweep_is_exact(turn: Int, hold: Int, age: Int) {
 
   if turn > 0 { rightward_is_exact(turn, hold, age) }
   if turn < 0 { leftward_is_exact(turn, hold, age) }
-  if turn == 0 { prove F64(age).mul_add(line.0, line.1).abs() <= 0.5 }
 }
 
 proof fn rightward_is_exact(turn: Int, hold: Int, age: Int) {

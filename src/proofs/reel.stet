@@ -1,4 +1,4 @@
-// What a reel's bytes mean, and why adding more doesn't change the meaning of those before.
+// What a reel's bytes mean.
 part of reel
 
 spec fn is_sum(after: Positions, before: Positions, moves: Moves) -> Bool {
@@ -53,47 +53,6 @@ spec fn is_open(bytes: [u8], places: [Place], end: Place) -> Bool {
   }
 }
 
-proof fn extends_reel(bytes: [u8], places: [Place], entry: [u8], next: Place) {
-  require places.size >= 1
-
-  spec end = places[places.size - 1]
-
-  require is_open(bytes, places, end), is_entry(entry, end, next)
-  require every i in 1..places.size { leads_to(bytes, places[i - 1], places[i]) }
-
-  claim every i in 1..places.size { leads_to(bytes + entry, places[i - 1], places[i]) }
-  claim leads_to(bytes + entry, end, next)
-
-  prove every i in 1..places.size { leads_to(bytes + entry, places[i - 1], places[i]) } by {
-    still_leads_to(bytes, entry, places[i - 1], places[i])
-  }
-
-  unfold leads_to(bytes + entry, end, next)
-  prove (bytes + entry)[end.at..next.at] == entry
-}
-
-proof fn pads_reel(bytes: [u8], places: [Place], padding: [u8]) {
-  require padding.first() == 0, every place in places { place.last_change <= place.tick }
-  require every i in 1..places.size { leads_to(bytes, places[i - 1], places[i]) }
-  claim every i in 1..places.size { leads_to(bytes + padding, places[i - 1], places[i]) } by {
-    unfold leads_to(bytes, places[i - 1], places[i])
-    still_leads_to(bytes, padding, places[i - 1], places[i])
-  }
-}
-
-proof fn still_leads_to(bytes: [u8], more: [u8], from: Place, to: Place) {
-  require leads_to(bytes, from, to)
-  require from.at < to.at
-    or to.at < bytes.size
-    or more.size == 0
-    or more[0] != to.tick - to.last_change
-  claim leads_to(bytes + more, from, to)
-
-  unfold leads_to(bytes, from, to)
-  unfold leads_to(bytes + more, from, to)
-  prove (bytes + more)[from.at..to.at] == bytes[from.at..to.at]
-}
-
 proof fn later_banks_are_ignored(before: [Moves], first: [Moves], second: [Moves], count: Int) {
   require 0 <= count <= min(before.size, min(first.size, second.size))
   require every b in 0..count { first[b] == second[b] }
@@ -114,16 +73,5 @@ proof fn bank_appears(bytes: [u8], at: Int, before: [Moves], after: [Moves], b: 
   )
 
   last = count - 1
-  both_appear(
-    bytes,
-    at,
-    changes(before, after, last),
-    packing.packed(codes_of(before[last], after[last])),
-  )
   if b < last { bank_appears(bytes, at, before, after, b, last) }
-}
-
-proof fn both_appear(bytes: [u8], at: Int, first: [u8], second: [u8]) {
-  require appears_at(bytes, first + second, at)
-  claim appears_at(bytes, first, at) and appears_at(bytes, second, at + first.size)
 }
