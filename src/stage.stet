@@ -75,6 +75,11 @@ spec fn are_at(circuits: [Circuit], rigs: [Rig], tick: Int) -> Bool {
 }
 
 pub fn Stage.new(show: Show, plan: Plan, needed_from: Int? = none) -> Stage {
+  claim if succeeds { result.water.total == show.basin }
+  claim if succeeds {
+    result.is_true_from(needed_from else result.setup.first_tick)
+  }
+
   setup = Setup(show, plan)
   Stage.before(setup, needed_from else setup.first_tick)
 }
