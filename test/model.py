@@ -110,7 +110,8 @@ def perform(parts, moves, ticks):
         for (jet, control), value in moves.get(tick, {}).items():
             travel, swivel = float(jets[jet]["travel"]), float(jets[jet]["swivel"])
             step = (100 / travel if control == "valve" else swivel) / TICKS
-            assert abs(value - motors[jet, control]) <= step + 1e-9, ("too fast", jet, control, tick)
+            moved = abs(value - motors[jet, control])
+            assert moved <= step + 1e-9, f"{jet}'s {control} is too fast in tick {tick}"
             motors[jet, control] = value
         openings = {jet: motors[jet, "valve"] / 100 for jet in jets}
         assert all(0 <= opening <= 1 for opening in openings.values())

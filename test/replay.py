@@ -152,9 +152,8 @@ def check_cue(played, cue):
 def check_priority(text, played):
     """A featured cue that's hit with no background is within a miss of that with it."""
     featured = [jet for jet in played.cues if "featured" in played.parts[jet]]
-    lines = [
-        line for line in text.splitlines() if line.split()[0] != "cue" or line.split()[1] in featured
-    ]
+    statements = [line.split() for line in text.splitlines()]
+    lines = [" ".join(words) for words in statements if words[0] != "cue" or words[1] in featured]
     cues = [cue for jet in featured for cue in played.cues[jet]]
     alone = run("\n".join(lines)) if cues else None
     for cue in cues:
