@@ -7,6 +7,8 @@
 - Should the background also give way to keep a featured jet from going too *high*? The spec only
   speaks of short pressure. Here, if background valves shut faster than a featured valve can follow,
   the featured jet overshoots for a moment, and is reported as "valve too slow".
+- Should a hold that's cut short be reported? Here it isn't, though a slow valve that has to get
+  ready for another cue can lose seconds of one.
 - Can two pumps feed one pipe? Here they can't: each pump has its own tree, and they share the basin.
 - Does the music change tempo? Here a show has one. At `tempo 60`, beats are seconds, which suits
   music in free time.
@@ -25,8 +27,8 @@
 - Among featured jets, or among background ones, the tallest droop first, with their valves wide open.
 - The background rises no faster than the featured valves can make up for it.
 - A lowered jet leaves later, so that it still peaks on the beat.
-- A hold ends at the jet's next cue, or sooner if the valve has to start moving for that cue, or its
-  water has to leave. That isn't reported as a miss.
+- A hold ends at the jet's next cue, or sooner if the valve has to start moving for another cue, or
+  that cue's water has to leave. That isn't reported as a miss.
 - A cue is dropped, and reported, if a later and taller one is using the jet when it should leave.
 - Two cues for one jet in the same tick are a mistake.
 - A swivel that can't keep up lags behind, and the height is kept. A wrong lean isn't reported.

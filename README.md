@@ -98,23 +98,55 @@ test/festival.py prints a 30-minute show with 96 jets and about 100,000 cues. On
 src/plain/ has that model written plainly, a jet and a tick at a time. Only the tests use it.
 
 ## What's proved, and what's tested
-Proved, for calls that return:
-- The water in the basin, the pipes and the air adds up to the same number of microliters after
-  every tick, and none of the three is ever negative. A long show is performed in parts, and that's
-  proved of each. That the parts come to the same as one performance is only tested.
-- As the commands are played, no valve or swivel moves by more than its step from one tick to the
-  next. The outputs are made in parts, each of which starts playing partway. That those starts join
-  up is only tested, as are working out the step from `travel` or `swivel`, and printing the commands.
-- Given a tick's flows, the background is allowed water only if every featured jet has the pressure
-  that it needs, and it's allowed the largest share of which that's true. Adding up those flows, and
-  turning the share into openings, are only tested. So is the overestimate of the flows that lets
-  most ticks allow the whole background without adding them up exactly.
-- Performing a tick, and settling its valves, allocate no memory.
+These go by the rules in NOTES.md. A proof covers every run that doesn't panic.
 
-Checked on every run: no featured cue is lower, by more than a miss, than it would be with no
-background at all. Where one is, the background is shut around it and the show is planned again.
+**Water**
+- Proved: after every tick, the basin, the pipes and the air add up to the show's `basin` in
+  microliters, and none is negative. Each droplet lands in its own tick.
+- Proved of the show as one, though it's performed in parts: wherever a part or the film begins, its
+  air has all the water that's been thrown since the show began and hasn't come down. The parts
+  leave out no tick, and find the most that's ever in the air. This takes the pressures as given.
+- Only tested: that the pipes stay exactly full, that droplets fit their ring, finding the show's
+  first and last ticks, and the tick at which a small basin runs dry.
 
-Only tested: that pressures follow the model, that water peaks on the beat or is reported, that
-neighbors don't droop, that droplets land on time and fit their ring, the show file's reader, and the
-frames. It's also only tested that plans, valve programs and frames are exactly those of src/plain/.
-test/replay.py plays the valve program on a separate model in floats.
+**Motors' speed**
+- Proved: a jet is read with the `travel` and `swivel` on its line, and each of its steps is the
+  largest that keeps to those.
+- Proved: the planner records only moves that are within the jet's own steps, from shut and upright.
+  Playing from any tick gives exactly what was recorded, so nothing is slowed afterward. Every piece
+  of the valve program and of the performance reads the same positions.
+- Checked on every run: commands are recorded in reels, side by side, and each has to begin when and
+  where the last one ended. If one didn't, the program would panic before it wrote anything.
+- Only tested: that the rest of the reader leaves a jet alone, and turning the positions into the
+  file's rows, each for the right jet and early by its delay.
+
+**Priority**
+- Proved of the openings, each time that the valves are settled: the background is held to the
+  largest share that leaves every featured jet the head that it needs, and is shut if there's none.
+  A featured valve is never held back. A background valve is only over its share if it's at the
+  lowest opening that it's offered in that tick. This covers adding up the flows, and the ticks that
+  skip the search for the share.
+- That proof goes by the pressures of the last round of settling. That the rounds converge, so that
+  a featured jet really gets that head, is only tested. So are the openings that a valve is offered,
+  beyond being in its reach, and which lane has which jet's pipe, nozzle and `featured`.
+- Checked on every run: no featured cue is lower, by more than a miss, than in a plan with no
+  background. Where one is, the background is shut around it and the show is planned again. It's
+  proved that a pump's plan has passed that check on the heights that are reported, unless it's the
+  last resort, which has no background cues. The plan that it's compared with is only tested.
+
+**Heights**
+- Proved: given the planner's heights and time for a cue, it's a miss just when it's over 2% and
+  5 cm off, over 30 ms late, or not played.
+- Only tested: that the water has those heights, on the beat and through the hold, that the report
+  prints them, that neighbors don't droop, and that pressures follow the model.
+
+**Arithmetic**
+- Proved: the quotients in floats for speeds, openings, needed pressures, water and sweeps give the
+  whole-number answers. The build tries the cosine's series on every lean.
+- Proved: performing a tick, and settling its valves, allocate no memory.
+- Only tested: the places of the spray's sparks, the frames, the rest of the show file's reader, and
+  that plans, valve programs and frames are exactly those of src/plain/.
+
+test/replay.py plays the valve programs of 153 shows on test/model.py, which shares nothing with the
+program. It holds the motors' speeds, the lights, the liters, every cue and every row of the report
+to that water. It follows a hold until the valve might have to leave for the jet's next cue.
