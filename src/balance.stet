@@ -94,6 +94,12 @@ pub spec fn Balance.is_nearly_within(self, asks: [Asks]) -> Bool {
   }
 }
 
+spec fn Balance.is_settled_at(self, last: Network, asks: [Asks]) -> Bool {
+  last.has_layout_of(@network)
+    and @is_fair(last, asks)
+    and @is_chosen(last, asks, keeps_to_low: false)
+}
+
 // Finds the openings that the jets should have. A background valve may be left below its `low`.
 pub simd fn Balance.settle(edit self, asks: [Asks]) {
   require asks.size == @openings.size
@@ -101,29 +107,27 @@ pub simd fn Balance.settle(edit self, asks: [Asks]) {
   claim @is_nearly_within(asks)
 
   // The openings are the fair ones, at the pressures that the last round began with.
-  claim any last: Network {
-    last.has_layout_of(@network)
-      and @is_fair(last, asks)
-      and @is_chosen(last, asks, keeps_to_low: false)
-  }
+  claim any last: Network { @is_settled_at(last, asks) }
 
+  spec var began = @network
   @demand.find_needs(@network, @featured, asks)
   var round = 0
   if @demand.has_plenty(@network, @featured, asks) {
     @allow(whole)
     while round < max_rounds and (round == 0 or @network.is_under(@demand.safe_pressures)) {
-      invariant round == 0 or @is_nearly_within(asks)
+      invariant round == 0 or (@is_nearly_within(asks) and @is_settled_at(began, asks))
       invariant @network.has_layout_of(old @network) and not @is_limited
 
       // The search that's skipped would have given the same.
       prove demand.fair_share(@network, @featured, asks) == whole
+      spec began = @network
       if @adjust(asks, keeps_to_low: false) { return }
       round += 1
     }
   }
 
   for later in round..max_rounds {
-    invariant later == 0 or @is_nearly_within(asks)
+    invariant later == 0 or (@is_nearly_within(asks) and @is_settled_at(began, asks))
     invariant @network.has_layout_of(old @network)
       and @demand.knows_needs(@network, @featured, asks)
 
@@ -131,6 +135,7 @@ pub simd fn Balance.settle(edit self, asks: [Asks]) {
 
     // Saying this here keeps the proof of the next call quick.
     prove @is_fair(@network, asks)
+    spec began = @network
     if @adjust(asks, keeps_to_low: false) { return }
   }
 }
