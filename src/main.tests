@@ -1,4 +1,5 @@
 // These tests run the real main on a simulated machine.
+import file_details
 import server/scenarios {
   CommandResult, check_all_or_nothing, read_file, read_file_bytes, run_command, write_file,
 }
@@ -54,6 +55,14 @@ test "the valve program is saved, but never over the show" with scenarios {
       == CommandResult { exit_code: 2, stderr: "fountain: ./trio.show would overwrite trio.show\n" }
     expect read_file("trio.show") == trio
     expect run_command("trio.show --valves nowhere/v.csv").exit_code == 3
+  })
+}
+
+test "the frames don't replace the valve program through a link to a new file" with scenarios {
+  with_tool(() => {
+    file_details.make_symlink("new", "latest")
+    expect run_command("trio.show --valves latest --frames new --width 160 --to -1")
+      == CommandResult { exit_code: 2, stderr: "fountain: new would overwrite latest\n" }
   })
 }
 
