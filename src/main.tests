@@ -66,6 +66,23 @@ test "the frames don't replace the valve program through a link to a new file" w
   })
 }
 
+const names_of_new: List<Text> = ["new", "./new", "here/new", "latest", "here/latest", "chain"]
+
+test "no output replaces the other, by any two names for a file, old or new" with scenarios {
+  (valves, frames) = (each(names_of_new), each(names_of_new))
+  exists = each(false, true)
+  with_tool(() => {
+    file_details.make_symlink(".", "here")
+    file_details.make_symlink("new", "latest")
+    file_details.make_symlink("latest", "chain")
+    if exists { write_file("new", "the old program") }
+    expect run_command("trio.show --valves {valves} --frames {frames} --width 160 --to -1")
+      == CommandResult { exit_code: 2, stderr: "fountain: {frames} would overwrite {valves}\n" }
+    expect not (read_file_bytes("new") else []).starts_with("GIF")
+    if exists { expect read_file("new") == "the old program" }
+  })
+}
+
 test "whatever fails, there's never half a valve program" with scenarios {
   with_tool(() => {
     write_file("v.csv", "the old program")
