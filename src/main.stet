@@ -47,14 +47,17 @@ fn check_distinct(first: Named, second: Named) {
   }
 }
 
-fn run(options: Options) {
+fn check_files(options: Options) {
   var files: List<Named> = [Named { path: options.show.path(), name: options.show.text() }]
   if options.valves is some(file) { files.push(Named { path: file.path(), name: file.text() }) }
   if options.frames is some(file) { files.push(Named { path: file.path(), name: file.text() }) }
   for i, later in files {
     for earlier in files[..i] { check_distinct(later, earlier) }
   }
+}
 
+fn run(options: Options) {
+  check_files(options)
   text = io.read_text(options.show.path()) catch e {
     fail Failure { exit_code: bad_input, message: "{e}" }
   }
@@ -96,6 +99,8 @@ fn run(options: Options) {
   }
 
   if options.frames is some(file) {
+    // Two names for a new file can only be seen to be the same once it's there.
+    check_files(options)
     frames = Film(show, plan, film.Cut { width: options.width, from, to })
     start = Stage(show, plan, needed_from: from) catch _ {
       panic("the basin has filled the pipes before")
