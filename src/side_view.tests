@@ -36,6 +36,12 @@ test "a missed height is marked while its cue lasts" {
   expect highest(frame_at(show, each(90, 240)).1, pixel => pixel == Int(Ink.missed)) is none
 }
 
+test "a height that's far beyond the pump is marked too" {
+  (camera, canvas) = frame_at(samples.trio_with("cue star at=1 height=20"), 100)
+  expect highest(canvas, pixel => pixel == Int(Ink.missed))
+    == (camera.column(0) - 3, camera.row(20 * meter))
+}
+
 test "the widest and the smallest fountains can be drawn" {
   show = samples.parse("""
     tempo 60
