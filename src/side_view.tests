@@ -42,6 +42,29 @@ test "a height that's far beyond the pump is marked too" {
     == (camera.column(0) - 3, camera.row(20 * meter))
 }
 
+type Meters = Int where 1 <= it <= 100
+type Degrees = Int where -60 <= it <= 60
+
+// The pump's head is always a little short, at best.
+test "any miss has a dash in the picture on its beat, where its water should peak" (
+  head: Meters,
+  height: Meters,
+  lean: Degrees,
+) {
+  show = samples.parse("""
+    tempo 60
+    basin 1000
+    pump p head={min(head, height) * 9}e-1 flow=10
+    jet a from=p x=0 nozzle=8
+    cue a at=0 height={height} lean={lean}
+    """)
+  (camera, canvas) = frame_at(show, 0)
+  (x, y) = highest(canvas, pixel => pixel == Int(Ink.missed)) else panic("there's a dash")
+  aside = 2.0 * F64(height * meter) * F64(lean).to_radians().tan()
+  expect (x + 3 - camera.column(aside.to_int_clamped())).abs() <= 2
+  expect y == camera.row(height * meter)
+}
+
 test "the widest and the smallest fountains can be drawn" {
   show = samples.parse("""
     tempo 60
