@@ -13,17 +13,16 @@ pub fn reach(height: units.Height, lean: units.Lean) -> Int {
   units.sideways_part(units.speed_along(upward, lean), lean) * units.ticks_to_land(upward)
 }
 
-// Takes in every jet, and all the water that the cues can expect.
+// Takes in every jet, and all the water that the cues ask for, so that a miss can be marked.
 pub fn Camera.new(show: Show, width: Size, height: Size) -> Camera {
   var left = Int.max_value(), right = Int.min_value(), top = meter
   for pump in show.pumps {
     for jet in pump.jets {
       (left, right) = (min(left, jet.x), max(right, jet.x))
       for cue in jet.cues {
-        peak = min(cue.height, pump.head)
-        top = max(top, peak)
+        top = max(top, cue.height)
         for lean in [cue.lean, cue.last_lean] {
-          landing = jet.x + reach(peak, lean)
+          landing = jet.x + reach(cue.height, lean)
           (left, right) = (min(left, landing), max(right, landing))
         }
       }
