@@ -57,6 +57,14 @@ test "a nozzle is turned by the time its water leaves, and sweeps through the ho
   expect centimeters(played(star, 0).lowest.height) is 490 | 491
 }
 
+test "a cue with no hold is thrown at its lean, and not at its sweep" {
+  quick = trio_plan("""
+    jet quick from=main x=0 nozzle=9 swivel=12000
+    cue quick at=5 height=3 lean=-30 sweep=30
+    """)[3]
+  expect quick.swivel.commands.map(command => command.value) == [-3000]
+}
+
 test "a pump with no cues stays shut" {
   show = samples.trio_with("cue star at=1 height=1\npump spare head=5 flow=1")
   expect plan_by_jet(show)[1].is_empty() and plan_by_jet(show)[0][1].valve.commands.is_empty()
