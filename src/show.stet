@@ -43,7 +43,7 @@ pub data Cue {
   lean: i16 where -max_lean <= it <= max_lean,
   last_lean: i16 where -max_lean <= it <= max_lean,
   light: Light,
-}
+} where at < until or lean == last_lean  // A sweep takes time.
 
 // A show lasts up to 100,000 beats, which at the slowest tempo is 60 million ticks.
 pub type Count = i32 where 0 <= it <= 100_000_000
