@@ -78,9 +78,8 @@ pub fn Pilots.begin_shot(edit self, k: Lane, cue: u32, target: Target, start: In
   @at[k] = target.at
   @hold[k] = target.hold
   @upward[k] = target.upward
-  @lean[k] = if target.hold == 0 { target.last_lean } else { target.lean }
-
-  (@sweep[k], @nudge[k]) = sweep_of(Int(target.last_lean) - Int(@lean[k]), max(target.hold, 1))
+  @lean[k] = target.lean
+  (@sweep[k], @nudge[k]) = sweep_of(Int(target.last_lean) - target.lean, max(target.hold, 1))
 }
 
 // Returns a sweep and its nudge, which is half a unit of the dividend, as in banks.stet.

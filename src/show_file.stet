@@ -169,7 +169,7 @@ fn Reader.read_cue(edit self, edit line: Statement) {
         until: i32(until),
         height: i32(height),
         lean: i16(lean),
-        last_lean: i16(last_lean),
+        last_lean: i16(if at < until { last_lean } else { lean }),
         light,
       })
     }
