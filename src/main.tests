@@ -45,6 +45,21 @@ test "a show that can't be read or performed is refused" with scenarios {
   })
 }
 
+test "a pump with more nozzles than its flows can count is refused" with scenarios {
+  with_tool(() => {
+    var text = "tempo 60\nbasin 1000000\npump p head=100 flow=10000\n"
+    for j in 0..2700 {
+      text += "jet j{j} from=p x=0 nozzle=200\ncue j{j} at=1 height=100 lean=60\n"
+    }
+
+    write_file("wide.show", text)
+    expect run_command("wide.show") == CommandResult {
+      exit_code: 1,
+      stderr: "fountain: wide.show:3822: the nozzles on p come to more than 60 square meters\n",
+    }
+  })
+}
+
 test "the valve program is saved, but never over the show" with scenarios {
   with_tool(() => {
     expect run_command("trio.show --valves v.csv") == CommandResult { stdout: trio_report }
