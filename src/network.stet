@@ -117,7 +117,7 @@ fn pipe_segment(pipe: Pipe) -> Segment {
 }
 
 // 355 / 113 is within a ten millionth of π.
-fn circle_area(diameter: Size) -> Area { diameter * diameter * 355 / (113 * 4 * 1000) }
+pub fn circle_area(diameter: Size) -> Area { diameter * diameter * 355 / (113 * 4 * 1000) }
 
 // Works out the pressure at each junction, given each bank's openings.
 pub simd fn Network.solve(edit self, openings: [Openings]) {

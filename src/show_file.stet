@@ -1,4 +1,6 @@
 // Reads a show file. README.md describes the format.
+import ./banks
+import ./network
 import ./show { Cue, Jet, Light, Pipe, Pump, Show, Tempo }
 import ./statement { Mistake, Range, Statement }
 import ./units { ms_per_tick }
@@ -19,6 +21,13 @@ const beats = Range { low: 0, high: 100_000 }
 const height_meters = Range { low: 0.1, high: 100 }
 const lean_degrees = Range { low: -60, high: 60 }
 
+// So does this limit on a pump's nozzles together. No pump could lift water 2 mm through so much.
+const most_square_meters = 60
+const square_meter = 1_000_000_000
+
+// At any speeds, their flows add up to a Size.
+claim most_square_meters * square_meter * banks.max_speed <= 1 << 56
+
 data JetId { pump: Size, jet: Size }
 
 // What a name stands for.
@@ -28,6 +37,7 @@ type Reader {
   tempo: Tempo? = none,
   basin: Size? = none,
   pumps: List<Pump> = [],
+  nozzle_areas: List<Int> = [],  // for each pump
   parts: Map<Text, Part> = Map(),
 }
 
@@ -94,6 +104,7 @@ fn Reader.read_pump(edit self, edit line: Statement) {
   head = line.take_number("head", head_meters) * (units.meter / 1000)
   flow = line.take_number("flow", liters_per_second) * (units.liter / 1000)
   @pumps.push(Pump { name: line.subject, head, free_flow: flow / units.ticks_per_second })
+  @nozzle_areas.push(0)
 }
 
 fn Reader.read_pipe(edit self, edit line: Statement) {
@@ -121,11 +132,18 @@ fn Reader.read_jet(edit self, edit line: Statement) {
   travel = line.take_number("travel", travel_seconds, "0.3")
   swivel = line.take_number("swivel", degrees_per_second, "90")
   light = line.take_text("light", "white")
+  nozzle = line.take_number("nozzle", nozzle_millimeters)
+  @nozzle_areas[pump] += network.circle_area(nozzle)
+  if @nozzle_areas[pump] > most_square_meters * square_meter {
+    name = @pumps[pump].name
+    fail line.mistake("the nozzles on {name} come to more than {most_square_meters} square meters")
+  }
+
   @pumps[pump].jets.push(Jet {
     name: copy line.subject,
     from,
     x: line.take_number("x", x_meters) * (units.meter / 1000),
-    nozzle: line.take_number("nozzle", nozzle_millimeters),
+    nozzle,
     is_featured: line.take_flag("featured"),
     travel,
     valve_delay: (line.take_number("delay", delay_seconds, "0") + ms_per_tick / 2) / ms_per_tick,
