@@ -105,6 +105,22 @@ test "background jets that take turns keep the pressure that's left" {
   expect centimeters(played(jets[2], 0).on_beat.height) >= 500
 }
 
+test "a show that's over in a moment keeps the background that it has room for" {
+  jets = plan_by_jet(samples.parse("""
+    tempo 60
+    basin 1000
+    pump p head=12 flow=14
+    jet a from=p x=0 nozzle=17 travel=0.01 featured
+    jet b from=p x=1 nozzle=21 featured
+    jet c from=p x=2 nozzle=16 travel=0.1
+    cue a at=0.04 height=9.7
+    cue b at=0.1 height=11.7 lean=7
+    cue c at=0.07 height=12.6
+    cue c at=0.14 height=2.4
+    """))[0]
+  expect centimeters(played(jets[2], 1).on_beat.height) == 240
+}
+
 test "as a last resort, every background cue gives way" {
   pump = samples.trio_with("cue star,left at=1 height=3").pumps[0]
   jets = by_jet(pump, without_background(pump))
