@@ -121,6 +121,24 @@ test "a show that's over in a moment keeps the background that it has room for" 
   expect centimeters(played(jets[2], 1).on_beat.height) == 240
 }
 
+// Returns each cue's lowest height, with the cues squeezed into a moment that begins at a tick.
+fn lows_of_chord(pump: Pump, tick: i32) -> List<List<i32?>> {
+  var chord = copy pump
+  for edit jet in chord.jets {
+    for edit cue in jet.cues {
+      cue = Cue { ..cue, at: tick + cue.at / 25, until: tick + cue.until / 25 }
+    }
+  }
+
+  plan_pump(chord).outcomes.map(outcomes => outcomes.map(kept => kept?.lowest.height))
+}
+
+test "a chord gets the same heights wherever it is in the music" {
+  set_time_limit(120s)
+  pump = samples.crowded_show(each(0..300)).pumps[0]
+  expect lows_of_chord(pump, 0) == lows_of_chord(pump, 10_000)
+}
+
 test "as a last resort, every background cue gives way" {
   pump = samples.trio_with("cue star,left at=1 height=3").pumps[0]
   jets = by_jet(pump, without_background(pump))

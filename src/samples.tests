@@ -79,6 +79,23 @@ pub fn show_of(jets: [AnyJet; 5], cues: [AnyCue]) -> Show {
   parse(text)
 }
 
+// Returns one of those shows, with up to a dozen cues that are spread evenly over their ranges.
+pub fn crowded_show(seed: Size) -> Show {
+  var rng = random.new(u64(seed))
+  var jets = [AnyJet { source: 0, mm: 8, travel: :usual, delay_ticks: 0 }; 5]
+  for edit jet in jets {
+    (jet.source, jet.mm, jet.travel) = (rng.below(3), 8 + rng.below(17), Travel.all[rng.below(4)])
+  }
+
+  show_of(jets, List.filled_by(4 + rng.below(9), _ => AnyCue {
+    jet: rng.below(5),
+    quarter: rng.below(25),
+    hold: rng.below(13),
+    decimeters: 1 + rng.below(130),
+    lean: rng.below(81) - 40,
+  }))
+}
+
 // Returns a short, crowded show with any tree of pipes, and up to 20 jets on one or two pumps.
 pub fn random_show(seed: u64) -> Show {
   var rng = random.new(seed), text = "tempo 240\nbasin 1000000\n"
