@@ -55,7 +55,10 @@ fn plan_pump(pump: Pump) -> PumpPlan {
   loop {
     ticks = draft.droops(pump, best)
     if ticks.is_empty() { return draft.checked_run(pump, best) }
-    if margin > length(pump) { return without_background(pump) }
+
+    // Once a margin has covered the whole show, a wider one can't help.
+    length = draft.score.last_tick - draft.score.first_tick
+    if margin / 2 > length { return without_background(pump) }
     for droop in ticks {
       for tick in droop - margin..=droop + margin { shut.add(tick) }
     }
@@ -138,11 +141,6 @@ fn Draft.droops(self, pump: Pump, goals: [Goal]) -> List<Int> {
   }
 
   ticks
-}
-
-// Returns the tick at which a pump's last cue ends.
-fn length(pump: Pump) -> Int {
-  pump.jets.filter_map(jet => jet.cues.last()?.until).max() else 0
 }
 
 // The last resort is the featured jets' own plan, with every background cue giving way.

@@ -40,7 +40,7 @@ fn plan_pump(pump: Pump) -> List<JetPlan> {
   loop {
     ticks = droops(pump, plans, alone)
     if ticks.is_empty() { return plans }
-    if margin > length(pump) { return without_background(pump, alone) }
+    if margin / 2 > length(pump) { return without_background(pump, alone) }
     for droop in ticks {
       for tick in droop - margin..=droop + margin { shut.add(tick) }
     }
@@ -70,9 +70,9 @@ fn droops(pump: Pump, plans: [JetPlan], rival: [JetPlan]?) -> List<Int> {
 // A cue that was crowded out threw nothing.
 fn lowest(plan: JetPlan, cue: Size) -> Int { plan.outcomes[cue]?.lowest.height else 0 }
 
-// Returns the tick at which a pump's last cue ends.
+// Valves may open up to 15 s before the music, and take 10 s to shut after the last cue.
 fn length(pump: Pump) -> Int {
-  pump.jets.filter_map(jet => jet.cues.last()?.until).max() else 0
+  1500 + (pump.jets.filter_map(jet => jet.cues.last()?.until).max() else 0) + 1000
 }
 
 // The last resort is the featured jets' own plan, with every background cue giving way.
