@@ -93,6 +93,23 @@ test "the background is shut where it would cost a featured jet indirectly" {
   expect centimeters(played(jets[3], 1).on_beat.height) == 300
 }
 
+// With no background, b is still closing as a's water leaves, and that's just within a miss.
+test "the background doesn't tip a featured cue that's a little low into a miss" {
+  show = samples.parse("""
+    tempo 60
+    basin 1000
+    pump p head=12 flow=14
+    pipe q from=p length=6 bore=50
+    jet a from=q x=0 nozzle=18 travel=1.5 featured
+    jet b from=p x=1 nozzle=18 featured
+    jet c from=p x=2 nozzle=20 travel=0.1
+    cue a at=5 hold=2 height=10.7
+    cue b at=3.5 hold=1 height=7.1
+    {each("", "cue c at=2.75 hold=2.75 height=12.9")}
+    """)
+  expect outcome.miss_of(show.pumps[0].jets[0].cues[0], plan(show).pumps[0].outcomes[0][0]) is none
+}
+
 // These two once lowered each other a little more in every rehearsal, until left had nothing.
 test "background jets that take turns keep the pressure that's left" {
   jets = trio_plan("""
