@@ -40,7 +40,8 @@ pub fn plan(show: Show) -> Plan {
 fn plan_pump(pump: Pump) -> PumpPlan {
   claim if Network(pump) returns layout { result.has_motors_of(pump, layout) }
 
-  // No featured cue is lower, by more than a miss, than it would be with no background at all.
+  // No featured cue is missed for being low, unless it would be with no background at all. Even
+  // then, it isn't lower than that by more than a miss.
   claim if best_alone(pump) returns best and without_background(pump) returns alone {
     keeps_to(pump, result, best) or identical(result, alone)
   }
@@ -114,14 +115,22 @@ fn best_alone(pump: Pump) -> List<Goal> {
   goals
 }
 
-// Whether no cue's water is visibly lower than its goal, from its beat to the end of its hold.
+// Whether no cue's water is visibly lower than its goal, from its beat to the end of its hold. Nor
+// is it visibly lower than the cue asks, unless the goal is.
 spec fn keeps_to(pump: Pump, plan: PumpPlan, goals: [Goal]) -> Bool {
   every goal in goals {
     goal.jet < min(pump.jets.size, plan.outcomes.size)
       and pump.jets[goal.jet].cues.get(goal.cue) is some(cue)
       and plan.outcomes[goal.jet].get(goal.cue) is some(played)
-      and (played?.lowest.height else 0) + max(cue.height / 50, 50_000) >= goal.height
+      and reaches(cue, played?.lowest.height else 0, goal.height)
+      and if reaches(cue, goal.height, cue.height) {
+        reaches(cue, played?.lowest.height else 0, cue.height)
+      }
   }
+}
+
+spec fn reaches(cue: Cue, height: Int, wanted: Int) -> Bool {
+  height + max(cue.height / 50, 50_000) >= wanted
 }
 
 fn is_met(pump: Pump, plan: PumpPlan, goal: Goal) -> Bool {

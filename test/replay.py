@@ -150,7 +150,7 @@ def check_cue(played, cue):
 
 
 def check_priority(text, played):
-    """A featured cue that's hit with no background is within a miss of that with it."""
+    """A featured cue that's hit with no background isn't too low with it."""
     featured = [jet for jet in played.cues if "featured" in played.parts[jet]]
     statements = [line.split() for line in text.splitlines()]
     lines = [" ".join(words) for words in statements if words[0] != "cue" or words[1] in featured]
@@ -162,7 +162,8 @@ def check_priority(text, played):
         checked["featured"] += 1
         holds = [hold_from(played, cue, first) for first in on_beat(played, cue)]
         kept = max((min(throw.height for throw in held) for held in holds), default=0)
-        assert kept >= cue.height - 2 * tolerance(cue), f"the background lowers {cue} to {kept}"
+        least = cue.height - tolerance(cue) - rounding(kept)
+        assert kept >= least, f"the background lowers {cue} to {kept}"
 
 
 def check_water(played):
