@@ -133,9 +133,16 @@ spec fn reaches(cue: Cue, height: Int, wanted: Int) -> Bool {
   height + max(cue.height / 50, 50_000) >= wanted
 }
 
+// Returns the lowest water that keeps to a goal.
+fn Goal.least(self, cue: Cue) -> Int {
+  tolerance = outcome.tolerance(cue)
+  is_hit = @height + tolerance >= cue.height
+  (if is_hit { max(@height, cue.height) } else { @height }) - tolerance
+}
+
 fn is_met(pump: Pump, plan: PumpPlan, goal: Goal) -> Bool {
   lowest = plan.outcomes[goal.jet][goal.cue]?.lowest.height else 0
-  lowest + outcome.tolerance(pump.jets[goal.jet].cues[goal.cue]) >= goal.height
+  lowest >= goal.least(pump.jets[goal.jet].cues[goal.cue])
 }
 
 // Returns the ticks at which the latest rehearsal's water was visibly lower than a goal.
@@ -146,7 +153,7 @@ fn Draft.droops(self, pump: Pump, goals: [Goal]) -> List<Int> {
     cue = pump.jets[goal.jet].cues[goal.cue]
     number = u32(@score.first_cues[goal.jet] + goal.cue)
     low = lows.get(number) else Low { cue: number, height: 0, launched: cue.at }
-    if low.height < goal.height - outcome.tolerance(cue) { ticks.push(low.launched) }
+    if low.height < goal.least(cue) { ticks.push(low.launched) }
   }
 
   ticks

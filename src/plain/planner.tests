@@ -57,7 +57,8 @@ fn droops(pump: Pump, plans: [JetPlan], rival: [JetPlan]?) -> List<Int> {
   for j, jet in pump.jets {
     if not jet.is_featured { continue }
     for c, cue in jet.cues {
-      best = if rival is some(other) { min(lowest(other[j], c), cue.height) } else { cue.height }
+      alone = if rival is some(other) { lowest(other[j], c) } else { Int(cue.height) }
+      best = if alone < cue.height - outcome.tolerance(cue) { alone } else { Int(cue.height) }
       if lowest(plans[j], c) < best - outcome.tolerance(cue) {
         ticks.push(plans[j].outcomes[c]?.lowest.launched else cue.at)
       }
