@@ -23,6 +23,17 @@ test "a background jet says that it gave way" {
     == ["5 10 left 8.00 m 1.93 m gave way to featured jets"]
 }
 
+test "a wide background jet that drains a small pump doesn't make a featured jet late" {
+  rows = missed("""
+    pump small head=60 flow=1
+    jet wide from=small x=0 nozzle=42 travel=0.01
+    jet fine from=small x=1 nozzle=8 travel=0.01 featured
+    cue wide at=0 hold=20 height=0.1
+    cue fine at=5 hold=10 height=7.77
+    """)
+  expect rows.filter(row => row.contains("fine")) == []
+}
+
 test "a slow valve can't drop from one height to another in time" {
   [row] = missed(
     "jet slow from=main x=0 nozzle=9 travel=8\ncue slow at=0 height=8\ncue slow at=1 height=1"
