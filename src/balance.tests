@@ -58,6 +58,26 @@ test "the background never costs the featured jet its height" (
   expect (settled([star, left, right])[0] - settled([star, 0, 0])[0]).abs() <= 1
 }
 
+test "one settling gives a featured jet its speed, however far the background has drained the pump" {
+  head = each(5, 30, 100)
+  var balance = Balance(
+    samples.parse("""
+      tempo 60
+      basin 1000
+      pump p head={head} flow={each(1, 3, 10, 100)}
+      jet star from=p x=0 nozzle={each(2, 5, 8)} featured
+      jet wide from=p x=1 nozzle={each(10, 25, 50)}
+      cue star at=0 height=1
+      """).pumps[0]
+  )
+  shut = Ask { speed: 0, low: 0, high: fully_open }
+  wide = Ask { ..shut, speed: units.speed_to_reach(head * units.meter) }
+  star = Ask { ..shut, speed: wide.speed / 3 }
+  balance.settle(balance.asks([shut, wide]))
+  balance.settle(balance.asks([star, wide]))
+  expect (balance.speed(0) - star.speed).abs() * 200 < star.speed
+}
+
 test "a valve that's on its way somewhere keeps its opening, and its neighbors make up for it" {
   var balance = Balance(samples.trio_with("cue star at=0 height=1").pumps[0])
   holding = Ask { speed: 60_000, low: 0, high: fully_open }
