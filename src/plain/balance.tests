@@ -9,7 +9,7 @@ import ../units { Opening, Speed, fully_open }
 
 // A round removes about as large a part of the error as the pipes keep of the pump's head. Whatever
 // is left after the last round is taken up in the next tick, which starts from there.
-const max_rounds = 40
+const max_rounds = 400
 
 // The speed that a jet should have, and the openings that its valve can choose from. A valve that's
 // only on its way somewhere has no speed, and so takes the lowest.
