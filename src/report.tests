@@ -23,6 +23,24 @@ test "a background jet says that it gave way" {
     == ["5 10 left 8.00 m 1.93 m gave way to featured jets"]
 }
 
+test "a jet that once gave way doesn't blame the featured jets a minute later" {
+  expect missed(
+    "cue star at=1 hold=8 height=10\ncue left at=5 height=8\ncue left at=60 height=20"
+  )[1] == "60 11 left 20.00 m 10.46 m not enough pressure"
+}
+
+test "a quick valve isn't blamed when its jet has to wait for pressure" {
+  expect missed("""
+    pump p head=12 flow=14
+    pipe q from=p length=6 bore=50
+    jet a from=p x=0 nozzle=24 travel=0.01
+    jet b from=q x=1 nozzle=24 travel=0.01
+    cue a at=3.25 hold=2.75 height=6.1
+    cue b at=6 hold=2 height=6.8
+    """)
+    == ["6 14 b 6.80 m 6.80 m not enough pressure, 0.07 s late"]
+}
+
 test "a wide background jet that drains a small pump doesn't make a featured jet late" {
   rows = missed("""
     pump small head=60 flow=1
