@@ -96,19 +96,36 @@ def hold_from(played, cue, first):
     return held
 
 
-def is_reported(miss, cue, throw):
-    """Whether a row gives this throw's height, and it's a miss."""
+def is_to_blame(played, miss, cue, throw):
+    """Whether the valve and the water were doing what a row's reason says."""
+    is_too_high = throw.height > cue.height and excess(cue, throw) > 1
+    if miss["why"] == "not enough pressure":
+        has_waited = miss["late"] and excess(cue, throw) <= 1
+        return has_waited or (throw.opening == 1 and not is_too_high)
+    if miss["why"] == "gave way to featured jets":
+        return throw.opening < 1 and not is_too_high
+
+    # A valve that's too slow is at its full speed, or has only just arrived.
+    assert miss["why"] == "valve too slow"
+    throws = played.throws[cue.jet]
+    openings = [0, 0] + [earlier.opening for earlier in throws[: throw.tick - throws[0].tick + 1]]
+    moved = max(abs(openings[-1] - openings[-2]), abs(openings[-2] - openings[-3]))
+    step = 1 / (float(played.parts[cue.jet]["travel"]) * TICKS)
+    return throw.opening < 1 and step < 1 and moved > step - 0.0001
+
+
+def is_reported(played, miss, cue, throw):
+    """Whether a row gives this throw's height and the reason for it, and it's a miss."""
     is_off = miss["late"] or excess(cue, throw) >= -1
     is_got = abs(throw.height - float(miss["got"])) <= HALF_CENTIMETER + rounding(throw.height)
-    is_wide_open = {"not enough pressure": True, "valve too slow": False}.get(miss["why"])
-    return is_off and is_got and is_wide_open in (None, throw.opening == 1)
+    return is_off and is_got and is_to_blame(played, miss, cue, throw)
 
 
-def fits_report(cue, miss, held):
+def fits_report(played, cue, miss, held):
     if not miss:
         return all(excess(cue, throw) <= 1 for throw in held)
     if not miss["hold"]:
-        return is_reported(miss, cue, held[0])
+        return is_reported(played, miss, cue, held[0])
 
     # The row has the lowest water of the hold, or the highest if none was too low.
     got, slack = float(miss["got"]), HALF_CENTIMETER + rounding(float(miss["got"]))
@@ -131,7 +148,7 @@ def check_cue(played, cue):
         return
 
     holds = (hold_from(played, cue, first) for first in on_beat(played, cue))
-    held = next((held for held in holds if fits_report(cue, miss, held)), None)
+    held = next((held for held in holds if fits_report(played, cue, miss, held)), None)
     assert held, f"the water doesn't do what the report says: {cue}, {miss and miss[0]}"
     checked["held for a second"] += not miss and len(held) > TICKS
     if not miss:
@@ -144,7 +161,7 @@ def check_cue(played, cue):
         checked["too high in a hold" if float(miss["got"]) > cue.height else "low in a hold"] += 1
         when = nearest_tick(float(miss["hold"]))
         assert any(
-            abs(throw.peaks_at - when) <= SAME_TICK and is_reported(miss, cue, throw)
+            abs(throw.peaks_at - when) <= SAME_TICK and is_reported(played, miss, cue, throw)
             for throw in played.throws[cue.jet]
         ), f"no water peaks then at that height: {miss[0]}"
 
