@@ -385,6 +385,7 @@ pub simd fn Player.finish_tick(edit self, leg: Leg, tick: Tick) {
 
   var short: u32 = 0
   for b, edit pilots in @pilots {
+    before = copy pilots.valve
     pilots.move_valves(@real.openings[b], @real.allowed[b])
     speeds = banks.speeds_through(pilots.valve, @real.network.pressures_at(b))
     upward = banks.upward_parts(speeds, pilots.cosine)
@@ -410,7 +411,8 @@ pub simd fn Player.finish_tick(edit self, leg: Leg, tick: Tick) {
       watch.lowest[k] = min(watch.lowest[k], upward[k])
       watch.highest[k] = max(watch.highest[k], upward[k])
       height = i32(units.peak_height(upward[k]))
-      throw = Throw { launched: tick, height, peaks_at: peaks_at[k], obstacle: pilots.obstacle(k) }
+      obstacle = pilots.obstacle(k, tick, upward[k], before[k])
+      throw = Throw { launched: tick, height, peaks_at: peaks_at[k], obstacle }
       @sightings.push(Sighting { cue: pilots.cue[k], throw })
     })
 

@@ -5,7 +5,7 @@ import ./units
 // Nobody in the audience would see less than this: 2% of a height or 5 cm, and 30 ms.
 const height_parts = 50
 const least_height_error = units.meter / 20
-const late_ticks = 3
+pub const late_ticks = 3
 
 // What stood between a jet and its height, if it missed.
 pub type Obstacle = featured_jets | low_pressure | slow_valve

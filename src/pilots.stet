@@ -6,7 +6,7 @@ import ./banks {
   Lane, LaneFlag, LaneLean, LaneOpening, LaneSpeed, LaneStep, widest_turn, Leans, Openings, Speeds,
   lanes, lanes_where, max_speed,
 }
-import ./outcome { Obstacle }
+import ./outcome { Obstacle, late_ticks }
 import ./score { Target }
 import ./units { fully_open, max_lean, one }
 
@@ -27,7 +27,7 @@ pub data Pilots {
   valve: Openings = [0; lanes],
   swivel: Leans = [0; lanes],
   phase: [i32; lanes] = [resting; lanes],
-  has_given_way: [LaneFlag; lanes] = [0; lanes],
+  has_given_way: [LaneFlag; lanes] = [0; lanes],  // and its valve has yet to catch up
 
   // The present shot. At some ticks from its start, it leans by `lean + sweep × ticks + nudge`.
   cue: [u32; lanes] = [0; lanes],
@@ -189,7 +189,8 @@ pub inline fn Pilots.move_valves(edit self, openings: Openings, allowed: Opening
   for k in 0..lanes {
     limit = min(allowed[k], @ceiling[k])
     is_held_back = (limit < fully_open) & (openings[k] >= limit)
-    has_given_way[k] = max(has_given_way[k], if is_held_back { @wants_water[k] } else { 0 })
+    is_behind = is_held_back | ((has_given_way[k] == 1) & (openings[k] < fully_open))
+    has_given_way[k] = if is_behind { @wants_water[k] } else { 0 }
   }
 
   @valve = openings
@@ -201,8 +202,7 @@ pub inline fn Pilots.move_valves(edit self, openings: Openings, allowed: Opening
 pub inline fn Pilots.end(edit self, upward: Speeds, peaks_at: [i32; lanes]) {
   var phase = @phase, has_given_way = @has_given_way
   for k in 0..lanes {
-    error = max(upward[k] - @upward[k], @upward[k] - upward[k])
-    is_met = (phase[k] != resting) & (error * 1000 < @upward[k])
+    is_met = (phase[k] != resting) & ((@upward[k] - upward[k]) * 1000 < @upward[k])
     has_given_way[k] = if is_met { 0 } else { has_given_way[k] }
     phase[k] = if (phase[k] == rising) & (peaks_at[k] >= @at[k]) { holding } else { phase[k] }
     phase[k] = if peaks_at[k] >= @at[k] + @hold[k] { resting } else { phase[k] }
@@ -212,7 +212,20 @@ pub inline fn Pilots.end(edit self, upward: Speeds, peaks_at: [i32; lanes]) {
   @has_given_way = has_given_way
 }
 
-pub fn Pilots.obstacle(self, k: Lane) -> Obstacle {
+// Returns what's to blame if this tick's water is a miss. The valve has just moved from `before`.
+pub fn Pilots.obstacle(
+  self,
+  k: Lane,
+  tick: Tick,
+  upward: LaneSpeed,
+  before: LaneOpening,
+) -> Obstacle {
+  is_too_high = upward * 200 > @upward[k] * 201
+  if is_too_high { return :slow_valve }
+  if @valve[k] == fully_open { return :low_pressure }
   if @has_given_way[k] == 1 { return :featured_jets }
-  if @valve[k] == fully_open { :low_pressure } else { :slow_valve }
+
+  // A shot waits for pressure with its valve wide open, or else the schedule has put it off.
+  was_put_off = tick == @start[k] and tick + units.ticks_to_peak(upward) > @at[k] + late_ticks
+  if before == fully_open or was_put_off { :low_pressure } else { :slow_valve }
 }

@@ -100,8 +100,7 @@ def is_to_blame(played, miss, cue, throw):
     """Whether the valve and the water were doing what a row's reason says."""
     is_too_high = throw.height > cue.height and excess(cue, throw) > 1
     if miss["why"] == "not enough pressure":
-        has_waited = miss["late"] and excess(cue, throw) <= 1
-        return has_waited or (throw.opening == 1 and not is_too_high)
+        return (miss["late"] or throw.opening == 1) and not is_too_high
     if miss["why"] == "gave way to featured jets":
         return throw.opening < 1 and not is_too_high
 

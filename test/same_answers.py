@@ -32,9 +32,9 @@ CASES = [
     ("waltz", WALTZ, [], "c4d3bfad71b844e2"),
     ("widest", WALTZ, ["--width", "3840", "--from", "44", "--to", "46"], "05d2867d98f38dd5"),
     ("narrowest", WALTZ, ["--width", "161"], "9b3089a1996e362b"),
-    ("low head", LOW_HEAD, ["--from", "375", "--to", "390"], "8fe0070115f167ee"),
+    ("low head", LOW_HEAD, ["--from", "375", "--to", "390"], "11d4c137d2deca88"),
     ("sparse", SPARSE, ["--from", "-20", "--to", "30"], "65cec1ec8af7b58b"),
-    ("festival", festival(), ["--from", "1730", "--to", "1760"], "39b660e038ae0235"),
+    ("festival", festival(), ["--from", "1730", "--to", "1760"], "61c6d2432a0200ff"),
 ]
 
 differing = []

@@ -26,6 +26,7 @@ pub type Pilot {
   ceiling: Opening = fully_open,
   wants_water: Bool = false,
   has_given_way: Bool = false,
+  last_opening: Opening = 0,
 }
 
 pub fn Pilot.new(jet: Jet, schedule: Schedule) -> Pilot {
@@ -106,9 +107,11 @@ pub fn Pilot.unhurried(self, ask: Ask) -> Ask {
 
 // Moves the valve toward an opening. `allowed` is what the featured jets can spare.
 pub fn Pilot.move_valve(edit self, jet: Jet, tick: Int, opening: Opening, allowed: Opening) {
+  @last_opening = @valve.value()
   @valve.move_toward(tick - jet.valve_delay, opening)
   limit = min(allowed, @ceiling)
   if @wants_water and limit < fully_open and @valve.value() >= limit { @has_given_way = true }
+  if not @wants_water or @valve.value() == fully_open { @has_given_way = false }
 }
 
 // Call this when a featured jet is short. If this valve is to blame, it'll close sooner next time.
@@ -123,14 +126,15 @@ pub fn Pilot.end(edit self, jet: Jet, tick: Int, speed: Speed) -> Size? {
   (:rising(shot) | :holding(shot)) = @phase else return none
   cue = jet.cues[shot.cue]
   upward = units.upward_part(speed, @swivel.value())
+  peaks_at = tick + units.ticks_to_peak(upward)
   throw = Throw {
     launched: i32(tick),
     height: i32(units.peak_height(upward)),
-    peaks_at: i32(tick + units.ticks_to_peak(upward)),
-    obstacle: @obstacle(),
+    peaks_at: i32(peaks_at),
+    obstacle: @obstacle(upward, was_put_off: tick == shot.start and peaks_at > cue.at + 3),
   }
 
-  if (upward - @upward).abs() * 1000 < @upward { @has_given_way = false }
+  if (@upward - upward) * 1000 < @upward { @has_given_way = false }
 
   // Lowered water peaks sooner, so a shot is timed by its peaks and not by the clock.
   is_on_beat = @phase is :rising(_) and throw.peaks_at >= cue.at
@@ -146,7 +150,9 @@ pub fn Pilot.end(edit self, jet: Jet, tick: Int, speed: Speed) -> Size? {
   if is_on_beat or tick == shot.start { shot.cue } else { none }
 }
 
-fn Pilot.obstacle(self) -> Obstacle {
+fn Pilot.obstacle(self, upward: Speed, was_put_off: Bool) -> Obstacle {
+  if upward * 200 > @upward * 201 { return :slow_valve }
+  if @valve.value() == fully_open { return :low_pressure }
   if @has_given_way { return :featured_jets }
-  if @valve.value() == fully_open { :low_pressure } else { :slow_valve }
+  if was_put_off or @last_opening == fully_open { :low_pressure } else { :slow_valve }
 }
