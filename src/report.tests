@@ -69,3 +69,16 @@ test "a miss in a hold is given by the music's clock" {
     missed("cue left at=10 hold=8 height=8\ncue star at=15 height=10") else panic("one misses")
   expect row.starts_with("10 9 left 8.00 m 1.9") and row.contains("jets, in the hold at 14.")
 }
+
+test "a hold that loses seconds to the jet's next cue is reported" {
+  expect missed("""
+    jet slow from=main x=0 nozzle=9 travel=10
+    cue slow at=0 hold=6 height=10
+    cue slow at=8 height=0.5
+    """)
+    == ["0 10 slow 10.00 m 10.00 m the jet is busy with another cue, ends 4.02 s early"]
+
+  // Tall water has to leave while the short water of the hold is still to be thrown.
+  expect missed("cue star at=0 hold=1.5 height=0.3\ncue star at=1.6 height=10")
+    == ["0 9 star 0.30 m 0.30 m the jet is busy with another cue, ends 1.33 s early"]
+}
