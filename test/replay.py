@@ -9,7 +9,7 @@ import subprocess
 import sys
 import tempfile
 from collections import Counter, namedtuple
-from itertools import accumulate
+from itertools import accumulate, takewhile
 from pathlib import Path
 
 import model
@@ -23,12 +23,15 @@ SHOWS = Path(__file__).resolve().parent.parent / "shows"
 SAME_TICK = 0.55
 LATE = 3
 
+# A hold may end this many ticks early, for the jet's next cue.
+EARLY = 50
+
 # The report rounds a height to the centimeter.
 HALF_CENTIMETER = 0.005
 
 ROW = re.compile(
     r" *(?P<beat>\S+) +\d+ +(?P<jet>\S+) +\S+ m +(?:-|(?P<got>\S+) m) +(?P<why>[a-z ]+)"
-    r"(?:, (?P<late>\S+) s late|, in the hold at (?P<hold>\S+) s)?"
+    r"(?:, (?P<late>\S+) s late|, in the hold at (?P<hold>\S+) s|, ends (?P<early>\S+) s early)?"
 )
 
 # `misses` has the report's rows, by jet and beat.
@@ -120,9 +123,19 @@ def is_reported(played, miss, cue, throw):
     return is_off and is_got and is_to_blame(played, miss, cue, throw)
 
 
+def ticks_lost(played, cue, first):
+    """How long before the hold's end the water leaves its height, whatever the reason."""
+    throws = played.throws[cue.jet]
+    kept = takewhile(lambda throw: excess(cue, throw) <= 1, throws[first.tick - throws[0].tick :])
+    return cue.until - max(throw.peaks_at for throw in kept) - SAME_TICK
+
+
 def fits_report(played, cue, miss, held):
-    if not miss:
-        return all(excess(cue, throw) <= 1 for throw in held)
+    if not miss or miss["early"]:
+        if any(excess(cue, throw) > 1 for throw in held):
+            return False
+        lost = ticks_lost(played, cue, held[0])
+        return 0 < lost <= nearest_tick(float(miss["early"])) if miss else lost <= EARLY
     if not miss["hold"]:
         return is_reported(played, miss, cue, held[0])
 
@@ -154,6 +167,7 @@ def check_cue(played, cue):
         return
 
     checked["late"] += bool(miss["late"])
+    checked["cut short"] += bool(miss["early"])
     if miss["why"] == "gave way to featured jets":
         assert "featured" not in played.parts[cue.jet], f"a featured jet gave way: {cue}"
     if miss["hold"]:
@@ -232,4 +246,4 @@ if __name__ == "__main__":
 
     # Every kind of row, and of cue without one, has come up.
     print(dict(checked))
-    assert len(+checked) == 10
+    assert len(+checked) == 11
