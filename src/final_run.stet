@@ -2,7 +2,7 @@
 // at the start of every leg is known by then, so the reels are recorded side by side.
 import parallel
 import ./banks { lanes }
-import ./leg { Leg, Player, Script, State }
+import ./leg { Leg, Player, Script, ShortHold, State }
 import ./network { Network }
 import ./outcome { Outcome }
 import ./pilots { Pilots, are_within }
@@ -28,7 +28,12 @@ pub spec fn PumpPlan.has_motors_of(self, pump: Pump, layout: Network) -> Bool {
 }
 
 // Its outcomes have their cues' numbers, and only cover the reel's own ticks.
-data Recording { valves: Reel, swivels: Reel, outcomes: List<(u32, Outcome)> }
+data Recording {
+  valves: Reel,
+  swivels: Reel,
+  outcomes: List<(u32, Outcome)>,
+  short_holds: List<ShortHold>,
+}
 
 pub fn run(pump: Pump, score: Score, running: [Running], path: [(List<Leg>, State)]) -> PumpPlan {
   claim if Network(pump) returns layout { result.has_motors_of(pump, layout) }
@@ -43,6 +48,13 @@ pub fn run(pump: Pump, score: Score, running: [Running], path: [(List<Leg>, Stat
       for (cue, part) in recording.outcomes {
         jet = score.targets[cue].jet
         join(edit outcomes[jet][cue - score.first_cues[jet]], part)
+      }
+
+      for hold in recording.short_holds {
+        jet = score.targets[hold.cue].jet
+        edit played = outcomes[jet][hold.cue - score.first_cues[jet]]
+          else panic("a hold begins with water on the beat")
+        played.lost_ticks = hold.lost_ticks
       }
 
       valves.add(take recording.valves)
@@ -75,12 +87,14 @@ fn record(
   player.load(score, legs[0], state, prompter.script)
   var motors = Motors(player, legs[0].from)
   var outcomes = List<(u32, Outcome)>(), latest = List.filled(pump.jets.size, -1)
+  var short_holds = List<ShortHold>()
   for next in legs {
     // Each leg takes up the motors where the last one left them.
     invariant motors.follow(player.pilots) and player.is_in(state)
 
     prompter.turn_to(score, running, next)
     state = motors.record(edit player, score, next, state, prompter.script)
+    short_holds.extend(player.short_holds)
     for seen in player.sightings {
       edit index = latest[score.targets[seen.cue].jet]
       if index >= 0 and outcomes[index].0 == seen.cue {
@@ -95,7 +109,12 @@ fn record(
   }
 
   Motors { valves, swivels, .. } = take motors
-  Recording { valves: valves.finish(), swivels: swivels.finish(), outcomes: copy outcomes[..] }
+  Recording {
+    valves: valves.finish(),
+    swivels: swivels.finish(),
+    outcomes: copy outcomes[..],
+    short_holds,
+  }
 }
 
 // Records what a player's motors do. `row` is scratch space.

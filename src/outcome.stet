@@ -7,21 +7,25 @@ const height_parts = 50
 const least_height_error = units.meter / 20
 pub const late_ticks = 3
 
+// A hold may end this much early, since a jet needs time to get from one cue to the next.
+const early_ticks = 50
+
 // What stood between a jet and its height, if it missed.
 pub type Obstacle = featured_jets | low_pressure | slow_valve
 
 // The water that left in one tick.
 pub data Throw { launched: i32, height: i32, peaks_at: i32, obstacle: Obstacle }
 
-// The lowest and the highest are from the beat to the end of the hold.
-pub data Outcome { on_beat: Throw, lowest: Throw, highest: Throw }
+// The lowest and the highest are from the beat to the end of the hold. That comes `lost_ticks`
+// early if the jet leaves for another cue.
+pub data Outcome { on_beat: Throw, lowest: Throw, highest: Throw, lost_ticks: i32 = 0 }
 
 pub fn Outcome.add(edit self, throw: Throw) {
   if throw.height < @lowest.height { @lowest = throw }
   if throw.height > @highest.height { @highest = throw }
 }
 
-pub type Miss = on_beat(Throw) | during_hold(Throw) | crowded_out
+pub type Miss = on_beat(Throw) | during_hold(Throw) | cut_short(Outcome) | crowded_out
 
 // Whether a height is within 2% of a cue's, or 5 cm.
 spec fn is_near(cue: Cue, throw: Throw) -> Bool {
@@ -31,19 +35,21 @@ spec fn is_near(cue: Cue, throw: Throw) -> Bool {
 
 // A cue has no outcome if another took the jet from it.
 pub fn miss_of(cue: Cue, outcome: Outcome?) -> Miss? {
-  // A cue goes unreported just when it's played, at most 30 ms late, and near its height
-  // throughout.
+  // A cue goes unreported just when it's played, at most 30 ms late, and near its height until
+  // at most half a second before the end of its hold.
   claim (result is none)
     == (outcome is some(kept)
       and kept.on_beat.peaks_at <= cue.at + 3
       and is_near(cue, kept.on_beat)
       and is_near(cue, kept.lowest)
-      and is_near(cue, kept.highest))
+      and is_near(cue, kept.highest)
+      and kept.lost_ticks <= 50)
 
   played = outcome else return :crowded_out
   if is_off(cue, played.on_beat) or is_late(cue, played.on_beat) { return :on_beat(played.on_beat) }
   if is_off(cue, played.lowest) { return :during_hold(played.lowest) }
-  if is_off(cue, played.highest) { :during_hold(played.highest) } else { none }
+  if is_off(cue, played.highest) { return :during_hold(played.highest) }
+  if played.lost_ticks > early_ticks { :cut_short(played) } else { none }
 }
 
 pub fn tolerance(cue: Cue) -> Int { max(cue.height / height_parts, least_height_error) }

@@ -13,6 +13,8 @@ table reason(obstacle: Obstacle) -> Str {
   :slow_valve    => "valve too slow"
 }
 
+const busy = "the jet is busy with another cue"
+
 pub fn text(show: Show, plan: Plan, summary: Summary) -> Text {
   var misses = List<(Int, List<Text>)>()
   for p, pump in show.pumps {
@@ -40,7 +42,9 @@ pub fn text(show: Show, plan: Plan, summary: Summary) -> Text {
 
 fn row(jet: Str, cue: Cue, miss: Miss) -> List<Text> {
   (got, why): (Text, Text) = match miss {
-    :crowded_out => ("-", "the jet is busy with another cue")
+    :crowded_out => ("-", busy)
+    :cut_short(played) =>
+      (meters(played.on_beat.height), "{busy}, ends {hundredths(played.lost_ticks)} s early")
     :on_beat(throw) if is_late(cue, throw) => (
       meters(throw.height),
       "{reason(throw.obstacle)}, {hundredths(throw.peaks_at - cue.at)} s late",

@@ -106,6 +106,10 @@ fn expect_told(cue: Cue, held: [Peak], row: [Text]?, extremes: [Peak]) {
   }
 
   got = words[5].to_float() else panic("the cue was played")
+  if words.has("early") {
+    expect held.all(peak => (peak.meters - asked).abs() <= allowed)
+  }
+
   if not words.has("hold") {
     expect (held[0].meters - got).abs() < 0.00501
     expect words.has("late") == (held[0].tick > cue.at + 3)

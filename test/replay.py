@@ -187,7 +187,8 @@ def check_priority(text, played):
     cues = [cue for jet in featured for cue in played.cues[jet]]
     alone = run("\n".join(lines)) if cues else None
     for cue in cues:
-        if (cue.jet, cue.beat) in alone.misses:
+        miss = alone.misses.get((cue.jet, cue.beat))
+        if miss and not miss["early"]:
             continue
         checked["featured"] += 1
         holds = [hold_from(played, cue, first) for first in on_beat(played, cue)]

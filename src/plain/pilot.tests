@@ -146,6 +146,10 @@ pub fn Pilot.end(edit self, jet: Jet, tick: Int, speed: Speed) -> Size? {
     if throw.height > outcome.highest.height { outcome.highest = throw }
   }
 
+  if edit @outcomes[shot.cue] is some(outcome) {
+    outcome.lost_ticks = max(cue.until - throw.peaks_at, 0)
+  }
+
   if throw.peaks_at >= cue.until { @phase = :resting }
   if is_on_beat or tick == shot.start { shot.cue } else { none }
 }
