@@ -155,6 +155,20 @@ test "water keeps its height through a hold, or the report gives the height that
   }
 }
 
+// Returns the greatest height in meters that any of a show's water reaches.
+fn tallest(show: Show) -> F64 {
+  fastest = droplets_of(show, planner.plan(show)).map(droplet => droplet.upward).max() else 0
+  (F64(fastest) / 1e4).powi(2) / 19.62
+}
+
+test "a low arch doesn't begin with a tall spout" {
+  show = samples.trio_with("""
+    jet quick from=main x=0 nozzle=9 swivel=12000
+    cue quick at=5 height=2 lean=60
+    """)
+  expect tallest(show) < 2.05
+}
+
 type Modest = Int where 1 <= it <= 30
 
 // Any three jets of up to 3 m fit this pump. An untrimmed valve would lose up to a quarter.
