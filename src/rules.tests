@@ -169,6 +169,17 @@ test "a low arch doesn't begin with a tall spout" {
   expect tallest(show) < 2.05
 }
 
+// If valve and swivel take equally long, the upward speed is x cos(x × lean) as x goes from 0 to 1.
+// That only overshoots beyond 49°, and at 60° by 15% in height.
+test "a lone cue throws nothing above its height, but for a little at the greatest leans" {
+  lean = each(-60, -45, -20, 0, 35, 49, 60)
+  show = samples.trio_with("""
+    jet any from=main x=0 nozzle=9 travel={each(1, 10, 30, 150, 1000)}e-2 swivel={each(9, 90, 240, 900, 12000)}
+    cue any at=5 hold=1 height=2 lean={lean}
+    """)
+  expect 1.99 < tallest(show) < if lean.abs() <= 49 { 2.01 } else { 2.3 }
+}
+
 type Modest = Int where 1 <= it <= 30
 
 // Any three jets of up to 3 m fit this pump. An untrimmed valve would lose up to a quarter.
