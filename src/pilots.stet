@@ -119,7 +119,9 @@ pub inline fn Pilots.steer(edit self, tick: Tick) -> Bool {
   }
 
   for k in 0..lanes {
-    slack = leeway(@next_start[k], tick, @swivel_step[k])
+    // A nozzle turns as soon as its valve is opening, or it would throw a low arch's water upright.
+    needed = @next_opening[k] - leeway(@next_start[k], tick, @valve_step[k])
+    slack = if needed > @valve[k] { 0 } else { leeway(@next_start[k], tick, @swivel_step[k]) }
     in_reach = min(max(swept[k], @next_lean[k] - slack), @next_lean[k] + slack)
     wanted = if phase[k] == rising { swept[k] } else { in_reach }
     swivel[k] = min(max(wanted, swivel[k] - @swivel_step[k]), swivel[k] + @swivel_step[k])

@@ -51,8 +51,10 @@ test "background valves begin to close before a featured jet needs the pressure"
 
 test "a nozzle is turned by the time its water leaves, and sweeps through the hold" {
   star = trio_plan("cue star at=5 hold=2 height=4.905 lean=-18 sweep=20")[0]
-  expect star.swivel.commands[0].tick == 380
-  expect star.swivel.commands[19] == track.Command { tick: 399, value: -1800 }
+
+  // It starts as the valve does, which is told 20 ticks early.
+  expect star.swivel.commands[0].tick == 379 and star.valve.commands[0].tick == 359
+  expect star.swivel.commands[19] == track.Command { tick: 398, value: -1800 }
   expect star.swivel.commands.last() == track.Command { tick: 600, value: 2000 }
   expect centimeters(played(star, 0).lowest.height) is 490 | 491
 }

@@ -28,8 +28,8 @@ test "commands are listed in the order that they're sent" {
     1.91,a,valve,25.07
     1.92,a,valve,0.07
     1.93,a,valve,0.00
-    1.98,a,swivel,-1.00
-    1.99,a,swivel,-3.00
+    1.97,a,swivel,-2.00
+    1.98,a,swivel,-3.00
     3.00,a,light,gold
 
     """

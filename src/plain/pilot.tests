@@ -93,7 +93,8 @@ fn Pilot.turn(edit self, jet: Jet, tick: Int) {
   }
 
   if @phase is not :rising(_) and @shots.last() is some(next) {
-    slack = leeway(next, tick, @swivel.step)
+    is_opening = next.opening - leeway(next, tick, @valve.step) > @valve.value()
+    slack = if is_opening { 0 } else { leeway(next, tick, @swivel.step) }
     lean = lean.clamp(jet.cues[next.cue].lean - slack, jet.cues[next.cue].lean + slack)
   }
 
