@@ -54,6 +54,18 @@ test "a basin that's too small stops the show" {
   expect play_to(edit stage, 225) fails RanDry { .. }
 }
 
+test "a basin runs dry just when it's smaller than the pipes and the most that's in the air" (
+  seed: u64,
+) {
+  set_time_limit(120s)
+  show = samples.random_show(seed)
+  plan = planner.plan(show)
+  summary = perform(show, plan)
+  needed = summary.in_pipes + summary.most_in_air
+  expect perform(Show { ..show, basin: needed }, plan) == summary
+  expect perform(Show { ..show, basin: needed - 1 }, plan) fails RanDry { .. }
+}
+
 fn play_to(edit stage: Stage, tick: Int) {
   while stage.tick < tick { stage.step() }
 }
