@@ -4,11 +4,14 @@
 - The spec doesn't say how exact the hydraulics have to be. Here the pipes are rigid and level, and
   pressure settles within a tick, so there's no water hammer, and no wind or drag. A real fountain
   would need its valve program trimmed on site.
-- Should the background also give way to keep a featured jet from going too *high*? The spec only
-  speaks of short pressure. Here, if background valves shut faster than a featured valve can follow,
-  the featured jet overshoots for a moment, and is reported as "valve too slow".
-- Should a hold that's cut short be reported? Here it isn't, though a slow valve that has to get
-  ready for another cue can lose seconds of one.
+- Should the background also give way to keep a featured jet from being too *high*, late or cut
+  short? The spec only speaks of short pressure, so here those are just reported. If background valves
+  shut faster than a featured valve can follow, it may go to twice its height for a moment.
+- How much of a hold may be lost to the jet's next cue before that's reported? Here it's half a
+  second. A hold that runs into a taller cue always loses some, so 30 ms would report nearly all those.
+- Should water that's thrown between cues, as a valve opens or shuts, be reported if it's too high?
+  Here it isn't. It can be 15% over at the greatest lean, and more if a quicker neighbor shuts just
+  then, or the nozzle has to turn for a cue that follows closely.
 - Can two pumps feed one pipe? Here they can't: each pump has its own tree, and they share the basin.
 - Does the music change tempo? Here a show has one. At `tempo 60`, beats are seconds, which suits
   music in free time.
@@ -26,13 +29,17 @@
   height even alone, they're shut off for as long as it tries. Other pumps aren't affected.
 - Among featured jets, or among background ones, the tallest droop first, with their valves wide open.
 - The background rises no faster than the featured valves can make up for it.
-- A lowered jet leaves later, so that it still peaks on the beat.
+- A lowered jet leaves later, so that it still peaks on the beat. If the pressure comes back just
+  then, it may peak late instead, which is reported.
 - A hold ends at the jet's next cue, or sooner if the valve has to start moving for another cue, or
-  that cue's water has to leave. That isn't reported as a miss.
+  that cue's water has to leave.
 - A cue is dropped, and reported, if a later and taller one is using the jet when it should leave.
 - Two cues for one jet in the same tick are a mistake.
+- A nozzle turns to its next lean when its valve begins to open, or sooner if it needs to.
 - A swivel that can't keep up lags behind, and the height is kept. A wrong lean isn't reported.
 - A light changes on its cue's beat, and has its first cue's color before that.
 - The pipes are filled from the basin before the first command, and stay full.
 - If the basin runs dry, nothing is written. An output never replaces the show or the other output.
+- The valve program is saved before the frames, and is kept if they can't be.
+- The frames take in every height that's asked for, even one that's far beyond the pump.
 - Beats and delays are rounded to the nearest tick, and motors' speeds are rounded down.

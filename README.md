@@ -18,8 +18,8 @@ you get only the report:
        0    14  left   4.00 m  1.61 m  gave way to featured jets, in the hold at 5.22 s
        0    14  right  4.00 m  1.61 m  gave way to featured jets, in the hold at 5.22 s
 
-A miss is anything over 2% or 5 cm off, whichever is more, or over 30 ms late. Times count from the
-start of the music, so the first commands come before 0.
+A miss is anything over 2% or 5 cm off, whichever is more, or over 30 ms late, or a hold that ends
+over half a second early. Times count from the start of the music, so the first commands come before 0.
 
 | Option | |
 |-|-|
@@ -42,6 +42,7 @@ for a wrong option or a file that can't be read, and 3 if an output can't be wri
     cue both at=0,4 hold=2 height=6,3 lean=0,-15
 
 Define a name before you use it, and the tempo before any cue. Numbers have up to three decimals.
+One pump's nozzles can come to 60 square meters, which is 1,909 of the widest.
 
 | Line | Setting | Meaning | Range | Default |
 |-|-|-|-|-|
@@ -66,7 +67,7 @@ Define a name before you use it, and the tempo before any cue. Numbers have up t
 | | `hold` | beats to go on peaking for | | 0 |
 | | `stagger` | beats from each jet to the next | | 0 |
 | | `lean` | degrees to the right | -60 to 60 | 0 |
-| | `sweep` | the lean at the end of the hold | -60 to 60 | `lean` |
+| | `sweep` | the lean at the end of the hold, if there is one | -60 to 60 | `lean` |
 | | `light` | the color from this beat on | | the jet's |
 
 A cue's `height`, `lean`, `sweep` and `light` take one value for all of its jets, or one for each.
@@ -127,18 +128,23 @@ These go by the rules in NOTES.md. A proof covers every run that doesn't panic.
   lowest opening that it's offered in that tick. This covers adding up the flows, and the ticks that
   skip the search for the share.
 - That proof goes by the pressures of the last round of settling. That the rounds converge, so that
-  a featured jet really gets that head, is only tested. So are the openings that a valve is offered,
-  beyond being in its reach, and which lane has which jet's pipe, nozzle and `featured`.
-- Checked on every run: no featured cue is lower, by more than a miss, than in a plan with no
-  background. Where one is, the background is shut around it and the show is planned again. It's
-  proved that a pump's plan has passed that check on the heights that are reported, unless it's the
-  last resort, which has no background cues. The plan that it's compared with is only tested.
+  a featured jet really gets that head, is only tested, as far as a 50 mm nozzle on a pump of 1 L/s.
+  With nozzles that are far wider for their pump they may not, and the report has what's missed.
+- Checked on every run: no featured cue is missed for being low, unless it is in a plan with no
+  background, and then it isn't lower than that by more than a miss. Where one is, the background is
+  shut around it and the show is planned again. It's proved that a pump's plan has passed that check
+  on the heights that are reported, unless it's the last resort, which has no background cues. The
+  check leaves out a cue that's too high, late or cut short.
+- Only tested: the plan that it's compared with, when the last resort is taken, the openings that a
+  valve is offered, beyond being in its reach, and which lane has which jet's pipe, nozzle and
+  `featured`.
 
 **Heights**
-- Proved: given the planner's heights and time for a cue, it's a miss just when it's over 2% and
-  5 cm off, over 30 ms late, or not played.
+- Proved: given the planner's heights and times for a cue, it's a miss just when it's over 2% and
+  5 cm off, over 30 ms late, cut short by over half a second, or not played.
 - Only tested: that the water has those heights, on the beat and through the hold, that the report
-  prints them, that neighbors don't droop, and that pressures follow the model.
+  prints them with the right reasons, that neighbors don't droop, that a lone cue throws no stray
+  spout, and that pressures follow the model.
 
 **Arithmetic**
 - Proved: the quotients in floats for speeds, openings, needed pressures, water and sweeps give the
@@ -149,4 +155,4 @@ These go by the rules in NOTES.md. A proof covers every run that doesn't panic.
 
 test/replay.py plays the valve programs of 153 shows on test/model.py, which shares nothing with the
 program. It holds the motors' speeds, the lights, the liters, every cue and every row of the report
-to that water. It follows a hold until the valve might have to leave for the jet's next cue.
+to that water. test/extremes.py checks that shows at the ends of the ranges don't panic.

@@ -9,7 +9,7 @@ import ./show { Pump }
 import ./units { Speed, fully_open }
 
 // A round removes about as large a part of the error as the pipes keep of the pump's head. Whatever
-// is left after the last round is taken up in the next tick, which starts from there.
+// is left after the last round is taken up when the asks next change.
 const max_rounds = 400
 
 pub const unlimited: Openings = [fully_open; lanes]
