@@ -10,8 +10,9 @@
 - How much of a hold may be lost to the jet's next cue before that's reported? Here it's half a
   second. A hold that runs into a taller cue always loses some, so 30 ms would report nearly all those.
 - Should water that's thrown between cues, as a valve opens or shuts, be reported if it's too high?
-  Here it isn't. It can be 15% over at the greatest lean, and more if a quicker neighbor shuts just
-  then, or the nozzle has to turn for a cue that follows closely.
+  Here it isn't. A lone cue can be 15% over. But a slow valve can throw several times its cue's
+  height if a wide, quick neighbor is shut just then, or if the nozzle swings through upright between
+  two cues that are close together.
 - Can two pumps feed one pipe? Here they can't: each pump has its own tree, and they share the basin.
 - Does the music change tempo? Here a show has one. At `tempo 60`, beats are seconds, which suits
   music in free time.
