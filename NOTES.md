@@ -1,21 +1,10 @@
 # Notes
 
 ## Open questions
-- The spec doesn't say how exact the hydraulics have to be. Here the pipes are rigid and level, and
-  pressure settles within a tick, so there's no water hammer, and no wind or drag. A real fountain
-  would need its valve program trimmed on site.
-- Should the background also give way to keep a featured jet from being too *high*, late or cut
-  short? The spec only speaks of short pressure, so here those are just reported. If background valves
-  shut faster than a featured valve can follow, it may go to twice its height for a moment.
-- How much of a hold may be lost to the jet's next cue before that's reported? Here it's half a
-  second. A hold that runs into a taller cue always loses some, so 30 ms would report nearly all those.
 - Should water that's thrown between cues, as a valve opens or shuts, be reported if it's too high?
   Here it isn't. A lone cue can be 15% over. But a slow valve can throw several times its cue's
   height if a wide, quick neighbor is shut just then, or if the nozzle swings through upright between
   two cues that are close together.
-- Can two pumps feed one pipe? Here they can't: each pump has its own tree, and they share the basin.
-- Does the music change tempo? Here a show has one. At `tempo 60`, beats are seconds, which suits
-  music in free time.
 
 ## Rules that must always hold
 1. Water in the basin, the pipes and the air always adds up to the same whole number of units.

@@ -81,6 +81,15 @@ basin.
 src/planner.stet works backward from each beat, and rehearses the show until the launch times suit
 the pressures. src/stage.stet then performs the commands, and src/film.stet draws that.
 
+## Limits
+- A hold may lose its last half second to the jet's next cue, and the report says nothing.
+- The background only gives way to keep a featured cue from being too low. If it makes one too high,
+  late or cut short, that's just reported.
+- The pipes are rigid and level, and pressure settles within a tick. There's no water hammer, wind
+  or drag, so a real fountain would need its valve program trimmed on site.
+- A pipe has one pump. Each pump has its own tree, and they share the basin.
+- A show has one tempo. At `tempo 60`, beats are seconds, which suits music in free time.
+
 ## Speed
 test/festival.py prints a 30-minute show with 96 jets and about 100,000 cues. On four cores:
 
