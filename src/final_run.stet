@@ -2,7 +2,7 @@
 // at the start of every leg is known by then, so the reels are recorded side by side.
 import parallel
 import ./banks { lanes }
-import ./leg { Leg, Player, Script, ShortHold, State }
+import ./leg { HoldEnd, Leg, Player, Script, State }
 import ./network { Network }
 import ./outcome { Outcome }
 import ./pilots { Pilots, are_within }
@@ -32,7 +32,7 @@ data Recording {
   valves: Reel,
   swivels: Reel,
   outcomes: List<(u32, Outcome)>,
-  short_holds: List<ShortHold>,
+  hold_ends: List<HoldEnd>,
 }
 
 pub fn run(pump: Pump, score: Score, running: [Running], path: [(List<Leg>, State)]) -> PumpPlan {
@@ -50,10 +50,11 @@ pub fn run(pump: Pump, score: Score, running: [Running], path: [(List<Leg>, Stat
         join(edit outcomes[jet][cue - score.first_cues[jet]], part)
       }
 
-      for hold in recording.short_holds {
+      for hold in recording.hold_ends {
         jet = score.targets[hold.cue].jet
         edit played = outcomes[jet][hold.cue - score.first_cues[jet]]
           else panic("a hold begins with water on the beat")
+        played.last_launch = hold.last_launch
         played.lost_ticks = hold.lost_ticks
       }
 
@@ -87,23 +88,21 @@ fn record(
   player.load(score, legs[0], state, prompter.script)
   var motors = Motors(player, legs[0].from)
   var outcomes = List<(u32, Outcome)>(), latest = List.filled(pump.jets.size, -1)
-  var short_holds = List<ShortHold>()
+  var hold_ends = List<HoldEnd>()
   for next in legs {
     // Each leg takes up the motors where the last one left them.
     invariant motors.follow(player.pilots) and player.is_in(state)
 
     prompter.turn_to(score, running, next)
     state = motors.record(edit player, score, next, state, prompter.script)
-    short_holds.extend(player.short_holds)
+    hold_ends.extend(player.hold_ends)
     for seen in player.sightings {
       edit index = latest[score.targets[seen.cue].jet]
       if index >= 0 and outcomes[index].0 == seen.cue {
         outcomes[index].1.add(seen.throw)
       } else {
         index = outcomes.size
-        outcomes.push(
-          (seen.cue, Outcome { on_beat: seen.throw, lowest: seen.throw, highest: seen.throw })
-        )
+        outcomes.push((seen.cue, Outcome(seen.throw)))
       }
     }
   }
@@ -113,7 +112,7 @@ fn record(
     valves: valves.finish(),
     swivels: swivels.finish(),
     outcomes: copy outcomes[..],
-    short_holds,
+    hold_ends,
   }
 }
 

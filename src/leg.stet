@@ -102,8 +102,8 @@ pub data Lesson { cue: u32, flight: u16, opening: u16 }
 // Water that peaked on its cue's beat, or else lower or higher than the rest of its hold in a leg.
 pub data Sighting { cue: u32, throw: Throw }
 
-// A hold that ended early, because its jet had to leave for another cue.
-pub data ShortHold { cue: u32, lost_ticks: i32 }
+// The end of a cue's own water. It loses ticks if its jet had to leave for another cue.
+pub data HoldEnd { cue: u32, last_launch: i32, lost_ticks: i32 }
 
 // A rehearsal learns lessons, and watches only for featured jets that droop. The final run learns
 // nothing, and watches every jet.
@@ -116,16 +116,16 @@ data Watch {
   lowest: Speeds = [0; lanes],
   highest: Speeds = [max_speed; lanes],
 
-  // In the final run, the lanes whose holds outlast their latest water, and by how long.
-  unfinished: u32 = 0,
+  // In the final run, the lanes whose latest water was a cue's own, and what's left of their holds.
+  playing: u32 = 0,
   cue: [u32; lanes] = [0; lanes],
   ticks_left: [i32; lanes] = [0; lanes],
 }
 
-inline fn Watch.note_holds(edit self, pilots: Pilots, peaks_at: [i32; lanes]) {
-  @unfinished = lanes_where(k => pilots.phase[k] == holding)
+inline fn Watch.note_holds(edit self, pilots: Pilots, on_beat: u32, peaks_at: [i32; lanes]) {
+  @playing = on_beat | lanes_where(k => pilots.phase[k] == holding)
   @cue = pilots.cue
-  @ticks_left = banks.row_of(k => pilots.at[k] + pilots.hold[k] - peaks_at[k])
+  @ticks_left = banks.row_of(k => max(pilots.at[k] + pilots.hold[k] - peaks_at[k], 0))
 }
 
 pub type Player {
@@ -136,7 +136,7 @@ pub type Player {
   pub readonly lessons: List<Lesson> = [],
   pub readonly missed_ceilings: List<Limit> = [],
   pub readonly sightings: List<Sighting> = [],
-  pub readonly short_holds: List<ShortHold> = [],
+  pub readonly hold_ends: List<HoldEnd> = [],
 
   purpose: Purpose,
   real: Balance,
@@ -236,7 +236,7 @@ pub simd fn Player.load(edit self, score: Score, leg: Leg, state: State, script:
   @lessons.clear()
   @missed_ceilings.clear()
   @sightings.clear()
-  @short_holds.clear()
+  @hold_ends.clear()
   @watches.fill(Watch {})
   for edit pilots in @pilots {
     pilots = Pilots {
@@ -375,8 +375,12 @@ pub simd fn Player.begin_tick(edit self, score: Score, leg: Leg, script: Script,
     edit pilots = @pilots[b]
     if pilots.steer(tick) or due != 0 { pilots.aim() }
     watch = @watches[b]
-    each_lane(watch.unfinished & lanes_where(k => pilots.phase[k] != holding), k => {
-      @short_holds.push(ShortHold { cue: watch.cue[k], lost_ticks: watch.ticks_left[k] })
+    each_lane(watch.playing & lanes_where(k => pilots.phase[k] != holding), k => {
+      @hold_ends.push(HoldEnd {
+        cue: watch.cue[k],
+        last_launch: tick - 1,
+        lost_ticks: watch.ticks_left[k],
+      })
     })
 
     asks = pilots.ask(tick)
@@ -437,8 +441,8 @@ pub simd fn Player.finish_tick(edit self, leg: Leg, tick: Tick) {
       @sightings.push(Sighting { cue: pilots.cue[k], throw })
     })
 
+    if @purpose is :final_run { watch.note_holds(pilots, on_beat, peaks_at) }
     pilots.end(upward, peaks_at)
-    if @purpose is :final_run { watch.note_holds(pilots, peaks_at) }
   }
 
   if short != 0 { @note_ceilings(u16(tick - leg.from)) }

@@ -16,9 +16,19 @@ pub type Obstacle = featured_jets | low_pressure | slow_valve
 // The water that left in one tick.
 pub data Throw { launched: i32, height: i32, peaks_at: i32, obstacle: Obstacle }
 
-// The lowest and the highest are from the beat to the end of the hold. That comes `lost_ticks`
-// early if the jet leaves for another cue.
-pub data Outcome { on_beat: Throw, lowest: Throw, highest: Throw, lost_ticks: i32 = 0 }
+// The lowest and the highest are from the beat to the end of the hold, whose last water leaves in
+// tick `last_launch`. That end comes `lost_ticks` early if the jet leaves for another cue.
+pub data Outcome {
+  on_beat: Throw,
+  lowest: Throw,
+  highest: Throw,
+  last_launch: i32,
+  lost_ticks: i32 = 0,
+}
+
+pub fn Outcome.new(on_beat: Throw) -> Outcome {
+  Outcome { on_beat, lowest: on_beat, highest: on_beat, last_launch: on_beat.launched }
+}
 
 pub fn Outcome.add(edit self, throw: Throw) {
   if throw.height < @lowest.height { @lowest = throw }

@@ -11,5 +11,5 @@ test "a miss is anything over 2%, 5 cm or 30 ms" {
 
 fn is_missed(cue: Cue, height: i32, peaks_at: i32) -> Bool {
   throw = Throw { launched: 0, height, peaks_at, obstacle: :slow_valve }
-  miss_of(cue, Outcome { on_beat: throw, lowest: throw, highest: throw }) is not none
+  miss_of(cue, Outcome(throw)) is not none
 }

@@ -181,7 +181,7 @@ fn gave_way(cue: Cue) -> Outcome? {
     obstacle: :featured_jets,
   }
 
-  Outcome { on_beat: nothing, lowest: nothing, highest: nothing }
+  Outcome(nothing)
 }
 
 // A pump's schedules, and the memory whose latest rehearsal is of those.

@@ -140,7 +140,7 @@ pub fn Pilot.end(edit self, jet: Jet, tick: Int, speed: Speed) -> Size? {
   // Lowered water peaks sooner, so a shot is timed by its peaks and not by the clock.
   is_on_beat = @phase is :rising(_) and throw.peaks_at >= cue.at
   if is_on_beat {
-    @outcomes[shot.cue] = Outcome { on_beat: throw, lowest: throw, highest: throw }
+    @outcomes[shot.cue] = Outcome(throw)
     @phase = :holding(shot)
   } else if edit @outcomes[shot.cue] is some(outcome) {
     if throw.height < outcome.lowest.height { outcome.lowest = throw }
@@ -148,6 +148,7 @@ pub fn Pilot.end(edit self, jet: Jet, tick: Int, speed: Speed) -> Size? {
   }
 
   if edit @outcomes[shot.cue] is some(outcome) {
+    outcome.last_launch = throw.launched
     outcome.lost_ticks = max(cue.until - throw.peaks_at, 0)
   }
 

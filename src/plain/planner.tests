@@ -93,7 +93,7 @@ fn gave_way(cue: Cue) -> Outcome? {
     obstacle: :featured_jets,
   }
 
-  Outcome { on_beat: nothing, lowest: nothing, highest: nothing }
+  Outcome(nothing)
 }
 
 // Rehearses until the schedules stop changing. The background valves are shut at the given ticks.
