@@ -1,0 +1,74 @@
+import ./planner
+import ./report
+import ./samples
+import ./show { Show }
+import ./stage
+
+fn garden(text: Str) -> Show { samples.parse("tempo 60\nbasin 500\n{text}") }
+
+fn report_of(show: Show) -> Text {
+  plan = planner.plan(show)
+  report.text(show, plan, stage.perform(show, plan))
+}
+
+test "a nozzle that passes upright between two arches throws a spout" {
+  show = garden("""
+    pump main head=14 flow=30
+    jet arch from=main x=0 nozzle=12 travel=1.8 swivel=600
+    cue arch at=2 height=2 lean=60
+    cue arch at=2.5 height=2 lean=-60
+    """)
+  expect report_of(show) == """
+    1 jet, 2 cues, from -0.02 s to 4.04 s.
+    Of 500 L, the pipes hold 0 L and the air up to 2 L.
+    No heights are missed.
+    1 warning:
+    beat  line  jet   what
+     2.5     6  arch  spout of 6.49 m at 2.87 s
+
+    """
+}
+
+test "a slow valve throws a spout as its neighbor shuts" {
+  show = garden("""
+    pump main head=14 flow=8
+    jet reed from=main x=0 nozzle=8 travel=3
+    jet gush from=main x=3 nozzle=36 travel=0.05
+    cue gush at=0 hold=4.2 height=2
+    cue reed at=3 hold=1 height=2
+    cue reed at=20 height=9
+    """)
+  expect report_of(show) == """
+    2 jets, 3 cues, from -0.68 s to 21.37 s.
+    Of 500 L, the pipes hold 0 L and the air up to 9 L.
+    No heights are missed.
+    1 warning:
+    beat  line  jet   what
+       3     7  reed  spout of 5.19 m at 4.63 s
+
+    """
+}
+
+test "a spout has to be both 25% and 25 cm too high" {
+  show = garden("""
+    pump main head=14 flow=30
+    jet mild from=main x=-3 nozzle=8 travel=3 swivel=600
+    jet wide from=main x=0 nozzle=8 travel=3 swivel=600
+    jet tiny from=main x=3 nozzle=8 travel=5 swivel=600
+    cue mild at=2 height=3 lean=26
+    cue mild at=2.2 height=3 lean=-26
+    cue wide at=8 height=3 lean=34
+    cue wide at=8.2 height=3 lean=-34
+    cue tiny at=14 height=0.4 lean=40
+    cue tiny at=14.2 height=0.4 lean=-40
+    """)
+  expect report_of(show) == """
+    3 jets, 6 cues, from -0.35 s to 15.03 s.
+    Of 500 L, the pipes hold 0 L and the air up to 1 L.
+    No heights are missed.
+    1 warning:
+    beat  line  jet   what
+     8.2    10  wide  spout of 4.09 m at 8.27 s
+
+    """
+}
