@@ -1,3 +1,5 @@
+import ./plain/planner as plain_planner
+import ./plain/warnings as plain
 import ./planner
 import ./report
 import ./samples
@@ -71,4 +73,19 @@ test "a spout has to be both 25% and 25 cm too high" {
      8.2    10  wide  spout of 4.09 m at 8.27 s
 
     """
+}
+
+// Returns the rows of the table of warnings, with single spaces between their words.
+fn warned(show: Show) -> List<Text> {
+  text = report_of(show)
+  (_, some(rows)) = text.cut_text("  what\n") else return []
+  rows.lines().map(line => line.words().list().join(" "))
+}
+
+test "a show has just the warnings that its valve program's water calls for" (seed: u64) {
+  set_time_limit(120s)
+  show = samples.random_show(seed)
+  rows = plain.rows(show, plain_planner.Plan { pumps: samples.plan_by_jet(show) })
+  expect warned(show)
+    == rows.map(row => "{row.cue.beat / 1000} {row.cue.line} {row.jet} {row.what}")
 }

@@ -8,8 +8,8 @@ import re
 import subprocess
 import sys
 import tempfile
-from collections import Counter, namedtuple
-from itertools import accumulate, takewhile
+from collections import Counter, defaultdict, namedtuple
+from itertools import accumulate, groupby, takewhile
 from pathlib import Path
 
 import model
@@ -33,9 +33,12 @@ ROW = re.compile(
     r" *(?P<beat>\S+) +\d+ +(?P<jet>\S+) +\S+ m +(?:-|(?P<got>\S+) m) +(?P<why>[a-z ]+)"
     r"(?:, (?P<late>\S+) s late|, in the hold at (?P<hold>\S+) s|, ends (?P<early>\S+) s early)?"
 )
+WARNING = re.compile(
+    r" *(?P<beat>\S+) +\d+ +(?P<jet>\S+) +spout of (?P<height>\S+) m at (?P<when>\S+) s"
+)
 
-# `misses` has the report's rows, by jet and beat.
-Run = namedtuple("Run", "parts cues report misses lights throws")
+# `misses` has the report's rows by jet and beat, and `warnings` has a list for each.
+Run = namedtuple("Run", "parts cues report misses warnings lights throws")
 
 checked = Counter()
 
@@ -48,11 +51,15 @@ def run(text):
         report = subprocess.run(command, check=True, capture_output=True, text=True).stdout
         moves, lights = model.read_program(parts, f"{folder}/a.csv")
 
-    rows = [ROW.fullmatch(line) for line in report.splitlines()[4:]]
+    missed, *warned = re.split(r".* warnings?:\n.*\n", report)
+    rows = [ROW.fullmatch(line) for line in missed.splitlines()[4:]]
     misses = {(row["jet"], float(row["beat"])): row for row in rows}
+    warnings = defaultdict(list)
+    for row in map(WARNING.fullmatch, "".join(warned).splitlines()):
+        warnings[row["jet"], float(row["beat"])].append(row)
     ticks = [0, *moves, *(cue.until for each in cues.values() for cue in each)]
     throws = model.perform(parts, moves, range(min(ticks), max(ticks) + 1))
-    return Run(parts, cues, report, misses, lights, throws)
+    return Run(parts, cues, report, misses, warnings, lights, throws)
 
 
 def tolerance(cue):
@@ -146,6 +153,7 @@ def fits_report(played, cue, miss, held):
 
 
 def check_cue(played, cue):
+    """Returns the holds that fit the report. One of them begins with the throw for the beat."""
     miss = played.misses.get((cue.jet, cue.beat))
     checked[miss["why"] if miss else "hit"] += 1
     if miss and not miss["got"]:
@@ -157,14 +165,14 @@ def check_cue(played, cue):
             for other in played.cues[cue.jet]
             if other != cue
         ), f"the jet isn't busy: {cue}"
-        return
+        return []
 
     holds = (hold_from(played, cue, first) for first in on_beat(played, cue))
-    held = next((held for held in holds if fits_report(played, cue, miss, held)), None)
-    assert held, f"the water doesn't do what the report says: {cue}, {miss and miss[0]}"
-    checked["held for a second"] += not miss and len(held) > TICKS
+    holds = [held for held in holds if fits_report(played, cue, miss, held)]
+    assert holds, f"the water doesn't do what the report says: {cue}, {miss and miss[0]}"
+    checked["held for a second"] += not miss and len(holds[0]) > TICKS
     if not miss:
-        return
+        return holds
 
     checked["late"] += bool(miss["late"])
     checked["cut short"] += bool(miss["early"])
@@ -177,6 +185,53 @@ def check_cue(played, cue):
             abs(throw.peaks_at - when) <= SAME_TICK and is_reported(played, miss, cue, throw)
             for throw in played.throws[cue.jet]
         ), f"no water peaks then at that height: {miss[0]}"
+    return holds
+
+
+def uncut_hold(played, cue, first):
+    """The throws from `first` to the hold's end, as though no other cue took the jet."""
+    throws = played.throws[cue.jet]
+    for throw in throws[first.tick - throws[0].tick :]:
+        yield throw
+        if throw.peaks_at >= cue.until - 1 + SAME_TICK:
+            return
+
+
+def spout_limit(cue):
+    return max(cue.height * 1.25, cue.height + 0.25)
+
+
+def check_spouts(played, jet, holds):
+    """Each spout is water that's thrown, and none that's too high for its cues goes without one."""
+    throws = played.throws[jet]
+    spouts = [(cue, row) for cue in holds for row in played.warnings[jet, cue.beat] if row["when"]]
+    for cue, row in spouts:
+        checked["spout"] += 1
+        height, when = float(row["height"]), nearest_tick(float(row["when"]))
+        assert holds[cue] and any(
+            abs(throw.peaks_at - when) <= SAME_TICK
+            and abs(throw.height - height) <= HALF_CENTIMETER + rounding(height)
+            and throw.height > spout_limit(cue) - rounding(height)
+            for throw in throws
+        ), f"there's no such spout: {row[0]}"
+
+    # A tick with no owner is surely between cues.
+    owners = defaultdict(set)
+    for cue, each in holds.items():
+        for throw in (throw for held in each for throw in uncut_hold(played, cue, held[0])):
+            owners[throw.tick].add(cue)
+
+    for is_stray, stretch in groupby(throws, lambda t: t.opening > 0 and not owners[t.tick]):
+        if not is_stray:
+            continue
+        stretch = list(stretch)
+        first, last = stretch[0].tick, stretch[-1].tick
+        cues = owners[first - 1] | owners[last + 1]
+        cues = cues or next(owners[t.tick] for t in throws if t.tick > last and owners[t.tick])
+        tallest = max(throw.height - rounding(throw.height) for throw in stretch)
+        assert tallest <= max(map(spout_limit, cues)) or any(
+            float(row["height"]) + HALF_CENTIMETER >= tallest for cue, row in spouts if cue in cues
+        ), f"{jet} throws {tallest:.2f} m after tick {first}, with no warning"
 
 
 def check_priority(text, played):
@@ -223,9 +278,9 @@ def check_lights(played):
 
 def check(text):
     played = run(text)
-    for cues in played.cues.values():
-        for cue in cues:
-            check_cue(played, cue)
+    for jet, cues in played.cues.items():
+        holds = {cue: check_cue(played, cue) for cue in cues}
+        check_spouts(played, jet, holds)
     check_water(played)
     check_lights(played)
     return played
@@ -247,4 +302,4 @@ if __name__ == "__main__":
 
     # Every kind of row, and of cue without one, has come up.
     print(dict(checked))
-    assert len(+checked) == 11
+    assert len(+checked) == 12

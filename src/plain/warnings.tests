@@ -1,0 +1,87 @@
+// The plain version of ../warnings.stet, which the tests compare it with.
+//
+// Lists all the water that a plan's commands throw, and then reads README.md's warnings off it.
+import ./network { Network }
+import ./planner { JetPlan, Plan }
+import ../show { Cue, Jet, Pump, Show }
+import ./track { Playhead }
+import ../units { Opening, Speed }
+
+// What a jet does in one tick. `cue` is the one whose own water this is.
+data Tick { number: Int, is_open: Bool, upward: Speed, cue: Int? }
+
+pub data Row { jet: Text, cue: Cue, what: Text }
+
+pub fn rows(show: Show, plan: Plan) -> List<Row> {
+  var found = List<Row>()
+  for p, pump in show.pumps {
+    for j, ticks in play(pump, plan.pumps[p]) { found.extend(spouts(pump.jets[j], ticks)) }
+  }
+
+  found.sorted_by(row => row.cue.at)
+}
+
+// Returns each jet's ticks, from before any valve opens until after they've all shut.
+fn play(pump: Pump, plans: [JetPlan]) -> List<List<Tick>> {
+  var moments: List<Int> = [0]
+  for j, jet in pump.jets {
+    moments.extend(plans[j].valve.commands.map(command => command.tick + jet.valve_delay))
+    moments.extend(jet.cues.map(cue => Int(cue.until)))
+  }
+
+  moments.sort()
+  var pipes = Network(pump), openings = List<Opening>.filled(plans.size, 0)
+  var valves = List.filled(plans.size, Playhead())
+  var ticks = List.filled(plans.size, List<Tick>())
+  for number in moments[0] - 1..=moments[moments.size - 1] + 1 {
+    for j, jet in pump.jets {
+      openings[j] = valves[j].play_to(plans[j].valve, number - jet.valve_delay)
+    }
+
+    pipes.solve(openings)
+    for j, plan in plans {
+      turns = plan.swivel.commands
+      lean = turns.get(turns.partition_point(turn => turn.tick <= number) - 1)?.value else 0
+      ticks[j].push(Tick {
+        number,
+        is_open: openings[j] > 0,
+        upward: units.upward_part(pipes.speed_of(j, openings[j]), lean),
+        cue: plan.outcomes.find_where(played => {
+          played is some(own) and own.on_beat.launched <= number <= own.last_launch
+        }),
+      })
+    }
+  }
+
+  ticks
+}
+
+fn Tick.is_stray(self) -> Bool { @is_open and @cue is none }
+
+fn spouts(jet: Jet, ticks: [Tick]) -> List<Row> {
+  var found = List<Row>()
+  for first in 1..ticks.size {
+    if ticks[first - 1].is_stray() or not ticks[first].is_stray() { continue }
+    var end = first, tallest = ticks[first]
+    while ticks[end].is_stray() {
+      if ticks[end].upward > tallest.upward { tallest = ticks[end] }
+      end += 1
+    }
+
+    // If it touches no cue's water, its valve was opening for the next.
+    var cues =
+      [ticks[first - 1], ticks[end]].filter(tick => tick.is_open).filter_map(tick => tick.cue)
+    if cues.is_empty() { cues.push(ticks[end..].filter_map(tick => tick.cue)[0]) }
+
+    height = units.peak_height(tallest.upward)
+    asked = cues.map(cue => Int(jet.cues[cue].height))
+    if asked.all(own => F64(height) > 1.25 * F64(own) and height > own + 250_000) {
+      meters = units.hundredths((height + 5000) / 10_000)
+      seconds = units.hundredths(tallest.number + units.ticks_to_peak(tallest.upward))
+      cue = jet.cues[cues[cues.size - 1]]
+      found.push(Row { jet: jet.name, cue, what: "spout of {meters} m at {seconds} s" })
+    }
+  }
+
+  found
+}
