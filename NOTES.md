@@ -1,10 +1,8 @@
 # Notes
 
 ## Open questions
-- Should water that's thrown between cues, as a valve opens or shuts, be reported if it's too high?
-  Here it isn't. A lone cue can be 15% over. But a slow valve can throw several times its cue's
-  height if a wide, quick neighbor is shut just then, or if the nozzle swings through upright between
-  two cues that are close together.
+- Does a stretch join two cues if its valve sets out for the second, but is made to shut before it
+  gets there, or that cue is dropped? Here it doesn't, which warns more often.
 
 ## Rules that must always hold
 1. Water in the basin, the pipes and the air always adds up to the same whole number of units.
@@ -13,6 +11,8 @@
 4. Water peaks on the beat at the height that I asked for, or the report tells me that it doesn't.
 5. Opening one jet doesn't make its neighbors droop, as long as the pump and the valves can keep up.
 6. The valve program that I'm given is the one that was previewed.
+7. Water that's too high between cues, by README.md's limits, always has its warning, and every
+   warning is true of the water that the valve program throws.
 
 ## Other rules
 - Background jets on a pump are all slowed by the same fraction. If a featured jet can't make its
@@ -27,6 +27,8 @@
 - Two cues for one jet in the same tick are a mistake.
 - A nozzle turns to its next lean when its valve begins to open, or sooner if it needs to.
 - A swivel that can't keep up lags behind, and the height is kept. A wrong lean isn't reported.
+- A stretch goes by the cues whose own water it touches. Only if there are none does it go by the
+  cue that its valve was opening for as its tallest water left, even if that's then dropped.
 - A light changes on its cue's beat, and has its first cue's color before that.
 - The pipes are filled from the basin before the first command, and stay full.
 - If the basin runs dry, nothing is written. An output never replaces the show or the other output.

@@ -28,8 +28,28 @@ over half a second early. Times count from the start of the music, so the first 
 | `--width N` | The frames' width, from 160 to 3840 pixels. It's 640 by default. |
 | `--from S`, `--to S` | Keep only the frames between these seconds. |
 
-It exits with 0 even if heights are missed, 1 for a mistake in the show or a basin that runs dry, 2
-for a wrong option or a file that can't be read, and 3 if an output can't be written.
+It exits with 0 even with misses or warnings, 1 for a mistake in the show or a basin that runs dry,
+2 for a wrong option or a file that can't be read, and 3 if an output can't be written.
+
+## Warnings
+If any water goes where you didn't send it, a second table follows the misses, in the same order:
+
+    No heights are missed.
+    1 warning:
+    beat  line  jet   what
+     2.5     6  arch  spout of 6.49 m at 2.87 s
+
+A cue's own water runs from the throw for its beat to the end of its hold, as played.
+
+**`spout of 6.49 m at 2.87 s`** is an unbroken stretch of any other water that peaks both over 25% and
+over 25 cm above the height of the cue that its valve is opening for or shutting from. The row gives
+its tallest water, and when that peaks. A stretch that joins two cues goes by the taller, and is
+listed under the one that it leads into. To be rid of a spout:
+- If the nozzle passes upright between two arches, lean them less, or leave time between them for the
+  valve to shut.
+- If a neighbor shuts just then, or has yet to open, move one of the two cues, or give the neighbor
+  a longer `travel`, a narrower nozzle or another pump.
+- Either way, a valve with a shorter `travel` on the spouting jet helps.
 
 ## Show files
     tempo 90

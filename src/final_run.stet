@@ -8,6 +8,7 @@ import ./outcome { Outcome }
 import ./pilots { Pilots, are_within }
 import ./reel { Position, Positions, Recorder, Reel }
 import ./rehearsal { Prompter, Running }
+import ./schedule { Shot }
 import ./score { Score }
 import ./show { Pump }
 import ./track { Track }
@@ -19,8 +20,13 @@ pub const legs_in_reel = 8
 const batch_size = 64
 
 // A valve's track is in the time that it obeys, so its commands are sent earlier by its delay.
-// `outcomes` has a list for each jet, with none for a cue that another took the jet from.
-pub data PumpPlan { valves: Frozen<Track>, swivels: Frozen<Track>, outcomes: List<List<Outcome?>> }
+// The rest have a list for each jet.
+pub data PumpPlan {
+  valves: Frozen<Track>,
+  swivels: Frozen<Track>,
+  shots: List<List<Shot>>,         // in the order that they start
+  outcomes: List<List<Outcome?>>,  // none for a cue that another took the jet from
+}
 
 // Whether the tracks hold each jet to the steps of its own motors.
 pub spec fn PumpPlan.has_motors_of(self, pump: Pump, layout: Network) -> Bool {
@@ -63,7 +69,8 @@ pub fn run(pump: Pump, score: Score, running: [Running], path: [(List<Leg>, Stat
     }
   }
 
-  PumpPlan { valves: Frozen.of(valves), swivels: Frozen.of(swivels), outcomes }
+  shots = running.map(jet => copy jet.shots)
+  PumpPlan { valves: Frozen.of(valves), swivels: Frozen.of(swivels), shots, outcomes }
 }
 
 // Adds a later part of a cue's hold.

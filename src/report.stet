@@ -1,4 +1,5 @@
-// Tells the designer which heights were missed, and why.
+// Tells the designer which heights were missed, and why, and warns of water that went astray.
+import parallel
 import unicode
 import ./outcome { Miss, Obstacle, is_late, miss_of }
 import ./planner { Plan }
@@ -6,6 +7,7 @@ import ./show { Cue, Show }
 import ./stage { Summary }
 import ./statement { Number }
 import ./units { hundredths }
+import ./warnings { Fault }
 
 table reason(obstacle: Obstacle) -> Str {
   :featured_jets => "gave way to featured jets"
@@ -16,31 +18,68 @@ table reason(obstacle: Obstacle) -> Str {
 const busy = "the jet is busy with another cue"
 
 pub fn text(show: Show, plan: Plan, summary: Summary) -> Text {
-  var misses = List<(Int, List<Text>)>()
-  for p, pump in show.pumps {
-    for j, jet in pump.jets {
-      for c, cue in jet.cues {
-        miss = miss_of(cue, plan.pumps[p].outcomes[j][c]) else continue
-        misses.push((cue.at, row(jet.name, cue, miss)))
-      }
-    }
-  }
-
-  var out = """
+  totals = """
     {show.jet_count().with_noun("jet", "jets")}, {show.cue_count().with_noun("cue", "cues")}, from {hundredths(summary.start)} s to {hundredths(summary.end)} s.
     Of {liters(show.basin)}, the pipes hold {liters(summary.in_pipes)} and the air up to {liters(summary.most_in_air)}.
 
     """
-  if misses.is_empty() { return "{out}No heights are missed.\n" }
-
-  out += "{misses.size.with_noun("height is", "heights are")} missed:\n"
-  misses.sort_by_int(((at, _)) => at)
-  var rows: List<List<Text>> = [["beat", "line", "jet", "asked", "got", "why"]]
-  for (_, cells) in take misses { rows.push(cells) }
-  out + unicode.format_table(rows, [:right, :right, :left, :right, :right])
+  totals + missed_heights(show, plan) + stray_water(show, plan)
 }
 
-fn row(jet: Str, cue: Cue, miss: Miss) -> List<Text> {
+fn missed_heights(show: Show, plan: Plan) -> Text {
+  var misses = List<Row>()
+  for p, pump in show.pumps {
+    for j, jet in pump.jets {
+      for c, cue in jet.cues {
+        miss = miss_of(cue, plan.pumps[p].outcomes[j][c]) else continue
+        misses.push(miss_row(jet.name, cue, miss))
+      }
+    }
+  }
+
+  if misses.is_empty() { return "No heights are missed.\n" }
+  "{misses.size.with_noun("height is", "heights are")} missed:\n"
+    + table_of(["asked", "got", "why"], [:right, :right], misses)
+}
+
+fn stray_water(show: Show, plan: Plan) -> Text {
+  found = parallel.filled_by(show.pumps.size, p => warnings.of_pump(show.pumps[p], plan.pumps[p]))
+  var rows = List<Row>()
+  for p, pump in show.pumps {
+    for j, jet in pump.jets {
+      for warning in found[p][j] {
+        rows.push(Row(jet.name, jet.cues[warning.cue], [describe(warning.fault)]))
+      }
+    }
+  }
+
+  if rows.is_empty() { return "" }
+  "{rows.size.with_noun("warning", "warnings")}:\n" + table_of(["what"], [], rows)
+}
+
+fn describe(fault: Fault) -> Text {
+  match fault {
+    :spout(peak) => "spout of {meters(peak.height)} at {hundredths(peak.at)} s"
+  }
+}
+
+// A row of either table begins with its cue's beat, line and jet. `at` is that beat's tick.
+data Row { at: Int, cells: List<Text> }
+
+fn Row.new(jet: Str, cue: Cue, take rest: List<Text>) -> Row {
+  beat = Number.units(cue.beat).text().without_trailing_zeros()
+  Row { at: cue.at, cells: [beat, "{cue.line}", jet] + rest }
+}
+
+// The headings and alignments are those of the columns after the jet's.
+fn table_of(headings: List<Text>, alignments: List<unicode.Align>, take rows: List<Row>) -> Text {
+  rows.sort_by_int(row => row.at)
+  var lines: List<List<Text>> = [["beat", "line", "jet"] + headings]
+  for row in take rows { lines.push(take row.cells) }
+  unicode.format_table(lines, [:right, :right, :left] + alignments)
+}
+
+fn miss_row(jet: Str, cue: Cue, miss: Miss) -> Row {
   (got, why): (Text, Text) = match miss {
     :crowded_out => ("-", busy)
     :cut_short(played) =>
@@ -56,8 +95,7 @@ fn row(jet: Str, cue: Cue, miss: Miss) -> List<Text> {
     )
   }
 
-  beat = Number.units(cue.beat).text().without_trailing_zeros()
-  [beat, "{cue.line}", jet, meters(cue.height), got, why]
+  Row(jet, cue, [meters(cue.height), got, why])
 }
 
 fn meters(length: Int) -> Text {

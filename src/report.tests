@@ -4,10 +4,7 @@ import ./samples
 fn missed(cues: Str) -> List<Text> {
   show = samples.trio_with(cues)
   plan = planner.plan(show)
-  report = text(show, plan, stage.perform(show, plan))
-  lines = report.lines()
-  if lines[2] == "No heights are missed." { return [] }
-  lines[4..].map(line => line.words().list().join(" "))
+  samples.rows_under("why", text(show, plan, stage.perform(show, plan)))
 }
 
 test "a show that the pump can manage misses nothing" {

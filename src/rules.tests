@@ -88,11 +88,11 @@ fn Launches.hold(self, number: Int, jet: Jet, cue: Cue, first: Int) -> List<Peak
   held
 }
 
-// Returns the words of each of the report's rows, by its cue's line.
+// Returns the words of each of the report's misses, by its cue's line.
 fn rows_of(show: Show, plan: Plan) -> Map<Text, List<Text>> {
   text = report.text(show, plan, stage.perform(show, plan))
-  rows = text.lines().map(line => line.words().map(word => copy word))
-  Map.of(rows[min(4, rows.size)..], words => (copy words[1], copy words))
+  rows = samples.rows_under("why", text).map(row => row.words().map(word => copy word))
+  Map.of(rows, words => (copy words[1], copy words))
 }
 
 // `row` has the words beat, line, jet, asked, m, got, m, and then the reason.

@@ -4,6 +4,7 @@ import ./banks { Seat }
 import ./final_run { PumpPlan }
 import ./network { Network }
 import ./plain/planner as plain_planner { JetPlan }
+import ./plain/schedule { Shot }
 import ./plain/track { Track }
 import ./planner
 import ./show { Pump, Show }
@@ -135,6 +136,11 @@ pub fn by_jet(pump: Pump, plan: PumpPlan) -> List<JetPlan> {
   List.filled_by(seats.size, j => JetPlan {
     valve: commands(pump.jets[j].valve_step(), valves[j], pump.jets[j].valve_delay),
     swivel: commands(pump.jets[j].swivel_step(), swivels[j], 0),
+    shots: plan.shots[j].map(shot => Shot {
+      cue: shot.cue,
+      start: shot.start,
+      opening: shot.opening,
+    }),
     outcomes: plan.outcomes[j],
   })
 }
@@ -174,4 +180,13 @@ fn moves_of(track: Frozen<packed.Track>, seats: [Seat]) -> List<List<(Int, Int)>
 pub fn valve_program(show: Show, plan: planner.Plan, start: Int) -> Text {
   program = ValveProgram(show, plan, start)
   List.filled_by(program.piece_count(), i => program.piece(plan, i)).flatten().utf8_lossy()
+}
+
+// Returns the rows of a report's table of misses, or of its warnings, by the table's last heading.
+// They have single spaces between their words.
+pub fn rows_under(heading: Str, report: Str) -> List<Text> {
+  (_, some(rest)) = report.cut_text("  {heading}\n") else return []
+  lines = rest.lines()
+  end = lines.find_where(line => line.ends_with(":")) else lines.size
+  lines[..end].map(line => line.words().list().join(" "))
 }

@@ -75,17 +75,43 @@ test "a spout has to be both 25% and 25 cm too high" {
     """
 }
 
-// Returns the rows of the table of warnings, with single spaces between their words.
-fn warned(show: Show) -> List<Text> {
-  text = report_of(show)
-  (_, some(rows)) = text.cut_text("  what\n") else return []
-  rows.lines().map(line => line.words().list().join(" "))
+fn warned(show: Show) -> List<Text> { samples.rows_under("what", report_of(show)) }
+
+fn expect_plain_warnings(show: Show) {
+  rows = plain.rows(show, plain_planner.Plan { pumps: samples.plan_by_jet(show) })
+  expect warned(show)
+    == rows.map(row => "{row.cue.beat / 1000} {row.cue.line} {row.jet} {row.what}")
 }
 
 test "a show has just the warnings that its valve program's water calls for" (seed: u64) {
   set_time_limit(120s)
-  show = samples.random_show(seed)
-  rows = plain.rows(show, plain_planner.Plan { pumps: samples.plan_by_jet(show) })
-  expect warned(show)
-    == rows.map(row => "{row.cue.beat / 1000} {row.cue.line} {row.jet} {row.what}")
+  expect_plain_warnings(samples.random_show(seed))
+}
+
+// Few seeds have these.
+test "so does a show whose valves open for cues that are dropped, or are played out of order" {
+  expect_plain_warnings(samples.random_show(each(505, 610, 766, 790, 1060, 1070, 1498)))
+}
+
+test "a stretch that joins two cues goes by the taller, whichever comes first" {
+  (first, second) = each((2, 6), (6, 2))
+  expect warned(garden("""
+    pump main head=14 flow=30
+    jet step from=main x=0 nozzle=12 travel=3
+    cue step at=2 height={first}
+    cue step at=3.5 height={second}
+    """))
+    .is_empty()
+}
+
+test "a spout is warned of when it leads into the taller cue, or out of it" {
+  (first, second) = each((2, 3), (3, 2))
+  [row] = warned(garden("""
+    pump main head=20 flow=30
+    jet arch from=main x=0 nozzle=12 travel=3 swivel=600
+    cue arch at=2 height={first} lean=60
+    cue arch at=2.5 height={second} lean=-60
+    """))
+    else panic("there's one spout")
+  expect row.starts_with("2.5 6 arch spout of ")
 }

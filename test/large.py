@@ -4,6 +4,7 @@ import os
 import random
 import subprocess
 import time
+from itertools import takewhile
 
 rng = random.Random(1)
 lines = ["tempo 120", "basin 100000", "pump p head=20 flow=130", "pipe t from=p length=10 bore=300"]
@@ -27,7 +28,7 @@ assert report[0].startswith("64 jets, 19,200 cues"), report[0]
 assert os.path.getsize("v.csv") > 1_000_000 and os.path.getsize("f.gif") > 1_000_000
 
 # The featured jets fit this pump, so none may be low, and the background has to give way.
-rows = [line.split() for line in report[4:]]
+rows = [line.split() for line in takewhile(lambda line: "warning" not in line, report[4:])]
 assert any("gave" in row for row in rows)
 low = [row for row in rows if int(row[2][1:]) % 4 == 0 and float(row[5]) < float(row[3])]
 assert not low, low[:3]

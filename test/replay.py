@@ -208,7 +208,7 @@ def check_spouts(played, jet, holds):
     for cue, row in spouts:
         checked["spout"] += 1
         height, when = float(row["height"]), nearest_tick(float(row["when"]))
-        assert holds[cue] and any(
+        assert any(
             abs(throw.peaks_at - when) <= SAME_TICK
             and abs(throw.height - height) <= HALF_CENTIMETER + rounding(height)
             and throw.height > spout_limit(cue) - rounding(height)
@@ -227,7 +227,10 @@ def check_spouts(played, jet, holds):
         stretch = list(stretch)
         first, last = stretch[0].tick, stretch[-1].tick
         cues = owners[first - 1] | owners[last + 1]
-        cues = cues or next(owners[t.tick] for t in throws if t.tick > last and owners[t.tick])
+        if not any(throw.opening for throw in throws if throw.tick in (first - 1, last + 1)):
+            # The valve was opening for the next cue to be played, or else for one that's dropped.
+            cues |= next(owners[t.tick] for t in throws if t.tick > last and owners[t.tick])
+            cues |= {cue for cue in holds if not holds[cue]}
         tallest = max(throw.height - rounding(throw.height) for throw in stretch)
         assert tallest <= max(map(spout_limit, cues)) or any(
             float(row["height"]) + HALF_CENTIMETER >= tallest for cue, row in spouts if cue in cues

@@ -1,11 +1,13 @@
 #!/usr/bin/env python3
 """Checks that the built program writes exactly the bytes that it's known to.
 
-The digests are of the report, the valve program and the frames. The built program is the only one
-that uses several cores and vector instructions, so the tests in src/ can't check this.
+The digests are of the report up to its warnings, the valve program and the frames. The built
+program is the only one that uses several cores and vector instructions, so the tests in src/ can't
+check this.
 """
 import hashlib
 import os
+import re
 import subprocess
 from pathlib import Path
 
@@ -41,7 +43,8 @@ differing = []
 for name, show, options, expected in CASES:
     Path("a.show").write_text(show)
     command = [os.environ["PROGRAM"], "a.show", "--valves", "a.csv", "--frames", "a.gif", *options]
-    digest = hashlib.sha256(subprocess.run(command, check=True, capture_output=True).stdout)
+    report = subprocess.run(command, check=True, capture_output=True).stdout
+    digest = hashlib.sha256(re.split(rb".* warnings?:\n", report)[0])
     for output in ["a.csv", "a.gif"]:
         digest.update(Path(output).read_bytes())
         os.remove(output)

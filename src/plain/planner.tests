@@ -22,7 +22,7 @@ const first_margin = 25
 
 // A list for each pump, with an item for each of its jets.
 pub data Plan { pumps: List<List<JetPlan>> }
-pub data JetPlan { valve: Track, swivel: Track, outcomes: List<Outcome?> }
+pub data JetPlan { valve: Track, swivel: Track, shots: List<Shot>, outcomes: List<Outcome?> }
 
 pub fn plan(show: Show) -> Plan { Plan { pumps: show.pumps.map(plan_pump) } }
 
@@ -113,10 +113,11 @@ fn perfect(pump: Pump, shut: [Int]) -> List<JetPlan> {
     count += 1
     is_settled = corrected == schedules and pilots.all(pilot => pilot.missed_ceilings.is_empty())
     if is_settled or count == max_rehearsals {
-      return pilots.map(pilot => JetPlan {
-        valve: pilot.valve,
-        swivel: pilot.swivel,
-        outcomes: pilot.outcomes,
+      return List.filled_by(pilots.size, jet => JetPlan {
+        valve: pilots[jet].valve,
+        swivel: pilots[jet].swivel,
+        shots: schedules[jet].running_order(pump.jets[jet].cues),
+        outcomes: pilots[jet].outcomes,
       })
     }
 

@@ -15,7 +15,9 @@ pub data Row { jet: Text, cue: Cue, what: Text }
 pub fn rows(show: Show, plan: Plan) -> List<Row> {
   var found = List<Row>()
   for p, pump in show.pumps {
-    for j, ticks in play(pump, plan.pumps[p]) { found.extend(spouts(pump.jets[j], ticks)) }
+    for j, ticks in play(pump, plan.pumps[p]) {
+      found.extend(spouts(pump.jets[j], plan.pumps[p][j], ticks))
+    }
   }
 
   found.sorted_by(row => row.cue.at)
@@ -58,7 +60,15 @@ fn play(pump: Pump, plans: [JetPlan]) -> List<List<Tick>> {
 
 fn Tick.is_stray(self) -> Bool { @is_open and @cue is none }
 
-fn spouts(jet: Jet, ticks: [Tick]) -> List<Row> {
+// A valve opens for the latest shot until that has thrown for its beat, and then for the next.
+fn opening_for(plan: JetPlan, tick: Int) -> Int {
+  begun = plan.shots.count(shot => shot.start <= tick)
+  latest = plan.shots.get(begun - 1) else return plan.shots[0].cue
+  has_thrown = plan.outcomes[latest.cue] is some(own) and own.on_beat.launched < tick
+  if has_thrown { plan.shots[begun].cue } else { latest.cue }
+}
+
+fn spouts(jet: Jet, plan: JetPlan, ticks: [Tick]) -> List<Row> {
   var found = List<Row>()
   for first in 1..ticks.size {
     if ticks[first - 1].is_stray() or not ticks[first].is_stray() { continue }
@@ -68,10 +78,9 @@ fn spouts(jet: Jet, ticks: [Tick]) -> List<Row> {
       end += 1
     }
 
-    // If it touches no cue's water, its valve was opening for the next.
     var cues =
       [ticks[first - 1], ticks[end]].filter(tick => tick.is_open).filter_map(tick => tick.cue)
-    if cues.is_empty() { cues.push(ticks[end..].filter_map(tick => tick.cue)[0]) }
+    if cues.is_empty() { cues.push(opening_for(plan, tallest.number)) }
 
     height = units.peak_height(tallest.upward)
     asked = cues.map(cue => Int(jet.cues[cue].height))

@@ -1,0 +1,108 @@
+// Finds water that goes where no cue sent it. This plays a pump's commands, so what it sees is what
+// the valve program throws. The rest of the plan only says which cue each tick is for.
+import ./banks { LaneOpening, Openings, lanes }
+import ./final_run { PumpPlan }
+import ./network { Network }
+import ./outcome { Outcome }
+import ./schedule { Shot }
+import ./show { Cue, Pump }
+import ./track { Playhead }
+import ./units { Lean, Speed }
+
+pub data Peak { height: i32, at: Int }
+pub type Fault = spout(Peak)
+pub data Warning { cue: Size, fault: Fault }
+
+// Returns each jet's warnings, as their water was thrown.
+pub simd fn of_pump(pump: Pump, plan: PumpPlan) -> List<List<Warning>> {
+  var pipes = Network(pump), openings = List<Openings>.filled(pipes.banks.size, [0; lanes])
+  var lookouts =
+    List.filled_by(pump.jets.size, j => Lookout(pump.jets[j].cues, plan.shots[j], plan.outcomes[j]))
+  (from, to) = plan.valves.span()
+  var valves = Playhead(plan.valves, from - 1), swivels = Playhead(plan.swivels, from - 1)
+  for tick in from..=to {
+    _ = swivels.advance()
+    if valves.advance() {
+      for b, row in valves.positions() { openings[b] = banks.row_of(k => LaneOpening(row[k])) }
+      pipes.solve(openings)
+    }
+
+    leans = swivels.positions()
+    for j, seat in pipes.seats {
+      opening = openings[seat.bank][seat.lane]
+      if opening == 0 {
+        lookouts[j].see_shut()
+      } else {
+        lookouts[j].see_water(tick, pipes.speed_of(seat, opening), leans[seat.bank][seat.lane])
+      }
+    }
+  }
+
+  lookouts.map(lookout => lookout.found)
+}
+
+// The ticks of a cue's own water, from the throw for its beat to the end of its hold, as played.
+// If the next shot took the jet before that throw, there are none, and `last` is just before then.
+data Turn { cue: u32, first: i32, last: i32 }
+
+// Unbroken water that isn't any cue's own. `next` is whose turn was next as its tallest water left.
+data Stretch { tallest: Peak, next: u32? }
+
+// Watches one jet, a tick at a time.
+type Lookout {
+  cues: [Cue],
+  turns: List<Turn>,    // those that aren't over, with the next one last
+  source: u32? = none,  // whose water left last, unless the valve has shut since
+  stretch: Stretch? = none,
+  found: List<Warning> = [],
+}
+
+fn Lookout.new(cues: [Cue], shots: [Shot], outcomes: [Outcome?]) -> Lookout {
+  var turns = List<Turn>()
+  for i, shot in reverse shots {
+    turns.push(
+      if outcomes[shot.cue] is some(own) {
+        Turn { cue: shot.cue, first: own.on_beat.launched, last: own.last_launch }
+      } else {
+        Turn { cue: shot.cue, first: shots[i + 1].start, last: shots[i + 1].start - 1 }
+      }
+    )
+  }
+
+  Lookout { cues, turns }
+}
+
+inline fn Lookout.see_shut(edit self) {
+  @end_stretch(into: none)
+  @source = none
+}
+
+inline fn Lookout.see_water(edit self, tick: Int, speed: Speed, lean: Lean) {
+  while @turns.last() is some(turn) and turn.last < tick { _ = @turns.pop() }
+  upward = units.upward_part(speed, lean)
+  peak = Peak { height: i32(units.peak_height(upward)), at: tick + units.ticks_to_peak(upward) }
+  if @turns.last() is some(turn) and turn.first <= tick {
+    @end_stretch(into: turn.cue)
+    @source = turn.cue
+  } else if peak.height > (@stretch?.tallest.height else 0) {
+    @stretch = Stretch { tallest: peak, next: @turns.last()?.cue }
+  }
+}
+
+// `into` is the cue whose own water follows, or none if the valve has shut.
+inline fn Lookout.end_stretch(edit self, into: u32?) {
+  Stretch { tallest, next } = @stretch else return
+  cue = into else @source else next else panic("a valve only opens for a cue")
+  if is_spout(tallest, @cues[cue]) and is_spout(tallest, @cues[@source else cue]) {
+    @found.push(Warning { cue, fault: :spout(tallest) })
+  }
+
+  @stretch = none
+}
+
+fn is_spout(peak: Peak, cue: Cue) -> Bool {
+  // It's over 25% and over 25 cm above the asked height.
+  claim result == (100 * peak.height > 125 * cue.height and peak.height > cue.height + 250_000)
+
+  peak.height > cue.height + max(cue.height, units.meter) / 4
+}
