@@ -75,6 +75,90 @@ test "a spout has to be both 25% and 25 cm too high" {
     """
 }
 
+test "a nozzle that can't turn in time throws to the wrong side" {
+  show = garden("""
+    pump main head=14 flow=30
+    jet arch from=main x=0 nozzle=12 swivel=20
+    cue arch at=2 height=3 lean=-30
+    cue arch at=2.5 height=3 lean=30
+    """)
+  expect report_of(show) == """
+    1 jet, 2 cues, from -0.28 s to 3.30 s.
+    Of 500 L, the pipes hold 0 L and the air up to 1 L.
+    No heights are missed.
+    1 warning:
+    beat  line  jet   what
+     2.5     6  arch  leans 50 degrees off
+
+    """
+}
+
+test "exactly 5 degrees off is fine" {
+  show = garden("""
+    pump main head=14 flow=30
+    jet near from=main x=-2 nozzle=12 swivel=20
+    jet far from=main x=2 nozzle=12 swivel=20
+    cue near at=2 height=3
+    cue near at=3 height=3 lean=25
+    cue far at=6 height=3
+    cue far at=7 height=3 lean=26
+    """)
+  expect report_of(show) == """
+    2 jets, 4 cues, from 0.00 s to 7.80 s.
+    Of 500 L, the pipes hold 0 L and the air up to 1 L.
+    No heights are missed.
+    1 warning:
+    beat  line  jet  what
+       7     9  far  leans 6 degrees off
+
+    """
+}
+
+test "a hold's lean counts, sweep included, but for its last half second" {
+  show = garden("""
+    pump main head=14 flow=30
+    jet slow from=main x=-4 nozzle=12 swivel=20
+    jet quick from=main x=0 nozzle=12 swivel=150
+    jet fan from=main x=4 nozzle=12 swivel=10
+    cue slow,quick at=4 hold=4 height=3 lean=-30
+    cue slow,quick at=8 hold=4 height=3 lean=30
+    cue fan at=16 hold=3 height=3 lean=-30 sweep=30
+    """)
+  expect report_of(show) == """
+    3 jets, 5 cues, from 0.00 s to 19.80 s.
+    Of 500 L, the pipes hold 0 L and the air up to 4 L.
+    No heights are missed.
+    2 warnings:
+    beat  line  jet   what
+       4     7  slow  leans 50 degrees off
+      16     9  fan   leans 25 degrees off
+
+    """
+}
+
+test "a cue can have a miss, a wrong lean and a spout" {
+  show = garden("""
+    pump main head=14 flow=8
+    jet reed from=main x=0 nozzle=8 travel=3 swivel=10
+    jet gush from=main x=3 nozzle=50 travel=0.05
+    cue gush at=0 hold=5.2 height=2
+    cue reed at=3 hold=2 height=2 lean=-20 sweep=20
+    """)
+  expect report_of(show) == """
+    2 jets, 2 cues, from -0.45 s to 7.96 s.
+    Of 500 L, the pipes hold 0 L and the air up to 7 L.
+    2 heights are missed:
+    beat  line  jet    asked     got  why
+       0     6  gush  2.00 m  0.80 m  not enough pressure
+       3     7  reed  2.00 m  0.67 m  not enough pressure
+    2 warnings:
+    beat  line  jet   what
+       3     7  reed  leans 15 degrees off
+       3     7  reed  spout of 11.68 m at 6.40 s
+
+    """
+}
+
 fn warned(show: Show) -> List<Text> { samples.rows_under("what", report_of(show)) }
 
 fn expect_plain_warnings(show: Show) {
