@@ -7,10 +7,10 @@ G = 9.81
 TICKS = 100  # in a second
 
 # `at` and `until` are in ticks.
-Cue = namedtuple("Cue", "jet beat at until height light")
+Cue = namedtuple("Cue", "jet beat at until height light lean sweep")
 
 # The water that a jet throws in one tick. It peaks at a time that's in ticks, but isn't whole.
-Throw = namedtuple("Throw", "tick opening peaks_at height liters")
+Throw = namedtuple("Throw", "tick opening peaks_at height liters lean")
 
 
 def nearest_tick(seconds):
@@ -41,10 +41,13 @@ def read_show(text):
             for i, jet in enumerate(jet for group in name.split(",") for jet in groups[group]):
                 lights = settings.get("light", parts[jet]["light"]).split(",")
                 height, light = float(heights[i % len(heights)]), lights[i % len(lights)]
+                leans = settings.get("lean", "0").split(",")
+                sweeps = settings["sweep"].split(",") if "sweep" in settings else leans
+                lean, sweep = float(leans[i % len(leans)]), float(sweeps[i % len(sweeps)])
                 for start in settings["at"].split(","):
                     beat = round(float(start) + i * float(settings.get("stagger", 0)), 3)
                     at, until = (nearest_tick(b * beat_seconds) for b in (beat, beat + hold))
-                    cues[jet].append(Cue(jet, beat, at, until, height, light))
+                    cues[jet].append(Cue(jet, beat, at, until, height, light, lean, sweep))
 
     # A hold ends at the jet's next cue.
     for each in cues.values():
@@ -116,10 +119,11 @@ def perform(parts, moves, ticks):
         openings = {jet: motors[jet, "valve"] / 100 for jet in jets}
         assert all(0 <= opening <= 1 for opening in openings.values())
         for jet, speed in jet_speeds(parts, openings).items():
-            upward = speed * math.cos(math.radians(motors[jet, "swivel"]))
+            lean = motors[jet, "swivel"]
+            upward = speed * math.cos(math.radians(lean))
             liters = area(jets[jet]["nozzle"]) * speed * 1000 / TICKS
             peaks_at, height = tick + upward / G * TICKS, upward**2 / (2 * G)
-            throws[jet].append(Throw(tick, openings[jet], peaks_at, height, liters))
+            throws[jet].append(Throw(tick, openings[jet], peaks_at, height, liters, lean))
 
     assert not any(openings.values()), "a valve is left open"
     return throws

@@ -29,12 +29,16 @@ EARLY = 50
 # The report rounds a height to the centimeter.
 HALF_CENTIMETER = 0.005
 
+# The program rounds a sweep to this.
+HUNDREDTH_DEGREE = 0.01
+
 ROW = re.compile(
     r" *(?P<beat>\S+) +\d+ +(?P<jet>\S+) +\S+ m +(?:-|(?P<got>\S+) m) +(?P<why>[a-z ]+)"
     r"(?:, (?P<late>\S+) s late|, in the hold at (?P<hold>\S+) s|, ends (?P<early>\S+) s early)?"
 )
 WARNING = re.compile(
-    r" *(?P<beat>\S+) +\d+ +(?P<jet>\S+) +spout of (?P<height>\S+) m at (?P<when>\S+) s"
+    r" *(?P<beat>\S+) +\d+ +(?P<jet>\S+) +"
+    r"(?:spout of (?P<height>\S+) m at (?P<when>\S+) s|leans (?P<degrees>\d+) degrees off)"
 )
 
 # `misses` has the report's rows by jet and beat, and `warnings` has a list for each.
@@ -237,6 +241,31 @@ def check_spouts(played, jet, holds):
         ), f"{jet} throws {tallest:.2f} m after tick {first}, with no warning"
 
 
+def most_off(cue, held, last_peak):
+    """The most degrees that a hold's first throw, or any that peaks by then, is off its lean."""
+    most = 0
+    for age, throw in enumerate(held):
+        if throw.opening > 0 and (age == 0 or throw.peaks_at <= last_peak):
+            swept = min(age / max(cue.until - cue.at, 1), 1)
+            most = max(most, abs(throw.lean - cue.lean - (cue.sweep - cue.lean) * swept))
+    return most
+
+
+def check_lean(played, cue, holds):
+    """A cue's row has the most that its water is off, and with no row that's 5 degrees at most."""
+    degrees = [int(row["degrees"]) for row in played.warnings[cue.jet, cue.beat] if row["degrees"]]
+    assert len(degrees) <= bool(holds), f"too many leans: {cue}"
+    checked["wrong lean"] += len(degrees)
+    low, high = (max(degrees[0] - 0.5, 5), degrees[0] + 0.5) if degrees else (0, 5)
+
+    def fits(held):
+        least = most_off(cue, held, cue.until - EARLY)
+        most = most_off(cue, uncut_hold(played, cue, held[0]), cue.until - EARLY + SAME_TICK)
+        return least <= high + HUNDREDTH_DEGREE and most >= low - HUNDREDTH_DEGREE
+
+    assert not holds or any(map(fits, holds)), f"the lean isn't {low} to {high} degrees off: {cue}"
+
+
 def check_priority(text, played):
     """A featured cue that's hit with no background isn't too low with it."""
     featured = [jet for jet in played.cues if "featured" in played.parts[jet]]
@@ -284,6 +313,8 @@ def check(text):
     for jet, cues in played.cues.items():
         holds = {cue: check_cue(played, cue) for cue in cues}
         check_spouts(played, jet, holds)
+        for cue in cues:
+            check_lean(played, cue, holds[cue])
     check_water(played)
     check_lights(played)
     return played
@@ -305,4 +336,4 @@ if __name__ == "__main__":
 
     # Every kind of row, and of cue without one, has come up.
     print(dict(checked))
-    assert len(+checked) == 12
+    assert len(+checked) == 13

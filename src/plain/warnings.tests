@@ -8,7 +8,7 @@ import ./track { Playhead }
 import ../units { Opening, Speed }
 
 // What a jet does in one tick. `cue` is the one whose own water this is.
-data Tick { number: Int, is_open: Bool, upward: Speed, cue: Int? }
+data Tick { number: Int, is_open: Bool, upward: Speed, lean: Int, cue: Int? }
 
 pub data Row { jet: Text, cue: Cue, what: Text }
 
@@ -16,6 +16,7 @@ pub fn rows(show: Show, plan: Plan) -> List<Row> {
   var found = List<Row>()
   for p, pump in show.pumps {
     for j, ticks in play(pump, plan.pumps[p]) {
+      found.extend(wrong_leans(pump.jets[j], ticks))
       found.extend(spouts(pump.jets[j], plan.pumps[p][j], ticks))
     }
   }
@@ -48,6 +49,7 @@ fn play(pump: Pump, plans: [JetPlan]) -> List<List<Tick>> {
         number,
         is_open: openings[j] > 0,
         upward: units.upward_part(pipes.speed_of(j, openings[j]), lean),
+        lean,
         cue: plan.outcomes.find_where(played => {
           played is some(own) and own.on_beat.launched <= number <= own.last_launch
         }),
@@ -56,6 +58,26 @@ fn play(pump: Pump, plans: [JetPlan]) -> List<List<Tick>> {
   }
 
   ticks
+}
+
+fn wrong_leans(jet: Jet, ticks: [Tick]) -> List<Row> {
+  var found = List<Row>()
+  for c, cue in jet.cues {
+    var most = 0
+    for age, tick in ticks.filter(tick => tick.cue == c) {
+      peaks_at = tick.number + units.ticks_to_peak(tick.upward)
+      if tick.is_open and (age == 0 or peaks_at <= cue.until - 50) {
+        most = max(most, (tick.lean - cue.lean_after(age)).abs())
+      }
+    }
+
+    degrees = F64(most) / 100.0
+    if degrees > 5.0 {
+      found.push(Row { jet: jet.name, cue, what: "leans {degrees.round()} degrees off" })
+    }
+  }
+
+  found
 }
 
 fn Tick.is_stray(self) -> Bool { @is_open and @cue is none }
