@@ -1,6 +1,9 @@
 # Notes
 
 ## Open questions
+- If a hold is cut short, which last half second doesn't count for its lean? Here it's that of the
+  hold as asked, by when the water peaks, so that no more than half a second in all is lost in
+  silence. Counting back from where the hold was cut would warn less often.
 - Does a stretch join two cues if its valve sets out for the second, but is made to shut before it
   gets there, or that cue is dropped? Here it doesn't, which warns more often.
 
@@ -11,8 +14,8 @@
 4. Water peaks on the beat at the height that I asked for, or the report tells me that it doesn't.
 5. Opening one jet doesn't make its neighbors droop, as long as the pump and the valves can keep up.
 6. The valve program that I'm given is the one that was previewed.
-7. Water that's too high between cues, by README.md's limits, always has its warning, and every
-   warning is true of the water that the valve program throws.
+7. Water that's too high between cues, or off its lean, by README.md's limits, always has its
+   warning, and every warning is true of the water that the valve program throws.
 
 ## Other rules
 - Background jets on a pump are all slowed by the same fraction. If a featured jet can't make its
@@ -26,7 +29,8 @@
 - A cue is dropped, and reported, if a later and taller one is using the jet when it should leave.
 - Two cues for one jet in the same tick are a mistake.
 - A nozzle turns to its next lean when its valve begins to open, or sooner if it needs to.
-- A swivel that can't keep up lags behind, and the height is kept. A wrong lean isn't reported.
+- A swivel that can't keep up lags behind, and the height is kept.
+- A lean is compared with a sweep that begins at the throw for the beat, and takes as long as the hold.
 - A stretch goes by the cues whose own water it touches. Only if there are none does it go by the
   cue that its valve was opening for as its tallest water left, even if that's then dropped.
 - A light changes on its cue's beat, and has its first cue's color before that.

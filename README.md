@@ -41,6 +41,15 @@ If any water goes where you didn't send it, a second table follows the misses, i
 
 A cue's own water runs from the throw for its beat to the end of its hold, as played.
 
+**`leans 50 degrees off`** is a cue whose own water leaves over 5 degrees from the lean that it asks
+for at that moment, sweep included. The row gives the most that it's off, to the nearest degree. The
+throw for the beat always counts, and so does the rest of the hold but for the last half second that
+you asked for. A dropped cue or a shut valve throws nothing, and doesn't count. To be rid of it:
+- Give the jet a faster `swivel`, or ask for a smaller turn.
+- Leave more time between this cue and the one before or after it, or give a sweep a longer hold.
+- If the swivel is fast enough, the sweep began while the jet was waiting for pressure or for its
+  valve. Lower the cue or its neighbors, or give the jet a shorter `travel`.
+
 **`spout of 6.49 m at 2.87 s`** is an unbroken stretch of any other water that peaks both over 25% and
 over 25 cm above the height of the cue that its valve is opening for or shutting from. The row gives
 its tallest water, and when that peaks. A stretch that joins two cues goes by the taller, and is

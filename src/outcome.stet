@@ -8,7 +8,7 @@ const least_height_error = units.meter / 20
 pub const late_ticks = 3
 
 // A hold may end this much early, since a jet needs time to get from one cue to the next.
-const early_ticks = 50
+pub const early_ticks = 50
 
 // What stood between a jet and its height, if it missed.
 pub type Obstacle = featured_jets | low_pressure | slow_valve

@@ -59,6 +59,7 @@ fn stray_water(show: Show, plan: Plan) -> Text {
 
 fn describe(fault: Fault) -> Text {
   match fault {
+    :wrong_lean(degrees) => "leans {degrees} degrees off"
     :spout(peak) => "spout of {meters(peak.height)} at {hundredths(peak.at)} s"
   }
 }

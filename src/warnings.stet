@@ -3,17 +3,19 @@
 import ./banks { LaneOpening, Openings, lanes }
 import ./final_run { PumpPlan }
 import ./network { Network }
-import ./outcome { Outcome }
+import ./outcome { Outcome, early_ticks }
 import ./schedule { Shot }
 import ./show { Cue, Pump }
 import ./track { Playhead }
 import ./units { Lean, Speed }
 
+const lean_tolerance = 5 * units.degree
+
 pub data Peak { height: i32, at: Int }
-pub type Fault = spout(Peak)
+pub type Fault = wrong_lean(degrees: Int) | spout(Peak)
 pub data Warning { cue: Size, fault: Fault }
 
-// Returns each jet's warnings, as their water was thrown.
+// Returns each jet's wrong leans, and then its spouts as they were thrown.
 pub simd fn of_pump(pump: Pump, plan: PumpPlan) -> List<List<Warning>> {
   var pipes = Network(pump), openings = List<Openings>.filled(pipes.banks.size, [0; lanes])
   var lookouts =
@@ -38,7 +40,7 @@ pub simd fn of_pump(pump: Pump, plan: PumpPlan) -> List<List<Warning>> {
     }
   }
 
-  lookouts.map(lookout => lookout.found)
+  lookouts.map(lookout => lookout.warnings())
 }
 
 // The ticks of a cue's own water, from the throw for its beat to the end of its hold, as played.
@@ -54,7 +56,8 @@ type Lookout {
   turns: List<Turn>,    // those that aren't over, with the next one last
   source: u32? = none,  // whose water left last, unless the valve has shut since
   stretch: Stretch? = none,
-  found: List<Warning> = [],
+  spouts: List<Warning> = [],
+  lean_errors: List<Int>,  // the most that each cue has been off
 }
 
 fn Lookout.new(cues: [Cue], shots: [Shot], outcomes: [Outcome?]) -> Lookout {
@@ -69,7 +72,7 @@ fn Lookout.new(cues: [Cue], shots: [Shot], outcomes: [Outcome?]) -> Lookout {
     )
   }
 
-  Lookout { cues, turns }
+  Lookout { cues, turns, lean_errors: List.filled(cues.size, 0) }
 }
 
 inline fn Lookout.see_shut(edit self) {
@@ -84,6 +87,8 @@ inline fn Lookout.see_water(edit self, tick: Int, speed: Speed, lean: Lean) {
   if @turns.last() is some(turn) and turn.first <= tick {
     @end_stretch(into: turn.cue)
     @source = turn.cue
+    edit most = @lean_errors[turn.cue]
+    most = max(most, lean_error(@cues[turn.cue], tick - turn.first, peak, lean))
   } else if peak.height > (@stretch?.tallest.height else 0) {
     @stretch = Stretch { tallest: peak, next: @turns.last()?.cue }
   }
@@ -94,10 +99,38 @@ inline fn Lookout.end_stretch(edit self, into: u32?) {
   Stretch { tallest, next } = @stretch else return
   cue = into else @source else next else panic("a valve only opens for a cue")
   if is_spout(tallest, @cues[cue]) and is_spout(tallest, @cues[@source else cue]) {
-    @found.push(Warning { cue, fault: :spout(tallest) })
+    @spouts.push(Warning { cue, fault: :spout(tallest) })
   }
 
   @stretch = none
+}
+
+fn Lookout.warnings(self) -> List<Warning> {
+  var leans = List<Warning>()
+  for cue, error in @lean_errors {
+    if wrong_lean(error) is some(fault) { leans.push(Warning { cue, fault }) }
+  }
+
+  leans + @spouts
+}
+
+// Returns how far off a cue's own water leaves, `age` ticks after the throw for its beat. The end
+// of a hold doesn't count, since the nozzle may have to turn for the next cue.
+inline fn lean_error(cue: Cue, age: Size, peak: Peak, lean: Lean) -> Int {
+  counts = age == 0 or peak.at <= cue.until - early_ticks
+  if counts { (lean - cue.lean_after(age)).abs() } else { 0 }
+}
+
+fn wrong_lean(error: Int) -> Fault? {
+  // It's over 5 degrees, and is given to the nearest, with halves rounded up.
+  claim if error <= 500 {
+    result is none
+  } else {
+    result is some(:wrong_lean(degrees)) and -50 <= error - 100 * degrees < 50
+  }
+
+  if error <= lean_tolerance { return none }
+  :wrong_lean((error + units.degree / 2) / units.degree)
 }
 
 fn is_spout(peak: Peak, cue: Cue) -> Bool {

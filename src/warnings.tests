@@ -199,3 +199,35 @@ test "a spout is warned of when it leads into the taller cue, or out of it" {
     else panic("there's one spout")
   expect row.starts_with("2.5 6 arch spout of ")
 }
+
+test "a lean is given to the nearest degree, with halves rounded up" {
+  (lean, degrees) = each(("25.01", 5), ("-26.49", 6), ("26.5", 7), ("-26.5", 7))
+  expect warned(garden("""
+    pump main head=14 flow=30
+    jet arch from=main x=0 nozzle=12 swivel=20
+    cue arch at=2 height=3
+    cue arch at=3 height=3 lean={lean}
+    """))
+    == ["3 6 arch leans {degrees} degrees off"]
+}
+
+// The sweep asks for a degree a tick, and the nozzle turns by a hundredth of that.
+test "the last water that counts peaks half a second before the hold's end" {
+  expect warned(garden("""
+    pump main head=14 flow=30
+    jet fan from=main x=0 nozzle=12 swivel=1
+    cue fan at=2 hold=0.6 height=3 sweep=60
+    """))
+    == ["2 5 fan leans 10 degrees off"]
+}
+
+test "a cue that's dropped, or whose valve is shut, has no wrong lean" {
+  expect warned(garden("""
+    pump main head=14 flow=30
+    jet star from=main x=0 nozzle=12 featured
+    jet fan from=main x=0 nozzle=12 swivel=1
+    cue fan at=5 hold=2 height=0.5 lean=-10 sweep=60
+    {each("cue star at=1 hold=10 height=20", "cue fan at=5.2 hold=2 height=8")}
+    """))
+    .is_empty()
+}
