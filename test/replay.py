@@ -225,13 +225,14 @@ def check_spouts(played, jet, holds):
         for throw in (throw for held in each for throw in uncut_hold(played, cue, held[0])):
             owners[throw.tick].add(cue)
 
-    for is_stray, stretch in groupby(throws, lambda t: t.opening > 0 and not owners[t.tick]):
+    wet = {throw.tick for throw in throws if throw.opening > 0}
+    for is_stray, stretch in groupby(throws, lambda t: t.tick in wet and not owners[t.tick]):
         if not is_stray:
             continue
         stretch = list(stretch)
         first, last = stretch[0].tick, stretch[-1].tick
         cues = owners[first - 1] | owners[last + 1]
-        if not any(throw.opening for throw in throws if throw.tick in (first - 1, last + 1)):
+        if not wet & {first - 1, last + 1}:
             # The valve was opening for the next cue to be played, or else for one that's dropped.
             cues |= next(owners[t.tick] for t in throws if t.tick > last and owners[t.tick])
             cues |= {cue for cue in holds if not holds[cue]}
