@@ -30,7 +30,7 @@
 - Two cues for one jet in the same tick are a mistake.
 - A nozzle turns to its next lean when its valve begins to open, or sooner if it needs to.
 - A swivel that can't keep up lags behind, and the height is kept.
-- A lean is compared with a sweep that begins at the throw for the beat, and takes as long as the hold.
+- A lean is compared with a sweep that begins at the throw for the beat, and lasts as the hold does.
 - A stretch goes by the cues whose own water it touches. Only if there are none does it go by the
   cue that its valve was opening for as its tallest water left, even if that's then dropped.
 - A light changes on its cue's beat, and has its first cue's color before that.

@@ -1,8 +1,8 @@
 # Dancing Garden Fountain
 Plans and previews a musical fountain's show. Give it pumps, a tree of pipes, and jet heights timed
 to music. It launches water early so that it peaks on the beat, and trims each valve so that jets
-don't droop when their neighbors open. You get side-view frames, a valve program, and a list of the
-heights that the fountain can't make.
+don't droop when their neighbors open. You get side-view frames, a valve program, a list of the
+heights that the fountain can't make, and warnings of water that goes astray.
 
     stet build -o tmp/fountain
     tmp/fountain shows/waltz.show --frames tmp/waltz.gif --valves tmp/waltz.csv
@@ -109,6 +109,7 @@ basin.
 
 src/planner.stet works backward from each beat, and rehearses the show until the launch times suit
 the pressures. src/stage.stet then performs the commands, and src/film.stet draws that.
+src/warnings.stet plays them too, and watches where each jet's water goes.
 
 ## Limits
 - A hold may lose its last half second to the jet's next cue, and the report says nothing.
@@ -124,7 +125,7 @@ test/festival.py prints a 30-minute show with 96 jets and about 100,000 cues. On
 
 | Run | Time | Memory |
 |-|-|-|
-| The report alone | 1.3 s | 58 MB |
+| The report alone | 1.5 s | 59 MB |
 | With `--valves` and `--frames` | 7 s | 85 MB |
 
 - Jets are worked on sixteen at a time, in vectors (src/banks.stet). That gains the most where a
@@ -184,12 +185,22 @@ These go by the rules in NOTES.md. A proof covers every run that doesn't panic.
   prints them with the right reasons, that neighbors don't droop, that a lone cue throws no stray
   spout, and that pressures follow the model.
 
+**Warnings**
+- Proved: given a peak and a cue, the peak is too high just when it's over 25% and over 25 cm above
+  the cue. Given the most that a cue is off, that's a wrong lean just when it's over 5 degrees, and
+  it's rounded to the nearest.
+- Proved of each step in watching a jet: a tick's water is either a cue's own or is counted in its
+  stretch's height, and ending a stretch that's too high for all of the jet's cues adds a warning,
+  with the peak that was counted.
+- Only tested: the water that's watched, which ticks are a cue's own and which count for its lean,
+  where a stretch ends and which cue it goes by, and the rows and their order.
+
 **Arithmetic**
 - Proved: the quotients in floats for speeds, openings, needed pressures, water and sweeps give the
   whole-number answers. The build tries the cosine's series on every lean.
 - Proved: performing a tick, and settling its valves, allocate no memory.
 - Only tested: the places of the spray's sparks, the frames, the rest of the show file's reader, and
-  that plans, valve programs and frames are exactly those of src/plain/.
+  that plans, warnings, valve programs and frames are exactly those of src/plain/.
 
 test/replay.py plays the valve programs of 153 shows on test/model.py, which shares nothing with the
 program. It holds the motors' speeds, the lights, the liters, every cue and every row of the report

@@ -81,6 +81,10 @@ inline fn Lookout.see_shut(edit self) {
 }
 
 inline fn Lookout.see_water(edit self, tick: Int, speed: Speed, lean: Lean) {
+  // No water is overlooked: it's a cue's own, or its stretch is at least as tall.
+  claim (@turns.last() is some(own) and own.first <= tick <= own.last)
+    or (@stretch?.tallest.height else 0) >= units.peak_height(units.upward_part(speed, lean))
+
   while @turns.last() is some(turn) and turn.last < tick { _ = @turns.pop() }
   upward = units.upward_part(speed, lean)
   peak = Peak { height: i32(units.peak_height(upward)), at: tick + units.ticks_to_peak(upward) }
@@ -96,6 +100,14 @@ inline fn Lookout.see_water(edit self, tick: Int, speed: Speed, lean: Lean) {
 
 // `into` is the cue whose own water follows, or none if the valve has shut.
 inline fn Lookout.end_stretch(edit self, into: u32?) {
+  // A stretch that's too high for all of the jet's cues is warned of, and a warning is its water.
+  claim (@spouts == old @spouts
+      and if old @stretch is some(ended) { @cues.any(cue => not is_spout(ended.tallest, cue)) })
+    or (old @stretch is some(ended)
+      and @spouts.last() is some(added)
+      and added.fault == :spout(ended.tallest)
+      and @spouts == old @spouts + [added])
+
   Stretch { tallest, next } = @stretch else return
   cue = into else @source else next else panic("a valve only opens for a cue")
   if is_spout(tallest, @cues[cue]) and is_spout(tallest, @cues[@source else cue]) {
