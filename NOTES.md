@@ -1,11 +1,8 @@
 # Notes
 
 ## Open questions
-- If a hold is cut short, which last half second doesn't count for its lean? Here it's that of the
-  hold as asked, by when the water peaks, so that no more than half a second in all is lost in
-  silence. Counting back from where the hold was cut would warn less often.
-- Does a stretch join two cues if its valve sets out for the second, but is made to shut before it
-  gets there, or that cue is dropped? Here it doesn't, which warns more often.
+- Has a beat come, for the frames, at its exact time or at its rounded one? Here it's the exact one,
+  as it has to be in a show with one tempo. So the number can change a frame after the beat's label.
 
 ## Rules that must always hold
 1. Water in the basin, the pipes and the air always adds up to the same whole number of units.
@@ -16,6 +13,9 @@
 6. The valve program that I'm given is the one that was previewed.
 7. Water that's too high between cues, or off its lean, by README.md's limits, always has its
    warning, and every warning is true of the water that the valve program throws.
+8. A marked beat falls at its marked time, and a later beat never falls before an earlier one.
+9. The valve program, misses and warnings are those of the same show written out in seconds.
+10. A show with no tempo changes, pauses or marks has the outputs that it had before there were any.
 
 ## Other rules
 - Background jets on a pump are all slowed by the same fraction. If a featured jet can't make its
@@ -38,4 +38,8 @@
 - If the basin runs dry, nothing is written. An output never replaces the show or the other output.
 - The valve program is saved before the frames, and is kept if they can't be.
 - The frames take in every height that's asked for, even one that's far beyond the pump.
-- Beats and delays are rounded to the nearest tick, and motors' speeds are rounded down.
+- Delays are rounded to the nearest tick, and motors' speeds are rounded down.
+- A pause on a marked beat comes after the mark, so it's part of the time until the next mark.
+- A cue goes on past 600,000 s if the rounded end of its hold does, as asked. A label may be later.
+- Every mark is checked, even one that's after the last cue.
+- `--beats` doesn't find a basin that runs dry, and still refuses an option's value that isn't valid.

@@ -113,6 +113,10 @@ src/warnings.stet plays them too, and watches where each jet's water goes.
 
 ## Limits
 - A hold may lose its last half second to the jet's next cue, and the report says nothing.
+- The half second that doesn't count for a lean is the end of the hold as asked, even if the hold is
+  cut short.
+- A stretch of water doesn't join two cues if its valve is made to shut on the way to the second, or
+  that cue is dropped.
 - The background only gives way to keep a featured cue from being too low. If it makes one too high,
   late or cut short, that's just reported.
 - The pipes are rigid and level, and pressure settles within a tick. There's no water hammer, wind
