@@ -27,6 +27,7 @@ over half a second early. Times count from the start of the music, so the first 
 | `--frames FILE` | An animated GIF, at 25 frames a second. It has heights in meters, the beat, and a red dash at each missed height. |
 | `--width N` | The frames' width, from 160 to 3840 pixels. It's 640 by default. |
 | `--from S`, `--to S` | Keep only the frames between these seconds. |
+| `--beats` | Print a label for each beat in place of the report, without playing the show. It can't go with `--valves` or `--frames`. |
 
 It exits with 0 even with misses or warnings, 1 for a mistake in the show or a basin that runs dry,
 2 for a wrong option or a file that can't be read, and 3 if an output can't be written.

@@ -1,8 +1,10 @@
 // fountain SHOW [--valves FILE] [--frames FILE [--width PIXELS] [--from SECONDS] [--to SECONDS]]
+// fountain SHOW --beats
 import cli
 import io
 import system
 import ./film { Film }
+import ./labels
 import ./output
 import ./planner
 import ./report
@@ -19,7 +21,10 @@ data Options {
   width: film.Width = 640,  // the frames' width in pixels
   from: Seconds?,           // begin the frames this many seconds into the music
   to: Seconds?,             // end the frames this many seconds into the music
+  beats: Bool,              // only print the beats' times, as labels for an audio editor
 }
+  where not beats or (valves is none and frames is none),
+    "--beats can't go with --valves or --frames"
 
 // Its units are ticks.
 type Seconds = Decimal(2)
@@ -66,6 +71,8 @@ fn run(options: Options) {
   show = show_file.parse(text) catch mistake {
     fail Failure { exit_code: bad_show, message: "{name}:{mistake.line}: {mistake.message}" }
   }
+
+  if options.beats { return print(labels.text(show)) }
 
   plan = planner.plan(show)
   summary = stage.perform(show, plan) catch dry {
@@ -116,7 +123,11 @@ fn run(options: Options) {
     }
   }
 
-  io.with_stdout(add => add(report.text(show, plan, summary))) catch e {
+  print(report.text(show, plan, summary))
+}
+
+fn print(text: Str) {
+  io.with_stdout(add => add(text)) catch e {
     fail Failure { exit_code: lost_output, message: "{e}" }
   }
 }

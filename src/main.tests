@@ -125,3 +125,30 @@ test "frames are cut from the show, at the width that's asked for" with scenario
       == CommandResult { exit_code: 2, stderr: "fountain: new would overwrite ./new\n" }
   })
 }
+
+test "--beats prints labels, and checks the show without playing it" with scenarios {
+  with_tool(() => {
+    write_file("puddle.show", trio.replace("basin 500", "basin 10"))
+    listed = run_command("trio.show --beats")
+    expect listed.stdout.starts_with("0.00\t0.00\t0\n0.67\t0.67\t1\n1.33\t1.33\t2\n")
+    expect listed.stdout.ends_with("\n6.67\t6.67\t10\n")
+    expect run_command("puddle.show --beats --from 9 --to 1 --width 160")
+      == CommandResult { stdout: listed.stdout }
+
+    write_file("twice.show", "{trio}cue rose at=2 height=1")
+    expect run_command("twice.show --beats") == CommandResult {
+      exit_code: 1,
+      stderr: "fountain: twice.show:17: rose already has a cue at that moment, on line 15\n",
+    }
+  })
+}
+
+test "--beats with another output is refused, and nothing is written" with scenarios {
+  option = each("--valves", "--frames")
+  with_tool(() => {
+    refused = run_command("trio.show --beats {option} new")
+    expect refused.exit_code == 2 and refused.stdout == ""
+    expect refused.stderr.contains("--beats can't go with --valves or --frames")
+    expect read_file("new") is none
+  })
+}

@@ -1,7 +1,12 @@
 // A fountain and its show, in the fixed-point units of units.stet.
 import ./units { Height, Lean, max_height, max_lean }
 
-pub data Show { tempo: Tempo, basin: Size, pumps: List<Pump> }
+pub data Show {
+  tempo: Tempo,
+  last_beat: Size,  // the latest end of any hold as it was asked for, in thousandths
+  basin: Size,
+  pumps: List<Pump>,
+}
 
 // In thousandths of a beat a minute.
 pub type Tempo = Int where it >= 1

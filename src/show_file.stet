@@ -35,6 +35,7 @@ type Part = junction(pump: Size, junction: Size) | jets(List<JetId>)
 
 type Reader {
   tempo: Tempo? = none,
+  last_beat: Size = 0,
   basin: Size? = none,
   pumps: List<Pump> = [],
   nozzle_areas: List<Int> = [],  // for each pump
@@ -53,7 +54,7 @@ pub fn parse(text: Str) -> Show {
   line = max(lines.size, 1)
   basin = reader.basin else fail Mistake { line, message: "the show has no basin" }
   tempo = reader.tempo else fail Mistake { line, message: "the show has no tempo" }
-  var result = Show { tempo, basin, pumps: reader.pumps }
+  var result = Show { tempo, last_beat: reader.last_beat, basin, pumps: reader.pumps }
   if result.cue_count() == 0 { fail Mistake { line, message: "the show has no cues" } }
   for edit pump in result.pumps {
     for edit jet in pump.jets { put_cues_in_order(edit jet) }
@@ -180,6 +181,7 @@ fn Reader.read_cue(edit self, edit line: Statement) {
       if beat + hold > beats.high.units { fail line.mistake("the cue goes on past beat 100000") }
       at = show.tick_of(beat, tempo)
       until = show.tick_of(beat + hold, tempo)
+      @last_beat = max(@last_beat, beat + hold)
       jet.cues.push(Cue {
         line: line.line,
         beat: i32(beat),
