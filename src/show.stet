@@ -1,15 +1,13 @@
 // A fountain and its show, in the fixed-point units of units.stet.
+import ./timing { Timing }
 import ./units { Height, Lean, max_height, max_lean }
 
 pub data Show {
-  tempo: Tempo,
+  timing: Timing,
   last_beat: Size,  // the latest end of any hold as it was asked for, in thousandths
   basin: Size,
   pumps: List<Pump>,
 }
-
-// In thousandths of a beat a minute.
-pub type Tempo = Int where it >= 1
 
 // A pump and the tree of pipes that it feeds. Junction 0 is the pump's outlet, and junction n + 1
 // is the far end of pipe n.
@@ -97,8 +95,3 @@ pub fn Jet.light_at(self, tick: Int) -> Light {
 pub fn Show.jet_count(self) -> Int { @pumps.sum(pump => pump.jets.size) }
 
 pub fn Show.cue_count(self) -> Int { @pumps.sum(pump => pump.jets.sum(jet => jet.cues.size)) }
-
-// Returns the tick that's nearest to a beat, which is given in thousandths.
-pub fn tick_of(beat: Size, tempo: Tempo) -> Size {
-  (beat * 60 * units.ticks_per_second + tempo / 2) / tempo
-}

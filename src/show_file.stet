@@ -1,8 +1,10 @@
 // Reads a show file. README.md describes the format.
 import ./banks
 import ./network
-import ./show { Cue, Jet, Light, Pipe, Pump, Show, Tempo }
+import ./show { Cue, Jet, Light, Pipe, Pump, Show }
 import ./statement { Mistake, Range, Statement }
+import ./tempos { Tempos }
+import ./timing { Timing }
 import ./units { ms_per_tick }
 
 // These ranges keep the fixed-point arithmetic precise, and inside 64 bits.
@@ -34,7 +36,7 @@ data JetId { pump: Size, jet: Size }
 type Part = junction(pump: Size, junction: Size) | jets(List<JetId>)
 
 type Reader {
-  tempo: Tempo? = none,
+  timing: Timing? = none,
   last_beat: Size = 0,
   basin: Size? = none,
   pumps: List<Pump> = [],
@@ -53,8 +55,8 @@ pub fn parse(text: Str) -> Show {
 
   line = max(lines.size, 1)
   basin = reader.basin else fail Mistake { line, message: "the show has no basin" }
-  tempo = reader.tempo else fail Mistake { line, message: "the show has no tempo" }
-  var result = Show { tempo, last_beat: reader.last_beat, basin, pumps: reader.pumps }
+  timing = reader.timing else fail Mistake { line, message: "the show has no tempo" }
+  var result = Show { timing, last_beat: reader.last_beat, basin, pumps: reader.pumps }
   if result.cue_count() == 0 { fail Mistake { line, message: "the show has no cues" } }
   for edit pump in result.pumps {
     for edit jet in pump.jets { put_cues_in_order(edit jet) }
@@ -91,8 +93,8 @@ fn Reader.read(edit self, edit line: Statement) {
 }
 
 fn Reader.read_tempo(edit self, line: Statement) {
-  if @tempo is not none { fail line.mistake("there's already a tempo") }
-  @tempo = line.number("tempo", line.subject, beats_per_minute)
+  if @timing is not none { fail line.mistake("there's already a tempo") }
+  @timing = Timing(Tempos(line.number("tempo", line.subject, beats_per_minute)))
 }
 
 fn Reader.read_basin(edit self, line: Statement) {
@@ -160,7 +162,7 @@ fn Reader.read_group(edit self, edit line: Statement) {
 }
 
 fn Reader.read_cue(edit self, edit line: Statement) {
-  tempo = @tempo else fail line.mistake("the tempo has to come before the first cue")
+  timing = @timing else fail line.mistake("the tempo has to come before the first cue")
   jets = @find_jets(line, line.subject)
   starts = line.take_text("at")
   hold = line.take_number("hold", beats, "0")
@@ -179,8 +181,8 @@ fn Reader.read_cue(edit self, edit line: Statement) {
     for start in starts.split(',') {
       beat = line.number("at", start, beats) + i * stagger
       if beat + hold > beats.high.units { fail line.mistake("the cue goes on past beat 100000") }
-      at = show.tick_of(beat, tempo)
-      until = show.tick_of(beat + hold, tempo)
+      at = timing.tick_of(beat)
+      until = timing.tick_of(beat + hold)
       @last_beat = max(@last_beat, beat + hold)
       jet.cues.push(Cue {
         line: line.line,

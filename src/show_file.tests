@@ -72,8 +72,6 @@ test "a hold ends where the jet's next cue begins" {
     == [(100, 300, :pink), (100, 0, :red)]
 }
 
-test "beats don't drift in a long show" { expect show.tick_of(7_000_000, 70_000) == 600_000 }
-
 test "a show needs a basin, a tempo and a cue" {
   expect parse("") fails Mistake { line: 1, message: "the show has no basin" }
   expect parse("basin 5") fails Mistake { line: 1, message: "the show has no tempo" }

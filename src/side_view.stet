@@ -3,8 +3,9 @@ import ./camera { Camera, reach }
 import ./canvas { Canvas, glow_of }
 import ./outcome
 import ./planner { Plan }
-import ./show { Cue, Light, Show, Tempo }
+import ./show { Cue, Light, Show }
 import ./spray { Nozzle, Spray, noise }
+import ./timing { Timing }
 import ./units { meter }
 import ./water { Droplet }
 
@@ -27,7 +28,7 @@ data Misses { x: Int, cues: List<Cue> }
 pub type View {
   camera: Camera,
   backdrop: Canvas,
-  tempo: Tempo,
+  timing: Timing,
   nozzles: List<Nozzle>,
   lamps: List<Lamp>,
   misses: List<Misses>,
@@ -50,7 +51,7 @@ pub fn View.new(show: Show, plan: Plan, width: Size, height: Size) -> View {
     }
   }
 
-  View { camera, backdrop: backdrop(camera), tempo: show.tempo, nozzles, lamps, misses }
+  View { camera, backdrop: backdrop(camera), timing: show.timing, nozzles, lamps, misses }
 }
 
 fn backdrop(camera: Camera) -> Canvas {
@@ -153,7 +154,7 @@ fn Painter.draw(edit self, view: View, tick: Int, next_tick: Int) {
   }
 
   dot = camera.dot()
-  beat = "{(tick * view.tempo).floor_div(60_000 * units.ticks_per_second)}"
+  beat = "{view.timing.whole_beat_at(tick)}"
   @canvas.write(camera.width - (8 * beat.size + 2) * dot, 4 * dot, 2 * dot, beat)
 }
 

@@ -5,7 +5,8 @@ import ../camera { Camera, reach }
 import ./canvas { Canvas }
 import ../outcome
 import ./planner { Plan }
-import ../show { Cue, Jet, Light, Show, Tempo }
+import ../show { Cue, Jet, Light, Show }
+import ../timing { Timing }
 import ../units { meter }
 import ../water { Droplet }
 
@@ -22,7 +23,7 @@ const marker_ticks = 30
 pub type View {
   camera: Camera,
   backdrop: Canvas,
-  tempo: Tempo,
+  timing: Timing,
   jets: List<Jet>,
   missed: List<Jet>,  // with only the cues that they miss
 }
@@ -42,7 +43,7 @@ pub fn View.new(show: Show, plan: Plan, width: Size, height: Size) -> View {
   }
 
   camera = Camera(show, width, height)
-  View { camera, backdrop: backdrop(camera), tempo: show.tempo, jets, missed }
+  View { camera, backdrop: backdrop(camera), timing: show.timing, jets, missed }
 }
 
 fn backdrop(camera: Camera) -> Canvas {
@@ -108,9 +109,19 @@ pub fn View.draw(self, tick: Int, droplets: [Droplet]) -> Canvas {
   for jet in @missed { draw_miss(edit canvas, @camera, jet, tick) }
 
   dot = @camera.dot()
-  beat = "{(tick * @tempo).floor_div(60_000 * units.ticks_per_second)}"
+  beat = "{count_beats(@timing, tick)}"
   canvas.write(@camera.width - (8 * beat.size + 2) * dot, 4 * dot, 2 * dot, beat)
   canvas
+}
+
+// Counts on to the last whole beat that has come, or back from beat 0 at the opening tempo.
+fn count_beats(timing: Timing, tick: Int) -> Int {
+  nanoseconds = i128(tick) * 10_000_000
+  var beat = 0
+  while timing.time_of((beat + 1) * 1000) <= nanoseconds { beat += 1 }
+  since_start = nanoseconds - timing.time_of(0)
+  while since_start * timing.tempos.opening < i128(beat) * 60_000_000_000_000 { beat -= 1 }
+  beat
 }
 
 // How one jet's water looks in a frame.

@@ -1,0 +1,23 @@
+import ./tempos { Tempo }
+
+type Beat = Int where 0 <= it <= 100_000_000
+
+test "beats don't drift in a long show" {
+  expect Timing(Tempos(70_000)).tick_of(7_000_000) == 600_000
+}
+
+test "with one tempo, ticks and whole beats are exact" (tempo: Tempo, beat: Beat) {
+  timing = Timing(Tempos(tempo))
+  expect timing.tick_of(beat) == (beat * 6000 + tempo / 2) / tempo
+
+  on_beat = timing.tick_of(beat / 1000 * 1000)
+  for tick in [-on_beat - 1, -on_beat, on_beat - 1, on_beat, on_beat + 1] {
+    expect timing.whole_beat_at(tick) == (tick * tempo).floor_div(6_000_000)
+  }
+}
+
+test "a pace that isn't whole doesn't move a beat that's just on a tick, or just between two" {
+  timing = Timing(Tempos(90_000))
+  expect (timing.whole_beat_at(199), timing.whole_beat_at(200)) == (2, 3)
+  expect Timing(Tempos(84_000)).tick_of(7) == 1
+}
