@@ -77,6 +77,8 @@ One pump's nozzles can come to 60 square meters, which is 1,909 of the widest.
 | Line | Setting | Meaning | Range | Default |
 |-|-|-|-|-|
 | `tempo N` | | beats a minute | 10 to 600 | |
+| a later `tempo N` | `at` | the beat that it changes from | above 0, to 100,000 | |
+| | `over` | beats that it takes to get there | 0 to 100,000 | 0 |
 | `basin N` | | all the water, in liters | 1 to 100,000,000 | |
 | `pump NAME` | `head` | meters that it lifts with no flow | 0.1 to 100 | |
 | | `flow` | liters a second with nothing in the way | 0.1 to 10,000 | |
@@ -123,7 +125,6 @@ src/warnings.stet plays them too, and watches where each jet's water goes.
 - The pipes are rigid and level, and pressure settles within a tick. There's no water hammer, wind
   or drag, so a real fountain would need its valve program trimmed on site.
 - A pipe has one pump. Each pump has its own tree, and they share the basin.
-- A show has one tempo. At `tempo 60`, beats are seconds, which suits music in free time.
 
 ## Speed
 test/festival.py prints a 30-minute show with 96 jets and about 100,000 cues. On four cores:

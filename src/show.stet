@@ -48,7 +48,7 @@ pub data Cue {
   light: Light,
 } where at < until or lean == last_lean  // A sweep takes time.
 
-// A show lasts up to 100,000 beats, which at the slowest tempo is 60 million ticks.
+// A show lasts up to 100,000 beats, and up to 60 million ticks.
 pub type Count = i32 where 0 <= it <= 100_000_000
 
 // Returns the lean at some ticks into a cue's sweep.

@@ -3,8 +3,8 @@ import ./banks
 import ./network
 import ./show { Cue, Jet, Light, Pipe, Pump, Show }
 import ./statement { Mistake, Range, Statement }
-import ./tempos { Tempos }
 import ./timing { Timing }
+import ./timing_lines { TimingLines, beats }
 import ./units { ms_per_tick }
 
 // These ranges keep the fixed-point arithmetic precise, and inside 64 bits.
@@ -18,8 +18,6 @@ const x_meters = Range { low: -500, high: 500 }
 const travel_seconds = Range { low: 0.01, high: 10 }
 const delay_seconds = Range { low: 0, high: 10 }
 const degrees_per_second = Range { low: 1, high: 12_000 }
-const beats_per_minute = Range { low: 10, high: 600 }
-const beats = Range { low: 0, high: 100_000 }
 const height_meters = Range { low: 0.1, high: 100 }
 const lean_degrees = Range { low: -60, high: 60 }
 
@@ -36,7 +34,8 @@ data JetId { pump: Size, jet: Size }
 type Part = junction(pump: Size, junction: Size) | jets(List<JetId>)
 
 type Reader {
-  timing: Timing? = none,
+  timing_lines: TimingLines? = none,
+  timing: Timing? = none,  // what those lines come to, from the first cue on
   last_beat: Size = 0,
   basin: Size? = none,
   pumps: List<Pump> = [],
@@ -55,9 +54,9 @@ pub fn parse(text: Str) -> Show {
 
   line = max(lines.size, 1)
   basin = reader.basin else fail Mistake { line, message: "the show has no basin" }
-  timing = reader.timing else fail Mistake { line, message: "the show has no tempo" }
+  if reader.timing_lines is none { fail Mistake { line, message: "the show has no tempo" } }
+  timing = reader.timing else fail Mistake { line, message: "the show has no cues" }
   var result = Show { timing, last_beat: reader.last_beat, basin, pumps: reader.pumps }
-  if result.cue_count() == 0 { fail Mistake { line, message: "the show has no cues" } }
   for edit pump in result.pumps {
     for edit jet in pump.jets { put_cues_in_order(edit jet) }
   }
@@ -81,7 +80,7 @@ fn put_cues_in_order(edit jet: Jet) {
 
 fn Reader.read(edit self, edit line: Statement) {
   match line.kind[..] {
-    "tempo" => @read_tempo(line)
+    "tempo" => @read_tempo(edit line)
     "basin" => @read_basin(line)
     "pump" => @read_pump(edit line)
     "pipe" => @read_pipe(edit line)
@@ -92,9 +91,23 @@ fn Reader.read(edit self, edit line: Statement) {
   }
 }
 
-fn Reader.read_tempo(edit self, line: Statement) {
-  if @timing is not none { fail line.mistake("there's already a tempo") }
-  @timing = Timing(Tempos(line.number("tempo", line.subject, beats_per_minute)))
+fn Reader.read_tempo(edit self, edit line: Statement) {
+  if @timing_lines is none {
+    @timing_lines = TimingLines(line)
+  } else if line.has("at") or line.has("over") {
+    @timing_lines_for(line).read_change(edit line)
+  } else {
+    fail line.mistake("there's already a tempo")
+  }
+}
+
+// Returns the lines that this one is to join, if it's in its place.
+fn Reader.timing_lines_for(self, line: Statement) -> edit TimingLines fails Mistake {
+  if @timing is not none {
+    fail line.mistake("a {line.kind} has to come before the first cue")
+  }
+
+  @timing_lines else fail line.mistake("the tempo has to come before a {line.kind}")
 }
 
 fn Reader.read_basin(edit self, line: Statement) {
@@ -162,6 +175,7 @@ fn Reader.read_group(edit self, edit line: Statement) {
 }
 
 fn Reader.read_cue(edit self, edit line: Statement) {
+  if @timing is none and @timing_lines is some(lines) { @timing = lines.timing() }
   timing = @timing else fail line.mistake("the tempo has to come before the first cue")
   jets = @find_jets(line, line.subject)
   starts = line.take_text("at")

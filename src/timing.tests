@@ -6,6 +6,16 @@ test "beats don't drift in a long show" {
   expect Timing(Tempos(70_000)).tick_of(7_000_000) == 600_000
 }
 
+test "changes to the same tempo move no beat" (tempo: Tempo, gaps: List<u16>, beat: Beat) {
+  var changed = Tempos(tempo), at = 0
+  for gap in gaps {
+    changed.change(tempo, at + 1, gap / 2)
+    at += 1 + Int(gap)
+  }
+
+  expect Timing(changed).time_of(beat) == Timing(Tempos(tempo)).time_of(beat)
+}
+
 test "with one tempo, ticks and whole beats are exact" (tempo: Tempo, beat: Beat) {
   timing = Timing(Tempos(tempo))
   expect timing.tick_of(beat) == (beat * 6000 + tempo / 2) / tempo

@@ -1,0 +1,79 @@
+import ./labels
+import ./planner
+import ./report
+import ./samples
+import ./show_file
+import ./stage
+
+const garden = "basin 500\npump main head=12 flow=12\njet rose from=main x=0 nozzle=16"
+
+// Expects the labels of a show with one cue to have these times.
+fn expect_labels(lines: Str, cue: Str, times: Str) {
+  var expected = ""
+  for beat, time in times.words().list() { expected.add("{time}\t{time}\t{beat}\n") }
+  expect labels.text(samples.parse("{lines}\n{garden}\ncue rose {cue} height=3")) == expected
+}
+
+fn report_of(text: Str) -> Text {
+  show = samples.parse(text)
+  plan = planner.plan(show)
+  report.text(show, plan, stage.perform(show, plan))
+}
+
+fn mistake_in(text: Str) -> Text {
+  _ = show_file.parse(text) catch mistake { return "{mistake.line}: {mistake.message}" }
+  "none"
+}
+
+// Returns the mistake in lines that follow an opening tempo of 120.
+fn complaint(lines: Str) -> Text {
+  mistake_in("tempo 120\n{lines}\n{garden}\ncue rose at=0 height=3")
+}
+
+test "a tempo changes gradually or at once" {
+  expect_labels(
+    "tempo 120\ntempo 60 at=4 over=4\ntempo 70 at=8\ntempo 110 at=9.5",
+    "at=10 hold=1.25",
+    "0.00 0.50 1.00 1.50 2.00 2.56 3.25 4.06 5.00 5.86 6.56 7.10 7.65",
+  )
+}
+
+test "a hold is in beats, so a faster tempo hurries its sweep" {
+  expect report_of("""
+    tempo 60
+    tempo 240 at=4
+    {garden} swivel=20
+    cue rose at=0,20 hold=4 height=3 lean=-30 sweep=30
+    """)
+    == """
+      1 jet, 2 cues, from -2.28 s to 9.80 s.
+      Of 500 L, the pipes hold 0 L and the air up to 3 L.
+      No heights are missed.
+      1 warning:
+      beat  line  jet   what
+        20     6  rose  leans 20 degrees off
+
+      """
+}
+
+test complaint {
+  "tempo 60 over=4"                         => "2: at= is missing"
+  "tempo 60 at=0"                           => "2: a tempo change has to be after beat 0"
+  "tempo 9 at=1"                            => "2: tempo has to be from 10 to 600, and not 9"
+  "tempo 60 at=100000.001"                  => "2: at has to be from 0 to 100000, and not 100000.001"
+  "tempo 60 at=1 over=-1"                   => "2: over has to be from 0 to 100000, and not -1"
+  "tempo 60 at=100000 over=100000"          => "none"
+  "tempo 60 at=4\ntempo 90 at=4"            => "3: a tempo change has to be on a later beat than the one before it"
+  "tempo 60 at=4 over=4\ntempo 90 at=7.999" => "3: the tempo change before this one hasn't ended yet"
+}
+
+test "the opening tempo takes no settings" {
+  expect mistake_in("tempo 120 at=4") == "1: 'at' isn't a setting of a tempo"
+}
+
+test "the timing is settled by the first cue" {
+  kind = "tempo"
+  expect mistake_in("tempo 60\n{garden}\n{kind} 20 at=20\ncue rose at=0 height=3") == "none"
+  expect mistake_in("tempo 60\n{garden}\ncue rose at=0 height=3\n{kind} 20 at=20")
+    == "6: a {kind} has to come before the first cue"
+}
