@@ -81,13 +81,15 @@ fn put_cues_in_order(edit jet: Jet) {
 fn Reader.read(edit self, edit line: Statement) {
   match line.kind[..] {
     "tempo" => @read_tempo(edit line)
+    "pause" => @timing_lines_for(line).read_pause(edit line)
     "basin" => @read_basin(line)
     "pump" => @read_pump(edit line)
     "pipe" => @read_pipe(edit line)
     "jet" => @read_jet(edit line)
     "group" => @read_group(edit line)
     "cue" => @read_cue(edit line)
-    else => fail line.mistake("'{line.kind}' isn't tempo, basin, pump, pipe, jet, group or cue")
+    else =>
+      fail line.mistake("'{line.kind}' isn't tempo, pause, basin, pump, pipe, jet, group or cue")
   }
 }
 
@@ -197,6 +199,10 @@ fn Reader.read_cue(edit self, edit line: Statement) {
       if beat + hold > beats.high.units { fail line.mistake("the cue goes on past beat 100000") }
       at = timing.tick_of(beat)
       until = timing.tick_of(beat + hold)
+      if until > timing_lines.most_seconds * units.ticks_per_second {
+        fail line.mistake("the cue goes on past {timing_lines.most_seconds} s")
+      }
+
       @last_beat = max(@last_beat, beat + hold)
       jet.cues.push(Cue {
         line: line.line,

@@ -1,5 +1,6 @@
 // When each beat is heard, from the start of the recording. Beats are in thousandths, unless
 // they're said to be whole.
+import ./pauses { Pauses }
 import ./tempos { Tempos }
 import ./units { ms_per_tick }
 
@@ -7,12 +8,14 @@ const ns_per_ms = 1_000_000
 const ns_per_tick = ms_per_tick * ns_per_ms
 const ns_per_minute = 60_000 * ns_per_ms
 
-pub type Timing { pub readonly tempos: Tempos }
+pub type Timing { pub readonly tempos: Tempos, pauses: Pauses }
 
-pub fn Timing.new(take tempos: Tempos) -> Timing { Timing { tempos } }
+pub fn Timing.new(take tempos: Tempos, take pauses: Pauses) -> Timing { Timing { tempos, pauses } }
 
 // Returns a beat's time in nanoseconds, rounded down.
-pub fn Timing.time_of(self, beat: Size) -> i128 { @tempos.time_of(beat) / tempos.nanosecond }
+pub fn Timing.time_of(self, beat: Size) -> i128 {
+  @tempos.time_of(beat) / tempos.nanosecond + i128(@pauses.total_before(beat)) * ns_per_ms
+}
 
 // Returns the tick that's nearest to a beat, with halves up.
 pub fn Timing.tick_of(self, beat: Size) -> Int {

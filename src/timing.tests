@@ -2,9 +2,9 @@ import ./tempos { Tempo }
 
 type Beat = Int where 0 <= it <= 100_000_000
 
-test "beats don't drift in a long show" {
-  expect Timing(Tempos(70_000)).tick_of(7_000_000) == 600_000
-}
+fn steady(tempo: Tempo) -> Timing { Timing(Tempos(tempo), Pauses()) }
+
+test "beats don't drift in a long show" { expect steady(70_000).tick_of(7_000_000) == 600_000 }
 
 test "changes to the same tempo move no beat" (tempo: Tempo, gaps: List<u16>, beat: Beat) {
   var changed = Tempos(tempo), at = 0
@@ -13,11 +13,11 @@ test "changes to the same tempo move no beat" (tempo: Tempo, gaps: List<u16>, be
     at += 1 + Int(gap)
   }
 
-  expect Timing(changed).time_of(beat) == Timing(Tempos(tempo)).time_of(beat)
+  expect Timing(changed, Pauses()).time_of(beat) == steady(tempo).time_of(beat)
 }
 
 test "with one tempo, ticks and whole beats are exact" (tempo: Tempo, beat: Beat) {
-  timing = Timing(Tempos(tempo))
+  timing = steady(tempo)
   expect timing.tick_of(beat) == (beat * 6000 + tempo / 2) / tempo
 
   on_beat = timing.tick_of(beat / 1000 * 1000)
@@ -27,7 +27,7 @@ test "with one tempo, ticks and whole beats are exact" (tempo: Tempo, beat: Beat
 }
 
 test "a pace that isn't whole doesn't move a beat that's just on a tick, or just between two" {
-  timing = Timing(Tempos(90_000))
+  timing = steady(90_000)
   expect (timing.whole_beat_at(199), timing.whole_beat_at(200)) == (2, 3)
-  expect Timing(Tempos(84_000)).tick_of(7) == 1
+  expect steady(84_000).tick_of(7) == 1
 }

@@ -56,6 +56,32 @@ test "a hold is in beats, so a faster tempo hurries its sweep" {
       """
 }
 
+test "a pause moves the beats after its own, even in a gradual change" {
+  expect_labels(
+    "tempo 120\npause 0.015 at=0\npause 1.5 at=2\ntempo 60 at=1 over=4",
+    "at=3",
+    "0.00 0.52 1.08 3.27",
+  )
+}
+
+test "a hold goes on through a pause, but not one on its last beat" {
+  expect report_of(
+    "tempo 120\npause 5 at=2\npause 30 at=4\n{garden}\ncue rose at=0 hold=4 height=3"
+  ) == """
+    1 jet, 1 cue, from -0.94 s to 7.80 s.
+    Of 500 L, the pipes hold 0 L and the air up to 3 L.
+    No heights are missed.
+
+    """
+}
+
+test "a cue may end at 600,000 s, and no later, even if its hold would be cut short" {
+  slow = "tempo 10\npause 6 at=0\n{garden}\ncue rose at=1 height=3"
+  expect mistake_in("{slow}\ncue rose at=0 hold=99999 height=3") == "none"
+  expect mistake_in("{slow}\ncue rose at=0 hold=99999.001 height=3")
+    == "7: the cue goes on past 600000 s"
+}
+
 test complaint {
   "tempo 60 over=4"                         => "2: at= is missing"
   "tempo 60 at=0"                           => "2: a tempo change has to be after beat 0"
@@ -65,14 +91,19 @@ test complaint {
   "tempo 60 at=100000 over=100000"          => "none"
   "tempo 60 at=4\ntempo 90 at=4"            => "3: a tempo change has to be on a later beat than the one before it"
   "tempo 60 at=4 over=4\ntempo 90 at=7.999" => "3: the tempo change before this one hasn't ended yet"
+  "pause 1"                                 => "2: at= is missing"
+  "pause 0.009 at=1"                        => "2: pause has to be from 0.01 to 600, and not 0.009"
+  "pause 1 at=1 over=1"                     => "2: 'over' isn't a setting of a pause"
+  "pause 1 at=0\npause 1 at=0"              => "3: a pause has to be on a later beat than the one before it"
 }
 
-test "the opening tempo takes no settings" {
+test "the opening tempo comes first, and takes no settings" {
+  expect mistake_in("pause 1 at=4\ntempo 120") == "1: the tempo has to come before a pause"
   expect mistake_in("tempo 120 at=4") == "1: 'at' isn't a setting of a tempo"
 }
 
 test "the timing is settled by the first cue" {
-  kind = "tempo"
+  kind = each("tempo", "pause")
   expect mistake_in("tempo 60\n{garden}\n{kind} 20 at=20\ncue rose at=0 height=3") == "none"
   expect mistake_in("tempo 60\n{garden}\ncue rose at=0 height=3\n{kind} 20 at=20")
     == "6: a {kind} has to come before the first cue"
