@@ -81,6 +81,8 @@ One pump's nozzles can come to 60 square meters, which is 1,909 of the widest.
 | | `over` | beats that it takes to get there | 0 to 100,000 | 0 |
 | `pause N` | | seconds that the music waits | 0.01 to 600 | |
 | | `at` | the beat that it waits just after | 0 to 100,000 | |
+| `mark N` | | seconds into the recording | 0 to 600,000 | |
+| | `at` | the beat that's heard then | 0 to 100,000 | |
 | `basin N` | | all the water, in liters | 1 to 100,000,000 | |
 | `pump NAME` | `head` | meters that it lifts with no flow | 0.1 to 100 | |
 | | `flow` | liters a second with nothing in the way | 0.1 to 10,000 | |

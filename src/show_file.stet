@@ -82,14 +82,16 @@ fn Reader.read(edit self, edit line: Statement) {
   match line.kind[..] {
     "tempo" => @read_tempo(edit line)
     "pause" => @timing_lines_for(line).read_pause(edit line)
+    "mark" => @timing_lines_for(line).read_mark(edit line)
     "basin" => @read_basin(line)
     "pump" => @read_pump(edit line)
     "pipe" => @read_pipe(edit line)
     "jet" => @read_jet(edit line)
     "group" => @read_group(edit line)
     "cue" => @read_cue(edit line)
-    else =>
-      fail line.mistake("'{line.kind}' isn't tempo, pause, basin, pump, pipe, jet, group or cue")
+    else => fail line.mistake(
+      "'{line.kind}' isn't tempo, pause, mark, basin, pump, pipe, jet, group or cue"
+    )
   }
 }
 

@@ -8,6 +8,9 @@ pub type Tempo = Int where 10_000 <= it <= 600_000
 pub const nanosecond = 1_000_000_000_000
 pub const millisecond = 1_000_000 * nanosecond
 
+// The most that this adds to a thousandth of a beat: a unit for its pace, and one for a ramp.
+pub const most_excess = 2
+
 // The time that a thousandth of a beat takes.
 type Pace = Int where millisecond / 10 <= it <= 6 * millisecond
 

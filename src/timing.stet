@@ -8,13 +8,70 @@ const ns_per_ms = 1_000_000
 const ns_per_tick = ms_per_tick * ns_per_ms
 const ns_per_minute = 60_000 * ns_per_ms
 
-pub type Timing { pub readonly tempos: Tempos, pauses: Pauses }
+// Beat `at` is heard this far into the recording.
+pub data Mark { at: Size, ms: Size }
 
-pub fn Timing.new(take tempos: Tempos, take pauses: Pauses) -> Timing { Timing { tempos, pauses } }
+// The first mark is on beat 0.
+pub type Timing { pub readonly tempos: Tempos, pauses: Pauses, marks: List<Mark> }
+
+pub fn Timing.new(take tempos: Tempos, take pauses: Pauses) -> Timing {
+  Timing { tempos, pauses, marks: [Mark { at: 0, ms: 0 }] }
+}
+
+pub table Misfit | message: Str {
+  too_early      | "the beats before this mark would take less than half their written time"
+  too_late       | "the beats before this mark would take more than twice their written time"
+}
+
+// Marks are added in order. One on beat 0 is a lead-in, and replaces the mark at 0 s.
+pub fn Timing.add(edit self, mark: Mark) {
+  require if mark.at == 0 { @marks.size == 1 } else { @marks[@marks.size - 1].at < mark.at }
+
+  if mark.at == 0 {
+    @marks = [mark]
+    return
+  }
+
+  last = @marks[@marks.size - 1]
+  written = @written(last.at, mark.at)
+  heard = i128(@room(last, mark)) * tempos.millisecond
+
+  // Written time is rounded up, which mustn't rule out a factor of exactly a half.
+  if 2 * heard < written - tempos.most_excess * (mark.at - last.at) { fail Misfit.too_early }
+  if heard > 2 * written { fail Misfit.too_late }
+  @marks.push(mark)
+}
+
+fn Timing.written(self, from: Size, to: Size) -> i128 {
+  @tempos.time_of(to) - @tempos.time_of(from)
+}
+
+fn Timing.paused(self, from: Size, to: Size) -> Int {
+  @pauses.total_before(to) - @pauses.total_before(from)
+}
+
+// Returns the milliseconds that the pauses between two marks leave for the beats.
+fn Timing.room(self, mark: Mark, next: Mark) -> Int {
+  next.ms - mark.ms - @paused(mark.at, next.at)
+}
 
 // Returns a beat's time in nanoseconds, rounded down.
 pub fn Timing.time_of(self, beat: Size) -> i128 {
-  @tempos.time_of(beat) / tempos.nanosecond + i128(@pauses.total_before(beat)) * ns_per_ms
+  passed = @marks.partition_point(mark => mark.at <= beat)
+  mark = @marks[passed - 1]
+  written = @written(mark.at, beat)
+  played = match @marks.get(passed) {
+    some(next) => share_of(@room(mark, next), written, @written(mark.at, next.at))
+    none => written / tempos.nanosecond
+  }
+
+  i128(mark.ms + @paused(mark.at, beat)) * ns_per_ms + played
+}
+
+// Returns a fraction of some milliseconds, in nanoseconds. It takes two divisions to fit an i128.
+fn share_of(ms: Int, part: i128, whole: i128) -> i128 {
+  scaled = part * ms
+  scaled / whole * ns_per_ms + scaled % whole * ns_per_ms / whole
 }
 
 // Returns the tick that's nearest to a beat, with halves up.

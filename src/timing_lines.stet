@@ -1,15 +1,18 @@
 // Reads the lines of a show file that say when its beats fall.
 import ./pauses { Pauses }
-import ./statement { Range, Statement }
+import ./statement { Mistake, Range, Statement }
 import ./tempos { Tempos }
-import ./timing { Timing }
+import ./timing { Mark, Timing }
 
 pub const most_seconds = 600_000
 pub const beats = Range { low: 0, high: 100_000 }
 const beats_per_minute = Range { low: 10, high: 600 }
 const pause_seconds = Range { low: 0.01, high: 600 }
+const mark_seconds = Range { low: 0, high: 600_000 }
 
-pub type TimingLines { tempos: Tempos, pauses: Pauses = Pauses() }
+data MarkLine { line: Int, mark: Mark }
+
+pub type TimingLines { tempos: Tempos, pauses: Pauses = Pauses(), marks: List<MarkLine> = [] }
 
 pub fn TimingLines.new(opening: Statement) -> TimingLines {
   TimingLines { tempos: Tempos(opening.number("tempo", opening.subject, beats_per_minute)) }
@@ -30,4 +33,22 @@ pub fn TimingLines.read_pause(edit self, edit line: Statement) {
   }
 }
 
-pub fn TimingLines.timing(self) -> Timing { Timing(@tempos, @pauses) }
+pub fn TimingLines.read_mark(edit self, edit line: Statement) {
+  ms = line.number("mark", line.subject, mark_seconds)
+  at = line.take_number("at", beats)
+  if @marks.last() is some(last) and at <= last.mark.at {
+    fail line.mistake("a mark has to be on a later beat than the one before it")
+  }
+
+  @marks.push(MarkLine { line: line.line, mark: Mark { at, ms } })
+}
+
+// Marks are only fitted now, since a tempo change or a pause before one may be on a later line.
+pub fn TimingLines.timing(self) -> Timing {
+  var fitted = Timing(@tempos, @pauses)
+  for MarkLine { line, mark } in @marks {
+    fitted.add(mark) catch misfit { fail Mistake { line, message: misfit.message } }
+  }
+
+  fitted
+}

@@ -82,6 +82,65 @@ test "a cue may end at 600,000 s, and no later, even if its hold would be cut sh
     == "7: the cue goes on past 600000 s"
 }
 
+test "marks stretch the beats after a lead-in, and leave the pauses as they are" {
+  expect_labels(
+    "tempo 120\nmark 2.5 at=0\npause 1.5 at=2\nmark 6.4 at=4\npause 1 at=4",
+    "at=6",
+    "2.50 3.10 3.70 5.80 6.40 7.90 8.40",
+  )
+}
+
+test "a mark can be in a gradual change, and above its line" {
+  expect_labels(
+    "tempo 120\nmark 3.51 at=6\nmark 6.56 at=10\ntempo 60 at=4 over=4\npause 0.05 at=8.5",
+    "at=11",
+    "0.00 0.54 1.08 1.62 2.16 2.77 3.51 4.16 4.91 5.76 6.56 7.56",
+  )
+}
+
+test "the report has the beats as written, and the times of the recording" {
+  expect report_of("""
+    tempo 90
+    tempo 60 at=4 over=3
+    pause 2 at=8
+    mark 3 at=0
+    mark 13.5 at=10
+    basin 500
+    pump main head=12 flow=12
+    pipe trunk from=main length=6 bore=50
+    pipe branch from=trunk length=3 bore=40
+    jet rose from=trunk x=0 nozzle=16 delay=0.2 featured
+    jet left from=branch x=-3 nozzle=16 delay=0.1
+    jet right from=branch x=3 nozzle=16 delay=0.1
+    cue left,right at=0 stagger=5 hold=5 height=4
+    cue rose at=2,4 height=5
+    cue rose at=7 hold=2 height=10
+    """)
+    == """
+      3 jets, 5 cues, from 0.00 s to 14.42 s.
+      Of 500 L, the pipes hold 16 L and the air up to 10 L.
+      1 height is missed:
+      beat  line  jet     asked     got  why
+         5    13  right  4.00 m  1.93 m  gave way to featured jets, in the hold at 7.58 s
+
+      """
+}
+
+test "a mark may halve or double the beats' time, and no more" {
+  squeezed = "the beats before this mark would take less than half their written time"
+  stretched = "the beats before this mark would take more than twice their written time"
+  expect complaint("mark 4 at=4\nmark 8.01 at=8") == "3: {stretched}"
+  expect complaint("mark 5 at=0\nmark 3 at=4") == "3: {squeezed}"
+  expect complaint("mark 2 at=4\npause 2 at=3") == "2: {squeezed}"
+
+  // Beat 22 is written at 14 s, though none of these paces is a whole number of units.
+  rest = "tempo 70 at=1 over=14\ntempo 90 at=15\ntempo 180 at=20\npause 1 at=0\npause 9 at=22"
+  expect complaint("mark 7.999 at=22\n{rest}") == "2: {squeezed}"
+  expect complaint("mark 8 at=22\n{rest}") == "none"
+  expect complaint("mark 29 at=22\n{rest}") == "none"
+  expect complaint("mark 29.001 at=22\n{rest}") == "2: {stretched}"
+}
+
 test complaint {
   "tempo 60 over=4"                         => "2: at= is missing"
   "tempo 60 at=0"                           => "2: a tempo change has to be after beat 0"
@@ -95,15 +154,21 @@ test complaint {
   "pause 0.009 at=1"                        => "2: pause has to be from 0.01 to 600, and not 0.009"
   "pause 1 at=1 over=1"                     => "2: 'over' isn't a setting of a pause"
   "pause 1 at=0\npause 1 at=0"              => "3: a pause has to be on a later beat than the one before it"
+  "mark 1"                                  => "2: at= is missing"
+  "mark 600000 at=0"                        => "none"
+  "mark 600000.001 at=0"                    => "2: mark has to be from 0 to 600000, and not 600000.001"
+  "mark 0 at=0\nmark 1 at=0"                => "3: a mark has to be on a later beat than the one before it"
+  "mark 2 at=4\nmark 1 at=2"                => "3: a mark has to be on a later beat than the one before it"
 }
 
 test "the opening tempo comes first, and takes no settings" {
   expect mistake_in("pause 1 at=4\ntempo 120") == "1: the tempo has to come before a pause"
+  expect mistake_in("mark 1 at=0\ntempo 120") == "1: the tempo has to come before a mark"
   expect mistake_in("tempo 120 at=4") == "1: 'at' isn't a setting of a tempo"
 }
 
 test "the timing is settled by the first cue" {
-  kind = each("tempo", "pause")
+  kind = each("tempo", "pause", "mark")
   expect mistake_in("tempo 60\n{garden}\n{kind} 20 at=20\ncue rose at=0 height=3") == "none"
   expect mistake_in("tempo 60\n{garden}\ncue rose at=0 height=3\n{kind} 20 at=20")
     == "6: a {kind} has to come before the first cue"
