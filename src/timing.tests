@@ -26,6 +26,29 @@ test "with one tempo, ticks and whole beats are exact" (tempo: Tempo, beat: Beat
   }
 }
 
+// At this tempo, beats would be 0.5 s apart.
+fn beat_shown(tick: Int) -> Int {
+  var waits = Pauses()
+  waits.add(2000, 1500)
+  var timing = Timing(Tempos(120_000), waits)
+  timing.add(Mark { at: 0, ms: 2500 })
+  timing.add(Mark { at: 4000, ms: 6400 })
+  timing.whole_beat_at(tick)
+}
+
+test beat_shown {
+  -1  => -6
+  0   => -5
+  249 => -1
+  250 => 0
+  309 => 0
+  310 => 1
+  370 => 2
+  579 => 2
+  580 => 3
+  690 => 5
+}
+
 test "a pace that isn't whole doesn't move a beat that's just on a tick, or just between two" {
   timing = steady(90_000)
   expect (timing.whole_beat_at(199), timing.whole_beat_at(200)) == (2, 3)

@@ -1,5 +1,5 @@
 #!/usr/bin/env python3
-"""Decodes the built program's GIF, and looks for the water where the show puts it."""
+"""Decodes the built program's GIF, and looks for the water and the beat where the show puts them."""
 import os
 import struct
 import subprocess
@@ -57,20 +57,40 @@ def top_of_red(frame):
     return HEIGHT
 
 
-Path("one.show").write_text("""
-tempo 60
+def beat_in(frame):
+    """Reads the number in the top right corner, whose glyphs are 3 dots by 5, of 2 pixels each."""
+    characters = {0: "", 0o700: "-", 0o75557: "0", 0o26227: "1", 0o71747: "2", 0o71717: "3"}
+    number = ""
+    for left in (WIDTH - 18, WIDTH - 10):
+        dots = [frame[y * WIDTH + left + x] for y in range(4, 14, 2) for x in (0, 2, 4)]
+        number += characters[sum((dot.hex() == "6f7cae") << (14 - i) for i, dot in enumerate(dots))]
+    return int(number)
+
+
+def film(timing, start, end):
+    Path("one.show").write_text(f"""
+{timing}
 basin 100
 pump p head=9 flow=9
 jet j from=p x=0 nozzle=12 light=red
 cue j at=2 height=5
 """)
-options = ["--frames", "one.gif", "--width", str(WIDTH), "--from", "1.2", "--to", "2.8"]
-subprocess.run([os.environ["PROGRAM"], "one.show", *options], check=True, capture_output=True)
-with open("one.gif", "rb") as file:
-    tops = [top_of_red(frame) for frame in read_frames(file)]
+    options = ["--frames", "one.gif", "--width", str(WIDTH), "--from", start, "--to", end]
+    subprocess.run([os.environ["PROGRAM"], "one.show", *options], check=True, capture_output=True)
+    with open("one.gif", "rb") as file:
+        return read_frames(file)
+
+
+tops = [top_of_red(frame) for frame in film("tempo 60", "1.2", "2.8")]
 
 # The beat is the middle frame. The water is highest there, and as low 0.8 s before as 0.8 s after,
 # to within what it falls in a frame. That puts the middle of its flight within 20 ms of the beat.
 assert len(tops) == 41, len(tops)
 assert tops[20] == min(tops), tops
 assert tops[0] > tops[20] + 70 and abs(tops[0] - tops[40]) <= tops[40] - tops[39], tops
+
+# Beats -2 to 3 are at these ticks: back through the lead-in, stretched, and on after a pause.
+ticks = [-10, 40, 90, 150, 240, 300]
+timing = "tempo 120\nmark 0.9 at=0\nmark 1.5 at=1\ntempo 100 at=1\npause 0.3 at=1"
+beats = [beat_in(frame) for frame in film(timing, "0.2", "3.2")]
+assert beats == [sum(at <= now for at in ticks) - 3 for now in range(20, 321, 4)], beats

@@ -3,6 +3,8 @@ import csv
 import math
 from collections import defaultdict, namedtuple
 
+from music import Music
+
 G = 9.81
 TICKS = 100  # in a second
 
@@ -19,16 +21,14 @@ def nearest_tick(seconds):
 
 def read_show(text):
     """Returns the pumps, pipes and jets by name, and each jet's cues in order."""
-    parts, groups, cues = {}, {}, {}
+    parts, groups, cues, music = {}, {}, {}, Music(text)
     for line in text.splitlines():
         words = line.split("#")[0].split()
         if not words:
             continue
         kind, name = words[:2]
         settings = dict(word.partition("=")[::2] for word in words[2:])
-        if kind == "tempo":
-            beat_seconds = 60 / float(name)
-        elif kind in ("pump", "pipe"):
+        if kind in ("pump", "pipe"):
             parts[name] = {"kind": kind, **settings}
         elif kind == "jet":
             defaults = {"travel": 0.3, "delay": 0, "swivel": 90, "light": "white"}
@@ -46,7 +46,7 @@ def read_show(text):
                 lean, sweep = float(leans[i % len(leans)]), float(sweeps[i % len(sweeps)])
                 for start in settings["at"].split(","):
                     beat = round(float(start) + i * float(settings.get("stagger", 0)), 3)
-                    at, until = (nearest_tick(b * beat_seconds) for b in (beat, beat + hold))
+                    at, until = music.tick(beat), music.tick(beat + hold)
                     cues[jet].append(Cue(jet, beat, at, until, height, light, lean, sweep))
 
     # A hold ends at the jet's next cue.

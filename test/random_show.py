@@ -5,6 +5,8 @@
 import random
 import sys
 
+from music import random_timing
+
 
 def random_show(seed):
     rng = random.Random(seed)
@@ -36,6 +38,12 @@ def random_show(seed):
                 f" sweep={rng.randint(-20, 20)} light={rng.choice(['red', 'gold', 'blue'])}"
             )
     return "\n".join(lines) + "\n"
+
+
+def recorded_show(seed):
+    """One of those shows, with tempo changes, pauses and marks."""
+    opening, rest = random_show(seed).split("\n", 1)
+    return random_timing(random.Random(seed), opening, beats=20) + rest
 
 
 if __name__ == "__main__":

@@ -15,7 +15,7 @@ from pathlib import Path
 import model
 from festival import festival
 from model import G, TICKS, nearest_tick
-from random_show import random_show
+from random_show import random_show, recorded_show
 
 SHOWS = Path(__file__).resolve().parent.parent / "shows"
 
@@ -332,6 +332,8 @@ if __name__ == "__main__":
     for seed in range(first_seed, last_seed + 1):
         try:
             check_priority(random_show(seed), check(random_show(seed)))
+            if seed % 10 == 0:
+                check(recorded_show(seed))
         except AssertionError as error:
             sys.exit(f"random show {seed}: {error}")
 
