@@ -1,4 +1,5 @@
 // How long the music takes as it's written, without its pauses or marks. Beats are in thousandths.
+part proofs/tempos
 
 // In thousandths of a beat a minute.
 pub type Tempo = Int where 10_000 <= it <= 600_000
@@ -22,6 +23,7 @@ data Change { at: Size, over: Size, from: Pace, to: Pace, start: i128 }
 
 fn Change.time_of(self, beat: Size) -> i128 {
   require @at <= beat
+  claim result == @time(beat)
 
   gradual = min(beat - @at, @over)
   @start + @ramp_time(gradual) + i128(@to) * (beat - @at - gradual)
@@ -30,6 +32,7 @@ fn Change.time_of(self, beat: Size) -> i128 {
 // Returns the area under that line, for its first beats.
 fn Change.ramp_time(self, beats: Size) -> i128 {
   require beats <= @over
+  claim result == @ramp(beats)
 
   if beats == 0 { return 0 }
   scaled = (i128(@from) * (2 * @over - beats) + i128(@to) * beats) * beats
@@ -38,6 +41,7 @@ fn Change.ramp_time(self, beats: Size) -> i128 {
 
 // The first change is the opening tempo, at beat 0.
 pub type Tempos { pub readonly opening: Tempo, changes: List<Change> }
+  claim @changes.size > 0 and @changes[0].at == 0 and follow_on(@changes)
 
 pub fn Tempos.new(opening: Tempo) -> Tempos {
   pace = pace_of(opening)
@@ -55,10 +59,13 @@ pub fn Tempos.change(edit self, tempo: Tempo, at: Size, over: Size) {
   if at == 0 { fail Refusal.at_the_start }
   if at <= last.at { fail Refusal.out_of_order }
   if at < last.at + last.over { fail Refusal.too_soon }
+  proof change_goes_forward(last, last.at, at)
   @changes.push(Change { at, over, from: last.to, to: pace_of(tempo), start: last.time_of(at) })
 }
 
 // Returns the written time from beat 0.
 pub fn Tempos.time_of(self, beat: Size) -> i128 {
+  claim result == @time(beat)
+
   @changes[@changes.partition_point(change => change.at <= beat) - 1].time_of(beat)
 }

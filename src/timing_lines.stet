@@ -13,6 +13,7 @@ const mark_seconds = Range { low: 0, high: 600_000 }
 data MarkLine { line: Int, mark: Mark }
 
 pub type TimingLines { tempos: Tempos, pauses: Pauses = Pauses(), marks: List<MarkLine> = [] }
+  claim every i in 1..@marks.size { @marks[i - 1].mark.at < @marks[i].mark.at }
 
 pub fn TimingLines.new(opening: Statement) -> TimingLines {
   TimingLines { tempos: Tempos(opening.number("tempo", opening.subject, beats_per_minute)) }
@@ -45,9 +46,20 @@ pub fn TimingLines.read_mark(edit self, edit line: Statement) {
 
 // Marks are only fitted now, since a tempo change or a pause before one may be on a later line.
 pub fn TimingLines.timing(self) -> Timing {
+  // Every beat that's marked falls at its marked time.
+  claim if succeeds {
+    every each in @marks { result.time(each.mark.at) == each.mark.ms * 1_000_000 }
+  }
+
   var fitted = Timing(@tempos, @pauses)
-  for MarkLine { line, mark } in @marks {
+  for done, MarkLine { line, mark } in @marks {
+    invariant every i in 0..done { fitted.marks.has(@marks[i].mark) }
+
     fitted.add(mark) catch misfit { fail Mistake { line, message: misfit.message } }
+  }
+
+  prove every each in @marks { fitted.time(each.mark.at) == each.mark.ms * 1_000_000 } by {
+    timing.marked_beats_are_on_time(fitted, each.mark)
   }
 
   fitted
