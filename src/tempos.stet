@@ -59,7 +59,6 @@ pub fn Tempos.change(edit self, tempo: Tempo, at: Size, over: Size) {
   if at == 0 { fail Refusal.at_the_start }
   if at <= last.at { fail Refusal.out_of_order }
   if at < last.at + last.over { fail Refusal.too_soon }
-  proof change_goes_forward(last, last.at, at)
   @changes.push(Change { at, over, from: last.to, to: pace_of(tempo), start: last.time_of(at) })
 }
 

@@ -45,8 +45,6 @@ pub fn Timing.add(edit self, mark: Mark) {
   // Written time is rounded up, which mustn't rule out a factor of exactly a half.
   if 2 * heard < written - tempos.most_excess * (mark.at - last.at) { fail Misfit.too_early }
   if heard > 2 * written { fail Misfit.too_late }
-  proof tempos.time_goes_forward(@tempos, last.at, mark.at)
-  prove heard >= 0
   @marks.push(mark)
 }
 
@@ -91,7 +89,6 @@ fn share_of(ms: Int, part: i128, whole: i128) -> i128 {
 pub fn Timing.tick_of(self, beat: Size) -> Int {
   claim -5_000_000 <= @time(beat) - result * 10_000_000 < 5_000_000
 
-  proof is_between_marks(self, beat)
   Int((@time_of(beat) + ns_per_tick / 2) / ns_per_tick)
 }
 

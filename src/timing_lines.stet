@@ -58,9 +58,5 @@ pub fn TimingLines.timing(self) -> Timing {
     fitted.add(mark) catch misfit { fail Mistake { line, message: misfit.message } }
   }
 
-  prove every each in @marks { fitted.time(each.mark.at) == each.mark.ms * 1_000_000 } by {
-    timing.marked_beats_are_on_time(fitted, each.mark)
-  }
-
   fitted
 }

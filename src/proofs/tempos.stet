@@ -37,19 +37,18 @@ proof fn ramp_goes_forward(change: Change, beats: Int, more: Int) {
   require 0 <= beats <= more <= change.over
   claim change.ramp(beats) <= change.ramp(more)
 
-  slope = change.from * (2 * change.over - beats - more) + change.to * (beats + more)
-  prove slope >= 0
-  prove change.area(more) - change.area(beats) == (more - beats) * slope
-  prove change.area(beats) <= change.area(more)
+  // The area between the two is a trapezoid's.
+  height = change.from * (2 * change.over - beats - more) + change.to * (beats + more)
+  prove height >= 0
+
+  // So it's a product of two numbers that aren't negative.
+  prove change.area(more) - change.area(beats) == (more - beats) * height
 }
 
 proof fn change_goes_forward(change: Change, beat: Int, later: Int) {
   require change.at <= beat <= later
   claim change.start <= change.time(beat) <= change.time(later)
 
-  prove change.ramp(0) == 0
-
-  ramp_goes_forward(change, 0, min(beat - change.at, change.over))
   ramp_goes_forward(change, min(beat - change.at, change.over), min(later - change.at, change.over))
 }
 
@@ -58,11 +57,9 @@ pub proof fn time_goes_forward(tempos: Tempos, beat: Size, later: Size) {
   claim tempos.time(beat) <= tempos.time(later)
 
   (i, j) = (tempos.begun(beat) - 1, tempos.begun(later) - 1)
-  prove i <= j
   if i == j {
     change_goes_forward(tempos.changes[i], beat, later)
   } else {
     change_goes_forward(tempos.changes[i], beat, tempos.changes[i + 1].at)
-    change_goes_forward(tempos.changes[j], later, later)
   }
 }

@@ -39,11 +39,6 @@ pub spec fn Timing.time(self, beat: Size) -> Int {
   (unpaused(@marks[i], @pauses) + @pauses.total_before(beat)) * ns_per_ms + @played(i, beat)
 }
 
-proof fn share_grows(ms: Int, part: Int, more: Int, whole: Int) {
-  require ms >= 0 and 0 <= part <= more <= whole
-  claim 0 <= share(ms, part, whole) <= share(ms, more, whole) <= ms * ns_per_ms
-}
-
 proof fn music_goes_forward(timing: Timing, i: Int, beat: Size, later: Size) {
   require 0 <= i < timing.marks.size and timing.marks[i].at <= beat <= later
   require if timing.marks.get(i + 1) is some(next) { later <= next.at }
@@ -56,16 +51,7 @@ proof fn music_goes_forward(timing: Timing, i: Int, beat: Size, later: Size) {
   (mark, written) = (timing.marks[i], timing.tempos)
   tempos.time_goes_forward(written, mark.at, beat)
   tempos.time_goes_forward(written, beat, later)
-  if timing.marks.get(i + 1) is some(next) {
-    tempos.time_goes_forward(written, later, next.at)
-    start = written.time(mark.at)
-    share_grows(
-      unpaused(next, timing.pauses) - unpaused(mark, timing.pauses),
-      written.time(beat) - start,
-      written.time(later) - start,
-      written.time(next.at) - start,
-    )
-  }
+  if timing.marks.get(i + 1) is some(next) { tempos.time_goes_forward(written, later, next.at) }
 }
 
 proof fn is_between_marks(timing: Timing, beat: Size) {
@@ -78,10 +64,8 @@ proof fn is_between_marks(timing: Timing, beat: Size) {
   }
 
   music_goes_forward(timing, i, beat, beat)
-  pauses.total_grows(timing.pauses, timing.marks[i].at, beat)
   tempos.time_goes_forward(timing.tempos, timing.marks[i].at, beat)
   if timing.marks.get(i + 1) is some(next) {
-    pauses.total_grows(timing.pauses, beat, next.at)
     tempos.time_goes_forward(timing.tempos, beat, next.at)
   }
 }
@@ -89,8 +73,6 @@ proof fn is_between_marks(timing: Timing, beat: Size) {
 pub proof fn marked_beats_are_on_time(timing: Timing, mark: Mark) {
   require timing.marks.has(mark)
   claim timing.time(mark.at) == mark.ms * 1_000_000
-
-  prove timing.marks[timing.passed(mark.at) - 1] == mark
 }
 
 pub proof fn beats_keep_their_order(timing: Timing, beat: Size, later: Size) {
@@ -101,7 +83,6 @@ pub proof fn beats_keep_their_order(timing: Timing, beat: Size, later: Size) {
   prove i <= j
   if i == j {
     music_goes_forward(timing, i, beat, later)
-    pauses.total_grows(timing.pauses, beat, later)
   } else {
     is_between_marks(timing, beat)
     is_between_marks(timing, later)
