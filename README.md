@@ -19,7 +19,8 @@ you get only the report:
        0    14  right  4.00 m  1.61 m  gave way to featured jets, in the hold at 5.22 s
 
 A miss is anything over 2% or 5 cm off, whichever is more, or over 30 ms late, or a hold that ends
-over half a second early. Times count from the start of the music, so the first commands come before 0.
+over half a second early. All times count from the start of the recording, so the first commands may
+come before 0.
 
 | Option | |
 |-|-|
@@ -71,7 +72,10 @@ listed under the one that it leads into. To be rid of a spout:
     group both jets=rose,fern
     cue both at=0,4 hold=2 height=6,3 lean=0,-15
 
-Define a name before you use it, and the tempo before any cue. Numbers have up to three decimals.
+Define a name before you use it. Numbers have up to three decimals. The opening tempo takes no
+settings. Tempo changes, pauses and marks come after it, and before the first cue. Each kind is in
+strictly rising order of `at`, but the kinds may be mixed, and may share a beat. No cue can go on
+past beat 100,000, or past 600,000 s.
 One pump's nozzles can come to 60 square meters, which is 1,909 of the widest.
 
 | Line | Setting | Meaning | Range | Default |
@@ -98,7 +102,7 @@ One pump's nozzles can come to 60 square meters, which is 1,909 of the widest.
 | | `light` | white, red, amber, gold, green, aqua, blue, violet or pink | | white |
 | | `featured` | has first call on the pressure | | |
 | `group NAME` | `jets` | jets or groups, with commas between | | |
-| `cue JETS` | `at` | one or more beats to peak on. The music starts at 0 | 0 to 100,000 | |
+| `cue JETS` | `at` | one or more beats to peak on. The music starts at beat 0 | 0 to 100,000 | |
 | | `height` | meters | 0.1 to 100 | |
 | | `hold` | beats to go on peaking for | | 0 |
 | | `stagger` | beats from each jet to the next | | 0 |
@@ -107,6 +111,40 @@ One pump's nozzles can come to 60 square meters, which is 1,909 of the widest.
 | | `light` | the color from this beat on | | the jet's |
 
 A cue's `height`, `lean`, `sweep` and `light` take one value for all of its jets, or one for each.
+
+## Fitting a show to a recording
+Cues stay in beats, and a few lines at the top say when the beats fall.
+
+1. Write down what the score does. This one slows from 120 to 60 between beats 4 and 8, and then
+   waits for a second and a half:
+
+       tempo 120
+       tempo 60 at=4 over=4
+       pause 1.5 at=8
+
+2. Run `tmp/fountain garden.show --beats > tmp/beats.txt`, and import that as labels beside the
+   recording in an audio editor. There's one for each whole beat, from 0 to the latest end of any
+   hold as asked, rounded up. A line has the time, the time again and the beat, with tabs between.
+3. Mark where beat 0 is heard, if there's silence first, and then a beat near the end:
+
+       mark 2.5 at=0
+       mark 17.13 at=16
+
+4. Load the labels again, and add a mark wherever they still stray. You can mark every beat.
+
+If a recording of the waltz is just 1% slow, `mark 53.867 at=96` is all that it needs.
+
+- **A gradual change** takes the seconds per beat in a straight line, against beats. In step 1, beats
+  4, 5 and 8 fall at 2, 2.5625 and 5 s. The next change may begin where it ends, but no sooner.
+- **A pause** leaves its own beat's time alone, and moves all later ones. A hold that spans it goes
+  on through it, and one that ends on its beat doesn't.
+- **Marks** stretch or squeeze all the beats between two of them by one factor, and pauses keep their
+  length. A factor below one half or above two is a mistake, on the later mark's line. Beat 0 counts
+  as marked at 0 s unless you mark it. After the last mark, beats are as written.
+
+Each beat's time is rounded once, to the nearest tick with halves up. With these lines, a time within
+a microsecond of a half may go either way. A sweep turns evenly in time. The frames show the last
+whole beat that has come, and before beat 0 they count back at the opening tempo.
 
 ## The model
 Everything advances in ticks of 10 ms, in whole numbers (src/units.stet). A pump's head falls with
@@ -137,6 +175,8 @@ test/festival.py prints a 30-minute show with 96 jets and about 100,000 cues. On
 |-|-|-|
 | The report alone | 1.5 s | 59 MB |
 | With `--valves` and `--frames` | 7 s | 85 MB |
+
+With a mark on every beat, it takes about as long.
 
 - Jets are worked on sixteen at a time, in vectors (src/banks.stet). That gains the most where a
   junction has several jets.
@@ -205,6 +245,15 @@ These go by the rules in NOTES.md. A proof covers every run that doesn't panic.
 - Only tested: the water that's watched, which ticks are a cue's own and which count for its lean,
   where a stretch ends and which cue it goes by, and the rows and their order.
 
+**Keeping time**
+- Proved: every mark that's been read has its beat at its marked time, and a later beat never falls
+  before an earlier one. A beat's tick is the nearest to its time, with halves up. From beat 0 on,
+  the number that's found for a frame is the last whole beat that has come.
+- Proved: a pause adds its length to the wait before every later beat, and to no other's.
+- Only tested: the times of the beats that aren't marked, which lines are mistakes, giving cues their
+  beats' ticks, counting back before beat 0, and the labels. So is that a show plays as it would in
+  seconds, and that one with a single tempo has the times that it always had.
+
 **Arithmetic**
 - Proved: the quotients in floats for speeds, openings, needed pressures, water and sweeps give the
   whole-number answers. The build tries the cosine's series on every lean.
@@ -212,6 +261,7 @@ These go by the rules in NOTES.md. A proof covers every run that doesn't panic.
 - Only tested: the places of the spray's sparks, the frames, the rest of the show file's reader, and
   that plans, warnings, valve programs and frames are exactly those of src/plain/.
 
-test/replay.py plays the valve programs of 153 shows on test/model.py, which shares nothing with the
+test/replay.py plays the valve programs of 168 shows on test/model.py, which shares nothing with the
 program. It holds the motors' speeds, the lights, the liters, every cue and every row of the report
 to that water. test/extremes.py checks that shows at the ends of the ranges don't panic.
+test/recording.py holds the beats' times to test/music.py, which works them out in exact fractions.

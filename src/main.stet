@@ -19,8 +19,8 @@ data Options {
   valves: cli.File?,        // write the valve program here, as CSV
   frames: cli.File?,        // write the side view here, as an animated GIF
   width: film.Width = 640,  // the frames' width in pixels
-  from: Seconds?,           // begin the frames this many seconds into the music
-  to: Seconds?,             // end the frames this many seconds into the music
+  from: Seconds?,           // begin the frames this many seconds into the recording
+  to: Seconds?,             // end the frames this many seconds into the recording
   beats: Bool,              // only print the beats' times, as labels for an audio editor
 }
   where not beats or (valves is none and frames is none),

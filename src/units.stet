@@ -1,6 +1,6 @@
 // The fixed-point units that the whole program counts in, and the flight of a droplet.
 //
-//   time      ticks of 10 ms, counted from the start of the music
+//   time      ticks of 10 ms, counted from the start of the recording
 //   length    micrometers
 //   speed     micrometers a tick
 //   area      thousandths of a square millimeter
