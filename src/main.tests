@@ -152,3 +152,19 @@ test "--beats with another output is refused, and nothing is written" with scena
     expect read_file("new") is none
   })
 }
+
+test "a show with each kind of timing line is listed, or refused on its mark's line"
+    with scenarios {
+  with_tool(() => {
+    lines = "tempo 120\ntempo 60 at=4 over=4\npause 1.5 at=8\nmark 2.5 at=0\nmark 17.13 at=16"
+    timed = trio.replace("tempo 90", lines)
+    write_file("timed.show", timed)
+    expect run_command("timed.show --beats").stdout.ends_with("\n11.07\t11.07\t10\n")
+
+    write_file("timed.show", timed.replace("17.13", "31"))
+    expect run_command("timed.show --beats") == CommandResult {
+      exit_code: 1,
+      stderr: "fountain: timed.show:6: the beats before this mark would take more than twice their written time\n",
+    }
+  })
+}
