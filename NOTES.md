@@ -1,8 +1,11 @@
 # Notes
 
 ## Open questions
-- Has a beat come, for the frames, at its exact time or at its rounded one? Here it's the exact one,
-  as it has to be in a show with one tempo. So the number can change a frame after the beat's label.
+- May a passage's file begin before `--from`, and end over a tick after `--to`? Here it does, since
+  putting a motor in place or shutting a valve in one command would break rule 2.
+- Should the water of a passage's lead-in and shutdown be previewed, and warned of? Here it isn't,
+  since the frames and the report have to stay those of the whole show. So for a passage, rules 3 to
+  7 are about the show that it's cut from.
 
 ## Rules that must always hold
 1. Water in the basin, the pipes and the air always adds up to the same whole number of units.
@@ -16,6 +19,9 @@
 8. A marked beat falls at its marked time, and a later beat never falls before an earlier one.
 9. The valve program, misses and warnings are those of the same show written out in seconds.
 10. A show with no tempo changes, pauses or marks has the outputs that it had before there were any.
+11. From `--from` to `--to`, a passage's valves and swivels get exactly the whole show's commands.
+12. A passage never leaves a valve open.
+13. Without `--passage`, every output is what it was before there were passages.
 
 ## Other rules
 - Background jets on a pump are all slowed by the same fraction. If a featured jet can't make its
@@ -43,3 +49,8 @@
 - A cue goes on past 600,000 s if the rounded end of its hold does, as asked. A label may be later.
 - Every mark is checked, even one that's after the last cue.
 - `--beats` doesn't find a basin that runs dry, and still refuses an option's value that isn't valid.
+- For the frames, a beat comes at its exact time, so the number can change a frame after its label.
+- A passage's lead-in and shutdown move each motor at its full speed, with any shorter step last.
+  Valves get their last lead-in command in the tick before `--from`, and their first to shut in the
+  tick after `--to`. A nozzle has finished turning before its own valve is told to open.
+- A passage's row count and times take in its lead-in and shutdown.
