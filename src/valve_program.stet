@@ -1,10 +1,12 @@
 // Writes a plan as CSV, with a row for each command, in the order that they're sent. Within a tick,
 // the rows go jet by jet: first its light, then its swivel and then its valve.
 import ./banks { Seat }
+import ./final_run { PumpPlan }
 import ./network { Network }
 import ./planner { Plan }
-import ./reel { Positions }
-import ./show { Light, Show }
+import ./ramp { Edges, Passage, Ramp, Ramps }
+import ./reel { Position, Positions }
+import ./show { Light, Pump, Show }
 import ./track { Playhead, Track }
 import ./units { fully_open, hundredths, max_lean }
 
@@ -46,9 +48,17 @@ data Channel {
   valve: Label,
 }
 
-pub type ValveProgram { channels: List<Channel>, start: Int, end: Int, piece_ticks: Int }
+// The file runs from tick `start` up to `end`. Outside the passage, it has only the ramps' rows.
+pub type ValveProgram {
+  channels: List<Channel>,
+  passage: Passage,
+  ramps: List<Ramps> = [],  // for each channel, unless the file is the whole show's
+  start: Int,
+  end: Int,
+  piece_ticks: Int,
+}
 
-// The lights are first set at tick `start`, and no command is sent before that.
+// The lights are first set at tick `start`, and the file has no command from before that.
 pub fn ValveProgram.new(show: Show, plan: Plan, start: Int) -> ValveProgram {
   var channels = List<Channel>(), end = start + 1
   for p, pump in show.pumps {
@@ -57,7 +67,9 @@ pub fn ValveProgram.new(show: Show, plan: Plan, start: Int) -> ValveProgram {
     for j, jet in pump.jets {
       var lights = List<(Int, Light)>.filled(1, (start, jet.light_at(start)))
       for cue in jet.cues {
-        if cue.light != lights[lights.size - 1].1 { lights.push((cue.at, cue.light)) }
+        if cue.at > start and cue.light != lights[lights.size - 1].1 {
+          lights.push((cue.at, cue.light))
+        }
       }
 
       end = max(end, lights[lights.size - 1].0 + 1)
@@ -74,7 +86,39 @@ pub fn ValveProgram.new(show: Show, plan: Plan, start: Int) -> ValveProgram {
   }
 
   piece_ticks = max(piece_size / channels.size, least_piece_ticks)
-  ValveProgram { channels, start, end, piece_ticks }
+  ValveProgram { channels, passage: Passage { from: start, to: end - 1 }, start, end, piece_ticks }
+}
+
+// Returns the program for one passage, on a fountain that's idle before it and shut after it.
+pub fn ValveProgram.cut(show: Show, plan: Plan, passage: Passage) -> ValveProgram {
+  var ramps = List<Ramps>(), start = passage.from, end = passage.to + 1
+  for p, pump in show.pumps { ramps.extend(ramps_of(pump, plan.pumps[p], passage)) }
+  for jet in ramps {
+    (start, end) = (min(start, jet.turn.start + 1), max(end, jet.shut.end() + 1))
+  }
+
+  ValveProgram { ..ValveProgram(show, plan, passage.from), passage, ramps, start, end }
+}
+
+// Returns the ramps for each of a pump's jets.
+fn ramps_of(pump: Pump, plan: PumpPlan, passage: Passage) -> List<Ramps> {
+  seats = Network(pump).seats
+  delays = pump.jets.map(jet => jet.valve_delay)
+  leans = sent_by(passage.from - 1, plan.swivels, seats, List.filled(seats.size, 0))
+  openings = sent_by(passage.from - 1, plan.valves, seats, delays)
+  last_openings = sent_by(passage.to, plan.valves, seats, delays)
+  List.filled_by(pump.jets.size, j => {
+    edges = Edges { lean: leans[j], opening: openings[j], last_opening: last_openings[j] }
+    Ramps(pump.jets[j], passage, edges)
+  })
+}
+
+// Returns where each motor has been sent by the end of a tick. It gets there after its delay.
+fn sent_by(tick: Int, track: Frozen<Track>, seats: [Seat], delays: [Size]) -> List<Position> {
+  rows = unpack(track, tick, (delays.max() else 0) + 1)
+  List.filled_by(seats.size, j => {
+    Position(rows[delays[j] * track.steps.size + seats[j].bank][seats[j].lane])
+  })
 }
 
 pub fn ValveProgram.piece_count(self) -> Int { (@end - @start).ceil_div(@piece_ticks) }
@@ -84,8 +128,32 @@ pub fn ValveProgram.piece(self, plan: Plan, number: Int) -> List<u8> {
   var out = List<u8>()
   if number == 0 { out.extend("seconds,jet,control,value\n") }
   from = @start + number * @piece_ticks
-  put_rows(edit out, @channels, plan, from, min(from + @piece_ticks, @end))
+  to = min(from + @piece_ticks, @end)
+  (inside, after) = (@passage.from.clamp(from, to), (@passage.to + 1).clamp(from, to))
+  @put_ramps(edit out, from, inside)
+  put_rows(edit out, @channels, plan, inside, after)
+  @put_ramps(edit out, after, to)
   out
+}
+
+// Adds the ramps' rows from one tick up to another.
+fn ValveProgram.put_ramps(self, edit out: List<u8>, from: Int, to: Int) {
+  for tick in from..to {
+    time = hundredths(tick)
+    for c, ramps in @ramps {
+      put_move(edit out, tick, time, @channels[c].swivel, ramps.turn)
+      put_move(edit out, tick, time, @channels[c].valve, ramps.open)
+      put_move(edit out, tick, time, @channels[c].valve, ramps.shut)
+    }
+  }
+}
+
+// Adds a row if the ramp moves its motor in this tick.
+fn put_move(edit out: List<u8>, tick: Int, time: Str, label: Label, ramp: Ramp) {
+  if ramp.at(tick) == ramp.at(tick - 1) { return }
+  out.extend(time)
+  out.extend(label.bytes[..label.size])
+  out.extend("{hundredths(ramp.at(tick))}\n")
 }
 
 // Where every bank's motors are in each of some ticks, tick by tick.
