@@ -1,4 +1,5 @@
 // fountain SHOW [--valves FILE] [--frames FILE [--width PIXELS] [--from SECONDS] [--to SECONDS]]
+// fountain SHOW --valves FILE --passage [--from SECONDS] [--to SECONDS] [--frames FILE ...]
 // fountain SHOW --beats
 import cli
 import io
@@ -7,6 +8,7 @@ import ./film { Film }
 import ./labels
 import ./output
 import ./planner
+import ./ramp { Passage }
 import ./report
 import ./show_file
 import ./stage { Stage }
@@ -21,10 +23,12 @@ data Options {
   width: film.Width = 640,  // the frames' width in pixels
   from: Seconds?,           // begin the frames this many seconds into the recording
   to: Seconds?,             // end the frames this many seconds into the recording
+  passage: Bool,            // cut the valve program to --from and --to as well
   beats: Bool,              // only print the beats' times, as labels for an audio editor
 }
   where not beats or (valves is none and frames is none),
-    "--beats can't go with --valves or --frames"
+    "--beats can't go with --valves or --frames",
+    not passage or valves is not none, "--passage needs --valves"
 
 // Its units are ticks.
 type Seconds = Decimal(2)
@@ -90,8 +94,14 @@ fn run(options: Options) {
     }
   }
 
+  var last_line = ""
   if options.valves is some(file) {
-    program = ValveProgram(show, plan, summary.start)
+    program = if options.passage {
+      ValveProgram.cut(show, plan, Passage { from, to })
+    } else {
+      ValveProgram(show, plan, summary.start)
+    }
+
     output.save(
       file.path(),
       0,
@@ -103,6 +113,8 @@ fn run(options: Options) {
     ) catch e {
       fail Failure { exit_code: lost_output, message: "{e}" }
     }
+
+    if options.passage { last_line = report.passage(program.tally(plan)) }
   }
 
   if options.frames is some(file) {
@@ -123,7 +135,7 @@ fn run(options: Options) {
     }
   }
 
-  print(report.text(show, plan, summary))
+  print(report.text(show, plan, summary) + last_line)
 }
 
 fn print(text: Str) {

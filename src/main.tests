@@ -168,3 +168,125 @@ test "a show with each kind of timing line is listed, or refused on its mark's l
     }
   })
 }
+
+const garden = """
+  tempo 60
+  basin 500
+  pump main head=12 flow=12
+  pipe trunk from=main length=6 bore=50
+  jet rose from=trunk x=0 nozzle=16 delay=0.2 light=pink featured
+  jet fern from=trunk x=3 nozzle=12 light=green
+  cue rose at=0 hold=2 height=4
+  cue fern at=1 height=2 light=aqua
+  cue rose at=10 hold=1 height=5 light=gold
+  cue fern at=11 height=3 light=aqua
+  cue rose,fern at=20 hold=2 height=3 light=red
+  """
+
+const garden_report = """
+  2 jets, 6 cues, from -1.28 s to 22.80 s.
+  Of 500 L, the pipes hold 12 L and the air up to 4 L.
+  No heights are missed.
+
+  """
+
+test "--passage cuts the valve program, and the report's last line counts it" with scenarios {
+  (options, count, span) = each(
+    ("--from 6 --to 15", 75, "6.00 s to 10.38 s"),
+    ("--to 6", 90, "-1.28 s to 1.08 s"),
+    ("--from 15 --to 100", 68, "15.00 s to 21.38 s"),
+  )
+  with_tool(() => {
+    write_file("garden.show", garden)
+    expect run_command("garden.show --valves v.csv --passage {options}")
+      == CommandResult { stdout: "{garden_report}The passage has {count} commands, from {span}.\n" }
+    expect (read_file("v.csv") else "").lines().size == 1 + count
+  })
+}
+
+test "without --passage, --from and --to leave the valve program whole" with scenarios {
+  with_tool(() => {
+    write_file("garden.show", garden)
+    expect run_command("garden.show --valves v.csv --from 6 --to 15")
+      == CommandResult { stdout: garden_report }
+    expect run_command("garden.show --valves whole.csv") == CommandResult { stdout: garden_report }
+    expect read_file("v.csv") == read_file("whole.csv")
+  })
+}
+
+test "--passage leaves the frames alone" with scenarios {
+  with_tool(() => {
+    options = "trio.show --width 160 --from 1 --to 1.1"
+    expect run_command("{options} --frames f.gif").exit_code == 0
+    expect run_command("{options} --frames g.gif --valves v.csv --passage").exit_code == 0
+    expect read_file_bytes("f.gif") == read_file_bytes("g.gif")
+  })
+}
+
+const lone_rose = """
+  tempo 60
+  basin 500
+  pump main head=12 flow=12
+  jet rose from=main x=0 nozzle=16
+  cue rose at=0,10 height=3
+  """
+
+test "a passage in a silence has only its light" with scenarios {
+  with_tool(() => {
+    write_file("rose.show", lone_rose)
+    expect run_command("rose.show --valves v.csv --passage --from 4 --to 5").stdout == """
+      1 jet, 2 cues, from -0.94 s to 10.80 s.
+      Of 500 L, the pipes hold 0 L and the air up to 1 L.
+      No heights are missed.
+      The passage has 1 command, from 4.00 s to 4.00 s.
+
+      """
+    expect read_file("v.csv") == "seconds,jet,control,value\n4.00,rose,light,white\n"
+  })
+}
+
+test "a passage of a recording keeps the whole show's misses" with scenarios {
+  with_tool(() => {
+    write_file(
+      "marked.show",
+      """
+        tempo 120
+        mark 3 at=0
+        basin 500
+        pump main head=12 flow=12
+        jet rose from=main x=0 nozzle=16
+        jet fern from=main x=3 nozzle=12
+        cue rose at=0 height=11.9 light=pink
+        cue fern at=4 height=3 light=green
+        cue rose at=8 height=3 light=gold
+        cue fern at=14 height=3 lean=10 light=blue
+        cue rose at=30 height=3 light=red
+        """,
+    )
+    expect run_command("marked.show --valves v.csv --passage --from 7 --to 10").stdout == """
+      2 jets, 5 cues, from 0.00 s to 18.80 s.
+      Of 500 L, the pipes hold 0 L and the air up to 1 L.
+      1 height is missed:
+      beat  line  jet     asked      got  why
+         0     7  rose  11.90 m  11.26 m  not enough pressure
+      The passage has 47 commands, from 7.00 s to 10.00 s.
+
+      """
+  })
+}
+
+test "a passage with no --valves, or outside the show, is refused" with scenarios {
+  (options, message) = each(
+    ("--passage --from 4 --to 5", "--passage needs --valves"),
+    ("--passage --frames new", "--passage needs --valves"),
+    ("--passage --beats", "--passage needs --valves"),
+    ("--valves new --passage --from 50", "leave nothing of the show"),
+    ("--valves new --passage --from 5 --to 4.99", "leave nothing of the show"),
+  )
+  with_tool(() => {
+    write_file("rose.show", lone_rose)
+    refused = run_command("rose.show {options}")
+    expect refused.exit_code == 2 and refused.stdout == "" and refused.stderr.contains(message)
+    expect read_file_bytes("new") is none
+  })
+}

@@ -7,6 +7,7 @@ import ./show { Cue, Show }
 import ./stage { Summary }
 import ./statement { Number }
 import ./units { hundredths }
+import ./valve_program { Tally }
 import ./warnings { Fault }
 
 table reason(obstacle: Obstacle) -> Str {
@@ -24,6 +25,11 @@ pub fn text(show: Show, plan: Plan, summary: Summary) -> Text {
 
     """
   totals + missed_heights(show, plan) + stray_water(show, plan)
+}
+
+pub fn passage(tally: Tally) -> Text {
+  commands = tally.rows.with_noun("command", "commands")
+  "The passage has {commands}, from {tally.first} s to {tally.last} s.\n"
 }
 
 fn missed_heights(show: Show, plan: Plan) -> Text {

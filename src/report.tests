@@ -79,3 +79,6 @@ test "a hold that loses seconds to the jet's next cue is reported" {
   expect missed("cue star at=0 hold=1.5 height=0.3\ncue star at=1.6 height=10")
     == ["0 9 star 0.30 m 0.30 m the jet is busy with another cue, ends 1.33 s early"]
 }
+
+expect passage(Tally { rows: 1204, first: "6.00", last: "10.38" })
+  == "The passage has 1,204 commands, from 6.00 s to 10.38 s.\n"

@@ -1,5 +1,6 @@
 // Writes a plan as CSV, with a row for each command, in the order that they're sent. Within a tick,
 // the rows go jet by jet: first its light, then its swivel and then its valve.
+import parallel
 import ./banks { Seat }
 import ./final_run { PumpPlan }
 import ./network { Network }
@@ -127,13 +128,47 @@ pub fn ValveProgram.piece_count(self) -> Int { (@end - @start).ceil_div(@piece_t
 pub fn ValveProgram.piece(self, plan: Plan, number: Int) -> List<u8> {
   var out = List<u8>()
   if number == 0 { out.extend("seconds,jet,control,value\n") }
+  @put_piece(edit out, plan, number)
+  out
+}
+
+// How many rows a file has below its heading, and the seconds of the first and the last.
+pub data Tally { rows: Size, first: Text, last: Text }
+
+// This makes the pieces again, and reads their rows.
+pub fn ValveProgram.tally(self, plan: Plan) -> Tally {
+  tallies = parallel
+    .filled_by(@piece_count(), number => {
+      var out = List<u8>()
+      @put_piece(edit out, plan, number)
+      tally_of(out)
+    })
+    .filter(piece => piece.rows > 0)
+
+  // Every jet has a row for its light, so there's at least one.
+  Tally {
+    rows: tallies.sum(piece => piece.rows),
+    first: tallies[0].first,
+    last: tallies[tallies.size - 1].last,
+  }
+}
+
+fn tally_of(rows: [u8]) -> Tally {
+  (earlier, last) = rows.trim_end().cut_last('\n')
+  Tally {
+    rows: rows.count(byte => byte == '\n'),
+    first: rows.cut(',').0.utf8_lossy(),
+    last: (last else earlier).cut(',').0.utf8_lossy(),
+  }
+}
+
+fn ValveProgram.put_piece(self, edit out: List<u8>, plan: Plan, number: Int) {
   from = @start + number * @piece_ticks
   to = min(from + @piece_ticks, @end)
   (inside, after) = (@passage.from.clamp(from, to), (@passage.to + 1).clamp(from, to))
   @put_ramps(edit out, from, inside)
   put_rows(edit out, @channels, plan, inside, after)
   @put_ramps(edit out, after, to)
-  out
 }
 
 // Adds the ramps' rows from one tick up to another.
