@@ -3,10 +3,12 @@ import ./plain/planner as plain_planner
 import ./plain/side_view as plain_side_view
 import ./plain/valve_program as plain_valve_program
 import ./planner
+import ./ramp { Passage }
 import ./samples { AnyCue, AnyCues, AnyJet }
 import ./show { Show }
 import ./side_view { View }
 import ./stage { Stage }
+import ./valve_program { ValveProgram }
 import ./water
 
 fn expect_same_plan(show: Show) {
@@ -43,6 +45,21 @@ test "silences are planned the plain way" {
     cue slow at=0,30 hold=2 height=5 lean=-40 sweep=30
     cue left at=45 height=2
     """))
+}
+
+test "a passage is cut the plain way" (seed: u64, early: u16, late: u16) {
+  set_time_limit(120s)
+  show = samples.random_show(seed)
+  plan = planner.plan(show)
+  summary = stage.perform(show, plan)
+  from = summary.start + early % (summary.end - summary.start + 1)
+  to = from + late % (summary.end - from + 1)
+
+  var plain = List<u8>()
+  plain_plan = plain_planner.Plan { pumps: samples.plan_by_jet(show) }
+  plain_valve_program.write_passage(show, plain_plan, from, to, bytes => plain.extend(bytes))
+  expect samples.text_of(ValveProgram.cut(show, plan, Passage { from, to }), plan)
+    == plain.utf8_lossy()
 }
 
 test "frames are drawn the plain way" (seed: u64, from: u8, extra_width: u8) {

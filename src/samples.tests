@@ -178,7 +178,10 @@ fn moves_of(track: Frozen<packed.Track>, seats: [Seat]) -> List<List<(Int, Int)>
 }
 
 pub fn valve_program(show: Show, plan: planner.Plan, start: Int) -> Text {
-  program = ValveProgram(show, plan, start)
+  text_of(ValveProgram(show, plan, start), plan)
+}
+
+pub fn text_of(program: ValveProgram, plan: planner.Plan) -> Text {
   List.filled_by(program.piece_count(), i => program.piece(plan, i)).flatten().utf8_lossy()
 }
 

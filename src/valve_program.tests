@@ -71,9 +71,7 @@ test "the way that the file is cut into pieces doesn't change it" (seed: u64, ti
     == whole.piece(plan, 0)
 }
 
-fn ValveProgram.text(self, plan: Plan) -> Text {
-  List.filled_by(@piece_count(), i => @piece(plan, i)).flatten().utf8_lossy()
-}
+fn ValveProgram.text(self, plan: Plan) -> Text { samples.text_of(self, plan) }
 
 test "a passage in the middle of a throw is led into and shut, at the motors' speeds" {
   show = samples.parse(two_jets.replace("lean=-3", "lean=-3 hold=2"))
