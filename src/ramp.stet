@@ -12,12 +12,29 @@ fn Ramp.arriving(to: Position, step: Step, end: Int) -> Ramp {
 }
 
 // Returns the tick in which it gets there.
-pub fn Ramp.end(self) -> Int { @start + (Int(@to) - @from).abs().ceil_div(@step) }
+pub fn Ramp.end(self) -> Int {
+  claim every tick: Int { @has_arrived(tick) == (tick >= result) }
+
+  @start + (Int(@to) - @from).abs().ceil_div(@step)
+}
 
 // Returns where the motor has been sent by the end of a tick.
 pub fn Ramp.at(self, tick: Int) -> Int {
+  claim min(@from, @to) <= result <= max(@from, @to)
+  claim if tick <= @start { result == @from }
+  claim if @has_arrived(tick) { result == @to }
+
   reach = max(tick - @start, 0) * @step
   min(max(Int(@to), @from - reach), @from + reach)
+}
+
+pub spec fn Ramp.has_arrived(self, tick: Int) -> Bool {
+  (tick - @start) * @step >= (@to - @from).abs()
+}
+
+pub proof fn is_never_too_fast(ramp: Ramp, tick: Int) {
+  require tick < Int.max_value()
+  claim (ramp.at(tick + 1) - ramp.at(tick)).abs() <= ramp.step
 }
 
 // The ticks whose commands are the show's own, both included.
@@ -28,8 +45,39 @@ pub data Edges { lean: Position, opening: Position, last_opening: Position }
 
 pub data Ramps { turn: Ramp, open: Ramp, shut: Ramp }
 
+// Whether the ramps take a jet from idle to the first edge before the passage, and from the last
+// edge to a shut valve after it, at the speeds of its own motors.
+pub spec fn Ramps.fit(
+  self,
+  jet: Jet,
+  passage: Passage,
+  lean: Int,
+  opening: Int,
+  last: Int,
+) -> Bool {
+  @turn.from == 0
+    and @turn.to == lean
+    and @turn.step == jet.swivel_step()
+    and @open.from == 0
+    and @open.to == opening
+    and @open.step == jet.valve_step()
+    and @shut.from == last
+    and @shut.to == 0
+    and @shut.step == jet.valve_step()
+    and @turn.has_arrived(@open.start)
+    and @open.has_arrived(passage.from - 1)
+    and @shut.start == passage.to
+}
+
+// Whether no motor moves before tick `start`, and the valve is shut before tick `end`.
+pub spec fn Ramps.lie_within(self, start: Int, end: Int) -> Bool {
+  start <= min(@turn.start, @open.start) + 1 and @shut.has_arrived(end - 1) and @shut.to == 0
+}
+
 // The nozzle turns first. If it were still upright, an arch's opening would throw a spout.
 pub fn Ramps.new(jet: Jet, passage: Passage, edges: Edges) -> Ramps {
+  claim result.fit(jet, passage, edges.lean, edges.opening, edges.last_opening)
+
   open = Ramp.arriving(edges.opening, jet.valve_step(), passage.from - 1)
   Ramps {
     turn: Ramp.arriving(edges.lean, jet.swivel_step(), open.start),

@@ -92,10 +92,20 @@ pub fn ValveProgram.new(show: Show, plan: Plan, start: Int) -> ValveProgram {
 
 // Returns the program for one passage, on a fountain that's idle before it and shut after it.
 pub fn ValveProgram.cut(show: Show, plan: Plan, passage: Passage) -> ValveProgram {
+  // The file takes in every move of every ramp, so it doesn't end while a valve is open.
+  claim result.passage == passage and result.start <= passage.from and passage.to < result.end
+  claim every jet in result.ramps { jet.lie_within(result.start, result.end) }
+
   var ramps = List<Ramps>(), start = passage.from, end = passage.to + 1
-  for p, pump in show.pumps { ramps.extend(ramps_of(pump, plan.pumps[p], passage)) }
-  for jet in ramps {
-    (start, end) = (min(start, jet.turn.start + 1), max(end, jet.shut.end() + 1))
+  for p, pump in show.pumps {
+    invariant every jet in ramps { jet.lie_within(start, end) }
+
+    for jet in ramps_of(pump, plan.pumps[p], passage) {
+      invariant every earlier in ramps { earlier.lie_within(start, end) }
+
+      (start, end) = (min(start, jet.turn.start + 1), max(end, jet.shut.end() + 1))
+      ramps.push(jet)
+    }
   }
 
   ValveProgram { ..ValveProgram(show, plan, passage.from), passage, ramps, start, end }
@@ -103,6 +113,21 @@ pub fn ValveProgram.cut(show: Show, plan: Plan, passage: Passage) -> ValveProgra
 
 // Returns the ramps for each of a pump's jets.
 fn ramps_of(pump: Pump, plan: PumpPlan, passage: Passage) -> List<Ramps> {
+  // They meet the show's own commands at both ends of the passage.
+  claim result.size == pump.jets.size
+  claim every jet in result { jet.turn.start <= jet.open.start and jet.shut.to == 0 }
+  claim if Network(pump) returns layout {
+    every j, jet in pump.jets {
+      result[j].fit(
+        jet,
+        passage,
+        position_at(plan.swivels, layout.seats[j], passage.from - 1),
+        position_at(plan.valves, layout.seats[j], passage.from - 1 + jet.valve_delay),
+        position_at(plan.valves, layout.seats[j], passage.to + jet.valve_delay),
+      )
+    }
+  }
+
   seats = Network(pump).seats
   delays = pump.jets.map(jet => jet.valve_delay)
   leans = sent_by(passage.from - 1, plan.swivels, seats, List.filled(seats.size, 0))
@@ -114,8 +139,16 @@ fn ramps_of(pump: Pump, plan: PumpPlan, passage: Passage) -> List<Ramps> {
   })
 }
 
+spec fn position_at(track: Track, seat: Seat, tick: Int) -> Int {
+  track.at(tick).get(seat.bank).map(row => Int(row[seat.lane])) else 0
+}
+
 // Returns where each motor has been sent by the end of a tick. It gets there after its delay.
 fn sent_by(tick: Int, track: Frozen<Track>, seats: [Seat], delays: [Size]) -> List<Position> {
+  require delays.size == seats.size, every seat in seats { seat.bank < track.steps.size }
+  claim result.size == seats.size
+  claim every j, seat in seats { result[j] == position_at(track, seat, tick + delays[j]) }
+
   rows = unpack(track, tick, (delays.max() else 0) + 1)
   List.filled_by(seats.size, j => {
     Position(rows[delays[j] * track.steps.size + seats[j].bank][seats[j].lane])
