@@ -98,8 +98,6 @@ pub fn ValveProgram.cut(show: Show, plan: Plan, passage: Passage) -> ValveProgra
 
   var ramps = List<Ramps>(), start = passage.from, end = passage.to + 1
   for p, pump in show.pumps {
-    invariant every jet in ramps { jet.lie_within(start, end) }
-
     for jet in ramps_of(pump, plan.pumps[p], passage) {
       invariant every earlier in ramps { earlier.lie_within(start, end) }
 
