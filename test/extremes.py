@@ -54,6 +54,9 @@ def check(seed, jets, nozzle=None):
     run = subprocess.run(command, capture_output=True, text=True)
     expected = 1 if square_meters > MOST_SQUARE_METERS else 0
     assert run.returncode == expected, f"seed {seed}, {jets} jets: {run.returncode} {run.stderr}"
+    if seed % 4 == 2:
+        passage = [os.environ["PROGRAM"], "a.show", "--valves", "/dev/null", "--passage"]
+        subprocess.run([*passage, "--from", "0", "--to", "0.1"], check=True, capture_output=True)
 
 
 for seed in range(100):
