@@ -27,7 +27,8 @@ come before 0.
 | `--valves FILE` | The valve program, as CSV: `seconds,jet,control,value`. A control is `valve` (percent open), `swivel` (degrees) or `light`. A valve's commands are already early by its delay. |
 | `--frames FILE` | An animated GIF, at 25 frames a second. It has heights in meters, the beat, and a red dash at each missed height. |
 | `--width N` | The frames' width, from 160 to 3840 pixels. It's 640 by default. |
-| `--from S`, `--to S` | Keep only the frames between these seconds. |
+| `--from S`, `--to S` | Keep only the frames between these seconds. One that's missing, or beyond the show, means the show's start or end. |
+| `--passage` | Cut the valve program to `--from` and `--to` as well. It needs `--valves`. |
 | `--beats` | Print a label for each beat in place of the report, without playing the show. It can't go with `--valves` or `--frames`. |
 
 It exits with 0 even with misses or warnings, 1 for a mistake in the show or a basin that runs dry,
@@ -146,6 +147,32 @@ Each beat's time is rounded once, to the nearest tick with halves up. With these
 a microsecond of a half may go either way. A sweep turns evenly in time. The frames show the last
 whole beat that has come, and before beat 0 they count back at the opening tempo.
 
+## Rehearsing a passage
+To try one part of a show on the real fountain, add `--passage`. The report is still the whole
+show's, with a last line for the file:
+
+    $ tmp/fountain shows/waltz.show --valves tmp/finale.csv --passage --from 44 --to 50
+    ...
+    The passage has 7,769 commands, from 43.58 s to 50.40 s.
+
+The fountain has to be idle beforehand, with its valves shut and its nozzles upright. The file's
+times aren't shifted, and it has three parts:
+
+1. **A lead-in,** just before `--from`, puts each valve and swivel where the skipped rows left it.
+   They move no faster than they're allowed to, so a slow swivel makes for a long lead-in. A nozzle
+   turns before its valve opens.
+2. **The passage** has the whole show's rows from `--from` to `--to`, both included. At `--from`,
+   each jet has one light row, with the color that it has then.
+3. **A shutdown,** just after `--to`, takes any valve that's still open to 0, as fast as it's allowed
+   to go. Nozzles and lights stay as they are. Play the file to its last row.
+
+Water that's thrown before the passage is missing on site, so it's best to begin a few seconds
+early, and earlier still by the valves' longest `delay`.
+
+The lead-in and the shutdown aren't in the frames, and get no warnings. They aren't trimmed for
+pressure either, so a jet can spout while its neighbors have yet to open, or have already shut. To
+avoid that, cut where the valves are shut.
+
 ## The model
 Everything advances in ticks of 10 ms, in whole numbers (src/units.stet). A pump's head falls with
 the square of its flow. A pipe loses 0.5 + 0.02 × length / bore velocity heads. A valve that's half
@@ -254,6 +281,14 @@ These go by the rules in NOTES.md. A proof covers every run that doesn't panic.
   beats' ticks, counting back before beat 0, and the labels. So is that a show plays as it would in
   seconds, and that one with a single tempo has the times that it always had.
 
+**Passages**
+- Proved of the ramps that make up the lead-in and the shutdown: each keeps to its own motor's step.
+  Before `--from`, they take a jet from shut and upright to where the show's commands have sent it,
+  nozzle first. After `--to`, they take its valve from where it's been sent to 0. The file's span of
+  ticks takes in all of their moves.
+- Only tested: turning the ramps into rows, each for the right jet, that the rows from `--from` to
+  `--to` are the whole show's, the lights, and the report's last line.
+
 **Arithmetic**
 - Proved: the quotients in floats for speeds, openings, needed pressures, water and sweeps give the
   whole-number answers. The build tries the cosine's series on every lean.
@@ -265,3 +300,4 @@ test/replay.py plays the valve programs of 168 shows on test/model.py, which sha
 program. It holds the motors' speeds, the lights, the liters, every cue and every row of the report
 to that water. test/extremes.py checks that shows at the ends of the ranges don't panic.
 test/recording.py holds the beats' times to test/music.py, which works them out in exact fractions.
+test/passages.py holds the passages of 62 shows to their whole valve programs and the motors' speeds.
