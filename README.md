@@ -215,45 +215,45 @@ With a mark on every beat, it takes about as long.
 src/plain/ has that model written plainly, a jet and a tick at a time. Only the tests use it.
 
 ## What's proved, and what's tested
-These go by the rules in NOTES.md. A proof covers every run that doesn't panic.
+These go by the rules in NOTES.md. A proof covers every run that doesn't panic. What's said of water,
+priority, heights and warnings is about the whole show, and not what a passage throws on site.
 
 **Water**
 - Proved: after every tick, the basin, the pipes and the air add up to the show's `basin` in
   microliters, and none is negative. Each droplet lands in its own tick.
-- Proved of the show as one, though it's performed in parts: wherever a part or the film begins, its
-  air has all the water that's been thrown since the show began and hasn't come down. The parts
-  leave out no tick, and find the most that's ever in the air. This takes the pressures as given.
+- Proved: the most water that's ever in the air is found exactly, given the pressures. A long show is
+  performed in parts, and no tick or droplet is lost between them, or where the frames begin.
 - Only tested: that the pipes stay exactly full, that droplets fit their ring, finding the show's
   first and last ticks, and the tick at which a small basin runs dry.
 
 **Motors' speed**
-- Proved: a jet is read with the `travel` and `swivel` on its line, and each of its steps is the
-  largest that keeps to those.
-- Proved: the planner records only moves that are within the jet's own steps, from shut and upright.
-  Playing from any tick gives exactly what was recorded, so nothing is slowed afterward. Every piece
-  of the valve program and of the performance reads the same positions.
-- Checked on every run: commands are recorded in reels, side by side, and each has to begin when and
-  where the last one ended. If one didn't, the program would panic before it wrote anything.
+- Proved: a jet is read with the `travel` and `swivel` on its line. A motor's *step*, the most that it
+  may move in a tick, is the largest that keeps to those.
+- Proved: the plan begins with valves shut and nozzles upright, and never moves a motor by more than
+  its step. The valve program and the preview both read exactly the planned positions.
+- Checked on every run: the plan is made in pieces, and each has to begin when and where the last one
+  ended. If one didn't, the program would panic before it wrote anything.
 - Only tested: that the rest of the reader leaves a jet alone, and turning the positions into the
   file's rows, each for the right jet and early by its delay.
 
 **Priority**
-- Proved of the openings, each time that the valves are settled: the background is held to the
-  largest share that leaves every featured jet the head that it needs, and is shut if there's none.
-  A featured valve is never held back. A background valve is only over its share if it's at the
-  lowest opening that it's offered in that tick. This covers adding up the flows, and the ticks that
-  skip the search for the share.
-- That proof goes by the pressures of the last round of settling. That the rounds converge, so that
-  a featured jet really gets that head, is only tested, as far as a 50 mm nozzle on a pump of 1 L/s.
-  With nozzles that are far wider for their pump they may not, and the report has what's missed.
-- Checked on every run: no featured cue is missed for being low, unless it is in a plan with no
-  background, and then it isn't lower than that by more than a miss. Where one is, the background is
-  shut around it and the show is planned again. It's proved that a pump's plan has passed that check
-  on the heights that are reported, unless it's the last resort, which has no background cues. The
-  check leaves out a cue that's too high, late or cut short.
-- Only tested: the plan that it's compared with, when the last resort is taken, the openings that a
-  valve is offered, beyond being in its reach, and which lane has which jet's pipe, nozzle and
-  `featured`.
+- Proved, each time that the valves' openings are chosen: the background is limited to the largest
+  share of its speed that leaves every featured jet the pressure that it needs, or to nothing if no
+  share does. That limit never applies to a featured valve. A background valve is only over it when
+  it's at the lowest opening that it may choose in that tick.
+- That proof goes by an estimate of the pressures, which is refined in rounds. That a featured jet
+  really gets its pressure is only tested, as far as a 50 mm nozzle on a pump of 1 L/s. With nozzles
+  that are far wider for their pump it may not, and the report has what's missed.
+- Checked on every run: a featured cue that's high enough without the background is high enough with
+  it. One that's too low either way loses no more than 2% or 5 cm to the background. If the check
+  fails, the background is shut for longer and longer around that moment, and as a last resort for
+  the whole show. It's proved that every plan but that last resort has passed the check. Being too
+  high, late or cut short isn't checked.
+- Not proved, and not always true: that the background gives way only as far, and for as long, as it
+  has to. REVIEWS.md has two shows in which it's shut with pressure to spare.
+- Only tested: the plan without the background that the check goes by, when the last resort is taken,
+  which of the openings in its reach a valve may choose, and that each jet is planned with its own
+  pipe, nozzle and `featured`.
 
 **Heights**
 - Proved: given the planner's heights and times for a cue, it's a miss just when it's over 2% and
@@ -261,14 +261,15 @@ These go by the rules in NOTES.md. A proof covers every run that doesn't panic.
 - Only tested: that the water has those heights, on the beat and through the hold, that the report
   prints them with the right reasons, that neighbors don't droop, that a lone cue throws no stray
   spout, and that pressures follow the model.
+- A missed cue's row gives just one fault, which may not be its worst. A hold that's reported as a
+  little low may also go far too high, with no warning.
 
 **Warnings**
 - Proved: given a peak and a cue, the peak is too high just when it's over 25% and over 25 cm above
   the cue. Given the most that a cue is off, that's a wrong lean just when it's over 5 degrees, and
   it's rounded to the nearest.
-- Proved of each step in watching a jet: a tick's water is either a cue's own or is counted in its
-  stretch's height, and ending a stretch that's too high for all of the jet's cues adds a warning,
-  with the peak that was counted.
+- Proved: any water that's watched, and isn't a cue's own, counts toward its stretch's height. When a
+  stretch ends that's too high for even the jet's tallest cue, it gets a warning with that height.
 - Only tested: the water that's watched, which ticks are a cue's own and which count for its lean,
   where a stretch ends and which cue it goes by, and the rows and their order.
 
@@ -276,18 +277,20 @@ These go by the rules in NOTES.md. A proof covers every run that doesn't panic.
 - Proved: every mark that's been read has its beat at its marked time, and a later beat never falls
   before an earlier one. A beat's tick is the nearest to its time, with halves up. From beat 0 on,
   the number that's found for a frame is the last whole beat that has come.
-- Proved: a pause adds its length to the wait before every later beat, and to no other's.
+- Proved: in adding up the pauses before a beat, each one on an earlier beat counts in full, and no
+  other counts.
 - Only tested: the times of the beats that aren't marked, which lines are mistakes, giving cues their
   beats' ticks, counting back before beat 0, and the labels. So is that a show plays as it would in
   seconds, and that one with a single tempo has the times that it always had.
 
 **Passages**
-- Proved of the ramps that make up the lead-in and the shutdown: each keeps to its own motor's step.
-  Before `--from`, they take a jet from shut and upright to where the show's commands have sent it,
-  nozzle first. After `--to`, they take its valve from where it's been sent to 0. The file's span of
-  ticks takes in all of their moves.
-- Only tested: turning the ramps into rows, each for the right jet, that the rows from `--from` to
-  `--to` are the whole show's, the lights, and the report's last line.
+- Proved of the moves that are worked out for a jet's lead-in and shutdown: no motor goes faster than
+  it's allowed to. Before `--from`, they take the jet from shut and upright to where the show's
+  commands have sent it, nozzle first. After `--to`, they take its valve from where it's been sent
+  to 0.
+- Only tested: that all of every jet's moves get into the file, and so that the file leaves no valve
+  open. So are the lights, the report's last line, and that the rows from `--from` to `--to` are the
+  whole show's.
 
 **Arithmetic**
 - Proved: the quotients in floats for speeds, openings, needed pressures, water and sweeps give the
