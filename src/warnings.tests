@@ -159,6 +159,51 @@ test "a cue can have a miss, a wrong lean and a spout" {
     """
 }
 
+const slow_and_big = """
+  pump main head=12 flow=12
+  jet slow from=main x=0 nozzle=8 travel=2
+  jet big from=main x=3 nozzle=42 travel=0.1
+  """
+
+test "a hold that's too low also spouts as its neighbor shuts" {
+  show = garden("{slow_and_big}\ncue big at=2 hold=8 height=3\ncue slow at=5 hold=10 height=3")
+  expect report_of(show) == """
+    2 jets, 2 cues, from 0.00 s to 15.80 s.
+    Of 500 L, the pipes hold 0 L and the air up to 17 L.
+    2 heights are missed:
+    beat  line  jet    asked     got  why
+       2     6  big   3.00 m  2.90 m  not enough pressure
+       5     7  slow  3.00 m  2.75 m  not enough pressure
+    1 warning:
+    beat  line  jet   what
+       5     7  slow  spout of 10.79 m at 10.83 s
+
+    """
+}
+
+test "a cue's own water is a spout by the height that it asks for, and not the one that it got" {
+  show = garden("""
+    {slow_and_big}
+    cue big at=2,22 hold=8 height=3
+    cue slow at=5 hold=10 height=8.5
+    cue slow at=25 hold=10 height=10
+    """)
+  expect report_of(show) == """
+    2 jets, 4 cues, from 0.00 s to 36.44 s.
+    Of 500 L, the pipes hold 0 L and the air up to 17 L.
+    4 heights are missed:
+    beat  line  jet     asked     got  why
+       2     6  big    3.00 m  2.90 m  not enough pressure
+       5     7  slow   8.50 m  2.75 m  not enough pressure
+      22     6  big    3.00 m  2.90 m  not enough pressure
+      25     8  slow  10.00 m  2.75 m  not enough pressure
+    1 warning:
+    beat  line  jet   what
+       5     7  slow  spout of 11.48 m at 10.88 s
+
+    """
+}
+
 fn warned(show: Show) -> List<Text> { samples.rows_under("what", report_of(show)) }
 
 fn expect_plain_warnings(show: Show) {
