@@ -222,6 +222,14 @@ test "so does a show whose valves open for cues that are dropped, or are played 
   expect_plain_warnings(samples.random_show(each(505, 610, 766, 790, 1060, 1070, 1498)))
 }
 
+test "so does a slow valve's hold, whenever a wide neighbor opens and shuts" {
+  expect_plain_warnings(garden("""
+    {slow_and_big}
+    cue big at={each("2", "6", "2,8", "6,9")} hold={each("1", "2.9", "4")} height=3
+    cue slow at=5 hold={each(0, 2, 6)} height={each(1, 3)}
+    """))
+}
+
 test "a stretch that joins two cues goes by the taller, whichever comes first" {
   (first, second) = each((2, 6), (6, 2))
   expect warned(garden("""

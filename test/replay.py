@@ -219,6 +219,14 @@ def check_spouts(played, jet, holds):
             for throw in throws
         ), f"there's no such spout: {row[0]}"
 
+    for cue, each in holds.items():
+        peaks = [max(throw.height - rounding(throw.height) for throw in held) for held in each]
+        tallest = min(peaks, default=0)
+        checked["spout in a hold"] += tallest > spout_limit(cue)
+        assert tallest <= spout_limit(cue) or any(
+            float(row["height"]) + HALF_CENTIMETER >= tallest for own, row in spouts if own == cue
+        ), f"{cue} throws {tallest:.2f} m, with no warning"
+
     # A tick with no owner is surely between cues.
     owners = defaultdict(set)
     for cue, each in holds.items():
@@ -339,4 +347,4 @@ if __name__ == "__main__":
 
     # Every kind of row, and of cue without one, has come up.
     print(dict(checked))
-    assert len(+checked) == 13
+    assert len(+checked) == 14

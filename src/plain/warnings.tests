@@ -90,18 +90,25 @@ fn opening_for(plan: JetPlan, tick: Int) -> Int {
   if has_thrown { plan.shots[begun].cue } else { latest.cue }
 }
 
+// Every drop is in a run of one cue's own ticks, or else in a stretch of stray water.
 fn spouts(jet: Jet, plan: JetPlan, ticks: [Tick]) -> List<Row> {
-  var found = List<Row>()
-  for first in 1..ticks.size {
-    if ticks[first - 1].is_stray() or not ticks[first].is_stray() { continue }
-    var end = first, tallest = ticks[first]
-    while ticks[end].is_stray() {
-      if ticks[end].upward > tallest.upward { tallest = ticks[end] }
-      end += 1
+  var found = List<Row>(), end = 0
+  for run in ticks.chunks_by(tick => (tick.cue, tick.is_stray())) {
+    first = end
+    end += run.size
+    var tallest = run[0]
+    for tick in run {
+      if tick.upward > tallest.upward { tallest = tick }
     }
 
-    var cues =
-      [ticks[first - 1], ticks[end]].filter(tick => tick.is_open).filter_map(tick => tick.cue)
+    if not tallest.is_open { continue }
+    beside = [ticks[first - 1], ticks[end]].filter(tick => tick.is_open)
+    var cues: List<Int> = if tallest.cue is some(own) {
+      [own]
+    } else {
+      beside.filter_map(tick => tick.cue)
+    }
+
     if cues.is_empty() { cues.push(opening_for(plan, tallest.number)) }
 
     height = units.peak_height(tallest.upward)
