@@ -14,8 +14,8 @@
 4. Water peaks on the beat at the height that I asked for, or the report tells me that it doesn't.
 5. Opening one jet doesn't make its neighbors droop, as long as the pump and the valves can keep up.
 6. The valve program that I'm given is the one that was previewed.
-7. Water that's too high between cues, or off its lean, by README.md's limits, always has its
-   warning, and every warning is true of the water that the valve program throws.
+7. Every spout and wrong lean, by README.md's limits, is reported, and every report is true of the
+   water that the valve program throws.
 8. A marked beat falls at its marked time, and a later beat never falls before an earlier one.
 9. The valve program, misses and warnings are those of the same show written out in seconds.
 10. A show with no tempo changes, pauses or marks has the outputs that it had before there were any.

@@ -53,10 +53,13 @@ you asked for. A dropped cue or a shut valve throws nothing, and doesn't count. 
 - If the swivel is fast enough, the sweep began while the jet was waiting for pressure or for its
   valve. Lower the cue or its neighbors, or give the jet a shorter `travel`.
 
-**`spout of 6.49 m at 2.87 s`** is an unbroken stretch of any other water that peaks both over 25% and
-over 25 cm above the height of the cue that its valve is opening for or shutting from. The row gives
-its tallest water, and when that peaks. A stretch that joins two cues goes by the taller, and is
-listed under the one that it leads into. To be rid of a spout:
+**`spout of 6.49 m at 2.87 s`** is water that peaks both over 25% and over 25 cm above the height that
+its cue asks for, whether or not the cue is missed. A cue's own water gets one row, and so does each
+unbroken stretch of other water. The row gives the tallest water, or the first thrown on a tie, and
+when that peaks. A cue's spouts are in the order that they're thrown.
+
+A stretch goes by the cue that its valve is opening for or shutting from. One that joins two cues goes
+by the taller, and is listed under the one that it leads into. To be rid of a spout:
 - If the nozzle passes upright between two arches, lean them less, or leave time between them for the
   valve to shut.
 - If a neighbor shuts just then, or has yet to open, move one of the two cues, or give the neighbor
@@ -262,16 +265,17 @@ priority, heights and warnings is about the whole show, and not what a passage t
   prints them with the right reasons, that neighbors don't droop, that a lone cue throws no stray
   spout, and that pressures follow the model.
 - A missed cue's row gives just one fault, which may not be its worst. A hold that's reported as a
-  little low may also go far too high, with no warning.
+  little low may also go too high, and that only gets a warning if it's a spout.
 
 **Warnings**
 - Proved: given a peak and a cue, the peak is too high just when it's over 25% and over 25 cm above
   the cue. Given the most that a cue is off, that's a wrong lean just when it's over 5 degrees, and
   it's rounded to the nearest.
-- Proved: any water that's watched, and isn't a cue's own, counts toward its stretch's height. When a
-  stretch ends that's too high for even the jet's tallest cue, it gets a warning with that height.
+- Proved: any water that's watched counts toward the height of a cue's own water, or else of its
+  stretch. When a cue's own water ends, it gets a warning with that height just when it's too high
+  for the cue. A stretch gets one if it's too high for even the jet's tallest cue.
 - Only tested: the water that's watched, which ticks are a cue's own and which count for its lean,
-  where a stretch ends and which cue it goes by, and the rows and their order.
+  where a cue's own water or a stretch ends and which cue it goes by, and the rows and their order.
 
 **Keeping time**
 - Proved: every mark that's been read has its beat at its marked time, and a later beat never falls

@@ -40,6 +40,7 @@ pub simd fn of_pump(pump: Pump, plan: PumpPlan) -> List<List<Warning>> {
     }
   }
 
+  for edit lookout in lookouts { lookout.end_own_water() }
   lookouts.map(lookout => lookout.warnings())
 }
 
@@ -50,11 +51,15 @@ data Turn { cue: u32, first: i32, last: i32 }
 // Unbroken water that isn't any cue's own. `next` is whose turn was next as its tallest water left.
 data Stretch { tallest: Peak, next: u32? }
 
+// The tallest of a cue's own water so far.
+data OwnWater { tallest: Peak, cue: u32 }
+
 // Watches one jet, a tick at a time.
 type Lookout {
   cues: [Cue],
   turns: List<Turn>,    // those that aren't over, with the next one last
   source: u32? = none,  // whose water left last, unless the valve has shut since
+  own: OwnWater? = none,
   stretch: Stretch? = none,
   spouts: List<Warning> = [],
   lean_errors: List<Int>,  // the most that each cue has been off
@@ -81,21 +86,47 @@ inline fn Lookout.see_shut(edit self) {
 }
 
 inline fn Lookout.see_water(edit self, tick: Int, speed: Speed, lean: Lean) {
-  // No water is overlooked: it's a cue's own, or its stretch is at least as tall.
-  claim (@turns.last() is some(own) and own.first <= tick <= own.last)
-    or (@stretch?.tallest.height else 0) >= units.peak_height(units.upward_part(speed, lean))
+  // No water is overlooked: it counts toward its cue's own, or else toward its stretch.
+  spec height = units.peak_height(units.upward_part(speed, lean))
+  claim if @turns.last() is some(present) and present.first <= tick <= present.last {
+    (@own?.tallest.height else 0) >= height
+  } else {
+    (@stretch?.tallest.height else 0) >= height
+  }
 
-  while @turns.last() is some(turn) and turn.last < tick { _ = @turns.pop() }
+  while @turns.last() is some(turn) and turn.last < tick {
+    @end_own_water()
+    _ = @turns.pop()
+  }
+
   upward = units.upward_part(speed, lean)
   peak = Peak { height: i32(units.peak_height(upward)), at: tick + units.ticks_to_peak(upward) }
   if @turns.last() is some(turn) and turn.first <= tick {
     @end_stretch(into: turn.cue)
     @source = turn.cue
+    if peak.height > (@own?.tallest.height else 0) {
+      @own = OwnWater { tallest: peak, cue: turn.cue }
+    }
+
     edit most = @lean_errors[turn.cue]
     most = max(most, lean_error(@cues[turn.cue], tick - turn.first, peak, lean))
   } else if peak.height > (@stretch?.tallest.height else 0) {
     @stretch = Stretch { tallest: peak, next: @turns.last()?.cue }
   }
+}
+
+inline fn Lookout.end_own_water(edit self) {
+  // A cue's own water gets one warning if it's too high for that cue, and otherwise none.
+  claim @spouts
+    == if old @own is some(ended) and is_spout(ended.tallest, @cues[ended.cue]) {
+      old @spouts + [Warning { cue: ended.cue, fault: :spout(ended.tallest) }]
+    } else {
+      old @spouts
+    }
+
+  OwnWater { tallest, cue } = @own else return
+  if is_spout(tallest, @cues[cue]) { @spouts.push(Warning { cue, fault: :spout(tallest) }) }
+  @own = none
 }
 
 // `into` is the cue whose own water follows, or none if the valve has shut.
