@@ -290,3 +290,64 @@ test "a passage with no --valves, or outside the show, is refused" with scenario
     expect read_file_bytes("new") is none
   })
 }
+
+// Returns the report's lines about a passage of a show that misses nothing.
+fn passage_lines(show: Str, options: Str) -> List<Text> {
+  write_file("garden.show", "tempo 60\nbasin 500\npump main head=12 flow=12\n{show}")
+  whole = run_command("garden.show").stdout
+  report = run_command("garden.show --valves v.csv --passage {options}").stdout
+  expect whole.ends_with("No heights are missed.\n") and report.starts_with(whole)
+  report[whole.size..].lines().map(line => copy line)
+}
+
+test "a passage warns of a jet that spouts in the shutdown" with scenarios {
+  show = """
+    jet slow from=main x=0 nozzle=8 travel=2
+    jet big from=main x=3 nozzle=40 travel=0.1
+    cue big at=2 hold=20 height=3
+    cue slow at=5 hold=10 height=3
+    """
+  with_tool(() => {
+    expect passage_lines(show, "--from 8 --to 10") == [
+      "The passage has 386 commands, from 6.18 s to 11.82 s.",
+      "In the passage, slow spouts to 8.93 m at 11.44 s.",
+    ]
+  })
+}
+
+test "a passage that ends within a valve's delay warns of a nozzle that's never turned"
+    with scenarios {
+  show = """
+    jet arch from=main x=0 nozzle=12 delay=1
+    cue arch at=10 hold=2 height=2 lean=60
+    """
+  with_tool(() => {
+    expect passage_lines(show, "--to 8.5") == [
+      "The passage has 51 commands, from 0.00 s to 8.75 s.",
+      "In the passage, arch leans 60 degrees off.",
+      "In the passage, arch spouts to 8.00 m at 10.63 s.",
+    ]
+  })
+}
+
+test "a passage warns of a lean that's left behind and a spout in the lead-in, pump by pump"
+    with scenarios {
+  show = """
+    pump side head=12 flow=12
+    jet slow from=side x=-6 nozzle=8 travel=2
+    jet big from=side x=-3 nozzle=40 travel=0.1
+    jet arch from=main x=0 nozzle=12 delay=1
+    cue big at=2 hold=3 height=3
+    cue slow at=3 hold=1.5 height=2
+    cue slow at=8 height=10
+    cue arch at=2 height=1 lean=45
+    cue arch at=14 hold=2 height=9
+    """
+  with_tool(() => {
+    expect passage_lines(show, "--from 3 --to 12") == [
+      "The passage has 761 commands, from 1.53 s to 12.27 s.",
+      "In the passage, arch leans 45 degrees off.",
+      "In the passage, slow spouts to 5.70 m at 3.98 s.",
+    ]
+  })
+}
