@@ -1,5 +1,8 @@
 #!/usr/bin/env python3
-"""Holds the built program's passages to the whole valve program that it writes for the same show."""
+"""Holds the built program's passages to the whole valve program that it writes for the same show.
+
+It also plays both on model.py, and holds the passage's warnings to that water.
+"""
 import os
 import random
 import re
@@ -11,8 +14,14 @@ import model
 from festival import festival
 from model import TICKS, nearest_tick
 from random_show import random_show, recorded_show
+from replay import HALF_CENTIMETER, SAME_TICK, rounding
 
 Row = namedtuple("Row", "tick jet control value")
+
+WARNING = re.compile(
+    r"In the passage, (?P<jet>\S+) "
+    r"(?:leans (?P<degrees>\d+) degrees off|spouts to (?P<height>\S+) m at (?P<when>\S+) s)\."
+)
 
 checked = Counter()
 
@@ -74,10 +83,61 @@ def check_speeds(parts, rows):
         positions[row.jet, row.control] = float(row.value)
 
 
+def play(parts):
+    """Returns the last file's throws on an idle fountain, by jet and tick."""
+    moves, _ = model.read_program(parts, "a.csv")
+    throws = model.perform(parts, moves, range(min(moves, default=0), max(moves, default=0) + 1))
+    return {jet: {throw.tick: throw for throw in each} for jet, each in throws.items()}
+
+
+def check_lean(shown, wet, last, row):
+    def shown_lean(tick):
+        return shown[min(tick, next(reversed(shown)))].lean
+
+    offs = [abs(throw.lean - shown_lean(throw.tick)) for throw in wet if throw.tick > last]
+    hundredths = round(max(offs, default=0) * 100)
+    expected = (hundredths + 50) // 100 if hundredths > 500 else None
+    assert (row and int(row["degrees"])) == expected, f"it leans {hundredths / 100} degrees off"
+    checked["wrong lean"] += bool(row)
+
+
+def check_spout(shown, wet, last, row):
+    """The row is of water that may be a spout, and no water that surely is one is taller."""
+
+    def is_spout(throw, doubt):
+        height = throw.height + doubt * 3 * rounding(throw.height)
+        ticks = [throw.tick, *range(throw.tick - TICKS, throw.tick + TICKS + 1)]
+        near = (shown[tick].height if tick in shown else 0 for tick in ticks)
+        return all(height > other * 1.25 and height > other + 0.25 for other in near)
+
+    height = float(row["height"]) if row else 0
+    slack = HALF_CENTIMETER + rounding(height)
+    hidden = [throw for throw in wet if throw.height > height + slack and is_spout(throw, -1)]
+    assert not hidden, f"there's no warning of {hidden[0]}"
+    if row:
+        when = nearest_tick(float(row["when"]))
+        then = [throw for throw in wet if abs(throw.peaks_at - when) <= SAME_TICK]
+        found = [t for t in then if abs(t.height - height) <= slack and is_spout(t, 1)]
+        assert found, f"there's no such spout: {row[0]}"
+        checked["late spout" if found[0].tick > last else "early spout"] += 1
+
+
+def check_warnings(jets, shown, thrown, last, lines):
+    warnings = [WARNING.fullmatch(line) for line in lines]
+    keys = [(jets.index(row["jet"]), bool(row["when"])) for row in warnings]
+    assert all(a < b for a, b in zip(keys, keys[1:])), "the warnings are out of order, or repeated"
+    rows = dict(zip(keys, warnings))
+    for number, jet in enumerate(jets):
+        wet = [throw for throw in thrown[jet].values() if throw.opening > 0]
+        check_lean(shown[jet], wet, last, rows.get((number, False)))
+        check_spout(shown[jet], wet, last, rows.get((number, True)))
+
+
 def check(text, rng, count):
     Path("a.show").write_text(text)
     parts, _ = model.read_show(text)
     whole_report, whole = run()
+    shown = play(parts)
     span = re.search(r"from (\S+) s to (\S+) s", whole_report).groups()
     start, end = (nearest_tick(float(time)) for time in span)
     jets = [row.jet for row in whole if (row.tick, row.control) == (start, "light")]
@@ -96,7 +156,9 @@ def check(text, rng, count):
         check_speeds(parts, rows)
         commands = f"{len(rows):,} command{'s' * (len(rows) > 1)}"
         times = f"from {seconds(rows[0].tick)} s to {seconds(rows[-1].tick)} s"
-        assert report == f"{whole_report}The passage has {commands}, {times}.\n"
+        opening = f"{whole_report}The passage has {commands}, {times}.\n"
+        assert report.startswith(opening)
+        check_warnings(jets, shown, play(parts), last, report[len(opening) :].splitlines())
 
 
 # This one's passages have many pieces.
@@ -117,4 +179,4 @@ for seed in range(60):
         raise AssertionError(f"random show {seed}") from error
 
 print(dict(checked))
-assert len(+checked) == 3
+assert len(+checked) == 6
