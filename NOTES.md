@@ -1,11 +1,7 @@
 # Notes
 
 ## Open questions
-- May a passage's file begin before `--from`, and end over a tick after `--to`? Here it does, since
-  putting a motor in place or shutting a valve in one command would break rule 2.
-- Should the water of a passage's lead-in and shutdown be previewed, and warned of? Here it isn't,
-  since the frames and the report have to stay those of the whole show. So for a passage, rules 3 to
-  7 are about the show that it's cut from.
+None.
 
 ## Rules that must always hold
 1. Water in the basin, the pipes and the air always adds up to the same whole number of units.
@@ -15,7 +11,7 @@
 5. Opening one jet doesn't make its neighbors droop, as long as the pump and the valves can keep up.
 6. The valve program that I'm given is the one that was previewed.
 7. Every spout and wrong lean, by README.md's limits, is reported, and every report is true of the
-   water that the valve program throws.
+   water that the valve program throws. That goes for a passage's file too.
 8. A marked beat falls at its marked time, and a later beat never falls before an earlier one.
 9. The valve program, misses and warnings are those of the same show written out in seconds.
 10. A show with no tempo changes, pauses or marks has the outputs that it had before there were any.
@@ -54,3 +50,6 @@
   Valves get their last lead-in command in the tick before `--from`, and their first to shut in the
   tick after `--to`. A nozzle has finished turning before its own valve is told to open.
 - A passage's row count and times take in its lead-in and shutdown.
+- For a passage, rules 3 to 6 are about the show that it's cut from.
+- After `--to`, a lean is compared with where the whole show has the nozzle, even if the whole show's
+  valve is shut then.

@@ -152,7 +152,7 @@ whole beat that has come, and before beat 0 they count back at the opening tempo
 
 ## Rehearsing a passage
 To try one part of a show on the real fountain, add `--passage`. The report is still the whole
-show's, with a last line for the file:
+show's, and then has a line for the file, and the passage's own warnings:
 
     $ tmp/fountain shows/waltz.show --valves tmp/finale.csv --passage --from 44 --to 50
     ...
@@ -172,9 +172,23 @@ times aren't shifted, and it has three parts:
 Water that's thrown before the passage is missing on site, so it's best to begin a few seconds
 early, and earlier still by the valves' longest `delay`.
 
-The lead-in and the shutdown aren't in the frames, and get no warnings. They aren't trimmed for
-pressure either, so a jet can spout while its neighbors have yet to open, or have already shut. To
-avoid that, cut where the valves are shut.
+The lead-in and the shutdown aren't in the frames, and aren't trimmed for pressure. So a jet can spout
+while its neighbors have yet to open, or have already shut. A valve that's been told to open by
+`--to` still obeys after its delay, though its nozzle no longer turns. The report compares what the
+file throws with what the whole show does, and has up to two lines for each jet, in the valve
+program's order:
+
+    In the passage, arch leans 60 degrees off.
+    In the passage, arch spouts to 8.00 m at 10.63 s.
+
+- The first is for water that leaves after `--to`, over 5 degrees from the whole show's lean in that
+  tick. It gives the most, to the nearest degree.
+- The second is for water that peaks both over 25% and over 25 cm above all that leaves that jet in
+  the whole show, from a second before it leaves to a second after. It gives the tallest, or the
+  first thrown on a tie, and when that peaks.
+
+To be rid of them, put each cut where every valve is already shut, and stays shut for the valves'
+longest `delay` afterward. It isn't enough that the frames have no water leaving at the cut.
 
 ## The model
 Everything advances in ticks of 10 ms, in whole numbers (src/units.stet). A pump's head falls with
@@ -218,8 +232,8 @@ With a mark on every beat, it takes about as long.
 src/plain/ has that model written plainly, a jet and a tick at a time. Only the tests use it.
 
 ## What's proved, and what's tested
-These go by the rules in NOTES.md. A proof covers every run that doesn't panic. What's said of water,
-priority, heights and warnings is about the whole show, and not what a passage throws on site.
+These go by the rules in NOTES.md. A proof covers every run that doesn't panic. Only what's under
+Passages is about what a passage throws on site. The rest is about the whole show.
 
 **Water**
 - Proved: after every tick, the basin, the pipes and the air add up to the show's `basin` in
@@ -293,8 +307,12 @@ priority, heights and warnings is about the whole show, and not what a passage t
   commands have sent it, nozzle first. After `--to`, they take its valve from where it's been sent
   to 0.
 - Only tested: that all of every jet's moves get into the file, and so that the file leaves no valve
-  open. So are the lights, the report's last line, and that the rows from `--from` to `--to` are the
-  whole show's.
+  open. So are the lights, the report's line for the file, and that the rows from `--from` to `--to`
+  are the whole show's.
+- Proved: given a peak of the passage's and the show's water nearby, it's kept as its jet's spout just
+  when it's the tallest yet that's over 25% and over 25 cm above all of that water.
+- Only tested: the water that the file throws, which of the show's is nearby, how far off it leans,
+  and the warnings' lines.
 
 **Arithmetic**
 - Proved: the quotients in floats for speeds, openings, needed pressures, water and sweeps give the
@@ -307,4 +325,5 @@ test/replay.py plays the valve programs of 168 shows on test/model.py, which sha
 program. It holds the motors' speeds, the lights, the liters, every cue and every row of the report
 to that water. test/extremes.py checks that shows at the ends of the ranges don't panic.
 test/recording.py holds the beats' times to test/music.py, which works them out in exact fractions.
-test/passages.py holds the passages of 62 shows to their whole valve programs and the motors' speeds.
+test/passages.py holds the passages of 62 shows to their whole valve programs and the motors' speeds,
+and their warnings to the water that they throw on test/model.py.

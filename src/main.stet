@@ -94,10 +94,11 @@ fn run(options: Options) {
     }
   }
 
-  var last_line = ""
+  passage = Passage { from, to }
+  var passage_lines = ""
   if options.valves is some(file) {
     program = if options.passage {
-      ValveProgram.cut(show, plan, Passage { from, to })
+      ValveProgram.cut(show, plan, passage)
     } else {
       ValveProgram(show, plan, summary.start)
     }
@@ -114,7 +115,10 @@ fn run(options: Options) {
       fail Failure { exit_code: lost_output, message: "{e}" }
     }
 
-    if options.passage { last_line = report.passage(program.tally(plan)) }
+    if options.passage {
+      passage_lines =
+        report.passage(program.tally(plan)) + report.stray_in_passage(show, plan, passage)
+    }
   }
 
   if options.frames is some(file) {
@@ -135,7 +139,7 @@ fn run(options: Options) {
     }
   }
 
-  print(report.text(show, plan, summary) + last_line)
+  print(report.text(show, plan, summary) + passage_lines)
 }
 
 fn print(text: Str) {

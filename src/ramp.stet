@@ -40,6 +40,11 @@ pub proof fn is_never_too_fast(ramp: Ramp, tick: Int) {
 // The ticks whose commands are the show's own, both included.
 pub data Passage { from: Int, to: Int } where from <= to
 
+// Returns one of three positions, by whether a tick is before the passage, in it or after it.
+pub fn Passage.choose(self, tick: Int, before: Int, inside: Int, after: Int) -> Int {
+  if tick < @from { before } else if tick <= @to { inside } else { after }
+}
+
 // Where the show's commands have sent a jet's motors before a passage, and its valve by the end.
 pub data Edges { lean: Position, opening: Position, last_opening: Position }
 

@@ -2,7 +2,9 @@
 import parallel
 import unicode
 import ./outcome { Miss, Obstacle, is_late, miss_of }
+import ./passage_warnings
 import ./planner { Plan }
+import ./ramp { Passage }
 import ./show { Cue, Show }
 import ./stage { Summary }
 import ./statement { Number }
@@ -30,6 +32,24 @@ pub fn text(show: Show, plan: Plan, summary: Summary) -> Text {
 pub fn passage(tally: Tally) -> Text {
   commands = tally.rows.with_noun("command", "commands")
   "The passage has {commands}, from {tally.first} s to {tally.last} s.\n"
+}
+
+pub fn stray_in_passage(show: Show, plan: Plan, cut: Passage) -> Text {
+  var lines = ""
+  for p, pump in show.pumps {
+    for j, faults in passage_warnings.of_pump(pump, plan.pumps[p], cut) {
+      for fault in faults {
+        what = match fault {
+          :wrong_lean(_) => describe(fault)
+          :spout(peak) => "spouts to {meters(peak.height)} at {hundredths(peak.at)} s"
+        }
+
+        lines.add("In the passage, {pump.jets[j].name} {what}.\n")
+      }
+    }
+  }
+
+  lines
 }
 
 fn missed_heights(show: Show, plan: Plan) -> Text {

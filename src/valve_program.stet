@@ -110,7 +110,7 @@ pub fn ValveProgram.cut(show: Show, plan: Plan, passage: Passage) -> ValveProgra
 }
 
 // Returns the ramps for each of a pump's jets.
-fn ramps_of(pump: Pump, plan: PumpPlan, passage: Passage) -> List<Ramps> {
+pub fn ramps_of(pump: Pump, plan: PumpPlan, passage: Passage) -> List<Ramps> {
   // They meet the show's own commands at both ends of the passage.
   claim result.size == pump.jets.size
   claim every jet in result { jet.turn.start <= jet.open.start and jet.shut.to == 0 }

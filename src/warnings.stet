@@ -12,6 +12,13 @@ import ./units { Lean, Speed }
 const lean_tolerance = 5 * units.degree
 
 pub data Peak { height: i32, at: Int }
+
+// Returns the peak of the water that leaves in a tick.
+pub inline fn Peak.new(tick: Int, speed: Speed, lean: Lean) -> Peak {
+  upward = units.upward_part(speed, lean)
+  Peak { height: i32(units.peak_height(upward)), at: tick + units.ticks_to_peak(upward) }
+}
+
 pub type Fault = wrong_lean(degrees: Int) | spout(Peak)
 pub data Warning { cue: Size, fault: Fault }
 
@@ -99,8 +106,7 @@ inline fn Lookout.see_water(edit self, tick: Int, speed: Speed, lean: Lean) {
     _ = @turns.pop()
   }
 
-  upward = units.upward_part(speed, lean)
-  peak = Peak { height: i32(units.peak_height(upward)), at: tick + units.ticks_to_peak(upward) }
+  peak = Peak(tick, speed, lean)
   if @turns.last() is some(turn) and turn.first <= tick {
     @end_stretch(into: turn.cue)
     @source = turn.cue
@@ -118,14 +124,14 @@ inline fn Lookout.see_water(edit self, tick: Int, speed: Speed, lean: Lean) {
 inline fn Lookout.end_own_water(edit self) {
   // A cue's own water gets one warning if it's too high for that cue, and otherwise none.
   claim @spouts
-    == if old @own is some(ended) and is_spout(ended.tallest, @cues[ended.cue]) {
+    == if old @own is some(ended) and is_spout(ended.tallest, @cues[ended.cue].height) {
       old @spouts + [Warning { cue: ended.cue, fault: :spout(ended.tallest) }]
     } else {
       old @spouts
     }
 
   OwnWater { tallest, cue } = @own else return
-  if is_spout(tallest, @cues[cue]) { @spouts.push(Warning { cue, fault: :spout(tallest) }) }
+  if is_spout(tallest, @cues[cue].height) { @spouts.push(Warning { cue, fault: :spout(tallest) }) }
   @own = none
 }
 
@@ -133,7 +139,9 @@ inline fn Lookout.end_own_water(edit self) {
 inline fn Lookout.end_stretch(edit self, into: u32?) {
   // A stretch that's too high for all of the jet's cues is warned of, and a warning is its water.
   claim (@spouts == old @spouts
-      and if old @stretch is some(ended) { @cues.any(cue => not is_spout(ended.tallest, cue)) })
+      and if old @stretch is some(ended) {
+        @cues.any(cue => not is_spout(ended.tallest, cue.height))
+      })
     or (old @stretch is some(ended)
       and @spouts.last() is some(added)
       and added.fault == :spout(ended.tallest)
@@ -141,7 +149,7 @@ inline fn Lookout.end_stretch(edit self, into: u32?) {
 
   Stretch { tallest, next } = @stretch else return
   cue = into else @source else next else panic("a valve only opens for a cue")
-  if is_spout(tallest, @cues[cue]) and is_spout(tallest, @cues[@source else cue]) {
+  if is_spout(tallest, @cues[cue].height) and is_spout(tallest, @cues[@source else cue].height) {
     @spouts.push(Warning { cue, fault: :spout(tallest) })
   }
 
@@ -164,7 +172,7 @@ inline fn lean_error(cue: Cue, age: Size, peak: Peak, lean: Lean) -> Int {
   if counts { (lean - cue.lean_after(age)).abs() } else { 0 }
 }
 
-fn wrong_lean(error: Int) -> Fault? {
+pub fn wrong_lean(error: Int) -> Fault? {
   // It's over 5 degrees, and is given to the nearest, with halves rounded up.
   claim if error <= 500 {
     result is none
@@ -176,9 +184,9 @@ fn wrong_lean(error: Int) -> Fault? {
   :wrong_lean((error + units.degree / 2) / units.degree)
 }
 
-fn is_spout(peak: Peak, cue: Cue) -> Bool {
-  // It's over 25% and over 25 cm above the asked height.
-  claim result == (100 * peak.height > 125 * cue.height and peak.height > cue.height + 250_000)
+pub fn is_spout(peak: Peak, height: Int) -> Bool {
+  // It's over 25% and over 25 cm above the height that it should have.
+  claim result == (100 * peak.height > 125 * height and peak.height > height + 250_000)
 
-  peak.height > cue.height + max(cue.height, units.meter) / 4
+  peak.height > height + max(height, units.meter) / 4
 }
