@@ -1,10 +1,11 @@
-// The plain version of ../warnings.stet, which the tests compare it with.
+// The plain version of ../warnings.stet and ../passage_warnings.stet, which the tests compare them
+// with.
 //
 // Lists all the water that a plan's commands throw, and then reads README.md's warnings off it.
 import ./network { Network }
 import ./planner { JetPlan, Plan }
 import ../show { Cue, Jet, Pump, Show }
-import ./track { Playhead }
+import ./track { Playhead, Track }
 import ../units { Opening, Speed }
 
 // What a jet does in one tick. `cue` is the one whose own water this is.
@@ -24,11 +25,77 @@ pub fn rows(show: Show, plan: Plan) -> List<Row> {
   found.sorted_by(row => row.cue.at)
 }
 
+// Returns the lines for a passage's file, which ends the show's own commands at tick `to`.
+pub fn passage_lines(show: Show, plan: Plan, file: Str, to: Int) -> List<Text> {
+  var lines = List<Text>()
+  for p, pump in show.pumps {
+    cut = List.filled_by(pump.jets.size, j => JetPlan {
+      ..plan.pumps[p][j],
+      valve: track_in(file, pump.jets[j].name, "valve"),
+      swivel: track_in(file, pump.jets[j].name, "swivel"),
+    })
+
+    whole = play(pump, plan.pumps[p])
+    for j, ticks in play(pump, cut) {
+      for what in differences(ticks.filter(tick => tick.is_open), whole[j], to) {
+        lines.push("In the passage, {pump.jets[j].name} {what}.")
+      }
+    }
+  }
+
+  lines
+}
+
+fn track_in(file: Str, jet: Str, control: Str) -> Track {
+  var track = Track(2 * units.max_lean)
+  for line in file.lines() {
+    (seconds, some(value)) = line.cut_text(",{jet},{control},") else continue
+    [tick, position] = [seconds, value].filter_map(text => text.replace(".", "").to_int())
+      else panic("a row has two numbers")
+    track.move_toward(tick, position)
+  }
+
+  track
+}
+
+fn differences(wet: [Tick], whole: [Tick], to: Int) -> List<Text> {
+  var most = 0, tallest: Tick? = none
+  for tick in wet {
+    now = tick.number - whole[0].number
+    if tick.number > to {
+      most = max(most, (tick.lean - whole[min(now, whole.size - 1)].lean).abs())
+    }
+
+    fastest = whole[max(now - 100, 0)..(now + 101).clamp(0, whole.size)].map(it => it.upward).max()
+    is_taller = tick.upward > (tallest?.upward else 0)
+    if is_taller and tick.is_far_above(units.peak_height(fastest else 0)) { tallest = tick }
+  }
+
+  var found = List<Text>()
+  if most > 500 {
+    found.push("leans {(F64(most) / 100.0).round()} degrees off")
+  }
+
+  if tallest is some(spout) { found.push("spouts to {spout.peak()}") }
+  found
+}
+
+fn Tick.is_far_above(self, other: Int) -> Bool {
+  height = units.peak_height(@upward)
+  F64(height) > 1.25 * F64(other) and height > other + 250_000
+}
+
+fn Tick.peak(self) -> Text {
+  meters = units.hundredths((units.peak_height(@upward) + 5000) / 10_000)
+  "{meters} m at {units.hundredths(@number + units.ticks_to_peak(@upward))} s"
+}
+
 // Returns each jet's ticks, from before any valve opens until after they've all shut.
 fn play(pump: Pump, plans: [JetPlan]) -> List<List<Tick>> {
   var moments: List<Int> = [0]
   for j, jet in pump.jets {
     moments.extend(plans[j].valve.commands.map(command => command.tick + jet.valve_delay))
+    moments.extend(plans[j].swivel.commands.map(command => command.tick))
     moments.extend(jet.cues.map(cue => Int(cue.until)))
   }
 
@@ -111,13 +178,9 @@ fn spouts(jet: Jet, plan: JetPlan, ticks: [Tick]) -> List<Row> {
 
     if cues.is_empty() { cues.push(opening_for(plan, tallest.number)) }
 
-    height = units.peak_height(tallest.upward)
-    asked = cues.map(cue => Int(jet.cues[cue].height))
-    if asked.all(own => F64(height) > 1.25 * F64(own) and height > own + 250_000) {
-      meters = units.hundredths((height + 5000) / 10_000)
-      seconds = units.hundredths(tallest.number + units.ticks_to_peak(tallest.upward))
+    if cues.all(cue => tallest.is_far_above(jet.cues[cue].height)) {
       cue = jet.cues[cues[cues.size - 1]]
-      found.push(Row { jet: jet.name, cue, what: "spout of {meters} m at {seconds} s" })
+      found.push(Row { jet: jet.name, cue, what: "spout of {tallest.peak()}" })
     }
   }
 
