@@ -8,8 +8,8 @@ from music import Music
 G = 9.81
 TICKS = 100  # in a second
 
-# `at` and `until` are in ticks.
-Cue = namedtuple("Cue", "jet beat at until height light lean sweep")
+# `at`, `until` and `asked_end` are in ticks.
+Cue = namedtuple("Cue", "jet beat at until asked_end height light lean sweep")
 
 # The water that a jet throws in one tick. It peaks at a time that's in ticks, but isn't whole.
 Throw = namedtuple("Throw", "tick opening peaks_at height liters lean")
@@ -47,9 +47,9 @@ def read_show(text):
                 for start in settings["at"].split(","):
                     beat = round(float(start) + i * float(settings.get("stagger", 0)), 3)
                     at, until = music.tick(beat), music.tick(beat + hold)
-                    cues[jet].append(Cue(jet, beat, at, until, height, light, lean, sweep))
+                    cues[jet].append(Cue(jet, beat, at, until, until, height, light, lean, sweep))
 
-    # A hold ends at the jet's next cue.
+    # A hold is only played until the jet's next cue.
     for each in cues.values():
         each.sort()
         each[:-1] = [a._replace(until=min(a.until, b.at)) for a, b in zip(each, each[1:])]

@@ -135,10 +135,9 @@ def is_reported(played, miss, cue, throw):
 
 
 def ticks_lost(played, cue, first):
-    """How long before the hold's end the water leaves its height, whatever the reason."""
-    throws = played.throws[cue.jet]
-    kept = takewhile(lambda throw: excess(cue, throw) <= 1, throws[first.tick - throws[0].tick :])
-    return cue.until - max(throw.peaks_at for throw in kept) - SAME_TICK
+    """How long before the asked end the hold is over or leaves its height, whatever the reason."""
+    kept = takewhile(lambda throw: excess(cue, throw) <= 1, uncut_hold(played, cue, first))
+    return cue.asked_end - max(throw.peaks_at for throw in kept) - SAME_TICK
 
 
 def fits_report(played, cue, miss, held):
@@ -180,6 +179,7 @@ def check_cue(played, cue):
 
     checked["late"] += bool(miss["late"])
     checked["cut short"] += bool(miss["early"])
+    checked["runs past a cue"] += bool(miss["early"]) and cue.asked_end > cue.until
     if miss["why"] == "gave way to featured jets":
         assert "featured" not in played.parts[cue.jet], f"a featured jet gave way: {cue}"
     if miss["hold"]:
@@ -268,8 +268,8 @@ def check_lean(played, cue, holds):
     low, high = (max(degrees[0] - 0.5, 5), degrees[0] + 0.5) if degrees else (0, 5)
 
     def fits(held):
-        least = most_off(cue, held, cue.until - EARLY)
-        most = most_off(cue, uncut_hold(played, cue, held[0]), cue.until - EARLY + SAME_TICK)
+        least = most_off(cue, held, cue.asked_end - EARLY)
+        most = most_off(cue, uncut_hold(played, cue, held[0]), cue.asked_end - EARLY + SAME_TICK)
         return least <= high + HUNDREDTH_DEGREE and most >= low - HUNDREDTH_DEGREE
 
     assert not holds or any(map(fits, holds)), f"the lean isn't {low} to {high} degrees off: {cue}"
@@ -347,4 +347,4 @@ if __name__ == "__main__":
 
     # Every kind of row, and of cue without one, has come up.
     print(dict(checked))
-    assert len(+checked) == 14
+    assert len(+checked) == 15
