@@ -10,7 +10,7 @@ None.
 4. Water peaks on the beat at the height that I asked for, or the report tells me that it doesn't.
 5. Opening one jet doesn't make its neighbors droop, as long as the pump and the valves can keep up.
 6. The valve program that I'm given is the one that was previewed.
-7. Every spout and wrong lean, by README.md's limits, is reported, and every report is true of the
+7. Every spout, wrong lean and lost hold, by README.md's limits, is reported, and every report is true of the
    water that the valve program throws. That goes for a passage's file too.
 8. A marked beat falls at its marked time, and a later beat never falls before an earlier one.
 9. The valve program, misses and warnings are those of the same show written out in seconds.
@@ -32,7 +32,9 @@ None.
 - Two cues for one jet in the same tick are a mistake.
 - A nozzle turns to its next lean when its valve begins to open, or sooner if it needs to.
 - A swivel that can't keep up lags behind, and the height is kept.
-- A lean is compared with a sweep that begins at the throw for the beat, and lasts as the hold does.
+- A lean is compared with a sweep that begins at the throw for the beat, and lasts as the hold does,
+  or until the jet's next cue.
+- A missed hold's red dash ends at the jet's next cue, even if the hold was asked to go on.
 - A stretch goes by the cues whose own water it touches. Only if there are none does it go by the
   cue that its valve was opening for as its tallest water left, even if that's then dropped.
 - A light changes on its cue's beat, and has its first cue's color before that.

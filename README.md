@@ -18,9 +18,11 @@ you get only the report:
        0    14  left   4.00 m  1.61 m  gave way to featured jets, in the hold at 5.22 s
        0    14  right  4.00 m  1.61 m  gave way to featured jets, in the hold at 5.22 s
 
-A miss is anything over 2% or 5 cm off, whichever is more, or over 30 ms late, or a hold that ends
-over half a second early. All times count from the start of the recording, so the first commands may
-come before 0.
+A miss is anything over 2% or 5 cm off, whichever is more, or over 30 ms late, or a hold whose last
+water peaks over half a second before the end that you asked for. A hold that runs past its jet's next
+cue is only played until that cue, and any sweep finishes there. A cue gets one row, and a miss of
+height or lateness comes first. All times count from the start of the recording, so the first
+commands may come before 0.
 
 | Option | |
 |-|-|
@@ -274,7 +276,7 @@ Passages is about what a passage throws on site. The rest is about the whole sho
 
 **Heights**
 - Proved: given the planner's heights and times for a cue, it's a miss just when it's over 2% and
-  5 cm off, over 30 ms late, cut short by over half a second, or not played.
+  5 cm off, over 30 ms late, not played, or ends over half a second before the end that was asked for.
 - Only tested: that the water has those heights, on the beat and through the hold, that the report
   prints them with the right reasons, that neighbors don't droop, that a lone cue throws no stray
   spout, and that pressures follow the model.

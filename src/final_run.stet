@@ -61,7 +61,7 @@ pub fn run(pump: Pump, score: Score, running: [Running], path: [(List<Leg>, Stat
         edit played = outcomes[jet][hold.cue - score.first_cues[jet]]
           else panic("a hold begins with water on the beat")
         played.last_launch = hold.last_launch
-        played.lost_ticks = hold.lost_ticks
+        played.last_peak = hold.last_peak
       }
 
       valves.add(take recording.valves)

@@ -102,8 +102,8 @@ pub data Lesson { cue: u32, flight: u16, opening: u16 }
 // Water that peaked on its cue's beat, or else lower or higher than the rest of its hold in a leg.
 pub data Sighting { cue: u32, throw: Throw }
 
-// The end of a cue's own water. It loses ticks if its jet had to leave for another cue.
-pub data HoldEnd { cue: u32, last_launch: i32, lost_ticks: i32 }
+// When the last of a cue's own water leaves, and when it peaks.
+pub data HoldEnd { cue: u32, last_launch: i32, last_peak: i32 }
 
 // A rehearsal learns lessons, and watches only for featured jets that droop. The final run learns
 // nothing, and watches every jet.
@@ -116,16 +116,16 @@ data Watch {
   lowest: Speeds = [0; lanes],
   highest: Speeds = [max_speed; lanes],
 
-  // In the final run, the lanes whose latest water was a cue's own, and what's left of their holds.
+  // In the final run, the lanes whose latest water was a cue's own, and when that peaks.
   playing: u32 = 0,
   cue: [u32; lanes] = [0; lanes],
-  ticks_left: [i32; lanes] = [0; lanes],
+  peaks_at: [i32; lanes] = [0; lanes],
 }
 
 inline fn Watch.note_holds(edit self, pilots: Pilots, on_beat: u32, peaks_at: [i32; lanes]) {
   @playing = on_beat | lanes_where(k => pilots.phase[k] == holding)
   @cue = pilots.cue
-  @ticks_left = banks.row_of(k => max(pilots.at[k] + pilots.hold[k] - peaks_at[k], 0))
+  @peaks_at = peaks_at
 }
 
 pub type Player {
@@ -379,7 +379,7 @@ pub simd fn Player.begin_tick(edit self, score: Score, leg: Leg, script: Script,
       @hold_ends.push(HoldEnd {
         cue: watch.cue[k],
         last_launch: tick - 1,
-        lost_ticks: watch.ticks_left[k],
+        last_peak: watch.peaks_at[k],
       })
     })
 

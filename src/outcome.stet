@@ -17,23 +17,26 @@ pub type Obstacle = featured_jets | low_pressure | slow_valve
 pub data Throw { launched: i32, height: i32, peaks_at: i32, obstacle: Obstacle }
 
 // The lowest and the highest are from the beat to the end of the hold, whose last water leaves in
-// tick `last_launch`. That end comes `lost_ticks` early if the jet leaves for another cue.
-pub data Outcome {
-  on_beat: Throw,
-  lowest: Throw,
-  highest: Throw,
-  last_launch: i32,
-  lost_ticks: i32 = 0,
-}
+// tick `last_launch` and peaks in tick `last_peak`.
+pub data Outcome { on_beat: Throw, lowest: Throw, highest: Throw, last_launch: i32, last_peak: i32 }
 
 pub fn Outcome.new(on_beat: Throw) -> Outcome {
-  Outcome { on_beat, lowest: on_beat, highest: on_beat, last_launch: on_beat.launched }
+  Outcome {
+    on_beat,
+    lowest: on_beat,
+    highest: on_beat,
+    last_launch: on_beat.launched,
+    last_peak: on_beat.peaks_at,
+  }
 }
 
 pub fn Outcome.add(edit self, throw: Throw) {
   if throw.height < @lowest.height { @lowest = throw }
   if throw.height > @highest.height { @highest = throw }
 }
+
+// Returns how early a hold ends. It loses ticks if the jet leaves for another cue.
+pub fn Outcome.lost_ticks(self, cue: Cue) -> Int { Int(cue.asked_end) - @last_peak }
 
 pub type Miss = on_beat(Throw) | during_hold(Throw) | cut_short(Outcome) | crowded_out
 
@@ -46,20 +49,20 @@ spec fn is_near(cue: Cue, throw: Throw) -> Bool {
 // A cue has no outcome if another took the jet from it.
 pub fn miss_of(cue: Cue, outcome: Outcome?) -> Miss? {
   // A cue goes unreported just when it's played, at most 30 ms late, and near its height until
-  // at most half a second before the end of its hold.
+  // at most half a second before the end that was asked for.
   claim (result is none)
     == (outcome is some(kept)
       and kept.on_beat.peaks_at <= cue.at + 3
       and is_near(cue, kept.on_beat)
       and is_near(cue, kept.lowest)
       and is_near(cue, kept.highest)
-      and kept.lost_ticks <= 50)
+      and kept.last_peak >= cue.asked_end - 50)
 
   played = outcome else return :crowded_out
   if is_off(cue, played.on_beat) or is_late(cue, played.on_beat) { return :on_beat(played.on_beat) }
   if is_off(cue, played.lowest) { return :during_hold(played.lowest) }
   if is_off(cue, played.highest) { return :during_hold(played.highest) }
-  if played.lost_ticks > early_ticks { :cut_short(played) } else { none }
+  if played.lost_ticks(cue) > early_ticks { :cut_short(played) } else { none }
 }
 
 pub fn tolerance(cue: Cue) -> Int { max(cue.height / height_parts, least_height_error) }

@@ -110,7 +110,7 @@ fn miss_row(jet: Str, cue: Cue, miss: Miss) -> Row {
   (got, why): (Text, Text) = match miss {
     :crowded_out => ("-", busy)
     :cut_short(played) =>
-      (meters(played.on_beat.height), "{busy}, ends {hundredths(played.lost_ticks)} s early")
+      (meters(played.on_beat.height), "{busy}, ends {hundredths(played.lost_ticks(cue))} s early")
     :on_beat(throw) if is_late(cue, throw) => (
       meters(throw.height),
       "{reason(throw.obstacle)}, {hundredths(throw.peaks_at - cue.at)} s late",

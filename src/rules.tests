@@ -148,6 +148,12 @@ test "water keeps its height through a hold, or the report gives the height that
         extremes =
           [played.lowest, played.highest].map(throw => launches.peak(number, throw.launched))
         expect_told(cue, launches.hold(number, jet, cue, played.on_beat.launched), row, extremes)
+
+        lost = cue.asked_end - launches.peak(number, played.last_launch).tick
+        if row is none { expect lost <= 50 }
+        if row is some(words) and words.has("early") {
+          expect lost > 50 and words[words.size - 3] == units.hundredths(lost)
+        }
       }
 
       number += 1

@@ -35,13 +35,14 @@ pub data Jet {
   cues: List<Cue> = [],
 }
 
-// Water should be peaking at this height from tick `at` to tick `until`. A jet's cues are in order,
-// and one ends no later than the next begins.
+// Water should be peaking at this height from tick `at` to tick `asked_end`, and the report goes by
+// that. But a jet's cues are in order, and each is only played and swept `until` the next begins.
 pub data Cue {
   line: Int,
   beat: Count,  // in thousandths
   at: Count,
   until: Count,
+  asked_end: Count,
   height: i32 where 0 <= it <= max_height,
   lean: i16 where -max_lean <= it <= max_lean,
   last_lean: i16 where -max_lean <= it <= max_lean,

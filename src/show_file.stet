@@ -211,6 +211,7 @@ fn Reader.read_cue(edit self, edit line: Statement) {
         beat: i32(beat),
         at: i32(at),
         until: i32(until),
+        asked_end: i32(until),
         height: i32(height),
         lean: i16(lean),
         last_lean: i16(if at < until { last_lean } else { lean }),

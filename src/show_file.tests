@@ -58,6 +58,7 @@ test "a cue gives each jet of a group its own values, one after the other" {
     beat: 1500,
     at: 75,
     until: 125,
+    asked_end: 125,
     height: 3_500_000,
     lean: -1000,
     last_lean: 1250,
@@ -65,11 +66,12 @@ test "a cue gives each jet of a group its own values, one after the other" {
   }
 }
 
-test "a hold ends where the jet's next cue begins" {
+test "a hold is played until the jet's next cue begins, and keeps the end that was asked for" {
   read = parse("{layout}\ncue rose at=2 height=1 light=red\ncue rose at=0 hold=8 height=2 lean=3")
   cues = read.pumps[0].jets[0].cues
   expect cues.map(cue => (cue.until, cue.last_lean, cue.light))
     == [(100, 300, :pink), (100, 0, :red)]
+  expect cues.map(cue => cue.asked_end) == [400, 100]
 }
 
 test "a show needs a basin, a tempo and a cue" {

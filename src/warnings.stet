@@ -168,7 +168,7 @@ fn Lookout.warnings(self) -> List<Warning> {
 // Returns how far off a cue's own water leaves, `age` ticks after the throw for its beat. The end
 // of a hold doesn't count, since the nozzle may have to turn for the next cue.
 inline fn lean_error(cue: Cue, age: Size, peak: Peak, lean: Lean) -> Int {
-  counts = age == 0 or peak.at <= cue.until - early_ticks
+  counts = age == 0 or peak.at <= cue.asked_end - early_ticks
   if counts { (lean - cue.lean_after(age)).abs() } else { 0 }
 }
 

@@ -149,7 +149,7 @@ pub fn Pilot.end(edit self, jet: Jet, tick: Int, speed: Speed) -> Size? {
 
   if edit @outcomes[shot.cue] is some(outcome) {
     outcome.last_launch = throw.launched
-    outcome.lost_ticks = max(cue.until - throw.peaks_at, 0)
+    outcome.last_peak = throw.peaks_at
   }
 
   if throw.peaks_at >= cue.until { @phase = :resting }

@@ -133,7 +133,7 @@ fn wrong_leans(jet: Jet, ticks: [Tick]) -> List<Row> {
     var most = 0
     for age, tick in ticks.filter(tick => tick.cue == c) {
       peaks_at = tick.number + units.ticks_to_peak(tick.upward)
-      if tick.is_open and (age == 0 or peaks_at <= cue.until - 50) {
+      if tick.is_open and (age == 0 or peaks_at <= cue.asked_end - 50) {
         most = max(most, (tick.lean - cue.lean_after(age)).abs())
       }
     }
