@@ -185,3 +185,39 @@ test "the way that a rehearsal is cut up doesn't change the plan" (seed: u64, ti
   expect chopped.memory.lows() == usual.memory.lows()
   expect by_jet(pump, chopped.final_run(pump)) == by_jet(pump, usual.final_run(pump))
 }
+
+// Rose's valve is too slow to make up for lily's, which opens wider whenever fern is on.
+const slow_rose = """
+  tempo 60
+  basin 1000
+  pump main head=12 flow=14
+  pipe trunk from=main length=6 bore=50
+  pipe branch from=trunk length=4 bore=32
+  jet rose from=branch x=0 nozzle=9 travel=3 featured
+  jet lily from=branch x=1 nozzle=17 travel=2 featured
+  jet fern from=main x=2 nozzle=24
+  """
+
+// Returns the beats of the cues that a jet misses, in thousandths.
+fn missed_beats(jet: Jet, outcomes: [Outcome?]) -> List<Int> {
+  var beats = List<Int>()
+  for c, cue in jet.cues {
+    if outcome.miss_of(cue, outcomes[c]) is not none { beats.push(cue.beat) }
+  }
+
+  beats
+}
+
+test "the background comes back after a long hold that it was shut for" {
+  pump = samples.parse("""
+    {slow_rose}
+    cue rose at=0 hold=60 height=9
+    cue lily at=4,7,10,13,16,19,22,25,28,31,34,37,40,43,46,49,52,55,58 hold=0.25 height=3.5
+    cue fern at=3.5,6.5,9.5,12.5,15.5,18.5,21.5,24.5,27.5,30.5 height=8
+    cue fern at=33.5,36.5,39.5,42.5,45.5,48.5,51.5,54.5,57.5 height=8
+    cue fern at=65,70,75,80,90 height=2
+    """).pumps[0]
+  outcomes = plan_pump(pump).outcomes
+  expect missed_beats(pump.jets[0], outcomes[0]) + missed_beats(pump.jets[1], outcomes[1]) == []
+  expect missed_beats(pump.jets[2], outcomes[2]).filter(beat => beat > 60_000) == []
+}
