@@ -221,3 +221,24 @@ test "the background comes back after a long hold that it was shut for" {
   expect missed_beats(pump.jets[0], outcomes[0]) + missed_beats(pump.jets[1], outcomes[1]) == []
   expect missed_beats(pump.jets[2], outcomes[2]).filter(beat => beat > 60_000) == []
 }
+
+// The droops deepen through the hold, or else ease off, so that the worst comes first or last.
+test "the background keeps every cue that's clear of the featured ones, however long they hold" {
+  set_time_limit(120s)
+  (hold, change) = (each(8, 20, 44, 110), each(-1, 0, 1))
+  var text: Text = slow_rose
+  for start in [30, 50 + hold] {
+    text += "\ncue rose at={start} hold={hold} height=9"
+    for beat in 4..hold by 3 {
+      text += "\ncue lily at={start + beat} hold=0.25 height=3.5"
+      text += "\ncue fern at={start + beat - 1}.5 height={800 + change * beat}e-2"
+    }
+  }
+
+  clear = [0, 20, 26, 32 + hold, 36 + hold, 46 + hold, 52 + 2 * hold, 60 + 2 * hold, 60 + 3 * hold]
+  for beat in clear { text += "\ncue fern at={beat} height=2" }
+  pump = samples.parse(text).pumps[0]
+  outcomes = plan_pump(pump).outcomes
+  expect missed_beats(pump.jets[0], outcomes[0]) + missed_beats(pump.jets[1], outcomes[1]) == []
+  expect missed_beats(pump.jets[2], outcomes[2]).filter(beat => clear.has(beat / 1000)) == []
+}
