@@ -6,7 +6,8 @@ None.
 ## Rules that must always hold
 1. Water in the basin, the pipes and the air always adds up to the same whole number of units.
 2. No valve or swivel ever moves faster than it's allowed to.
-3. When pressure is short, background jets are lowered before the featured ones.
+3. When pressure is short, background jets are lowered before the featured ones. They give way only
+   for a featured cue that would otherwise fall short, and come back afterward.
 4. Water peaks on the beat at the height that I asked for, or the report tells me that it doesn't.
 5. Opening one jet doesn't make its neighbors droop, as long as the pump and the valves can keep up.
 6. The valve program that I'm given is the one that was previewed.
@@ -24,6 +25,9 @@ None.
   height even alone, they're shut off for as long as it tries. Other pumps aren't affected.
 - Among featured jets, or among background ones, the tallest droop first, with their valves wide open.
 - The background rises no faster than the featured valves can make up for it.
+- If a featured cue would still droop, the background is shut around that moment, and at worst for
+  all of its hold. It's back a quarter of a second after the cue's last water leaves, or later only
+  if the cue would droop again. The same goes for the time before its first water.
 - A lowered jet leaves later, so that it still peaks on the beat. If the pressure comes back just
   then, it may peak late instead, which is reported.
 - A hold ends at the jet's next cue, or sooner if the valve has to start moving for another cue, or

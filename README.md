@@ -266,10 +266,11 @@ Passages is about what a passage throws on site. The rest is about the whole sho
 - Checked on every run: a featured cue that's high enough without the background is high enough with
   it. One that's too low either way loses no more than 2% or 5 cm to the background. If the check
   fails, the background is shut for longer and longer around that moment, and as a last resort for
-  the whole show. It's proved that every plan but that last resort has passed the check. Being too
-  high, late or cut short isn't checked.
+  the whole show. Then it's reopened outside the cues that drooped, as far as the check allows. It's
+  proved that every plan but that last resort has passed the check. Being too high, late or cut
+  short isn't checked.
 - Not proved, and not always true: that the background gives way only as far, and for as long, as it
-  has to. REVIEWS.md has two shows in which it's shut with pressure to spare.
+  has to. REVIEWS.md's bug 2 is a show in which it's shut with pressure to spare.
 - Only tested: the plan without the background that the check goes by, when the last resort is taken,
   which of the openings in its reach a valve may choose, and that each jet is planned with its own
   pipe, nozzle and `featured`.

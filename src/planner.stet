@@ -36,7 +36,8 @@ pub fn plan(show: Show) -> Plan {
 // Sharing out each tick's pressure nearly always protects the featured jets. But their valves are
 // wider when the background is on, and so take longer to close, and once in a while that costs one
 // of them some height. So the plan is checked against one with no background at all. Where a
-// featured jet is lower, the background is shut for longer and longer around that moment.
+// featured jet is lower, the background is shut for longer and longer around that moment. Then
+// it's reopened wherever that has run far beyond the cues that drooped.
 fn plan_pump(pump: Pump) -> PumpPlan {
   claim if Network(pump) returns layout { result.has_motors_of(pump, layout) }
 
@@ -52,20 +53,66 @@ fn plan_pump(pump: Pump) -> PumpPlan {
   if draft.droops(pump, asked).is_empty() { return draft.checked_run(pump, asked) }
 
   best = best_alone(pump)
-  var shut = Set<Int>(), margin = first_margin
+  var shut = Set<Int>(), margin = first_margin, shelters = Map<Goal, Shelter>()
   loop {
-    ticks = draft.droops(pump, best)
-    if ticks.is_empty() { return draft.checked_run(pump, best) }
+    droops = draft.droops(pump, best)
+    if droops.is_empty() { break }
 
     // Once a margin has covered the whole show, a wider one can't help.
     length = draft.score.last_tick - draft.score.first_tick
     if margin / 2 > length { return without_background(pump) }
-    for droop in ticks {
-      for tick in droop - margin..=droop + margin { shut.add(tick) }
+    for droop in droops {
+      for tick in droop.tick - margin..=droop.tick + margin { shut.add(tick) }
+      edit shelter = shelters.get_or_insert(droop.goal, Shelter(pump, droop.goal))
+      shelter.first = min(shelter.first, droop.tick)
+      shelter.last = max(shelter.last, droop.tick)
     }
 
     draft.perfect(pump, shut.keys())
     margin *= 2
+  }
+
+  draft.reopen(pump, best, shut, shelters)
+  draft.checked_run(pump, best)
+}
+
+// The ticks in which a featured cue's water leaves. The background may be shut for that cue in
+// those, and for a margin either side.
+data Shelter { first: Int, last: Int, margin: Int = first_margin }
+
+fn Shelter.new(pump: Pump, goal: Goal) -> Shelter {
+  cue = pump.jets[goal.jet].cues[goal.cue]
+  first = schedule.launch_tick(cue, units.speed_to_reach(goal.height))
+  Shelter { first, last: first + cue.until - cue.at }
+}
+
+// The latest rehearsal has no droops, with the background `shut`. But a long hold's droops are
+// found one at a time, so the margin for the last can be as long as the hold. This keeps just the
+// ticks in the shelters, and widens a shelter if its cue droops again. At worst, that puts them all
+// back.
+fn Draft.reopen(
+  edit self,
+  pump: Pump,
+  goals: [Goal],
+  shut: Set<Int>,
+  take shelters: Map<Goal, Shelter>,
+) {
+  var rehearsed = shut.size
+  loop {
+    var kept = Set<Int>()
+    for _, shelter in shelters {
+      for tick in shelter.first - shelter.margin..=shelter.last + shelter.margin {
+        if shut.has(tick) { kept.add(tick) }
+      }
+    }
+
+    if kept.size != rehearsed { @perfect(pump, kept.keys()) }
+    rehearsed = kept.size
+    droops = @droops(pump, goals)
+    if droops.is_empty() { return }
+    for droop in droops {
+      shelters.get_or_insert(droop.goal, Shelter(pump, droop.goal)).margin *= 2
+    }
   }
 }
 
@@ -145,18 +192,21 @@ fn is_met(pump: Pump, plan: PumpPlan, goal: Goal) -> Bool {
   lowest >= goal.least(pump.jets[goal.jet].cues[goal.cue])
 }
 
-// Returns the ticks at which the latest rehearsal's water was visibly lower than a goal.
-fn Draft.droops(self, pump: Pump, goals: [Goal]) -> List<Int> {
+// A cue's lowest water left at this tick, and was visibly lower than its goal.
+data Droop { goal: Goal, tick: Int }
+
+// Returns the latest rehearsal's droops.
+fn Draft.droops(self, pump: Pump, goals: [Goal]) -> List<Droop> {
   lows = @memory.lows()
-  var ticks = List<Int>()
+  var droops = List<Droop>()
   for goal in goals {
     cue = pump.jets[goal.jet].cues[goal.cue]
     number = u32(@score.first_cues[goal.jet] + goal.cue)
     low = lows.get(number) else Low { cue: number, height: 0, launched: cue.at }
-    if low.height < goal.least(cue) { ticks.push(low.launched) }
+    if low.height < goal.least(cue) { droops.push(Droop { goal, tick: low.launched }) }
   }
 
-  ticks
+  droops
 }
 
 // The last resort is the featured jets' own plan, with every background cue giving way.

@@ -222,6 +222,18 @@ test "the background comes back after a long hold that it was shut for" {
   expect missed_beats(pump.jets[2], outcomes[2]).filter(beat => beat > 60_000) == []
 }
 
+test "the background is reopened the plain way" {
+  set_time_limit(120s)
+  show = samples.parse("""
+    {slow_rose}
+    cue rose at=0 hold={each(14, 17)} height=9
+    cue lily at=4,7,10,13 hold=0.25 height=3.5
+    cue fern at=3.5,6.5,9.5,12.5 height=8
+    cue fern at=14 hold=8 height=2
+    """)
+  expect plan_by_jet(show) == plain.plan(show).pumps
+}
+
 // The droops deepen through the hold, or else ease off, so that the worst comes first or last.
 test "the background keeps every cue that's clear of the featured ones, however long they hold" {
   set_time_limit(120s)

@@ -29,43 +29,71 @@ pub fn plan(show: Show) -> Plan { Plan { pumps: show.pumps.map(plan_pump) } }
 // Sharing out each tick's pressure nearly always protects the featured jets. But their valves are
 // wider when the background is on, and so take longer to close, and once in a while that costs one
 // of them some height. So the plan is checked against one with no background at all. Where a
-// featured jet is lower, the background is shut for longer and longer around that moment.
+// featured jet is lower, the background is shut for longer and longer around that moment. Then
+// it's reopened wherever that has run far beyond the cues that drooped.
 fn plan_pump(pump: Pump) -> List<JetPlan> {
   var plans = perfect(pump, shut: [])
   if droops(pump, plans, none).is_empty() { return plans }
 
   featured = pump.jets.map(jet => if jet.is_featured { jet } else { Jet { ..jet, cues: [] } })
   alone = perfect(Pump { ..pump, jets: featured }, shut: [])
-  var shut = Set<Int>(), margin = first_margin
+  var shut = Set<Int>(), margin = first_margin, found = List<Droop>()
   loop {
-    ticks = droops(pump, plans, alone)
-    if ticks.is_empty() { return plans }
+    latest = droops(pump, plans, alone)
+    if latest.is_empty() { break }
     if margin / 2 > length(pump) { return without_background(pump, alone) }
-    for droop in ticks {
-      for tick in droop - margin..=droop + margin { shut.add(tick) }
+    for droop in latest {
+      for tick in droop.tick - margin..=droop.tick + margin { shut.add(tick) }
     }
 
+    found.extend(latest)
     plans = perfect(pump, shut.keys())
     margin *= 2
   }
+
+  // A cue's margin doubles each time that reopening makes it droop.
+  var again = List<Droop>()
+  loop {
+    near = shut.keys().filter(tick => (found + again).any(droop => {
+      cue = pump.jets[droop.jet].cues[droop.cue]
+      height = min(lowest(alone[droop.jet], droop.cue), cue.height)
+      rise = units.ticks_to_peak(units.speed_to_reach(height))
+      reach = first_margin << again.count(other => other.is_of_same_cue(droop))
+      own = if found.has(droop) { droop.tick } else { cue.at - rise }
+      min(cue.at - rise, own) - reach <= tick <= max(cue.until - rise, own) + reach
+    }))
+
+    plans = perfect(pump, near)
+    latest = droops(pump, plans, alone)
+    if latest.is_empty() { return plans }
+    again.extend(latest)
+  }
 }
+
+data Droop { jet: Size, cue: Size, tick: Int }
+
+fn Droop.is_of_same_cue(self, other: Droop) -> Bool { @jet == other.jet and @cue == other.cue }
 
 // Returns the ticks at which featured jets throw visibly lower than their cues ask, leaving out
 // those that do no better in the `rival` plan.
-fn droops(pump: Pump, plans: [JetPlan], rival: [JetPlan]?) -> List<Int> {
-  var ticks = List<Int>()
+fn droops(pump: Pump, plans: [JetPlan], rival: [JetPlan]?) -> List<Droop> {
+  var found = List<Droop>()
   for j, jet in pump.jets {
     if not jet.is_featured { continue }
     for c, cue in jet.cues {
       alone = if rival is some(other) { lowest(other[j], c) } else { Int(cue.height) }
       best = if alone < cue.height - outcome.tolerance(cue) { alone } else { Int(cue.height) }
       if lowest(plans[j], c) < best - outcome.tolerance(cue) {
-        ticks.push(plans[j].outcomes[c]?.lowest.launched else cue.at)
+        found.push(Droop {
+          jet: j,
+          cue: c,
+          tick: plans[j].outcomes[c]?.lowest.launched else cue.at,
+        })
       }
     }
   }
 
-  ticks
+  found
 }
 
 // A cue that was crowded out threw nothing.
