@@ -80,5 +80,25 @@ test "a hold that loses seconds to the jet's next cue is reported" {
     == ["0 9 star 0.30 m 0.30 m the jet is busy with another cue, ends 1.33 s early"]
 }
 
+test "two close cues on a featured jet don't shut the background, with pressure to spare" {
+  show = samples.parse("""
+    tempo 90
+    basin 500
+    pump main head=12 flow={each(100, 10_000)}
+    jet rose from=main x=0 nozzle=12 featured
+    jet fern from=main x=3 nozzle=8
+    cue fern at=0 hold=20 height=2
+    cue rose at=4 height=3
+    cue rose at=5 hold=1 height=9
+    """)
+  plan = planner.plan(show)
+  expect text(show, plan, stage.perform(show, plan)) == """
+    2 jets, 3 cues, from -0.77 s to 13.98 s.
+    Of 500 L, the pipes hold 0 L and the air up to 2 L.
+    No heights are missed.
+
+    """
+}
+
 expect passage(Tally { rows: 1204, first: "6.00", last: "10.38" })
   == "The passage has 1,204 commands, from 6.00 s to 10.38 s.\n"
