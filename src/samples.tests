@@ -128,6 +128,32 @@ pub fn random_show(seed: u64) -> Show {
   parse(text)
 }
 
+// Returns the text of a show with pressure to spare, whose featured valve can only just keep up:
+// with a taller cue that follows closely, or else with a sweep.
+pub fn hurried_show(seed: u64) -> Text {
+  var rng = random.new(seed)
+  travel = [10, 30, 30, 60, 150][rng.below(5)]
+  (low, high) = (5 + rng.below(30), 50 + rng.below(45))
+  (slow, fast) = (units.speed_to_reach(low * 100_000), units.speed_to_reach(high * 100_000))
+  opening_ticks = travel * (fast - slow) / units.speed_to_reach(12 * units.meter)
+  gap = units.ticks_to_peak(fast) - units.ticks_to_peak(slow) + opening_ticks - rng.below(4)
+  cues = if rng.below(3) == 0 {
+    "cue rose at=3 hold={travel / 5 + rng.below(travel / 2)}e-2 height={low}e-1 sweep={30 + rng.below(20)}"
+  } else {
+    "cue rose at=3 height={low}e-1\ncue rose at={300 + gap}e-2 hold={rng.below(2)} height={high}e-1"
+  }
+
+  """
+    tempo 60
+    basin 1000
+    pump main head=12 flow={[20, 100, 10_000][rng.below(3)]}
+    jet rose from=main x=0 nozzle={8 + rng.below(9)} travel={travel}e-2 swivel=900 featured
+    jet fern from=main x=3 nozzle={6 + rng.below(11)} travel={[1, 10, 30, 100][rng.below(4)]}e-2
+    cue fern at={rng.below(4)} hold={rng.below(2) * 6} height={1 + rng.below(6)}
+    {cues}
+    """
+}
+
 // Unpacks a pump's plan into the plain planner's lists of commands.
 pub fn by_jet(pump: Pump, plan: PumpPlan) -> List<JetPlan> {
   seats = Network(pump).seats
