@@ -1,7 +1,9 @@
 # Notes
 
 ## Open questions
-None.
+- Does a featured cue "fall short" if it's low by less than a miss? Here it does when the pump itself
+  is short, since rule 3 puts it first. It also does when the background would rise faster than its
+  valve can follow. It doesn't when its valve is already behind and there's pressure to spare.
 
 ## Rules that must always hold
 1. Water in the basin, the pipes and the air always adds up to the same whole number of units.
@@ -23,6 +25,9 @@ None.
 ## Other rules
 - Background jets on a pump are all slowed by the same fraction. If a featured jet can't make its
   height even alone, they're shut off for as long as it tries. Other pumps aren't affected.
+- With pressure to spare, the background doesn't give way to a featured valve that's behind, or to a
+  cue that's beyond the pump by less than a miss. It still does if that cue would then be missed for
+  being low, or become late or too high.
 - Among featured jets, or among background ones, the tallest droop first, with their valves wide open.
 - The background rises no faster than the featured valves can make up for it.
 - If a featured cue would still droop, the background is shut around that moment, and at worst for

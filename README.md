@@ -260,6 +260,10 @@ Passages is about what a passage throws on site. The rest is about the whole sho
   share of its speed that leaves every featured jet the pressure that it needs, or to nothing if no
   share does. That limit never applies to a featured valve. A background valve is only over it when
   it's at the lowest opening that it may choose in that tick.
+- Proved: a featured jet needs the pressure that gives its speed through the widest opening in its
+  reach, unless its cue is *patient*. Then it still needs what gives that speed wide open, short of
+  the last 0.5% of the pump's head. A cue is patient if the background would give way only because
+  the cue's valve is behind, and the cue is made anyway. Finding those is only tested.
 - That proof goes by an estimate of the pressures, which is refined in rounds. That a featured jet
   really gets its pressure is only tested, as far as a 50 mm nozzle on a pump of 1 L/s. With nozzles
   that are far wider for their pump it may not, and the report has what's missed.
@@ -269,8 +273,8 @@ Passages is about what a passage throws on site. The rest is about the whole sho
   the whole show. Then it's reopened outside the cues that drooped, as far as the check allows. It's
   proved that every plan but that last resort has passed the check. Being too high, late or cut
   short isn't checked.
-- Not proved, and not always true: that the background gives way only as far, and for as long, as it
-  has to. REVIEWS.md's bug 2 is a show in which it's shut with pressure to spare.
+- Only tested: that the background gives way only for a featured cue that would otherwise fall short,
+  and comes back afterward. It may give way further than it has to, as Limits says.
 - Only tested: the plan without the background that the check goes by, when the last resort is taken,
   which of the openings in its reach a valve may choose, and that each jet is planned with its own
   pipe, nozzle and `featured`.

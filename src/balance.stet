@@ -141,7 +141,7 @@ pub simd fn Balance.settle(edit self, asks: [Asks]) {
 }
 
 // If `settle` leaves any background valve open at all, the head that's left at each featured jet
-// is enough for the speed that it asks for.
+// is all that it needs.
 pub proof fn background_gives_way_first(
   balance: Balance,
   last: Network,

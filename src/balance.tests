@@ -6,7 +6,7 @@ fn Balance.asks(self, each_jet: [Ask]) -> List<Asks> {
   speeds = @network.spread(each_jet.map(ask => banks.LaneSpeed(i32(ask.speed))), 0)
   lows = @network.spread(each_jet.map(ask => banks.LaneOpening(i32(ask.low))), 0)
   highs = @network.spread(each_jet.map(ask => banks.LaneOpening(i32(ask.high))), 0)
-  List.filled_by(speeds.size, b => Asks(speeds[b], lows[b], highs[b]))
+  List.filled_by(speeds.size, b => Asks(speeds[b], lows[b], highs[b], [banks.max_speed; lanes]))
 }
 
 fn Balance.speed(self, jet: Size) -> Speed { @speed_of(@network.seats[jet]) }

@@ -106,11 +106,11 @@ pub spec fn fair_share(network: Network, featured: [Flags], asks: [Asks]) -> Int
   priority.largest_share(network.source, loads_of(network, featured, asks), whole)
 }
 
-// Whether the fair share leaves a jet the head that gives its speed through its widest opening.
+// Whether the fair share leaves a jet the head that it needs.
 pub spec fn is_fed(network: Network, featured: [Flags], asks: [Asks], seat: Seat) -> Bool {
   require fits(network, featured, asks), seat.bank < asks.size
 
-  need = banks.pressure_for(asks[seat.bank].speed[seat.lane], asks[seat.bank].high[seat.lane])
+  need = asks[seat.bank].need(seat.lane)
   (loads, share) = (loads_of(network, featured, asks), fair_share(network, featured, asks))
   junction = network.banks[seat.bank].junctions[seat.lane / side_lanes]
   priority.head_at(network.source, loads, share, junction) >= need * need
@@ -177,12 +177,12 @@ pub inline fn Demand.find_needs(edit self, network: Network, featured: [Flags], 
 // background can only rise as fast as the featured valves can follow.
 inline fn needs_of(asks: Asks, featured: Flags) -> Speeds {
   claim every k in 0..lanes {
-    result[k] == if featured[k] == 1 { banks.pressure_for(asks.speed[k], asks.high[k]) } else { 0 }
+    result[k] == if featured[k] == 1 { asks.need(k) } else { 0 }
   }
 
   var needs = banks.pressures_for(asks.speed, asks.high)
   for k in 0..lanes {
-    needs[k] = if featured[k] == 1 { needs[k] } else { 0 }
+    needs[k] = if featured[k] == 1 { min(needs[k], asks.most_need[k]) } else { 0 }
   }
 
   needs

@@ -20,7 +20,7 @@ import ./units { Lean, Opening, fully_open, max_lean }
 pub data Leg { from: Int, to: Int }
 
 // A shot or a ceiling, some ticks after the leg's start. Cues go by their numbers in the Score.
-pub data Launch { cue: u32, after: u16, opening: u16 }
+pub data Launch { cue: u32, after: u16, opening: u16, is_patient: Bool }
 pub data Limit { jet: u32, after: u16, opening: u16 }
 
 // The shots and ceilings that can affect a leg, jet by jet and then in order.
@@ -41,7 +41,13 @@ pub fn Script.add(
     if shot.start > leg.to + notice.either { break }
     opening = if shot.start > leg.to + notice.valve { 0 } else { shot.opening }
     cue = u32(score.first_cues[jet] + shot.cue)
-    @launches.push(Launch { cue, after: u16(shot.start - leg.from), opening })
+    @launches.push(Launch {
+      cue,
+      after: u16(shot.start - leg.from),
+      opening,
+      is_patient: shot.is_patient,
+    })
+
     if shot.start > leg.to { break }
   }
 
@@ -58,9 +64,9 @@ pub fn Script.add(
 }
 
 // There's a word for each jet, with its valve, swivel, phase and whether it has given way. After
-// those, each jet that isn't resting has two more, for its cue and the age of its shot. If the asks
-// are the same as in the tick before, the valves won't be settled again, and `allowed` has what
-// they were allowed.
+// those, each jet that isn't resting has two more, for its cue, and its shot's age and patience. If
+// the asks are the same as in the tick before, the valves won't be settled again, and `allowed` has
+// what they were allowed.
 pub data State { words: List<u32>, allowed: List<Openings>? = none }
 
 const field_bits = 14
@@ -105,8 +111,8 @@ pub data Sighting { cue: u32, throw: Throw }
 // When the last of a cue's own water leaves, and when it peaks.
 pub data HoldEnd { cue: u32, last_launch: i32, last_peak: i32 }
 
-// A rehearsal learns lessons, and watches only for featured jets that droop. The final run learns
-// nothing, and watches every jet.
+// A rehearsal learns lessons, and watches only the featured jets. The final run learns nothing, and
+// watches every jet.
 pub type Purpose = rehearsal | final_run
 
 // A bank's places in the script, and the speeds beyond which its water is worth a Sighting.
@@ -132,9 +138,11 @@ pub type Player {
   pub readonly pilots: List<Pilots>,
 
   // What came of the last leg. A ceiling is missed where a valve that couldn't close in time left a
-  // featured jet short.
+  // featured jet short. A featured cue is hurried if the background gave way only because its valve
+  // was behind.
   pub readonly lessons: List<Lesson> = [],
   pub readonly missed_ceilings: List<Limit> = [],
+  pub readonly hurried: List<u32> = [],
   pub readonly sightings: List<Sighting> = [],
   pub readonly hold_ends: List<HoldEnd> = [],
 
@@ -235,6 +243,7 @@ pub simd fn Player.load(edit self, score: Score, leg: Leg, state: State, script:
 
   @lessons.clear()
   @missed_ceilings.clear()
+  @hurried.clear()
   @sightings.clear()
   @hold_ends.clear()
   @watches.fill(Watch {})
@@ -261,8 +270,8 @@ pub simd fn Player.load(edit self, score: Score, leg: Leg, state: State, script:
     pilots.has_given_way[k] = i32((word >> (2 * field_bits)) % 2)
     phase = word >> (2 * field_bits + 1)
     if phase != resting {
-      cue = state.words[at]
-      pilots.begin_shot(k, cue, score.targets[cue], leg.from - state.words[at + 1])
+      (cue, shot) = (state.words[at], state.words[at + 1])
+      pilots.begin_shot(k, cue, score.targets[cue], leg.from - shot / 2, is_patient: shot % 2 == 1)
       pilots.phase[k] = i32(phase)
       @watch_afresh(seat)
       at += 2
@@ -277,12 +286,12 @@ pub simd fn Player.load(edit self, score: Score, leg: Leg, state: State, script:
     while script.limits.get(limit) is some(next) and next.jet == jet { limit += 1 }
   }
 
+  @real.set(@pilots.map(pilots => pilots.valve), state.allowed else [])
   for b, edit pilots in @pilots {
     pilots.aim()
-    @asks[b] = pilots.ask(i32(leg.from))
+    @asks[b] = pilots.ask(i32(leg.from), @real.network.pressures_at(b), @real.network.source)
   }
 
-  @real.set(@pilots.map(pilots => pilots.valve), state.allowed else [])
   @has_changed = state.allowed is none
 }
 
@@ -306,7 +315,7 @@ pub fn Player.state(self, tick: Int) -> State {
     // After its first tick, a shot's age only matters to a sweep.
     oldest = if pilots.sweep[k] == 0.0 { 1 } else { pilots.hold[k] }
     words.push(pilots.cue[k])
-    words.push(u32(min(tick - pilots.start[k], oldest)))
+    words.push(u32(min(tick - pilots.start[k], oldest) * 2 + pilots.is_patient[k]))
   }
 
   if @has_changed { return State { words } }
@@ -315,9 +324,9 @@ pub fn Player.state(self, tick: Int) -> State {
 
 fn Player.watch_afresh(edit self, seat: Seat) {
   edit watch = @watches[seat.bank]
-  if @purpose is :final_run { watch.highest[seat.lane] = 0 }
   if @purpose is :final_run or @real.featured[seat.bank][seat.lane] == 1 {
     watch.lowest[seat.lane] = max_speed
+    watch.highest[seat.lane] = 0
   }
 }
 
@@ -361,8 +370,8 @@ pub simd fn Player.begin_tick(edit self, score: Score, leg: Leg, script: Script,
     due = lanes_where(k => @pilots[b].next_start[k] <= tick)
     each_lane(due, k => {
       index = Int(@watches[b].launch[k])
-      cue = script.launches[index].cue
-      @pilots[b].begin_shot(k, cue, score.targets[cue], tick)
+      Launch { cue, is_patient, .. } = script.launches[index]
+      @pilots[b].begin_shot(k, cue, score.targets[cue], tick, is_patient)
       @watch_afresh(Seat { bank: b, lane: k })
       @expect_launch(score, leg, script, score.targets[cue].jet, index + 1)
     })
@@ -383,12 +392,13 @@ pub simd fn Player.begin_tick(edit self, score: Score, leg: Leg, script: Script,
       })
     })
 
-    asks = pilots.ask(tick)
+    asks = pilots.ask(tick, @real.network.pressures_at(b), @real.network.source)
     edit before = @asks[b]
     for k in 0..lanes {
       changes[k] |= (asks.speed[k] ^ before.speed[k])
         | (asks.low[k] ^ before.low[k])
         | (asks.high[k] ^ before.high[k])
+        | (asks.most_need[k] ^ before.most_need[k])
     }
 
     before = asks
@@ -408,7 +418,7 @@ pub simd fn Player.finish_tick(edit self, leg: Leg, tick: Tick) {
     @real.keep_within_reach(@asks)
   }
 
-  var short: u32 = 0
+  var short: u32 = 0, giving_way: u32 = 0
   for b, edit pilots in @pilots {
     before = copy pilots.valve
     pilots.move_valves(@real.openings[b], @real.allowed[b])
@@ -421,6 +431,12 @@ pub simd fn Player.finish_tick(edit self, leg: Leg, tick: Tick) {
     if @real.is_limited {
       (featured, asked) = (@real.featured[b], @asks[b].speed)
       short |= lanes_where(k => (featured[k] == 1) & (speeds[k] * 400 < asked[k] * 399))
+      allowed = @real.allowed[b]
+      giving_way |= lanes_where(
+        k => (pilots.wants_water[k] == 1)
+          & (allowed[k] < fully_open)
+          & (pilots.valve[k] >= allowed[k])
+      )
     }
 
     // The schedule can learn from a shot's first tick, and from the one that peaks on the beat.
@@ -446,7 +462,23 @@ pub simd fn Player.finish_tick(edit self, leg: Leg, tick: Tick) {
   }
 
   if short != 0 { @note_ceilings(u16(tick - leg.from)) }
+  if giving_way != 0 and @purpose is :rehearsal { @note_hurried() }
   if not @learners.is_empty() { @learn() }
+}
+
+// The background has given way. If it wouldn't have for patient shots, there's pressure to spare.
+inline fn Player.note_hurried(edit self) {
+  known = @hurried.size
+  for b, pilots in @pilots {
+    behind = lanes_where(k => (pilots.patient_need[k] < max_speed) & (@real.featured[b][k] == 1))
+    each_lane(behind, k => { _ = @hurried.push_unique(pilots.cue[k]) })
+  }
+
+  if @hurried.size == known { return }
+  for b, pilots in @pilots { @ideal_asks[b] = pilots.patiently(@asks[b]) }
+  @ideal.copy_openings(@real)
+  @ideal.settle(@ideal_asks)
+  if @ideal.is_limited { @hurried.truncate(known) }
 }
 
 // Each valve that's to blame for a featured jet being short will close sooner next time.

@@ -4,11 +4,11 @@ part proofs/pilots
 import ./asks { Asks }
 import ./banks {
   Lane, LaneFlag, LaneLean, LaneOpening, LaneSpeed, LaneStep, widest_turn, Leans, Openings, Speeds,
-  lanes, lanes_where, max_speed,
+  Pressures, lanes, lanes_where, max_speed,
 }
 import ./outcome { Obstacle, late_ticks }
 import ./score { Target }
-import ./units { fully_open, max_lean, one }
+import ./units { Speed, fully_open, max_lean, one }
 
 // No show comes near this tick.
 pub const far_off = 1 << 27
@@ -38,6 +38,7 @@ pub data Pilots {
   lean: Leans = [0; lanes],
   sweep: [F64; lanes] = [0.0; lanes],
   nudge: [F64; lanes] = [0.0; lanes],
+  is_patient: [LaneFlag; lanes] = [0; lanes],
 
   // The next shot and the next ceiling.
   next_start: Ticks = [far_off; lanes],
@@ -51,6 +52,7 @@ pub data Pilots {
   speed: Speeds = [0; lanes],
   ceiling: Openings = [fully_open; lanes],
   wants_water: [LaneFlag; lanes] = [0; lanes],
+  patient_need: Speeds = [max_speed; lanes],  // below `max_speed` just when the valve is behind
 }
 
 // Whether two lists have the same motors, and each valve and swivel is within so many steps.
@@ -71,7 +73,15 @@ pub spec fn Pilots.is_within(self, before: Pilots, valve_steps: Int, swivel_step
   }
 }
 
-pub fn Pilots.begin_shot(edit self, k: Lane, cue: u32, target: Target, start: Int) {
+pub fn Pilots.begin_shot(
+  edit self,
+  k: Lane,
+  cue: u32,
+  target: Target,
+  start: Int,
+  is_patient: Bool,
+) {
+  @is_patient[k] = i32(Int(is_patient))
   @phase[k] = rising
   @cue[k] = cue
   @start[k] = i32(start)
@@ -146,9 +156,15 @@ pub spec fn Pilots.can_reach(self, asks: Asks) -> Bool {
   }
 }
 
-// Returns what the jets would like from their valves.
-pub inline fn Pilots.ask(edit self, tick: Tick) -> Asks {
+// Returns what the jets would like from their valves, which have these pressures behind them.
+pub inline fn Pilots.ask(edit self, tick: Tick, pressures: Pressures, source: Speed) -> Asks {
   claim @can_reach(result)
+
+  // Only a patient jet needs less, and that's still its speed, or nearly all the pump's pressure.
+  claim every k in 0..lanes {
+    result.most_need[k] == max_speed
+      or (@is_patient[k] == 1 and result.most_need[k] >= min(result.speed[k], source * 399 / 400))
+  }
 
   var speeds = [LaneSpeed(0); lanes], lows = [LaneOpening(0); lanes], highs = copy lows
   var ceiling = @ceiling, wants_water = @wants_water
@@ -171,7 +187,29 @@ pub inline fn Pilots.ask(edit self, tick: Tick) -> Asks {
 
   @ceiling = ceiling
   @wants_water = wants_water
-  Asks(speeds, lows, highs)
+  @patient_need = patient_needs(speeds, highs, banks.speeds_through(@valve, pressures), source)
+  most_need: Speeds =
+    banks.row_of(k => if @is_patient[k] == 1 { @patient_need[k] } else { max_speed })
+  Asks(speeds, lows, highs, most_need)
+}
+
+// A valve is behind if it has yet to open as far as its speed calls for, or if it never could. A
+// patient jet then needs only what gives that speed wide open, and never the last 0.5% of the
+// pump's head.
+inline fn patient_needs(asked: Speeds, highs: Openings, present: Speeds, source: Speed) -> Speeds {
+  plenty = i32(source * 399 / 400)
+  var needs = [LaneSpeed(0); lanes]
+  for k in 0..lanes {
+    is_opening = (present[k] * 1000 < asked[k] * 999) & (highs[k] < fully_open)
+    needs[k] = if is_opening | (asked[k] > plenty) { min(asked[k], plenty) } else { max_speed }
+  }
+
+  needs
+}
+
+// Returns the same asks, as they'd be if every shot were patient.
+pub inline fn Pilots.patiently(self, asks: Asks) -> Asks {
+  Asks(asks.speed, asks.low, asks.high, @patient_need)
 }
 
 // Returns the asks of valves that could jump to any opening for their shots.
@@ -182,7 +220,7 @@ pub inline fn Pilots.unhurried(self, asks: Asks) -> Asks {
     high[k] = if asks.speed[k] > 0 { @ceiling[k] } else { high[k] }
   }
 
-  Asks(asks.speed, low, high)
+  Asks(asks.speed, low, high, asks.most_need)
 }
 
 // The openings are within the asks' reach. `allowed` is what the featured jets can spare.

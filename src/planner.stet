@@ -50,6 +50,7 @@ fn plan_pump(pump: Pump) -> PumpPlan {
   var draft = Draft(pump)
   draft.perfect(pump, shut: [])
   asked = asked_heights(pump)
+  draft.try_patience(pump, asked)
   if draft.droops(pump, asked).is_empty() { return draft.checked_run(pump, asked) }
 
   best = best_alone(pump)
@@ -201,9 +202,10 @@ fn Draft.droops(self, pump: Pump, goals: [Goal]) -> List<Droop> {
   var droops = List<Droop>()
   for goal in goals {
     cue = pump.jets[goal.jet].cues[goal.cue]
-    number = u32(@score.first_cues[goal.jet] + goal.cue)
-    low = lows.get(number) else Low { cue: number, height: 0, launched: cue.at }
-    if low.height < goal.least(cue) { droops.push(Droop { goal, tick: low.launched }) }
+    low = lows.get(@number_of(goal))
+    if (low?.height else 0) < goal.least(cue) {
+      droops.push(Droop { goal, tick: low?.launched else cue.at })
+    }
   }
 
   droops
@@ -235,7 +237,13 @@ fn gave_way(cue: Cue) -> Outcome? {
 }
 
 // A pump's schedules, and the memory whose latest rehearsal is of those.
-type Draft { score: Score, memory: Memory, schedules: List<Schedule> = [] }
+type Draft {
+  score: Score,
+  memory: Memory,
+  schedules: List<Schedule> = [],
+  patient: List<Goal> = [],   // the cues whose shots are patient
+  hurried: Set<u32> = Set(),  // in any last rehearsal, or one whose ceilings were kept
+}
 
 fn Draft.new(pump: Pump) -> Draft {
   score = Score(pump)
@@ -253,15 +261,16 @@ fn Draft.perfect(edit self, pump: Pump, shut: [Int]) {
     schedule.tighten(edit first.ceilings, pump.jets[jet].valve_step())
   }
 
+  for goal in @patient { @schedules[goal.jet].shots[goal.cue].is_patient = true }
   for count in 1..=max_rehearsals {
     @memory.rehearse(pump, @score, @schedules)
-    if count == max_rehearsals { return }
     notes = @memory.notes(@score, @schedules)
     is_settled = every jet in 0..pump.jets.size {
       notes.corrected[jet] == @schedules[jet].shots and notes.missed_ceilings[jet].is_empty()
     }
 
-    if is_settled { return }
+    if is_settled or count > rough_rehearsals { @hurried.extend(notes.hurried) }
+    if is_settled or count == max_rehearsals { return }
     for jet, edit next in @schedules {
       if pump.jets[jet].is_featured or count == 1 {
         next.shots.copy_from(notes.corrected[jet])
@@ -277,8 +286,40 @@ fn Draft.perfect(edit self, pump: Pump, shut: [Int]) {
   }
 }
 
+// A featured valve that's behind takes all the pressure that there is, though its cue may be made
+// just as well without. So this makes each hurried cue patient, for as long as that does it no
+// harm. A cue is only taken up once and refused once, so the rounds come to an end.
+fn Draft.try_patience(edit self, pump: Pump, asked: [Goal]) {
+  if @hurried.is_empty() { return }
+  at_first = @memory.lows()
+  var refused = Set<Goal>()
+  loop {
+    patient = asked.filter(goal => @hurried.has(@number_of(goal)) and not refused.has(goal))
+    if patient == @patient { return }
+    @patient = patient
+    @perfect(pump, shut: [])
+    lows = @memory.lows()
+    for goal in @patient {
+      (cue, number) = (pump.jets[goal.jet].cues[goal.cue], @number_of(goal))
+      is_made =
+        lows.get(number) is some(now) and is_unharmed(cue, now, at_first.get(number) else now)
+      if not is_made { refused.add(goal) }
+    }
+  }
+}
+
+// Whether a cue is high enough, and is only late or too high if it was before.
+fn is_unharmed(cue: Cue, now: Low, before: Low) -> Bool {
+  (tolerance, latest) = (outcome.tolerance(cue), cue.at + outcome.late_ticks)
+  now.height >= cue.height - tolerance
+    and (now.first_peak <= latest or before.first_peak > latest)
+    and (now.highest <= cue.height + tolerance or before.highest > cue.height + tolerance)
+}
+
+fn Draft.number_of(self, goal: Goal) -> u32 { u32(@score.first_cues[goal.jet] + goal.cue) }
+
 fn Draft.final_run(take self, pump: Pump) -> PumpPlan {
-  Draft { score, memory, schedules } = take self
+  Draft { score, memory, schedules, .. } = take self
   path = memory.into_path(final_run.legs_in_reel)
   final_run.run(pump, score, rehearsal.running_of(pump, schedules), path)
 }

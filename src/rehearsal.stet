@@ -161,13 +161,17 @@ inline fn Memory.each_take(self, visit: fn(Leg, Take)) {
   }
 }
 
-// What a rehearsal found, with a list for each jet.
-pub data Notes { corrected: List<List<Shot>>, missed_ceilings: List<List<Ceiling>> }
+// What a rehearsal found, with a list for each jet, and the numbers of the hurried cues.
+pub data Notes {
+  corrected: List<List<Shot>>,
+  missed_ceilings: List<List<Ceiling>>,
+  hurried: List<u32>,
+}
 
 // The schedules are those of the latest rehearsal.
 pub fn Memory.notes(self, score: Score, schedules: [Schedule]) -> Notes {
   var corrected = schedules.map(schedule => copy schedule.shots)
-  var missed_ceilings = List.filled(schedules.size, List<Ceiling>())
+  var missed_ceilings = List.filled(schedules.size, List<Ceiling>()), hurried = List<u32>()
   @each_take((leg, played) => {
     played.unpack(
       leg,
@@ -181,20 +185,20 @@ pub fn Memory.notes(self, score: Score, schedules: [Schedule]) -> Notes {
         tick: i32(leg.from + limit.after),
         opening: limit.opening,
       }),
+      hurry: cue => hurried.push(cue),
       droop: _ => {},
     )
   })
 
-  Notes { corrected, missed_ceilings }
+  Notes { corrected, missed_ceilings, hurried }
 }
 
 // Returns the latest rehearsal's Low for each featured cue that was played, by the cue's number.
 pub fn Memory.lows(self) -> Map<u32, Low> {
   var lows = Map<u32, Low>()
   @each_take((leg, played) => {
-    played.unpack(leg, learn: _ => {}, miss: _ => {}, droop: low => {
-      edit lowest = lows.get_or_insert(low.cue, low)
-      if low.height < lowest.height { lowest = low }
+    played.unpack(leg, learn: _ => {}, miss: _ => {}, hurry: _ => {}, droop: low => {
+      lows.get_or_insert(low.cue, low).add(low)
     })
   })
 

@@ -100,5 +100,26 @@ test "two close cues on a featured jet don't shut the background, with pressure 
     """
 }
 
+fn missed_beside_fern(cues: Str) -> List<Text> {
+  missed("""
+    pump huge head=12 flow=10000
+    jet rose from=huge x=0 nozzle=12 featured
+    jet fern from=huge x=3 nozzle=8
+    cue fern at=0 hold=20 height=2
+    {cues}
+    """)
+}
+
+test "nor does a featured cue that's beyond the pump by less than a miss" {
+  expect missed_beside_fern("cue rose at=5 hold=1 height={each("12", "12.2")}") == []
+}
+
+test "the background is still shut for a featured cue that falls short either way" {
+  [fern, rose] = missed_beside_fern(
+    each("cue rose at=5 height=12.3", "cue rose at=3.5 height=1.2\ncue rose at=4.26 height=7.5")
+  ) else panic("each jet misses once")
+  expect fern.starts_with("0 12 fern 2.00 m 0.00 m gave way") and rose.contains("rose")
+}
+
 expect passage(Tally { rows: 1204, first: "6.00", last: "10.38" })
   == "The passage has 1,204 commands, from 6.00 s to 10.38 s.\n"

@@ -37,6 +37,12 @@ test "any layout is planned the plain way" (seed: u64) {
   expect_same_plan(samples.random_show(seed))
 }
 
+test "a featured valve that's behind is planned the plain way" {
+  set_time_limit(120s)
+  text = samples.hurried_show(u64(each(0..60)))
+  expect_same_plan(samples.parse(text.replace("flow=20", "flow={each(5, 20)}")))
+}
+
 // The nozzle has to start turning, and the valve opening, long before each cue.
 test "silences are planned the plain way" {
   expect_same_plan(samples.trio_with("""

@@ -3,8 +3,9 @@
 import ./show { Cue, Jet, Step }
 import ./units { Opening, Speed, fully_open }
 
-// A cue's first water leaves at tick `start`, through this opening.
-pub data Shot { cue: u32, start: i32, opening: u16 }
+// A cue's first water leaves at tick `start`, through this opening. If a featured jet's valve falls
+// behind, the background has to make up for that, unless the shot is patient.
+pub data Shot { cue: u32, start: i32, opening: u16, is_patient: Bool = false }
 
 // A background valve has to be down to this opening by this tick, or a featured jet would droop.
 pub data Ceiling { tick: i32, opening: u16 }

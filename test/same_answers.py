@@ -34,9 +34,9 @@ CASES = [
     ("waltz", WALTZ, [], "723a340294932aa4"),
     ("widest", WALTZ, ["--width", "3840", "--from", "44", "--to", "46"], "9feeba6da9088b52"),
     ("narrowest", WALTZ, ["--width", "161"], "36a085142f366013"),
-    ("low head", LOW_HEAD, ["--from", "375", "--to", "390"], "85ed4f23073715f2"),
+    ("low head", LOW_HEAD, ["--from", "375", "--to", "390"], "02f9e837a7911d16"),
     ("sparse", SPARSE, ["--from", "-20", "--to", "30"], "65cec1ec8af7b58b"),
-    ("festival", festival(), ["--from", "1730", "--to", "1760"], "31c2a0d6280deb11"),
+    ("festival", festival(), ["--from", "1730", "--to", "1760"], "4c1e35ad8dbf54a4"),
 ]
 
 differing = []

@@ -12,8 +12,10 @@ import ../units { Opening, Speed, fully_open }
 const max_rounds = 400
 
 // The speed that a jet should have, and the openings that its valve can choose from. A valve that's
-// only on its way somewhere has no speed, and so takes the lowest.
-pub data Ask { speed: Speed, low: Opening, high: Opening } where low <= high
+// only on its way somewhere has no speed, and so takes the lowest. A featured jet never
+// needs more pressure than its `most_need`.
+pub data Ask { speed: Speed, low: Opening, high: Opening, most_need: Speed? = none }
+  where low <= high
 
 pub type Balance {
   pub readonly network: Network,  // solved for `openings`
@@ -21,6 +23,7 @@ pub type Balance {
 
   // How far each valve may open without robbing a featured jet. That overrides an Ask's `low`.
   pub readonly allowed: List<Opening>,
+  pub readonly share: Share = whole,
   is_featured: List<Bool>,
 
   // Scratch space, for each jet or each junction.
@@ -71,6 +74,7 @@ pub fn Balance.is_featured_jet_short(self, asks: [Ask]) -> Bool {
 }
 
 fn Balance.allow(edit self, share: Share) {
+  @share = share
   for jet, edit allowed in @allowed {
     allowed = if @is_featured[jet] or share == whole {
       fully_open
@@ -120,7 +124,8 @@ fn Balance.background_share(edit self, asks: [Ask]) -> Share {
     least = @network.speed_of(jet, ask.low)
     if @is_featured[jet] {
       load.featured_flow += nozzle.area * ask.speed.clamp(least, @network.speed_of(jet, ask.high))
-      load.need = max(load.need, pressure_needed(ask, @network.source))
+      need = pressure_needed(ask, @network.source)
+      load.need = max(load.need, min(need, ask.most_need else need))
       has_need = has_need or ask.speed > 0
     } else {
       // This ignores `high`, or a jet that's been lowered would be scaled again from there.

@@ -21,6 +21,8 @@ pub type Pilot {
   shots: List<Shot>,
   ceilings: List<Ceiling>,
 
+  patient_cues: List<Size>,
+  patient_need: Speed? = none,  // what would do for a patient shot, if the valve is behind
   phase: Phase = :resting,
   upward: Speed = 0,  // what the present shot asks for
   ceiling: Opening = fully_open,
@@ -36,6 +38,7 @@ pub fn Pilot.new(jet: Jet, schedule: Schedule) -> Pilot {
     outcomes: List.filled(jet.cues.size, none),
     shots: schedule.running_order(jet.cues).reversed(),
     ceilings: schedule.ceilings.reversed(),
+    patient_cues: schedule.patient_cues,
   }
 }
 
@@ -49,8 +52,9 @@ pub fn Pilot.is_done(self) -> Bool {
   @shots.is_empty() and @phase is :resting and @valve.value() == 0
 }
 
-// Begins a tick. It turns the nozzle, and returns what the jet would like from its valve.
-pub fn Pilot.begin(edit self, jet: Jet, tick: Int) -> Ask {
+// Begins a tick. It turns the nozzle, and returns what the jet would like from its valve, which
+// has this pressure behind it.
+pub fn Pilot.begin(edit self, jet: Jet, tick: Int, pressure: Speed, source: Speed) -> Ask {
   @choose_shot(jet, tick)
   @turn(jet, tick)
   while @ceilings.last() is some(ceiling) and ceiling.tick < tick { _ = @ceilings.pop() }
@@ -58,9 +62,18 @@ pub fn Pilot.begin(edit self, jet: Jet, tick: Int) -> Ask {
 
   low = max(@valve.value() - @valve.step, 0)
   high = @ceiling.clamp(low, min(@valve.value() + @valve.step, fully_open))
-  if @phase is not :resting {
+  @patient_need = none
+  if @cue() is some(cue) {
     @wants_water = true
-    return Ask { speed: units.speed_along(@upward, @swivel.value()), low, high }
+    (speed, plenty) = (units.speed_along(@upward, @swivel.value()), source * 399 / 400)
+    is_narrow = pressure * @valve.value() / fully_open * 1000 < speed * 999
+    if speed > plenty or (is_narrow and high < fully_open) { @patient_need = min(speed, plenty) }
+    return Ask {
+      speed,
+      low,
+      high,
+      most_need: if @patient_cues.has(cue) { @patient_need } else { none },
+    }
   }
 
   // A resting valve stays as nearly shut as it can, and opens just in time.
@@ -68,6 +81,22 @@ pub fn Pilot.begin(edit self, jet: Jet, tick: Int) -> Ask {
   @wants_water = needed > 0
   opening = needed.clamp(low, high)
   Ask { speed: 0, low: opening, high: opening }
+}
+
+fn Pilot.cue(self) -> Size? {
+  (:rising(shot) | :holding(shot)) = @phase else return none
+  shot.cue
+}
+
+// Returns the cue that's being played, if the valve is behind.
+pub fn Pilot.behind_for(self) -> Size? {
+  if @patient_need is none { none } else { @cue() }
+}
+
+pub fn Pilot.patiently(self, ask: Ask) -> Ask { Ask { ..ask, most_need: @patient_need } }
+
+pub fn Pilot.is_held_to(self, allowed: Opening) -> Bool {
+  @wants_water and allowed < fully_open and @valve.value() >= allowed
 }
 
 // Returns how far a motor may still be from where a shot needs it. It arrives a tick early, which
@@ -103,15 +132,14 @@ fn Pilot.turn(edit self, jet: Jet, tick: Int) {
 
 // Returns the Ask of a valve that could jump to any opening for its shot.
 pub fn Pilot.unhurried(self, ask: Ask) -> Ask {
-  if @phase is :resting { ask } else { Ask { speed: ask.speed, low: 0, high: @ceiling } }
+  if @phase is :resting { ask } else { Ask { ..ask, low: 0, high: @ceiling } }
 }
 
 // Moves the valve toward an opening. `allowed` is what the featured jets can spare.
 pub fn Pilot.move_valve(edit self, jet: Jet, tick: Int, opening: Opening, allowed: Opening) {
   @last_opening = @valve.value()
   @valve.move_toward(tick - jet.valve_delay, opening)
-  limit = min(allowed, @ceiling)
-  if @wants_water and limit < fully_open and @valve.value() >= limit { @has_given_way = true }
+  if @is_held_to(min(allowed, @ceiling)) { @has_given_way = true }
   if not @wants_water or @valve.value() == fully_open { @has_given_way = false }
 }
 

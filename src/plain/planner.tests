@@ -6,6 +6,7 @@
 import ./balance { Ask, Balance }
 import ../outcome { Outcome }
 import ./pilot { Pilot }
+import ../priority
 import ./schedule { Ceiling, Schedule, Shot }
 import ../show { Cue, Jet, Pump, Show }
 import ./track { Track }
@@ -32,11 +33,11 @@ pub fn plan(show: Show) -> Plan { Plan { pumps: show.pumps.map(plan_pump) } }
 // featured jet is lower, the background is shut for longer and longer around that moment. Then
 // it's reopened wherever that has run far beyond the cues that drooped.
 fn plan_pump(pump: Pump) -> List<JetPlan> {
-  var plans = perfect(pump, shut: [])
+  var (plans, patient) = try_patience(pump)
   if droops(pump, plans, none).is_empty() { return plans }
 
   featured = pump.jets.map(jet => if jet.is_featured { jet } else { Jet { ..jet, cues: [] } })
-  alone = perfect(Pump { ..pump, jets: featured }, shut: [])
+  alone = perfect(Pump { ..pump, jets: featured }, [], shut: []).0
   var shut = Set<Int>(), margin = first_margin, found = List<Droop>()
   loop {
     latest = droops(pump, plans, alone)
@@ -47,7 +48,7 @@ fn plan_pump(pump: Pump) -> List<JetPlan> {
     }
 
     found.extend(latest)
-    plans = perfect(pump, shut.keys())
+    plans = perfect(pump, patient, shut.keys()).0
     margin *= 2
   }
 
@@ -63,11 +64,43 @@ fn plan_pump(pump: Pump) -> List<JetPlan> {
       min(cue.at - rise, own) - reach <= tick <= max(cue.until - rise, own) + reach
     }))
 
-    plans = perfect(pump, near)
+    plans = perfect(pump, patient, near).0
     latest = droops(pump, plans, alone)
     if latest.is_empty() { return plans }
     again.extend(latest)
   }
+}
+
+data CueId { jet: Size, cue: Size }
+
+// Makes each hurried cue patient, until it's found to be too low, or newly late or too high.
+fn try_patience(pump: Pump) -> (List<JetPlan>, List<CueId>) {
+  var patient = List<CueId>(), refused = List<CueId>()
+  (at_first, first_hurried) = perfect(pump, patient, shut: [])
+  var plans = copy at_first, hurried = copy first_hurried
+  loop {
+    next = hurried.keys().filter(id => not refused.has(id))
+    if next == patient { return (plans, patient) }
+    patient = next
+    (again, more) = perfect(pump, patient, shut: [])
+    plans = again
+    hurried.add_all(more)
+    for id in patient {
+      cue = pump.jets[id.jet].cues[id.cue]
+      now = plans[id.jet].outcomes[id.cue]
+      before = at_first[id.jet].outcomes[id.cue] else now
+      is_low = lowest(plans[id.jet], id.cue) < cue.height - outcome.tolerance(cue)
+      is_worse = (is_late(cue, now) and not is_late(cue, before))
+        or (is_high(cue, now) and not is_high(cue, before))
+      if is_low or is_worse { refused.push(id) }
+    }
+  }
+}
+
+fn is_late(cue: Cue, played: Outcome?) -> Bool { (played?.on_beat.peaks_at else 0) > cue.at + 3 }
+
+fn is_high(cue: Cue, played: Outcome?) -> Bool {
+  (played?.highest.height else 0) > cue.height + outcome.tolerance(cue)
 }
 
 data Droop { jet: Size, cue: Size, tick: Int }
@@ -125,7 +158,8 @@ fn gave_way(cue: Cue) -> Outcome? {
 }
 
 // Rehearses until the schedules stop changing. The background valves are shut at the given ticks.
-fn perfect(pump: Pump, shut: [Int]) -> List<JetPlan> {
+// It also returns the cues that were hurried in the last rehearsal, or any whose ceilings are kept.
+fn perfect(pump: Pump, patient: [CueId], shut: [Int]) -> (List<JetPlan>, Set<CueId>) {
   source = units.speed_to_reach(pump.head)
   var schedules = pump.jets.map(jet => Schedule(jet, source))
   for jet, edit first in schedules {
@@ -134,19 +168,24 @@ fn perfect(pump: Pump, shut: [Int]) -> List<JetPlan> {
     schedule.tighten(edit first.ceilings, pump.jets[jet].valve_step())
   }
 
-  var count = 0
+  for id in patient { schedules[id.jet].patient_cues.push(id.cue) }
+  var count = 0, hurried = Set<CueId>()
   loop {
     var corrected = copy schedules
-    pilots = rehearse(pump, edit corrected)
+    var found = Set<CueId>()
+    pilots = rehearse(pump, edit corrected, edit found)
     count += 1
     is_settled = corrected == schedules and pilots.all(pilot => pilot.missed_ceilings.is_empty())
+    if is_settled or count > rough_rehearsals { hurried.add_all(found) }
     if is_settled or count == max_rehearsals {
-      return List.filled_by(pilots.size, jet => JetPlan {
+      plans = List.filled_by(pilots.size, jet => JetPlan {
         valve: pilots[jet].valve,
         swivel: pilots[jet].swivel,
         shots: schedules[jet].running_order(pump.jets[jet].cues),
         outcomes: pilots[jet].outcomes,
       })
+
+      return (plans, hurried)
     }
 
     for jet, edit next in corrected {
@@ -163,7 +202,7 @@ fn perfect(pump: Pump, shut: [Int]) -> List<JetPlan> {
 }
 
 // Plays the schedules once through, and corrects their shots.
-fn rehearse(pump: Pump, edit schedules: [Schedule]) -> List<Pilot> {
+fn rehearse(pump: Pump, edit schedules: [Schedule], edit hurried: Set<CueId>) -> List<Pilot> {
   jets = pump.jets
   var pilots = List.filled_by(jets.size, jet => Pilot(jets[jet], schedules[jet]))
   var tick = pilots.filter_map(pilot => pilot.first_tick()).min() else return pilots
@@ -173,7 +212,7 @@ fn rehearse(pump: Pump, edit schedules: [Schedule]) -> List<Pilot> {
   while not pilots.all(pilot => pilot.is_done()) {
     var has_changed = false
     for jet, edit pilot in pilots {
-      ask = pilot.begin(jets[jet], tick)
+      ask = pilot.begin(jets[jet], tick, real.network.pressure_at(jet), real.network.source)
       if ask != asks[jet] { has_changed = true }
       asks[jet] = ask
     }
@@ -192,6 +231,19 @@ fn rehearse(pump: Pump, edit schedules: [Schedule]) -> List<Pilot> {
     real.set(openings)
     if real.is_featured_jet_short(asks) {
       for jet, edit pilot in pilots { pilot.note_ceiling(tick, real.allowed[jet]) }
+    }
+
+    // If patient shots would leave the background alone, it's giving way with pressure to spare.
+    if any jet, pilot in pilots { pilot.is_held_to(real.allowed[jet]) } {
+      ideal.set(openings)
+      ideal.settle(List.filled_by(jets.size, jet => pilots[jet].patiently(asks[jet])))
+      for jet, pilot in pilots {
+        if ideal.share == priority.whole
+            and jets[jet].is_featured
+            and pilot.behind_for() is some(cue) {
+          hurried.add(CueId { jet, cue })
+        }
+      }
     }
 
     lessons.clear()

@@ -14,6 +14,7 @@ pub data Ceiling { tick: Int, opening: Opening }
 pub data Schedule {
   shots: List<Shot>,  // one for each cue, in the cues' order
   ceilings: List<Ceiling> = [],
+  patient_cues: List<Size> = [],
 }
 
 // The first guess is that the jet has the pump to itself, and that the pipes lose nothing.
