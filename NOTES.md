@@ -13,14 +13,14 @@
 4. Water peaks on the beat at the height that I asked for, or the report tells me that it doesn't.
 5. Opening one jet doesn't make its neighbors droop, as long as the pump and the valves can keep up.
 6. The valve program that I'm given is the one that was previewed.
-7. Every spout, wrong lean and lost hold, by README.md's limits, is reported, and every report is true of the
-   water that the valve program throws. That goes for a passage's file too.
+7. Every spout, wrong lean and lost hold, by README.md's limits, is reported, and every report is
+   true of the water that the valve program throws. That goes for a passage's file too.
 8. A marked beat falls at its marked time, and a later beat never falls before an earlier one.
 9. The valve program, misses and warnings are those of the same show written out in seconds.
-10. A show with no tempo changes, pauses or marks has the outputs that it had before there were any.
+10. A show with no tempo changes, pauses or marks has the beats that it had before there were any.
 11. From `--from` to `--to`, a passage's valves and swivels get exactly the whole show's commands.
 12. A passage never leaves a valve open.
-13. Without `--passage`, every output is what it was before there were passages.
+13. `--passage` changes only the valve program, and the lines that it adds to the end of the report.
 
 ## Other rules
 - Background jets on a pump are all slowed by the same fraction. If a featured jet can't make its
@@ -31,7 +31,7 @@
 - Among featured jets, or among background ones, the tallest droop first, with their valves wide open.
 - The background rises no faster than the featured valves can make up for it.
 - If a featured cue would still droop, the background is shut around that moment, and at worst for
-  all of its hold. It's back a quarter of a second after the cue's last water leaves, or later only
+  all of its hold. It may open a quarter of a second after the cue's last water leaves, or later only
   if the cue would droop again. The same goes for the time before its first water.
 - A lowered jet leaves later, so that it still peaks on the beat. If the pressure comes back just
   then, it may peak late instead, which is reported.

@@ -210,6 +210,17 @@ src/warnings.stet plays them too, and watches where each jet's water goes.
   that cue is dropped.
 - The background only gives way to keep a featured cue from being too low. If it makes one too high,
   late or cut short, that's just reported.
+- The background is shut for a featured cue that falls short even alone, though that may not help.
+  When a pump is really short, it may also be shut for a moment while a featured valve catches up.
+  If a featured hold droops again and again, it may be shut for all of that hold.
+- A hold's last half second may lean any way, with no warning.
+- Only a cue's own water is held to 2%. Water that left while the valve was opening may peak too high
+  right on the beat, and that's only reported if it's a spout.
+- A lowered jet may be late by any amount when the pressure comes back. That's reported as a miss.
+- Rarely, a background cue is dropped as "busy with another cue" though its jet is idle and could have
+  made it.
+- The frames take in the heights that are asked for, and crop any water that goes far above them.
+- A long show takes minutes if many jets are in a row along a pipe that's too thin for them.
 - The pipes are rigid and level, and pressure settles within a tick. There's no water hammer, wind
   or drag, so a real fountain would need its valve program trimmed on site.
 - A pipe has one pump. Each pump has its own tree, and they share the basin.
@@ -219,8 +230,8 @@ test/festival.py prints a 30-minute show with 96 jets and about 100,000 cues. On
 
 | Run | Time | Memory |
 |-|-|-|
-| The report alone | 1.5 s | 59 MB |
-| With `--valves` and `--frames` | 7 s | 85 MB |
+| The report alone | 1.8 s | 71 MB |
+| With `--valves` and `--frames` | 8 s | 90 MB |
 
 With a mark on every beat, it takes about as long.
 
@@ -260,13 +271,13 @@ Passages is about what a passage throws on site. The rest is about the whole sho
   share of its speed that leaves every featured jet the pressure that it needs, or to nothing if no
   share does. That limit never applies to a featured valve. A background valve is only over it when
   it's at the lowest opening that it may choose in that tick.
+- That proof goes by an estimate of the pressures, which is refined in rounds. That a featured jet
+  really gets its pressure is only tested, as far as a 50 mm nozzle on a pump of 1 L/s. With nozzles
+  that are far wider for their pump it may not, and the report has what's missed.
 - Proved: a featured jet needs the pressure that gives its speed through the widest opening in its
   reach, unless its cue is *patient*. Then it still needs what gives that speed wide open, short of
   the last 0.5% of the pump's head. A cue is patient if the background would give way only because
   the cue's valve is behind, and the cue is made anyway. Finding those is only tested.
-- That proof goes by an estimate of the pressures, which is refined in rounds. That a featured jet
-  really gets its pressure is only tested, as far as a 50 mm nozzle on a pump of 1 L/s. With nozzles
-  that are far wider for their pump it may not, and the report has what's missed.
 - Checked on every run: a featured cue that's high enough without the background is high enough with
   it. One that's too low either way loses no more than 2% or 5 cm to the background. If the check
   fails, the background is shut for longer and longer around that moment, and as a last resort for
