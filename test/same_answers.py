@@ -1,13 +1,11 @@
 #!/usr/bin/env python3
 """Checks that the built program writes exactly the bytes that it's known to.
 
-The digests are of the report up to its warnings, the valve program and the frames. The built
-program is the only one that uses several cores and vector instructions, so the tests in src/ can't
-check this.
+The digests are of the report, the valve program and the frames. The built program is the only one
+that uses several cores and vector instructions, so the tests in src/ can't check this.
 """
 import hashlib
 import os
-import re
 import subprocess
 from pathlib import Path
 
@@ -34,9 +32,9 @@ CASES = [
     ("waltz", WALTZ, [], "723a340294932aa4"),
     ("widest", WALTZ, ["--width", "3840", "--from", "44", "--to", "46"], "9feeba6da9088b52"),
     ("narrowest", WALTZ, ["--width", "161"], "36a085142f366013"),
-    ("low head", LOW_HEAD, ["--from", "375", "--to", "390"], "02f9e837a7911d16"),
+    ("low head", LOW_HEAD, ["--from", "375", "--to", "390"], "7da67a36fcb94b03"),
     ("sparse", SPARSE, ["--from", "-20", "--to", "30"], "65cec1ec8af7b58b"),
-    ("festival", festival(), ["--from", "1730", "--to", "1760"], "4c1e35ad8dbf54a4"),
+    ("festival", festival(), ["--from", "1730", "--to", "1760"], "b6f0dccb251a0f4b"),
 ]
 
 differing = []
@@ -44,7 +42,7 @@ for name, show, options, expected in CASES:
     Path("a.show").write_text(show)
     command = [os.environ["PROGRAM"], "a.show", "--valves", "a.csv", "--frames", "a.gif", *options]
     report = subprocess.run(command, check=True, capture_output=True).stdout
-    digest = hashlib.sha256(re.split(rb".* warnings?:\n", report)[0])
+    digest = hashlib.sha256(report)
     for output in ["a.csv", "a.gif"]:
         digest.update(Path(output).read_bytes())
         os.remove(output)
