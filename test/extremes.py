@@ -1,10 +1,9 @@
 #!/usr/bin/env python3
 """Runs shows whose numbers are anywhere in README.md's ranges, and often at their ends."""
 import math
-import os
 import random
-import subprocess
-from pathlib import Path
+
+import program
 
 MOST_SQUARE_METERS = 60
 
@@ -47,16 +46,14 @@ def extreme_show(rng, jets, nozzle=None):
 def check(seed, jets, nozzle=None):
     rng = random.Random(seed)
     text, square_meters = extreme_show(rng, jets, nozzle)
-    Path("a.show").write_text(text)
     width = "160" if nozzle else rng.choice(["160", "333", "3840"])
     options = ["--valves", "/dev/null", "--frames", "a.gif", "--width", width]
-    command = [os.environ["PROGRAM"], "a.show", *options, "--from", "0", "--to", "0.1"]
-    run = subprocess.run(command, capture_output=True, text=True)
+    cut = ["--from", "0", "--to", "0.1"]
+    run = program.attempt(text, *options, *cut)
     expected = 1 if square_meters > MOST_SQUARE_METERS else 0
     assert run.returncode == expected, f"seed {seed}, {jets} jets: {run.returncode} {run.stderr}"
     if seed % 4 == 2:
-        passage = [os.environ["PROGRAM"], "a.show", "--valves", "/dev/null", "--passage"]
-        subprocess.run([*passage, "--from", "0", "--to", "0.1"], check=True, capture_output=True)
+        program.run(text, "--valves", "/dev/null", "--passage", *cut)
 
 
 for seed in range(100):

@@ -1,9 +1,8 @@
 #!/usr/bin/env python3
 """Decodes the built program's GIF, and looks for the water and the beat where the show puts them."""
-import os
 import struct
-import subprocess
-from pathlib import Path
+
+import program
 
 WIDTH, HEIGHT = 320, 180
 
@@ -68,15 +67,15 @@ def beat_in(frame):
 
 
 def film(timing, start, end):
-    Path("one.show").write_text(f"""
+    show = f"""
 {timing}
 basin 100
 pump p head=9 flow=9
 jet j from=p x=0 nozzle=12 light=red
 cue j at=2 height=5
-""")
+"""
     options = ["--frames", "one.gif", "--width", str(WIDTH), "--from", start, "--to", end]
-    subprocess.run([os.environ["PROGRAM"], "one.show", *options], check=True, capture_output=True)
+    program.run(show, *options)
     with open("one.gif", "rb") as file:
         return read_frames(file)
 

@@ -2,9 +2,10 @@
 """Runs a ten-minute show of 64 jets, whose pump is too weak for it, through every output."""
 import os
 import random
-import subprocess
 import time
 from itertools import takewhile
+
+import program
 
 rng = random.Random(1)
 lines = ["tempo 120", "basin 100000", "pump p head=20 flow=130", "pipe t from=p length=10 bore=300"]
@@ -16,12 +17,8 @@ for jet in range(64):
         hold, height, lean = rng.randint(0, 2), rng.randint(1, 12), rng.randint(-20, 20)
         lines.append(f"cue j{jet} at={beat} hold={hold} height={height} lean={lean}")
 
-with open("large.show", "w") as file:
-    file.write("\n".join(lines))
-
 start = time.monotonic()
-command = [os.environ["PROGRAM"], "large.show", "--valves", "v.csv", "--frames", "f.gif"]
-report = subprocess.run(command, check=True, capture_output=True, text=True).stdout.splitlines()
+report = program.run("\n".join(lines), "--valves", "v.csv", "--frames", "f.gif").splitlines()
 print(f"it took {time.monotonic() - start:.1f} s")
 
 assert report[0].startswith("64 jets, 19,200 cues"), report[0]

@@ -4,17 +4,16 @@
 A plain file is written while its pieces are being made, and the others take another path.
 """
 import os
-import subprocess
 from pathlib import Path
 
+import program
 from festival import festival
 
-Path("a.show").write_text(festival(beats=800))
-command = [os.environ["PROGRAM"], "a.show", "--width", "160"]
+SHOW = festival(beats=800)
 
 
 def run(*options):
-    return subprocess.run([*command, *options], check=True, capture_output=True).stdout
+    return program.run(SHOW, "--width", "160", *options, text=False)
 
 
 report = run()

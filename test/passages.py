@@ -3,18 +3,17 @@
 
 It also plays both on model.py, and holds the passage's warnings to that water.
 """
-import os
 import random
 import re
-import subprocess
 from collections import Counter, defaultdict, namedtuple
 from pathlib import Path
 
 import model
+import program
+from checks import HALF_CENTIMETER, SAME_TICK, check_all_came_up, rounding
 from festival import festival
 from model import TICKS, nearest_tick
 from random_show import random_show, recorded_show
-from replay import HALF_CENTIMETER, SAME_TICK, rounding
 
 Row = namedtuple("Row", "tick jet control value")
 
@@ -23,13 +22,15 @@ WARNING = re.compile(
     r"(?:leans (?P<degrees>\d+) degrees off|spouts to (?P<height>\S+) m at (?P<when>\S+) s)\."
 )
 
+# Each of these has to come up in some passage.
+KINDS = ["lead-in", "shutdown", "no lead-in or shutdown", "wrong lean", "early spout", "late spout"]
+
 checked = Counter()
 
 
-def run(*options):
+def run(text, *options):
     """Returns the report and the file's rows."""
-    command = [os.environ["PROGRAM"], "a.show", "--valves", "a.csv", *options]
-    report = subprocess.run(command, check=True, capture_output=True, text=True).stdout
+    report = program.run(text, "--valves", "a.csv", *options)
     heading, *lines = Path("a.csv").read_text().splitlines()
     assert heading == "seconds,jet,control,value"
     cells = (line.split(",") for line in lines)
@@ -64,7 +65,9 @@ def check_rows(jets, whole, rows, first, last):
     still_open = {motor for motor in left_by(whole, last) if motor[1] == "valve"}
     assert {(row.jet, row.control) for row in after} == still_open
     assert all(control != "valve" for _, control in left_by(rows, rows[-1].tick)), "one is left open"
-    checked.update(lead_in=bool(before), shutdown=bool(after), neither=not before + after)
+    checked["lead-in"] += bool(before)
+    checked["shutdown"] += bool(after)
+    checked["no lead-in or shutdown"] += not before + after
 
 
 def check_order(jets, rows):
@@ -134,9 +137,8 @@ def check_warnings(jets, shown, thrown, last, lines):
 
 
 def check(text, rng, count):
-    Path("a.show").write_text(text)
     parts, _ = model.read_show(text)
-    whole_report, whole = run()
+    whole_report, whole = run(text)
     shown = play(parts)
     span = re.search(r"from (\S+) s to (\S+) s", whole_report).groups()
     start, end = (nearest_tick(float(time)) for time in span)
@@ -147,10 +149,10 @@ def check(text, rng, count):
         on_a_row = [rng.choice(whole).tick, rng.choice(light_ticks)]
         return rng.choice([*on_a_row, rng.randint(start, end), start + 1, end])
 
-    assert run("--passage", "--from", "-99", "--to", "9999")[1] == whole
+    assert run(text, "--passage", "--from", "-99", "--to", "9999")[1] == whole
     for _ in range(count):
         first, last = sorted([any_tick(), any_tick()])
-        report, rows = run("--passage", "--from", seconds(first), "--to", seconds(last))
+        report, rows = run(text, "--passage", "--from", seconds(first), "--to", seconds(last))
         check_rows(jets, whole, rows, first, last)
         check_order(jets, rows)
         check_speeds(parts, rows)
@@ -178,5 +180,4 @@ for seed in range(60):
     except AssertionError as error:
         raise AssertionError(f"random show {seed}") from error
 
-print(dict(checked))
-assert len(+checked) == 6
+check_all_came_up(KINDS, checked)

@@ -1,24 +1,17 @@
 #!/usr/bin/env python3
 """Holds shows with tempo changes, pauses and marks to music.py, and to themselves in seconds."""
-import os
 import random
 import re
-import subprocess
 import time
 from collections import Counter
 from pathlib import Path
 
+import program
 from festival import festival
 from music import KINDS, Music, random_timing
 from random_show import recorded_show
 
-GARDEN = "basin 500\npump main head=12 flow=12\njet rose from=main x=0 nozzle=16\n"
-
-
-def run(text, *options):
-    Path("a.show").write_text(text)
-    command = [os.environ["PROGRAM"], "a.show", *options]
-    return subprocess.run(command, capture_output=True, text=True)
+ROSE_LAYOUT = "basin 500\npump main head=12 flow=12\njet rose from=main x=0 nozzle=16\n"
 
 
 def check_labels(seed, beats):
@@ -27,8 +20,8 @@ def check_labels(seed, beats):
     opening = f"tempo {rng.choice([70, 120, 133.333, 600])}"
     lines = random_timing(rng, opening, beats, factors=(0.5, 0.7, 1, 1.01, 1.6, 2))
     music = Music(lines)
-    text = f"{lines}{GARDEN}cue rose at={beats} height=3"
-    listed = run(text, "--beats")
+    text = f"{lines}{ROSE_LAYOUT}cue rose at={beats} height=3"
+    listed = program.attempt(text, "--beats")
 
     too_late = [line for at, line in music.mark_lines.items() if music.marks[at] > 600_000]
     past_the_end = music.tick(beats) > 60_000_000 and len(text.splitlines())
@@ -57,9 +50,7 @@ def in_seconds(text):
 
 def played(text, skipped_columns=1):
     """Returns the valve program, and the report without the first columns of its tables."""
-    result = run(text, "--valves", "a.csv")
-    assert result.returncode == 0, result.stderr
-    lines = result.stdout.splitlines()
+    lines = program.run(text, "--valves", "a.csv").splitlines()
     rows = [line.split()[skipped_columns:] if "  " in line else line for line in lines]
     return Path("a.csv").read_bytes(), rows
 
@@ -84,5 +75,6 @@ lines = "".join(
     f"tempo {70 if beat % 2 else 175} at={beat} over=1\npause 0.01 at={beat}\n"
     for beat in range(1, 100_001)
 )
-listed = run(f"tempo 175\nmark 0.605 at=1\n{lines}{GARDEN}cue rose at=100000 height=3", "--beats")
-assert listed.stdout.split()[::3] == [f"{beat * 0.61:.2f}" for beat in range(100_001)]
+show = f"tempo 175\nmark 0.605 at=1\n{lines}{ROSE_LAYOUT}cue rose at=100000 height=3"
+times = program.run(show, "--beats").split()[::3]
+assert times == [f"{beat * 0.61:.2f}" for beat in range(100_001)]

@@ -3,31 +3,25 @@
 
     PROGRAM=tmp/fountain test/replay.py [FIRST_SEED LAST_SEED]
 """
-import os
 import re
-import subprocess
 import sys
 import tempfile
 from collections import Counter, defaultdict, namedtuple
 from itertools import accumulate, groupby, takewhile
-from pathlib import Path
 
 import model
+import program
+from checks import HALF_CENTIMETER, SAME_TICK, check_all_came_up, rounding
 from festival import festival
 from model import G, TICKS, nearest_tick
+from program import SHOWS
 from random_show import random_show, recorded_show
 
-SHOWS = Path(__file__).resolve().parent.parent / "shows"
-
-# A peak is rounded to a tick, and may be three late.
-SAME_TICK = 0.55
+# A peak may be this many ticks late.
 LATE = 3
 
 # A hold may end this many ticks early, for the jet's next cue.
 EARLY = 50
-
-# The report rounds a height to the centimeter.
-HALF_CENTIMETER = 0.005
 
 # The program rounds a sweep to this.
 HUNDREDTH_DEGREE = 0.01
@@ -44,15 +38,32 @@ WARNING = re.compile(
 # `misses` has the report's rows by jet and beat, and `warnings` has a list for each.
 Run = namedtuple("Run", "parts cues report misses warnings lights throws")
 
+# Each of these kinds of row, and of cue without one, has to come up in some show.
+KINDS = [
+    "hit",
+    "held for a second",
+    "featured",
+    "not enough pressure",
+    "gave way to featured jets",
+    "valve too slow",
+    "the jet is busy with another cue",
+    "late",
+    "low in a hold",
+    "too high in a hold",
+    "cut short",
+    "runs past a cue",
+    "spout",
+    "spout in a hold",
+    "wrong lean",
+]
+
 checked = Counter()
 
 
 def run(text):
     parts, cues = model.read_show(text)
     with tempfile.TemporaryDirectory() as folder:
-        Path(folder, "a.show").write_text(text)
-        command = [os.environ["PROGRAM"], f"{folder}/a.show", "--valves", f"{folder}/a.csv"]
-        report = subprocess.run(command, check=True, capture_output=True, text=True).stdout
+        report = program.run(text, "--valves", f"{folder}/a.csv", folder=folder)
         moves, lights = model.read_program(parts, f"{folder}/a.csv")
 
     missed, *warned = re.split(r".* warnings?:\n.*\n", report)
@@ -68,11 +79,6 @@ def run(text):
 
 def tolerance(cue):
     return max(cue.height * 0.02, 0.05)
-
-
-def rounding(height):
-    """How far the program's whole numbers may put a height from the model's."""
-    return 0.0001 + height * 0.0002
 
 
 def excess(cue, throw):
@@ -345,6 +351,4 @@ if __name__ == "__main__":
         except AssertionError as error:
             sys.exit(f"random show {seed}: {error}")
 
-    # Every kind of row, and of cue without one, has come up.
-    print(dict(checked))
-    assert len(+checked) == 15
+    check_all_came_up(KINDS, checked)

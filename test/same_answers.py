@@ -6,12 +6,12 @@ that uses several cores and vector instructions, so the tests in src/ can't chec
 """
 import hashlib
 import os
-import subprocess
 from pathlib import Path
 
+import program
 from festival import festival
 
-WALTZ = (Path(__file__).resolve().parent.parent / "shows" / "waltz.show").read_text()
+WALTZ = (program.SHOWS / "waltz.show").read_text()
 
 # On this one's second pump, a featured jet droops until the background is shut around it.
 LOW_HEAD = festival(5, 900, 200).replace("travel=0.25", "travel=0.4").replace("head=22", "head=16")
@@ -39,9 +39,7 @@ CASES = [
 
 differing = []
 for name, show, options, expected in CASES:
-    Path("a.show").write_text(show)
-    command = [os.environ["PROGRAM"], "a.show", "--valves", "a.csv", "--frames", "a.gif", *options]
-    report = subprocess.run(command, check=True, capture_output=True).stdout
+    report = program.run(show, "--valves", "a.csv", "--frames", "a.gif", *options, text=False)
     digest = hashlib.sha256(report)
     for output in ["a.csv", "a.gif"]:
         digest.update(Path(output).read_bytes())
