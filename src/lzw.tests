@@ -55,7 +55,7 @@ test "runs compress as they do in the plain version" (runs: List<(u8, u8)>) {
   expect compress(pixels) == plain_compress(pixels)
 }
 
-test "so does noise, which widens the codes and fills the table" {
+test "noise that widens the codes and fills the table compresses as in the plain version" {
   var rng = random.new(1), pixels = List<u8>()
   for _ in 0..12_000 { pixels.grow_by(1 + rng.below(3), u8(rng.below(color_count))) }
   expect compress(pixels) == plain_compress(pixels)
@@ -67,7 +67,7 @@ test "so does noise, which widens the codes and fills the table" {
   }
 }
 
-test "so do pictures that end just as the table fills" {
+test "pictures that end just as the table fills compress as in the plain version" {
   // No pair of pixels comes twice, so each has a code of its own.
   var pixels = List<u8>(), encoder = Encoder()
   for stride in 1..64 by 2 {
@@ -79,7 +79,7 @@ test "so do pictures that end just as the table fills" {
   }
 }
 
-test "so does a picture of one color" {
+test "a picture of one color compresses as in the plain version" {
   pixels = List.filled(each(64, 65, 5050, 5051, 20_000), u8(127))
   expect compress(pixels) == plain_compress(pixels)
 }

@@ -169,7 +169,7 @@ test "a show with each kind of timing line is listed, or refused on its mark's l
   })
 }
 
-const garden = """
+const rose_and_fern = """
   tempo 60
   basin 500
   pump main head=12 flow=12
@@ -183,7 +183,7 @@ const garden = """
   cue rose,fern at=20 hold=2 height=3 light=red
   """
 
-const garden_report = """
+const rose_and_fern_report = """
   2 jets, 6 cues, from -1.28 s to 22.80 s.
   Of 500 L, the pipes hold 12 L and the air up to 4 L.
   No heights are missed.
@@ -197,19 +197,22 @@ test "--passage cuts the valve program, and the report's last line counts it" wi
     ("--from 15 --to 100", 68, "15.00 s to 21.38 s"),
   )
   with_tool(() => {
-    write_file("garden.show", garden)
-    expect run_command("garden.show --valves v.csv --passage {options}")
-      == CommandResult { stdout: "{garden_report}The passage has {count} commands, from {span}.\n" }
+    write_file("a.show", rose_and_fern)
+    expect run_command("a.show --valves v.csv --passage {options}") == CommandResult {
+      stdout: "{rose_and_fern_report}The passage has {count} commands, from {span}.\n",
+    }
+
     expect (read_file("v.csv") else "").lines().size == 1 + count
   })
 }
 
 test "without --passage, --from and --to leave the valve program whole" with scenarios {
   with_tool(() => {
-    write_file("garden.show", garden)
-    expect run_command("garden.show --valves v.csv --from 6 --to 15")
-      == CommandResult { stdout: garden_report }
-    expect run_command("garden.show --valves whole.csv") == CommandResult { stdout: garden_report }
+    write_file("a.show", rose_and_fern)
+    expect run_command("a.show --valves v.csv --from 6 --to 15")
+      == CommandResult { stdout: rose_and_fern_report }
+    expect run_command("a.show --valves whole.csv")
+      == CommandResult { stdout: rose_and_fern_report }
     expect read_file("v.csv") == read_file("whole.csv")
   })
 }
@@ -293,9 +296,9 @@ test "a passage with no --valves, or outside the show, is refused" with scenario
 
 // Returns the report's lines about a passage of a show that misses nothing.
 fn passage_lines(show: Str, options: Str) -> List<Text> {
-  write_file("garden.show", "tempo 60\nbasin 500\npump main head=12 flow=12\n{show}")
-  whole = run_command("garden.show").stdout
-  report = run_command("garden.show --valves v.csv --passage {options}").stdout
+  write_file("a.show", "tempo 60\nbasin 500\npump main head=12 flow=12\n{show}")
+  whole = run_command("a.show").stdout
+  report = run_command("a.show --valves v.csv --passage {options}").stdout
   expect whole.ends_with("No heights are missed.\n") and report.starts_with(whole)
   report[whole.size..].lines().map(line => copy line)
 }

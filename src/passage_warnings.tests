@@ -1,4 +1,3 @@
-import ./plain/planner as plain_planner
 import ./plain/warnings as plain
 import ./planner
 import ./report
@@ -10,9 +9,8 @@ import ./valve_program { ValveProgram }
 fn expect_plain_lines(show: Show, passage: Passage) {
   plan = planner.plan(show)
   file = samples.text_of(ValveProgram.cut(show, plan, passage), plan)
-  plain_plan = plain_planner.Plan { pumps: samples.plan_by_jet(show) }
   expect report.stray_in_passage(show, plan, passage).lines().map(line => copy line)
-    == plain.passage_lines(show, plain_plan, file, passage.to)
+    == plain.passage_lines(show, samples.as_plain(show, plan), file, passage.to)
 }
 
 test "a passage has just the warnings that its file's water calls for" (
@@ -39,13 +37,13 @@ const delays = """
   cue arch at=2,5 hold=1 height=0.5 lean=-50 sweep=60
   """
 
-test "so does a passage of valves with long delays, wherever it's cut" {
+test "a passage's warnings fit its water when valves have long delays, wherever it's cut" {
   set_time_limit(120s)
   from = 70 * each(-3..10)
   expect_plain_lines(samples.parse(delays), Passage { from, to: from + each(0, 110, 400) })
 }
 
-test "there's no warning if each cut is where the valves stay shut for the longest delay" (
+test "a passage has no warning if each cut is where the valves stay shut for the longest delay" (
   seed: u64,
   early: u16,
   late: u16,

@@ -1,6 +1,8 @@
 import ./plain/planner as plain { JetPlan }
 import ./plain/track
-import ./samples { by_jet, plan_by_jet }
+import ./samples { by_jet }
+
+fn plan_by_jet(show: Show) -> List<List<JetPlan>> { samples.as_plain(show, plan(show)).pumps }
 
 fn trio_plan(cues: Str) -> List<JetPlan> { plan_by_jet(samples.trio_with(cues))[0] }
 

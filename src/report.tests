@@ -1,11 +1,6 @@
 import ./samples
 
-// Returns the rows of the table, with single spaces between their words.
-fn missed(cues: Str) -> List<Text> {
-  show = samples.trio_with(cues)
-  plan = planner.plan(show)
-  samples.rows_under("why", text(show, plan, stage.perform(show, plan)))
-}
+fn missed(cues: Str) -> List<Text> { samples.miss_rows(samples.trio_with(cues)) }
 
 test "a show that the pump can manage misses nothing" {
   expect missed("cue star,left,right at=0,2,4 hold=1 height=5").is_empty()
@@ -91,8 +86,7 @@ test "two close cues on a featured jet don't shut the background, with pressure 
     cue rose at=4 height=3
     cue rose at=5 hold=1 height=9
     """)
-  plan = planner.plan(show)
-  expect text(show, plan, stage.perform(show, plan)) == """
+  expect samples.report_of(show) == """
     2 jets, 3 cues, from -0.77 s to 13.98 s.
     Of 500 L, the pipes hold 0 L and the air up to 2 L.
     No heights are missed.

@@ -1,7 +1,6 @@
 // The rules in NOTES.md, tried on whole generated shows.
 import ./outcome
 import ./planner { Plan }
-import ./report
 import ./samples { AnyCue, AnyCues, AnyJet, show_of }
 import ./show { Cue, Jet, Show }
 import ./stage { Stage }
@@ -89,9 +88,8 @@ fn Launches.hold(self, number: Int, jet: Jet, cue: Cue, first: Int) -> List<Peak
 }
 
 // Returns the words of each of the report's misses, by its cue's line.
-fn rows_of(show: Show, plan: Plan) -> Map<Text, List<Text>> {
-  text = report.text(show, plan, stage.perform(show, plan))
-  rows = samples.rows_under("why", text).map(row => row.words().map(word => copy word))
+fn rows_of(show: Show) -> Map<Text, List<Text>> {
+  rows = samples.miss_rows(show).map(row => row.words().map(word => copy word))
   Map.of(rows, words => (copy words[1], copy words))
 }
 
@@ -134,7 +132,7 @@ test "water keeps its height through a hold, or the report gives the height that
   set_time_limit(120s)
   show = samples.random_show(seed)
   plan = planner.plan(show)
-  (launches, rows) = (Launches(show, plan), rows_of(show, plan))
+  (launches, rows) = (Launches(show, plan), rows_of(show))
   var number = 0
   for p, pump in show.pumps {
     for j, jet in pump.jets {
@@ -222,10 +220,7 @@ test "the background never makes a featured jet visibly lower" (
   }
 }
 
-fn miss_count(text: Str) -> Int {
-  show = samples.parse(text)
-  rows_of(show, planner.plan(show)).size
-}
+fn miss_count(text: Str) -> Int { samples.miss_rows(samples.parse(text)).size }
 
 test "with pressure to spare, a show that misses nothing still doesn't once a jet is featured" {
   set_time_limit(120s)
@@ -234,7 +229,7 @@ test "with pressure to spare, a show that misses nothing still doesn't once a je
 }
 
 // Ten seconds on, the pump is far too weak for all three.
-test "that holds in a show whose background has to give way at another time" {
+test "featuring a jet costs no cue that has pressure to spare, even if the pump is short later" {
   set_time_limit(120s)
   text = samples.hurried_show(u64(each(0..100))).replace("flow=10000", "flow=100")
   if miss_count(text.replace(" featured", "")) > 0 { return }
@@ -243,6 +238,6 @@ test "that holds in a show whose background has to give way at another time" {
     jet gush from=main x=6 nozzle=150
     cue rose,gush at=15 hold=1 height=9
     """)
-  [row] = rows_of(show, planner.plan(show)).values() else panic("only one cue is missed")
+  [row] = rows_of(show).values() else panic("only one cue is missed")
   expect row[2] == "gush" and row.has("gave")
 }

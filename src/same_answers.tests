@@ -62,7 +62,7 @@ test "a passage is cut the plain way" (seed: u64, early: u16, late: u16) {
   to = from + late % (summary.end - from + 1)
 
   var plain = List<u8>()
-  plain_plan = plain_planner.Plan { pumps: samples.plan_by_jet(show) }
+  plain_plan = samples.as_plain(show, plan)
   plain_valve_program.write_passage(show, plain_plan, from, to, bytes => plain.extend(bytes))
   expect samples.text_of(ValveProgram.cut(show, plan, Passage { from, to }), plan)
     == plain.utf8_lossy()
@@ -72,7 +72,7 @@ test "frames are drawn the plain way" (seed: u64, from: u8, extra_width: u8) {
   set_time_limit(120s)
   show = samples.random_show(seed)
   plan = planner.plan(show)
-  plain_plan = plain_planner.Plan { pumps: samples.plan_by_jet(show) }
+  plain_plan = samples.as_plain(show, plan)
   width = 160 + 2 * Int(extra_width)
   plain = plain_side_view.View(show, plain_plan, width, width * 9 / 16)
 

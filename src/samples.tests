@@ -1,4 +1,4 @@
-// Fountains for the other modules' tests.
+// Fountains for the other modules' tests, and the helpers that those tests share.
 import random
 import ./banks { Seat }
 import ./final_run { PumpPlan }
@@ -7,8 +7,10 @@ import ./plain/planner as plain_planner { JetPlan }
 import ./plain/schedule { Shot }
 import ./plain/track { Track }
 import ./planner
+import ./report
 import ./show { Pump, Show }
 import ./show_file
+import ./stage
 import ./track as packed
 import ./units
 import ./valve_program as csv { ValveProgram }
@@ -16,6 +18,9 @@ import ./valve_program as csv { ValveProgram }
 pub fn parse(text: Str) -> Show {
   show_file.parse(text) catch mistake { panic("line {mistake.line}: {mistake.message}") }
 }
+
+// A beat is then a second, and the given lines are numbered from 3.
+pub fn at_tempo_60(lines: Str) -> Show { parse("tempo 60\nbasin 500\n{lines}") }
 
 // Three jets that share a trunk. The pump can lift any two of them to 8 m, but not all three.
 pub const trio = """
@@ -181,10 +186,11 @@ fn commands(step: Int, moves: [(Int, Int)], delay: Int) -> Track {
   track
 }
 
-// Plans a show, and unpacks each pump's plan.
-pub fn plan_by_jet(show: Show) -> List<List<JetPlan>> {
-  plan = planner.plan(show)
-  List.filled_by(show.pumps.size, p => by_jet(show.pumps[p], plan.pumps[p]))
+// Unpacks a whole plan, for the plain versions of the code that takes one.
+pub fn as_plain(show: Show, plan: planner.Plan) -> plain_planner.Plan {
+  plain_planner.Plan {
+    pumps: List.filled_by(show.pumps.size, p => by_jet(show.pumps[p], plan.pumps[p])),
+  }
 }
 
 // Returns each jet's moves, as ticks and positions.
@@ -211,9 +217,18 @@ pub fn text_of(program: ValveProgram, plan: planner.Plan) -> Text {
   List.filled_by(program.piece_count(), i => program.piece(plan, i)).flatten().utf8_lossy()
 }
 
+pub fn report_of(show: Show) -> Text {
+  plan = planner.plan(show)
+  report.text(show, plan, stage.perform(show, plan))
+}
+
+pub fn miss_rows(show: Show) -> List<Text> { rows_under("why", report_of(show)) }
+
+pub fn warning_rows(show: Show) -> List<Text> { rows_under("what", report_of(show)) }
+
 // Returns the rows of a report's table of misses, or of its warnings, by the table's last heading.
 // They have single spaces between their words.
-pub fn rows_under(heading: Str, report: Str) -> List<Text> {
+fn rows_under(heading: Str, report: Str) -> List<Text> {
   (_, some(rest)) = report.cut_text("  {heading}\n") else return []
   lines = rest.lines()
   end = lines.find_where(line => line.ends_with(":")) else lines.size

@@ -1,23 +1,14 @@
 import ./labels
-import ./planner
-import ./report
-import ./samples
+import ./samples { report_of }
 import ./show_file
-import ./stage
 
-const garden = "basin 500\npump main head=12 flow=12\njet rose from=main x=0 nozzle=16"
+const rose_layout = "basin 500\npump main head=12 flow=12\njet rose from=main x=0 nozzle=16"
 
 // Expects the labels of a show with one cue to have these times.
 fn expect_labels(lines: Str, cue: Str, times: Str) {
   var expected = ""
   for beat, time in times.words().list() { expected.add("{time}\t{time}\t{beat}\n") }
-  expect labels.text(samples.parse("{lines}\n{garden}\ncue rose {cue} height=3")) == expected
-}
-
-fn report_of(text: Str) -> Text {
-  show = samples.parse(text)
-  plan = planner.plan(show)
-  report.text(show, plan, stage.perform(show, plan))
+  expect labels.text(samples.parse("{lines}\n{rose_layout}\ncue rose {cue} height=3")) == expected
 }
 
 fn mistake_in(text: Str) -> Text {
@@ -27,7 +18,7 @@ fn mistake_in(text: Str) -> Text {
 
 // Returns the mistake in lines that follow an opening tempo of 120.
 fn complaint(lines: Str) -> Text {
-  mistake_in("tempo 120\n{lines}\n{garden}\ncue rose at=0 height=3")
+  mistake_in("tempo 120\n{lines}\n{rose_layout}\ncue rose at=0 height=3")
 }
 
 test "a tempo changes gradually or at once" {
@@ -39,21 +30,21 @@ test "a tempo changes gradually or at once" {
 }
 
 test "a hold is in beats, so a faster tempo hurries its sweep" {
-  expect report_of("""
+  show = samples.parse("""
     tempo 60
     tempo 240 at=4
-    {garden} swivel=20
+    {rose_layout} swivel=20
     cue rose at=0,20 hold=4 height=3 lean=-30 sweep=30
     """)
-    == """
-      1 jet, 2 cues, from -2.28 s to 9.80 s.
-      Of 500 L, the pipes hold 0 L and the air up to 3 L.
-      No heights are missed.
-      1 warning:
-      beat  line  jet   what
-        20     6  rose  leans 20 degrees off
+  expect report_of(show) == """
+    1 jet, 2 cues, from -2.28 s to 9.80 s.
+    Of 500 L, the pipes hold 0 L and the air up to 3 L.
+    No heights are missed.
+    1 warning:
+    beat  line  jet   what
+      20     6  rose  leans 20 degrees off
 
-      """
+    """
 }
 
 test "a pause moves the beats after its own, even in a gradual change" {
@@ -65,9 +56,10 @@ test "a pause moves the beats after its own, even in a gradual change" {
 }
 
 test "a hold goes on through a pause, but not one on its last beat" {
-  expect report_of(
-    "tempo 120\npause 5 at=2\npause 30 at=4\n{garden}\ncue rose at=0 hold=4 height=3"
-  ) == """
+  show = samples.parse(
+    "tempo 120\npause 5 at=2\npause 30 at=4\n{rose_layout}\ncue rose at=0 hold=4 height=3"
+  )
+  expect report_of(show) == """
     1 jet, 1 cue, from -0.94 s to 7.80 s.
     Of 500 L, the pipes hold 0 L and the air up to 3 L.
     No heights are missed.
@@ -76,7 +68,7 @@ test "a hold goes on through a pause, but not one on its last beat" {
 }
 
 test "a cue may end at 600,000 s, and no later, even if its hold would be cut short" {
-  slow = "tempo 10\npause 6 at=0\n{garden}\ncue rose at=1 height=3"
+  slow = "tempo 10\npause 6 at=0\n{rose_layout}\ncue rose at=1 height=3"
   expect mistake_in("{slow}\ncue rose at=0 hold=99999 height=3") == "none"
   expect mistake_in("{slow}\ncue rose at=0 hold=99999.001 height=3")
     == "7: the cue goes on past 600000 s"
@@ -99,7 +91,7 @@ test "a mark can be in a gradual change, and above its line" {
 }
 
 test "the report has the beats as written, and the times of the recording" {
-  expect report_of("""
+  show = samples.parse("""
     tempo 90
     tempo 60 at=4 over=3
     pause 2 at=8
@@ -116,14 +108,14 @@ test "the report has the beats as written, and the times of the recording" {
     cue rose at=2,4 height=5
     cue rose at=7 hold=2 height=10
     """)
-    == """
-      3 jets, 5 cues, from 0.00 s to 14.42 s.
-      Of 500 L, the pipes hold 16 L and the air up to 10 L.
-      1 height is missed:
-      beat  line  jet     asked     got  why
-         5    13  right  4.00 m  1.93 m  gave way to featured jets, in the hold at 7.58 s
+  expect report_of(show) == """
+    3 jets, 5 cues, from 0.00 s to 14.42 s.
+    Of 500 L, the pipes hold 16 L and the air up to 10 L.
+    1 height is missed:
+    beat  line  jet     asked     got  why
+       5    13  right  4.00 m  1.93 m  gave way to featured jets, in the hold at 7.58 s
 
-      """
+    """
 }
 
 test "a mark may halve or double the beats' time, and no more" {
@@ -169,7 +161,7 @@ test "the opening tempo comes first, and takes no settings" {
 
 test "the timing is settled by the first cue" {
   kind = each("tempo", "pause", "mark")
-  expect mistake_in("tempo 60\n{garden}\n{kind} 20 at=20\ncue rose at=0 height=3") == "none"
-  expect mistake_in("tempo 60\n{garden}\ncue rose at=0 height=3\n{kind} 20 at=20")
+  expect mistake_in("tempo 60\n{rose_layout}\n{kind} 20 at=20\ncue rose at=0 height=3") == "none"
+  expect mistake_in("tempo 60\n{rose_layout}\ncue rose at=0 height=3\n{kind} 20 at=20")
     == "6: a {kind} has to come before the first cue"
 }

@@ -1,20 +1,10 @@
-import ./plain/planner as plain_planner
 import ./plain/warnings as plain
 import ./planner
-import ./report
-import ./samples
+import ./samples { at_tempo_60, report_of, warning_rows }
 import ./show { Show }
-import ./stage
-
-fn garden(text: Str) -> Show { samples.parse("tempo 60\nbasin 500\n{text}") }
-
-fn report_of(show: Show) -> Text {
-  plan = planner.plan(show)
-  report.text(show, plan, stage.perform(show, plan))
-}
 
 test "a nozzle that passes upright between two arches throws a spout" {
-  show = garden("""
+  show = at_tempo_60("""
     pump main head=14 flow=30
     jet arch from=main x=0 nozzle=12 travel=1.8 swivel=600
     cue arch at=2 height=2 lean=60
@@ -32,7 +22,7 @@ test "a nozzle that passes upright between two arches throws a spout" {
 }
 
 test "a slow valve throws a spout as its neighbor shuts" {
-  show = garden("""
+  show = at_tempo_60("""
     pump main head=14 flow=8
     jet reed from=main x=0 nozzle=8 travel=3
     jet gush from=main x=3 nozzle=36 travel=0.05
@@ -52,7 +42,7 @@ test "a slow valve throws a spout as its neighbor shuts" {
 }
 
 test "a spout has to be both 25% and 25 cm too high" {
-  show = garden("""
+  show = at_tempo_60("""
     pump main head=14 flow=30
     jet mild from=main x=-3 nozzle=8 travel=3 swivel=600
     jet wide from=main x=0 nozzle=8 travel=3 swivel=600
@@ -76,7 +66,7 @@ test "a spout has to be both 25% and 25 cm too high" {
 }
 
 test "a nozzle that can't turn in time throws to the wrong side" {
-  show = garden("""
+  show = at_tempo_60("""
     pump main head=14 flow=30
     jet arch from=main x=0 nozzle=12 swivel=20
     cue arch at=2 height=3 lean=-30
@@ -94,7 +84,7 @@ test "a nozzle that can't turn in time throws to the wrong side" {
 }
 
 test "exactly 5 degrees off is fine" {
-  show = garden("""
+  show = at_tempo_60("""
     pump main head=14 flow=30
     jet near from=main x=-2 nozzle=12 swivel=20
     jet far from=main x=2 nozzle=12 swivel=20
@@ -115,7 +105,7 @@ test "exactly 5 degrees off is fine" {
 }
 
 test "a hold's lean counts, sweep included, but for its last half second" {
-  show = garden("""
+  show = at_tempo_60("""
     pump main head=14 flow=30
     jet slow from=main x=-4 nozzle=12 swivel=20
     jet quick from=main x=0 nozzle=12 swivel=150
@@ -137,7 +127,7 @@ test "a hold's lean counts, sweep included, but for its last half second" {
 }
 
 test "a cue can have a miss, a wrong lean and a spout" {
-  show = garden("""
+  show = at_tempo_60("""
     pump main head=14 flow=8
     jet reed from=main x=0 nozzle=8 travel=3 swivel=10
     jet gush from=main x=3 nozzle=50 travel=0.05
@@ -166,7 +156,7 @@ const slow_and_big = """
   """
 
 test "a hold that's too low also spouts as its neighbor shuts" {
-  show = garden("{slow_and_big}\ncue big at=2 hold=8 height=3\ncue slow at=5 hold=10 height=3")
+  show = at_tempo_60("{slow_and_big}\ncue big at=2 hold=8 height=3\ncue slow at=5 hold=10 height=3")
   expect report_of(show) == """
     2 jets, 2 cues, from 0.00 s to 15.80 s.
     Of 500 L, the pipes hold 0 L and the air up to 17 L.
@@ -182,7 +172,7 @@ test "a hold that's too low also spouts as its neighbor shuts" {
 }
 
 test "a cue's own water is a spout by the height that it asks for, and not the one that it got" {
-  show = garden("""
+  show = at_tempo_60("""
     {slow_and_big}
     cue big at=2,22 hold=8 height=3
     cue slow at=5 hold=10 height=8.5
@@ -205,7 +195,7 @@ test "a cue's own water is a spout by the height that it asks for, and not the o
 }
 
 test "a hold that runs past the jet's next cue is a miss, and all of its lean counts" {
-  show = garden("""
+  show = at_tempo_60("""
     pump main head=12 flow=12
     jet arch from=main x=0 nozzle=12
     cue arch at=2 hold=10 height=2 lean=-20
@@ -225,7 +215,7 @@ test "a hold that runs past the jet's next cue is a miss, and all of its lean co
 }
 
 test "a hold may lose half a second to the next cue, by which a sweep finishes" {
-  show = garden("""
+  show = at_tempo_60("""
     pump main head=12 flow=12
     jet near from=main x=-3 nozzle=12
     jet far from=main x=0 nozzle=12
@@ -246,11 +236,9 @@ test "a hold may lose half a second to the next cue, by which a sweep finishes" 
     """
 }
 
-fn warned(show: Show) -> List<Text> { samples.rows_under("what", report_of(show)) }
-
 fn expect_plain_warnings(show: Show) {
-  rows = plain.rows(show, plain_planner.Plan { pumps: samples.plan_by_jet(show) })
-  expect warned(show)
+  rows = plain.rows(show, samples.as_plain(show, planner.plan(show)))
+  expect warning_rows(show)
     == rows.map(row => "{row.cue.beat / 1000} {row.cue.line} {row.jet} {row.what}")
 }
 
@@ -260,12 +248,12 @@ test "a show has just the warnings that its valve program's water calls for" (se
 }
 
 // Few seeds have these.
-test "so does a show whose valves open for cues that are dropped, or are played out of order" {
+test "the warnings fit the water when valves open for cues that are dropped or out of order" {
   expect_plain_warnings(samples.random_show(each(505, 610, 766, 790, 1060, 1070, 1498)))
 }
 
-test "so does a slow valve's hold, whenever a wide neighbor opens and shuts" {
-  expect_plain_warnings(garden("""
+test "the warnings fit a slow valve's hold, whenever a wide neighbor opens and shuts" {
+  expect_plain_warnings(at_tempo_60("""
     {slow_and_big}
     cue big at={each("2", "6", "2,8", "6,9")} hold={each("1", "2.9", "4")} height=3
     cue slow at=5 hold={each(0, 2, 6)} height={each(1, 3)}
@@ -274,7 +262,7 @@ test "so does a slow valve's hold, whenever a wide neighbor opens and shuts" {
 
 test "a stretch that joins two cues goes by the taller, whichever comes first" {
   (first, second) = each((2, 6), (6, 2))
-  expect warned(garden("""
+  expect warning_rows(at_tempo_60("""
     pump main head=14 flow=30
     jet step from=main x=0 nozzle=12 travel=3
     cue step at=2 height={first}
@@ -285,7 +273,7 @@ test "a stretch that joins two cues goes by the taller, whichever comes first" {
 
 test "a spout is warned of when it leads into the taller cue, or out of it" {
   (first, second) = each((2, 3), (3, 2))
-  [row] = warned(garden("""
+  [row] = warning_rows(at_tempo_60("""
     pump main head=20 flow=30
     jet arch from=main x=0 nozzle=12 travel=3 swivel=600
     cue arch at=2 height={first} lean=60
@@ -297,7 +285,7 @@ test "a spout is warned of when it leads into the taller cue, or out of it" {
 
 test "a lean is given to the nearest degree, with halves rounded up" {
   (lean, degrees) = each(("25.01", 5), ("-26.49", 6), ("26.5", 7), ("-26.5", 7))
-  expect warned(garden("""
+  expect warning_rows(at_tempo_60("""
     pump main head=14 flow=30
     jet arch from=main x=0 nozzle=12 swivel=20
     cue arch at=2 height=3
@@ -308,7 +296,7 @@ test "a lean is given to the nearest degree, with halves rounded up" {
 
 // The sweep asks for a degree a tick, and the nozzle turns by a hundredth of that.
 test "the last water that counts peaks half a second before the hold's end" {
-  expect warned(garden("""
+  expect warning_rows(at_tempo_60("""
     pump main head=14 flow=30
     jet fan from=main x=0 nozzle=12 swivel=1
     cue fan at=2 hold=0.6 height=3 sweep=60
@@ -317,7 +305,7 @@ test "the last water that counts peaks half a second before the hold's end" {
 }
 
 test "a cue that's dropped, or whose valve is shut, has no wrong lean" {
-  expect warned(garden("""
+  expect warning_rows(at_tempo_60("""
     pump main head=14 flow=30
     jet star from=main x=0 nozzle=12 featured
     jet fan from=main x=0 nozzle=12 swivel=1
