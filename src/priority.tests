@@ -1,3 +1,5 @@
+import ./samples
+
 fn share_of(loads: [Load]) -> Share {
   var heads = List.filled(loads.size, 0), losses = List.filled(loads.size, Loss {})
   background_share(5000, loads, guess_share(5000, loads, edit losses), edit heads)
@@ -33,4 +35,15 @@ test "the guess is within one of the share, and a bad guess gives the same share
   var heads = [0; 2], losses = [Loss {}; 2]
   share = background_share(100_000, loads, guess, edit heads)
   expect share == 2030 and share - guess_share(100_000, loads, edit losses) is 0 | 1
+}
+
+test "a wide background jet that drains a small pump doesn't make a featured jet late" {
+  show = samples.trio_with("""
+    pump small head=60 flow=1
+    jet wide from=small x=0 nozzle=42 travel=0.01
+    jet fine from=small x=1 nozzle=8 travel=0.01 featured
+    cue wide at=0 hold=20 height=0.1
+    cue fine at=5 hold=10 height=7.77
+    """)
+  expect samples.miss_rows(show).filter(row => row.contains("fine")) == []
 }

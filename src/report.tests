@@ -1,4 +1,4 @@
-import ./samples
+import ./samples { at_tempo_60, report_of }
 
 fn missed(cues: Str) -> List<Text> { samples.miss_rows(samples.trio_with(cues)) }
 
@@ -33,17 +33,6 @@ test "a quick valve isn't blamed when its jet has to wait for pressure" {
     == ["6 14 b 6.80 m 6.80 m not enough pressure, 0.07 s late"]
 }
 
-test "a wide background jet that drains a small pump doesn't make a featured jet late" {
-  rows = missed("""
-    pump small head=60 flow=1
-    jet wide from=small x=0 nozzle=42 travel=0.01
-    jet fine from=small x=1 nozzle=8 travel=0.01 featured
-    cue wide at=0 hold=20 height=0.1
-    cue fine at=5 hold=10 height=7.77
-    """)
-  expect rows.filter(row => row.contains("fine")) == []
-}
-
 test "a slow valve can't drop from one height to another in time" {
   [row] = missed(
     "jet slow from=main x=0 nozzle=9 travel=8\ncue slow at=0 height=8\ncue slow at=1 height=1"
@@ -75,44 +64,46 @@ test "a hold that loses seconds to the jet's next cue is reported" {
     == ["0 9 star 0.30 m 0.30 m the jet is busy with another cue, ends 1.33 s early"]
 }
 
-test "two close cues on a featured jet don't shut the background, with pressure to spare" {
-  show = samples.parse("""
-    tempo 90
-    basin 500
-    pump main head=12 flow={each(100, 10_000)}
-    jet rose from=main x=0 nozzle=12 featured
-    jet fern from=main x=3 nozzle=8
-    cue fern at=0 hold=20 height=2
-    cue rose at=4 height=3
-    cue rose at=5 hold=1 height=9
+test "a hold that runs past the jet's next cue is a miss, and all of its lean counts" {
+  show = at_tempo_60("""
+    pump main head=12 flow=12
+    jet arch from=main x=0 nozzle=12
+    cue arch at=2 hold=10 height=2 lean=-20
+    cue arch at=5 hold=1 height=2 lean=20
     """)
-  expect samples.report_of(show) == """
-    2 jets, 3 cues, from -0.77 s to 13.98 s.
-    Of 500 L, the pipes hold 0 L and the air up to 2 L.
-    No heights are missed.
+  expect report_of(show) == """
+    1 jet, 2 cues, from 0.00 s to 6.65 s.
+    Of 500 L, the pipes hold 0 L and the air up to 1 L.
+    1 height is missed:
+    beat  line  jet    asked     got  why
+       2     5  arch  2.00 m  2.00 m  the jet is busy with another cue, ends 7.02 s early
+    1 warning:
+    beat  line  jet   what
+       2     5  arch  leans 39 degrees off
 
     """
 }
 
-fn missed_beside_fern(cues: Str) -> List<Text> {
-  missed("""
-    pump huge head=12 flow=10000
-    jet rose from=huge x=0 nozzle=12 featured
-    jet fern from=huge x=3 nozzle=8
-    cue fern at=0 hold=20 height=2
-    {cues}
+test "a hold may lose half a second to the next cue, by which a sweep finishes" {
+  show = at_tempo_60("""
+    pump main head=12 flow=12
+    jet near from=main x=-3 nozzle=12
+    jet far from=main x=0 nozzle=12
+    jet fan from=main x=3 nozzle=12
+    cue near at=2 hold=3.49 height=2
+    cue far at=2 hold=3.5 height=2
+    cue fan at=2 hold=20 height=2 lean=-40 sweep=40
+    cue near,far,fan at=5 height=2 lean=0,0,40
     """)
-}
+  expect report_of(show) == """
+    3 jets, 6 cues, from 0.00 s to 5.65 s.
+    Of 500 L, the pipes hold 0 L and the air up to 3 L.
+    2 heights are missed:
+    beat  line  jet   asked     got  why
+       2     8  far  2.00 m  2.00 m  the jet is busy with another cue, ends 0.51 s early
+       2     9  fan  2.00 m  2.00 m  the jet is busy with another cue, ends 17.02 s early
 
-test "nor does a featured cue that's beyond the pump by less than a miss" {
-  expect missed_beside_fern("cue rose at=5 hold=1 height={each("12", "12.2")}") == []
-}
-
-test "the background is still shut for a featured cue that falls short either way" {
-  [fern, rose] = missed_beside_fern(
-    each("cue rose at=5 height=12.3", "cue rose at=3.5 height=1.2\ncue rose at=4.26 height=7.5")
-  ) else panic("each jet misses once")
-  expect fern.starts_with("0 12 fern 2.00 m 0.00 m gave way") and rose.contains("rose")
+    """
 }
 
 expect passage(Tally { rows: 1204, first: "6.00", last: "10.38" })

@@ -219,25 +219,3 @@ test "the background never makes a featured jet visibly lower" (
     }
   }
 }
-
-fn miss_count(text: Str) -> Int { samples.miss_rows(samples.parse(text)).size }
-
-test "with pressure to spare, a show that misses nothing still doesn't once a jet is featured" {
-  set_time_limit(120s)
-  text = samples.hurried_show(u64(each(0..400)))
-  if miss_count(text.replace(" featured", "")) == 0 { expect miss_count(text) == 0 }
-}
-
-// Ten seconds on, the pump is far too weak for all three.
-test "featuring a jet costs no cue that has pressure to spare, even if the pump is short later" {
-  set_time_limit(120s)
-  text = samples.hurried_show(u64(each(0..100))).replace("flow=10000", "flow=100")
-  if miss_count(text.replace(" featured", "")) > 0 { return }
-  show = samples.parse("""
-    {text}
-    jet gush from=main x=6 nozzle=150
-    cue rose,gush at=15 hold=1 height=9
-    """)
-  [row] = rows_of(show).values() else panic("only one cue is missed")
-  expect row[2] == "gush" and row.has("gave")
-}

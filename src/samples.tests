@@ -14,6 +14,7 @@ import ./stage
 import ./track as packed
 import ./units
 import ./valve_program as csv { ValveProgram }
+import ./outcome { Outcome }
 
 pub fn parse(text: Str) -> Show {
   show_file.parse(text) catch mistake { panic("line {mistake.line}: {mistake.message}") }
@@ -193,6 +194,9 @@ pub fn as_plain(show: Show, plan: planner.Plan) -> plain_planner.Plan {
   }
 }
 
+// Plans a show, and unpacks its first pump's plan.
+pub fn jet_plans(show: Show) -> List<JetPlan> { as_plain(show, planner.plan(show)).pumps[0] }
+
 // Returns each jet's moves, as ticks and positions.
 fn moves_of(track: Frozen<packed.Track>, seats: [Seat]) -> List<List<(Int, Int)>> {
   (from, to) = track.span()
@@ -208,6 +212,12 @@ fn moves_of(track: Frozen<packed.Track>, seats: [Seat]) -> List<List<(Int, Int)>
 
   moves
 }
+
+pub fn played(jet: JetPlan, cue: Int) -> Outcome {
+  jet.outcomes[cue] else panic("the cue is played")
+}
+
+pub fn centimeters(height: Int) -> Int { (height + 5000) / 10_000 }
 
 pub fn valve_program(show: Show, plan: planner.Plan, start: Int) -> Text {
   text_of(ValveProgram(show, plan, start), plan)

@@ -194,48 +194,6 @@ test "a cue's own water is a spout by the height that it asks for, and not the o
     """
 }
 
-test "a hold that runs past the jet's next cue is a miss, and all of its lean counts" {
-  show = at_tempo_60("""
-    pump main head=12 flow=12
-    jet arch from=main x=0 nozzle=12
-    cue arch at=2 hold=10 height=2 lean=-20
-    cue arch at=5 hold=1 height=2 lean=20
-    """)
-  expect report_of(show) == """
-    1 jet, 2 cues, from 0.00 s to 6.65 s.
-    Of 500 L, the pipes hold 0 L and the air up to 1 L.
-    1 height is missed:
-    beat  line  jet    asked     got  why
-       2     5  arch  2.00 m  2.00 m  the jet is busy with another cue, ends 7.02 s early
-    1 warning:
-    beat  line  jet   what
-       2     5  arch  leans 39 degrees off
-
-    """
-}
-
-test "a hold may lose half a second to the next cue, by which a sweep finishes" {
-  show = at_tempo_60("""
-    pump main head=12 flow=12
-    jet near from=main x=-3 nozzle=12
-    jet far from=main x=0 nozzle=12
-    jet fan from=main x=3 nozzle=12
-    cue near at=2 hold=3.49 height=2
-    cue far at=2 hold=3.5 height=2
-    cue fan at=2 hold=20 height=2 lean=-40 sweep=40
-    cue near,far,fan at=5 height=2 lean=0,0,40
-    """)
-  expect report_of(show) == """
-    3 jets, 6 cues, from 0.00 s to 5.65 s.
-    Of 500 L, the pipes hold 0 L and the air up to 3 L.
-    2 heights are missed:
-    beat  line  jet   asked     got  why
-       2     8  far  2.00 m  2.00 m  the jet is busy with another cue, ends 0.51 s early
-       2     9  fan  2.00 m  2.00 m  the jet is busy with another cue, ends 17.02 s early
-
-    """
-}
-
 fn expect_plain_warnings(show: Show) {
   rows = plain.rows(show, samples.as_plain(show, planner.plan(show)))
   expect warning_rows(show)
