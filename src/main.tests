@@ -45,6 +45,46 @@ test "a show that can't be read or performed is refused" with scenarios {
   })
 }
 
+const held_rose = """
+  tempo 60
+  basin 500
+  pump main head=12 flow=12
+  jet rose from=main x=0 nozzle=16
+  cue rose at=2 hold=4 height=3
+  """
+
+test "nothing is written if the basin runs dry in the middle of the show" with scenarios {
+  with_tool(() => {
+    write_file("rose.show", held_rose.replace("basin 500", "basin 2"))
+    expect run_command("rose.show --valves v.csv") == CommandResult {
+      exit_code: 1,
+      stderr: "fountain: rose.show: the basin runs dry at 2.48 s\n",
+    }
+
+    expect read_file("v.csv") is none
+  })
+}
+
+test "two cues for a jet that round to the same tick are refused" with scenarios {
+  with_tool(() => {
+    write_file("rose.show", "{held_rose}\ncue rose at=2.004 height=1")
+    expect run_command("rose.show") == CommandResult {
+      exit_code: 1,
+      stderr: "fountain: rose.show:6: rose already has a cue at that moment, on line 5\n",
+    }
+  })
+}
+
+test "there's no report if the valve program is refused or can't be saved" with scenarios {
+  (file, exit_code, message) =
+    each(("./rose.show", 2, "overwrite"), ("nowhere/v.csv", 3, "nowhere"))
+  with_tool(() => {
+    write_file("rose.show", held_rose)
+    failed = run_command("rose.show --valves {file}")
+    expect failed.exit_code == exit_code and failed.stdout == "" and failed.stderr.contains(message)
+  })
+}
+
 test "a pump with more nozzles than its flows can count is refused" with scenarios {
   with_tool(() => {
     var text = "tempo 60\nbasin 1000000\npump p head=100 flow=10000\n"

@@ -40,6 +40,28 @@ test "the background is still shut for a featured cue that falls short either wa
   expect fern.starts_with("0 12 fern 2.00 m 0.00 m gave way") and rose.contains("rose")
 }
 
+test "a featured cue that's beyond the pump by a miss shuts only its own pump's background" {
+  show = samples.at_tempo_60("""
+    pump main head=12 flow=10000
+    pump side head=12 flow=12
+    jet rose from=main x=0 nozzle=12 featured
+    jet fern from=main x=3 nozzle=8
+    jet moss from=side x=6 nozzle=8
+    cue fern,moss at=2,22 hold=8 height=2
+    cue rose at=5 hold=1 height=12.2
+    cue rose at=25 hold=1 height=12.3
+    """)
+  expect samples.report_of(show) == """
+    3 jets, 6 cues, from 0.00 s to 30.65 s.
+    Of 500 L, the pipes hold 0 L and the air up to 4 L.
+    2 heights are missed:
+    beat  line  jet     asked      got  why
+      22     8  fern   2.00 m   0.00 m  gave way to featured jets, in the hold at 23.44 s
+      25    10  rose  12.30 m  12.00 m  not enough pressure
+
+    """
+}
+
 fn miss_count(text: Str) -> Int { samples.miss_rows(samples.parse(text)).size }
 
 test "with pressure to spare, a show that misses nothing still doesn't once a jet is featured" {

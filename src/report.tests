@@ -106,5 +106,52 @@ test "a hold may lose half a second to the next cue, by which a sweep finishes" 
     """
 }
 
+test "a staggered group's misses are listed by each jet's own beat" {
+  show = at_tempo_60("""
+    pump main head=12 flow=12
+    pump side head=4 flow=12   # too weak for 5 m
+    jet left from=main x=-3 nozzle=12
+    jet right from=side x=3 nozzle=12
+    jet rose from=main x=0 nozzle=16
+    group wings jets=left,right
+    group all jets=rose,wings
+    cue all at=2,10 stagger=1.5 hold=1 height=6,3,5 lean=0,-10,0
+    """)
+  expect report_of(show) == """
+    3 jets, 6 cues, from 0.00 s to 14.91 s.
+    Of 500 L, the pipes hold 0 L and the air up to 3 L.
+    2 heights are missed:
+    beat  line  jet     asked     got  why
+       5    10  right  5.00 m  3.97 m  not enough pressure
+      13    10  right  5.00 m  3.97 m  not enough pressure
+
+    """
+}
+
+test "a late cue's own spout and the one that leads into it each get a row" {
+  show = at_tempo_60("""
+    pump main head=12 flow=12
+    jet rose from=main x=0 nozzle=16
+    jet reed from=main x=3 nozzle=9 travel=8
+    cue rose at=5 height=0.5
+    cue rose at=5.2 hold=2 height=8
+    cue reed at=20 height=8
+    cue reed at=21 height=1
+    """)
+  expect report_of(show) == """
+    2 jets, 4 cues, from 0.00 s to 25.55 s.
+    Of 500 L, the pipes hold 0 L and the air up to 6 L.
+    2 heights are missed:
+    beat  line  jet    asked     got  why
+       5     6  rose  0.50 m       -  the jet is busy with another cue
+      21     9  reed  1.00 m  4.29 m  valve too slow, 0.49 s late
+    2 warnings:
+    beat  line  jet   what
+      21     9  reed  spout of 4.29 m at 21.49 s
+      21     9  reed  spout of 4.27 m at 21.49 s
+
+    """
+}
+
 expect passage(Tally { rows: 1204, first: "6.00", last: "10.38" })
   == "The passage has 1,204 commands, from 6.00 s to 10.38 s.\n"

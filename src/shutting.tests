@@ -96,6 +96,29 @@ test "the background comes back after a long hold that it was shut for" {
   expect missed_beats(pump.jets[2], outcomes[2]).filter(beat => beat > 60_000) == []
 }
 
+test "the background misses just the cues that fall in a featured hold that keeps drooping" {
+  show = samples.parse("""
+    {slow_rose}
+    cue rose at=0 hold=20 height=9
+    cue lily at=4,7,10,13,16,19 hold=0.25 height=3.5
+    cue fern at=3.5,6.5,9.5,12.5,15.5,18.5 height=8
+    cue fern at=22,24,26,30 height=2
+    """)
+  expect samples.report_of(show) == """
+    3 jets, 17 cues, from -4.01 s to 30.65 s.
+    Of 1000 L, the pipes hold 15 L and the air up to 5 L.
+    6 heights are missed:
+    beat  line  jet    asked     got  why
+     3.5    11  fern  8.00 m  0.07 m  gave way to featured jets
+     6.5    11  fern  8.00 m  0.00 m  gave way to featured jets
+     9.5    11  fern  8.00 m  0.00 m  gave way to featured jets
+    12.5    11  fern  8.00 m  0.00 m  gave way to featured jets
+    15.5    11  fern  8.00 m  0.00 m  gave way to featured jets
+    18.5    11  fern  8.00 m  0.00 m  gave way to featured jets
+
+    """
+}
+
 test "the background is reopened the plain way" {
   set_time_limit(120s)
   show = samples.parse("""
