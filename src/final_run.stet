@@ -52,14 +52,13 @@ pub fn run(pump: Pump, score: Score, running: [Running], path: [(List<Leg>, Stat
     recordings = parallel.map(batch, ((legs, state)) => record(pump, score, running, legs, state))
     for recording in take recordings {
       for (cue, part) in recording.outcomes {
-        jet = score.targets[cue].jet
-        join(edit outcomes[jet][cue - score.first_cues[jet]], part)
+        id = score.id_of(cue)
+        join(edit outcomes[id.jet][id.cue], part)
       }
 
       for hold in recording.hold_ends {
-        jet = score.targets[hold.cue].jet
-        edit played = outcomes[jet][hold.cue - score.first_cues[jet]]
-          else panic("a hold begins with water on the beat")
+        id = score.id_of(hold.cue)
+        edit played = outcomes[id.jet][id.cue] else panic("a hold begins with water on the beat")
         played.last_launch = hold.last_launch
         played.last_peak = hold.last_peak
       }

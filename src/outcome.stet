@@ -42,7 +42,7 @@ pub type Miss = on_beat(Throw) | during_hold(Throw) | cut_short(Outcome) | crowd
 
 // Whether a height is within 2% of a cue's, or 5 cm.
 spec fn is_near(cue: Cue, throw: Throw) -> Bool {
-  error = (throw.height - cue.height).abs()
+  error = (Int(throw.height) - cue.height).abs()
   100 * error <= 2 * cue.height or error <= 50_000
 }
 
@@ -59,7 +59,10 @@ pub fn miss_of(cue: Cue, outcome: Outcome?) -> Miss? {
       and kept.last_peak >= cue.asked_end - 50)
 
   played = outcome else return :crowded_out
-  if is_off(cue, played.on_beat) or is_late(cue, played.on_beat) { return :on_beat(played.on_beat) }
+  if is_off(cue, played.on_beat) or is_late(cue, played.on_beat.peaks_at) {
+    return :on_beat(played.on_beat)
+  }
+
   if is_off(cue, played.lowest) { return :during_hold(played.lowest) }
   if is_off(cue, played.highest) { return :during_hold(played.highest) }
   if played.lost_ticks(cue) > early_ticks { :cut_short(played) } else { none }
@@ -67,6 +70,12 @@ pub fn miss_of(cue: Cue, outcome: Outcome?) -> Miss? {
 
 pub fn tolerance(cue: Cue) -> Int { max(cue.height / height_parts, least_height_error) }
 
-fn is_off(cue: Cue, throw: Throw) -> Bool { (throw.height - cue.height).abs() > tolerance(cue) }
+pub fn is_too_low(cue: Cue, height: Int) -> Bool { height < cue.height - tolerance(cue) }
 
-pub fn is_late(cue: Cue, throw: Throw) -> Bool { throw.peaks_at - cue.at > late_ticks }
+pub fn is_too_high(cue: Cue, height: Int) -> Bool { height > cue.height + tolerance(cue) }
+
+fn is_off(cue: Cue, throw: Throw) -> Bool {
+  is_too_low(cue, throw.height) or is_too_high(cue, throw.height)
+}
+
+pub fn is_late(cue: Cue, peaks_at: Int) -> Bool { peaks_at > cue.at + late_ticks }

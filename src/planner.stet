@@ -4,12 +4,12 @@
 import parallel
 import ./final_run { PumpPlan }
 import ./network { Network }
-import ./outcome { Outcome }
+import ./outcome { Outcome, is_late, is_too_high, is_too_low }
 import ./rehearsal { Memory }
 import ./schedule { Ceiling, Schedule }
 import ./score { Score }
-import ./show { Cue, Jet, Pump, Show }
-import ./takes { Low }
+import ./show { Cue, CueId, Jet, Pump, Show }
+import ./takes { Extremes }
 import ./units
 
 const max_rehearsals = 16
@@ -49,12 +49,12 @@ fn plan_pump(pump: Pump) -> PumpPlan {
 
   var draft = Draft(pump)
   draft.perfect(pump, shut: [])
+  draft.try_patience(pump)
   asked = asked_heights(pump)
-  draft.try_patience(pump, asked)
   if draft.droops(pump, asked).is_empty() { return draft.checked_run(pump, asked) }
 
   best = best_alone(pump)
-  var shut = Set<Int>(), margin = first_margin, shelters = Map<Goal, Shelter>()
+  var shut = Set<Int>(), margin = first_margin, shelters = Map<CueId, Shelter>()
   loop {
     droops = draft.droops(pump, best)
     if droops.is_empty() { break }
@@ -64,7 +64,7 @@ fn plan_pump(pump: Pump) -> PumpPlan {
     if margin / 2 > length { return without_background(pump) }
     for droop in droops {
       for tick in droop.tick - margin..=droop.tick + margin { shut.add(tick) }
-      edit shelter = shelters.get_or_insert(droop.goal, Shelter(pump, droop.goal))
+      edit shelter = shelters.get_or_insert(droop.goal.id, Shelter(pump, droop.goal))
       shelter.first = min(shelter.first, droop.tick)
       shelter.last = max(shelter.last, droop.tick)
     }
@@ -82,7 +82,7 @@ fn plan_pump(pump: Pump) -> PumpPlan {
 data Shelter { first: Int, last: Int, margin: Int = first_margin }
 
 fn Shelter.new(pump: Pump, goal: Goal) -> Shelter {
-  cue = pump.jets[goal.jet].cues[goal.cue]
+  cue = pump.cue(goal.id)
   first = schedule.launch_tick(cue, units.speed_to_reach(goal.height))
   Shelter { first, last: first + cue.until - cue.at }
 }
@@ -96,7 +96,7 @@ fn Draft.reopen(
   pump: Pump,
   goals: [Goal],
   shut: Set<Int>,
-  take shelters: Map<Goal, Shelter>,
+  take shelters: Map<CueId, Shelter>,
 ) {
   var rehearsed = shut.size
   loop {
@@ -112,25 +112,28 @@ fn Draft.reopen(
     droops = @droops(pump, goals)
     if droops.is_empty() { return }
     for droop in droops {
-      shelters.get_or_insert(droop.goal, Shelter(pump, droop.goal)).margin *= 2
+      shelters.get_or_insert(droop.goal.id, Shelter(pump, droop.goal)).margin *= 2
     }
   }
 }
 
 // A height for one of a featured jet's cues.
-data Goal { jet: Size, cue: Size, height: Int }
+data Goal { id: CueId, height: Int }
 
 // Returns a goal for each featured cue, jet by jet.
 fn asked_heights(pump: Pump) -> List<Goal> {
   claim every j, jet in pump.jets {
-    not jet.is_featured
-      or every c, cue in jet.cues { result.has(Goal { jet: j, cue: c, height: cue.height }) }
+    not jet.is_featured or every c, cue in jet.cues {
+      result.has(Goal { id: CueId { jet: u32(j), cue: u32(c) }, height: cue.height })
+    }
   }
 
   var goals = List<Goal>()
   for j, jet in pump.jets {
     if not jet.is_featured { continue }
-    for c, cue in jet.cues { goals.push(Goal { jet: j, cue: c, height: cue.height }) }
+    for c, cue in jet.cues {
+      goals.push(Goal { id: CueId { jet: u32(j), cue: u32(c) }, height: cue.height })
+    }
   }
 
   goals
@@ -140,9 +143,8 @@ fn asked_heights(pump: Pump) -> List<Goal> {
 // jets. A cue that's crowded out throws nothing.
 fn best_alone(pump: Pump) -> List<Goal> {
   spec asked = asked_heights(pump)
-  claim result.size == asked.size and every i, goal in result {
-    goal.jet == asked[i].jet and goal.cue == asked[i].cue and goal.height <= asked[i].height
-  }
+  claim result.size == asked.size
+    and every i, goal in result { goal.id == asked[i].id and goal.height <= asked[i].height }
 
   alone = Pump {
     name: pump.name,
@@ -154,10 +156,19 @@ fn best_alone(pump: Pump) -> List<Goal> {
 
   var draft = Draft(alone)
   draft.perfect(alone, shut: [])
-  lows = draft.memory.lows()
+  seen = draft.extremes()
+
+  // A featured jet's place in `alone` is the number of featured jets before it.
+  var places = List<u32>(), featured: u32 = 0
+  for jet in pump.jets {
+    places.push(featured)
+    if jet.is_featured { featured += 1 }
+  }
+
   var goals = asked_heights(pump)
-  for number, edit goal in goals {
-    goal.height = min(goal.height, lows.get(u32(number))?.height else 0)
+  for edit goal in goals {
+    id_alone = CueId { ..goal.id, jet: places[goal.id.jet] }
+    goal.height = min(goal.height, seen.get(id_alone)?.lowest else 0)
   }
 
   goals
@@ -167,9 +178,9 @@ fn best_alone(pump: Pump) -> List<Goal> {
 // is it visibly lower than the cue asks, unless the goal is.
 spec fn keeps_to(pump: Pump, plan: PumpPlan, goals: [Goal]) -> Bool {
   every goal in goals {
-    goal.jet < min(pump.jets.size, plan.outcomes.size)
-      and pump.jets[goal.jet].cues.get(goal.cue) is some(cue)
-      and plan.outcomes[goal.jet].get(goal.cue) is some(played)
+    goal.id.jet < min(pump.jets.size, plan.outcomes.size)
+      and pump.jets[goal.id.jet].cues.get(goal.id.cue) is some(cue)
+      and plan.outcomes[goal.id.jet].get(goal.id.cue) is some(played)
       and reaches(cue, played?.lowest.height else 0, goal.height)
       and if reaches(cue, goal.height, cue.height) {
         reaches(cue, played?.lowest.height else 0, cue.height)
@@ -183,14 +194,13 @@ spec fn reaches(cue: Cue, height: Int, wanted: Int) -> Bool {
 
 // Returns the lowest water that keeps to a goal.
 fn Goal.least(self, cue: Cue) -> Int {
-  tolerance = outcome.tolerance(cue)
-  is_hit = @height + tolerance >= cue.height
-  (if is_hit { max(@height, cue.height) } else { @height }) - tolerance
+  wanted = if is_too_low(cue, @height) { @height } else { max(@height, cue.height) }
+  wanted - outcome.tolerance(cue)
 }
 
 fn is_met(pump: Pump, plan: PumpPlan, goal: Goal) -> Bool {
-  lowest = plan.outcomes[goal.jet][goal.cue]?.lowest.height else 0
-  lowest >= goal.least(pump.jets[goal.jet].cues[goal.cue])
+  lowest = plan.outcomes[goal.id.jet][goal.id.cue]?.lowest.height else 0
+  lowest >= goal.least(pump.cue(goal.id))
 }
 
 // A cue's lowest water left at this tick, and was visibly lower than its goal.
@@ -198,13 +208,12 @@ data Droop { goal: Goal, tick: Int }
 
 // Returns the latest rehearsal's droops.
 fn Draft.droops(self, pump: Pump, goals: [Goal]) -> List<Droop> {
-  lows = @memory.lows()
+  extremes = @extremes()
   var droops = List<Droop>()
   for goal in goals {
-    cue = pump.jets[goal.jet].cues[goal.cue]
-    low = lows.get(@number_of(goal))
-    if (low?.height else 0) < goal.least(cue) {
-      droops.push(Droop { goal, tick: low?.launched else cue.at })
+    (cue, seen) = (pump.cue(goal.id), extremes.get(goal.id))
+    if (seen?.lowest else 0) < goal.least(cue) {
+      droops.push(Droop { goal, tick: seen?.lowest_launch else cue.at })
     }
   }
 
@@ -241,8 +250,8 @@ type Draft {
   score: Score,
   memory: Memory,
   schedules: List<Schedule> = [],
-  patient: List<Goal> = [],   // the cues whose shots are patient
-  hurried: Set<u32> = Set(),  // in any last rehearsal, or one whose ceilings were kept
+  patient: List<CueId> = [],    // the cues whose shots are patient
+  hurried: Set<CueId> = Set(),  // in any last rehearsal, or one whose ceilings were kept
 }
 
 fn Draft.new(pump: Pump) -> Draft {
@@ -261,7 +270,7 @@ fn Draft.perfect(edit self, pump: Pump, shut: [Int]) {
     schedule.tighten(edit first.ceilings, pump.jets[jet].valve_step())
   }
 
-  for goal in @patient { @schedules[goal.jet].shots[goal.cue].is_patient = true }
+  for id in @patient { @schedules[id.jet].shots[id.cue].is_patient = true }
   for count in 1..=max_rehearsals {
     @memory.rehearse(pump, @score, @schedules)
     notes = @memory.notes(@score, @schedules)
@@ -289,34 +298,32 @@ fn Draft.perfect(edit self, pump: Pump, shut: [Int]) {
 // A featured valve that's behind takes all the pressure that there is, though its cue may be made
 // just as well without. So this makes each hurried cue patient, for as long as that does it no
 // harm. A cue is only taken up once and refused once, so the rounds come to an end.
-fn Draft.try_patience(edit self, pump: Pump, asked: [Goal]) {
+fn Draft.try_patience(edit self, pump: Pump) {
   if @hurried.is_empty() { return }
-  at_first = @memory.lows()
-  var refused = Set<Goal>()
+  at_first = @extremes()
+  var refused = Set<CueId>()
   loop {
-    patient = asked.filter(goal => @hurried.has(@number_of(goal)) and not refused.has(goal))
+    patient = @hurried.keys().filter(id => not refused.has(id))
     if patient == @patient { return }
     @patient = patient
     @perfect(pump, shut: [])
-    lows = @memory.lows()
-    for goal in @patient {
-      (cue, number) = (pump.jets[goal.jet].cues[goal.cue], @number_of(goal))
+    latest = @extremes()
+    for id in @patient {
       is_made =
-        lows.get(number) is some(now) and is_unharmed(cue, now, at_first.get(number) else now)
-      if not is_made { refused.add(goal) }
+        latest.get(id) is some(now) and is_unharmed(pump.cue(id), now, at_first.get(id) else now)
+      if not is_made { refused.add(id) }
     }
   }
 }
 
 // Whether a cue is high enough, and is only late or too high if it was before.
-fn is_unharmed(cue: Cue, now: Low, before: Low) -> Bool {
-  (tolerance, latest) = (outcome.tolerance(cue), cue.at + outcome.late_ticks)
-  now.height >= cue.height - tolerance
-    and (now.first_peak <= latest or before.first_peak > latest)
-    and (now.highest <= cue.height + tolerance or before.highest > cue.height + tolerance)
+fn is_unharmed(cue: Cue, now: Extremes, before: Extremes) -> Bool {
+  not is_too_low(cue, now.lowest)
+    and (not is_late(cue, now.first_peak) or is_late(cue, before.first_peak))
+    and (not is_too_high(cue, now.highest) or is_too_high(cue, before.highest))
 }
 
-fn Draft.number_of(self, goal: Goal) -> u32 { u32(@score.first_cues[goal.jet] + goal.cue) }
+fn Draft.extremes(self) -> Map<CueId, Extremes> { @memory.extremes(@score) }
 
 fn Draft.final_run(take self, pump: Pump) -> PumpPlan {
   Draft { score, memory, schedules, .. } = take self

@@ -120,11 +120,11 @@ test "the way that a rehearsal is cut up doesn't change the plan" (seed: u64, ti
   pump = samples.random_show(seed).pumps[0]
   var usual = Draft(pump), chopped = Draft(pump)
   chopped.memory = Memory(chopped.score, sizes: (1 + ticks % 16, 1))
-  usual.patient = asked_heights(pump).filter(goal => goal.cue % 2 == 0)
+  usual.patient = asked_heights(pump).map(goal => goal.id).filter(id => id.cue % 2 == 0)
   chopped.patient = usual.patient
   usual.perfect(pump, shut: [100, 101])
   chopped.perfect(pump, shut: [])
   chopped.perfect(pump, shut: [100, 101])
-  expect chopped.memory.lows() == usual.memory.lows()
+  expect chopped.extremes() == usual.extremes()
   expect by_jet(pump, chopped.final_run(pump)) == by_jet(pump, usual.final_run(pump))
 }

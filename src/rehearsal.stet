@@ -7,8 +7,8 @@
 import ./leg { Leg, Player, Script, State }
 import ./schedule { Ceiling, Schedule, Shot }
 import ./score { Score }
-import ./show { Pump }
-import ./takes { Low, PackedScript, Take }
+import ./show { CueId, Pump }
+import ./takes { Extremes, PackedScript, Take }
 
 // Short legs are likelier to be seen again, but take more memory.
 const least_leg_ticks = 64
@@ -161,48 +161,48 @@ inline fn Memory.each_take(self, visit: fn(Leg, Take)) {
   }
 }
 
-// What a rehearsal found, with a list for each jet, and the numbers of the hurried cues.
+// What a rehearsal found, with a list for each jet, and the hurried cues.
 pub data Notes {
   corrected: List<List<Shot>>,
   missed_ceilings: List<List<Ceiling>>,
-  hurried: List<u32>,
+  hurried: List<CueId>,
 }
 
 // The schedules are those of the latest rehearsal.
 pub fn Memory.notes(self, score: Score, schedules: [Schedule]) -> Notes {
   var corrected = schedules.map(schedule => copy schedule.shots)
-  var missed_ceilings = List.filled(schedules.size, List<Ceiling>()), hurried = List<u32>()
+  var missed_ceilings = List.filled(schedules.size, List<Ceiling>()), hurried = List<CueId>()
   @each_take((leg, played) => {
     played.unpack(
       leg,
       learn: lesson => {
-        target = score.targets[lesson.cue]
-        edit shot = corrected[target.jet][lesson.cue - score.first_cues[target.jet]]
-        shot.start = target.at - lesson.flight
+        id = score.id_of(lesson.cue)
+        edit shot = corrected[id.jet][id.cue]
+        shot.start = score.targets[lesson.cue].at - lesson.flight
         shot.opening = lesson.opening
       },
       miss: limit => missed_ceilings[limit.jet].push(Ceiling {
         tick: i32(leg.from + limit.after),
         opening: limit.opening,
       }),
-      hurry: cue => hurried.push(cue),
-      droop: _ => {},
+      hurry: cue => hurried.push(score.id_of(cue)),
+      see: (_, _) => {},
     )
   })
 
   Notes { corrected, missed_ceilings, hurried }
 }
 
-// Returns the latest rehearsal's Low for each featured cue that was played, by the cue's number.
-pub fn Memory.lows(self) -> Map<u32, Low> {
-  var lows = Map<u32, Low>()
+// Returns the extremes of each featured cue that the latest rehearsal played.
+pub fn Memory.extremes(self, score: Score) -> Map<CueId, Extremes> {
+  var found = Map<CueId, Extremes>()
   @each_take((leg, played) => {
-    played.unpack(leg, learn: _ => {}, miss: _ => {}, hurry: _ => {}, droop: low => {
-      lows.get_or_insert(low.cue, low).add(low)
+    played.unpack(leg, learn: _ => {}, miss: _ => {}, hurry: _ => {}, see: (cue, seen) => {
+      found.get_or_insert(score.id_of(cue), seen).add(seen)
     })
   })
 
-  lows
+  found
 }
 
 // Returns the latest rehearsal in runs of a few legs, each with the state that it starts in.

@@ -111,7 +111,7 @@ fn miss_row(jet: Str, cue: Cue, miss: Miss) -> Row {
     :crowded_out => ("-", busy)
     :cut_short(played) =>
       (meters(played.on_beat.height), "{busy}, ends {hundredths(played.lost_ticks(cue))} s early")
-    :on_beat(throw) if is_late(cue, throw) => (
+    :on_beat(throw) if is_late(cue, throw.peaks_at) => (
       meters(throw.height),
       "{reason(throw.obstacle)}, {hundredths(throw.peaks_at - cue.at)} s late",
     )

@@ -1,6 +1,7 @@
-// One pump's cues, numbered jet by jet, with just what a rehearsal needs of each.
+// One pump's cues, numbered jet by jet, with just what a rehearsal needs of each. Legs go by
+// these numbers, since one fits in a lane. What they find is passed on by CueId.
 import ./banks { LaneSpeed }
-import ./show { Pump }
+import ./show { CueId, Pump }
 import ./units { fully_open }
 
 pub data Target { jet: u32, at: i32, hold: i32, upward: LaneSpeed, lean: i16, last_lean: i16 }
@@ -49,4 +50,9 @@ pub fn Score.new(pump: Pump) -> Score {
 
   if targets.is_empty() { (first_tick, last_tick) = (0, 0) }
   Score { targets, first_cues, notices, first_tick, last_tick }
+}
+
+pub inline fn Score.id_of(self, number: u32) -> CueId {
+  jet = @targets[number].jet
+  CueId { jet, cue: u32(number - @first_cues[jet]) }
 }

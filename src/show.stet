@@ -49,6 +49,11 @@ pub data Cue {
   light: Light,
 } where at < until or lean == last_lean  // A sweep takes time.
 
+// Names one of a pump's cues, by its jet's place in the pump and its own place in that jet's cues.
+pub data CueId { jet: u32, cue: u32 }
+
+pub fn Pump.cue(self, id: CueId) -> Cue { @jets[id.jet].cues[id.cue] }
+
 // A show lasts up to 100,000 beats, and up to 60 million ticks.
 pub type Count = i32 where 0 <= it <= 100_000_000
 

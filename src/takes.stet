@@ -4,18 +4,25 @@ import leb128
 import ./leg { Leg, Lesson, Limit, Player, Script, Sighting }
 import ./outcome { Throw }
 
-// The lowest water of a featured cue, from its beat to the end of its hold, with when the first of
-// that water peaks and the height of the highest.
-pub data Low { cue: u32, height: i32, launched: i32, first_peak: i32, highest: i32 }
+// What a rehearsal keeps of a featured cue's water, from its beat to the end of its hold.
+pub data Extremes {
+  lowest: i32,
+  lowest_launch: i32,  // when the first water of that height left
+  highest: i32,
+  first_peak: i32,  // when the water for the beat peaks
+}
 
-// Adds later water of the same cue. It keeps the first of the lowest.
-pub fn Low.add(edit self, later: Low) {
-  if later.height < @height { (@height, @launched) = (later.height, later.launched) }
+// Adds later water of the same cue.
+pub fn Extremes.add(edit self, later: Extremes) {
+  if later.lowest < @lowest {
+    (@lowest, @lowest_launch) = (later.lowest, later.lowest_launch)
+  }
+
   @highest = max(@highest, later.highest)
 }
 
 // `entry` and `exit` are the numbers of the states that it began and ended in. `bytes` has the
-// script, and then the lessons, the missed ceilings, the hurried cues and the lows.
+// script, and then the lessons, the missed ceilings, the hurried cues and the extremes.
 pub type Take { pub readonly entry: u32, pub readonly exit: u32, script_size: u32, bytes: List<u8> }
 
 // A script as a Take holds it. Different scripts have different bytes.
@@ -52,30 +59,36 @@ pub fn Take.new(leg: Leg, entry: u32, exit: u32, script: PackedScript, player: P
   put_limits(edit bytes, player.missed_ceilings)
   put(edit bytes, player.hurried.size)
   for cue in player.hurried { put(edit bytes, cue) }
-  for low in lows_of(player.sightings) {
-    put(edit bytes, low.cue)
-    put(edit bytes, low.height)
-    put(edit bytes, low.launched - leg.from)
-    put(edit bytes, low.first_peak - leg.from)
-    put(edit bytes, low.highest)
+  for (cue, seen) in extremes_of(player.sightings) {
+    put(edit bytes, cue)
+    put(edit bytes, seen.lowest)
+    put(edit bytes, seen.lowest_launch - leg.from)
+    put(edit bytes, seen.highest)
+    put(edit bytes, seen.first_peak - leg.from)
   }
 
   Take { entry, exit, script_size: u32(script.bytes.size), bytes: copy bytes[..] }
 }
 
-fn lows_of(sightings: [Sighting]) -> List<Low> {
-  var lows = List<Low>()
+fn extremes_of(sightings: [Sighting]) -> List<(u32, Extremes)> {
+  var found = List<(u32, Extremes)>()
   for seen in sightings.sorted_by(each => each.cue) {
     Throw { height, launched, peaks_at, .. } = seen.throw
-    next = Low { cue: seen.cue, height, launched, first_peak: peaks_at, highest: height }
-    if edit lows.last() is some(low) and low.cue == next.cue {
-      low.add(next)
+    next = Extremes {
+      lowest: height,
+      lowest_launch: launched,
+      highest: height,
+      first_peak: peaks_at,
+    }
+
+    if edit found.last() is some(latest) and latest.0 == seen.cue {
+      latest.1.add(next)
     } else {
-      lows.push(next)
+      found.push((seen.cue, next))
     }
   }
 
-  lows
+  found
 }
 
 pub fn Take.is_of(self, entry: u32, script: PackedScript) -> Bool {
@@ -88,7 +101,7 @@ pub inline fn Take.unpack(
   learn: fn(Lesson),
   miss: fn(Limit),
   hurry: fn(u32),
-  droop: fn(Low),
+  see: fn(u32, Extremes),
 ) {
   var reader = Reader { bytes: @bytes, at: @script_size }
   for _ in 0..reader.next() {
@@ -105,12 +118,12 @@ pub inline fn Take.unpack(
 
   for _ in 0..reader.next() { hurry(u32(reader.next())) }
   while reader.at < @bytes.size {
-    droop(Low {
-      cue: u32(reader.next()),
-      height: i32(reader.next()),
-      launched: i32(leg.from + reader.next()),
-      first_peak: i32(leg.from + reader.next()),
+    cue = u32(reader.next())
+    see(cue, Extremes {
+      lowest: i32(reader.next()),
+      lowest_launch: i32(leg.from + reader.next()),
       highest: i32(reader.next()),
+      first_peak: i32(leg.from + reader.next()),
     })
   }
 }
