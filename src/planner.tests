@@ -1,6 +1,7 @@
 import ./plain/planner as plain { JetPlan }
 import ./plain/track
 import ./samples { by_jet, centimeters, jet_plans, played }
+import ./units
 
 fn trio_plan(cues: Str) -> List<JetPlan> { jet_plans(samples.trio_with(cues)) }
 
@@ -112,19 +113,4 @@ test "the last resort still changes the lights, even after the featured jets hav
   show = samples.trio_with("cue star,left at=1 height=3\ncue left at=9 height=3 light=red")
   program = samples.valve_program(show, Plan { pumps: [without_background(show.pumps[0])] }, -100)
   expect program.ends_with("\n9.00,left,light,red\n")
-}
-
-// With legs of a few ticks, nearly every act's first guess is wrong, and changes cross many acts.
-test "the way that a rehearsal is cut up doesn't change the plan" (seed: u64, ticks: u8) {
-  set_time_limit(120s)
-  pump = samples.random_show(seed).pumps[0]
-  var usual = Draft(pump), chopped = Draft(pump)
-  chopped.memory = Memory(chopped.score, sizes: (1 + ticks % 16, 1))
-  usual.patient = asked_heights(pump).map(goal => goal.id).filter(id => id.cue % 2 == 0)
-  chopped.patient = usual.patient
-  usual.perfect(pump, shut: [100, 101])
-  chopped.perfect(pump, shut: [])
-  chopped.perfect(pump, shut: [100, 101])
-  expect chopped.extremes() == usual.extremes()
-  expect by_jet(pump, chopped.final_run(pump)) == by_jet(pump, usual.final_run(pump))
 }

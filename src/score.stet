@@ -54,5 +54,5 @@ pub fn Score.new(pump: Pump) -> Score {
 
 pub inline fn Score.id_of(self, number: u32) -> CueId {
   jet = @targets[number].jet
-  CueId { jet, cue: u32(number - @first_cues[jet]) }
+  CueId { jet, cue: number - @first_cues[jet] }
 }

@@ -50,7 +50,7 @@ pub data Cue {
 } where at < until or lean == last_lean  // A sweep takes time.
 
 // Names one of a pump's cues, by its jet's place in the pump and its own place in that jet's cues.
-pub data CueId { jet: u32, cue: u32 }
+pub data CueId { jet: Size, cue: Size }
 
 pub fn Pump.cue(self, id: CueId) -> Cue { @jets[id.jet].cues[id.cue] }
 
