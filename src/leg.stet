@@ -5,12 +5,12 @@
 // move. At that point the jets' asks follow from the rest, so a State doesn't have to hold them.
 import ./asks { Asks }
 import ./balance { Balance }
-import ./banks {
-  Lane, LaneSpeed, LaneStep, Openings, Seat, Speeds, each_lane, lanes, lanes_where, max_speed,
-}
+import ./banks { LaneStep, Openings, Seat, Speeds, each_lane, lanes, lanes_where, max_speed }
 import ./network { Network }
 import ./outcome { Throw }
-import ./pilots { Pilots, Tick, are_within, far_off, holding, resting, rising }
+import ./pilots {
+  Pilots, Tick, are_within, far_off, holding, is_under, resting, rising, shortfall_parts,
+}
 import ./reel { Steps }
 import ./schedule { Ceiling, Shot }
 import ./score { Score }
@@ -427,10 +427,9 @@ pub simd fn Player.finish_tick(edit self, leg: Leg, tick: Tick) {
     var peaks_at = banks.ticks_to_peak(upward)
     for k in 0..lanes { peaks_at[k] += tick }
 
-    // A featured jet is short if it loses 0.5% of its height.
     if @real.is_limited {
       (featured, asked) = (@real.featured[b], @asks[b].speed)
-      short |= lanes_where(k => (featured[k] == 1) & (speeds[k] * 400 < asked[k] * 399))
+      short |= lanes_where(k => (featured[k] == 1) & is_under(speeds[k], asked[k], shortfall_parts))
       allowed = @real.allowed[b]
       giving_way |= lanes_where(
         k => (pilots.wants_water[k] == 1)
@@ -470,12 +469,15 @@ pub simd fn Player.finish_tick(edit self, leg: Leg, tick: Tick) {
 inline fn Player.note_hurried(edit self) {
   known = @hurried.size
   for b, pilots in @pilots {
-    behind = lanes_where(k => (pilots.patient_need[k] < max_speed) & (@real.featured[b][k] == 1))
+    behind = lanes_where(k => (pilots.is_behind[k] == 1) & (@real.featured[b][k] == 1))
     each_lane(behind, k => { _ = @hurried.push_unique(pilots.cue[k]) })
   }
 
   if @hurried.size == known { return }
-  for b, pilots in @pilots { @ideal_asks[b] = pilots.patiently(@asks[b]) }
+  for b, pilots in @pilots {
+    @ideal_asks[b] = pilots.patiently(@asks[b], @real.network.source)
+  }
+
   @ideal.copy_openings(@real)
   @ideal.settle(@ideal_asks)
   if @ideal.is_limited { @hurried.truncate(known) }
@@ -493,7 +495,7 @@ inline fn Player.note_ceilings(edit self, after: u16) {
 
 // Next time, these shots aim for what they'd have had if their valves had been in place.
 inline fn Player.learn(edit self) {
-  for b, pilots in @pilots { @ideal_asks[b] = pilots.unhurried(@asks[b]) }
+  for b, pilots in @pilots { @ideal_asks[b] = pilots.without_travel(@asks[b]) }
   @ideal.copy_openings(@real)
   @ideal.settle(@ideal_asks)
   for seat in @learners {

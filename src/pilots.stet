@@ -3,12 +3,12 @@ part proofs/pilots
 
 import ./asks { Asks }
 import ./banks {
-  Lane, LaneFlag, LaneLean, LaneOpening, LaneSpeed, LaneStep, widest_turn, Leans, Openings, Speeds,
-  Pressures, lanes, lanes_where, max_speed,
+  Flags, Lane, LaneFlag, LaneOpening, LaneSpeed, LaneStep, Leans, Openings, Pressures, Speeds,
+  lanes, lanes_where, max_speed, widest_turn,
 }
 import ./outcome { Obstacle, late_ticks }
 import ./score { Target }
-import ./units { Speed, fully_open, max_lean, one }
+import ./units { Speed, fully_open, one }
 
 // No show comes near this tick.
 pub const far_off = 1 << 27
@@ -21,13 +21,28 @@ pub const resting = 0
 pub const rising = 1
 pub const holding = 2
 
+// A speed may be off by one part in so many, which is twice as much in height or in head.
+const trim_parts = 1000          // before its valve counts as not being in place
+pub const shortfall_parts = 400  // before a featured jet counts as short
+const overshoot_parts = 200      // before its valve is blamed for water that's too high
+
+// A patient jet never needs the last one of this many parts of the pump's pressure.
+const reserve_parts = 400
+
+// Whether a speed is under the one that's wanted by more than one part in so many.
+pub inline fn is_under(speed: LaneSpeed, wanted: LaneSpeed, parts: Parts) -> Bool {
+  speed * parts < wanted * (parts - 1)
+}
+
+pub type Parts = i32 where 1 <= it <= trim_parts
+
 pub data Pilots {
   valve_step: [LaneStep; lanes],
   swivel_step: [LaneStep; lanes],
   valve: Openings = [0; lanes],
   swivel: Leans = [0; lanes],
   phase: [i32; lanes] = [resting; lanes],
-  has_given_way: [LaneFlag; lanes] = [0; lanes],  // and its valve has yet to catch up
+  has_given_way: Flags = [0; lanes],  // and its valve has yet to catch up
 
   // The present shot. At some ticks from its start, it leans by `lean + sweep × ticks + nudge`.
   cue: [u32; lanes] = [0; lanes],
@@ -38,7 +53,7 @@ pub data Pilots {
   lean: Leans = [0; lanes],
   sweep: [F64; lanes] = [0.0; lanes],
   nudge: [F64; lanes] = [0.0; lanes],
-  is_patient: [LaneFlag; lanes] = [0; lanes],
+  is_patient: Flags = [0; lanes],
 
   // The next shot and the next ceiling.
   next_start: Ticks = [far_off; lanes],
@@ -51,8 +66,8 @@ pub data Pilots {
   cosine: banks.Cosines = [one; lanes],
   speed: Speeds = [0; lanes],
   ceiling: Openings = [fully_open; lanes],
-  wants_water: [LaneFlag; lanes] = [0; lanes],
-  patient_need: Speeds = [max_speed; lanes],  // below `max_speed` just when the valve is behind
+  wants_water: Flags = [0; lanes],
+  is_behind: Flags = [0; lanes],
 }
 
 // Whether two lists have the same motors, and each valve and swivel is within so many steps.
@@ -160,7 +175,7 @@ pub spec fn Pilots.can_reach(self, asks: Asks) -> Bool {
 pub inline fn Pilots.ask(edit self, tick: Tick, pressures: Pressures, source: Speed) -> Asks {
   claim @can_reach(result)
 
-  // Only a patient jet needs less, and that's still its speed, or nearly all the pump's pressure.
+  // Only a patient jet needs less, and that's still its speed, or all but 0.5% of the pump's head.
   claim every k in 0..lanes {
     result.most_need[k] == max_speed
       or (@is_patient[k] == 1 and result.most_need[k] >= min(result.speed[k], source * 399 / 400))
@@ -187,33 +202,45 @@ pub inline fn Pilots.ask(edit self, tick: Tick, pressures: Pressures, source: Sp
 
   @ceiling = ceiling
   @wants_water = wants_water
-  @patient_need = patient_needs(speeds, highs, banks.speeds_through(@valve, pressures), source)
-  most_need: Speeds =
-    banks.row_of(k => if @is_patient[k] == 1 { @patient_need[k] } else { max_speed })
-  Asks(speeds, lows, highs, most_need)
+  @is_behind = valves_behind(speeds, highs, banks.speeds_through(@valve, pressures), source)
+  waiting: Flags = banks.row_of(k => @is_patient[k] & @is_behind[k])
+  Asks(speeds, lows, highs, most_needs(waiting, speeds, source))
 }
 
-// A valve is behind if it has yet to open as far as its speed calls for, or if it never could. A
-// patient jet then needs only what gives that speed wide open, and never the last 0.5% of the
-// pump's head.
-inline fn patient_needs(asked: Speeds, highs: Openings, present: Speeds, source: Speed) -> Speeds {
-  plenty = i32(source * 399 / 400)
+inline fn without_reserve(source: Speed) -> LaneSpeed {
+  i32(source * (reserve_parts - 1) / reserve_parts)
+}
+
+// A valve is behind if it has yet to open as far as its speed calls for, or if it never could.
+inline fn valves_behind(asked: Speeds, highs: Openings, present: Speeds, source: Speed) -> Flags {
+  plenty = without_reserve(source)
+  var behind = [LaneFlag(0); lanes]
+  for k in 0..lanes {
+    is_opening = is_under(present[k], asked[k], trim_parts) & (highs[k] < fully_open)
+    behind[k] = if is_opening | (asked[k] > plenty) { 1 } else { 0 }
+  }
+
+  behind
+}
+
+// A jet that's waiting for its valve needs only the pressure that gives its speed wide open.
+inline fn most_needs(waiting: Flags, asked: Speeds, source: Speed) -> Speeds {
+  plenty = without_reserve(source)
   var needs = [LaneSpeed(0); lanes]
   for k in 0..lanes {
-    is_opening = (present[k] * 1000 < asked[k] * 999) & (highs[k] < fully_open)
-    needs[k] = if is_opening | (asked[k] > plenty) { min(asked[k], plenty) } else { max_speed }
+    needs[k] = if waiting[k] == 1 { min(asked[k], plenty) } else { max_speed }
   }
 
   needs
 }
 
 // Returns the same asks, as they'd be if every shot were patient.
-pub inline fn Pilots.patiently(self, asks: Asks) -> Asks {
-  Asks(asks.speed, asks.low, asks.high, @patient_need)
+pub inline fn Pilots.patiently(self, asks: Asks, source: Speed) -> Asks {
+  Asks(asks.speed, asks.low, asks.high, most_needs(@is_behind, asks.speed, source))
 }
 
-// Returns the asks of valves that could jump to any opening for their shots.
-pub inline fn Pilots.unhurried(self, asks: Asks) -> Asks {
+// Returns the same asks, as they'd be if the valves could jump to any opening for their shots.
+pub inline fn Pilots.without_travel(self, asks: Asks) -> Asks {
   var low = asks.low, high = asks.high
   for k in 0..lanes {
     low[k] = if asks.speed[k] > 0 { 0 } else { low[k] }
@@ -229,8 +256,8 @@ pub inline fn Pilots.move_valves(edit self, openings: Openings, allowed: Opening
   for k in 0..lanes {
     limit = min(allowed[k], @ceiling[k])
     is_held_back = (limit < fully_open) & (openings[k] >= limit)
-    is_behind = is_held_back | ((has_given_way[k] == 1) & (openings[k] < fully_open))
-    has_given_way[k] = if is_behind { @wants_water[k] } else { 0 }
+    is_giving_way = is_held_back | ((has_given_way[k] == 1) & (openings[k] < fully_open))
+    has_given_way[k] = if is_giving_way { @wants_water[k] } else { 0 }
   }
 
   @valve = openings
@@ -242,7 +269,7 @@ pub inline fn Pilots.move_valves(edit self, openings: Openings, allowed: Opening
 pub inline fn Pilots.end(edit self, upward: Speeds, peaks_at: [i32; lanes]) {
   var phase = @phase, has_given_way = @has_given_way
   for k in 0..lanes {
-    is_met = (phase[k] != resting) & ((@upward[k] - upward[k]) * 1000 < @upward[k])
+    is_met = (phase[k] != resting) & ((@upward[k] - upward[k]) * trim_parts < @upward[k])
     has_given_way[k] = if is_met { 0 } else { has_given_way[k] }
     phase[k] = if (phase[k] == rising) & (peaks_at[k] >= @at[k]) { holding } else { phase[k] }
     phase[k] = if peaks_at[k] >= @at[k] + @hold[k] { resting } else { phase[k] }
@@ -260,7 +287,7 @@ pub fn Pilots.obstacle(
   upward: LaneSpeed,
   before: LaneOpening,
 ) -> Obstacle {
-  is_too_high = upward * 200 > @upward[k] * 201
+  is_too_high = (upward - @upward[k]) * overshoot_parts > @upward[k]
   if is_too_high { return :slow_valve }
   if @valve[k] == fully_open { return :low_pressure }
   if @has_given_way[k] == 1 { return :featured_jets }

@@ -131,7 +131,7 @@ fn Pilot.turn(edit self, jet: Jet, tick: Int) {
 }
 
 // Returns the Ask of a valve that could jump to any opening for its shot.
-pub fn Pilot.unhurried(self, ask: Ask) -> Ask {
+pub fn Pilot.without_travel(self, ask: Ask) -> Ask {
   if @phase is :resting { ask } else { Ask { ..ask, low: 0, high: @ceiling } }
 }
 

@@ -225,7 +225,7 @@ fn rehearse(pump: Pump, edit schedules: [Schedule], edit hurried: Set<CueId>) ->
     for jet, edit pilot in pilots {
       pilot.move_valve(jets[jet], tick, real.openings[jet], real.allowed[jet])
       openings[jet] = pilot.valve.value()
-      ideal_asks[jet] = pilot.unhurried(asks[jet])
+      ideal_asks[jet] = pilot.without_travel(asks[jet])
     }
 
     real.set(openings)
