@@ -2,7 +2,7 @@
 // at the start of every leg is known by then, so the reels are recorded side by side.
 import parallel
 import ./banks { lanes }
-import ./leg { HoldEnd, Leg, Player, Script, State }
+import ./leg { HoldEnd, Player }
 import ./network { Network }
 import ./outcome { Outcome }
 import ./pilots { Pilots, are_within }
@@ -10,7 +10,9 @@ import ./reel { Position, Positions, Recorder, Reel }
 import ./rehearsal { Prompter, Running }
 import ./schedule { Shot }
 import ./score { Score }
+import ./script { Leg, Script }
 import ./show { Pump }
+import ./state { State }
 import ./track { Track }
 
 // A playhead has to start from the beginning of a reel, so they're kept short.

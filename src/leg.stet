@@ -5,102 +5,21 @@
 // move. At that point the jets' asks follow from the rest, so a State doesn't have to hold them.
 import ./asks { Asks }
 import ./balance { Balance }
-import ./banks { LaneStep, Openings, Seat, Speeds, each_lane, lanes, lanes_where, max_speed }
+import ./banks { LaneStep, Seat, Speeds, each_lane, lanes, lanes_where, max_speed }
 import ./network { Network }
 import ./outcome { Throw }
 import ./pilots {
   Pilots, Tick, are_within, far_off, holding, is_under, resting, rising, shortfall_parts,
 }
 import ./reel { Steps }
-import ./schedule { Ceiling, Shot }
 import ./score { Score }
 import ./show { Pump }
-import ./units { Lean, Opening, fully_open, max_lean }
-
-pub data Leg { from: Int, to: Int }
-
-// A shot or a ceiling, some ticks after the leg's start. Cues go by their numbers in the Score.
-pub data Launch { cue: u32, after: u16, opening: u16, is_patient: Bool }
-pub data Limit { jet: u32, after: u16, opening: u16 }
-
-// The shots and ceilings that can affect a leg, jet by jet and then in order.
-pub data Script { launches: List<Launch> = [], limits: List<Limit> = [] }
-
-// Adds what a jet will do in a leg, and then the next thing if it may have to get ready for that.
-// The lists begin with the first shot after the leg's start, and the first ceiling not before it.
-pub fn Script.add(
-  edit self,
-  score: Score,
-  leg: Leg,
-  jet: Size,
-  shots: [Shot],
-  ceilings: [Ceiling],
-) {
-  notice = score.notices[jet]
-  for shot in shots {
-    if shot.start > leg.to + notice.either { break }
-    opening = if shot.start > leg.to + notice.valve { 0 } else { shot.opening }
-    cue = u32(score.first_cues[jet] + shot.cue)
-    @launches.push(Launch {
-      cue,
-      after: u16(shot.start - leg.from),
-      opening,
-      is_patient: shot.is_patient,
-    })
-
-    if shot.start > leg.to { break }
-  }
-
-  for ceiling in ceilings {
-    if ceiling.tick > leg.to + notice.valve { break }
-    @limits.push(Limit {
-      jet: u32(jet),
-      after: u16(ceiling.tick - leg.from),
-      opening: ceiling.opening,
-    })
-
-    if ceiling.tick >= leg.to { break }
-  }
+import ./script { Leg, Limit, Launch, Script }
+import ./state {
+  State, age_in, has_given_way_in, is_patient_in, is_word_for, jet_word, phase_in, shot_word,
+  swivel_in, valve_in,
 }
-
-// There's a word for each jet, with its valve, swivel, phase and whether it has given way. After
-// those, each jet that isn't resting has two more, for its cue, and its shot's age and patience. If
-// the asks are the same as in the tick before, the valves won't be settled again, and `allowed` has
-// what they were allowed.
-pub data State { words: List<u32>, allowed: List<Openings>? = none }
-
-const field_bits = 14
-
-fn word_of(valve: Opening, swivel: Lean, phase: Int, has_given_way: Int) -> u32 {
-  claim valve_in(result) == valve and swivel_in(result) == swivel
-
-  u32(
-    valve | ((swivel + max_lean) << field_bits) | ((phase * 2 + has_given_way) << (2 * field_bits))
-  )
-}
-
-inline fn valve_in(word: u32) -> Int { word % (1 << field_bits) }
-
-inline fn swivel_in(word: u32) -> Int { Int(word >> field_bits) % (1 << field_bits) - max_lean }
-
-// Whether a word has a jet's valve and swivel where its pilot does.
-spec fn is_word_for(word: u32, pilots: [Pilots], seat: Seat) -> Bool {
-  seat.bank < pilots.size
-    and valve_in(word) == pilots[seat.bank].valve[seat.lane]
-    and swivel_in(word) == pilots[seat.bank].swivel[seat.lane]
-}
-
-// Every valve is shut.
-pub fn State.at_rest(leans: [Int]) -> State {
-  State { words: leans.map(lean => word_of(0, lean, resting, 0)), allowed: [] }
-}
-
-// Whether every jet is resting with its valve shut, so that nothing will move until a shot is due.
-fn State.is_at_rest(self) -> Bool {
-  @allowed == some([]) and @words.all(word => {
-    valve_in(word) == 0 and word >> (2 * field_bits + 1) == resting
-  })
-}
+import ./units { fully_open }
 
 // Next time, this cue should leave this long before its beat, through this opening.
 pub data Lesson { cue: u32, flight: u16, opening: u16 }
@@ -267,11 +186,11 @@ pub simd fn Player.load(edit self, score: Score, leg: Leg, state: State, script:
     edit pilots = @pilots[seat.bank]
     pilots.valve[k] = i32(valve_in(word))
     pilots.swivel[k] = i32(swivel_in(word))
-    pilots.has_given_way[k] = i32((word >> (2 * field_bits)) % 2)
-    phase = word >> (2 * field_bits + 1)
+    pilots.has_given_way[k] = i32(has_given_way_in(word))
+    phase = phase_in(word)
     if phase != resting {
       (cue, shot) = (state.words[at], state.words[at + 1])
-      pilots.begin_shot(k, cue, score.targets[cue], leg.from - shot / 2, is_patient: shot % 2 == 1)
+      pilots.begin_shot(k, cue, score.targets[cue], leg.from - age_in(shot), is_patient_in(shot))
       pilots.phase[k] = i32(phase)
       @watch_afresh(seat)
       at += 2
@@ -305,7 +224,9 @@ pub fn Player.state(self, tick: Int) -> State {
   )
   for seat in seats {
     (pilots, k) = (@pilots[seat.bank], seat.lane)
-    words.push(word_of(pilots.valve[k], pilots.swivel[k], pilots.phase[k], pilots.has_given_way[k]))
+    words.push(
+      jet_word(pilots.valve[k], pilots.swivel[k], pilots.phase[k], pilots.has_given_way[k])
+    )
   }
 
   for seat in seats {
@@ -315,7 +236,7 @@ pub fn Player.state(self, tick: Int) -> State {
     // After its first tick, a shot's age only matters to a sweep.
     oldest = if pilots.sweep[k] == 0.0 { 1 } else { pilots.hold[k] }
     words.push(pilots.cue[k])
-    words.push(u32(min(tick - pilots.start[k], oldest) * 2 + pilots.is_patient[k]))
+    words.push(shot_word(min(tick - pilots.start[k], oldest), pilots.is_patient[k]))
   }
 
   if @has_changed { return State { words } }

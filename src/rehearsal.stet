@@ -4,10 +4,12 @@
 // The legs are grouped in acts, which are rehearsed side by side. Each act starts from a guess at
 // the state that the one before will end in. If that was wrong it starts again, but only goes on
 // until it's back on the path that it took before, which is usually within a few legs.
-import ./leg { Leg, Player, Script, State }
+import ./leg { Player }
 import ./schedule { Ceiling, Schedule, Shot }
 import ./score { Score }
+import ./script { Leg, Script }
 import ./show { CueId, Pump }
+import ./state { State }
 import ./takes { Extremes, PackedScript, Take }
 
 // Short legs are likelier to be seen again, but take more memory.

@@ -1,8 +1,9 @@
 // What's remembered of one playing of a leg. A long show has tens of thousands of these, so each is
 // packed into bytes, as numbers of varying length.
 import leb128
-import ./leg { Leg, Lesson, Limit, Player, Script, Sighting }
+import ./leg { Lesson, Player, Sighting }
 import ./outcome { Throw }
+import ./script { Leg, Limit, Script }
 
 // What a rehearsal keeps of a featured cue's water, from its beat to the end of its hold.
 pub data Extremes {
