@@ -2,8 +2,9 @@
 // at the start of every leg is known by then, so the reels are recorded side by side.
 import parallel
 import ./banks { lanes }
-import ./leg { HoldEnd, Player }
+import ./leg { Player }
 import ./network { Network }
+import ./observer { HoldEnd }
 import ./outcome { Outcome }
 import ./pilots { Pilots, are_within }
 import ./reel { Position, Positions, Recorder, Reel }
@@ -103,8 +104,8 @@ fn record(
 
     prompter.turn_to(score, running, next)
     state = motors.record(edit player, score, next, state, prompter.script)
-    hold_ends.extend(player.hold_ends)
-    for seen in player.sightings {
+    hold_ends.extend(player.observer.hold_ends)
+    for seen in player.observer.sightings {
       edit index = latest[score.targets[seen.cue].jet]
       if index >= 0 and outcomes[index].0 == seen.cue {
         outcomes[index].1.add(seen.throw)

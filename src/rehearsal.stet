@@ -90,7 +90,7 @@ fn Act.rehearse(
     chosen = @stops[i].takes.find_last_where(known => known.is_of(state, script)) else {
       ending = player.play(score, leg, @stops[i].states[state], prompter.script)
       exit = @stops[i + 1].number_of(ending)
-      @stops[i].takes.push(Take(leg, state, exit, script, player))
+      @stops[i].takes.push(Take(leg, state, exit, script, player.observer))
       @stops[i].takes.size - 1
     }
 

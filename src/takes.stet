@@ -1,7 +1,7 @@
 // What's remembered of one playing of a leg. A long show has tens of thousands of these, so each is
 // packed into bytes, as numbers of varying length.
 import leb128
-import ./leg { Lesson, Player, Sighting }
+import ./observer { Lesson, Observer, Sighting }
 import ./outcome { Throw }
 import ./script { Leg, Limit, Script }
 
@@ -45,22 +45,22 @@ pub fn PackedScript.set(edit self, script: Script) {
   put_limits(edit @bytes, script.limits)
 }
 
-// The player has just played the leg, from that script.
-pub fn Take.new(leg: Leg, entry: u32, exit: u32, script: PackedScript, player: Player) -> Take {
+// The observer has just watched the leg being played from that script.
+pub fn Take.new(leg: Leg, entry: u32, exit: u32, script: PackedScript, observer: Observer) -> Take {
   var bytes = List<u8>()
   bytes.reserve(4 * script.bytes.size)
   bytes.extend(script.bytes)
-  put(edit bytes, player.lessons.size)
-  for lesson in player.lessons {
+  put(edit bytes, observer.lessons.size)
+  for lesson in observer.lessons {
     put(edit bytes, lesson.cue)
     put(edit bytes, lesson.flight)
     put(edit bytes, lesson.opening)
   }
 
-  put_limits(edit bytes, player.missed_ceilings)
-  put(edit bytes, player.hurried.size)
-  for cue in player.hurried { put(edit bytes, cue) }
-  for (cue, seen) in extremes_of(player.sightings) {
+  put_limits(edit bytes, observer.missed_ceilings)
+  put(edit bytes, observer.hurried.size)
+  for cue in observer.hurried { put(edit bytes, cue) }
+  for (cue, seen) in extremes_of(observer.sightings) {
     put(edit bytes, cue)
     put(edit bytes, seen.lowest)
     put(edit bytes, seen.lowest_launch - leg.from)

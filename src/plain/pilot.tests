@@ -1,4 +1,4 @@
-// The plain version of ../pilots.stet and ../leg.stet, which the tests compare them with.
+// The plain version of ../pilots.stet and ../observer.stet, which the tests compare them with.
 //
 // Steers one jet through a rehearsal, a tick at a time, and notes how each of its cues turned out.
 import ./balance { Ask }
