@@ -6,7 +6,6 @@ import ./ramp { Passage }
 import ./show { Pump }
 import ./track { Playhead }
 import ./units { ticks_per_second }
-import ./valve_program
 import ./warnings { Fault, Peak }
 
 // The passage's water is compared with the show's from this many ticks before to as many after.
@@ -19,7 +18,7 @@ data Water { pose: Pose, peak: Peak }
 
 // Returns each jet's wrong lean, and then its tallest spout.
 pub fn of_pump(pump: Pump, plan: PumpPlan, passage: Passage) -> List<List<Fault>> {
-  ramps = valve_program.ramps_of(pump, plan, passage)
+  ramps = ramp.ramps_of(pump, plan, passage)
   at_end = Playhead(plan.swivels, passage.to)
   last_leans = Network(pump).seats.map(seat => Int(at_end.positions()[seat.bank][seat.lane]))
 

@@ -1,7 +1,11 @@
 // The moves that take a jet from idle into a passage of the show, and shut it afterward. A motor
 // can't jump, so each takes as many ticks as the motor needs.
+import ./banks { Seat }
+import ./final_run { PumpPlan }
+import ./network { Network }
 import ./reel { Position }
-import ./show { Jet, Step }
+import ./show { Jet, Pump, Step }
+import ./track { Track, unpack }
 
 // A motor's run at full speed. It first moves in the tick after `start`.
 pub data Ramp { from: Position, to: Position, step: Step, start: Int }
@@ -89,4 +93,48 @@ pub fn Ramps.new(jet: Jet, passage: Passage, edges: Edges) -> Ramps {
     open,
     shut: Ramp { from: edges.last_opening, to: 0, step: jet.valve_step(), start: passage.to },
   }
+}
+
+// Returns the ramps for each of a pump's jets.
+pub fn ramps_of(pump: Pump, plan: PumpPlan, passage: Passage) -> List<Ramps> {
+  // They meet the show's own commands at both ends of the passage.
+  claim result.size == pump.jets.size
+  claim every jet in result { jet.turn.start <= jet.open.start and jet.shut.to == 0 }
+  claim if Network(pump) returns layout {
+    every j, jet in pump.jets {
+      result[j].fit(
+        jet,
+        passage,
+        position_at(plan.swivels, layout.seats[j], passage.from - 1),
+        position_at(plan.valves, layout.seats[j], passage.from - 1 + jet.valve_delay),
+        position_at(plan.valves, layout.seats[j], passage.to + jet.valve_delay),
+      )
+    }
+  }
+
+  seats = Network(pump).seats
+  delays = pump.jets.map(jet => jet.valve_delay)
+  leans = sent_by(passage.from - 1, plan.swivels, seats, List.filled(seats.size, 0))
+  openings = sent_by(passage.from - 1, plan.valves, seats, delays)
+  last_openings = sent_by(passage.to, plan.valves, seats, delays)
+  List.filled_by(pump.jets.size, j => {
+    edges = Edges { lean: leans[j], opening: openings[j], last_opening: last_openings[j] }
+    Ramps(pump.jets[j], passage, edges)
+  })
+}
+
+spec fn position_at(track: Track, seat: Seat, tick: Int) -> Int {
+  track.at(tick).get(seat.bank).map(row => Int(row[seat.lane])) else 0
+}
+
+// Returns where each motor has been sent by the end of a tick. It gets there after its delay.
+fn sent_by(tick: Int, track: Frozen<Track>, seats: [Seat], delays: [Size]) -> List<Position> {
+  require delays.size == seats.size, every seat in seats { seat.bank < track.steps.size }
+  claim result.size == seats.size
+  claim every j, seat in seats { result[j] == position_at(track, seat, tick + delays[j]) }
+
+  rows = unpack(track, tick, (delays.max() else 0) + 1)
+  List.filled_by(seats.size, j => {
+    Position(rows[delays[j] * track.steps.size + seats[j].bank][seats[j].lane])
+  })
 }

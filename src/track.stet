@@ -116,3 +116,35 @@ pub fn Playhead.advance(edit self) -> Bool {
 
   @track.reels[@reel].play(edit @place)
 }
+
+// Returns where every bank's motors are in each of some ticks, tick by tick.
+pub fn unpack(track: Frozen<Track>, from: Int, ticks: Size) -> List<[i16; lanes]> {
+  // Every piece of a file sees the same track, so no motor jumps from one piece to the next.
+  claim result.size == ticks * track.steps.size
+  claim every i in 0..ticks { has_tick(result, i * track.steps.size, track.at(from + i)) }
+
+  var playhead = Playhead(track, from), rows = List<[i16; lanes]>()
+  rows.reserve(ticks * playhead.positions().size)
+  for done in 0..ticks {
+    invariant rows.size == done * track.steps.size
+
+    add_tick(edit rows, playhead.positions())
+    _ = playhead.advance()
+  }
+
+  rows
+}
+
+// Whether a tick's positions are in the rows from `first` on.
+spec fn has_tick(rows: [[i16; lanes]], first: Int, all: [Positions]) -> Bool {
+  0 <= first and first + all.size <= rows.size and every b, positions in all {
+    every k in 0..lanes { rows[first + b][k] == positions[k] }
+  }
+}
+
+inline fn add_tick(edit rows: List<[i16; lanes]>, all: [Positions]) {
+  claim (old rows).is_prefix_of(rows) and rows.size == old rows.size + all.size
+  claim has_tick(rows, old rows.size, all)
+
+  for positions in all { rows.push(banks.row_of(k => i16(positions[k]))) }
+}

@@ -2,13 +2,11 @@
 // the rows go jet by jet: first its light, then its swivel and then its valve.
 import parallel
 import ./banks { Seat }
-import ./final_run { PumpPlan }
 import ./network { Network }
 import ./planner { Plan }
-import ./ramp { Edges, Passage, Ramp, Ramps }
-import ./reel { Position, Positions }
-import ./show { Light, Pump, Show }
-import ./track { Playhead, Track }
+import ./ramp { Passage, Ramp, Ramps, ramps_of }
+import ./show { Light, Show }
+import ./track { unpack }
 import ./units { fully_open, hundredths, max_lean }
 
 // The file is made in pieces of about this many ticks times jets.
@@ -109,50 +107,6 @@ pub fn ValveProgram.cut(show: Show, plan: Plan, passage: Passage) -> ValveProgra
   ValveProgram { ..ValveProgram(show, plan, passage.from), passage, ramps, start, end }
 }
 
-// Returns the ramps for each of a pump's jets.
-pub fn ramps_of(pump: Pump, plan: PumpPlan, passage: Passage) -> List<Ramps> {
-  // They meet the show's own commands at both ends of the passage.
-  claim result.size == pump.jets.size
-  claim every jet in result { jet.turn.start <= jet.open.start and jet.shut.to == 0 }
-  claim if Network(pump) returns layout {
-    every j, jet in pump.jets {
-      result[j].fit(
-        jet,
-        passage,
-        position_at(plan.swivels, layout.seats[j], passage.from - 1),
-        position_at(plan.valves, layout.seats[j], passage.from - 1 + jet.valve_delay),
-        position_at(plan.valves, layout.seats[j], passage.to + jet.valve_delay),
-      )
-    }
-  }
-
-  seats = Network(pump).seats
-  delays = pump.jets.map(jet => jet.valve_delay)
-  leans = sent_by(passage.from - 1, plan.swivels, seats, List.filled(seats.size, 0))
-  openings = sent_by(passage.from - 1, plan.valves, seats, delays)
-  last_openings = sent_by(passage.to, plan.valves, seats, delays)
-  List.filled_by(pump.jets.size, j => {
-    edges = Edges { lean: leans[j], opening: openings[j], last_opening: last_openings[j] }
-    Ramps(pump.jets[j], passage, edges)
-  })
-}
-
-spec fn position_at(track: Track, seat: Seat, tick: Int) -> Int {
-  track.at(tick).get(seat.bank).map(row => Int(row[seat.lane])) else 0
-}
-
-// Returns where each motor has been sent by the end of a tick. It gets there after its delay.
-fn sent_by(tick: Int, track: Frozen<Track>, seats: [Seat], delays: [Size]) -> List<Position> {
-  require delays.size == seats.size, every seat in seats { seat.bank < track.steps.size }
-  claim result.size == seats.size
-  claim every j, seat in seats { result[j] == position_at(track, seat, tick + delays[j]) }
-
-  rows = unpack(track, tick, (delays.max() else 0) + 1)
-  List.filled_by(seats.size, j => {
-    Position(rows[delays[j] * track.steps.size + seats[j].bank][seats[j].lane])
-  })
-}
-
 pub fn ValveProgram.piece_count(self) -> Int { (@end - @start).ceil_div(@piece_ticks) }
 
 // The plan has to be the one that the program was made with.
@@ -220,38 +174,6 @@ fn put_move(edit out: List<u8>, tick: Int, time: Str, label: Label, ramp: Ramp) 
   out.extend(time)
   out.extend(label.bytes[..label.size])
   out.extend("{hundredths(ramp.at(tick))}\n")
-}
-
-// Where every bank's motors are in each of some ticks, tick by tick.
-fn unpack(track: Frozen<Track>, from: Int, ticks: Size) -> List<[i16; banks.lanes]> {
-  // Every piece of the file sees the same track, so no motor jumps from one piece to the next.
-  claim result.size == ticks * track.steps.size
-  claim every i in 0..ticks { has_tick(result, i * track.steps.size, track.at(from + i)) }
-
-  var playhead = Playhead(track, from), rows = List<[i16; banks.lanes]>()
-  rows.reserve(ticks * playhead.positions().size)
-  for done in 0..ticks {
-    invariant rows.size == done * track.steps.size
-
-    add_tick(edit rows, playhead.positions())
-    _ = playhead.advance()
-  }
-
-  rows
-}
-
-// Whether a tick's positions are in the rows from `first` on.
-spec fn has_tick(rows: [[i16; banks.lanes]], first: Int, all: [Positions]) -> Bool {
-  0 <= first and first + all.size <= rows.size and every b, positions in all {
-    every k in 0..banks.lanes { rows[first + b][k] == positions[k] }
-  }
-}
-
-inline fn add_tick(edit rows: List<[i16; banks.lanes]>, all: [Positions]) {
-  claim (old rows).is_prefix_of(rows) and rows.size == old rows.size + all.size
-  claim has_tick(rows, old rows.size, all)
-
-  for positions in all { rows.push(banks.row_of(k => i16(positions[k]))) }
 }
 
 // Adds the rows from one tick up to another.
