@@ -31,7 +31,7 @@ pub fn text(show: Show, plan: Plan, summary: Summary) -> Text {
 
 pub fn passage(tally: Tally) -> Text {
   commands = tally.rows.with_noun("command", "commands")
-  "The passage has {commands}, from {tally.first} s to {tally.last} s.\n"
+  "The passage has {commands}, from {hundredths(tally.first)} s to {hundredths(tally.last)} s.\n"
 }
 
 pub fn stray_in_passage(show: Show, plan: Plan, cut: Passage) -> Text {

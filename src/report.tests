@@ -153,5 +153,5 @@ test "a late cue's own spout and the one that leads into it each get a row" {
     """
 }
 
-expect passage(Tally { rows: 1204, first: "6.00", last: "10.38" })
+expect passage(Tally { rows: 1204, first: 600, last: 1038 })
   == "The passage has 1,204 commands, from 6.00 s to 10.38 s.\n"

@@ -47,11 +47,13 @@ data Channel {
   valve: Label,
 }
 
-// The file runs from tick `start` up to `end`. Outside the passage, it has only the ramps' rows.
+// A passage, with the ramps for each channel. Outside the passage, a file has only their rows.
+data Excerpt { passage: Passage, ramps: List<Ramps> }
+
+// The file runs from tick `start` up to `end`.
 pub type ValveProgram {
   channels: List<Channel>,
-  passage: Passage,
-  ramps: List<Ramps> = [],  // for each channel, unless the file is the whole show's
+  excerpt: Excerpt? = none,  // none for the whole show
   start: Int,
   end: Int,
   piece_ticks: Int,
@@ -85,14 +87,16 @@ pub fn ValveProgram.new(show: Show, plan: Plan, start: Int) -> ValveProgram {
   }
 
   piece_ticks = max(piece_size / channels.size, least_piece_ticks)
-  ValveProgram { channels, passage: Passage { from: start, to: end - 1 }, start, end, piece_ticks }
+  ValveProgram { channels, start, end, piece_ticks }
 }
 
 // Returns the program for one passage, on a fountain that's idle before it and shut after it.
 pub fn ValveProgram.cut(show: Show, plan: Plan, passage: Passage) -> ValveProgram {
   // The file takes in every move of every ramp, so it doesn't end while a valve is open.
-  claim result.passage == passage and result.start <= passage.from and passage.to < result.end
-  claim every jet in result.ramps { jet.lie_within(result.start, result.end) }
+  claim result.start <= passage.from and passage.to < result.end
+  claim result.excerpt is some(own)
+    and own.passage == passage
+    and every jet in own.ramps { jet.lie_within(result.start, result.end) }
 
   var ramps = List<Ramps>(), start = passage.from, end = passage.to + 1
   for p, pump in show.pumps {
@@ -104,80 +108,86 @@ pub fn ValveProgram.cut(show: Show, plan: Plan, passage: Passage) -> ValveProgra
     }
   }
 
-  ValveProgram { ..ValveProgram(show, plan, passage.from), passage, ramps, start, end }
+  excerpt = Excerpt { passage, ramps }
+  ValveProgram { ..ValveProgram(show, plan, passage.from), excerpt, start, end }
 }
 
 pub fn ValveProgram.piece_count(self) -> Int { (@end - @start).ceil_div(@piece_ticks) }
 
 // The plan has to be the one that the program was made with.
 pub fn ValveProgram.piece(self, plan: Plan, number: Int) -> List<u8> {
-  var out = List<u8>()
-  if number == 0 { out.extend("seconds,jet,control,value\n") }
+  var out = Rows {}
+  if number == 0 { out.bytes.extend("seconds,jet,control,value\n") }
   @put_piece(edit out, plan, number)
-  out
+  take out.bytes
 }
 
-// How many rows a file has below its heading, and the seconds of the first and the last.
-pub data Tally { rows: Size, first: Text, last: Text }
+// How many rows there are, and the ticks of the first and the last.
+pub data Tally { rows: Int = 0, first: Int = Int.max_value(), last: Int = Int.min_value() }
 
-// This makes the pieces again, and reads their rows.
+inline fn Tally.add(edit self, other: Tally) {
+  @rows += other.rows
+  @first = min(@first, other.first)
+  @last = max(@last, other.last)
+}
+
+// Some of a file's rows, which are counted as they're added.
+data Rows { bytes: List<u8> = [], tally: Tally = Tally {} }
+
+inline fn Rows.count(edit self, rows: Int, tick: Int) {
+  @tally.add(Tally { rows, first: tick, last: tick })
+}
+
+// The pieces aren't kept once they're saved, so this makes them again. Every jet has a row for its
+// light, so there's at least one.
 pub fn ValveProgram.tally(self, plan: Plan) -> Tally {
-  tallies = parallel
-    .filled_by(@piece_count(), number => {
-      var out = List<u8>()
-      @put_piece(edit out, plan, number)
-      tally_of(out)
-    })
-    .filter(piece => piece.rows > 0)
+  pieces = parallel.filled_by(@piece_count(), number => {
+    var out = Rows {}
+    @put_piece(edit out, plan, number)
+    out.tally
+  })
 
-  // Every jet has a row for its light, so there's at least one.
-  Tally {
-    rows: tallies.sum(piece => piece.rows),
-    first: tallies[0].first,
-    last: tallies[tallies.size - 1].last,
-  }
+  var total = Tally {}
+  for piece in pieces { total.add(piece) }
+  total
 }
 
-fn tally_of(rows: [u8]) -> Tally {
-  (earlier, last) = rows.trim_end().cut_last('\n')
-  Tally {
-    rows: rows.count(byte => byte == '\n'),
-    first: rows.cut(',').0.utf8_lossy(),
-    last: (last else earlier).cut(',').0.utf8_lossy(),
-  }
-}
-
-fn ValveProgram.put_piece(self, edit out: List<u8>, plan: Plan, number: Int) {
+fn ValveProgram.put_piece(self, edit out: Rows, plan: Plan, number: Int) {
   from = @start + number * @piece_ticks
   to = min(from + @piece_ticks, @end)
-  (inside, after) = (@passage.from.clamp(from, to), (@passage.to + 1).clamp(from, to))
-  @put_ramps(edit out, from, inside)
-  put_rows(edit out, @channels, plan, inside, after)
-  @put_ramps(edit out, after, to)
+  if @excerpt is some(Excerpt { passage, ramps }) {
+    (inside, after) = (passage.from.clamp(from, to), (passage.to + 1).clamp(from, to))
+    put_ramps(edit out, @channels, ramps, from, inside)
+    put_rows(edit out, @channels, plan, inside, after)
+    put_ramps(edit out, @channels, ramps, after, to)
+  } else {
+    put_rows(edit out, @channels, plan, from, to)
+  }
 }
 
 // Adds the ramps' rows from one tick up to another.
-fn ValveProgram.put_ramps(self, edit out: List<u8>, from: Int, to: Int) {
+fn put_ramps(edit out: Rows, channels: [Channel], ramps: [Ramps], from: Int, to: Int) {
   for tick in from..to {
     time = hundredths(tick)
-    for c, ramps in @ramps {
-      put_move(edit out, tick, time, @channels[c].swivel, ramps.turn)
-      put_move(edit out, tick, time, @channels[c].valve, ramps.open)
-      put_move(edit out, tick, time, @channels[c].valve, ramps.shut)
+    for c, channel in channels {
+      put_move(edit out, tick, time, channel.swivel, ramps[c].turn)
+      put_move(edit out, tick, time, channel.valve, ramps[c].open)
+      put_move(edit out, tick, time, channel.valve, ramps[c].shut)
     }
   }
 }
 
 // Adds a row if the ramp moves its motor in this tick.
-fn put_move(edit out: List<u8>, tick: Int, time: Str, label: Label, ramp: Ramp) {
+fn put_move(edit out: Rows, tick: Int, time: Str, label: Label, ramp: Ramp) {
   if ramp.at(tick) == ramp.at(tick - 1) { return }
-  out.extend(time)
-  out.extend(label.bytes[..label.size])
-  out.extend("{hundredths(ramp.at(tick))}\n")
+  out.bytes.extend(time)
+  out.bytes.extend(label.bytes[..label.size])
+  out.bytes.extend("{hundredths(ramp.at(tick))}\n")
+  out.count(1, tick)
 }
 
-// Adds the rows from one tick up to another.
-fn put_rows(edit out: List<u8>, channels: [Channel], plan: Plan, from: Int, to: Int) {
+// Adds the show's rows from one tick up to another.
+fn put_rows(edit out: Rows, channels: [Channel], plan: Plan, from: Int, to: Int) {
   longest_delay = channels.map(channel => channel.delay).max() else 0
   valves = plan.pumps.map(pump => unpack(pump.valves, from - 1, to - from + 1 + longest_delay))
   swivels = plan.pumps.map(pump => unpack(pump.swivels, from - 1, to - from + 1))
@@ -187,10 +197,11 @@ fn put_rows(edit out: List<u8>, channels: [Channel], plan: Plan, from: Int, to: 
   var line = List.filled(room, u8(0))
   for tick in from..to {
     time = Label(hundredths(tick))
-    var at = 0
+    var at = 0, rows = 0
     for c, channel in channels {
       if channel.lights.get(next_lights[c]) is some((when, light)) and when == tick {
         at = put_row(edit line, at, time, channel.light, word_of("{light.name}\n"))
+        rows += 1
         next_lights[c] += 1
       }
 
@@ -201,16 +212,19 @@ fn put_rows(edit out: List<u8>, channels: [Channel], plan: Plan, from: Int, to: 
       lean = leans[before + bank_count][lane]
       if lean != leans[before][lane] {
         at = put_row(edit line, at, time, channel.swivel, endings[lean + max_lean])
+        rows += 1
       }
 
       openings = valves[channel.pump][before + channel.delay * bank_count..]
       opening = openings[bank_count][lane]
       if opening != openings[0][lane] {
         at = put_row(edit line, at, time, channel.valve, endings[opening + max_lean])
+        rows += 1
       }
     }
 
-    out.extend(line[..at])
+    out.bytes.extend(line[..at])
+    if rows > 0 { out.count(rows, tick) }
   }
 }
 
