@@ -4,6 +4,7 @@ import ./report
 import ./samples
 import ./show { Show }
 import ./stage
+import ./track { Playhead }
 import ./valve_program { ValveProgram }
 
 fn expect_plain_lines(show: Show, passage: Passage) {

@@ -1,12 +1,10 @@
-// Finds water that goes where no cue sent it. This plays a pump's commands, so what it sees is what
-// the valve program throws. The rest of the plan only says which cue each tick is for.
-import ./banks { LaneOpening, Openings, lanes }
+// Finds water that goes where no cue sent it. The water comes from playing a pump's commands, and
+// the rest of the plan only says which cue each tick is for.
 import ./final_run { PumpPlan }
-import ./network { Network }
 import ./outcome { Outcome, early_ticks }
+import ./playback
 import ./schedule { Shot }
 import ./show { Cue, Pump }
-import ./track { Playhead }
 import ./units { Lean, Speed }
 
 const lean_tolerance = 5 * units.degree
@@ -24,28 +22,16 @@ pub data Warning { cue: Size, fault: Fault }
 
 // Returns each jet's wrong leans, and then its spouts as they were thrown.
 pub simd fn of_pump(pump: Pump, plan: PumpPlan) -> List<List<Warning>> {
-  var pipes = Network(pump), openings = List<Openings>.filled(pipes.banks.size, [0; lanes])
   var lookouts =
     List.filled_by(pump.jets.size, j => Lookout(pump.jets[j].cues, plan.shots[j], plan.outcomes[j]))
-  (from, to) = plan.valves.span()
-  var valves = Playhead(plan.valves, from - 1), swivels = Playhead(plan.swivels, from - 1)
-  for tick in from..=to {
-    _ = swivels.advance()
-    if valves.advance() {
-      for b, row in valves.positions() { openings[b] = banks.row_of(k => LaneOpening(row[k])) }
-      pipes.solve(openings)
+  (first, last) = plan.valves.span()
+  playback.play(pump, plan, none, first, last + 1, (j, jet) => {
+    if jet.speed is some(speed) {
+      lookouts[j].see_water(jet.tick, speed, jet.lean)
+    } else {
+      lookouts[j].see_shut()
     }
-
-    leans = swivels.positions()
-    for j, seat in pipes.seats {
-      opening = openings[seat.bank][seat.lane]
-      if opening == 0 {
-        lookouts[j].see_shut()
-      } else {
-        lookouts[j].see_water(tick, pipes.speed_of(seat, opening), leans[seat.bank][seat.lane])
-      }
-    }
-  }
+  })
 
   for edit lookout in lookouts { lookout.end_own_water() }
   lookouts.map(lookout => lookout.warnings())
