@@ -7,13 +7,12 @@ import system
 import ./film { Film }
 import ./labels
 import ./output
-import ./planner
+import ./preview { Preview }
 import ./ramp { Passage }
-import ./report
+import ./show { Show }
 import ./show_file
-import ./stage { Stage }
+import ./stage { Stage, Summary }
 import ./units
-import ./valve_program { ValveProgram }
 
 // Plans a musical fountain's show, and prints the heights that it would miss.
 data Options {
@@ -67,23 +66,41 @@ fn check_files(options: Options) {
 
 fn run(options: Options) {
   check_files(options)
-  text = io.read_text(options.show.path()) catch e {
-    fail Failure { exit_code: bad_input, message: "{e}" }
-  }
-
-  name = options.show.text()
-  show = show_file.parse(text) catch mistake {
-    fail Failure { exit_code: bad_show, message: "{name}:{mistake.line}: {mistake.message}" }
-  }
-
+  show = read_show(options.show)
   if options.beats { return print(labels.text(show)) }
 
-  plan = planner.plan(show)
-  summary = stage.perform(show, plan) catch dry {
+  preview = preview_of(show, options.show.text())
+  span = fit_span(options, preview.summary)
+  passage: Passage? = if options.passage { span } else { none }
+  if options.valves is some(file) { save_valves(file.path(), preview, passage) }
+  if options.frames is some(file) {
+    // Two names for a new file can only be seen to be the same once it's there.
+    check_files(options)
+    cut = film.Cut { width: options.width, from: span.from, to: span.to }
+    save_frames(file.path(), preview, cut)
+  }
+
+  print(preview.report(passage))
+}
+
+fn read_show(file: cli.File) -> Show {
+  text = io.read_text(file.path()) catch e { fail Failure { exit_code: bad_input, message: "{e}" } }
+
+  show_file.parse(text) catch mistake {
+    message = "{file.text()}:{mistake.line}: {mistake.message}"
+    fail Failure { exit_code: bad_show, message }
+  }
+}
+
+fn preview_of(take show: Show, name: Str) -> Preview {
+  Preview(show) catch dry {
     message = "{name}: the basin runs dry at {units.hundredths(dry.tick)} s"
     fail Failure { exit_code: bad_show, message }
   }
+}
 
+// Returns the part of the show that's between --from and --to.
+fn fit_span(options: Options, summary: Summary) -> Passage {
   from = max(options.from?.units else summary.start, summary.start)
   to = min(options.to?.units else summary.end, summary.end)
   if from > to {
@@ -94,52 +111,38 @@ fn run(options: Options) {
     }
   }
 
-  passage = Passage { from, to }
-  var passage_lines = ""
-  if options.valves is some(file) {
-    program = if options.passage {
-      ValveProgram.cut(show, plan, passage)
-    } else {
-      ValveProgram(show, plan, summary.start)
-    }
+  Passage { from, to }
+}
 
-    output.save(
-      file.path(),
-      0,
-      (edit count) => {
-        count += 1
-        if count <= program.piece_count() { count - 1 } else { none }
-      },
-      number => program.piece(plan, number),
-    ) catch e {
-      fail Failure { exit_code: lost_output, message: "{e}" }
-    }
+fn save_valves(path: Path, preview: Preview, passage: Passage?) {
+  (program, plan) = (preview.valve_program(passage), preview.plan)
+  output.save(
+    path,
+    0,
+    (edit count) => {
+      count += 1
+      if count <= program.piece_count() { count - 1 } else { none }
+    },
+    number => program.piece(plan, number),
+  ) catch e {
+    fail Failure { exit_code: lost_output, message: "{e}" }
+  }
+}
 
-    if options.passage {
-      passage_lines =
-        report.passage(program.tally(plan)) + report.stray_in_passage(show, plan, passage)
-    }
+fn save_frames(path: Path, preview: Preview, cut: film.Cut) {
+  frames = Film(preview.show, preview.plan, cut)
+  start = Stage(preview.show, preview.plan, needed_from: cut.from) catch _ {
+    panic("the basin has filled the pipes before")
   }
 
-  if options.frames is some(file) {
-    // Two names for a new file can only be seen to be the same once it's there.
-    check_files(options)
-    frames = Film(show, plan, film.Cut { width: options.width, from, to })
-    start = Stage(show, plan, needed_from: from) catch _ {
-      panic("the basin has filled the pipes before")
-    }
-
-    output.save(
-      file.path(),
-      start,
-      (edit rest) => frames.next_clip(edit rest),
-      clip => frames.develop(clip),
-    ) catch e {
-      fail Failure { exit_code: lost_output, message: "{e}" }
-    }
+  output.save(
+    path,
+    start,
+    (edit rest) => frames.next_clip(edit rest),
+    clip => frames.develop(clip),
+  ) catch e {
+    fail Failure { exit_code: lost_output, message: "{e}" }
   }
-
-  print(report.text(show, plan, summary) + passage_lines)
 }
 
 fn print(text: Str) {

@@ -1,8 +1,9 @@
 // Finds water that a passage's file throws on an idle fountain, and that the whole show doesn't.
 import ./final_run { PumpPlan }
+import ./planner { Plan }
 import ./playback { PassageFile }
 import ./ramp { Passage }
-import ./show { Pump }
+import ./show { Pump, Show }
 import ./units { ticks_per_second }
 import ./warnings { Fault, Peak }
 
@@ -12,8 +13,13 @@ const nearby_ticks = ticks_per_second
 // What leaves a jet in one tick of the whole show. A shut valve's peak has no height.
 data Water { lean: Int, peak: Peak }
 
+// Returns the faults by pump, and then by jet.
+pub fn of_show(show: Show, plan: Plan, passage: Passage) -> List<List<List<Fault>>> {
+  List.filled_by(show.pumps.size, p => of_pump(show.pumps[p], plan.pumps[p], passage))
+}
+
 // Returns each jet's wrong lean, and then its tallest spout.
-pub fn of_pump(pump: Pump, plan: PumpPlan, passage: Passage) -> List<List<Fault>> {
+fn of_pump(pump: Pump, plan: PumpPlan, passage: Passage) -> List<List<Fault>> {
   file = PassageFile(pump, plan, passage)
   var worst = List.filled(pump.jets.size, Worst {})
   for (from, to) in file.differing_spans() {

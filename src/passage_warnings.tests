@@ -1,8 +1,6 @@
 import ./plain/warnings as plain
-import ./planner
 import ./report
 import ./samples
-import ./show { Show }
 import ./stage
 import ./track { Playhead }
 import ./valve_program { ValveProgram }
@@ -10,7 +8,7 @@ import ./valve_program { ValveProgram }
 fn expect_plain_lines(show: Show, passage: Passage) {
   plan = planner.plan(show)
   file = samples.text_of(ValveProgram.cut(show, plan, passage), plan)
-  expect report.stray_in_passage(show, plan, passage).lines().map(line => copy line)
+  expect report.stray_in_passage(show, of_show(show, plan, passage)).lines().map(line => copy line)
     == plain.passage_lines(show, samples.as_plain(show, plan), file, passage.to)
 }
 

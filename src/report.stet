@@ -1,16 +1,13 @@
 // Tells the designer which heights were missed, and why, and warns of water that went astray.
-import parallel
 import unicode
 import ./outcome { Miss, Obstacle, is_late, miss_of }
-import ./passage_warnings
 import ./planner { Plan }
-import ./ramp { Passage }
 import ./show { Cue, Show }
 import ./stage { Summary }
 import ./statement { Number }
 import ./units { hundredths }
 import ./valve_program { Tally }
-import ./warnings { Fault }
+import ./warnings { Fault, Warning }
 
 table reason(obstacle: Obstacle) -> Str {
   :featured_jets => "gave way to featured jets"
@@ -20,13 +17,14 @@ table reason(obstacle: Obstacle) -> Str {
 
 const busy = "the jet is busy with another cue"
 
-pub fn text(show: Show, plan: Plan, summary: Summary) -> Text {
+// `found` has the warnings by pump, and then by jet.
+pub fn text(show: Show, plan: Plan, summary: Summary, found: [List<List<Warning>>]) -> Text {
   totals = """
     {show.jet_count().with_noun("jet", "jets")}, {show.cue_count().with_noun("cue", "cues")}, from {hundredths(summary.start)} s to {hundredths(summary.end)} s.
     Of {liters(show.basin)}, the pipes hold {liters(summary.in_pipes)} and the air up to {liters(summary.most_in_air)}.
 
     """
-  totals + missed_heights(show, plan) + stray_water(show, plan)
+  totals + missed_heights(show, plan) + stray_water(show, found)
 }
 
 pub fn passage(tally: Tally) -> Text {
@@ -34,10 +32,10 @@ pub fn passage(tally: Tally) -> Text {
   "The passage has {commands}, from {hundredths(tally.first)} s to {hundredths(tally.last)} s.\n"
 }
 
-pub fn stray_in_passage(show: Show, plan: Plan, cut: Passage) -> Text {
+pub fn stray_in_passage(show: Show, found: [List<List<Fault>>]) -> Text {
   var lines = ""
   for p, pump in show.pumps {
-    for j, faults in passage_warnings.of_pump(pump, plan.pumps[p], cut) {
+    for j, faults in found[p] {
       for fault in faults {
         what = match fault {
           :wrong_lean(_) => describe(fault)
@@ -68,8 +66,7 @@ fn missed_heights(show: Show, plan: Plan) -> Text {
     + table_of(["asked", "got", "why"], [:right, :right], misses)
 }
 
-fn stray_water(show: Show, plan: Plan) -> Text {
-  found = parallel.filled_by(show.pumps.size, p => warnings.of_pump(show.pumps[p], plan.pumps[p]))
+fn stray_water(show: Show, found: [List<List<Warning>>]) -> Text {
   var rows = List<Row>()
   for p, pump in show.pumps {
     for j, jet in pump.jets {

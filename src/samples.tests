@@ -7,10 +7,9 @@ import ./plain/planner as plain_planner { JetPlan }
 import ./plain/schedule { Shot }
 import ./plain/track { Track }
 import ./planner
-import ./report
+import ./preview { Preview }
 import ./show { Pump, Show }
 import ./show_file
-import ./stage
 import ./track as packed
 import ./units
 import ./valve_program as csv { ValveProgram }
@@ -227,10 +226,7 @@ pub fn text_of(program: ValveProgram, plan: planner.Plan) -> Text {
   List.filled_by(program.piece_count(), i => program.piece(plan, i)).flatten().utf8_lossy()
 }
 
-pub fn report_of(show: Show) -> Text {
-  plan = planner.plan(show)
-  report.text(show, plan, stage.perform(show, plan))
-}
+pub fn report_of(show: Show) -> Text { Preview(show).report(passage: none) }
 
 pub fn miss_rows(show: Show) -> List<Text> { rows_under("why", report_of(show)) }
 

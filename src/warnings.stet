@@ -1,10 +1,12 @@
 // Finds water that goes where no cue sent it. The water comes from playing a pump's commands, and
 // the rest of the plan only says which cue each tick is for.
+import parallel
 import ./final_run { PumpPlan }
 import ./outcome { Outcome, early_ticks }
+import ./planner { Plan }
 import ./playback
 import ./schedule { Shot }
-import ./show { Cue, Pump }
+import ./show { Cue, Pump, Show }
 import ./units { Lean, Speed }
 
 const lean_tolerance = 5 * units.degree
@@ -20,8 +22,13 @@ pub inline fn Peak.new(tick: Int, speed: Speed, lean: Lean) -> Peak {
 pub type Fault = wrong_lean(degrees: Int) | spout(Peak)
 pub data Warning { cue: Size, fault: Fault }
 
+// Returns the warnings by pump, and then by jet.
+pub fn of_show(show: Show, plan: Plan) -> List<List<List<Warning>>> {
+  parallel.filled_by(show.pumps.size, p => of_pump(show.pumps[p], plan.pumps[p]))
+}
+
 // Returns each jet's wrong leans, and then its spouts as they were thrown.
-pub simd fn of_pump(pump: Pump, plan: PumpPlan) -> List<List<Warning>> {
+simd fn of_pump(pump: Pump, plan: PumpPlan) -> List<List<Warning>> {
   var lookouts =
     List.filled_by(pump.jets.size, j => Lookout(pump.jets[j].cues, plan.shots[j], plan.outcomes[j]))
   (first, last) = plan.valves.span()

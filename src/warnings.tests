@@ -1,7 +1,5 @@
 import ./plain/warnings as plain
-import ./planner
 import ./samples { at_tempo_60, report_of, warning_rows }
-import ./show { Show }
 
 test "a nozzle that passes upright between two arches throws a spout" {
   show = at_tempo_60("""
