@@ -7,7 +7,7 @@ import ./asks { Asks }
 import ./balance { Balance }
 import ./banks { LaneStep, Seat, each_lane, lanes, lanes_where }
 import ./network { Network }
-import ./observer { Observer, Purpose }
+import ./observer { Observer, Purpose, Shortage }
 import ./pilots { Pilots, Tick, are_within, far_off, resting }
 import ./reel { Steps }
 import ./score { Score }
@@ -276,17 +276,19 @@ pub simd fn Player.finish_tick(edit self, leg: Leg, tick: Tick) {
     @balance.keep_within_reach(@asks)
   }
 
+  var shortage = Shortage()
   for b, edit pilots in @pilots {
     before = copy pilots.valve
     pilots.move_valves(@balance.openings[b], @balance.allowed[b])
-    outflow = pilots.outflow(tick, @balance.network.pressures_at(b))
-    @observer.see_water(b, pilots, outflow, tick, before)
-    if @balance.is_limited {
-      @observer.see_shortage(b, pilots, outflow, @balance, @asks[b])
-    }
+    speeds = banks.speeds_through(pilots.valve, @balance.network.pressures_at(b))
+    upward = banks.upward_parts(speeds, pilots.cosine)
+    var peaks_at = banks.ticks_to_peak(upward)
+    for k in 0..lanes { peaks_at[k] += tick }
 
-    pilots.end(outflow)
+    if @balance.is_limited { shortage.add(b, pilots, speeds, @balance, @asks[b]) }
+    @observer.see_water(b, pilots, upward, peaks_at, tick, before)
+    pilots.end(upward, peaks_at)
   }
 
-  @observer.end_tick(@pilots, @balance, @asks, after: tick - leg.from)
+  @observer.end_tick(leg, tick, shortage, @pilots, @balance, @asks)
 }

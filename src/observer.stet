@@ -1,10 +1,10 @@
 // Watches a leg being played, and takes notes for the planner. It changes nothing that it sees.
 import ./asks { Asks }
 import ./balance { Balance }
-import ./banks { Openings, Seat, Speeds, each_lane, lanes, lanes_where, max_speed }
+import ./banks { Lane, LaneSpeed, Openings, Seat, Speeds, each_lane, lanes, lanes_where, max_speed }
 import ./outcome { Throw }
-import ./pilots { Outflow, Pilots, Tick, holding, is_under, rising, shortfall_parts }
-import ./script { Limit }
+import ./pilots { Pilots, Tick, holding, is_under, rising, shortfall_parts }
+import ./script { Leg, Limit }
 import ./units { fully_open }
 
 // Next time, this cue should leave this long before its beat, through this opening.
@@ -31,6 +31,22 @@ data Watch {
   peaks_at: [i32; lanes] = [0; lanes],
 }
 
+// Returns the lanes, of those that are playing, whose water is the lowest or the highest yet.
+inline fn Watch.new_extremes(self, playing: u32, upward: Speeds) -> u32 {
+  playing & lanes_where(k => (upward[k] < @lowest[k]) | (upward[k] > @highest[k]))
+}
+
+inline fn Watch.widen(edit self, k: Lane, upward: LaneSpeed) {
+  @lowest[k] = min(@lowest[k], upward)
+  @highest[k] = max(@highest[k], upward)
+}
+
+inline fn Watch.note_holds(edit self, playing: u32, pilots: Pilots, peaks_at: [i32; lanes]) {
+  @playing = playing
+  @cue = pilots.cue
+  @peaks_at = peaks_at
+}
+
 pub type Observer {
   // The notes on this leg. A ceiling is missed where a valve that couldn't close in time left a
   // featured jet short. A featured cue is hurried if the background gave way only because its valve
@@ -41,13 +57,9 @@ pub type Observer {
   pub readonly sightings: List<Sighting> = [],
   pub readonly hold_ends: List<HoldEnd> = [],
 
-  // What the banks have shown so far in this tick.
-  learners: List<Seat> = [],
-  is_featured_short: Bool = false,
-  is_background_held_back: Bool = false,
-
   purpose: Purpose,
   watches: List<Watch>,
+  learners: List<Seat> = [],  // the jets that have a lesson in this tick
 
   // Scratch space, for trying what other asks would have come to.
   trial: Balance,
@@ -98,82 +110,71 @@ pub inline fn Observer.see_water(
   edit self,
   b: Size,
   pilots: Pilots,
-  outflow: Outflow,
-  tick: Tick,
-  before: Openings,
-) {
-  on_beat = lanes_where(k => (pilots.phase[k] == rising) & (outflow.peaks_at[k] >= pilots.at[k]))
-  playing = on_beat | lanes_where(k => pilots.phase[k] == holding)
-  @note_sightings(b, playing, pilots, outflow, tick, before)
-  match @purpose {
-    :rehearsal => {
-      // The schedule can learn from a shot's first tick, and from the one that peaks on the beat.
-      first = lanes_where(k => (pilots.phase[k] == rising) & (pilots.start[k] == tick))
-      each_lane(on_beat | first, k => @learners.push(Seat { bank: b, lane: k }))
-    }
-    :final_run => {
-      edit watch = @watches[b]
-      (watch.playing, watch.cue, watch.peaks_at) = (playing, pilots.cue, outflow.peaks_at)
-    }
-  }
-}
-
-inline fn Observer.note_sightings(
-  edit self,
-  b: Size,
-  playing: u32,
-  pilots: Pilots,
-  outflow: Outflow,
+  upward: Speeds,
+  peaks_at: [i32; lanes],
   tick: Tick,
   before: Openings,
 ) {
   edit watch = @watches[b]
-  upward = outflow.upward
-  extreme = lanes_where(k => (upward[k] < watch.lowest[k]) | (upward[k] > watch.highest[k]))
-  each_lane(extreme & playing, k => {
-    watch.lowest[k] = min(watch.lowest[k], upward[k])
-    watch.highest[k] = max(watch.highest[k], upward[k])
+  var playing = lanes_where(k => pilots.phase[k] == holding)
+  before_beat = lanes_where(k => pilots.phase[k] == rising)
+  if before_beat != 0 {
+    on_beat = before_beat & lanes_where(k => peaks_at[k] >= pilots.at[k])
+    playing |= on_beat
+
+    // The schedule can learn from a shot's first tick, and from the one that peaks on the beat.
+    if @purpose is :rehearsal {
+      first = before_beat & lanes_where(k => pilots.start[k] == tick)
+      each_lane(on_beat | first, k => @learners.push(Seat { bank: b, lane: k }))
+    }
+  }
+
+  each_lane(watch.new_extremes(playing, upward), k => {
+    watch.widen(k, upward[k])
     height = i32(units.peak_height(upward[k]))
     obstacle = pilots.obstacle(k, tick, upward[k], before[k])
-    throw = Throw { launched: tick, height, peaks_at: outflow.peaks_at[k], obstacle }
+    throw = Throw { launched: tick, height, peaks_at: peaks_at[k], obstacle }
     @sightings.push(Sighting { cue: pilots.cue[k], throw })
   })
+
+  if @purpose is :final_run { watch.note_holds(playing, pilots, peaks_at) }
 }
 
-// Call this for each bank, in a tick when the background is limited.
-pub inline fn Observer.see_shortage(
+// The lanes in which any bank has a featured jet that's short, or a valve that's held back.
+pub type Shortage { short: u32 = 0, held_back: u32 = 0 }
+
+pub inline fn Shortage.new() -> Shortage { Shortage {} }
+
+pub inline fn Shortage.add(
   edit self,
   b: Size,
   pilots: Pilots,
-  outflow: Outflow,
+  speeds: Speeds,
   balance: Balance,
   asks: Asks,
 ) {
   (featured, allowed) = (balance.featured[b], balance.allowed[b])
-  short = lanes_where(
-    k => (featured[k] == 1) & is_under(outflow.speed[k], asks.speed[k], shortfall_parts)
+  @short |= lanes_where(
+    k => (featured[k] == 1) & is_under(speeds[k], asks.speed[k], shortfall_parts)
   )
-  held_back = lanes_where(
+  @held_back |= lanes_where(
     k => (pilots.wants_water[k] == 1) & (allowed[k] < fully_open) & (pilots.valve[k] >= allowed[k])
   )
-
-  @is_featured_short |= short != 0
-  @is_background_held_back |= held_back != 0
 }
 
-// Takes the notes that depend on all the banks. The tick is `after` the leg's start.
+// Takes the notes that depend on all the banks.
 pub inline fn Observer.end_tick(
   edit self,
+  leg: Leg,
+  tick: Tick,
+  shortage: Shortage,
   all: [Pilots],
   balance: Balance,
   asks: [Asks],
-  after: Int,
 ) {
-  if @is_featured_short { @note_ceilings(all, balance, u16(after)) }
-  if @is_background_held_back and @purpose is :rehearsal { @note_hurried(all, balance, asks) }
+  if shortage.short != 0 { @note_ceilings(all, balance, u16(tick - leg.from)) }
+  if shortage.held_back != 0 and @purpose is :rehearsal { @note_hurried(all, balance, asks) }
   if not @learners.is_empty() { @note_lessons(all, balance, asks) }
-  (@is_featured_short, @is_background_held_back) = (false, false)
-  @learners.clear()
 }
 
 // Each valve that's to blame for a featured jet being short will close sooner next time.
@@ -216,6 +217,8 @@ inline fn Observer.note_lessons(edit self, all: [Pilots], balance: Balance, asks
       opening: u16(@trial.openings[seat.bank][seat.lane]),
     })
   }
+
+  @learners.clear()
 }
 
 inline fn Observer.settle_trial(edit self, from: Balance) {

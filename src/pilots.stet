@@ -264,20 +264,9 @@ pub inline fn Pilots.move_valves(edit self, openings: Openings, allowed: Opening
   @has_given_way = has_given_way
 }
 
-// The water that leaves a bank's nozzles in one tick.
-pub data Outflow { speed: Speeds, upward: Speeds, peaks_at: [i32; lanes] }
-
-pub inline fn Pilots.outflow(self, tick: Tick, pressures: Pressures) -> Outflow {
-  speed = banks.speeds_through(@valve, pressures)
-  upward = banks.upward_parts(speed, @cosine)
-  var peaks_at = banks.ticks_to_peak(upward)
-  for k in 0..lanes { peaks_at[k] += tick }
-  Outflow { speed, upward, peaks_at }
-}
-
-// Ends a tick. Lowered water peaks sooner, so a shot is timed by its peaks and not by the clock.
-pub inline fn Pilots.end(edit self, outflow: Outflow) {
-  Outflow { upward, peaks_at, .. } = outflow
+// Ends a tick in which the jets threw water at these speeds, to peak at these ticks. Lowered water
+// peaks sooner, so a shot is timed by its peaks and not by the clock.
+pub inline fn Pilots.end(edit self, upward: Speeds, peaks_at: [i32; lanes]) {
   var phase = @phase, has_given_way = @has_given_way
   for k in 0..lanes {
     is_met = (phase[k] != resting) & ((@upward[k] - upward[k]) * trim_parts < @upward[k])

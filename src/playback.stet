@@ -6,10 +6,10 @@ import ./network { Network }
 import ./ramp { Passage, Ramps }
 import ./show { Pump }
 import ./track { Playhead }
-import ./units { Lean, Speed }
+import ./units { Speed }
 
 // What one jet does in one tick. It has no speed if its valve is shut.
-pub data JetTick { tick: Int, lean: Lean, speed: Speed? }
+pub data JetTick { tick: Int, lean: Int, speed: Speed? }
 
 // What a passage's file does with a pump's motors, where that isn't what the show does. Each list
 // has an item for each jet.
@@ -62,12 +62,11 @@ pub inline fn play(
   see: fn(Size, JetTick),
 ) {
   var pipes = Network(pump), openings = List<Openings>.filled(pipes.banks.size, [0; lanes])
-  var valves = Playhead(plan.valves, from - 1), swivels = Playhead(plan.swivels, from - 1)
+  var valves = Playhead(plan.valves, from), swivels = Playhead(plan.swivels, from)
+  var has_moved = true
   for tick in from..to {
-    _ = swivels.advance()
-
     // The pressures only have to be solved when a valve may have moved.
-    if valves.advance() or tick == from or file is not none {
+    if has_moved or file is not none {
       for b, row in valves.positions() { openings[b] = banks.row_of(k => LaneOpening(row[k])) }
       if file is some(cut) {
         for j, seat in pipes.seats {
@@ -88,5 +87,8 @@ pub inline fn play(
         speed: if opening == 0 { none } else { pipes.speed_of(seat, opening) },
       })
     }
+
+    _ = swivels.advance()
+    has_moved = valves.advance()
   }
 }

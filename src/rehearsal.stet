@@ -173,26 +173,26 @@ pub data Notes {
 // The schedules are those of the latest rehearsal.
 pub fn Memory.notes(self, score: Score, schedules: [Schedule]) -> Notes {
   var corrected = schedules.map(schedule => copy schedule.shots)
-  var missed_ceilings = List.filled(schedules.size, List<Ceiling>()), hurried = List<CueId>()
+  var missed_ceilings = List.filled(schedules.size, List<Ceiling>()), hurried = List<u32>()
   @each_take((leg, played) => {
     played.unpack(
       leg,
       learn: lesson => {
-        id = score.id_of(lesson.cue)
-        edit shot = corrected[id.jet][id.cue]
-        shot.start = score.targets[lesson.cue].at - lesson.flight
+        target = score.targets[lesson.cue]
+        edit shot = corrected[target.jet][lesson.cue - score.first_cues[target.jet]]
+        shot.start = target.at - lesson.flight
         shot.opening = lesson.opening
       },
       miss: limit => missed_ceilings[limit.jet].push(Ceiling {
         tick: i32(leg.from + limit.after),
         opening: limit.opening,
       }),
-      hurry: cue => hurried.push(score.id_of(cue)),
+      hurry: cue => hurried.push(cue),
       see: (_, _) => {},
     )
   })
 
-  Notes { corrected, missed_ceilings, hurried }
+  Notes { corrected, missed_ceilings, hurried: hurried.map(cue => score.id_of(cue)) }
 }
 
 // Returns the extremes of each featured cue that the latest rehearsal played.
