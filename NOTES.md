@@ -20,14 +20,13 @@
 ## Other rules
 
 ### The background giving way
-- A featured cue falls short if it would be missed for being low, or if it takes the background's
-  pressure to keep it from becoming late or too high. A cue that's low by less than a miss also
-  falls short when the pump itself is short, or when the background would rise faster than the
-  featured valve can make up for it. It doesn't when there's pressure to spare, and either its valve
-  is already behind or it's beyond the pump by less than a miss.
-- The background jets on that cue's pump are all slowed by the same fraction, and other pumps aren't
-  affected. Among featured jets, or among background ones, the tallest droop first, with their valves
-  wide open.
+- With pressure to spare, a featured cue doesn't fall short just because its valve is behind, or it's
+  beyond the pump by less than a miss. It does if it would then be missed for being low, or become
+  late or too high. When the pump itself is short, a cue falls short even if it's low by less than a
+  miss. The background also rises no faster than the featured valves can make up for it.
+- The background jets on a pump are all slowed by the same fraction, and other pumps aren't
+  affected. Among featured jets, or among background ones, the tallest droop first, with their
+  valves wide open.
 - The background is shut for as long as a featured jet tries for a height that it can't make even
   alone. It's also shut around any moment at which a featured cue would still droop. It may then open
   a quarter of a second after the cue's last water leaves, or later only if the cue would droop again.

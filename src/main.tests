@@ -26,6 +26,14 @@ test "it prints the missed heights" with scenarios {
   })
 }
 
+const readme: Str = embed "../README.md"
+
+test "README.md has the first show and its report as they really are" {
+  text = each(trio, trio_report[..])
+  indented = text.lines().map(line => if line.is_empty() { "" } else { "    {line}" })
+  expect readme.contains(indented.join("\n"))
+}
+
 test "a show that can't be read or performed is refused" with scenarios {
   with_tool(() => {
     write_file("typo.show", "tempo 90\nbasin much")
