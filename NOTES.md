@@ -20,17 +20,17 @@
 ## Other rules
 
 ### The background giving way
-- With pressure to spare, a featured cue doesn't fall short just because its valve is behind, or it's
-  beyond the pump by less than a miss. It does if it would then be missed for being low, or become
-  late or too high. When the pump itself is short, a cue falls short even if it's low by less than a
-  miss. The background also rises no faster than the featured valves can make up for it.
+- With pressure to spare, a featured cue doesn't fall short just because its valve is behind, or
+  it's beyond the pump by less than a miss. It does if it would then be missed for being low, or
+  become late or too high. When the pump itself is short, a cue falls short even if it's low by less
+  than a miss. The background also rises no faster than the featured valves can make up for it.
 - The background jets on a pump are all slowed by the same fraction, and other pumps aren't
   affected. Among featured jets, or among background ones, the tallest droop first, with their
   valves wide open.
 - The background is shut for as long as a featured jet tries for a height that it can't make even
-  alone. It's also shut around any moment at which a featured cue would still droop. It may then open
-  a quarter of a second after the cue's last water leaves, or later only if the cue would droop again.
-  The same goes for the time before its first water.
+  alone. It's also shut around any moment at which a featured cue would still droop. It may then
+  open a quarter of a second after the cue's last water leaves, or later only if the cue would droop
+  again. The same goes for the time before its first water.
 - A lowered jet leaves later, so that it still peaks on the beat.
 
 ### Cues
@@ -42,17 +42,18 @@
 
 ### Motors and warnings
 - Delays are rounded to the nearest tick, and motors' speeds are rounded down.
-- A nozzle turns to its next lean when its valve begins to open, or sooner if it needs to. If it can't
-  keep up, it lags behind, and the height is kept.
+- A nozzle turns to its next lean when its valve begins to open, or sooner if it needs to. If it
+  can't keep up, it lags behind, and the height is kept.
 - A lean is compared with a sweep that begins at the throw for the beat.
-- A stretch of water goes by the cues whose own water it touches. Only if there are none does it go by
-  the cue that its valve was opening for as its tallest water left, even if that's then dropped.
+- A stretch of water goes by the cues whose own water it touches. Only if there are none does it go
+  by the cue that its valve was opening for as its tallest water left, even if that's then dropped.
 
 ### Keeping time
 - A pause on a marked beat comes after the mark, so it's part of the time until the next mark.
 - A cue goes on past 600,000 s if the rounded end of its hold does, as asked. A label may be later.
 - Every mark is checked, even one that's after the last cue.
-- `--beats` doesn't find a basin that runs dry, and still refuses an option's value that isn't valid.
+- `--beats` doesn't find a basin that runs dry, and still refuses an option's value that isn't
+  valid.
 
 ### Water and outputs
 - The pipes are filled from the basin before the first command, and stay full.
@@ -67,5 +68,5 @@
   get their last lead-in command in the tick before `--from`, and their first to shut in the tick
   after `--to`.
 - A passage's row count and times take in its lead-in and shutdown.
-- After `--to`, a lean is compared with where the whole show has the nozzle, even if the whole show's
-  valve is shut then.
+- After `--to`, a lean is compared with where the whole show has the nozzle, even if the whole
+  show's valve is shut then.

@@ -127,53 +127,40 @@ If any water goes where you didn't send it, a second table follows the misses, i
 
 A cue's own water runs from the throw for its beat to the end of its hold, as played.
 
-**`leans 50 degrees off`** is a cue whose own water leaves over 5 degrees from the lean that it asks
-for at that moment, sweep included. The row gives the most that it's off, to the nearest degree. The
-throw for the beat always counts, and so does the rest of the hold but for the last half second that
-you asked for. A dropped cue or a shut valve throws nothing, and doesn't count. To be rid of it:
-- Give the jet a faster `swivel`, or ask for a smaller turn.
-- Leave more time between this cue and the one before or after it, or give a sweep a longer hold.
-- If the swivel is fast enough, the sweep began while the jet was waiting for pressure or for its
-  valve. Lower the cue or its neighbors, or give the jet a shorter `travel`.
+**`leans 50 degrees off`** means that a cue's own water leaves over 5 degrees from the lean that it
+asks for at that moment, sweep included. The row gives the most, to the nearest degree. The throw
+for the beat always counts, but a hold's last half second, a dropped cue and a shut valve don't. Try
+a faster `swivel`, a smaller turn or more time. If a sweep began while the jet was waiting for
+pressure or for its valve, lower the cue or its neighbors, or shorten its `travel`.
 
-**`spout of 6.49 m at 2.87 s`** is water that peaks both over 25% and over 25 cm above the height
+**`spout of 6.49 m at 2.87 s`** means that water peaks both over 25% and over 25 cm above the height
 that its cue asks for, whether or not the cue is missed. A cue's own water gets one row, and so does
-each unbroken stretch of other water. The row gives the tallest water, or the first thrown on a tie,
-and when that peaks. A cue's spouts are in the order that they're thrown.
+each unbroken *stretch* of other water. The row gives the tallest water, or the first on a tie, and
+when that peaks. A cue's spouts are in the order that they're thrown. A stretch goes by the cue that
+its valve is opening for or shutting from. One that joins two cues goes by the taller, and is listed
+under the one that it leads into.
 
-A stretch goes by the cue that its valve is opening for or shutting from. One that joins two cues
-goes by the taller, and is listed under the one that it leads into. To be rid of a spout:
-- If the nozzle passes upright between two arches, lean them less, or leave time between them for
-  the valve to shut.
-- If a neighbor shuts just then, or has yet to open, move one of the two cues, or give the neighbor
-  a longer `travel`, a narrower nozzle or another pump.
-- Either way, a valve with a shorter `travel` on the spouting jet helps.
+If the nozzle passes upright between two arches, lean them less or leave time for the valve to shut.
+If a neighbor shuts just then, or has yet to open, move either cue, or give the neighbor a longer
+`travel`, a narrower nozzle or another pump. A shorter `travel` on the spouting jet helps too.
 
 ## Fitting a show to a recording
 Cues stay in beats, and a few lines at the top say when the beats fall.
 
-1. Write down what the score does. This one slows from 120 to 60 between beats 4 and 8, and then
-   waits for a second and a half:
+    tempo 120
+    tempo 60 at=4 over=4
+    pause 1.5 at=8
+    mark 2.5 at=0
+    mark 17.13 at=16
 
-       tempo 120
-       tempo 60 at=4 over=4
-       pause 1.5 at=8
+This score slows from 120 to 60 between beats 4 and 8, and then waits for a second and a half. The
+marks say where two beats are heard. To place them, import what `--beats` prints as labels beside
+the recording in an audio editor, and add a mark wherever the labels stray. There's one for each
+whole beat, from 0 to the latest end of any hold as asked, rounded up. It has the time, the time
+again and the beat, with tabs between.
 
-2. Run `tmp/fountain garden.show --beats > tmp/beats.txt`, and import that as labels beside the
-   recording in an audio editor. There's one for each whole beat, from 0 to the latest end of any
-   hold as asked, rounded up. A line has the time, the time again and the beat, with tabs between.
-3. Mark where beat 0 is heard, if there's silence first, and then a beat near the end:
-
-       mark 2.5 at=0
-       mark 17.13 at=16
-
-4. Load the labels again, and add a mark wherever they still stray. You can mark every beat.
-
-If a recording of the waltz is just 1% slow, `mark 53.867 at=96` is all that it needs.
-
-- **A gradual change** takes the seconds per beat in a straight line, against beats. In step 1,
-  beats 4, 5 and 8 fall at 2, 2.5625 and 5 s. The next change may begin where it ends, but no
-  sooner.
+- **A gradual change** takes the seconds per beat in a straight line, against beats. The next change
+  may begin where it ends, but no sooner.
 - **A pause** leaves its own beat's time alone, and moves all later ones. A hold that spans it goes
   on through it, and one that ends on its beat doesn't.
 - **Marks** stretch or squeeze all the beats between two of them by one factor, and pauses keep
@@ -201,16 +188,14 @@ times aren't shifted, and it has three parts:
 2. **The passage** has the whole show's rows from `--from` to `--to`, both included. At `--from`,
    each jet has one light row, with the color that it has then.
 3. **A shutdown,** just after `--to`, takes any valve that's still open to 0, as fast as it's
-allowed to go. Nozzles and lights stay as they are. Play the file to its last row.
+   allowed to go. Nozzles and lights stay as they are. Play the file to its last row.
 
-Water that's thrown before the passage is missing on site, so it's best to begin a few seconds
-early, and earlier still by the valves' longest `delay`.
+Water that's thrown before the passage is missing on site, so begin a few seconds early, plus the
+valves' longest `delay`.
 
-The lead-in and the shutdown aren't in the frames, and aren't trimmed for pressure. So a jet can
-spout while its neighbors have yet to open, or have already shut. A valve that's been told to open
-by `--to` still obeys after its delay, though its nozzle no longer turns. The report compares what
-the file throws with what the whole show does, and has up to two lines for each jet, in the valve
-program's order:
+The lead-in and the shutdown aren't in the frames, and aren't trimmed for pressure, so a jet can
+spout. A valve that's been told to open by `--to` still obeys after its delay, though its nozzle no
+longer turns. The report has up to two lines for each jet, in the valve program's order:
 
     In the passage, arch leans 60 degrees off.
     In the passage, arch spouts to 8.00 m at 10.63 s.
@@ -253,21 +238,21 @@ longest `delay` afterward. It isn't enough that the frames have no water leaving
 What's proved holds for every show, in any run that doesn't stop with an internal error. What's only
 tested has been tried on many shows. Only the part on passages covers what a passage throws on site.
 
-**No water is lost.** It's proved that after every tick, the basin, the pipes and the air add up to
-the show's `basin`, to the microliter, and that none is negative. Each droplet lands when it should.
-The most water that's ever in the air is exact for the pressures that were worked out. All that
-holds however long the show is, and wherever the frames begin. It's only tested that the pipes stay
-exactly full, that there's room to keep every droplet, and that the times are right for the show's
-start, its end and a basin running dry.
+**Water.** It's proved that after every tick, the basin, the pipes and the air add up to the show's
+`basin`, to the microliter, and that none is negative. Each droplet lands when it should. The most
+water that's ever in the air is exact for the pressures that were worked out. All that holds however
+long the show is, and wherever the frames begin. It's only tested that the pipes stay exactly full,
+that there's room to keep every droplet, and that the times are right for the show's start, its end
+and a basin running dry.
 
-**No motor moves too fast.** It's proved that a jet is read with the `travel` and `swivel` on its
-line. The plan starts with valves shut and nozzles upright, and keeps to each jet's speeds. The
-valve program and the preview both read exactly the planned positions. The plan is made in pieces,
-and every run checks that they join up before it writes anything. It's only tested that reading the
-rest of the show leaves a jet alone, and that the positions become the right rows, for the right jet
-and early by its delay.
+**Motors.** It's proved that a jet is read with the `travel` and `swivel` on its line, and that the
+plan starts with valves shut and nozzles upright, and keeps to those speeds. The valve program and
+the preview are proved to read exactly the planned positions. The plan is made in pieces, and every
+run checks that they join up before it writes anything. It's only tested that reading the rest of
+the show leaves a jet alone, and that the positions become the right rows, for the right jet and
+early by its delay.
 
-**Featured jets come first.** This much is proved, each time that the valves are set:
+**Featured jets.** This much is proved, each time that the valves are set:
 - The background is slowed just enough to leave every featured jet the pressure that it needs, or to
   nothing if that can't be done. A featured valve is never held back in that way. A background valve
   is only wider than that if it's already as narrow as it may be set in that tick.
@@ -288,82 +273,48 @@ the choice of the cues that wait, how wide or narrow a valve may be set in a tic
 the background, when the last resort is taken, and that each jet is planned with its own pipe,
 nozzle and `featured`.
 
-**Misses are reported.** Given the heights and times that were planned for a cue, it's proved to
-count as a miss in just the cases under Misses. It's only tested that the water really has those
-heights, and that the report prints them with the right reasons. It's also only tested that
-neighbors don't droop, that a lone cue throws no spout, and that the pressures follow the model
-below.
+**Misses.** Given the heights and times that were planned for a cue, it's proved to count as a miss
+in just the cases under Misses. It's only tested that the water really has those heights, and that
+the report prints them with the right reasons. It's also only tested that neighbors don't droop,
+that a lone cue throws no spout, and that the pressures follow the model below.
 
-**Stray water is reported.** The limits for a spout and a wrong lean, and the rounding of a lean,
-are proved to be those under Warnings. It's proved that all the water that's found counts toward a
-cue's own water or a stretch. A cue's own water is warned of just when it's a spout, and a stretch
-is warned of at least when it's a spout for even the jet's tallest cue. Finding the water is only
-tested. So are whose it is, where a cue's own water or a stretch ends, which water counts for a
-lean, and the rows and their order.
+**Warnings.** The limits for a spout and a wrong lean, and the rounding of a lean, are proved to be
+those under Warnings. It's proved that all the water that's found counts toward a cue's own water or
+a stretch. A cue's own water is warned of just when it's a spout, and a stretch is warned of at
+least when it's a spout for even the jet's tallest cue. Finding the water is only tested. So are
+whose it is, where a cue's own water or a stretch ends, which water counts for a lean, and the rows
+and their order.
 
-**The beats keep time.** It's proved that every mark that's been read has its beat at its marked
-time, and that a later beat never falls before an earlier one. A beat is rounded to the nearest
-tick, with halves up. The pauses that are added up for a beat are just those on earlier beats, each
-in full. From beat 0 on, the number that's found for a frame is the last whole beat that has come.
-The times of unmarked beats are only tested, even with a single tempo. So are which lines are
-mistakes, giving cues their beats' times, counting back before beat 0, the labels, and that a show
-plays as it would if it were written in seconds.
+**Timing.** It's proved that every mark that's been read has its beat at its marked time, and that a
+later beat never falls before an earlier one. A beat is rounded to the nearest tick, with halves up.
+The pauses that are added up for a beat are just those on earlier beats, each in full. From beat 0
+on, the number that's found for a frame is the last whole beat that has come. The times of unmarked
+beats are only tested, even with a single tempo. So are which lines are mistakes, giving cues their
+beats' times, counting back before beat 0, the labels, and that a show plays as it would if it were
+written in seconds.
 
-**A passage starts and stops safely.** The moves that are worked out for a jet's lead-in and
-shutdown are proved to keep to its motors' speeds. Before `--from`, they take it from shut and
-upright to where the show has sent it, nozzle first. After `--to`, they take its valve from where
-it's been sent to 0. It's only tested that all those moves get into the file, and so that it leaves
-no valve open. So are the lights, the report's line for the file, and that the rows from `--from` to
-`--to` are the show's.
+**Passages.** The moves that are worked out for a jet's lead-in and shutdown are proved to keep to
+its motors' speeds. Before `--from`, they take it from shut and upright to where the show has sent
+it, nozzle first. After `--to`, they take its valve from where it's been sent to 0. It's only tested
+that all those moves get into the file, and so that it leaves no valve open. So are the lights, the
+report's line for the file, and that the rows from `--from` to `--to` are the show's.
 
 Given a passage's water and the show's water near it, the spout that's kept is proved to be the
 tallest that's over the limits. Finding that water, how far off it leans, and the warnings' lines
 are only tested.
 
-**The arithmetic is exact.** Speeds, openings, needed pressures, amounts of water and sweeps are
-divided in floats, and that's proved to give the whole-number answers. The build tries the cosine of
-every lean. It's also proved that performing a tick and settling its valves allocate no memory. The
-frames and their spray, the rest of reading a show, and agreeing with the plain version below are
-only tested.
+**Arithmetic.** Speeds, openings, needed pressures, amounts of water and sweeps are divided in
+floats, and that's proved to give the whole-number answers. The build tries the cosine of every
+lean. It's also proved that performing a tick and settling its valves allocate no memory. The frames
+and their spray, the rest of reading a show, and agreeing with the slow, plain version in src/plain/
+are only tested.
 
-## For programmers
-NOTES.md has the rules. `stet prove --thorough` proves the claims, and
-`stet test --thorough --scripts` runs all the tests.
+## The model and its speed
+Everything advances in ticks, in whole numbers. A pump's head falls with the square of its flow. A
+pipe loses 0.5 + 0.02 × length / bore velocity heads. A valve that's half open gives half the speed
+that the head behind it could. Droplets fly without drag, and land in the basin.
 
-### The model
-Everything advances in ticks, in whole numbers (src/units.stet). A pump's head falls with the square
-of its flow. A pipe loses 0.5 + 0.02 × length / bore velocity heads. A valve that's half open gives
-half the speed that the head behind it could. Droplets fly without drag, and land in the basin.
+A 30-minute show with 96 jets and 100,000 cues (test/festival.py) takes 2 to 3 s and 70 MB on four
+cores, or 8 to 15 s and 90 MB with both outputs.
 
-### The code
-Start from `run` in src/main.stet, and then src/preview.stet.
-
-| Job | Modules in src/ |
-|-|-|
-| Reading a show | `show_file`, `timing` |
-| Planning backward from the beats | `planner`, `draft`, `goal`, `patience`, `shutting` |
-| Rehearsing a plan, a tick at a time | `rehearsal`, `leg`, `pilots`, `observer`, `final_run` |
-| Sharing out the pressure | `balance`, `priority`, `network` |
-| Performing and drawing | `stage`, `water`, `film` |
-| Finding misses and stray water | `outcome`, `playback`, `warnings`, `passage_warnings` |
-| Writing the report and the valve program | `report`, `valve_program`, `ramp` |
-
-### The tests
-- src/plain/ has the model written plainly, a jet and a tick at a time. The tests in src/ hold the
-  plans, warnings, valve programs and frames to exactly its answers.
-- test/replay.py plays the valve programs of 168 shows on test/model.py, which shares nothing with
-  the program. It holds the motors' speeds, the lights, the liters, every cue and every row of the
-  report to that water.
-- test/passages.py holds the passages of 62 shows to their whole valve programs and the motors'
-  speeds, and their warnings to the same model.
-- test/recording.py holds the beats' times to test/music.py, which works them out in exact
-  fractions.
-- test/extremes.py checks that shows at the ends of the ranges don't panic.
-
-### Speed
-test/festival.py prints a 30-minute show with 96 jets and about 100,000 cues. On four cores, its
-report takes 2 to 3 s and about 70 MB. With `--valves` and `--frames`, it takes 8 to 12 s and about
-90 MB. A mark on every beat makes little difference.
-
-Jets are worked on sixteen at a time, in vectors (src/banks.stet). Any part of a rehearsal that
-hasn't changed is looked up and not played again, and the work is cut up among the cores.
+For programmers, AGENTS.md is a guide to the code and the tests, and NOTES.md has the rules.

@@ -11,8 +11,8 @@ import ./observer { Observer, Purpose, Shortage }
 import ./pilots { Pilots, Tick, are_within, far_off, resting }
 import ./reel { Steps }
 import ./score { Score }
-import ./show { Pump }
 import ./script { Launch, Leg, Script }
+import ./show { Pump }
 import ./state {
   State, age_in, has_given_way_in, is_patient_in, is_word_for, jet_word, phase_in, shot_word,
   swivel_in, valve_in,
